@@ -1,0 +1,63 @@
+// The items that households need, and the kits that they're packed in.
+import json { Json }
+import ./makeup { Makeup }
+import ./money { Dinars, Price }
+
+pub const max_quantity = 99
+
+pub type Name = Text where 1 <= it.size <= 120, "Enter a short name."
+pub type Quantity = Int where 0 <= it <= max_quantity, "Enter a whole number from 0 to 99."
+
+// A rate can be a fraction, such as 0.5 for one between two people.
+pub type Amount = Decimal(2)
+pub type Rate = Amount where 0 <= it <= 50, "Enter a number from 0 to 50."
+
+pub data Item {
+  key id: Int,
+  name: Name,
+  price: Price = 0,
+  per_person: Rate = 0,
+  per_child: Rate = 0,
+  per_home: Rate = 0,
+}
+
+pub Item is Json
+
+// What a household is entitled to, in hundredths of an item. A child is also a person.
+pub spec fn entitlement(item: Item, makeup: Makeup) -> Int {
+  item.per_home.units
+    + item.per_person.units * makeup.adults
+    + (item.per_person.units + item.per_child.units) * makeup.children
+}
+
+// How many of this item a household needs.
+pub fn Item.need(self, makeup: Makeup) -> Size {
+  // A fraction is rounded up, and never down.
+  claim entitlement(self, makeup) <= result * 100 < entitlement(self, makeup) + 100
+
+  exact = @per_home + @per_person * makeup.people() + @per_child * makeup.children
+  exact.units.ceil_div(100)
+}
+
+pub table Kind | label: Str {
+  standard     | "Standard kit"
+  top_up       | "Top-up pack"
+}
+
+// A standard kit or a top-up pack. `contents` has the quantity for each item's id, and `packing`
+// is the cost of boxing and handling one parcel.
+pub data Kit {
+  key id: Int,
+  name: Name,
+  kind: Kind = :standard,
+  packing: Price = 0,
+  contents: Map<Int, Quantity> = Map(),
+}
+
+pub Kit is Json
+
+pub fn Kit.holds(self, item: Item) -> Quantity { @contents.get(item.id) else 0 }
+
+pub fn Kit.price(self, items: [Item]) -> Dinars {
+  @packing + items.sum(item => item.price * @holds(item))
+}

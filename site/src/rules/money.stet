@@ -1,0 +1,6 @@
+// Jordanian dinars, exact to the piastre, which is a hundredth of one.
+pub type Dinars = Decimal(2)
+
+// The limits on what can be typed are there to keep every total exact.
+pub type Price = Dinars where 0 <= it <= 999.99, "Enter a price from 0 to 999.99."
+pub type Budget = Dinars where 0 <= it <= 999_999_999, "Enter a budget from 0 to 999,999,999."
