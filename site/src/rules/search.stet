@@ -1,0 +1,157 @@
+// Looks for the cheapest kits that meet one household's needs, by branch and bound.
+//
+// Nothing here is proved. Its answer is a proposal, and allowance.stet sees that needs are met.
+
+// This keeps the page responsive when there are many kits that are much alike.
+pub const usual_max_steps = 20_000
+
+// A kit, with its quantity of each item. Its price is that of its contents, plus `packing`.
+pub data Offer { quantities: List<Int>, packing: Int }
+
+// `needs` and `prices` have a number for each item. Money is in piastres.
+pub data Problem { needs: List<Int>, prices: List<Int>, offers: List<Offer> }
+
+// `counts` says how many to give of each offer. `is_cheapest` is false if the search ran out of
+// steps before it had ruled out everything cheaper.
+pub data Proposal { counts: List<Size>, is_cheapest: Bool }
+
+// Needs that no offer can meet are left out. Of two answers that cost the same, the one with fewer
+// parcels wins.
+pub fn propose(problem: Problem, max_steps: Int = usual_max_steps) -> Proposal {
+  levels = levels_of(problem)
+  unmet = List.filled_by(problem.needs.size, item => {
+    if problem.offers.any(offer => offer.quantities[item] > 0) { problem.needs[item] } else { 0 }
+  })
+
+  var search = Search {
+    prices: problem.prices,
+    best: first_guess(levels, unmet),
+    counts: List.filled(levels.size, 0),
+    unmet,
+    steps_left: max_steps,
+  }
+
+  search.explore(levels, 0, 0)
+
+  Proposal { counts: search.best.counts, is_cheapest: search.steps_left >= 0 }
+}
+
+// The search settles one offer at each level. `most` has the largest quantity of each item at this
+// level or below it, and `least_packing` the lowest packing cost there.
+type Level { offer: Int, quantities: List<Int>, price: Int, most: List<Int>, least_packing: Int }
+
+// The dearest offers come first, since a wrong choice there is ruled out soonest.
+fn levels_of(problem: Problem) -> List<Level> {
+  prices = problem.offers.map(offer => offer.packing + value(offer.quantities, problem.prices))
+  cheapest_first = List.filled_by(prices.size, offer => offer).sorted_by(offer => prices[offer])
+  var levels = List<Level>()
+  var most = List.filled(problem.needs.size, 0), least_packing = Int.max_value()
+  for offer in cheapest_first {
+    quantities = problem.offers[offer].quantities
+    for item, quantity in quantities { most[item] = max(most[item], quantity) }
+    least_packing = min(least_packing, problem.offers[offer].packing)
+    levels.push(Level { offer, quantities, price: prices[offer], most, least_packing })
+  }
+
+  levels.reversed()
+}
+
+fn value(quantities: [Int], prices: [Int]) -> Int {
+  var total = 0
+  for item, quantity in quantities { total += quantity * prices[item] }
+  total
+}
+
+// What's unmet goes below zero once there's some to spare.
+fn Level.give(self, count: Int, edit unmet: List<Int>) {
+  for item, quantity in @quantities { unmet[item] -= count * quantity }
+}
+
+// How many of the pieces in one of these parcels would be used.
+fn Level.useful_pieces(self, unmet: [Int]) -> Int {
+  var pieces = 0
+  for item, quantity in @quantities { pieces += unmet[item].clamp(0, quantity) }
+  pieces
+}
+
+// More than this many parcels would add only spare items.
+fn Level.most_useful(self, unmet: [Int]) -> Int {
+  var most = 0
+  for item, quantity in @quantities {
+    if quantity > 0 and unmet[item] > 0 { most = max(most, unmet[item].ceil_div(quantity)) }
+  }
+
+  most
+}
+
+type Choice { counts: List<Size>, cost: Int = 0, parcels: Int = 0 }
+
+// Keeps adding the parcel whose useful pieces cost least, which gives the search something to beat.
+fn first_guess(levels: [Level], needs: [Int]) -> Choice {
+  var unmet: List<Int> = needs, guess = Choice { counts: List.filled(levels.size, 0) }
+  while best_buy(levels, unmet) is some(level) {
+    level.give(1, edit unmet)
+    guess.counts[level.offer] += 1
+    guess.cost += level.price
+    guess.parcels += 1
+  }
+
+  guess
+}
+
+fn best_buy(levels: [Level], unmet: [Int]) -> read Level? {
+  var best = 0, best_pieces = 0
+  for at, level in levels {
+    pieces = level.useful_pieces(unmet)
+    is_better = best_pieces == 0 or level.price * best_pieces < levels[best].price * pieces
+    if pieces > 0 and is_better { (best, best_pieces) = (at, pieces) }
+  }
+
+  if best_pieces > 0 { levels[best] } else { none }
+}
+
+type Search {
+  prices: List<Int>,
+  best: Choice,
+  counts: List<Size>,
+  unmet: List<Int>,
+  steps_left: Int,
+}
+
+// Tries each count of the first level's offer, given the cost and the parcels chosen so far.
+fn Search.explore(edit self, levels: [Level], cost: Int, parcels: Int) {
+  if @unmet.all(short => short <= 0) {
+    if @beats_best(cost, parcels) { @best = Choice { counts: @counts, cost, parcels } }
+    return
+  }
+
+  level = levels.first() else return
+  if not @may_beat_best(level, cost, parcels) { return }
+  for count in reverse 0..=level.most_useful(@unmet) {
+    @steps_left -= 1
+    if @steps_left < 0 { break }
+    @counts[level.offer] = count
+    level.give(count, edit @unmet)
+    @explore(levels[1..], cost + count * level.price, parcels + count)
+    level.give(-count, edit @unmet)
+  }
+
+  @counts[level.offer] = 0
+}
+
+fn Search.beats_best(self, cost: Int, parcels: Int) -> Bool {
+  cost < @best.cost or (cost == @best.cost and parcels < @best.parcels)
+}
+
+// However the rest is chosen, it has to buy every unmet item, and pack enough parcels to hold them.
+fn Search.may_beat_best(self, level: Level, cost: Int, parcels: Int) -> Bool {
+  var goods = 0, more_parcels = 0
+  for item, short in @unmet {
+    if short <= 0 { continue }
+    if level.most[item] == 0 { return false }
+    goods += short * @prices[item]
+    more_parcels = max(more_parcels, short.ceil_div(level.most[item]))
+  }
+
+  @beats_best(cost + goods + more_parcels * level.least_packing, parcels + more_parcels)
+}

@@ -1,0 +1,77 @@
+import random
+
+fn one_item(need: Int, sizes: [Int], packing: Int) -> Problem {
+  Problem {
+    needs: [need],
+    prices: [10],
+    offers: sizes.map(size => Offer { quantities: [size], packing }),
+  }
+}
+
+test "two threes beat a four and two ones" {
+  expect propose(one_item(6, [4, 3, 1], 2)) == Proposal { counts: [0, 2, 0], is_cheapest: true }
+}
+
+test "a spare item is accepted when it saves more than it costs" {
+  expect propose(one_item(3, [4, 1], 6)).counts == [1, 0]
+  expect propose(one_item(3, [4, 1], 4)).counts == [0, 3]
+}
+
+test "a tie goes to the fewest parcels" {
+  expect propose(one_item(3, [4, 1], 5)).counts == [1, 0]
+  expect propose(one_item(4, [1, 2, 4], 0)).counts == [0, 0, 1]
+}
+
+test "a search that runs out of steps says so, and still meets the need" {
+  expect propose(one_item(6, [4, 3, 1], 2), max_steps: 1)
+    == Proposal { counts: [1, 0, 2], is_cheapest: false }
+}
+
+test "no offers, or no needs, give no parcels" {
+  expect propose(one_item(6, [], 2)) == Proposal { counts: [], is_cheapest: true }
+  expect propose(one_item(0, [1], 0)) == Proposal { counts: [0], is_cheapest: true }
+}
+
+const max_need = 5
+
+// A fair share of these have a free item, an empty kit, or an item that's in no kit.
+fn small_problem(seed: u32) -> Problem {
+  var rng = random.new(seed)
+  items = 1 + rng.below(4)
+  Problem {
+    needs: List.filled_by(items, _ => rng.below(max_need + 1)),
+    prices: List.filled_by(items, _ => rng.below(6)),
+    offers: List.filled_by(1 + rng.below(4), _ => Offer {
+      quantities: List.filled_by(items, _ => max(0, rng.below(6) - 2)),
+      packing: rng.below(5),
+    }),
+  }
+}
+
+// The cost and the number of parcels, or none if a need that could be met isn't.
+fn score(problem: Problem, counts: [Size]) -> (Int, Int)? {
+  var cost = 0
+  for item, need in problem.needs {
+    var given = 0
+    for at, offer in problem.offers { given += counts[at] * offer.quantities[item] }
+    if given < need and problem.offers.any(offer => offer.quantities[item] > 0) { return none }
+    cost += given * problem.prices[item]
+  }
+
+  for at, offer in problem.offers { cost += counts[at] * offer.packing }
+  (cost, counts.sum(count => Int(count)))
+}
+
+fn every_combination(offers: Int) -> List<List<Size>> {
+  if offers == 0 { return [[]] }
+  every_combination(offers - 1)
+    .flat_map(rest => { List.filled_by(max_need + 1, count => rest + [count]) })
+}
+
+test "the search agrees with trying every combination" (seed: u32) {
+  problem = small_problem(seed)
+  scores = every_combination(problem.offers.size).filter_map(counts => score(problem, counts))
+  proposal = propose(problem)
+  expect proposal.is_cheapest
+  expect score(problem, proposal.counts) == scores.min()
+}
