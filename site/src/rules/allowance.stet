@@ -1,0 +1,102 @@
+// What one type of household receives. That follows from the needs, the kits and its makeup alone,
+// so neither a site nor the budget can change it.
+import ./goods { Item, Kit }
+import ./makeup { Makeup }
+import ./money { Dinars }
+import ./search
+
+pub data Parcels { kit: Kit, count: Size }
+
+// `is_cheapest` is false if the search stopped before it had ruled out everything cheaper.
+pub data Allowance { makeup: Makeup, parcels: List<Parcels>, is_cheapest: Bool }
+
+// How many of an item a household finds when it opens these parcels.
+pub spec fn unpacked(parcels: [Parcels], item: Item) -> Int {
+  parcels.sum(some_parcels => some_parcels.count * (some_parcels.kit.contents.get(item.id) else 0))
+}
+
+pub spec fn is_met(parcels: [Parcels], item: Item, makeup: Makeup) -> Bool {
+  unpacked(parcels, item) * 100 >= goods.entitlement(item, makeup)
+}
+
+pub spec fn is_in_no_kit(item: Item, kits: [Kit]) -> Bool {
+  every kit in kits { (kit.contents.get(item.id) else 0) == 0 }
+}
+
+pub fn allowance_for(items: [Item], kits: [Kit], makeup: Makeup) -> Allowance {
+  claim result.makeup == makeup
+  claim every parcels in result.parcels { kits.has(parcels.kit) and parcels.count > 0 }
+
+  // A household never goes short of anything that some kit holds.
+  claim every item in items {
+    is_met(result.parcels, item, makeup) or is_in_no_kit(item, kits)
+  }
+
+  proposal = search.propose(problem_for(items, kits, makeup))
+  var allowance = Allowance { makeup, parcels: [], is_cheapest: proposal.is_cheapest }
+  for at, kit in kits {
+    count = proposal.counts[at]
+    if count > 0 { allowance.parcels.push(Parcels { kit, count }) }
+  }
+
+  for at, item in items {
+    invariant every done in items[..at] {
+      is_met(allowance.parcels, done, makeup) or is_in_no_kit(done, kits)
+    }
+
+    allowance.make_up_for(item, kits)
+  }
+
+  allowance
+}
+
+fn problem_for(items: [Item], kits: [Kit], makeup: Makeup) -> search.Problem {
+  search.Problem {
+    needs: items.map(item => Int(item.need(makeup))),
+    prices: items.map(item => item.price.units),
+    offers: kits.map(kit => search.Offer {
+      quantities: items.map(item => Int(kit.holds(item))),
+      packing: kit.packing.units,
+    }),
+  }
+}
+
+// The search shouldn't leave anything for this to do. But with it, a mistake in the search can
+// only cost money, and can't leave a household short.
+fn Allowance.make_up_for(edit self, item: Item, kits: [Kit]) {
+  missing = @missing(item)
+  if missing == 0 { return }
+  kit = kits.first_where(kit => kit.holds(item) > 0) else return
+  @parcels.push(Parcels { kit, count: missing.ceil_div(kit.holds(item)) })
+  @is_cheapest = false
+}
+
+pub fn Allowance.given(self, item: Item) -> Int {
+  claim result == unpacked(@parcels, item)
+
+  @parcels.sum(parcels => parcels.count * parcels.kit.holds(item))
+}
+
+pub fn Allowance.missing(self, item: Item) -> Int { max(0, item.need(@makeup) - @given(item)) }
+
+pub fn Allowance.spare(self, item: Item) -> Int {
+  claim result >= 0 and (result == 0 or @missing(item) == 0)
+  claim @given(item) == item.need(@makeup) + result - @missing(item)
+
+  max(0, @given(item) - item.need(@makeup))
+}
+
+pub fn Allowance.covers(self, items: [Item]) -> Bool {
+  // A household is covered just when its parcels hold all that it's entitled to, of every item.
+  claim result == every item in items { is_met(@parcels, item, @makeup) }
+
+  items.all(item => @missing(item) == 0)
+}
+
+pub fn Allowance.count_of(self, kit: Kit) -> Int {
+  @parcels.sum(parcels => if parcels.kit.id == kit.id { parcels.count } else { 0 })
+}
+
+pub fn Allowance.cost(self, items: [Item]) -> Dinars {
+  @parcels.sum(parcels => parcels.kit.price(items) * parcels.count)
+}

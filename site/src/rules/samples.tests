@@ -1,0 +1,42 @@
+// A plan that's small enough to work out by hand.
+import ./goods { Item, Kit, Quantity }
+import ./makeup { Makeup }
+
+pub const blanket = Item { id: 1, name: "Blanket", price: 10, per_person: 1 }
+pub const coat = Item { id: 2, name: "Coat", price: 8, per_child: 1 }
+pub const heater = Item { id: 3, name: "Heater", price: 40, per_home: 1 }
+pub const items: List<Item> = [blanket, coat, heater]
+
+fn holding(contents: [(Item, Quantity)]) -> Map<Int, Quantity> {
+  Map.of(contents, ((item, quantity)) => (item.id, quantity))
+}
+
+// These cost 62, 21 and 8.50.
+pub const home_kit = Kit {
+  id: 4,
+  name: "Home kit",
+  packing: 2,
+  contents: holding([(blanket, 2), (heater, 1)]),
+}
+
+pub const bedding = Kit {
+  id: 5,
+  name: "Bedding",
+  kind: :top_up,
+  packing: 1,
+  contents: holding([(blanket, 2)]),
+}
+
+pub const child_pack = Kit {
+  id: 6,
+  name: "Child pack",
+  kind: :top_up,
+  packing: 0.5,
+  contents: holding([(coat, 1)]),
+}
+
+pub const kits: List<Kit> = [home_kit, bedding, child_pack]
+
+pub const single = Makeup { adults: 1, children: 0 }
+pub const couple = Makeup { adults: 2, children: 0 }
+pub const family = Makeup { adults: 2, children: 3 }
