@@ -19,6 +19,19 @@ pub fn Makeup.with_people(adults: Int, children: Int) -> Makeup? {
   Makeup { adults: valid_adults, children: valid_children }
 }
 
+// The smallest households come first.
+pub const all_makeups: List<Makeup> = List.filled_by(max_people, at => at + 1).flat_map(people => {
+  List.filled_by(people + 1, children => Makeup { adults: people - children, children })
+})
+
+pub proof fn is_listed(makeup: Makeup) {
+  claim all_makeups.has(makeup)
+
+  // The sizes below this one take up 2 + 3 + 4 + … places.
+  spec people = makeup.adults + makeup.children
+  prove all_makeups[people * (people + 1) / 2 - 1 + makeup.children] == makeup by { cases people }
+}
+
 pub fn Makeup.people(self) -> Int { @adults + @children }
 
 pub fn Makeup.label(self) -> Text {

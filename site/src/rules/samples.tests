@@ -1,6 +1,7 @@
 // A plan that's small enough to work out by hand.
 import ./goods { Item, Kit, Quantity }
 import ./makeup { Makeup }
+import ./plan { Count, Plan, Site }
 
 pub const blanket = Item { id: 1, name: "Blanket", price: 10, per_person: 1 }
 pub const coat = Item { id: 2, name: "Coat", price: 8, per_child: 1 }
@@ -40,3 +41,18 @@ pub const kits: List<Kit> = [home_kit, bedding, child_pack]
 pub const single = Makeup { adults: 1, children: 0 }
 pub const couple = Makeup { adults: 2, children: 0 }
 pub const family = Makeup { adults: 2, children: 3 }
+
+fn counted(counts: [(Makeup, Count)]) -> Map<Makeup, Count> { Map.of(counts, pair => pair) }
+
+pub const north = Site { id: 1, name: "North", households: counted([(family, 10), (single, 4)]) }
+pub const south = Site { id: 2, name: "South", households: counted([(couple, 7), (family, 20)]) }
+
+// A family gets a home kit, two lots of bedding and three child packs, for 129.50. The others get
+// a home kit alone. Families and singles have a blanket to spare. It comes to 4,567.
+pub const small_plan = Plan {
+  title: "Small plan",
+  items,
+  kits,
+  sites: [north, south],
+  budget: 5000,
+}

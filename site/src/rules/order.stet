@@ -1,0 +1,95 @@
+// The order for a whole plan, and each site's part of it.
+import ./allowance { Allowance, allowance_for }
+import ./goods { Item, Kit }
+import ./makeup { Makeup, all_makeups, is_listed }
+import ./money
+import ./order_sums { add_up, households_in, parcels_at, parcels_in, sites_add_up }
+import ./plan { Plan, Site }
+
+// All the households that have one makeup, and what each of them gets.
+pub data Group { households: Int, allowance: Allowance }
+
+pub data Order { items: List<Item>, kits: List<Kit>, groups: List<Group> }
+
+pub fn order_for(plan: Plan) -> Order {
+  claim result.items == plan.items and result.kits == plan.kits
+
+  // Every household is in the order, once.
+  claim every makeup: Makeup { households_in(result.groups, makeup) == plan.count(makeup) }
+  claim every group in result.groups { group.households == plan.count(group.allowance.makeup) }
+
+  // What it gets depends on the needs, the kits and its makeup, and on nothing else.
+  claim every group in result.groups {
+    identical(group.allowance, allowance_for(plan.items, plan.kits, group.allowance.makeup))
+  }
+
+  // The sites' packing lists add up to the order.
+  claim every kit: Kit { sites_add_up(plan.sites, result.groups, kit) }
+
+  var groups = List<Group>()
+  for at, makeup in all_makeups {
+    invariant every other: Makeup {
+      households_in(groups, other)
+        == if all_makeups[..at].has(other) { plan.count(other) } else { 0 }
+    }
+
+    prove not all_makeups[..at].has(makeup)
+    households = plan.count(makeup)
+    if households == 0 { continue }
+    groups.push(Group { households, allowance: allowance_for(plan.items, plan.kits, makeup) })
+  }
+
+  prove every makeup: Makeup { all_makeups.has(makeup) } by { is_listed(makeup) }
+  prove every kit: Kit { sites_add_up(plan.sites, groups, kit) } by {
+    add_up(plan.sites, groups, kit)
+  }
+
+  Order { items: plan.items, kits: plan.kits, groups }
+}
+
+// The part of the order that goes to one site.
+pub fn Order.at(self, site: Site) -> Order {
+  claim result.items == @items and result.kits == @kits
+  claim every group in result.groups {
+    group.households == site.count(group.allowance.makeup)
+      and any whole in @groups { identical(group.allowance, whole.allowance) }
+  }
+
+  claim every kit: Kit {
+    parcels_in(result.groups, kit) == parcels_at(site, @groups, kit)
+  }
+
+  var groups = List<Group>()
+  for group in @groups {
+    households = site.count(group.allowance.makeup)
+    if households != 0 {
+      groups.push(Group { households, allowance: group.allowance })
+    }
+  }
+
+  Order { items: @items, kits: @kits, groups }
+}
+
+pub fn Order.count_of(self, kit: Kit) -> Int {
+  claim result == parcels_in(@groups, kit)
+
+  @groups.sum(group => group.households * group.allowance.count_of(kit))
+}
+
+// Households with the same makeup get the same kits, wherever they live.
+pub proof fn same_makeup_same_kits(plan: Plan, here: Site, there: Site) {
+  claim if order_for(plan) returns whole {
+    every one in whole.at(here).groups {
+      every other in whole.at(there).groups {
+        if one.allowance.makeup == other.allowance.makeup {
+          identical(one.allowance, other.allowance)
+        }
+      }
+    }
+  }
+}
+
+// No budget, however small, changes anything in the order.
+pub proof fn budget_changes_nothing(plan: Plan, budget: money.Budget?) {
+  claim order_for(Plan { ..plan, budget }) == order_for(plan)
+}

@@ -1,0 +1,61 @@
+// The sums that the claims in order.stet are about. None of this is built into the page.
+import ./goods { Kit }
+import ./makeup { Makeup }
+import ./order { Group }
+import ./plan { Site }
+
+pub spec fn households_in(groups: [Group], makeup: Makeup) -> Int {
+  groups.sum(group => if group.allowance.makeup == makeup { group.households } else { 0 })
+}
+
+// How many of a kit each household in a group gets.
+spec fn each_gets(group: Group, kit: Kit) -> Int {
+  group.allowance.parcels.sum(parcels => if parcels.kit.id == kit.id { parcels.count } else { 0 })
+}
+
+pub spec fn parcels_in(groups: [Group], kit: Kit) -> Int {
+  groups.sum(group => group.households * each_gets(group, kit))
+}
+
+spec fn living_at(site: Site, group: Group) -> Int { site.count(group.allowance.makeup) }
+
+spec fn sent(site: Site, group: Group, kit: Kit) -> Int {
+  living_at(site, group) * each_gets(group, kit)
+}
+
+pub spec fn parcels_at(site: Site, groups: [Group], kit: Kit) -> Int {
+  groups.sum(group => sent(site, group, kit))
+}
+
+pub spec fn sites_add_up(sites: [Site], groups: [Group], kit: Kit) -> Bool {
+  sites.sum(site => parcels_at(site, groups, kit)) == parcels_in(groups, kit)
+}
+
+// In a table of parcels with a row for each site and a column for each group, the rows have the
+// same total as the columns.
+pub proof fn add_up(sites: [Site], groups: [Group], kit: Kit) {
+  require every group in groups {
+    group.households == sites.sum(site => living_at(site, group))
+  }
+
+  claim sites_add_up(sites, groups, kit)
+
+  prove every group in groups {
+    group.households * each_gets(group, kit) == sites.sum(site => sent(site, group, kit))
+  } by {
+    sum_scaled(
+      sites,
+      each_gets(group, kit),
+      site => living_at(site, group),
+      site => sent(site, group, kit),
+    )
+  }
+
+  sum_by_rows_or_columns(
+    sites,
+    groups,
+    (site, group) => sent(site, group, kit),
+    site => parcels_at(site, groups, kit),
+    group => group.households * each_gets(group, kit),
+  )
+}

@@ -1,0 +1,36 @@
+// Everything that the planner enters.
+import json { Json }
+import ./goods { Item, Kit, Name }
+import ./makeup { Makeup }
+import ./money { Budget }
+
+// These keep the search quick, and every total well inside what an Int holds.
+pub const max_items = 20
+pub const max_kits = 16
+pub const max_sites = 200
+pub const max_households = 1_000_000
+
+pub type Count = Int where 0 <= it <= max_households, "Enter a whole number from 0 to 1,000,000."
+
+pub data Site { key id: Int, name: Name, households: Map<Makeup, Count> = Map() }
+pub Site is Json
+
+pub fn Site.count(self, makeup: Makeup) -> Int { @households.get(makeup) else 0 }
+
+pub fn Site.total(self) -> Int { @households.values().sum(count => Int(count)) }
+
+pub type Items = List<Item> where it.size <= max_items and are_distinct(it.map(item => item.id))
+pub type Kits = List<Kit> where it.size <= max_kits and are_distinct(it.map(kit => kit.id))
+
+pub type Sites = List<Site>
+  where it.size <= max_sites
+    and are_distinct(it.map(site => site.id))
+    and it.sum(site => site.total()) <= max_households
+
+fn are_distinct(ids: [Int]) -> Bool { Set.of(ids).size == ids.size }
+
+pub data Plan { title: Name, items: Items, kits: Kits, sites: Sites, budget: Budget? = none }
+pub Plan is Json
+
+// How many households have this makeup, at all the sites together.
+pub fn Plan.count(self, makeup: Makeup) -> Int { @sites.sum(site => site.count(makeup)) }
