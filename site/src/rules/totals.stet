@@ -1,0 +1,89 @@
+// The figures that the page shows for an order, or for one site's part of it.
+import ./allowance { is_met }
+import ./goods { Item, Kit }
+import ./money { Dinars }
+import ./order { Order }
+
+pub data KitLine { kit: Kit, count: Int, price: Dinars, cost: Dinars }
+
+// Kits that nobody gets are left out.
+pub fn kit_lines(order: Order) -> List<KitLine> {
+  lines = order.kits.map(kit => {
+    (count, price) = (order.count_of(kit), kit.price(order.items))
+    KitLine { kit, count, price, cost: price * count }
+  })
+
+  lines.filter(line => line.count > 0)
+}
+
+// What's spare and what's missing are counted household by household, since one family's spare
+// blanket doesn't warm another.
+pub data ItemLine { item: Item, needed: Int, given: Int, spare: Int, missing: Int, cost: Dinars }
+
+pub fn item_lines(order: Order) -> List<ItemLine> {
+  order.items.map(item => item_line(order, item))
+}
+
+fn item_line(order: Order, item: Item) -> ItemLine {
+  claim result.given == result.needed + result.spare - result.missing
+
+  var needed = 0, given = 0, spare = 0, missing = 0
+  for group in order.groups {
+    needed += group.households * item.need(group.allowance.makeup)
+    given += group.households * group.allowance.given(item)
+    spare += group.households * group.allowance.spare(item)
+    missing += group.households * group.allowance.missing(item)
+  }
+
+  ItemLine { item, needed, given, spare, missing, cost: item.price * given }
+}
+
+pub data Totals {
+  households: Int,
+  people: Int,
+  covered: Int,
+  parcels: Int,
+  spare: Int,
+  missing: Int,
+  cost: Dinars,
+  spare_cost: Dinars,
+  packing_cost: Dinars,
+}
+
+pub fn totals_of(order: Order) -> Totals {
+  // A household counts as covered just when its parcels meet every need.
+  claim result.covered == order.groups.sum(group => {
+    (parcels, makeup) = (group.allowance.parcels, group.allowance.makeup)
+    if every item in order.items { is_met(parcels, item, makeup) } { group.households } else { 0 }
+  })
+
+  (kits, items) = (kit_lines(order), item_lines(order))
+  covered = order.groups.filter(group => group.allowance.covers(order.items))
+  Totals {
+    households: order.groups.sum(group => group.households),
+    people: order.groups.sum(group => group.households * group.allowance.makeup.people()),
+    covered: covered.sum(group => group.households),
+    parcels: kits.sum(line => line.count),
+    spare: items.sum(line => line.spare),
+    missing: items.sum(line => line.missing),
+    cost: kits.sum(line => line.cost),
+    spare_cost: items.sum(line => line.item.price * line.spare),
+    packing_cost: kits.sum(line => line.kit.packing * line.count),
+  }
+}
+
+// The cost of the goods that meet a need.
+pub fn Totals.needed_cost(self) -> Dinars { @cost - @spare_cost - @packing_cost }
+
+pub type Funding = no_budget | enough(left: Dinars) | short(gap: Dinars)
+
+pub fn funding(cost: Dinars, budget: money.Budget?) -> Funding {
+  claim match result {
+    :no_budget => budget is none
+    :enough(left) => left >= 0 and budget is some(amount) and amount == cost + left
+    :short(gap) => gap > 0 and budget is some(amount) and amount + gap == cost
+  }
+
+  amount = budget else return :no_budget
+  if cost > amount { :short(cost - amount) } else { :enough(amount - cost) }
+}

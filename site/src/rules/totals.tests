@@ -1,0 +1,94 @@
+import random
+import ./example { example_plan }
+import ./makeup { Makeup, all_makeups }
+import ./order { order_for }
+import ./plan { Plan, Site }
+import ./samples { bedding, home_kit, small_plan }
+
+test "the small plan's totals" {
+  totals = totals_of(order_for(small_plan))
+  expect totals == Totals {
+    households: 41,
+    people: 168,
+    covered: 41,
+    parcels: 191,
+    spare: 34,
+    missing: 0,
+    cost: 4567,
+    spare_cost: 340,
+    packing_cost: 187,
+  }
+
+  expect totals.needed_cost() == 4040
+}
+
+test "without child packs, the families aren't covered" {
+  order = order_for(Plan { ..small_plan, kits: [home_kit, bedding] })
+  expect item_lines(order).map(line => (line.needed, line.given, line.spare, line.missing))
+    == [(168, 202, 34, 0), (90, 0, 0, 90), (41, 41, 0, 0)]
+  expect (totals_of(order).covered, totals_of(order).missing) == (11, 90)
+}
+
+test "a budget is short if it lacks a single piastre" {
+  expect funding(4567, 4567) == :enough(0)
+  expect funding(4567, 4566.99) == :short(0.01)
+  expect funding(4567, 0) == :short(4567)
+  expect funding(4567, none) == :no_budget
+}
+
+test "the example is covered, and each of its searches finishes" {
+  order = order_for(example_plan)
+  expect order.groups.all(group => group.allowance.is_cheapest)
+  expect totals_of(order).covered == example_plan.sites.sum(site => site.total())
+}
+
+test "the cost is the same by kit, by item, by household and by site" (seed: u32) {
+  plan = scrambled_example(seed)
+  order = order_for(plan)
+  totals = totals_of(order)
+  expect totals.cost == item_lines(order).sum(line => line.cost) + totals.packing_cost
+  expect totals.cost
+    == order.groups.sum(group => group.allowance.cost(plan.items) * group.households)
+  expect totals.cost == plan.sites.sum(site => totals_of(order.at(site)).cost)
+  expect (totals.missing == 0) == (totals.covered == totals.households)
+}
+
+fn scrambled_example(seed: u32) -> Plan {
+  var rng = random.new(seed), kits = List<Kit>(), sites = List<Site>()
+  for kit in example_plan.kits[..rng.below(5)] {
+    contents = Map.of(example_plan.items, item => (item.id, goods.Quantity(rng.below(3))))
+    kits.push(Kit { ..kit, contents })
+  }
+
+  for id in 0..3 {
+    var site = Site { id, name: "Site" }
+    for _ in 0..3 { site.households[all_makeups[rng.below(20)]] = rng.below(100) }
+    sites.push(site)
+  }
+
+  Plan { ..example_plan, kits, sites }
+}
+
+test "the dearest order that the limits allow is still exact" {
+  items = List.filled_by(20, id => Item {
+    id,
+    name: "Item",
+    price: 999.99,
+    per_person: 50,
+    per_child: 50,
+    per_home: 50,
+  })
+
+  // Each kit is the only source of one item, and is stuffed with ten others.
+  kits = List.filled_by(10, id => {
+    var kit = Kit { id, name: "Kit", packing: 999.99 }
+    for item in 10..20 { kit.contents[item] = 99 }
+    kit.contents[id] = 1
+    kit
+  })
+
+  var site = Site { id: 1, name: "Site" }
+  site.households[Makeup { adults: 0, children: 12 }] = 1_000_000
+  totals = totals_of(order_for(Plan { title: "Dear", items, kits, sites: [site] }))
+  expect totals.cost.units == 1_000_000 * 10 * 1250 * 992 * 99_999
+}
