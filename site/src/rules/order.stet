@@ -76,6 +76,11 @@ pub fn Order.count_of(self, kit: Kit) -> Int {
   @groups.sum(group => group.households * group.allowance.count_of(kit))
 }
 
+// How many households lack some of this item.
+pub fn Order.short_of(self, item: Item) -> Int {
+  @groups.sum(group => if group.allowance.missing(item) > 0 { group.households } else { 0 })
+}
+
 // Households with the same makeup get the same kits, wherever they live.
 pub proof fn same_makeup_same_kits(plan: Plan, here: Site, there: Site) {
   claim if order_for(plan) returns whole {

@@ -1,0 +1,13 @@
+// Steps that the page tests share.
+import json
+import test_tabs { BrowserTab, css, open_blank_tab }
+import ../rules/plan { Plan }
+
+pub fn open_with(start: Plan) -> BrowserTab {
+  tab = open_blank_tab()
+  tab.store(:local, "winter-kits", json.encode(start))
+  tab.visit("/")
+  tab
+}
+
+pub fn rows(tab: BrowserTab, table: Str) -> List<Text> { tab.texts(css("{table} tbody tr")) }

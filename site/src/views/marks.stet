@@ -1,0 +1,42 @@
+// Small drawings that several screens share.
+import icons { Icon }
+import ../rules/allowance { Parcels }
+import ../rules/goods { Kit }
+import ../rules/makeup { Makeup }
+
+// A kit has the same color everywhere. It's solid for a standard kit, and pale for a top-up.
+pub view KitMark(kit: Kit) {
+  <span class="kit-mark kit-color-{kit.id.floor_mod(8)}" class.top-up={kit.kind == :top_up}>
+    <Icon name={if kit.kind == :top_up { icons.package_plus } else { icons.package }}/>
+  </span>
+}
+
+pub view KitName(kit: Kit) {
+  <span class="kit-name"><KitMark kit={kit}/>{kit.name}</span>
+}
+
+pub view ParcelList(parcels: [Parcels]) {
+  <span class="parcels">
+    for at, each_kit in parcels key at {
+      if at > 0 { <span class="plus">" + "</span> }
+      <span class="kit-name">
+        <KitMark kit={each_kit.kit}/>"{each_kit.count} × {each_kit.kit.name}"
+      </span>
+    }
+    if parcels.is_empty() { <span class="muted">"Nothing"</span> }
+  </span>
+}
+
+pub view People(makeup: Makeup) {
+  <span class="people" aria-hidden="true">
+    for _ in 0..makeup.adults { <Person is_child={false}/> }
+    for _ in 0..makeup.children { <Person is_child={true}/> }
+  </span>
+}
+
+view Person(is_child: Bool) {
+  <svg viewBox="0 0 10 20" class={if is_child { "child" } else { "adult" }}>
+    <circle cx="5" cy="3.5" r="3"/>
+    <path d="M0.5 20v-8a4.5 4.5 0 0 1 9 0v8z"/>
+  </svg>
+}

@@ -1,0 +1,23 @@
+import ../workspace
+import ./order_tables { ItemTable, KitTable }
+import ./summary { Summary }
+import ./words { counted, households }
+
+pub view OrderScreen() {
+  live people = counted(workspace.figures.people, "person", "people")
+  live sites = counted(workspace.current.sites.size, "site", "sites")
+
+  <hgroup>
+    <h1>"Winter supplies for {households(workspace.figures.households)}"</h1>
+    <p>"{@people} at {@sites}. Each type of household gets a low-cost mix of kits."</p>
+  </hgroup>
+  <Summary/>
+  <div class="order-tables">
+    <section class="panel stack">
+      <h2>"Kits to pack"</h2><KitTable of={workspace.whole_order}/>
+    </section>
+    <section class="panel stack">
+      <h2>"Goods to buy"</h2><ItemTable of={workspace.whole_order}/>
+    </section>
+  </div>
+}

@@ -1,0 +1,47 @@
+import test_tabs { css, open_tab }
+import ../rules/plan { Plan }
+import ../rules/samples { bedding, home_kit, small_plan }
+import ./browsing { open_with, rows }
+
+with test_tabs
+
+test "a first visit shows the example" {
+  expect open_tab("/").texts(css("h1")) == ["Winter supplies for 1,861 households"]
+}
+
+test "the order shows its totals, its kits and its goods" {
+  tab = open_with(small_plan)
+  expect tab.is_visible(
+    "168 people at 2 sites. Each type of household gets a low-cost mix of kits."
+  )
+  expect tab.texts(css(".figures dd")) == [
+    "JD 4,567.00", "for 191 parcels",
+    "JD 5,000.00", "JD 433.00 left over",
+    "34 items", "worth JD 340.00",
+    "41 of 41", "every listed need is met",
+  ]
+  expect rows(tab, "#kit-table")
+    == ["Home kit 41 62.00 2,542.00", "Bedding 60 21.00 1,260.00", "Child pack 90 8.50 765.00"]
+  expect rows(tab, "#item-table")
+    == ["Blanket 168 202 34 – 2,020.00", "Coat 90 90 – – 720.00", "Heater 41 41 – – 1,640.00"]
+  expect tab.count(css(".alert")) == 0
+}
+
+test "the bar draws each part of the cost against the budget" {
+  tab = open_with(small_plan)
+  expect tab.texts(css(".legend li"))
+    == ["Needed goods JD 4,040.00", "Surplus JD 340.00", "Packing JD 187.00"]
+  expect tab.attribute(css(".part.needed"), "style") == "width: 80.8%;"
+  expect tab.attribute(css(".part.spare"), "style") == "width: 6.8%;"
+  expect tab.attribute(css(".part.packing"), "style") == "width: 3.74%;"
+  expect tab.attribute(css(".beyond-budget"), "style") == "left: 100%;"
+}
+
+test "a need that no kit meets is shown, and its households aren't counted as covered" {
+  tab = open_with(Plan { ..small_plan, kits: [home_kit, bedding] })
+  expect tab.texts(css(".figures dd"))[6..] == ["11 of 41", "90 items missing"]
+  expect rows(tab, "#item-table")[1] == "Coat 90 0 – 90 0.00"
+  expect tab.texts(css(".alert")) == [
+    "Coat isn't in any kit. That leaves 30 households short of 90 in all, which the cost doesn't include.",
+  ]
+}

@@ -1,0 +1,103 @@
+// The kits to pack and the goods to buy, for the whole order or for one site.
+import fields
+import extra/data_table { column }
+import ../rules/money { Dinars }
+import ../rules/order { Order }
+import ../rules/totals { item_lines, kit_lines }
+import ./marks { KitName }
+import ./words { amount, count_or_dash }
+
+data KitRow { id: Int, name: Text, count: Int, price: Dinars, cost: Dinars }
+KitRow is fields.Fields
+
+pub view KitTable(of: Order) {
+  live rows = kit_lines(of).map(line => {
+    KitRow {
+      id: line.kit.id,
+      name: line.kit.name,
+      count: line.count,
+      price: line.price,
+      cost: line.cost,
+    }
+  })
+
+  live columns = [
+    column("name", "Kit"),
+    column("count", "Parcels"),
+    column("price", "JD each"),
+    column("cost", "JD in all"),
+  ]
+  live table = data_table.table(@rows, row => "{row.id}", @columns)
+
+  <data_table.Table
+    table={@table}
+    label="Kits to pack"
+    empty="No kits are needed yet."
+    cards={false}
+    id="kit-table"
+  >
+    view cell(row, field) {
+      match field {
+        "name" => if of.kits.first_where(kit => kit.id == row.id) is some(kit) {
+          <KitName kit={kit}/>
+        }
+        "count" => "{row.count.with_commas()}"
+        "price" => "{amount(row.price)}"
+        else => "{amount(row.cost)}"
+      }
+    }
+  </data_table.Table>
+}
+
+data ItemRow {
+  id: Int,
+  name: Text,
+  needed: Int,
+  given: Int,
+  spare: Int,
+  missing: Int,
+  cost: Dinars,
+}
+
+ItemRow is fields.Fields
+
+pub view ItemTable(of: Order) {
+  live rows = item_lines(of).map(line => ItemRow {
+    id: line.item.id,
+    name: line.item.name,
+    needed: line.needed,
+    given: line.given,
+    spare: line.spare,
+    missing: line.missing,
+    cost: line.cost,
+  })
+
+  live columns = [
+    column("name", "Item"),
+    column("needed", "Needed"),
+    column("given", "To buy"),
+    column("spare", "Surplus"),
+    column("missing", "Missing"),
+    column("cost", "JD in all"),
+  ]
+  live table = data_table.table(@rows, row => "{row.id}", @columns)
+
+  <data_table.Table
+    table={@table}
+    label="Goods to buy"
+    empty="No needs are listed yet."
+    cards={false}
+    id="item-table"
+  >
+    view cell(row, field) {
+      match field {
+        "name" => "{row.name}"
+        "needed" => "{row.needed.with_commas()}"
+        "given" => <b>{row.given.with_commas()}</b>
+        "spare" => <span class.warning={row.spare > 0}>{count_or_dash(row.spare)}</span>
+        "missing" => <span class.danger={row.missing > 0}>{count_or_dash(row.missing)}</span>
+        else => "{amount(row.cost)}"
+      }
+    }
+  </data_table.Table>
+}
