@@ -40,3 +40,11 @@ view Person(is_child: Bool) {
     <path d="M0.5 20v-8a4.5 4.5 0 0 1 9 0v8z"/>
   </svg>
 }
+
+pub view Coverage(is_covered: Bool) {
+  if is_covered {
+    <span class="badge success"><Icon name={icons.check}/>"Covered"</span>
+  } else {
+    <span class="badge danger"><Icon name={icons.triangle_alert}/>"Not covered"</span>
+  }
+}

@@ -1,4 +1,5 @@
 import ../workspace
+import ./household_types { HouseholdTypes }
 import ./order_tables { ItemTable, KitTable }
 import ./summary { Summary }
 import ./words { counted, households }
@@ -20,4 +21,13 @@ pub view OrderScreen() {
       <h2>"Goods to buy"</h2><ItemTable of={workspace.whole_order}/>
     </section>
   </div>
+  <section class="panel stack">
+    <hgroup>
+      <h2>"Who gets what"</h2>
+      <p>
+        "Households with the same makeup get the same kits at every site. Choose one to unpack its parcels."
+      </p>
+    </hgroup>
+    <HouseholdTypes of={workspace.whole_order}/>
+  </section>
 }

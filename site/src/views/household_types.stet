@@ -1,0 +1,79 @@
+// What each type of household gets.
+import fields
+import extra/data_table { column }
+import ../rules/makeup { Makeup }
+import ../rules/money { Dinars }
+import ../rules/order { Group, Order }
+import ./allowance_dialog { AllowanceDialog }
+import ./marks { Coverage, ParcelList, People }
+import ./words { amount, count_or_dash }
+
+// `at` is the group's place in the order, which has the smallest households first. `rank` sorts
+// the same way, and is text so that its column is aligned as text.
+data Row {
+  at: Size,
+  rank: Text,
+  label: Text,
+  households: Int,
+  cost: Dinars,
+  spare: Int,
+  status: Text,
+}
+
+Row is fields.Fields
+
+fn row_for(whole: Order, at: Size) -> Row {
+  Group { households, allowance } = whole.groups[at]
+  Row {
+    at,
+    rank: at.zero_pad(2),
+    label: allowance.makeup.label(),
+    households,
+    cost: allowance.cost(whole.items),
+    spare: whole.items.sum(item => allowance.spare(item)),
+    status: if allowance.covers(whole.items) { "Covered" } else { "Not covered" },
+  }
+}
+
+pub view HouseholdTypes(of: Order) {
+  var opened: Makeup? = none
+
+  live rows = List.filled_by(of.groups.size, at => row_for(of, at))
+  live columns = [
+    column("rank", "Household", width: 270, cell_class: "card-top"),
+    column("households", "How many", width: 110),
+    column("kits", "Each one gets", cell_class: "wrap", has_data: false),
+    column("cost", "JD each", width: 95),
+    column("spare", "Surplus each", width: 125),
+    column("status", "Needs", width: 135),
+  ]
+  var query = data_table.Query { page_size: 100 }
+  live table = data_table.table(@rows, row => row.label, @columns, @query, on.query: @query = value)
+
+  <data_table.Table
+    table={@table}
+    label="Household types"
+    empty="No households have been entered yet."
+    id="type-table"
+  >
+    view cell(row, field) {
+      group = of.groups.get(row.at) else return
+      match field {
+        "rank" => <button
+          class="link row-link household"
+          on.click={@opened = group.allowance.makeup}
+        >
+          <People makeup={group.allowance.makeup}/>{row.label}
+        </button>
+        "households" => "{row.households.with_commas()}"
+        "kits" => <ParcelList parcels={group.allowance.parcels}/>
+        "cost" => "{amount(row.cost)}"
+        "spare" => <span class.warning={row.spare > 0}>{count_or_dash(row.spare)}</span>
+        else => <Coverage is_covered={group.allowance.covers(of.items)}/>
+      }
+    }
+  </data_table.Table>
+  if of.groups.first_where(group => group.allowance.makeup == @opened) is some(group) {
+    <AllowanceDialog group={group} items={of.items} on.close={@opened = none}/>
+  }
+}
