@@ -21,30 +21,6 @@ body { background: var(--paper); }
 h1 { font-size: clamp(1.5rem, 3.4vw, 2.2rem); }
 h2 { font-family: var(--font-heading); font-size: 1.35rem; }
 
-.masthead {
-  position: relative;
-  display: flex;
-  align-items: center;
-  gap: 0.5rem 1rem;
-  padding: 0.8rem var(--gutter) calc(0.8rem + 12px);
-  background: var(--night);
-  color: white;
-}
-
-/* The lower edge is woven like a Bedouin blanket's. */
-.masthead::after {
-  content: "";
-  position: absolute;
-  inset: auto 0 0;
-  height: 12px;
-  border-block: 2px solid #e3a62f;
-  background: conic-gradient(from 135deg at 50% 0, #f6f2ea 90deg, #b8452f 0) 0 0 / 16px 8px;
-  box-sizing: border-box;
-}
-
-.wordmark { display: flex; flex: none; align-items: center; gap: 0.5rem; font: 700 1.4rem var(--font-heading); }
-.wordmark svg { width: 1.5rem; height: 1.5rem; color: #a9dcef; }
-
 .screen { display: grid; grid-template-columns: minmax(0, 1fr); gap: 1.25rem; padding: 1.75rem var(--gutter) 4rem; }
 
 .panel {
@@ -55,6 +31,11 @@ h2 { font-family: var(--font-heading); font-size: 1.35rem; }
   border-radius: 0.75rem;
   background: var(--card);
 }
+
+/* A field that reads as text until it's pointed at. */
+input.quiet { border-color: transparent; background: none; box-shadow: none; text-overflow: ellipsis; }
+input.quiet:hover { border-color: var(--input); }
+input:invalid { border-color: var(--destructive); }
 
 .legend { display: flex; flex-wrap: wrap; gap: 0.25rem 1.5rem; margin: 0; padding: 0; list-style: none; color: var(--muted-foreground); }
 .legend li { margin: 0; }

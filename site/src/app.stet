@@ -1,15 +1,41 @@
-import icons { Icon }
 import site
+import widgets/shortcuts
+import widgets/toasts
+import ./views/masthead { Masthead }
 import ./views/order_screen { OrderScreen }
+import ./workspace
 
 // The built page works from any folder.
 const config = site.Config { base: "./" }
 
+type Shortcut = undo | redo
+
+const commands = [
+  shortcuts.Command { id: Shortcut.undo, label: "Undo", keys: "mod+z" },
+  shortcuts.Command { id: Shortcut.redo, label: "Redo", keys: "mod+shift+z" },
+]
+
 view Page() {
-  <div class="app">
-    <header class="masthead">
-      <span class="wordmark"><Icon name={icons.snowflake}/>"Winter Kits"</span>
-    </header>
-    <main class="screen"><OrderScreen/></main>
+  var listener = shortcuts.Listener()
+
+  fn press(key: KeyEvent) {
+    shortcut = @listener.press(key, commands) else return
+    match shortcut {
+      :undo => workspace.undo_change()
+      :redo => workspace.redo_change()
+    }
+  }
+
+  <div on.keydown={press(event)}>
+    <Masthead/>
+    <main class="screen">
+      if workspace.is_unreadable {
+        <p class="alert danger" role="alert">
+          "The plan that was saved in this browser couldn't be read, so this is the example."
+        </p>
+      }
+      <OrderScreen/>
+    </main>
+    <toasts.ToastList/>
   </div>
 }

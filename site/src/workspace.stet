@@ -1,12 +1,48 @@
-// The plan that's open, and the order that follows from it.
+// The plan that's open, and the order that follows from it. The plan is saved in the browser, and
+// every change to it goes through this file, so that it can be undone.
 import storage
+import extra/undo
+import widgets/toasts
 import ./rules/example { example_plan }
 import ./rules/order { order_for }
+import ./rules/plan { Plan }
+import ./rules/refusal { Refusal }
 import ./rules/totals { totals_of }
 
-live saved = storage.slot("winter-kits", example_plan)
+var history = undo.History<Plan>.new(max_steps: 200)
+
+// Undoing past another tab's change would erase it.
+live saved = storage.slot("winter-kits", example_plan, on.outside_change: @history.clear())
 
 pub live current = @saved.value
+pub live is_unreadable = @saved.is_unreadable
+pub live can_undo = @history.can_undo()
+pub live can_redo = @history.can_redo()
+
 pub live whole_order = order_for(@current)
 pub live figures = totals_of(@whole_order)
 pub live funding = totals.funding(@figures.cost, @current.budget)
+
+// Makes a change as one step, or else tells the planner why it can't be made.
+pub fn change(make_change: pure fn(edit Plan) fails Refusal) {
+  before = @saved.change(draft => {
+    unchanged = copy draft
+    make_change(edit draft)
+    unchanged
+  }) catch refused {
+    toasts.show(refused.message(), kind: :error)
+    return
+  }
+
+  if before != @current { @history.record(before) }
+}
+
+pub fn undo_change() {
+  var restored = copy @current
+  if @history.undo(edit restored) { @saved.set(restored) }
+}
+
+pub fn redo_change() {
+  var restored = copy @current
+  if @history.redo(edit restored) { @saved.set(restored) }
+}

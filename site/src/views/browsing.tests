@@ -11,3 +11,8 @@ pub fn open_with(start: Plan) -> BrowserTab {
 }
 
 pub fn rows(tab: BrowserTab, table: Str) -> List<Text> { tab.texts(css("{table} tbody tr")) }
+
+pub fn enter(tab: BrowserTab, field: Str, text: Str) {
+  tab.type(field, text)
+  tab.press("enter")
+}

@@ -1,7 +1,7 @@
 import test_tabs { css, open_tab }
 import ../rules/plan { Plan }
 import ../rules/samples { bedding, home_kit, small_plan }
-import ./browsing { open_with, rows }
+import ./browsing { enter, open_with, rows }
 
 with test_tabs
 
@@ -16,7 +16,7 @@ test "the order shows its totals, its kits and its goods" {
   )
   expect tab.texts(css(".figures dd")) == [
     "JD 4,567.00", "for 191 parcels",
-    "JD 5,000.00", "JD 433.00 left over",
+    "JD", "JD 433.00 left over",
     "34 items", "worth JD 340.00",
     "41 of 41", "every listed need is met",
   ]
@@ -44,4 +44,22 @@ test "a need that no kit meets is shown, and its households aren't counted as co
   expect tab.texts(css(".alert")) == [
     "Coat isn't in any kit. That leaves 30 households short of 90 in all, which the cost doesn't include.",
   ]
+}
+
+test "a short budget shows its gap, and changes nobody's kits" {
+  tab = open_with(small_plan)
+  before = rows(tab, "table")
+  enter(tab, "Budget", "2283.50")
+  expect tab.is_visible("JD 2,283.50 short")
+  expect tab.texts(css(".alert b")) == ["The budget is JD 2,283.50 short."]
+  expect tab.attribute(css(".beyond-budget"), "style") == "left: 50%;"
+  expect rows(tab, "table") == before and before.size == 9
+}
+
+test "the budget can be left blank, but can't be negative" {
+  tab = open_with(small_plan)
+  enter(tab, "Budget", "-5")
+  expect tab.is_visible("JD 433.00 left over")
+  enter(tab, "Budget", "")
+  expect tab.is_visible("enter one to see any gap") and tab.count(css(".beyond-budget")) == 0
 }

@@ -17,6 +17,9 @@
   letter-spacing: -0.02em;
 }
 
+.budget { display: flex; align-items: center; gap: 0.3em; }
+.budget input { width: 7.5em; min-width: 0; height: 2.4rem; padding: 0 0.3em; font: inherit; letter-spacing: inherit; }
+
 .cost-bar { position: relative; display: flex; height: 1.75rem; margin-top: 1.25rem; background: var(--secondary); }
 .part { transition: width 0.25s; }
 .needed { background: var(--needed); }

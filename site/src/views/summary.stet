@@ -39,11 +39,18 @@ pub view Summary() {
 view BudgetFigure() {
   <div>
     <dt>"Budget"</dt>
-    <dd>
-      if workspace.current.budget is some(budget) { {jd(budget)} }
+    <dd class="budget">
+      "JD"
+      <input
+        aria-label="Budget"
+        inputmode="decimal"
+        placeholder="Not set"
+        value={workspace.current.budget}
+        on.change={workspace.change(draft => draft.budget = value)}
+      />
     </dd>
     match workspace.funding {
-      :no_budget => <dd>"none is set"</dd>
+      :no_budget => <dd>"enter one to see any gap"</dd>
       :enough(left) => <dd class="success">"{jd(left)} left over"</dd>
       :short(gap) => <dd class="danger">"{jd(gap)} short"</dd>
     }
