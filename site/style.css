@@ -6,6 +6,7 @@
   --font-size: 15px;
   --font-heading: "Iowan Old Style", Charter, Georgia, "Liberation Serif", serif;
   --paper: light-dark(#f6f2ea, #131618);
+  --background: var(--card);
   --night: #14303d;
   --warm: light-dark(#c2612f, #e8935f);
   --needed: light-dark(#24708c, #4ba0bf);
@@ -23,8 +24,10 @@ h2 { font-family: var(--font-heading); font-size: 1.35rem; }
 
 .screen { display: grid; grid-template-columns: minmax(0, 1fr); gap: 1.25rem; padding: 1.75rem var(--gutter) 4rem; }
 
+.screen-head { display: flex; flex-wrap: wrap; align-items: center; gap: 0.5rem; }
+.screen-head hgroup { flex: 1 1 24rem; }
+
 .panel {
-  --background: var(--card);
   min-width: 0;
   padding: clamp(0.9rem, 2vw, 1.4rem);
   border: 1px solid var(--border);
@@ -35,6 +38,7 @@ h2 { font-family: var(--font-heading); font-size: 1.35rem; }
 /* A field that reads as text until it's pointed at. */
 input.quiet { border-color: transparent; background: none; box-shadow: none; text-overflow: ellipsis; }
 input.quiet:hover { border-color: var(--input); }
+input.name { margin-left: -0.4rem; padding-inline: 0.4rem; font: 700 1.3rem var(--font-heading); }
 input:invalid { border-color: var(--destructive); }
 
 .legend { display: flex; flex-wrap: wrap; gap: 0.25rem 1.5rem; margin: 0; padding: 0; list-style: none; color: var(--muted-foreground); }
@@ -45,3 +49,8 @@ input:invalid { border-color: var(--destructive); }
 .order-tables { display: flex; flex-wrap: wrap; gap: 1.25rem; }
 .order-tables > * { flex: 1 1 27rem; }
 .order-tables > :last-child { flex-basis: 38rem; }
+
+#household-grid table { table-layout: fixed; min-width: 52rem; }
+#household-grid :is(td, th) { height: auto; padding: 2px; border: 0; box-shadow: none; }
+#household-grid :is(td, th):first-child { width: 6.5rem; }
+#household-grid th:not(:first-child) { text-align: center; }

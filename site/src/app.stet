@@ -1,7 +1,11 @@
 import site
 import widgets/shortcuts
+import widgets/tabs
 import widgets/toasts
+import ./screens
+import ./views/households_screen { HouseholdsScreen }
 import ./views/masthead { Masthead }
+import ./views/screen_bar { ScreenBar }
 import ./views/order_screen { OrderScreen }
 import ./workspace
 
@@ -28,13 +32,19 @@ view Page() {
 
   <div on.keydown={press(event)}>
     <Masthead/>
-    <main class="screen">
-      if workspace.is_unreadable {
-        <p class="alert danger" role="alert">
-          "The plan that was saved in this browser couldn't be read, so this is the example."
-        </p>
-      }
-      <OrderScreen/>
+    <ScreenBar/>
+    <main>
+      <tabs.Panel id="screens" class="screen">
+        if workspace.is_unreadable {
+          <p class="alert danger" role="alert">
+            "The plan that was saved in this browser couldn't be read, so this is the example."
+          </p>
+        }
+        match screens.shown {
+          :order => <OrderScreen/>
+          :households => <HouseholdsScreen/>
+        }
+      </tabs.Panel>
     </main>
     <toasts.ToastList/>
   </div>

@@ -46,10 +46,10 @@ test "two tabs share the plan, and one can't undo over the other's work" {
 
 test "a saved plan that's damaged is reported" {
   tab = open_with(small_plan)
-  expect tab.count(css("main > [role=alert]")) == 0
+  expect tab.count(css(".screen > [role=alert]")) == 0
   tab.store(:local, "winter-kits", "\{")
   tab.reload()
-  expect tab.count(css("main > [role=alert]")) == 1
+  expect tab.count(css(".screen > [role=alert]")) == 1
 }
 
 test "when the browser can't save, the planner is told" {

@@ -23,18 +23,19 @@ pub live whole_order = order_for(@current)
 pub live figures = totals_of(@whole_order)
 pub live funding = totals.funding(@figures.cost, @current.budget)
 
-// Makes a change as one step, or else tells the planner why it can't be made.
-pub fn change(make_change: pure fn(edit Plan) fails Refusal) {
+// Makes a change as one step, or else tells the planner why it can't be made, and returns false.
+pub fn change(make_change: pure fn(edit Plan) fails Refusal) -> ignorable Bool {
   before = @saved.change(draft => {
     unchanged = copy draft
     make_change(edit draft)
     unchanged
   }) catch refused {
     toasts.show(refused.message(), kind: :error)
-    return
+    return false
   }
 
   if before != @current { @history.record(before) }
+  true
 }
 
 pub fn undo_change() {

@@ -1,22 +1,21 @@
 // Why a change to the plan wasn't made.
-import unicode
-import ./goods { Name }
+import ./plan { max_households }
 
-pub type Refusal = blank_name | long_name
+pub type Refusal =
+  | blank_name
+  | long_name
+  | name_taken(name: Text)
+  | too_many(things: Text, limit: Int)
+  | gone
+
+pub const too_many_households = Refusal.too_many("households", max_households)
 
 pub fn Refusal.message(self) -> Text {
   match self {
     :blank_name => "A name can't be blank."
     :long_name => "That name is too long."
+    :name_taken(name) => "“{name}” is already in use."
+    :too_many(things, limit) => "A plan can have up to {limit.with_commas()} {things}."
+    :gone => "That has just been removed from the plan."
   }
 }
-
-pub fn read_name(typed: Str) -> Name {
-  name = unicode.trim(typed)
-  if name.is_empty() { fail Refusal.blank_name }
-  Name.of(name) else fail Refusal.long_name
-}
-
-expect read_name("  مخيم الزعتري ") == "مخيم الزعتري"
-expect read_name("  ") fails Refusal.blank_name
-expect read_name("x".repeat(121)) fails Refusal.long_name

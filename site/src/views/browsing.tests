@@ -16,3 +16,6 @@ pub fn enter(tab: BrowserTab, field: Str, text: Str) {
   tab.type(field, text)
   tab.press("enter")
 }
+
+// The cost, the state of the budget and who's covered, as every screen shows them.
+pub fn ticker(tab: BrowserTab) -> List<Text> { tab.texts(css(".ticker > *")) }

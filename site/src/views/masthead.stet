@@ -1,5 +1,5 @@
 import icons { Icon }
-import ../rules/refusal { read_name }
+import ../rules/names { read_name }
 import ../workspace
 
 pub view Masthead() {

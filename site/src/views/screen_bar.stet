@@ -1,0 +1,34 @@
+// The tabs, and the order's main figures, which stay in view whatever is being edited.
+import widgets/tabs
+import ../screens { Screen }
+import ../workspace
+import ./words { households, jd }
+
+pub view ScreenBar() {
+  live uncovered = workspace.figures.households - workspace.figures.covered
+
+  <nav class="screen-bar">
+    <tabs.Tabs
+      id="screens"
+      aria-label="Screens"
+      items={Screen.all}
+      selected={screens.shown}
+      on.select={screens.show(value)}
+    >
+      view label(screen) { "{screen.label}" }
+    </tabs.Tabs>
+    <p class="ticker" role="status">
+      <b>{jd(workspace.figures.cost)}</b>
+      match workspace.funding {
+        :no_budget => {}
+        :enough(_) => <span class="status success">"Within budget"</span>
+        :short(gap) => <span class="status danger">"{jd(gap)} short"</span>
+      }
+      if @uncovered > 0 {
+        <span class="status danger">"{households(@uncovered)} not covered"</span>
+      } else if workspace.figures.households > 0 {
+        <span class="status success">"All covered"</span>
+      }
+    </p>
+  </nav>
+}
