@@ -36,9 +36,10 @@ h2 { font-family: var(--font-heading); font-size: 1.35rem; }
 }
 
 /* A field that reads as text until it's pointed at. */
-input.quiet { border-color: transparent; background: none; box-shadow: none; text-overflow: ellipsis; }
-input.quiet:hover { border-color: var(--input); }
+input.quiet:not(:focus) { border-color: transparent; background: none; box-shadow: none; text-overflow: ellipsis; }
+input.quiet:hover:not(:focus) { border-color: var(--input); }
 input.name { margin-left: -0.4rem; padding-inline: 0.4rem; font: 700 1.3rem var(--font-heading); }
+input.figure { width: 5.5rem; text-align: right; }
 input:invalid { border-color: var(--destructive); }
 
 .legend { display: flex; flex-wrap: wrap; gap: 0.25rem 1.5rem; margin: 0; padding: 0; list-style: none; color: var(--muted-foreground); }

@@ -6,6 +6,7 @@ import ./screens
 import ./views/households_screen { HouseholdsScreen }
 import ./views/masthead { Masthead }
 import ./views/screen_bar { ScreenBar }
+import ./views/needs_screen { NeedsScreen }
 import ./views/order_screen { OrderScreen }
 import ./workspace
 
@@ -43,6 +44,7 @@ view Page() {
         match screens.shown {
           :order => <OrderScreen/>
           :households => <HouseholdsScreen/>
+          :needs => <NeedsScreen/>
         }
       </tabs.Panel>
     </main>

@@ -4,6 +4,7 @@ import router
 pub table Screen | label: Str {
   order          | "Order"
   households     | "Households"
+  needs          | "Needs"
 }
 
 pub live shown = Screen.from_name(router.query("screen") else "") else :order

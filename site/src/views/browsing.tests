@@ -2,11 +2,12 @@
 import json
 import test_tabs { BrowserTab, css, open_blank_tab }
 import ../rules/plan { Plan }
+import ../screens { Screen }
 
-pub fn open_with(start: Plan) -> BrowserTab {
+pub fn open_with(start: Plan, screen: Screen = :order) -> BrowserTab {
   tab = open_blank_tab()
   tab.store(:local, "winter-kits", json.encode(start))
-  tab.visit("/")
+  tab.visit("/?screen={screen.name}")
   tab
 }
 

@@ -1,0 +1,2 @@
+.sample { justify-content: end; }
+select { width: auto; }

@@ -1,0 +1,107 @@
+// Each item's price, and how much of it a household needs.
+import fields
+import icons { Icon }
+import extra/data_table { column }
+import widgets/toasts
+import ../rules/goods { Item, Kit, Rate }
+import ../rules/item_edits
+import ../rules/makeup { Makeup }
+import ../workspace
+
+data Row { id: Int }
+Row is fields.Fields
+
+pub view NeedsTable(items: [Item], kits: [Kit], sample: Makeup) {
+  live rows = items.map(item => Row { id: item.id })
+  live columns = [
+    column("name", "Item", cell_class: "card-top", has_data: false),
+    column("price", "Price in JD", numeric: true, has_data: false),
+    column("person", "Per person", numeric: true, has_data: false),
+    column("child", "Per child", numeric: true, has_data: false),
+    column("home", "Per home", numeric: true, has_data: false),
+    column("sample", "The sample needs", numeric: true, has_data: false),
+    data_table.actions_column("Remove"),
+  ]
+  live table = data_table.table(@rows, row => "{row.id}", @columns)
+
+  <data_table.Table
+    table={@table}
+    label="Needs"
+    empty="Nothing is listed yet. Add an item, such as a blanket."
+    id="needs-table"
+  >
+    view cell(row, field) {
+      item = items.first_where(other => other.id == row.id) else return
+      match field {
+        "name" => <NameField item={item} is_packed={kits.any(kit => kit.holds(item) > 0)}/>
+        "price" => <input
+          class="figure"
+          aria-label="{item.name} price"
+          inputmode="decimal"
+          value={item.price}
+          on.change={change(item.id, it => it.price = value)}
+        />
+        "person" => <RateField
+          label="{item.name} per person"
+          rate={item.per_person}
+          on.set={change(item.id, it => it.per_person = value)}
+        />
+        "child" => <RateField
+          label="{item.name} per child"
+          rate={item.per_child}
+          on.set={change(item.id, it => it.per_child = value)}
+        />
+        "home" => <RateField
+          label="{item.name} per home"
+          rate={item.per_home}
+          on.set={change(item.id, it => it.per_home = value)}
+        />
+        "sample" => <b class="sample-need">"{item.need(sample)}"</b>
+        else => <button
+          class="ghost icon"
+          aria-label="Remove {item.name}"
+          title="Remove this item"
+          on.click={remove(item)}
+        >
+          <Icon name={icons.trash_2}/>
+        </button>
+      }
+    }
+  </data_table.Table>
+}
+
+fn change(id: Int, make_change: pure fn(edit Item)) {
+  workspace.change(draft => item_edits.change(edit draft, id, make_change))
+}
+
+fn remove(item: Item) {
+  workspace.change(draft => item_edits.remove(edit draft, item.id))
+  toasts.show("Removed {item.name} from the needs and the kits. Undo brings it back.")
+}
+
+view NameField(item: Item, is_packed: Bool) {
+  <span class="item-name">
+    <input
+      id="item-{item.id}"
+      class="quiet"
+      aria-label="Name of {item.name}"
+      dir="auto"
+      value="{item.name}"
+      on.change={workspace.change(draft => item_edits.rename(edit draft, item.id, value))}
+    />
+    if not is_packed { <span class="badge warning">"In no kit"</span> }
+  </span>
+}
+
+// A rate of zero is left blank, so that the others stand out.
+view RateField(label: Str, rate: Rate, on.set: Rate) {
+  live shown: Rate? = if rate == 0 { none } else { rate }
+
+  <input
+    class="figure"
+    aria-label={label}
+    inputmode="decimal"
+    value={@shown}
+    on.change={on.set(value else 0)}
+  />
+}
