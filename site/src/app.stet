@@ -4,6 +4,7 @@ import widgets/tabs
 import widgets/toasts
 import ./screens
 import ./views/households_screen { HouseholdsScreen }
+import ./views/kits_screen { KitsScreen }
 import ./views/masthead { Masthead }
 import ./views/screen_bar { ScreenBar }
 import ./views/needs_screen { NeedsScreen }
@@ -45,6 +46,7 @@ view Page() {
           :order => <OrderScreen/>
           :households => <HouseholdsScreen/>
           :needs => <NeedsScreen/>
+          :kits => <KitsScreen/>
         }
       </tabs.Panel>
     </main>

@@ -5,6 +5,7 @@ pub table Screen | label: Str {
   order          | "Order"
   households     | "Households"
   needs          | "Needs"
+  kits           | "Kits"
 }
 
 pub live shown = Screen.from_name(router.query("screen") else "") else :order

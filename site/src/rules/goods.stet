@@ -58,6 +58,11 @@ pub Kit is Json
 
 pub fn Kit.holds(self, item: Item) -> Quantity { @contents.get(item.id) else 0 }
 
+// A zero isn't stored, so that two kits with the same contents are equal.
+pub fn Kit.put(edit self, item_id: Int, quantity: Quantity) {
+  if quantity == 0 { _ = @contents.swap_remove(item_id) } else { @contents[item_id] = quantity }
+}
+
 pub fn Kit.price(self, items: [Item]) -> Dinars {
   @packing + items.sum(item => item.price * @holds(item))
 }

@@ -1,0 +1,34 @@
+// Changes to the kits.
+import ./goods { Kind, Kit, Quantity }
+import ./money { Price }
+import ./names { numbered_name, read_name, unused_id }
+import ./plan { Plan, max_kits }
+import ./refusal { Refusal }
+
+// The new kit goes last, and is empty.
+pub fn add(edit draft: Plan, kind: Kind) {
+  if draft.kits.size >= max_kits { fail Refusal.too_many("kits and packs", max_kits) }
+  id = unused_id(draft.kits.map(kit => kit.id))
+  word = if kind == :standard { "Kit" } else { "Pack" }
+  draft.kits.push(Kit { id, name: numbered_name(word, draft.kits.map(kit => kit.name)), kind })
+}
+
+pub fn remove(edit draft: Plan, id: Int) { draft.kits.retain(kit => kit.id != id) }
+
+pub fn rename(edit draft: Plan, id: Int, typed: Str) {
+  taken = draft.kits.filter(kit => kit.id != id).map(kit => kit.name)
+  draft.kits[place_of(draft, id)].name = read_name(typed, taken: taken)
+}
+
+pub fn set_packing(edit draft: Plan, id: Int, packing: Price) {
+  draft.kits[place_of(draft, id)].packing = packing
+}
+
+pub fn set_quantity(edit draft: Plan, id: Int, item_id: Int, quantity: Quantity) {
+  at = place_of(draft, id)
+  draft.kits[at].put(item_id, quantity)
+}
+
+fn place_of(draft: Plan, id: Int) -> Size {
+  draft.kits.find_where(kit => kit.id == id) else fail Refusal.gone
+}

@@ -1,0 +1,96 @@
+// One kit's contents, which can be changed a piece at a time.
+import icons { Icon }
+import widgets/toasts
+import ../rules/goods { Item, Kit, Quantity, max_quantity }
+import ../rules/kit_edits
+import ../workspace
+import ./marks { KitMark }
+import ./words { jd }
+
+pub view KitCard(kit: Kit, items: [Item], ordered: Int) {
+  fn remove() {
+    (id, name) = (kit.id, copy kit.name)
+    workspace.change(draft => kit_edits.remove(edit draft, id))
+    toasts.show("Removed {name}. Undo brings it back.")
+  }
+
+  <li class="panel kit">
+    <header>
+      <KitMark kit={kit}/>
+      <input
+        id="kit-{kit.id}"
+        class="quiet name"
+        aria-label="Name of {kit.name}"
+        dir="auto"
+        value="{kit.name}"
+        on.change={workspace.change(draft => kit_edits.rename(edit draft, kit.id, value))}
+      />
+      <button
+        class="ghost icon small"
+        aria-label="Remove {kit.name}"
+        title="Remove"
+        on.click={remove()}
+      >
+        <Icon name={icons.trash_2}/>
+      </button>
+    </header>
+    <ul class="contents">
+      for item in items { <Content kit={kit} item={item}/> }
+    </ul>
+    <label class="packing-cost">
+      "Packing, in JD"
+      <input
+        class="figure"
+        aria-label="Packing for {kit.name}"
+        inputmode="decimal"
+        value={kit.packing}
+        on.change={workspace.change(draft => kit_edits.set_packing(edit draft, kit.id, value))}
+      />
+    </label>
+    <footer>
+      <b>{jd(kit.price(items))}</b>
+      if ordered > 0 {
+        <span class="muted">"{ordered.with_commas()} to pack"</span>
+      } else {
+        <span class="badge">"Nobody gets this"</span>
+      }
+    </footer>
+  </li>
+}
+
+view Content(kit: Kit, item: Item) {
+  live quantity = kit.holds(item)
+
+  fn set(wanted: Int) {
+    valid = Quantity.of(wanted) else return
+    (kit_id, item_id) = (kit.id, item.id)
+    workspace.change(draft => kit_edits.set_quantity(edit draft, kit_id, item_id, valid))
+  }
+
+  <li class.is-absent={@quantity == 0}>
+    <bdi>{item.name}</bdi>
+    <button
+      class="ghost icon small"
+      aria-label="One {item.name} less in {kit.name}"
+      disabled={@quantity == 0}
+      on.click={set(@quantity - 1)}
+    >
+      <Icon name={icons.minus}/>
+    </button>
+    <input
+      class="quiet"
+      aria-label="{item.name} in {kit.name}"
+      inputmode="numeric"
+      value={@quantity}
+      on.change={set(value)}
+    />
+    <button
+      class="ghost icon small"
+      aria-label="One {item.name} more in {kit.name}"
+      disabled={@quantity == max_quantity}
+      on.click={set(@quantity + 1)}
+    >
+      <Icon name={icons.plus}/>
+    </button>
+  </li>
+}

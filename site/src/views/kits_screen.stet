@@ -1,0 +1,45 @@
+import icons { Icon }
+import ../rules/goods { Kind }
+import ../rules/kit_edits
+import ../workspace
+import ./kit_card { KitCard }
+
+pub view KitsScreen() {
+  <hgroup>
+    <h1>"Kits"</h1>
+    <p>"Add a blanket or take one out, and every household's kits are chosen afresh."</p>
+  </hgroup>
+  <div class="shelves">
+    <Shelf kind={:standard} title="Standard kits" add_label="Add a kit"/>
+    <Shelf kind={:top_up} title="Top-up packs" add_label="Add a pack"/>
+  </div>
+}
+
+view Shelf(kind: Kind, title: Str, add_label: Str) {
+  live kits = workspace.current.kits.filter(kit => kit.kind == kind)
+
+  <section class="stack">
+    <header class="row">
+      <h2>{title}</h2>
+      <button class="end" on.click={add_kit(kind)}><Icon name={icons.plus}/>{add_label}</button>
+    </header>
+    if @kits.is_empty() {
+      <p class="panel empty">"There are none yet."</p>
+    } else {
+      <ul class="shelf">
+        for kit in @kits {
+          <KitCard
+            kit={kit}
+            items={workspace.current.items}
+            ordered={workspace.whole_order.count_of(kit)}
+          />
+        }
+      </ul>
+    }
+  </section>
+}
+
+fn add_kit(kind: Kind) {
+  if not workspace.change(draft => kit_edits.add(edit draft, kind)) { return }
+  if workspace.current.kits.last() is some(added) { Window.focus("kit-{added.id}") }
+}
