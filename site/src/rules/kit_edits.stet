@@ -8,7 +8,9 @@ import ./refusal { Refusal }
 // The new kit goes last, and is empty.
 pub fn add(edit draft: Plan, kind: Kind) {
   if draft.kits.size >= max_kits { fail Refusal.too_many("kits and packs", max_kits) }
-  id = unused_id(draft.kits.map(kit => kit.id))
+
+  // A new kit mustn't be taken for an earlier one that was removed.
+  id = unused_id((draft.kits + draft.kits_before()).map(kit => kit.id))
   word = if kind == :standard { "Kit" } else { "Pack" }
   draft.kits.push(Kit { id, name: numbered_name(word, draft.kits.map(kit => kit.name)), kind })
 }

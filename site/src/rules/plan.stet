@@ -29,8 +29,19 @@ pub type Sites = List<Site>
 
 fn are_distinct(ids: [Int]) -> Bool { Set.of(ids).size == ids.size }
 
-pub data Plan { title: Name, items: Items, kits: Kits, sites: Sites, budget: Budget? = none }
+// `earlier_kits` are what changes to the kits are compared with. They have no part in the order.
+pub data Plan {
+  title: Name,
+  items: Items,
+  kits: Kits,
+  sites: Sites,
+  budget: Budget? = none,
+  earlier_kits: Kits? = none,
+}
+
 pub Plan is Json
 
 // How many households have this makeup, at all the sites together.
 pub fn Plan.count(self, makeup: Makeup) -> Int { @sites.sum(site => site.count(makeup)) }
+
+pub fn Plan.kits_before(self) -> List<Kit> { @earlier_kits else @kits }

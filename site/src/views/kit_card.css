@@ -10,3 +10,4 @@ header input { flex: 1; min-width: 0; }
 .is-absent bdi, .is-absent input { color: var(--muted-foreground); font-weight: 400; }
 .packing-cost { justify-content: space-between; font-size: inherit; font-weight: 400; }
 footer { justify-content: space-between; gap: 0.5rem; min-height: 2.2rem; padding-top: 0.55rem; border-top: 1px dashed var(--input); }
+.is-changed { background: var(--warning-soft); }

@@ -3,14 +3,14 @@ import icons { Icon }
 import widgets/toasts
 import ../rules/goods { Item, Kit, Quantity, max_quantity }
 import ../rules/kit_edits
-import ../workspace
+import ../kit_trial
 import ./marks { KitMark }
 import ./words { jd }
 
-pub view KitCard(kit: Kit, items: [Item], ordered: Int) {
+pub view KitCard(kit: Kit, earlier: Kit?, items: [Item], ordered: Int) {
   fn remove() {
     (id, name) = (kit.id, copy kit.name)
-    workspace.change(draft => kit_edits.remove(edit draft, id))
+    kit_trial.change(draft => kit_edits.remove(edit draft, id))
     toasts.show("Removed {name}. Undo brings it back.")
   }
 
@@ -23,7 +23,7 @@ pub view KitCard(kit: Kit, items: [Item], ordered: Int) {
         aria-label="Name of {kit.name}"
         dir="auto"
         value="{kit.name}"
-        on.change={workspace.change(draft => kit_edits.rename(edit draft, kit.id, value))}
+        on.change={kit_trial.change(draft => kit_edits.rename(edit draft, kit.id, value))}
       />
       <button
         class="ghost icon small"
@@ -35,7 +35,9 @@ pub view KitCard(kit: Kit, items: [Item], ordered: Int) {
       </button>
     </header>
     <ul class="contents">
-      for item in items { <Content kit={kit} item={item}/> }
+      for item in items {
+        <Content kit={kit} item={item} earlier={earlier?.holds(item) else 0}/>
+      }
     </ul>
     <label class="packing-cost">
       "Packing, in JD"
@@ -44,7 +46,7 @@ pub view KitCard(kit: Kit, items: [Item], ordered: Int) {
         aria-label="Packing for {kit.name}"
         inputmode="decimal"
         value={kit.packing}
-        on.change={workspace.change(draft => kit_edits.set_packing(edit draft, kit.id, value))}
+        on.change={kit_trial.change(draft => kit_edits.set_packing(edit draft, kit.id, value))}
       />
     </label>
     <footer>
@@ -58,16 +60,16 @@ pub view KitCard(kit: Kit, items: [Item], ordered: Int) {
   </li>
 }
 
-view Content(kit: Kit, item: Item) {
+view Content(kit: Kit, item: Item, earlier: Int) {
   live quantity = kit.holds(item)
 
   fn set(wanted: Int) {
     valid = Quantity.of(wanted) else return
     (kit_id, item_id) = (kit.id, item.id)
-    workspace.change(draft => kit_edits.set_quantity(edit draft, kit_id, item_id, valid))
+    kit_trial.change(draft => kit_edits.set_quantity(edit draft, kit_id, item_id, valid))
   }
 
-  <li class.is-absent={@quantity == 0}>
+  <li class.is-absent={@quantity == 0} class.is-changed={@quantity != earlier}>
     <bdi>{item.name}</bdi>
     <button
       class="ghost icon small"

@@ -1,7 +1,9 @@
 import icons { Icon }
+import ../kit_trial
 import ../rules/goods { Kind }
 import ../rules/kit_edits
 import ../workspace
+import ./effect { Effect }
 import ./kit_card { KitCard }
 
 pub view KitsScreen() {
@@ -9,9 +11,12 @@ pub view KitsScreen() {
     <h1>"Kits"</h1>
     <p>"Add a blanket or take one out, and every household's kits are chosen afresh."</p>
   </hgroup>
-  <div class="shelves">
-    <Shelf kind={:standard} title="Standard kits" add_label="Add a kit"/>
-    <Shelf kind={:top_up} title="Top-up packs" add_label="Add a pack"/>
+  <div class="workshop">
+    <div class="shelves">
+      <Shelf kind={:standard} title="Standard kits" add_label="Add a kit"/>
+      <Shelf kind={:top_up} title="Top-up packs" add_label="Add a pack"/>
+    </div>
+    <aside><Effect/></aside>
   </div>
 }
 
@@ -30,6 +35,7 @@ view Shelf(kind: Kind, title: Str, add_label: Str) {
         for kit in @kits {
           <KitCard
             kit={kit}
+            earlier={kit_trial.earlier_kits.first_where(earlier => earlier.id == kit.id)}
             items={workspace.current.items}
             ordered={workspace.whole_order.count_of(kit)}
           />
@@ -40,6 +46,6 @@ view Shelf(kind: Kind, title: Str, add_label: Str) {
 }
 
 fn add_kit(kind: Kind) {
-  if not workspace.change(draft => kit_edits.add(edit draft, kind)) { return }
+  if not kit_trial.change(draft => kit_edits.add(edit draft, kind)) { return }
   if workspace.current.kits.last() is some(added) { Window.focus("kit-{added.id}") }
 }

@@ -5,7 +5,7 @@ import ../workspace
 import ./words { households, jd }
 
 pub view ScreenBar() {
-  live uncovered = workspace.figures.households - workspace.figures.covered
+  live uncovered = workspace.figures.uncovered()
 
   <nav class="screen-bar">
     <tabs.Tabs

@@ -1,0 +1,41 @@
+// Changes to the kits, and the order as it would be without them. Both orders use today's
+// households, needs and prices, so the difference between them comes from the kits alone.
+import ./rules/order { order_for }
+import ./rules/plan { Plan }
+import ./rules/refusal { Refusal }
+import ./rules/totals { Totals }
+import ./workspace
+
+data Step { before: Totals, after: Plan }
+
+var last_step: Step? = none
+
+pub live earlier_kits = workspace.current.kits_before()
+
+live earlier_plan = Plan { ..workspace.current, kits: @earlier_kits }
+pub live earlier_order = order_for(@earlier_plan)
+
+// The totals before the latest change to a kit, unless anything else has changed since.
+pub live before_last_step: Totals? = if @last_step is some(step)
+    and step.after == workspace.current {
+  step.before
+} else {
+  none
+}
+
+// As `workspace.change`, but the first change also remembers the kits as they were.
+pub fn change(make_change: pure fn(edit Plan) fails Refusal) -> ignorable Bool {
+  before = copy workspace.figures
+  is_made = workspace.change(draft => {
+    earlier = draft.kits_before()
+    make_change(edit draft)
+    draft.earlier_kits = if earlier == draft.kits { none } else { earlier }
+  })
+
+  if is_made { @last_step = Step { before, after: workspace.current } }
+  is_made
+}
+
+pub fn keep() { workspace.change(draft => draft.earlier_kits = none) }
+
+pub fn put_back() { change(draft => draft.kits = draft.kits_before()) }

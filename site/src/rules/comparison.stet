@@ -1,0 +1,50 @@
+// How one set of kits differs from another, and what that does to the order.
+import ./goods { Item, Kit }
+import ./makeup { Makeup }
+import ./order { Order }
+
+// A sentence for each change.
+pub fn differences(before: [Kit], after: [Kit], items: [Item]) -> List<Text> {
+  var found = List<Text>()
+  for kit in after {
+    match before.first_where(earlier => earlier.id == kit.id) {
+      some(earlier) => found.append(changes_within(earlier, kit, items))
+      none => found.push("Added {kit.name}")
+    }
+  }
+
+  for earlier in before {
+    if not after.any(kit => kit.id == earlier.id) { found.push("Removed {earlier.name}") }
+  }
+
+  found
+}
+
+fn changes_within(before: Kit, after: Kit, items: [Item]) -> List<Text> {
+  var found = List<Text>()
+  if before.name != after.name { found.push("Renamed {before.name} to {after.name}") }
+  for item in items {
+    (was, now) = (before.holds(item), after.holds(item))
+    if was != now { found.push("{item.name} in {after.name}: {was} → {now}") }
+  }
+
+  if before.packing != after.packing {
+    found.push("Packing for {after.name}: {before.packing} → {after.packing}")
+  }
+
+  found
+}
+
+// How many households would be handed other parcels, or the same ones in other numbers.
+pub fn reassigned(before: Order, after: Order) -> Int {
+  changed = after.groups.filter(group => {
+    handout(before, group.allowance.makeup) != handout(after, group.allowance.makeup)
+  })
+
+  changed.sum(group => group.households)
+}
+
+fn handout(whole: Order, makeup: Makeup) -> List<(Int, Size)> {
+  group = whole.groups.first_where(group => group.allowance.makeup == makeup) else return []
+  group.allowance.parcels.map(parcels => (parcels.kit.id, parcels.count))
+}

@@ -1,0 +1,89 @@
+// What the changes to the kits have done to the cost, the surplus and who's covered.
+import ../kit_trial
+import ../rules/comparison { differences, reassigned }
+import ../rules/money { Dinars }
+import ../rules/totals { totals_of }
+import ../workspace
+import ./words { amount, households, signed, signed_amount }
+
+pub view Effect() {
+  live changes =
+    differences(kit_trial.earlier_kits, workspace.current.kits, workspace.current.items)
+
+  <section class="panel stack" tabindex="-1">
+    <h2>"Effect of your changes"</h2>
+    if @changes.is_empty() {
+      <p class="muted">
+        "Press + or − on any kit, and you'll see here what that does to the whole order."
+      </p>
+    } else {
+      <BeforeAndAfter/>
+      <LastChange/>
+      <ul class="changes">
+        for at, change in @changes key at { <li>{change}</li> }
+      </ul>
+      <div class="row">
+        <button class="primary" on.click={kit_trial.keep()}>"Keep these kits"</button>
+        <button on.click={kit_trial.put_back()}>"Put them back"</button>
+      </div>
+    }
+  </section>
+}
+
+view BeforeAndAfter() {
+  live before = totals_of(kit_trial.earlier_order)
+  live now = workspace.figures
+  live moved = reassigned(kit_trial.earlier_order, workspace.whole_order)
+
+  <dl class="effects">
+    <MoneyShift label="Cost, in JD" before={@before.cost} now={@now.cost}/>
+    <CountShift label="Surplus items" before={@before.spare} now={@now.spare}/>
+    <MoneyShift label="Surplus, in JD" before={@before.spare_cost} now={@now.spare_cost}/>
+    <CountShift label="Households not covered" before={@before.uncovered()} now={@now.uncovered()}/>
+    if @before.missing + @now.missing > 0 {
+      <CountShift label="Items missing" before={@before.missing} now={@now.missing}/>
+    }
+  </dl>
+  <p class="moved">
+    if @moved == 0 {
+      "Nobody's mix of kits changes."
+    } else {
+      "The mix of kits changes for {households(@moved)}."
+    }
+  </p>
+}
+
+view MoneyShift(label: Str, before: Dinars, now: Dinars) {
+  <div>
+    <dt>{label}</dt>
+    <dd>"{amount(before)} → {amount(now)}"</dd>
+    <dd class="shift" class.success={now < before} class.danger={now > before}>
+      {signed_amount(now - before)}
+    </dd>
+  </div>
+}
+
+view CountShift(label: Str, before: Int, now: Int) {
+  <div>
+    <dt>{label}</dt>
+    <dd>"{before.with_commas()} → {now.with_commas()}"</dd>
+    <dd class="shift" class.success={now < before} class.danger={now > before}>
+      {signed(now - before)}
+    </dd>
+  </div>
+}
+
+// This lets one press be judged by itself. On a phone, it floats over the kits.
+view LastChange() {
+  live now = workspace.figures
+
+  if kit_trial.before_last_step is some(before) {
+    <p class="last-change">
+      "Last change: cost " <b>"JD {signed_amount(@now.cost - before.cost)}"</b>
+      ", surplus items " <b>{signed(@now.spare - before.spare)}</b>
+      if @now.missing != before.missing {
+        ", items missing " <b>{signed(@now.missing - before.missing)}</b>
+      }
+    </p>
+  }
+}

@@ -1,0 +1,90 @@
+import test_tabs { BrowserTab, css, role }
+import ../rules/samples { small_plan }
+import ./browsing { enter, open_with, ticker }
+
+with test_tabs
+
+fn effects(tab: BrowserTab) -> List<Text> { tab.texts(css(".effects > div")) }
+
+fn changes(tab: BrowserTab) -> List<Text> { tab.texts(css(".changes li")) }
+
+fn last_change(tab: BrowserTab) -> List<Text> { tab.texts(css(".last-change b")) }
+
+test "one more blanket shows its effect on the cost and the surplus" {
+  tab = open_with(small_plan, screen: :kits)
+  tab.click("One Blanket more in Bedding")
+  expect effects(tab) == [
+    "Cost, in JD 4,567.00 → 4,237.00 −330.00",
+    "Surplus items 34 → 4 −30",
+    "Surplus, in JD 340.00 → 40.00 −300.00",
+    "Households not covered 0 → 0 0",
+  ]
+  expect tab.texts(css(".shift.success")) == ["−330.00", "−30", "−300.00"]
+  expect tab.is_visible("The mix of kits changes for 30 households.")
+  expect changes(tab) == ["Blanket in Bedding: 2 → 3"] and tab.count(css(".is-changed")) == 1
+}
+
+test "changes add up, and the last is also shown by itself" {
+  tab = open_with(small_plan, screen: :kits)
+  tab.click("One Blanket more in Bedding")
+  tab.click("One Blanket more in Bedding")
+  expect effects(tab)[0] == "Cost, in JD 4,567.00 → 4,537.00 −30.00"
+  expect last_change(tab) == ["JD +300.00", "+30"]
+  tab.click("Undo")
+  expect changes(tab) == ["Blanket in Bedding: 2 → 3"] and last_change(tab).is_empty()
+}
+
+test "a saving that leaves needs uncovered says so" {
+  tab = open_with(small_plan, screen: :kits)
+  tab.click("Remove Child pack")
+  expect effects(tab)[3..] == ["Households not covered 0 → 30 +30", "Items missing 0 → 90 +90"]
+  expect last_change(tab) == ["JD −765.00", "0", "+90"]
+}
+
+test "a new price isn't counted as an effect of the kits" {
+  tab = open_with(small_plan, screen: :kits)
+  tab.click("One Blanket more in Bedding")
+  tab.click(role(:tab, "Needs"))
+  enter(tab, "Heater price", "50")
+  tab.click(role(:tab, "Kits"))
+  expect effects(tab)[0] == "Cost, in JD 4,977.00 → 4,647.00 −330.00"
+    and last_change(tab).is_empty()
+}
+
+test "every kind of change is listed, and put back, even after a reload" {
+  tab = open_with(small_plan, screen: :kits)
+  tab.click("Remove Bedding")
+  tab.click("Add a kit")
+  enter(tab, "Name of Home kit", "Base")
+  enter(tab, "Packing for Base", "3")
+  tab.reload()
+  expect changes(tab) == [
+    "Renamed Home kit to Base",
+    "Packing for Base: 2.00 → 3.00",
+    "Added Kit 1",
+    "Removed Bedding",
+  ]
+  tab.click("Put them back")
+  expect changes(tab).is_empty() and ticker(tab)[0] == "JD 4,567.00"
+}
+
+test "kits that are kept are what the next change is compared with" {
+  tab = open_with(small_plan, screen: :kits)
+  tab.click("One Blanket more in Bedding")
+  tab.click("Keep these kits")
+  expect effects(tab).is_empty() and ticker(tab)[0] == "JD 4,237.00"
+  tab.click("One Blanket more in Bedding")
+  expect effects(tab)[0] == "Cost, in JD 4,237.00 → 4,537.00 +300.00"
+  expect tab.is_visible("Nobody's mix of kits changes.")
+}
+
+test "putting the kits back doesn't fill them with an item that has replaced another" {
+  tab = open_with(small_plan, screen: :kits)
+  tab.click("One Blanket more in Bedding")
+  tab.click(role(:tab, "Needs"))
+  tab.click("Remove Heater")
+  tab.click("Add an item")
+  tab.click(role(:tab, "Kits"))
+  tab.click("Put them back")
+  expect tab.value("Item 1 in Home kit") == "0"
+}
