@@ -4,7 +4,7 @@ import ./makeup { Makeup }
 import ./money { Price }
 import ./plan { Count, Plan, Site }
 
-pub const example_plan = Plan { title: "Example winter order", items, kits, sites, budget: 375_000 }
+pub const example_plan = Plan { title: "Example winter order", items, kits, sites, budget: 380_000 }
 
 const items: List<Item> = [
   Item { id: 1, name: "Thermal blanket", price: 7.5, per_person: 1, per_home: 1 },
@@ -17,9 +17,9 @@ const items: List<Item> = [
 ]
 
 const kits: List<Kit> = [
-  kit(1, "Small home", :standard, 3, [3, 1, 0, 4, 1, 3, 1]),
-  kit(2, "Family", :standard, 4, [5, 2, 2, 8, 1, 3, 1]),
-  kit(3, "Large family", :standard, 5.5, [9, 4, 4, 14, 1, 4, 1]),
+  kit(1, "Small home", :standard, 3, [4, 1, 0, 4, 1, 3, 1]),
+  kit(2, "Family", :standard, 4, [6, 2, 2, 8, 1, 3, 1]),
+  kit(3, "Large family", :standard, 5.5, [9, 4, 4, 16, 1, 4, 1]),
   kit(4, "Bedding", :top_up, 1.5, [2, 1, 0, 2, 0, 0, 0]),
   kit(5, "Child", :top_up, 0.75, [0, 0, 1, 2, 0, 0, 0]),
   kit(6, "Fuel", :top_up, 0.5, [0, 0, 0, 0, 0, 1, 0]),

@@ -23,7 +23,7 @@ pub view Effect() {
         for at, change in @changes key at { <li>{change}</li> }
       </ul>
       <div class="row">
-        <button class="primary" on.click={kit_trial.keep()}>"Keep these kits"</button>
+        <button on.click={kit_trial.keep()}>"Keep these kits"</button>
         <button on.click={kit_trial.put_back()}>"Put them back"</button>
       </div>
     }

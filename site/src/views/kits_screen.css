@@ -1,4 +1,4 @@
-.shelves { display: grid; grid-template-columns: minmax(0, 1fr); gap: 1.75rem; }
+.shelves { display: grid; grid-template-columns: minmax(0, 1fr); gap: 1.4rem; }
 .shelves section { --gap: 0.6rem; }
 
 .shelf {
@@ -11,7 +11,7 @@
 }
 
 .workshop { display: grid; grid-template-columns: minmax(0, 1fr) 23rem; align-items: start; gap: 1.25rem; }
-aside { position: sticky; top: 4rem; display: grid; grid-template-columns: minmax(0, 1fr); gap: 0.9rem; max-height: calc(100dvh - 5rem); overflow-y: auto; }
+aside { position: sticky; top: 4rem; max-height: calc(100dvh - 5rem); overflow-y: auto; }
 
 @media (width < 56rem) {
   .workshop { grid-template-columns: minmax(0, 1fr); }

@@ -5,6 +5,7 @@ import ../rules/kit_edits
 import ../workspace
 import ./effect { Effect }
 import ./kit_card { KitCard }
+import ./savings_panel { SavingsPanel }
 
 pub view KitsScreen() {
   <hgroup>
@@ -13,6 +14,7 @@ pub view KitsScreen() {
   </hgroup>
   <div class="workshop">
     <div class="shelves">
+      <SavingsPanel/>
       <Shelf kind={:standard} title="Standard kits" add_label="Add a kit"/>
       <Shelf kind={:top_up} title="Top-up packs" add_label="Add a pack"/>
     </div>

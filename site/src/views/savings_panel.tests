@@ -1,0 +1,41 @@
+import test_tabs { BrowserTab, css, wait }
+import ../rules/plan { Plan }
+import ../rules/samples { small_plan }
+import ./browsing { open_with, ticker }
+
+with test_tabs
+
+fn look_for_savings(start: Plan) -> BrowserTab {
+  tab = open_with(start, screen: :kits)
+  tab.click("Look for savings")
+  wait(1s)
+  tab
+}
+
+test "the best savings come first, and one saves what it said" {
+  tab = look_for_savings(small_plan)
+  expect tab.texts(css(".savings li div > *")) == [
+    "One Blanket more in Child pack", "Saves JD 360.00, surplus −30",
+    "One Blanket more in Bedding", "Saves JD 330.00, surplus −30",
+    "One Blanket less in Bedding", "Saves JD 270.00, surplus −30",
+  ]
+  tab.click("Try: One Blanket more in Child pack")
+  expect ticker(tab) == ["JD 4,207.00", "Within budget", "All covered"]
+  expect tab.texts(css(".changes li")) == ["Blanket in Child pack: 0 → 1"]
+}
+
+test "savings that were found for other kits are never offered" {
+  tab = look_for_savings(small_plan)
+  tab.click("One Blanket more in Bedding")
+  expect tab.count(css(".savings li")) == 0 and tab.count(css(".savings progress")) == 1
+  wait(15ms)
+  tab.click("Undo")
+  wait(1s)
+  expect tab.texts(css(".savings .success"))
+    == ["Saves JD 360.00", "Saves JD 330.00", "Saves JD 270.00"]
+}
+
+test "when there's nothing to save, the page says so" {
+  tab = look_for_savings(each(Plan { ..small_plan, sites: [] }, Plan { ..small_plan, kits: [] }))
+  expect tab.is_visible("No change of a single piece saves any money.")
+}
