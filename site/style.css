@@ -26,6 +26,7 @@ h2 { font-family: var(--font-heading); font-size: 1.35rem; }
 
 .screen-head { display: flex; flex-wrap: wrap; align-items: center; gap: 0.5rem; }
 .screen-head hgroup { flex: 1 1 24rem; }
+.screen-head select { width: auto; max-width: 14rem; }
 
 .panel {
   min-width: 0;
@@ -55,3 +56,14 @@ input:invalid { border-color: var(--destructive); }
 #household-grid :is(td, th) { height: auto; padding: 2px; border: 0; box-shadow: none; }
 #household-grid :is(td, th):first-child { width: 6.5rem; }
 #household-grid th:not(:first-child) { text-align: center; }
+
+@page { margin: 12mm; }
+
+@media print {
+  :root { --font-size: 12px; }
+  body { background: none; }
+  .screen { display: block; padding: 0; }
+  .screen-only { display: none !important; }
+  .panel { margin-top: 1rem; }
+  .part, .swatch, .beyond-budget { print-color-adjust: exact; }
+}

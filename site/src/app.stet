@@ -6,6 +6,7 @@ import ./screens
 import ./views/households_screen { HouseholdsScreen }
 import ./views/kits_screen { KitsScreen }
 import ./views/masthead { Masthead }
+import ./views/packing_screen { PackingScreen }
 import ./views/screen_bar { ScreenBar }
 import ./views/needs_screen { NeedsScreen }
 import ./views/order_screen { OrderScreen }
@@ -47,6 +48,7 @@ view Page() {
           :households => <HouseholdsScreen/>
           :needs => <NeedsScreen/>
           :kits => <KitsScreen/>
+          :packing => <PackingScreen/>
         }
       </tabs.Panel>
     </main>

@@ -6,6 +6,7 @@ pub table Screen | label: Str {
   households     | "Households"
   needs          | "Needs"
   kits           | "Kits"
+  packing        | "Packing lists"
 }
 
 pub live shown = Screen.from_name(router.query("screen") else "") else :order

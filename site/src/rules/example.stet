@@ -17,12 +17,12 @@ const items: List<Item> = [
 ]
 
 const kits: List<Kit> = [
-  kit(1, "Small home", :standard, 3, [4, 1, 0, 4, 1, 3, 1]),
-  kit(2, "Family", :standard, 4, [6, 2, 2, 8, 1, 3, 1]),
-  kit(3, "Large family", :standard, 5.5, [9, 4, 4, 16, 1, 4, 1]),
-  kit(4, "Bedding", :top_up, 1.5, [2, 1, 0, 2, 0, 0, 0]),
-  kit(5, "Child", :top_up, 0.75, [0, 0, 1, 2, 0, 0, 0]),
-  kit(6, "Fuel", :top_up, 0.5, [0, 0, 0, 0, 0, 1, 0]),
+  kit(1, "Small kit", :standard, 3, [4, 1, 0, 4, 1, 3, 1]),
+  kit(2, "Family kit", :standard, 4, [6, 2, 2, 8, 1, 3, 1]),
+  kit(3, "Large kit", :standard, 5.5, [9, 4, 4, 16, 1, 4, 1]),
+  kit(4, "Bed pack", :top_up, 1.5, [2, 1, 0, 2, 0, 0, 0]),
+  kit(5, "Child pack", :top_up, 0.75, [0, 0, 1, 2, 0, 0, 0]),
+  kit(6, "Fuel pack", :top_up, 0.5, [0, 0, 0, 0, 0, 1, 0]),
 ]
 
 // Each row is for one number of adults, starting at one, and counts up from no children.

@@ -3,7 +3,7 @@ import ../rules/names { read_name }
 import ../workspace
 
 pub view Masthead() {
-  <header class="masthead dark">
+  <header class="masthead dark screen-only">
     <span class="wordmark"><Icon name={icons.snowflake}/>"Winter Kits"</span>
     <input
       class="quiet plan-title"

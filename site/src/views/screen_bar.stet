@@ -7,7 +7,7 @@ import ./words { households, jd }
 pub view ScreenBar() {
   live uncovered = workspace.figures.uncovered()
 
-  <nav class="screen-bar">
+  <nav class="screen-bar screen-only">
     <tabs.Tabs
       id="screens"
       aria-label="Screens"

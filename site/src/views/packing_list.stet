@@ -1,0 +1,122 @@
+// One site's sheet, for the warehouse and for the people who hand the parcels out.
+import fields
+import extra/data_table { column }
+import ../rules/goods { Item }
+import ../rules/order { Order }
+import ../rules/plan { Site }
+import ../rules/totals { item_lines, kit_lines, totals_of }
+import ../workspace
+import ./marks { KitName, ParcelList }
+import ./words { counted, households, jd }
+
+pub view PackingList(site: Site, part: Order) {
+  live figures = totals_of(part)
+  live lines = item_lines(part)
+
+  <article class="sheet stack" aria-label="Packing list for {site.name}">
+    <header>
+      <hgroup><h2>{site.name}</h2><p>"Packing list · {workspace.current.title}"</p></hgroup>
+      <p class="size">
+        <b>{counted(@figures.parcels, "parcel", "parcels")}</b>
+        <span>
+          "{households(@figures.households)}, {counted(@figures.people, "person", "people")}"
+        </span>
+      </p>
+    </header>
+    if workspace.funding is :short(gap) {
+      <p class="note">
+        "The whole order is {jd(gap)} over its budget. This list hasn't been reduced."
+      </p>
+    }
+    if @figures.missing > 0 {
+      <p class="note danger">
+        <b>"Not covered: {households(@figures.uncovered())}."</b>
+        " No kit supplies " <Quantities of={@lines.map(line => (line.missing, line.item))}/> "."
+      </p>
+    }
+    <h3>"Load"</h3>
+    <LoadTable part={part}/>
+    <p class="in-all">
+      "In all: " <Quantities of={@lines.map(line => (line.given, line.item))}/> "."
+    </p>
+    <h3>"Hand out"</h3>
+    <HandoutTable part={part}/>
+    <footer><span>"Packed by"</span><span>"Received by"</span><span>"Date"</span></footer>
+  </article>
+}
+
+// A line never breaks between a number and its item.
+view Quantities(of: [(Int, Item)]) {
+  live present = of.filter(((quantity, _)) => quantity > 0)
+
+  for at, (quantity, item) in @present key at {
+    if at > 0 { ", " }
+    <bdi class="quantity" dir="ltr">"{quantity.with_commas()} × {item.name}"</bdi>
+  }
+  if @present.is_empty() { "nothing" }
+}
+
+// A row is a place in one of the order's lists.
+data Row { at: Size }
+Row is fields.Fields
+
+view LoadTable(part: Order) {
+  live lines = kit_lines(part)
+  live columns = [
+    column("kit", "Kit", cell_class: "wrap", has_data: false),
+    column("count", "Parcels", numeric: true, has_data: false),
+    column("contents", "Each holds", cell_class: "wrap", has_data: false),
+    column("tick", "Loaded", has_data: false),
+  ]
+  live table =
+    data_table.table(List.filled_by(@lines.size, at => Row { at }), row => "{row.at}", @columns)
+
+  <data_table.Table
+    table={@table}
+    label="Parcels to load"
+    empty="There's nothing to load."
+    cards={false}
+    class="load"
+  >
+    view cell(row, field) {
+      line = @lines.get(row.at) else return
+      match field {
+        "kit" => <KitName kit={line.kit}/>
+        "count" => <b>{line.count.with_commas()}</b>
+        "contents" => <Quantities of={part.items.map(item => (Int(line.kit.holds(item)), item))}/>
+        else => <span class="tick"></span>
+      }
+    }
+  </data_table.Table>
+}
+
+view HandoutTable(part: Order) {
+  live columns = [
+    column("makeup", "Household", has_data: false),
+    column("count", "How many", numeric: true, has_data: false),
+    column("kits", "Each one gets", cell_class: "wrap", has_data: false),
+  ]
+  live table = data_table.table(
+    List.filled_by(part.groups.size, at => Row { at }),
+    row => "{row.at}",
+    @columns,
+    one_page,
+  )
+
+  <data_table.Table table={@table} label="Parcels to hand out" cards={false} class="handout">
+    view cell(row, field) {
+      group = part.groups.get(row.at) else return
+      match field {
+        "makeup" => "{group.allowance.makeup.label()}"
+        "count" => "{group.households.with_commas()}"
+        else => {
+          <ParcelList parcels={group.allowance.parcels}/>
+          if not group.allowance.covers(part.items) { <b class="danger">" (not covered)"</b> }
+        }
+      }
+    }
+  </data_table.Table>
+}
+
+// This is more rows than there are makeups.
+const one_page = data_table.Query { page_size: 100 }

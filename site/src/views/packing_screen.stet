@@ -1,0 +1,35 @@
+import icons { Icon }
+import ../workspace
+import ./packing_list { PackingList }
+
+pub view PackingScreen() {
+  var chosen_id: Int? = none
+
+  live sites = workspace.current.sites.filter(site => site.total() > 0)
+
+  // If the chosen site has gone, all the others are shown.
+  live chosen = @sites.first_where(site => site.id == @chosen_id)?.id
+  live shown = @sites.filter(site => @chosen is none or site.id == @chosen)
+
+  <header class="screen-head screen-only">
+    <hgroup>
+      <h1>"Packing lists"</h1>
+      <p>
+        "What to load for each site, and what to hand to each household. Every site starts a new sheet."
+      </p>
+    </hgroup>
+    <select aria-label="Site" value={@chosen} on.change={@chosen_id = value}>
+      <option value="">"All sites"</option>
+      for site in @sites { <option value={site.id}>{site.name}</option> }
+    </select>
+    <button class="primary" disabled={@shown.is_empty()} on.click={Window.print()}>
+      <Icon name={icons.printer}/>"Print {@shown.size.with_noun("list", "lists")}"
+    </button>
+  </header>
+  for site in @shown {
+    <PackingList site={site} part={workspace.whole_order.at(site)}/>
+  }
+  if @shown.is_empty() {
+    <p class="panel empty">"A site gets its list once it has some households."</p>
+  }
+}

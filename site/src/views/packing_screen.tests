@@ -1,0 +1,70 @@
+import test_tabs { css, role }
+import ../rules/makeup { all_makeups }
+import ../rules/plan { Count, Plan, Site }
+import ../rules/samples { bedding, home_kit, north, small_plan }
+import ./browsing { open_with, rows }
+
+with test_tabs
+
+test "a site's list has its own parcels, goods and households" {
+  tab = open_with(small_plan, screen: :packing)
+  expect tab.texts(css(".sheet h2")) == ["North", "South"] and tab.is_visible("Print 2 lists")
+  tab.type("Site", "South")
+  expect tab.texts(css(".size > *")) == ["127 parcels", "27 households, 114 people"]
+  expect rows(tab, ".load")
+    == ["Home kit 27 2 × Blanket, 1 × Heater", "Bedding 40 2 × Blanket", "Child pack 60 1 × Coat"]
+  expect tab.is_visible("In all: 134 × Blanket, 60 × Coat, 27 × Heater.")
+  expect rows(tab, ".handout") == [
+    "2 adults 7 1 × Home kit",
+    "2 adults, 3 children 20 1 × Home kit + 2 × Bedding + 3 × Child pack",
+  ]
+  expect tab.count(css(".note")) == 0 and tab.is_visible("Print 1 list")
+}
+
+test "a short budget is noted on each list, and takes nothing off it" {
+  funded = rows(open_with(small_plan, screen: :packing), ".sheet")
+  tab = open_with(Plan { ..small_plan, budget: 67 }, screen: :packing)
+  expect rows(tab, ".sheet") == funded and funded.size == 10
+  expect tab.texts(css(".note")) == List.filled(
+    2,
+    "The whole order is JD 4,500.00 over its budget. This list hasn't been reduced.",
+  )
+}
+
+test "a list says which households aren't covered, and what they lack" {
+  tab = open_with(
+    Plan { ..small_plan, kits: [home_kit, bedding], sites: [north] },
+    screen: :packing,
+  )
+  expect tab.texts(css(".note")) == ["Not covered: 10 households. No kit supplies 30 × Coat."]
+  expect rows(tab, ".handout") == [
+    "1 adult 4 1 × Home kit",
+    "2 adults, 3 children 10 1 × Home kit + 2 × Bedding (not covered)",
+  ]
+}
+
+test "all ninety makeups are on the list, and in the order" {
+  site = Site {
+    id: 1,
+    name: "Everyone",
+    households: Map.of(all_makeups, makeup => (makeup, Count(1))),
+  }
+
+  tab = open_with(Plan { ..small_plan, sites: [site] }, screen: :packing)
+  expect rows(tab, ".handout").size == 90
+  tab.click(role(:tab, "Order"))
+  expect rows(tab, "#type-table").size == 90
+}
+
+test "a site with no households has no list" {
+  tab = open_with(Plan { ..small_plan, sites: [Site { id: 1, name: "Empty" }] }, screen: :packing)
+  expect tab.count(css(".sheet")) == 0 and tab.is_disabled("Print 0 lists")
+}
+
+test "only the lists are printed" {
+  tab = open_with(small_plan, screen: :packing)
+  expect tab.is_visible("Undo") and tab.is_visible("Print 2 lists")
+  tab.set_printing(true)
+  expect not tab.is_visible("Undo") and not tab.is_visible("Print 2 lists")
+  expect tab.is_visible(css("h2", text: "North")) and tab.is_visible(css("h2", text: "South"))
+}
