@@ -2,11 +2,13 @@ import site
 import widgets/shortcuts
 import widgets/tabs
 import widgets/toasts
+import ./files
 import ./screens
 import ./views/households_screen { HouseholdsScreen }
 import ./views/kits_screen { KitsScreen }
 import ./views/masthead { Masthead }
 import ./views/packing_screen { PackingScreen }
+import ./views/replace_dialog { ReplaceDialog }
 import ./views/screen_bar { ScreenBar }
 import ./views/needs_screen { NeedsScreen }
 import ./views/order_screen { OrderScreen }
@@ -52,6 +54,7 @@ view Page() {
         }
       </tabs.Panel>
     </main>
+    if files.incoming is some(incoming) { <ReplaceDialog incoming={incoming}/> }
     <toasts.ToastList/>
   </div>
 }

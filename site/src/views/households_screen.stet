@@ -1,6 +1,8 @@
 import icons { Icon }
+import uploads
 import widgets/tabs
 import widgets/toasts
+import ../files
 import ../rules/plan { Site }
 import ../rules/site_edits
 import ../workspace
@@ -24,6 +26,16 @@ pub view HouseholdsScreen() {
       <h1>"Households"</h1>
       <p>"Count the households of each makeup at each site. The page never asks who they are."</p>
     </hgroup>
+    <uploads.FileButton
+      accept=".csv,.tsv,.txt"
+      multiple={false}
+      on.files={for file in value { files.import_households(file) }}
+    >
+      <Icon name={icons.upload}/>"Import CSV"
+    </uploads.FileButton>
+    <button on.click={files.download_households()}>
+      <Icon name={icons.download}/>"Download CSV"
+    </button>
     <button class="primary" on.click={add_site()}><Icon name={icons.plus}/>"Add a site"</button>
   </header>
   if @chosen is some(site) {
@@ -51,6 +63,12 @@ pub view HouseholdsScreen() {
       "There are no sites yet. Add one for each place where kits are handed out."
     </p>
   }
+  <p class="muted">
+    "A CSV file needs the columns " <b>"site"</b> ", " <b>"adults"</b> " and " <b>"children"</b>
+    ". Each row is one household, unless a "
+    <b>"households"</b>
+    " column says how many. Other columns aren't kept."
+  </p>
 }
 
 view SiteEditor(site: Site) {

@@ -1,0 +1,51 @@
+import ./example { example_plan }
+import ./samples { couple, family, north }
+
+const heading = "site,adults,children,households\n"
+
+test "counts are written a makeup to a row, and read back" {
+  expect write([north]) == "site,adults,children,households\r\nNorth,1,0,4\r\nNorth,2,3,10\r\n"
+  expect read(write(example_plan.sites)) == example_plan.sites
+}
+
+test "an awkward name comes back as it was, and isn't written as a formula" {
+  site = Site { ..north, name: each("=1+1", "Block \"A\", east", "a;b;c;d;e", "مخيم الزعتري") }
+  expect read(write([site])) == [site] and not write([site]).contains("\n=")
+}
+
+test "a list with a row for each household is counted up, and its other columns are left out" {
+  sites =
+    read("\u{feff}Case; Children ;Adults;SITE\n17;3;2;Irbid\n;;;\n18;3;2; irbid\n19;0;2;Irbid\n")
+  expect sites.map(site => (site.name, site.count(family), site.count(couple))) == [("Irbid", 2, 1)]
+}
+
+test "one bad row refuses the file, and gives its line" {
+  row = each(
+    "A,6,7,1",
+    "A,0,0,1",
+    "A,-1,3,1",
+    "A,2,,1",
+    "A,2,1.5,1",
+    "A,2,1,",
+    " ,2,1,1",
+    "A,2,1",
+    "\"A,2,1,1",
+    "B,1,0,999996",
+  )
+  expect read("{heading}A,2,3,5\n{row}\n") fails BadRow { line: 3, .. }
+}
+
+test "a file without the columns, or without rows, is refused" {
+  expect read(each("", "site,adults\nA,1\n")) fails BadRow { line: 1, .. }
+  expect read(heading) fails BadRow { line: 2, .. }
+}
+
+test "there can be two hundred sites" {
+  lines = List.filled_by(201, number => "Site {number},1,0,1\n")
+  expect read(heading + lines[..200].join("")).size == 200
+  expect read(heading + lines.join("")) fails BadRow { line: 202, .. }
+}
+
+test "no text makes the reader panic" (rest: Text) {
+  _ = read(heading + rest) catch _ { return }
+}
