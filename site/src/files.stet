@@ -1,11 +1,13 @@
 // Opening and downloading files.
 import browser
+import json
 import widgets/toasts
 import ./rules/household_csv
-import ./rules/plan { Sites }
+import ./rules/order_csv
+import ./rules/plan { Plan, Sites }
 import ./workspace
 
-pub type Incoming = households(Sites)
+pub type Incoming = households(Sites) | whole(Plan)
 
 // What will replace the planner's work, once they agree to it.
 pub var incoming: Incoming? = none
@@ -22,14 +24,39 @@ pub action import_households(file: File) {
   @incoming = :households(sites)
 }
 
+pub action open_plan(file: File) {
+  queue if running
+
+  text = await read_text(file) else return
+  match json.try_decode<Plan>(text) {
+    some(opened) => offer(opened)
+    none => refuse("That file isn't a plan that was saved from this page.")
+  }
+}
+
+pub fn offer(whole: Plan) { @incoming = :whole(whole) }
+
+pub fn offer_empty_plan() {
+  offer(Plan { title: "New winter order", items: [], kits: [], sites: [] })
+}
+
 pub fn accept_incoming() {
   accepted = replace(edit @incoming, none) else return
   match accepted {
     :households(sites) => workspace.change(draft => draft.sites = copy sites)
+    :whole(whole) => workspace.change(draft => draft = copy whole)
   }
 }
 
 pub fn decline_incoming() { @incoming = none }
+
+pub fn download_plan() {
+  Files.download(File([json.encode(workspace.current)], "{workspace.current.title}.json"))
+}
+
+pub fn download_order() {
+  download_sheet(order_csv.write(workspace.whole_order, workspace.current.budget), "order.csv")
+}
 
 pub fn download_households() {
   download_sheet(household_csv.write(workspace.current.sites), "households.csv")

@@ -1,6 +1,7 @@
 import test_tabs { BrowserTab, css, wait }
-import ./rules/samples { small_plan }
-import ./views/browsing { open_with, ticker }
+import ./rules/plan { Plan }
+import ./rules/samples { bedding, home_kit, small_plan }
+import ./views/browsing { enter, open_with, ticker }
 
 with test_tabs
 
@@ -56,4 +57,45 @@ test "the counts can be downloaded" {
   expect tab.downloads()[0].name == "households.csv"
   expect tab.downloads()[0].body
     == "\u{feff}site,adults,children,households\r\nNorth,1,0,4\r\nNorth,2,3,10\r\nSouth,2,0,7\r\nSouth,2,3,20\r\n".bytes
+}
+
+test "the order's spreadsheet has the goods, the packing, what's missing and the gap" {
+  tab = open_with(Plan { ..small_plan, kits: [home_kit, bedding], budget: 3000 })
+  tab.click("Download the order")
+  expect tab.downloads()[0].body.utf8_lossy().lines()[1..] == [
+    "Blanket,168,34,0,202,10.00,2020.00",
+    "Coat,90,0,90,0,8.00,0.00",
+    "Heater,41,0,0,41,40.00,1640.00",
+    "Packing: Home kit,,,,41,2.00,82.00",
+    "Packing: Bedding,,,,60,1.00,60.00",
+    "Total,,,,,,3802.00",
+    "Budget,,,,,,3000.00",
+    "Gap,,,,,,802.00",
+  ]
+}
+
+test "a saved copy opens as it was" {
+  tab = open_with(small_plan)
+  enter(tab, "Budget", "4000")
+  tab.click("Save a copy")
+  tab.click("New")
+  tab.click("An empty plan")
+  tab.click("Replace")
+  expect ticker(tab)[0] == "JD 0.00"
+  choose(tab, ".masthead", tab.downloads()[0].body)
+  expect tab.has_text(css("dialog"), "“Small plan”, with 41 households at 2 sites")
+  tab.click("Replace")
+  expect ticker(tab) == ["JD 4,567.00", "JD 567.00 short", "All covered"]
+}
+
+test "a file that breaks the plan's rules isn't opened" {
+  tab = open_with(small_plan)
+  (good, bad) = each(
+    (`"adults":2`, `"adults":10`),
+    (`"id":5`, `"id":4`),
+    (`"price":8`, `"price":-8`),
+    (`"sites"`, `"places"`),
+  )
+  choose(tab, ".masthead", json.encode(small_plan).replace(good, bad))
+  expect tab.is_visible("That file isn't a plan that was saved from this page.")
 }

@@ -1,4 +1,8 @@
 import icons { Icon }
+import uploads
+import widgets/menus
+import ../files
+import ../rules/example { example_plan }
 import ../rules/names { read_name }
 import ../workspace
 
@@ -31,6 +35,29 @@ pub view Masthead() {
       >
         <Icon name={icons.redo_2}/>
       </button>
+      <FileTools/>
     </div>
   </header>
+}
+
+view FileTools() {
+  <menus.Menu class="ghost" aria-label="New">
+    view label() {
+      <Icon name={icons.file_plus}/><span class="wide-only">"New"</span>
+    }
+    <menus.MenuItem on.click={files.offer_empty_plan()}>"An empty plan"</menus.MenuItem>
+    <menus.MenuItem on.click={files.offer(example_plan)}>"The example"</menus.MenuItem>
+  </menus.Menu>
+  <uploads.FileButton
+    class="ghost"
+    aria-label="Open"
+    accept=".json"
+    multiple={false}
+    on.files={for file in value { files.open_plan(file) }}
+  >
+    <Icon name={icons.folder_open}/><span class="wide-only">"Open"</span>
+  </uploads.FileButton>
+  <button class="ghost" aria-label="Save a copy" on.click={files.download_plan()}>
+    <Icon name={icons.download}/><span class="wide-only">"Save a copy"</span>
+  </button>
 }

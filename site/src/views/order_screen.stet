@@ -1,3 +1,5 @@
+import icons { Icon }
+import ../files
 import ../workspace
 import ./household_types { HouseholdTypes }
 import ./order_tables { ItemTable, KitTable }
@@ -8,10 +10,15 @@ pub view OrderScreen() {
   live people = counted(workspace.figures.people, "person", "people")
   live sites = counted(workspace.current.sites.size, "site", "sites")
 
-  <hgroup>
-    <h1>"Winter supplies for {households(workspace.figures.households)}"</h1>
-    <p>"{@people} at {@sites}. Each type of household gets a low-cost mix of kits."</p>
-  </hgroup>
+  <header class="screen-head">
+    <hgroup>
+      <h1>"Winter supplies for {households(workspace.figures.households)}"</h1>
+      <p>"{@people} at {@sites}. Each type of household gets a low-cost mix of kits."</p>
+    </hgroup>
+    <button class="screen-only" on.click={files.download_order()}>
+      <Icon name={icons.download}/>"Download the order"
+    </button>
+  </header>
   <Summary/>
   <div class="order-tables">
     <section class="panel stack">

@@ -17,6 +17,12 @@ pub view ReplaceDialog(incoming: Incoming) {
           "The file has {described(sites)}. They'll take the place of all the sites in this plan."
         </p>
       }
+      :whole(whole) => {
+        <h2 id="replace-title">"Replace this plan?"</h2>
+        <p>
+          "“{whole.title}”, with {described(whole.sites)}, will take its place. To keep a copy of this one, save it first."
+        </p>
+      }
     }
     <div class="confirm-buttons">
       <button on.click={files.decline_incoming()}>"Cancel"</button>

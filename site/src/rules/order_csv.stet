@@ -1,0 +1,28 @@
+// The order as a spreadsheet, for whoever buys the goods.
+import csv
+import ./money { Budget, Dinars }
+import ./order { Order }
+import ./totals { funding, item_lines, kit_lines, totals_of }
+
+// The rows above "Total" add up to it. The budget and any gap follow.
+pub fn write(whole: Order, budget: Budget?) -> Text {
+  var sheet = csv.Writer.for_people(',')
+  sheet.write_row(["Item", "Needed", "Surplus", "Missing", "To buy", "JD each", "JD in all"])
+  for line in item_lines(whole) {
+    counts = [line.needed, line.spare, line.missing, line.given].map(count => "{count}")
+    sheet.write_row([line.item.name] + counts + ["{line.item.price}", "{line.cost}"])
+  }
+
+  for line in kit_lines(whole) {
+    (each, in_all) = (line.kit.packing, line.kit.packing * line.count)
+    sheet.write_row(["Packing: {line.kit.name}", "", "", "", "{line.count}", "{each}", "{in_all}"])
+  }
+
+  cost = totals_of(whole).cost
+  sheet.write_row(sum_row("Total", cost))
+  if budget is some(amount) { sheet.write_row(sum_row("Budget", amount)) }
+  if funding(cost, budget) is :short(gap) { sheet.write_row(sum_row("Gap", gap)) }
+  sheet.take_text()
+}
+
+fn sum_row(label: Str, amount: Dinars) -> List<Text> { [label, "", "", "", "", "", "{amount}"] }
