@@ -3,7 +3,7 @@ import ./goods { Item, Kit }
 import ./makeup { Makeup }
 import ./order { Order }
 
-// A sentence for each change.
+// A sentence for each change. These have no arrows, which would be reversed after an Arabic name.
 pub fn differences(before: [Kit], after: [Kit], items: [Item]) -> List<Text> {
   var found = List<Text>()
   for kit in after {
@@ -25,11 +25,13 @@ fn changes_within(before: Kit, after: Kit, items: [Item]) -> List<Text> {
   if before.name != after.name { found.push("Renamed {before.name} to {after.name}") }
   for item in items {
     (was, now) = (before.holds(item), after.holds(item))
-    if was != now { found.push("{item.name} in {after.name}: {was} → {now}") }
+    if was != now {
+      found.push("{item.name} in {after.name}: was {was}, now {now}")
+    }
   }
 
   if before.packing != after.packing {
-    found.push("Packing for {after.name}: {before.packing} → {after.packing}")
+    found.push("Packing for {after.name}: was {before.packing}, now {after.packing}")
   }
 
   found

@@ -12,6 +12,13 @@ pub view Effect() {
 
   <section class="panel stack" tabindex="-1">
     <h2>"Effect of your changes"</h2>
+    // These come first, so that they don't move from under the pointer as a typed change is made.
+    <div class="row">
+      <button disabled={@changes.is_empty()} on.click={kit_trial.keep()}>"Keep these kits"</button>
+      <button disabled={@changes.is_empty()} on.click={kit_trial.put_back()}>
+        "Put them back"
+      </button>
+    </div>
     if @changes.is_empty() {
       <p class="muted">
         "Press + or − on any kit, and you'll see here what that does to the whole order."
@@ -22,10 +29,6 @@ pub view Effect() {
       <ul class="changes">
         for at, change in @changes key at { <li>{change}</li> }
       </ul>
-      <div class="row">
-        <button on.click={kit_trial.keep()}>"Keep these kits"</button>
-        <button on.click={kit_trial.put_back()}>"Put them back"</button>
-      </div>
     }
   </section>
 }

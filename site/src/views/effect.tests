@@ -21,7 +21,7 @@ test "one more blanket shows its effect on the cost and the surplus" {
   ]
   expect tab.texts(css(".shift.success")) == ["−330.00", "−30", "−300.00"]
   expect tab.is_visible("The mix of kits changes for 30 households.")
-  expect changes(tab) == ["Blanket in Bedding: 2 → 3"] and tab.count(css(".is-changed")) == 1
+  expect changes(tab) == ["Blanket in Bedding: was 2, now 3"] and tab.count(css(".is-changed")) == 1
 }
 
 test "changes add up, and the last is also shown by itself" {
@@ -31,7 +31,7 @@ test "changes add up, and the last is also shown by itself" {
   expect effects(tab)[0] == "Cost, in JD 4,567.00 → 4,537.00 −30.00"
   expect last_change(tab) == ["JD +300.00", "+30"]
   tab.click("Undo")
-  expect changes(tab) == ["Blanket in Bedding: 2 → 3"] and last_change(tab).is_empty()
+  expect changes(tab) == ["Blanket in Bedding: was 2, now 3"] and last_change(tab).is_empty()
 }
 
 test "a saving that leaves needs uncovered says so" {
@@ -60,7 +60,7 @@ test "every kind of change is listed, and put back, even after a reload" {
   tab.reload()
   expect changes(tab) == [
     "Renamed Home kit to Base",
-    "Packing for Base: 2.00 → 3.00",
+    "Packing for Base: was 2.00, now 3.00",
     "Added Kit 1",
     "Removed Bedding",
   ]

@@ -40,22 +40,17 @@ pub view HouseholdTypes(of: Order) {
 
   live rows = List.filled_by(of.groups.size, at => row_for(of, at))
   live columns = [
-    column("rank", "Household", width: 270, cell_class: "card-top"),
-    column("households", "How many", width: 110),
+    column("rank", "Household", width: 255, cell_class: "card-top"),
+    column("households", "How many", width: 100),
     column("kits", "Each one gets", cell_class: "wrap", has_data: false),
-    column("cost", "JD each", width: 95),
-    column("spare", "Surplus each", width: 125),
-    column("status", "Needs", width: 135),
+    column("cost", "JD each", width: 85),
+    column("spare", "Surplus each", width: 115),
+    column("status", "Needs", width: 130),
   ]
   var query = data_table.Query { page_size: 100 }
   live table = data_table.table(@rows, row => row.label, @columns, @query, on.query: @query = value)
 
-  <data_table.Table
-    table={@table}
-    label="Household types"
-    empty="No households have been entered yet."
-    id="type-table"
-  >
+  <data_table.Table table={@table} label="Household types" id="type-table">
     view cell(row, field) {
       group = of.groups.get(row.at) else return
       match field {

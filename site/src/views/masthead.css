@@ -26,6 +26,9 @@
 .tools { display: flex; gap: 0.25rem; margin-left: auto; }
 
 @media (width < 36rem) {
-  .masthead { flex-wrap: wrap; row-gap: 0; }
+  .masthead { flex-wrap: wrap; gap: 0; padding-block: 0.5rem 1rem; }
+  .wordmark { font-size: 1.2rem; }
+  .tools { gap: 0; }
+  .tools > :global(button) { padding-inline: 0.55rem; }
   .plan-title { flex-basis: 100%; order: 1; }
 }

@@ -1,12 +1,28 @@
 import icons { Icon }
 import ../files
 import ../workspace
+import ./guidance { Guidance }
 import ./household_types { HouseholdTypes }
 import ./order_tables { ItemTable, KitTable }
 import ./summary { Summary }
 import ./words { counted, households }
 
 pub view OrderScreen() {
+  if workspace.figures.households == 0 {
+    <hgroup>
+      <h1>"Start an order"</h1>
+      <p>"Take these three steps, and the page will choose each household's kits."</p>
+    </hgroup>
+    <Guidance/>
+  } else {
+    <Heading/>
+    <Guidance/>
+    <Summary/>
+    <Tables/>
+  }
+}
+
+view Heading() {
   live people = counted(workspace.figures.people, "person", "people")
   live sites = counted(workspace.current.sites.size, "site", "sites")
 
@@ -19,7 +35,9 @@ pub view OrderScreen() {
       <Icon name={icons.download}/>"Download the order"
     </button>
   </header>
-  <Summary/>
+}
+
+view Tables() {
   <div class="order-tables">
     <section class="panel stack">
       <h2>"Kits to pack"</h2><KitTable of={workspace.whole_order}/>

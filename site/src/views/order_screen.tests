@@ -24,7 +24,7 @@ test "the order shows its totals, its kits and its goods" {
     == ["Home kit 41 62.00 2,542.00", "Bedding 60 21.00 1,260.00", "Child pack 90 8.50 765.00"]
   expect rows(tab, "#item-table")
     == ["Blanket 168 202 34 – 2,020.00", "Coat 90 90 – – 720.00", "Heater 41 41 – – 1,640.00"]
-  expect tab.count(css(".alert")) == 0
+  expect tab.texts(css(".alert b")) == ["The budget is enough."]
 }
 
 test "the bar draws each part of the cost against the budget" {
@@ -41,7 +41,7 @@ test "a need that no kit meets is shown, and its households aren't counted as co
   tab = open_with(Plan { ..small_plan, kits: [home_kit, bedding] })
   expect tab.texts(css(".figures dd"))[6..] == ["11 of 41", "90 items missing"]
   expect rows(tab, "#item-table")[1] == "Coat 90 0 – 90 0.00"
-  expect tab.texts(css(".alert")) == [
+  expect tab.texts(css(".alert.danger > span")) == [
     "Coat isn't in any kit. That leaves 30 households short of 90 in all, which the cost doesn't include.",
   ]
 }
@@ -54,6 +54,12 @@ test "a short budget shows its gap, and changes nobody's kits" {
   expect tab.texts(css(".alert b")) == ["The budget is JD 2,283.50 short."]
   expect tab.attribute(css(".beyond-budget"), "style") == "left: 50%;"
   expect rows(tab, "table") == before and before.size == 9
+}
+
+test "a budget that's typed with commas isn't misread" {
+  tab = open_with(small_plan)
+  enter(tab, "Budget", "4,000")
+  expect tab.is_visible("JD 567.00 short")
 }
 
 test "the budget can be left blank, but can't be negative" {

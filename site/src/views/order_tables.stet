@@ -22,7 +22,7 @@ pub view KitTable(of: Order) {
   })
 
   live columns = [
-    column("name", "Kit"),
+    column("name", "Kit", cell_class: "card-top"),
     column("count", "Parcels"),
     column("price", "JD each"),
     column("cost", "JD in all"),
@@ -32,8 +32,7 @@ pub view KitTable(of: Order) {
   <data_table.Table
     table={@table}
     label="Kits to pack"
-    empty="No kits are needed yet."
-    cards={false}
+    empty="No kit holds anything that's needed yet."
     id="kit-table"
   >
     view cell(row, field) {
@@ -73,7 +72,7 @@ pub view ItemTable(of: Order) {
   })
 
   live columns = [
-    column("name", "Item"),
+    column("name", "Item", cell_class: "card-top"),
     column("needed", "Needed"),
     column("given", "To buy"),
     column("spare", "Surplus"),
@@ -86,7 +85,6 @@ pub view ItemTable(of: Order) {
     table={@table}
     label="Goods to buy"
     empty="No needs are listed yet."
-    cards={false}
     id="item-table"
   >
     view cell(row, field) {

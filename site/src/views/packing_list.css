@@ -11,11 +11,14 @@ h3 { margin-top: 0.4rem; break-after: avoid; }
 footer { display: flex; gap: 1.5rem; margin-top: 2.2rem; break-inside: avoid; }
 footer span { flex: 1; padding-top: 0.2rem; border-top: 1px solid; font-size: 0.85em; }
 
-.sheet :global(table) { min-width: 36rem; table-layout: fixed; }
-.sheet :global(th:first-child) { width: 12.5em; }
-.sheet :global(th:nth-child(2)) { width: 7em; }
-.sheet :global(th:nth-child(4)) { width: 5.5em; }
-.sheet :global(:is(td, th)) { height: auto; padding-block: 0.3em; }
+/* On a phone, the rows are cards. */
+@media print, (width > 40rem) {
+  .sheet :global(table) { table-layout: fixed; }
+  .sheet :global(th:first-child) { width: 12.5em; }
+  .sheet :global(th:nth-child(2)) { width: 7em; }
+  .sheet :global(th:nth-child(4)) { width: 5.5em; }
+  .sheet :global(:is(td, th)) { height: auto; padding-block: 0.3em; }
+}
 
 @media screen {
   .sheet { width: min(100%, 58rem); margin-inline: auto; padding: clamp(1rem, 4vw, 2.5rem); background: var(--card); box-shadow: 0 1px 2px #0002, 0 6px 20px #0001; }

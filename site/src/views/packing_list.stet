@@ -75,7 +75,6 @@ view LoadTable(part: Order) {
     table={@table}
     label="Parcels to load"
     empty="There's nothing to load."
-    cards={false}
     class="load"
   >
     view cell(row, field) {
@@ -92,7 +91,7 @@ view LoadTable(part: Order) {
 
 view HandoutTable(part: Order) {
   live columns = [
-    column("makeup", "Household", has_data: false),
+    column("makeup", "Household", cell_class: "card-top", has_data: false),
     column("count", "How many", numeric: true, has_data: false),
     column("kits", "Each one gets", cell_class: "wrap", has_data: false),
   ]
@@ -103,7 +102,7 @@ view HandoutTable(part: Order) {
     one_page,
   )
 
-  <data_table.Table table={@table} label="Parcels to hand out" cards={false} class="handout">
+  <data_table.Table table={@table} label="Parcels to hand out" class="handout">
     view cell(row, field) {
       group = part.groups.get(row.at) else return
       match field {

@@ -21,7 +21,7 @@ test "the best savings come first, and one saves what it said" {
   ]
   tab.click("Try: One Blanket more in Child pack")
   expect ticker(tab) == ["JD 4,207.00", "Within budget", "All covered"]
-  expect tab.texts(css(".changes li")) == ["Blanket in Child pack: 0 → 1"]
+  expect tab.texts(css(".changes li")) == ["Blanket in Child pack: was 0, now 1"]
 }
 
 test "savings that were found for other kits are never offered" {

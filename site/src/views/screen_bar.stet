@@ -26,6 +26,8 @@ pub view ScreenBar() {
       }
       if @uncovered > 0 {
         <span class="status danger">"{households(@uncovered)} not covered"</span>
+      } else if workspace.current.items.is_empty() {
+        <span class="status warning">"No needs listed"</span>
       } else if workspace.figures.households > 0 {
         <span class="status success">"All covered"</span>
       }

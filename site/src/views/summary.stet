@@ -2,6 +2,7 @@
 import icons { Icon }
 import ../rules/money { Dinars }
 import ../rules/totals { item_lines }
+import ../screens
 import ../workspace
 import ./words { counted, households, jd }
 
@@ -26,13 +27,16 @@ pub view Summary() {
         <dd>"{@figures.covered.with_commas()} of {@figures.households.with_commas()}"</dd>
         if @figures.missing > 0 {
           <dd class="danger">"{counted(@figures.missing, "item", "items")} missing"</dd>
+        } else if workspace.current.items.is_empty() {
+          <dd>"no needs are listed yet"</dd>
         } else {
           <dd class="success">"every listed need is met"</dd>
         }
       </div>
     </dl>
     <CostBar/>
-    <Warnings/>
+    <BudgetNotice/>
+    <UncoveredNeeds/>
   </section>
 }
 
@@ -89,16 +93,28 @@ fn percent(part: Dinars, whole: Int) -> F64 {
   (F64(part.units) * 10000.0 / F64(whole)).round() / 100.0
 }
 
-view Warnings() {
-  if workspace.funding is :short(gap) {
-    <p class="alert warning">
-      <Icon name={icons.wallet}/>
-      <span>
-        <b>"The budget is {jd(gap)} short."</b>
-        " Nobody's allowance has been reduced to fit it."
-      </span>
-    </p>
-  }
+// There's always a notice, so that the page doesn't jump as a budget is entered.
+view BudgetNotice() {
+  <p class="alert" class.warning={workspace.funding is :short(_)}>
+    <Icon name={icons.wallet}/>
+    <span>
+      match workspace.funding {
+        :no_budget => {
+          <b>"There's no budget yet."</b> " It won't change what anyone is given."
+        }
+        :enough(_) => {
+          <b>"The budget is enough."</b> " It pays for every parcel in this order."
+        }
+        :short(gap) => {
+          <b>"The budget is {jd(gap)} short."</b> " Nobody's allowance has been reduced to fit it."
+        }
+      }
+    </span>
+    <ToKits label="Try other kits"/>
+  </p>
+}
+
+view UncoveredNeeds() {
   for line in item_lines(workspace.whole_order) if line.missing > 0 key line.item.id {
     without = workspace.whole_order.short_of(line.item)
     <p class="alert danger">
@@ -107,6 +123,13 @@ view Warnings() {
         <b>"{line.item.name} isn't in any kit."</b>
         " That leaves {households(without)} short of {line.missing.with_commas()} in all, which the cost doesn't include."
       </span>
+      <ToKits label="Add it to a kit"/>
     </p>
   }
+}
+
+view ToKits(label: Str) {
+  <button class="link screen-only" on.click={screens.show(:kits)}>
+    {label}<Icon name={icons.arrow_right}/>
+  </button>
 }
