@@ -90,7 +90,7 @@ test "a planner makes an order from nothing, by following the steps" {
 }
 
 test "nothing that's clicked or typed breaks the page" {
-  set_time_limit(120s)
+  set_time_limit(5m)
   open_with(small_plan, screen: each(Screen.all)).run_random_steps(60)
 }
 

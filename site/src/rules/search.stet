@@ -3,7 +3,7 @@
 // Nothing here is proved. Its answer is a proposal, and allowance.stet sees that needs are met.
 
 // This keeps the page responsive when there are many kits that are much alike.
-pub const usual_max_steps = 20_000
+pub const usual_max_steps = 100_000
 
 // A kit, with its quantity of each item. Its price is that of its contents, plus `packing`.
 pub data Offer { quantities: List<Int>, packing: Int }
@@ -74,6 +74,16 @@ fn Level.useful_pieces(self, unmet: [Int]) -> Int {
   pieces
 }
 
+// Up to this many parcels would each be as useful as the first.
+fn Level.equally_useful(self, unmet: [Int]) -> Int {
+  var fewest = Int.max_value()
+  for item, quantity in @quantities {
+    if quantity > 0 and unmet[item] > 0 { fewest = min(fewest, unmet[item] / quantity) }
+  }
+
+  fewest
+}
+
 // More than this many parcels would add only spare items.
 fn Level.most_useful(self, unmet: [Int]) -> Int {
   var most = 0
@@ -90,10 +100,12 @@ type Choice { counts: List<Size>, cost: Int = 0, parcels: Int = 0 }
 fn first_guess(levels: [Level], needs: [Int]) -> Choice {
   var unmet: List<Int> = needs, guess = Choice { counts: List.filled(levels.size, 0) }
   while best_buy(levels, unmet) is some(level) {
-    level.give(1, edit unmet)
-    guess.counts[level.offer] += 1
-    guess.cost += level.price
-    guess.parcels += 1
+    // A large need is met in a few strides, and not a parcel at a time.
+    count = max(1, level.equally_useful(unmet))
+    level.give(count, edit unmet)
+    guess.counts[level.offer] += count
+    guess.cost += count * level.price
+    guess.parcels += count
   }
 
   guess

@@ -1,6 +1,7 @@
 import test_tabs { css }
+import ../rules/goods { Item, Kit }
 import ../rules/plan { Plan }
-import ../rules/samples { bedding, home_kit, small_plan }
+import ../rules/samples { bedding, home_kit, north, small_plan }
 import ./browsing { open_with, rows }
 
 with test_tabs
@@ -36,4 +37,23 @@ test "a household that lacks one item isn't covered, and unpacking shows why" {
   ]
   tab.press("escape")
   expect tab.count(css("dialog")) == 0
+}
+
+test "when the search is cut short, needs are still met, and it isn't called the cheapest" {
+  set_time_limit(120s)
+  expect open_with(small_plan).count(css(".unsure")) == 0
+
+  // The needs are odd and every kit is even, so no mix is exact and few can be ruled out.
+  items = [Item { id: 1, name: "Candle", price: 1, per_person: 41 }]
+  kits = List.filled_by(16, id => {
+    var kit = Kit { id, name: "Box {id}" }
+    kit.put(1, 2 + 2 * id)
+    kit
+  })
+
+  tab = open_with(Plan { ..small_plan, items, kits, sites: [north] })
+  expect tab.texts(css("#type-table .badge")) == ["Covered", "Covered"]
+  expect tab.has_text(css(".unsure"), "For 1 type of household")
+  tab.click("2 adults, 3 children")
+  expect tab.has_text(css(".verdict"), "a cheaper one may exist")
 }

@@ -2,10 +2,12 @@ import icons { Icon }
 import ../workspace
 import ./packing_list { PackingList }
 
-pub view PackingScreen() {
-  var chosen_id: Int? = none
+// Many lists take seconds to draw, so with more than this, the screen opens at the first alone.
+const max_lists_at_first = 12
 
+pub view PackingScreen() {
   live sites = workspace.current.sites.filter(site => site.total() > 0)
+  var chosen_id: Int? = if @sites.size > max_lists_at_first { @sites[0].id } else { none }
 
   // If the chosen site has gone, all the others are shown.
   live chosen = @sites.first_where(site => site.id == @chosen_id)?.id

@@ -68,3 +68,11 @@ test "only the lists are printed" {
   expect not tab.is_visible("Undo") and not tab.is_visible("Print 2 lists")
   expect tab.is_visible(css("h2", text: "North")) and tab.is_visible(css("h2", text: "South"))
 }
+
+test "with many sites, one list is shown until all are asked for" {
+  sites = List.filled_by(13, id => Site { ..north, id, name: "Site {id}" })
+  tab = open_with(Plan { ..small_plan, sites }, screen: :packing)
+  expect tab.texts(css(".sheet h2")) == ["Site 0"]
+  tab.type("Site", "All sites")
+  expect tab.count(css(".sheet")) == 13
+}
