@@ -34,6 +34,18 @@ test "a change that's refused says why, and leaves nothing to undo" {
   expect tab.value("Name of the order") == "Small plan" and tab.is_disabled("Undo")
 }
 
+test "the offer to bring something back lasts only until the next change" {
+  tab = open_with(small_plan, screen: :kits)
+  tab.click("Remove Bedding")
+  tab.click("Remove Child pack")
+  expect tab.count(css(".toast")) == 1 and tab.is_visible("Removed Child pack.")
+  tab.click("Bring it back")
+  expect tab.is_visible("Remove Child pack") and not tab.is_visible("Remove Bedding")
+  tab.click("Remove Child pack")
+  tab.click("One Coat more in Home kit")
+  expect not tab.is_visible("Bring it back")
+}
+
 test "two tabs share the plan, and one can't undo over the other's work" {
   first = open_with(small_plan)
   second = open_tab("/")

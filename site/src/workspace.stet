@@ -38,6 +38,24 @@ pub fn change(make_change: pure fn(edit Plan) fails Refusal) -> ignorable Bool {
   true
 }
 
+data Removal { name: Text, after: Plan }
+
+var last_removal: Removal? = none
+
+// Call this just after a change that removed something.
+pub fn offer_to_bring_back(name: Str) { @last_removal = Removal { name, after: @current } }
+
+// The offer is withdrawn at the next change, since it would then undo that one instead.
+task bring_back {
+  run while @last_removal is some(removal) and removal.after == @current
+  restart on @last_removal
+
+  name = @last_removal?.name else return
+  is_wanted = await toasts.show_with_button("Removed {name}.", "Bring it back")
+  @last_removal = none
+  if is_wanted { undo_change() }
+}
+
 pub fn undo_change() {
   var restored = copy @current
   if @history.undo(edit restored) { @saved.set(restored) }

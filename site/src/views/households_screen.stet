@@ -1,7 +1,6 @@
 import icons { Icon }
 import uploads
 import widgets/tabs
-import widgets/toasts
 import ../files
 import ../rules/plan { Site }
 import ../rules/site_edits
@@ -77,7 +76,7 @@ view SiteEditor(site: Site) {
   fn remove() {
     (id, name) = (site.id, copy site.name)
     workspace.change(draft => site_edits.remove(edit draft, id))
-    toasts.show("Removed {name}. Undo brings it back.")
+    workspace.offer_to_bring_back(name)
   }
 
   <header class="row">

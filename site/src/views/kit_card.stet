@@ -1,9 +1,9 @@
 // One kit's contents, which can be changed a piece at a time.
 import icons { Icon }
-import widgets/toasts
 import ../rules/goods { Item, Kit, Quantity, max_quantity }
 import ../rules/kit_edits
 import ../kit_trial
+import ../workspace
 import ./marks { KitMark }
 import ./words { jd }
 
@@ -11,7 +11,7 @@ pub view KitCard(kit: Kit, earlier: Kit?, items: [Item], ordered: Int) {
   fn remove() {
     (id, name) = (kit.id, copy kit.name)
     kit_trial.change(draft => kit_edits.remove(edit draft, id))
-    toasts.show("Removed {name}. Undo brings it back.")
+    workspace.offer_to_bring_back(name)
   }
 
   <li class="panel kit">

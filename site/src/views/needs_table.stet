@@ -2,7 +2,6 @@
 import fields
 import icons { Icon }
 import extra/data_table { column }
-import widgets/toasts
 import ../rules/goods { Item, Kit, Rate }
 import ../rules/item_edits
 import ../rules/makeup { Makeup }
@@ -76,7 +75,7 @@ fn change(id: Int, make_change: pure fn(edit Item)) {
 
 fn remove(item: Item) {
   workspace.change(draft => item_edits.remove(edit draft, item.id))
-  toasts.show("Removed {item.name} from the needs and the kits. Undo brings it back.")
+  workspace.offer_to_bring_back("{item.name} from the needs and the kits")
 }
 
 view NameField(item: Item, is_packed: Bool) {
