@@ -44,6 +44,8 @@ test "the offer to bring something back lasts only until the next change" {
   tab.click("Remove Child pack")
   tab.click("One Coat more in Home kit")
   expect not tab.is_visible("Bring it back")
+  tab.click("One Coat less in Home kit")
+  expect not tab.is_visible("Bring it back")
 }
 
 test "two tabs share the plan, and one can't undo over the other's work" {

@@ -11,8 +11,17 @@ import ./rules/totals { totals_of }
 
 var history = undo.History<Plan>.new(max_steps: 200)
 
+// The name of what the latest change removed. Any other change has to clear this, or the offer to
+// bring it back would undo that change instead.
+var just_removed: Text? = none
+
+live saved = storage.slot("winter-kits", example_plan, on.outside_change: forget_history())
+
 // Undoing past another tab's change would erase it.
-live saved = storage.slot("winter-kits", example_plan, on.outside_change: @history.clear())
+fn forget_history() {
+  @history.clear()
+  @just_removed = none
+}
 
 pub live current = @saved.value
 pub live is_unreadable = @saved.is_unreadable
@@ -34,29 +43,25 @@ pub fn change(make_change: pure fn(edit Plan) fails Refusal) -> ignorable Bool {
     return false
   }
 
+  @just_removed = none
   if before != @current { @history.record(before) }
   true
 }
 
-data Removal { name: Text, after: Plan }
-
-var last_removal: Removal? = none
-
 // Call this just after a change that removed something.
-pub fn offer_to_bring_back(name: Str) { @last_removal = Removal { name, after: @current } }
+pub fn offer_to_bring_back(name: Str) { @just_removed = name }
 
-// The offer is withdrawn at the next change, since it would then undo that one instead.
 task bring_back {
-  run while @last_removal is some(removal) and removal.after == @current
-  restart on @last_removal
+  restart on @just_removed
 
-  name = @last_removal?.name else return
+  name = @just_removed else return
   is_wanted = await toasts.show_with_button("Removed {name}.", "Bring it back")
-  @last_removal = none
+  @just_removed = none
   if is_wanted { undo_change() }
 }
 
 pub fn undo_change() {
+  @just_removed = none
   var restored = copy @current
   if @history.undo(edit restored) { @saved.set(restored) }
 }
