@@ -5,7 +5,7 @@
 :root {
   --font-size: 15px;
   --font-heading: "Iowan Old Style", Charter, Georgia, "Liberation Serif", serif;
-  --paper: light-dark(#f6f2ea, #131618);
+  --paper: light-dark(#f6f2ea, #12100e);
   --background: var(--card);
   --night: #14303d;
   --warm: light-dark(#c2612f, #e8935f);
@@ -22,7 +22,12 @@ body { background: var(--paper); }
 h1 { font-size: clamp(1.5rem, 3.4vw, 2.2rem); }
 h2 { font-family: var(--font-heading); font-size: 1.35rem; }
 
-.screen { display: grid; grid-template-columns: minmax(0, 1fr); gap: 1.25rem; padding: 1.75rem var(--gutter) 4rem; }
+.screen {
+  display: grid;
+  grid-template-columns: minmax(0, 1fr);
+  gap: 1.25rem;
+  padding: 1.75rem var(--gutter) 4rem;
+}
 
 .screen-head { display: flex; flex-wrap: wrap; align-items: center; gap: 0.5rem; }
 .screen-head hgroup { flex: 1 1 24rem; }
@@ -37,20 +42,46 @@ h2 { font-family: var(--font-heading); font-size: 1.35rem; }
 }
 
 /* A field that reads as text until it's pointed at. */
-input.quiet:not(:focus) { border-color: transparent; background: none; box-shadow: none; text-overflow: ellipsis; }
+input.quiet:not(:focus) {
+  border-color: transparent;
+  background: none;
+  box-shadow: none;
+  text-overflow: ellipsis;
+}
+
 input.quiet:hover:not(:focus) { border-color: var(--input); }
 input.name { margin-left: -0.4rem; padding-inline: 0.4rem; font: 700 1.3rem var(--font-heading); }
 input.figure { width: 5.5rem; text-align: right; }
 input:invalid { border-color: var(--destructive); }
 
-.legend { display: flex; flex-wrap: wrap; gap: 0.25rem 1.5rem; margin: 0; padding: 0; list-style: none; color: var(--muted-foreground); }
+.legend {
+  display: flex;
+  flex-wrap: wrap;
+  gap: 0.25rem 1.5rem;
+  margin: 0;
+  padding: 0;
+  list-style: none;
+  color: var(--muted-foreground);
+}
+
 .legend li { margin: 0; }
 .legend b { color: var(--foreground); font-weight: 600; }
-.swatch { display: inline-block; width: 0.75em; height: 0.75em; margin-right: 0.45em; border-radius: 2px; }
+
+.swatch {
+  display: inline-block;
+  width: 0.75em;
+  height: 0.75em;
+  margin-right: 0.45em;
+  border-radius: 2px;
+}
 
 .order-tables { display: flex; flex-wrap: wrap; gap: 1.25rem; }
 .order-tables > * { flex: 1 1 27rem; }
 .order-tables > :last-child { flex-basis: 38rem; }
+
+#type-table table { table-layout: auto; }
+#type-table td { padding-block: 0.3rem; }
+#type-table .parcels { font-size: 0.9rem; }
 
 #household-grid table { table-layout: fixed; min-width: 52rem; }
 #household-grid :is(td, th) { height: auto; padding: 2px; border: 0; box-shadow: none; }
@@ -60,7 +91,7 @@ input:invalid { border-color: var(--destructive); }
 @page { margin: 12mm; }
 
 @media print {
-  :root { --font-size: 12px; }
+  :root { --font-size: 12px; color-scheme: light; }
   body { background: none; }
   .screen { display: block; padding: 0; }
   .screen-only { display: none !important; }

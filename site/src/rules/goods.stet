@@ -39,10 +39,8 @@ pub fn Item.need(self, makeup: Makeup) -> Size {
   exact.units.ceil_div(100)
 }
 
-pub table Kind | label: Str {
-  standard     | "Standard kit"
-  top_up       | "Top-up pack"
-}
+// The kind is for the planner and the packers. A household may get any mix of the two.
+pub type Kind = standard | top_up
 
 // A standard kit or a top-up pack. `contents` has the quantity for each item's id, and `packing`
 // is the cost of boxing and handling one parcel.

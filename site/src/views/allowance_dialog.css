@@ -14,7 +14,15 @@ h2 { display: flex; flex-wrap: wrap; align-items: center; gap: 0.25rem 0.6rem; m
 
 .needs b { font-weight: 600; overflow-wrap: anywhere; }
 .dots { display: flex; flex-wrap: wrap; gap: 3px; }
-.dot { display: inline-block; width: 0.8rem; height: 0.8rem; border-radius: 50%; vertical-align: -1px; }
+
+.dot {
+  display: inline-block;
+  width: 0.8rem;
+  height: 0.8rem;
+  border-radius: 50%;
+  vertical-align: -1px;
+}
+
 .met { background: var(--needed); }
 .spare { border-radius: 2px; background: var(--spare); }
 .missing { border: 2px solid var(--missing); }

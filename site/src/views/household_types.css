@@ -1,1 +1,10 @@
-.household { display: inline-flex; align-items: center; gap: 0.6rem; color: inherit; font-weight: 500; vertical-align: middle; text-decoration: none; }
+.household {
+  display: inline-flex;
+  align-items: center;
+  gap: 0.6rem;
+  color: inherit;
+  font-weight: 500;
+  vertical-align: middle;
+  white-space: nowrap;
+  text-decoration: none;
+}

@@ -40,12 +40,12 @@ pub view HouseholdTypes(of: Order) {
 
   live rows = List.filled_by(of.groups.size, at => row_for(of, at))
   live columns = [
-    column("rank", "Household", width: 255, cell_class: "card-top"),
-    column("households", "How many", width: 100),
+    column("rank", "Household", cell_class: "card-top"),
+    column("households", "How many"),
     column("kits", "Each one gets", cell_class: "wrap", has_data: false),
-    column("cost", "JD each", width: 85),
-    column("spare", "Surplus each", width: 115),
-    column("status", "Needs", width: 130),
+    column("cost", "JD each"),
+    column("spare", "Surplus each"),
+    column("status", "Needs"),
   ]
   var query = data_table.Query { page_size: 100 }
   live table = data_table.table(@rows, row => row.label, @columns, @query, on.query: @query = value)

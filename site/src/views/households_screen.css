@@ -1,5 +1,17 @@
-.sites { display: grid; grid-template-columns: 14rem minmax(0, 1fr); align-items: start; gap: 1.25rem; }
-.sites :global([role="tablist"]) { gap: 0.25rem; max-height: 38rem; overflow: auto; border: 0; box-shadow: none; }
+.sites {
+  display: grid;
+  grid-template-columns: 14rem minmax(0, 1fr);
+  align-items: start;
+  gap: 1.25rem;
+}
+
+.sites :global([role="tablist"]) {
+  gap: 0.25rem;
+  max-height: 38rem;
+  overflow: auto;
+  border: 0;
+  box-shadow: none;
+}
 
 .sites :global([role="tab"]) {
   flex: none;
@@ -13,7 +25,11 @@
   font-size: 1rem;
 }
 
-.sites :global([role="tab"][aria-selected="true"]) { border-color: var(--border); background: var(--card); }
+.sites :global([role="tab"][aria-selected="true"]) {
+  border-color: var(--border);
+  background: var(--card);
+}
+
 bdi { overflow: hidden; text-overflow: ellipsis; }
 .name { flex: 1 1 12rem; width: auto; max-width: 24rem; }
 

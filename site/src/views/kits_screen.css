@@ -10,7 +10,13 @@
   list-style: none;
 }
 
-.workshop { display: grid; grid-template-columns: minmax(0, 1fr) 23rem; align-items: start; gap: 1.25rem; }
+.workshop {
+  display: grid;
+  grid-template-columns: minmax(0, 1fr) 23rem;
+  align-items: start;
+  gap: 1.25rem;
+}
+
 aside { position: sticky; top: 4rem; max-height: calc(100dvh - 5rem); overflow-y: auto; }
 
 @media (width < 56rem) {

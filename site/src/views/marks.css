@@ -26,7 +26,16 @@
 
 .kit-mark :global(svg) { width: 1.05em; height: 1.05em; }
 .kit-name { display: inline-flex; align-items: center; gap: 0.45em; vertical-align: middle; }
-.parcels { display: inline-flex; flex-wrap: wrap; align-items: center; gap: 0.25em 0.45em; padding-block: 0.1em; vertical-align: middle; }
+
+.parcels {
+  display: inline-flex;
+  flex-wrap: wrap;
+  align-items: center;
+  gap: 0.25em 0.45em;
+  padding-block: 0.1em;
+  vertical-align: middle;
+}
+
 .plus { color: var(--muted-foreground); }
 
 .people { display: inline-flex; align-items: end; gap: 0.12em; }

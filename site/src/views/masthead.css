@@ -19,7 +19,14 @@
   box-sizing: border-box;
 }
 
-.wordmark { display: flex; flex: none; align-items: center; gap: 0.5rem; font: 700 1.4rem var(--font-heading); }
+.wordmark {
+  display: flex;
+  flex: none;
+  align-items: center;
+  gap: 0.5rem;
+  font: 700 1.4rem var(--font-heading);
+}
+
 .wordmark :global(svg) { width: 1.5rem; height: 1.5rem; color: #a9dcef; }
 
 .plan-title { flex: 0 1 22rem; min-width: 0; }

@@ -50,8 +50,11 @@ view Quantities(of: [(Int, Item)]) {
   live present = of.filter(((quantity, _)) => quantity > 0)
 
   for at, (quantity, item) in @present key at {
-    if at > 0 { ", " }
-    <bdi class="quantity" dir="ltr">"{quantity.with_commas()} × {item.name}"</bdi>
+    if at > 0 { " " }
+    <span class="quantity">
+      "{quantity.with_commas()} × " <bdi>{item.name}</bdi>
+      if at + 1 < @present.size { "," }
+    </span>
   }
   if @present.is_empty() { "nothing" }
 }

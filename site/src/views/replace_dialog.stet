@@ -32,5 +32,6 @@ pub view ReplaceDialog(incoming: Incoming) {
 }
 
 fn described(sites: [Site]) -> Text {
+  if sites.is_empty() { return "no households" }
   "{households(sites.sum(site => site.total()))} at {counted(sites.size, "site", "sites")}"
 }

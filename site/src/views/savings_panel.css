@@ -14,7 +14,16 @@
 .savings > :is(p, label, ul) { flex: 1 1 14rem; }
 ul { display: grid; gap: 0.15rem; margin: 0; padding: 0; list-style: none; }
 li { display: flex; align-items: center; gap: 0.6rem; margin: 0; }
-li div { display: flex; flex: 1; flex-wrap: wrap; align-items: baseline; justify-content: space-between; gap: 0 1rem; }
+
+li div {
+  display: flex;
+  flex: 1;
+  flex-wrap: wrap;
+  align-items: baseline;
+  justify-content: space-between;
+  gap: 0 1rem;
+}
+
 li b { font-weight: 600; overflow-wrap: anywhere; }
 progress { width: 100%; }
 

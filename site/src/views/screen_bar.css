@@ -14,7 +14,15 @@
 
 .screen-bar :global([role="tablist"]) { max-width: 100%; border: 0; box-shadow: none; }
 .screen-bar :global([role="tab"]) { height: 3rem; font-size: 1rem; }
-.ticker { display: flex; flex-wrap: wrap; align-items: center; gap: 0 1rem; margin: 0; padding: 0.4rem 0; }
+
+.ticker {
+  display: flex;
+  flex-wrap: wrap;
+  align-items: center;
+  gap: 0 1rem;
+  margin: 0;
+  padding: 0.4rem 0;
+}
 
 @media (width < 36rem) {
   .screen-bar :global([role="tablist"]) { flex: 1; justify-content: space-between; gap: 0; }

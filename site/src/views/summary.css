@@ -5,7 +5,14 @@
   margin: 0;
 }
 
-.figures > div { display: grid; grid-template-columns: minmax(0, 1fr); align-content: start; gap: 0.15rem; min-width: 0; }
+.figures > div {
+  display: grid;
+  grid-template-columns: minmax(0, 1fr);
+  align-content: start;
+  gap: 0.15rem;
+  min-width: 0;
+}
+
 .figures dt { color: var(--muted-foreground); font-weight: 500; }
 .figures dd { margin: 0; }
 .figures dd:last-child:not(.danger, .success) { color: var(--muted-foreground); }
@@ -18,9 +25,25 @@
 }
 
 .budget { display: flex; align-items: center; gap: 0.3em; }
-.budget input { flex: 0 1 7.5em; width: 0; min-width: 0; height: 2.4rem; padding: 0 0.3em; font: inherit; letter-spacing: inherit; }
 
-.cost-bar { position: relative; display: flex; height: 1.75rem; margin-top: 1.25rem; background: var(--secondary); }
+.budget input {
+  flex: 0 1 7.5em;
+  width: 0;
+  min-width: 0;
+  height: 2.4rem;
+  padding: 0 0.3em;
+  font: inherit;
+  letter-spacing: inherit;
+}
+
+.cost-bar {
+  position: relative;
+  display: flex;
+  height: 1.75rem;
+  margin-top: 1.25rem;
+  background: var(--secondary);
+}
+
 .part { transition: width 0.25s; }
 .needed { background: var(--needed); }
 .spare { background: var(--spare); }
@@ -35,7 +58,14 @@
   transition: left 0.25s;
 }
 
-.beyond-budget span { position: absolute; top: -1.05rem; right: calc(100% + 0.35rem); font-size: 0.8rem; font-weight: 600; }
+.beyond-budget span {
+  position: absolute;
+  top: -1.05rem;
+  right: calc(100% + 0.35rem);
+  font-size: 0.8rem;
+  font-weight: 600;
+}
+
 .beyond-budget.is-early span { right: auto; left: 0.35rem; }
 
 .alert { display: flex; flex-wrap: wrap; align-items: center; gap: 0.25rem 0.6rem; }
