@@ -9,6 +9,7 @@ pub fn add(edit draft: Plan) {
   if draft.items.size >= max_items { fail Refusal.too_many("items", max_items) }
   id = unused_id(draft.items.map(item => item.id))
   name = numbered_name("Item", draft.items.map(item => item.name))
+
   // allow(slow-guard): there are at most twenty ids to compare.
   draft.items.push(Item { id, name, per_home: 1 })
 }

@@ -29,7 +29,7 @@ pub proof fn is_listed(makeup: Makeup) {
 
   // The sizes below this one take up 2 + 3 + 4 + … places.
   spec people = makeup.adults + makeup.children
-  prove all_makeups[people * (people + 1) / 2 - 1 + makeup.children] == makeup by { cases people }
+  prove all_makeups[people * (people + 1) / 2 - 1 + makeup.children] == makeup
 }
 
 pub fn Makeup.people(self) -> Int { @adults + @children }
