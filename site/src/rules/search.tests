@@ -43,7 +43,7 @@ fn small_problem(seed: u32) -> Problem {
     prices: List.filled_by(items, _ => rng.below(6)),
     offers: List.filled_by(1 + rng.below(4), _ => Offer {
       quantities: List.filled_by(items, _ => max(0, rng.below(6) - 2)),
-      packing: rng.below(5),
+      packing: rng.below(5) * rng.below(5),
     }),
   }
 }
@@ -68,10 +68,19 @@ fn every_combination(offers: Int) -> List<List<Size>> {
     .flat_map(rest => { List.filled_by(max_need + 1, count => rest + [count]) })
 }
 
-test "the search agrees with trying every combination" (seed: u32) {
-  problem = small_problem(seed)
+fn check_against_every_combination(problem: Problem) {
   scores = every_combination(problem.offers.size).filter_map(counts => score(problem, counts))
   proposal = propose(problem)
   expect proposal.is_cheapest
   expect score(problem, proposal.counts) == scores.min()
+}
+
+test "the search agrees with trying every combination" (seed: u32) {
+  check_against_every_combination(small_problem(seed))
+}
+
+// The first guess is usually the best already, so it takes many problems to try the bounds.
+test "it agrees on three thousand more" {
+  set_time_limit(120s)
+  for seed in 0..3000 { check_against_every_combination(small_problem(u32(seed))) }
 }

@@ -27,6 +27,7 @@ test "without child packs, the families aren't covered" {
   expect item_lines(order).map(line => (line.needed, line.given, line.spare, line.missing))
     == [(168, 202, 34, 0), (90, 0, 0, 90), (41, 41, 0, 0)]
   expect (totals_of(order).covered, totals_of(order).missing) == (11, 90)
+  expect (totals_of(order).spare_cost, totals_of(order).needed_cost()) == (340, 3320)
 }
 
 test "a budget is short if it lacks a single piastre" {

@@ -20,8 +20,20 @@ test "one more blanket shows its effect on the cost and the surplus" {
     "Households not covered 0 → 0 0",
   ]
   expect tab.texts(css(".shift.success")) == ["−330.00", "−30", "−300.00"]
+  expect tab.count(css(".shift.danger")) == 0
   expect tab.is_visible("The mix of kits changes for 30 households.")
   expect changes(tab) == ["Blanket in Bedding: was 2, now 3"] and tab.count(css(".is-changed")) == 1
+}
+
+test "one blanket less is marked, and so is a cost that goes up" {
+  tab = open_with(small_plan, screen: :kits)
+  tab.click("One Blanket less in Bedding")
+  expect tab.texts(css(".is-changed bdi")) == ["Blanket"]
+  enter(tab, "Packing for Home kit", "12")
+  expect tab.texts(css(".shift.danger")) == ["+140.00"]
+  tab.click("Put them back")
+  enter(tab, "Packing for Home kit", "3")
+  expect tab.texts(css(".shift.danger")) == ["+41.00"]
 }
 
 test "changes add up, and the last is also shown by itself" {

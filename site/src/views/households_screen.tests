@@ -24,6 +24,14 @@ test "each site shows its own counts, with a field for every makeup" {
     == ["", "7", "20"]
 }
 
+test "a commoner makeup has a darker field" {
+  tab = open_households()
+  shades = ["2 adults", "1 adult", "2 adults, 3 children"].map(
+    field => tab.attribute(field, "style") else ""
+  )
+  expect shades == ["--shade: 0%;", "--shade: 28%;", "--shade: 55%;"]
+}
+
 test "a count changes the order, and a blank is zero" {
   tab = open_households()
   expect ticker(tab) == ["JD 4,567.00", "Within budget", "All covered"]

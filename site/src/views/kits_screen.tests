@@ -46,6 +46,8 @@ test "a new pack is used once it saves money, and can be removed" {
   tab = open_with(small_plan, screen: :kits)
   tab.click("Add a pack")
   expect tab.is_focused("Name of Pack 1") and footers(tab)[6..] == ["JD 0.00", "Nobody gets this"]
+  enter(tab, "Name of Pack 1", "Bedding")
+  expect tab.is_visible("“Bedding” is already in use.")
   enter(tab, "Name of Pack 1", "Spare")
   enter(tab, "Packing for Spare", "0.75")
   tab.click("One Blanket more in Spare")

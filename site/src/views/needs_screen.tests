@@ -38,6 +38,8 @@ test "a new need leaves everyone uncovered, since it's in no kit" {
   tab = open_with(small_plan, screen: :needs)
   tab.click("Add an item")
   expect tab.is_focused("Name of Item 1")
+  enter(tab, "Name of Item 1", "Coat")
+  expect tab.is_visible("“Coat” is already in use.")
   enter(tab, "Name of Item 1", "Lamp")
   expect tab.value("Lamp per home") == "1.00" and tab.texts(css(".badge")) == ["In no kit"]
   expect ticker(tab)[2] == "41 households not covered"
