@@ -31,7 +31,9 @@ These are proved of the code in site/src/rules, for every calculation that finis
 - **Nobody goes short of an item that some kit holds.**
 - **Households with the same makeup get the same kits,** at every site.
 - **The budget changes nothing in the order.** When it's less than the cost, the gap is exactly the
-  difference. Adding up the cost is only tested.
+  difference.
+- **The cost is that of every household's parcels,** and a parcel costs its packing plus each piece
+  at its item's price. "Kits to pack" has one line for each kit that anyone gets, and adds up to it.
 - **Every household is in the order once, and the sites' parcels add up to the order's.**
 - **For each item, what's bought is what's needed, plus the surplus, less what's missing.**
 
@@ -40,7 +42,7 @@ These are only tested.
 - **That the mix is the cheapest.** The search is compared with trying every combination, on
   thousands of small cases. It stops after 100,000 steps for one makeup, which can happen with many
   similar kits. The needs are then still met, and the page says that a cheaper mix may exist.
-- Costs and other totals, the effect of a change, and the suggested savings.
+- The other totals, the effect of a change, and the suggested savings.
 - Editing, undo, saving and files.
 - All that the page draws. Its tests read back the figures, lists and bars of a small plan, and
   compare them with answers that were worked out separately.

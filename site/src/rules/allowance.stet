@@ -1,6 +1,6 @@
 // What one type of household receives. That follows from the needs, the kits and its makeup alone,
 // so neither a site nor the budget can change it.
-import ./goods { Item, Kit }
+import ./goods { Item, Kit, parcel_cost }
 import ./makeup { Makeup }
 import ./money { Dinars }
 import ./search
@@ -13,6 +13,11 @@ pub data Allowance { makeup: Makeup, parcels: List<Parcels>, is_cheapest: Bool }
 // How many of an item a household finds when it opens these parcels.
 pub spec fn unpacked(parcels: [Parcels], item: Item) -> Int {
   parcels.sum(some_parcels => some_parcels.count * (some_parcels.kit.contents.get(item.id) else 0))
+}
+
+// What these parcels cost, in piastres.
+pub spec fn cost_of(parcels: [Parcels], items: [Item]) -> Int {
+  parcels.sum(some_parcels => some_parcels.count * parcel_cost(some_parcels.kit, items))
 }
 
 pub spec fn is_met(parcels: [Parcels], item: Item, makeup: Makeup) -> Bool {
@@ -98,5 +103,7 @@ pub fn Allowance.count_of(self, kit: Kit) -> Int {
 }
 
 pub fn Allowance.cost(self, items: [Item]) -> Dinars {
+  claim result.units == cost_of(@parcels, items)
+
   @parcels.sum(parcels => parcels.kit.price(items) * parcels.count)
 }

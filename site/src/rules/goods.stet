@@ -61,6 +61,13 @@ pub fn Kit.put(edit self, item_id: Int, quantity: Quantity) {
   if quantity == 0 { _ = @contents.swap_remove(item_id) } else { @contents[item_id] = quantity }
 }
 
+// What one parcel of a kit costs, in piastres: its packing, and each piece at its item's price.
+pub spec fn parcel_cost(kit: Kit, items: [Item]) -> Int {
+  kit.packing.units + items.sum(item => item.price.units * (kit.contents.get(item.id) else 0))
+}
+
 pub fn Kit.price(self, items: [Item]) -> Dinars {
+  claim result.units == parcel_cost(self, items)
+
   @packing + items.sum(item => item.price * @holds(item))
 }

@@ -9,7 +9,18 @@ import ./plan { Plan, Site }
 // All the households that have one makeup, and what each of them gets.
 pub data Group { households: Int, allowance: Allowance }
 
-pub data Order { items: List<Item>, kits: List<Kit>, groups: List<Group> }
+pub type Order {
+  pub readonly items: List<Item>,
+  pub readonly kits: List<Kit>,
+  pub readonly groups: List<Group>,
+}
+  claim every group in @groups { group.households > 0 }
+
+  // Each parcel is of exactly one of the order's kits, so counting by kit finds it once.
+  claim every group in @groups {
+    every parcels in group.allowance.parcels { @kits.has(parcels.kit) }
+  }
+  claim @kits.all_distinct(kit => kit.id)
 
 pub fn order_for(plan: Plan) -> Order {
   claim result.items == plan.items and result.kits == plan.kits

@@ -9,7 +9,7 @@ pub spec fn households_in(groups: [Group], makeup: Makeup) -> Int {
 }
 
 // How many of a kit each household in a group gets.
-spec fn each_gets(group: Group, kit: Kit) -> Int {
+pub spec fn each_gets(group: Group, kit: Kit) -> Int {
   group.allowance.parcels.sum(parcels => if parcels.kit.id == kit.id { parcels.count } else { 0 })
 }
 

@@ -1,13 +1,22 @@
 // The figures that the page shows for an order, or for one site's part of it.
 import ./allowance { is_met }
-import ./goods { Item, Kit }
+import ./cost_sums { kits_given, lines_add_up, order_cost, over_parcels }
+import ./goods { Item, Kit, parcel_cost }
 import ./money { Dinars }
 import ./order { Order }
+import ./order_sums { parcels_in }
 
 pub data KitLine { kit: Kit, count: Int, price: Dinars, cost: Dinars }
 
 // Kits that nobody gets are left out.
 pub fn kit_lines(order: Order) -> List<KitLine> {
+  claim identical(result.map(line => line.kit), kits_given(order))
+  claim every line in result {
+    line.count == parcels_in(order.groups, line.kit)
+      and line.price.units == parcel_cost(line.kit, order.items)
+      and line.cost.units == line.count * line.price.units
+  }
+
   lines = order.kits.map(kit => {
     (count, price) = (order.count_of(kit), kit.price(order.items))
     KitLine { kit, count, price, cost: price * count }
@@ -57,7 +66,21 @@ pub fn totals_of(order: Order) -> Totals {
     if every item in order.items { is_met(parcels, item, makeup) } { group.households } else { 0 }
   })
 
+  // The cost is that of every household's parcels, and the lines of kits to pack add up to it.
+  claim result.cost.units == order_cost(order)
+  claim result.cost == kit_lines(order).sum(line => line.cost)
+  claim result.packing_cost.units == over_parcels(order.groups, kit => kit.packing.units)
+  claim result.parcels == over_parcels(order.groups, _ => 1)
+
   (kits, items) = (kit_lines(order), item_lines(order))
+  proof lines_add_up(order, kits, kit => parcel_cost(kit, order.items), line => line.cost.units)
+  proof lines_add_up(
+    order,
+    kits,
+    kit => kit.packing.units,
+    line => line.kit.packing.units * line.count,
+  )
+  proof lines_add_up(order, kits, _ => 1, line => line.count)
   covered = order.groups.filter(group => group.allowance.covers(order.items))
   Totals {
     households: order.groups.sum(group => group.households),
