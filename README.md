@@ -35,14 +35,16 @@ These are proved of the code in site/src/rules, for every calculation that finis
 - **The cost is that of every household's parcels,** and a parcel costs its packing plus each piece
   at its item's price. "Kits to pack" has one line for each kit that anyone gets, and adds up to it.
 - **Every household is in the order once, and the sites' parcels add up to the order's.**
-- **For each item, what's bought is what's needed, plus the surplus, less what's missing.**
+- **For each item, what's bought is what's needed, plus the surplus, less what's missing.** Every
+  item has its line, and its four figures are those of the households' needs and parcels.
+- **The goods to buy fill the kits to pack exactly,** and with the packing they come to the cost.
 
 These are only tested.
 
 - **That the mix is the cheapest.** The search is compared with trying every combination, on
   thousands of small cases. It stops after 100,000 steps for one makeup, which can happen with many
   similar kits. The needs are then still met, and the page says that a cheaper mix may exist.
-- The other totals, the effect of a change, and the suggested savings.
+- The effect of a change, and the suggested savings.
 - Editing, undo, saving and files.
 - All that the page draws. Its tests read back the figures, lists and bars of a small plan, and
   compare them with answers that were worked out separately.

@@ -16,7 +16,7 @@ pub spec fn over_parcels(groups: [Group], measure: fn(Kit) -> Int) -> Int {
   groups.sum(group => group.households * measured(group.allowance.parcels, measure))
 }
 
-spec fn measured(parcels: [Parcels], measure: fn(Kit) -> Int) -> Int {
+pub spec fn measured(parcels: [Parcels], measure: fn(Kit) -> Int) -> Int {
   parcels.sum(some_parcels => some_parcels.count * measure(some_parcels.kit))
 }
 
@@ -44,7 +44,7 @@ pub proof fn lines_add_up(
 }
 
 // Going kit by kit finds each parcel once.
-proof fn by_kit(order: Order, measure: fn(Kit) -> Int) {
+pub proof fn by_kit(order: Order, measure: fn(Kit) -> Int) {
   claim order.kits.sum(kit => parcels_in(order.groups, kit) * measure(kit))
     == over_parcels(order.groups, measure)
 

@@ -1,5 +1,5 @@
 // The order for a whole plan, and each site's part of it.
-import ./allowance { Allowance, allowance_for }
+import ./allowance { Allowance, allowance_for, is_met }
 import ./goods { Item, Kit }
 import ./makeup { Makeup, all_makeups, is_listed }
 import ./money
@@ -89,6 +89,10 @@ pub fn Order.count_of(self, kit: Kit) -> Int {
 
 // How many households lack some of this item.
 pub fn Order.short_of(self, item: Item) -> Int {
+  claim result == @groups.sum(group => {
+    if is_met(group.allowance.parcels, item, group.allowance.makeup) { 0 } else { group.households }
+  })
+
   @groups.sum(group => if group.allowance.missing(item) > 0 { group.households } else { 0 })
 }
 

@@ -2,6 +2,7 @@
 import ./allowance { is_met }
 import ./cost_sums { kits_given, lines_add_up, order_cost, over_parcels }
 import ./goods { Item, Kit, parcel_cost }
+import ./item_sums { given_to, missing_in, needed_by, spare_in }
 import ./money { Dinars }
 import ./order { Order }
 import ./order_sums { parcels_in }
@@ -30,14 +31,33 @@ pub fn kit_lines(order: Order) -> List<KitLine> {
 pub data ItemLine { item: Item, needed: Int, given: Int, spare: Int, missing: Int, cost: Dinars }
 
 pub fn item_lines(order: Order) -> List<ItemLine> {
+  // Every item has its line, and the figures there come from the households' needs and parcels.
+  claim identical(result.map(line => line.item), order.items)
+  claim every line in result { is_true_to(line, order) }
+  claim every line in result { line.given == line.needed + line.spare - line.missing }
+
   order.items.map(item => item_line(order, item))
 }
 
+spec fn is_true_to(line: ItemLine, order: Order) -> Bool {
+  line.needed == needed_by(order.groups, line.item)
+    and line.given == given_to(order.groups, line.item)
+    and line.spare == spare_in(order.groups, line.item)
+    and line.missing == missing_in(order.groups, line.item)
+    and line.cost.units == line.item.price.units * line.given
+}
+
 fn item_line(order: Order, item: Item) -> ItemLine {
+  claim identical(result.item, item) and is_true_to(result, order)
   claim result.given == result.needed + result.spare - result.missing
 
   var needed = 0, given = 0, spare = 0, missing = 0
-  for group in order.groups {
+  for at, group in order.groups {
+    spec done = order.groups[..at]
+
+    invariant needed == needed_by(done, item) and given == given_to(done, item)
+    invariant spare == spare_in(done, item) and missing == missing_in(done, item)
+
     needed += group.households * item.need(group.allowance.makeup)
     given += group.households * group.allowance.given(item)
     spare += group.households * group.allowance.spare(item)
@@ -71,6 +91,17 @@ pub fn totals_of(order: Order) -> Totals {
   claim result.cost == kit_lines(order).sum(line => line.cost)
   claim result.packing_cost.units == over_parcels(order.groups, kit => kit.packing.units)
   claim result.parcels == over_parcels(order.groups, _ => 1)
+
+  // The surplus and what's missing are those of all the items.
+  claim result.spare == order.items.sum(item => spare_in(order.groups, item))
+  claim result.missing == order.items.sum(item => missing_in(order.groups, item))
+  claim result.spare_cost.units
+    == order.items.sum(item => item.price.units * spare_in(order.groups, item))
+
+  claim result.households == order.groups.sum(group => group.households)
+  claim result.people == order.groups.sum(group => {
+    group.households * (group.allowance.makeup.adults + group.allowance.makeup.children)
+  })
 
   (kits, items) = (kit_lines(order), item_lines(order))
   proof lines_add_up(order, kits, kit => parcel_cost(kit, order.items), line => line.cost.units)

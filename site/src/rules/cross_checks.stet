@@ -1,0 +1,55 @@
+// Different people act on different figures, and someone is let down if those disagree. None of
+// this is built into the page.
+import ./allowance { is_met }
+import ./cost_sums { lines_add_up }
+import ./item_sums { cost_by_item, given_in_parcels, given_to, held, missing_in, none_missing }
+import ./order { Order }
+import ./totals { ItemLine, item_lines, kit_lines, totals_of }
+
+// The warehouse neither runs out of an item while it packs the kits, nor has any left over.
+pub proof fn goods_fill_the_kits(order: Order, goods: ItemLine) {
+  claim if item_lines(order) returns to_buy and kit_lines(order) returns to_pack {
+    if to_buy.has(goods) {
+      goods.given == to_pack.sum(line => line.count * held(line.kit, goods.item))
+    }
+  }
+
+  given_in_parcels(order.groups, goods.item)
+  if kit_lines(order) returns to_pack {
+    lines_add_up(order, to_pack, kit => held(kit, goods.item), line => line.count * held(line.kit, goods.item))
+  }
+}
+
+// Whoever buys the goods and pays for the packing spends just what the page says it costs.
+pub proof fn goods_and_packing_make_the_cost(order: Order) {
+  claim if totals_of(order) returns totals and item_lines(order) returns to_buy {
+    totals.cost.units == to_buy.sum(line => line.cost.units) + totals.packing_cost.units
+  }
+
+  cost_by_item(order)
+  if item_lines(order) returns to_buy {
+    prove to_buy.sum(line => line.cost.units)
+      == to_buy.map(line => line.item).sum(item => item.price.units * given_to(order.groups, item))
+  }
+}
+
+// The page says "every listed need is met" if nothing is missing, so that has to mean everyone.
+pub proof fn nothing_missing_means_all_covered(order: Order) {
+  claim if totals_of(order) returns totals {
+    (totals.missing == 0) == (totals.covered == totals.households)
+  }
+
+  spec is_all_met = every group in order.groups {
+    every item in order.items { is_met(group.allowance.parcels, item, group.allowance.makeup) }
+  }
+
+  prove every item in order.items {
+    missing_in(order.groups, item) >= 0 and (missing_in(order.groups, item) == 0)
+      == every group in order.groups { is_met(group.allowance.parcels, item, group.allowance.makeup) }
+  } by { none_missing(order.groups, item) }
+
+  if totals_of(order) returns totals {
+    prove (totals.missing == 0) == is_all_met
+    prove (totals.covered == totals.households) == is_all_met
+  }
+}
