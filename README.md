@@ -34,7 +34,8 @@ These are proved of the code in site/src/rules, for every calculation that finis
   difference.
 - **The cost is that of every household's parcels,** and a parcel costs its packing plus each piece
   at its item's price. "Kits to pack" has one line for each kit that anyone gets, and adds up to it.
-- **Every household is in the order once, and the sites' parcels add up to the order's.**
+- **Every household is in the order once, and the sites' parcels add up to the order's.** A site's
+  part has every household that was entered there, even one that gets no parcels.
 - **For each item, what's bought is what's needed, plus the surplus, less what's missing.** Every
   item has its line, and its four figures are those of the households' needs and parcels.
 - **The goods to buy fill the kits to pack exactly,** and with the packing they come to the cost.

@@ -3,7 +3,9 @@
 import ./allowance { is_met }
 import ./cost_sums { lines_add_up }
 import ./item_sums { cost_by_item, given_in_parcels, given_to, held, missing_in, none_missing }
-import ./order { Order }
+import ./order { Order, nobody_drops_off_a_list, order_for }
+import ./order_sums { entered_at, groups_hold_site, living_at }
+import ./plan { Plan, Site }
 import ./totals { ItemLine, item_lines, kit_lines, totals_of }
 
 // The warehouse neither runs out of an item while it packs the kits, nor has any left over.
@@ -51,5 +53,42 @@ pub proof fn nothing_missing_means_all_covered(order: Order) {
   if totals_of(order) returns totals {
     prove (totals.missing == 0) == is_all_met
     prove (totals.covered == totals.households) == is_all_met
+  }
+}
+
+// A site's list is for as many households as were entered there.
+pub proof fn list_counts_everyone(plan: Plan, site: Site) {
+  require plan.sites.has(site)
+  claim if order_for(plan) returns whole and whole.at(site) returns part {
+    if totals_of(part) returns totals { totals.households == entered_at(site) }
+  }
+
+  if order_for(plan) returns whole and whole.at(site) returns part {
+    prove every makeup, count in site.households {
+      count == 0 or part.groups.any(group => group.allowance.makeup == makeup)
+    } by { nobody_drops_off_a_list(plan, site, makeup) }
+
+    groups_hold_site(site, part.groups)
+  }
+}
+
+// The order is for as many households as were entered at all the sites.
+pub proof fn order_counts_everyone(plan: Plan) {
+  claim if order_for(plan) returns whole and totals_of(whole) returns totals {
+    totals.households == plan.sites.sum(site => entered_at(site))
+  }
+
+  if order_for(plan) returns whole {
+    prove every site in plan.sites {
+      entered_at(site) == whole.groups.sum(group => living_at(site, group))
+    } by { groups_hold_site(site, whole.groups) }
+
+    sum_by_rows_or_columns(
+      plan.sites,
+      whole.groups,
+      (site, group) => living_at(site, group),
+      site => entered_at(site),
+      group => group.households,
+    )
   }
 }

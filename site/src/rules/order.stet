@@ -15,6 +15,7 @@ pub type Order {
   pub readonly groups: List<Group>,
 }
   claim every group in @groups { group.households > 0 }
+  claim @groups.all_distinct(group => group.allowance.makeup)
 
   // Each parcel is of exactly one of the order's kits, so counting by kit finds it once.
   claim every group in @groups {
@@ -66,6 +67,12 @@ pub fn Order.at(self, site: Site) -> Order {
       and any whole in @groups { identical(group.allowance, whole.allowance) }
   }
 
+  // No type of household is left out, even one that gets no parcels.
+  claim every makeup: Makeup {
+    households_in(result.groups, makeup)
+      == if @groups.any(group => group.allowance.makeup == makeup) { site.count(makeup) } else { 0 }
+  }
+
   claim every kit: Kit {
     parcels_in(result.groups, kit) == parcels_at(site, @groups, kit)
   }
@@ -94,6 +101,14 @@ pub fn Order.short_of(self, item: Item) -> Int {
   })
 
   @groups.sum(group => if group.allowance.missing(item) > 0 { group.households } else { 0 })
+}
+
+// Every household that lives at a site is on its packing list, once.
+pub proof fn nobody_drops_off_a_list(plan: Plan, site: Site, makeup: Makeup) {
+  require plan.sites.has(site)
+  claim if order_for(plan) returns whole and whole.at(site) returns part {
+    households_in(part.groups, makeup) == site.count(makeup)
+  }
 }
 
 // Households with the same makeup get the same kits, wherever they live.

@@ -1,4 +1,4 @@
-import ./samples { couple, family, kits, north, single, small_plan, south }
+import ./samples { child_pack, couple, family, kits, north, single, small_plan, south }
 
 fn households(order: Order) -> List<(Makeup, Int)> {
   order.groups.map(group => (group.allowance.makeup, group.households))
@@ -19,4 +19,10 @@ test "a site gets the kits for its own households" {
 
 test "a plan with no sites orders nothing" {
   expect order_for(Plan { ..small_plan, sites: [] }).groups.is_empty()
+}
+
+test "households that get no parcels are still in their site's part" {
+  order = order_for(Plan { ..small_plan, kits: [child_pack] })
+  expect households(order.at(north)) == [(single, 4), (family, 10)]
+  expect order.at(north).groups[0].allowance.parcels.is_empty()
 }

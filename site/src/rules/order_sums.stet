@@ -17,7 +17,7 @@ pub spec fn parcels_in(groups: [Group], kit: Kit) -> Int {
   groups.sum(group => group.households * each_gets(group, kit))
 }
 
-spec fn living_at(site: Site, group: Group) -> Int { site.count(group.allowance.makeup) }
+pub spec fn living_at(site: Site, group: Group) -> Int { site.count(group.allowance.makeup) }
 
 spec fn sent(site: Site, group: Group, kit: Kit) -> Int {
   living_at(site, group) * each_gets(group, kit)
@@ -58,4 +58,45 @@ pub proof fn add_up(sites: [Site], groups: [Group], kit: Kit) {
     site => parcels_at(site, groups, kit),
     group => group.households * each_gets(group, kit),
   )
+}
+
+// All the households that were entered for a site, whatever their makeup.
+pub spec fn entered_at(site: Site) -> Int { site.households.entry_list().sum(entry => entry.value) }
+
+// If each of a site's makeups has one group, going through the groups finds all its households.
+pub proof fn groups_hold_site(site: Site, groups: [Group]) {
+  require groups.all_distinct(group => group.allowance.makeup)
+  require every makeup, count in site.households {
+    count == 0 or groups.any(group => group.allowance.makeup == makeup)
+  }
+  claim groups.sum(group => living_at(site, group)) == entered_at(site)
+
+  spec entries = site.households.entry_list()
+  prove every group in groups {
+    living_at(site, group) == entries.sum(entry => count_if_in(group, entry.key, entry.value))
+  } by {
+    if entries.find_where(entry => entry.key == group.allowance.makeup) is some(at) {
+      sum_differs_at(entries, at, entry => count_if_in(group, entry.key, entry.value), _ => 0)
+    }
+  }
+
+  prove every entry in entries {
+    entry.value == groups.sum(group => count_if_in(group, entry.key, entry.value))
+  } by {
+    if groups.find_where(group => group.allowance.makeup == entry.key) is some(at) {
+      sum_differs_at(groups, at, group => count_if_in(group, entry.key, entry.value), _ => 0)
+    }
+  }
+
+  sum_by_rows_or_columns(
+    groups,
+    entries,
+    (group, entry) => count_if_in(group, entry.key, entry.value),
+    group => living_at(site, group),
+    entry => entry.value,
+  )
+}
+
+spec fn count_if_in(group: Group, makeup: Makeup, count: Int) -> Int {
+  if group.allowance.makeup == makeup { count } else { 0 }
 }

@@ -15,7 +15,11 @@ pub type Count = Int where 0 <= it <= max_households, "Enter a whole number from
 pub data Site { key id: Int, name: Name, households: Map<Makeup, Count> = Map() }
 pub Site is Json
 
-pub fn Site.count(self, makeup: Makeup) -> Int { @households.get(makeup) else 0 }
+pub fn Site.count(self, makeup: Makeup) -> Int {
+  claim if @households.has(makeup) { @households.get(makeup) == result } else { result == 0 }
+
+  @households.get(makeup) else 0
+}
 
 pub fn Site.total(self) -> Int { @households.values().sum(count => Int(count)) }
 
@@ -43,5 +47,14 @@ pub Plan is Json
 
 // How many households have this makeup, at all the sites together.
 pub fn Plan.count(self, makeup: Makeup) -> Int { @sites.sum(site => site.count(makeup)) }
+
+// The sites that get a packing list.
+pub fn Plan.sites_with_households(self) -> List<Site> {
+  claim every site in @sites {
+    result.has(site) == any _, count in site.households { count > 0 }
+  }
+
+  @sites.filter(site => site.total() > 0)
+}
 
 pub fn Plan.kits_before(self) -> List<Kit> { @earlier_kits else @kits }

@@ -6,7 +6,7 @@ import ./packing_list { PackingList }
 const max_lists_at_first = 12
 
 pub view PackingScreen() {
-  live sites = workspace.current.sites.filter(site => site.total() > 0)
+  live sites = workspace.current.sites_with_households()
   var chosen_id: Int? = if @sites.size > max_lists_at_first { @sites[0].id } else { none }
 
   // If the chosen site has gone, all the others are shown.

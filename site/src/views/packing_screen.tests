@@ -1,7 +1,7 @@
 import test_tabs { css, role }
 import ../rules/makeup { all_makeups }
 import ../rules/plan { Count, Plan, Site }
-import ../rules/samples { bedding, home_kit, north, small_plan }
+import ../rules/samples { bedding, child_pack, home_kit, north, small_plan }
 import ./browsing { open_with, rows }
 
 with test_tabs
@@ -41,6 +41,15 @@ test "a list says which households aren't covered, and what they lack" {
     "1 adult 4 1 × Home kit",
     "2 adults, 3 children 10 1 × Home kit + 2 × Bedding (not covered)",
   ]
+}
+
+test "households that get no parcels are on the list too, as not covered" {
+  tab = open_with(Plan { ..small_plan, kits: [child_pack], sites: [north] }, screen: :packing)
+  expect tab.texts(css(".size > *")) == ["30 parcels", "14 households, 54 people"]
+  expect tab.texts(css(".note"))
+    == ["Not covered: 14 households. No kit supplies 54 × Blanket, 14 × Heater."]
+  expect rows(tab, ".handout")
+    == ["1 adult 4 Nothing (not covered)", "2 adults, 3 children 10 3 × Child pack (not covered)"]
 }
 
 test "all ninety makeups are on the list, and in the order" {
