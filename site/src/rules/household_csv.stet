@@ -2,7 +2,7 @@
 import csv
 import unicode
 import ./makeup { Makeup, all_makeups }
-import ./names { is_same_name, read_name }
+import ./names { name_key, read_name }
 import ./plan { Count, Site, Sites, max_households, max_sites }
 import ./refusal { Refusal, too_many_households }
 
@@ -77,14 +77,20 @@ fn number_in(rows: csv.Reader, column: Str) -> Count {
   }
 }
 
-type Tally { sites: List<Site> = [], households: Int = 0 }
+// `keys` has the key of each site's name.
+type Tally { sites: List<Site> = [], keys: List<Text> = [], households: Int = 0 }
 
 fn Tally.add(edit self, typed_name: Str, makeup: Makeup, count: Count) {
   name = read_name(typed_name)
   if @households + count > max_households { fail too_many_households }
-  at = @sites.find_where(site => is_same_name(site.name, name)) else @sites.size
+  key = name_key(name)
+  at = @keys.find(key) else @sites.size
   if at >= max_sites { fail Refusal.too_many("sites", max_sites) }
-  if at == @sites.size { @sites.push(Site { id: at + 1, name }) }
+  if at == @sites.size {
+    @sites.push(Site { id: at + 1, name })
+    @keys.push(key)
+  }
+
   if count > 0 {
     @sites[at].households[makeup] = @sites[at].count(makeup) + count
   }

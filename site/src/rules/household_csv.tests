@@ -19,6 +19,11 @@ test "a list with a row for each household is counted up, and its other columns 
   expect sites.map(site => (site.name, site.count(family), site.count(couple))) == [("Irbid", 2, 1)]
 }
 
+test "rows whose sites would look the same on paper are for one site" {
+  sites = read("{heading}East Amman,2,3,5\nIrbid,2,3,1\nEast  Amman\u{200f},2,3,2\n")
+  expect sites.map(site => (site.name, site.count(family))) == [("East Amman", 7), ("Irbid", 1)]
+}
+
 test "one bad row refuses the file, and gives its line" {
   row = each(
     "A,6,7,1",

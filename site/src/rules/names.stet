@@ -3,13 +3,22 @@ import unicode
 import ./goods { Name }
 import ./refusal { Refusal }
 
-pub fn is_same_name(one: Str, other: Str) -> Bool {
-  unicode.name_key(one) == unicode.name_key(other)
+// Two names are the same if they have the same key. It leaves out case, and what a packer can't see
+// on paper: the width of a space, and the direction marks that come with pasted Arabic.
+pub fn name_key(name: Str) -> Text {
+  var seen = ""
+  for char in name.chars {
+    if not unicode.is_default_ignorable(char) { seen.push_char(char) }
+  }
+
+  unicode.name_key(unicode.words(seen).list().join(" "))
 }
+
+pub fn is_same_name(one: Str, other: Str) -> Bool { name_key(one) == name_key(other) }
 
 pub fn read_name(typed: Str, taken: [Name] = []) -> Name {
   name = unicode.trim(typed)
-  if name.is_empty() { fail Refusal.blank_name }
+  if name_key(name).is_empty() { fail Refusal.blank_name }
   if taken.any(other => is_same_name(other, name)) { fail Refusal.name_taken(name) }
   Name.of(name) else fail Refusal.long_name
 }
@@ -29,7 +38,17 @@ pub fn unused_id(taken: [Int]) -> Int {
 
 expect read_name("  مخيم الزعتري ") == "مخيم الزعتري"
 expect read_name("  ") fails Refusal.blank_name
+expect read_name("\u{200f}") fails Refusal.blank_name
 expect read_name("x".repeat(121)) fails Refusal.long_name
 expect read_name("AZRAQ ", taken: ["Azraq"]) fails Refusal.name_taken("AZRAQ")
 expect numbered_name("Site", ["site 1", "Site 3"]) == "Site 2"
 expect unused_id([3, 1]) == 2
+
+test is_same_name {
+  "Small kit", "small  KIT"     => true
+  "Small kit", "Small\u{a0}kit" => true
+  "Small kit", "Small\tkit"     => true
+  "الزرقاء", "\u{200f}الزرقاء"  => true
+  "Small kit", "Smallkit"       => false
+  "Kit 1 2", "Kit 12"           => false
+}
