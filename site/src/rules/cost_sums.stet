@@ -35,12 +35,18 @@ pub proof fn lines_add_up(
   require every line in lines {
     column(line) == parcels_in(order.groups, line.kit) * measure(line.kit)
   }
+
   claim lines.sum(column) == over_parcels(order.groups, measure)
 
   by_kit(order, measure)
-  prove lines.sum(column) == lines.map(line => line.kit).sum(kit => parcels_in(order.groups, kit) * measure(kit))
+  prove lines.sum(column)
+    == lines.map(line => line.kit).sum(kit => parcels_in(order.groups, kit) * measure(kit))
   prove every kit in order.kits { parcels_in(order.groups, kit) >= 0 }
-  filter_sum(order.kits, kit => parcels_in(order.groups, kit) > 0, kit => parcels_in(order.groups, kit) * measure(kit))
+  filter_sum(
+    order.kits,
+    kit => parcels_in(order.groups, kit) > 0,
+    kit => parcels_in(order.groups, kit) * measure(kit),
+  )
 }
 
 // Going kit by kit finds each parcel once.
@@ -90,7 +96,8 @@ proof fn one_household_by_kit(kits: [Kit], group: Group, measure: fn(Kit) -> Int
 
   spec given = group.allowance.parcels
   prove every parcels in given {
-    parcels.count * measure(parcels.kit) == kits.sum(kit => count_if_of(parcels, kit) * measure(kit))
+    parcels.count * measure(parcels.kit)
+      == kits.sum(kit => count_if_of(parcels, kit) * measure(kit))
   } by {
     sum_differs_at(
       kits,

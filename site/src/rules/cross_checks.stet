@@ -18,7 +18,12 @@ pub proof fn goods_fill_the_kits(order: Order, goods: ItemLine) {
 
   given_in_parcels(order.groups, goods.item)
   if kit_lines(order) returns to_pack {
-    lines_add_up(order, to_pack, kit => held(kit, goods.item), line => line.count * held(line.kit, goods.item))
+    lines_add_up(
+      order,
+      to_pack,
+      kit => held(kit, goods.item),
+      line => line.count * held(line.kit, goods.item),
+    )
   }
 }
 
@@ -42,13 +47,19 @@ pub proof fn nothing_missing_means_all_covered(order: Order) {
   }
 
   spec is_all_met = every group in order.groups {
-    every item in order.items { is_met(group.allowance.parcels, item, group.allowance.makeup) }
+    every item in order.items {
+      is_met(group.allowance.parcels, item, group.allowance.makeup)
+    }
   }
 
   prove every item in order.items {
-    missing_in(order.groups, item) >= 0 and (missing_in(order.groups, item) == 0)
-      == every group in order.groups { is_met(group.allowance.parcels, item, group.allowance.makeup) }
-  } by { none_missing(order.groups, item) }
+    missing_in(order.groups, item) >= 0
+      and (missing_in(order.groups, item) == 0) == every group in order.groups {
+        is_met(group.allowance.parcels, item, group.allowance.makeup)
+      }
+  } by {
+    none_missing(order.groups, item)
+  }
 
   if totals_of(order) returns totals {
     prove (totals.missing == 0) == is_all_met
@@ -66,7 +77,9 @@ pub proof fn list_counts_everyone(plan: Plan, site: Site) {
   if order_for(plan) returns whole and whole.at(site) returns part {
     prove every makeup, count in site.households {
       count == 0 or part.groups.any(group => group.allowance.makeup == makeup)
-    } by { nobody_drops_off_a_list(plan, site, makeup) }
+    } by {
+      nobody_drops_off_a_list(plan, site, makeup)
+    }
 
     groups_hold_site(site, part.groups)
   }
@@ -81,7 +94,9 @@ pub proof fn order_counts_everyone(plan: Plan) {
   if order_for(plan) returns whole {
     prove every site in plan.sites {
       entered_at(site) == whole.groups.sum(group => living_at(site, group))
-    } by { groups_hold_site(site, whole.groups) }
+    } by {
+      groups_hold_site(site, whole.groups)
+    }
 
     sum_by_rows_or_columns(
       plan.sites,

@@ -70,7 +70,8 @@ pub proof fn cost_by_item(order: Order) {
     kits,
     items,
     (kit, item) => spent_on(groups, kit, item),
-    kit => parcels_in(groups, kit) * parcel_cost(kit, items) - parcels_in(groups, kit) * kit.packing.units,
+    kit => parcels_in(groups, kit) * parcel_cost(kit, items)
+      - parcels_in(groups, kit) * kit.packing.units,
     item => item.price.units * given_to(groups, item),
   )
 }
@@ -85,13 +86,15 @@ pub proof fn given_in_parcels(groups: [Group], item: Item) {
   claim given_to(groups, item) == over_parcels(groups, kit => held(kit, item))
 
   prove every group in groups {
-    unpacked(group.allowance.parcels, item) == measured(group.allowance.parcels, kit => held(kit, item))
+    unpacked(group.allowance.parcels, item)
+      == measured(group.allowance.parcels, kit => held(kit, item))
   }
 }
 
 pub proof fn none_missing(groups: [Group], item: Item) {
   require every group in groups { group.households > 0 }
   claim missing_in(groups, item) >= 0
-  claim (missing_in(groups, item) == 0)
-    == every group in groups { is_met(group.allowance.parcels, item, group.allowance.makeup) }
+  claim (missing_in(groups, item) == 0) == every group in groups {
+    is_met(group.allowance.parcels, item, group.allowance.makeup)
+  }
 }

@@ -69,6 +69,7 @@ pub proof fn groups_hold_site(site: Site, groups: [Group]) {
   require every makeup, count in site.households {
     count == 0 or groups.any(group => group.allowance.makeup == makeup)
   }
+
   claim groups.sum(group => living_at(site, group)) == entered_at(site)
 
   spec entries = site.households.entry_list()
