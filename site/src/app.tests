@@ -6,7 +6,7 @@ import ./views/browsing { enter, open_with, rows, ticker }
 with test_tabs
 
 test "changes outlast a reload" {
-  tab = open_with(small_plan)
+  tab = open_with(small_plan())
   enter(tab, "Name of the order", " January ")
   enter(tab, "Budget", "4600")
   tab.reload()
@@ -15,7 +15,7 @@ test "changes outlast a reload" {
 }
 
 test "changes are undone and redone, by the buttons or the keys" {
-  tab = open_with(small_plan)
+  tab = open_with(small_plan())
   enter(tab, "Budget", "4600")
   enter(tab, "Budget", "4700")
   tab.click("Undo")
@@ -28,14 +28,14 @@ test "changes are undone and redone, by the buttons or the keys" {
 }
 
 test "a change that's refused says why, and leaves nothing to undo" {
-  tab = open_with(small_plan)
+  tab = open_with(small_plan())
   enter(tab, "Name of the order", "  ")
   expect tab.is_visible("A name can't be blank.")
   expect tab.value("Name of the order") == "Small plan" and tab.is_disabled("Undo")
 }
 
 test "the offer to bring something back lasts only until the next change" {
-  tab = open_with(small_plan, screen: :kits)
+  tab = open_with(small_plan(), screen: :kits)
   tab.click("Remove Bedding")
   tab.click("Remove Child pack")
   expect tab.count(css(".toast")) == 1 and tab.is_visible("Removed Child pack.")
@@ -49,7 +49,7 @@ test "the offer to bring something back lasts only until the next change" {
 }
 
 test "two tabs share the plan, and one can't undo over the other's work" {
-  first = open_with(small_plan)
+  first = open_with(small_plan())
   second = open_tab("/")
   first.type("Name of the order", "Half typed")
   enter(second, "Budget", "4600")
@@ -60,7 +60,7 @@ test "two tabs share the plan, and one can't undo over the other's work" {
 }
 
 test "a saved plan that's damaged is reported" {
-  tab = open_with(small_plan)
+  tab = open_with(small_plan())
   expect tab.count(css(".screen > [role=alert]")) == 0
   tab.store(:local, "winter-kits", "\{")
   tab.reload()
@@ -68,7 +68,7 @@ test "a saved plan that's damaged is reported" {
 }
 
 test "when the browser can't save, the planner is told" {
-  tab = open_with(small_plan)
+  tab = open_with(small_plan())
   tab.set_storage_full(true)
   enter(tab, "Budget", "4600")
   expect tab.is_visible("JD 33.00 left over") and tab.screen().contains("be saved")
@@ -105,7 +105,7 @@ test "a planner makes an order from nothing, by following the steps" {
 
 test "nothing that's clicked or typed breaks the page" {
   set_time_limit(5m)
-  open_with(small_plan, screen: each(Screen.all)).run_random_steps(60)
+  open_with(small_plan(), screen: each(Screen.all)).run_random_steps(60)
 }
 
 test "every screen fits a phone" {

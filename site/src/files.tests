@@ -14,7 +14,7 @@ fn choose(tab: BrowserTab, picker: Str, contents: [u8]) {
 const survey = "name,site,adults,children\nHaddad,Irbid,2,3\nKhalil,Irbid,1,0\nSaleh,Karak,2,3\n"
 
 test "imported households replace the others, and no name is kept" {
-  tab = open_with(small_plan, screen: :households)
+  tab = open_with(small_plan(), screen: :households)
   choose(tab, "main", survey)
   expect tab.has_text(css("dialog"), "The file has 3 households at 2 sites.")
   tab.click("Replace")
@@ -27,7 +27,7 @@ test "imported households replace the others, and no name is kept" {
 }
 
 test "an import that's called off changes nothing, and can be tried again" {
-  tab = open_with(small_plan, screen: :households)
+  tab = open_with(small_plan(), screen: :households)
   choose(tab, "main", survey)
   tab.click("Cancel")
   expect tab.is_disabled("Undo")
@@ -37,7 +37,7 @@ test "an import that's called off changes nothing, and can be tried again" {
 }
 
 test "a household of thirteen stops the import, and isn't dropped" {
-  tab = open_with(small_plan, screen: :households)
+  tab = open_with(small_plan(), screen: :households)
   choose(tab, "main", survey + "Omar,Karak,4,9\n")
   expect tab.is_visible(
     "Nothing was imported. Line 5: A household has from 1 to 12 people, and this has 13."
@@ -46,13 +46,13 @@ test "a household of thirteen stops the import, and isn't dropped" {
 }
 
 test "a file that isn't text is refused" {
-  tab = open_with(small_plan, screen: :households)
+  tab = open_with(small_plan(), screen: :households)
   choose(tab, "main", [0xff, 0xc0, 0x00])
   expect tab.screen().contains("couldn't be read as UTF-8") and tab.is_disabled("Undo")
 }
 
 test "the counts can be downloaded" {
-  tab = open_with(small_plan, screen: :households)
+  tab = open_with(small_plan(), screen: :households)
   tab.click("Download CSV")
   expect tab.downloads()[0].name == "households.csv"
   expect tab.downloads()[0].body
@@ -60,7 +60,7 @@ test "the counts can be downloaded" {
 }
 
 test "the order's spreadsheet has the goods, the packing, what's missing and the gap" {
-  tab = open_with(Plan { ..small_plan, kits: [home_kit, bedding], budget: 3000 })
+  tab = open_with(Plan { ..small_plan(), kits: [home_kit, bedding], budget: 3000 })
   tab.click("Download the order")
   expect tab.downloads()[0].body.utf8_lossy().lines()[1..] == [
     "Blanket,168,34,0,202,10.00,2020.00",
@@ -75,7 +75,7 @@ test "the order's spreadsheet has the goods, the packing, what's missing and the
 }
 
 test "a saved copy opens as it was" {
-  tab = open_with(small_plan)
+  tab = open_with(small_plan())
   enter(tab, "Budget", "4000")
   tab.click("Save a copy")
   tab.click("New")
@@ -89,13 +89,13 @@ test "a saved copy opens as it was" {
 }
 
 test "a file that breaks the plan's rules isn't opened" {
-  tab = open_with(small_plan)
+  tab = open_with(small_plan())
   (good, bad) = each(
     (`"adults":2`, `"adults":10`),
     (`"id":5`, `"id":4`),
     (`"price":8`, `"price":-8`),
     (`"sites"`, `"places"`),
   )
-  choose(tab, ".masthead", json.encode(small_plan).replace(good, bad))
+  choose(tab, ".masthead", json.encode(small_plan()).replace(good, bad))
   expect tab.is_visible("That file isn't a plan that was saved from this page.")
 }

@@ -15,7 +15,7 @@ var history = undo.History<Plan>.new(max_steps: 200)
 // bring it back would undo that change instead.
 var just_removed: Text? = none
 
-live saved = storage.slot("winter-kits", example_plan, on.outside_change: forget_history())
+live saved = storage.slot("winter-kits", example_plan(), on.outside_change: forget_history())
 
 // Undoing past another tab's change would erase it.
 fn forget_history() {

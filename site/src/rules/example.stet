@@ -4,7 +4,9 @@ import ./makeup { Makeup }
 import ./money { Price }
 import ./plan { Count, Plan, Site }
 
-pub const example_plan = Plan { title: "Example winter order", items, kits, sites, budget: 380_000 }
+pub fn example_plan() -> Plan {
+  Plan { title: "Example winter order", items, kits, sites, budget: 380_000 }
+}
 
 const items: List<Item> = [
   Item { id: 1, name: "Thermal blanket", price: 7.5, per_person: 1, per_home: 1 },

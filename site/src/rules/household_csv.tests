@@ -5,7 +5,7 @@ const heading = "site,adults,children,households\n"
 
 test "counts are written a makeup to a row, and read back" {
   expect write([north]) == "site,adults,children,households\r\nNorth,1,0,4\r\nNorth,2,3,10\r\n"
-  expect read(write(example_plan.sites)) == example_plan.sites
+  expect read(write(example_plan().sites)) == example_plan().sites
 }
 
 test "an awkward name comes back as it was, and isn't written as a formula" {

@@ -5,24 +5,24 @@ fn households(order: Order) -> List<(Makeup, Int)> {
 }
 
 test "the sites' households are added up by makeup, with the smallest first" {
-  order = order_for(small_plan)
+  order = order_for(small_plan())
   expect households(order) == [(single, 4), (couple, 7), (family, 30)]
   expect kits.map(kit => order.count_of(kit)) == [41, 60, 90]
 }
 
 test "a site gets the kits for its own households" {
-  order = order_for(small_plan)
+  order = order_for(small_plan())
   expect households(order.at(north)) == [(single, 4), (family, 10)]
   expect kits.map(kit => order.at(north).count_of(kit)) == [14, 20, 30]
   expect kits.map(kit => order.at(south).count_of(kit)) == [27, 40, 60]
 }
 
 test "a plan with no sites orders nothing" {
-  expect order_for(Plan { ..small_plan, sites: [] }).groups.is_empty()
+  expect order_for(Plan { ..small_plan(), sites: [] }).groups.is_empty()
 }
 
 test "households that get no parcels are still in their site's part" {
-  order = order_for(Plan { ..small_plan, kits: [child_pack] })
+  order = order_for(Plan { ..small_plan(), kits: [child_pack] })
   expect households(order.at(north)) == [(single, 4), (family, 10)]
   expect order.at(north).groups[0].allowance.parcels.is_empty()
 }

@@ -49,10 +49,6 @@ pub const south = Site { id: 2, name: "South", households: counted([(couple, 7),
 
 // A family gets a home kit, two lots of bedding and three child packs, for 129.50. The others get
 // a home kit alone. Families and singles have a blanket to spare. It comes to 4,567.
-pub const small_plan = Plan {
-  title: "Small plan",
-  items,
-  kits,
-  sites: [north, south],
-  budget: 5000,
+pub fn small_plan() -> Plan {
+  Plan { title: "Small plan", items, kits, sites: [north, south], budget: 5000 }
 }

@@ -2,7 +2,7 @@ import ./example { example_plan }
 import ./samples { bedding, child_pack, home_kit, small_plan }
 
 fn described(kit: Kit) -> List<Text> {
-  savings_in(small_plan, kit).map(found => "{found.item.name} {found.quantity}: {found.saved}")
+  savings_in(small_plan(), kit).map(found => "{found.item.name} {found.quantity}: {found.saved}")
 }
 
 test "the bedding has three savings" {
@@ -16,7 +16,7 @@ test "taking out the only heater or the only coat isn't a saving" {
 
 test "taking the best saving each time brings the example within its budget" {
   set_time_limit(120s)
-  var current = example_plan
+  var current = example_plan()
   while totals_of(order_for(current)).cost > (current.budget else 0) {
     all = current.kits.flat_map(kit => savings_in(current, kit))
     best = all.min_by(found => -found.saved) else panic("the savings ran out")

@@ -6,7 +6,7 @@ import ./plan { Plan, Site }
 import ./samples { bedding, home_kit, small_plan }
 
 test "the small plan's totals" {
-  totals = totals_of(order_for(small_plan))
+  totals = totals_of(order_for(small_plan()))
   expect totals == Totals {
     households: 41,
     people: 168,
@@ -23,7 +23,7 @@ test "the small plan's totals" {
 }
 
 test "without child packs, the families aren't covered" {
-  order = order_for(Plan { ..small_plan, kits: [home_kit, bedding] })
+  order = order_for(Plan { ..small_plan(), kits: [home_kit, bedding] })
   expect item_lines(order).map(line => (line.needed, line.given, line.spare, line.missing))
     == [(168, 202, 34, 0), (90, 0, 0, 90), (41, 41, 0, 0)]
   expect (totals_of(order).covered, totals_of(order).missing) == (11, 90)
@@ -38,9 +38,9 @@ test "a budget is short if it lacks a single piastre" {
 }
 
 test "the example is covered, and each of its searches finishes" {
-  order = order_for(example_plan)
+  order = order_for(example_plan())
   expect order.groups.all(group => group.allowance.is_cheapest)
-  expect totals_of(order).covered == example_plan.sites.sum(site => site.total())
+  expect totals_of(order).covered == example_plan().sites.sum(site => site.total())
 }
 
 test "the cost is the same by kit, by item, by household and by site" (seed: u32) {
@@ -56,8 +56,8 @@ test "the cost is the same by kit, by item, by household and by site" (seed: u32
 
 fn scrambled_example(seed: u32) -> Plan {
   var rng = random.new(seed), kits = List<Kit>(), sites = List<Site>()
-  for kit in example_plan.kits[..rng.below(5)] {
-    contents = Map.of(example_plan.items, item => (item.id, goods.Quantity(rng.below(3))))
+  for kit in example_plan().kits[..rng.below(5)] {
+    contents = Map.of(example_plan().items, item => (item.id, goods.Quantity(rng.below(3))))
     kits.push(Kit { ..kit, contents })
   }
 
@@ -67,7 +67,7 @@ fn scrambled_example(seed: u32) -> Plan {
     sites.push(site)
   }
 
-  Plan { ..example_plan, kits, sites }
+  Plan { ..example_plan(), kits, sites }
 }
 
 test "the dearest order that the limits allow is still exact" {

@@ -11,7 +11,7 @@ fn changes(tab: BrowserTab) -> List<Text> { tab.texts(css(".changes li")) }
 fn last_change(tab: BrowserTab) -> List<Text> { tab.texts(css(".last-change b")) }
 
 test "one more blanket shows its effect on the cost and the surplus" {
-  tab = open_with(small_plan, screen: :kits)
+  tab = open_with(small_plan(), screen: :kits)
   tab.click("One Blanket more in Bedding")
   expect effects(tab) == [
     "Cost, in JD 4,567.00 → 4,237.00 −330.00",
@@ -26,7 +26,7 @@ test "one more blanket shows its effect on the cost and the surplus" {
 }
 
 test "one blanket less is marked, and so is a cost that goes up" {
-  tab = open_with(small_plan, screen: :kits)
+  tab = open_with(small_plan(), screen: :kits)
   tab.click("One Blanket less in Bedding")
   expect tab.texts(css(".is-changed bdi")) == ["Blanket"]
   enter(tab, "Packing for Home kit", "12")
@@ -37,7 +37,7 @@ test "one blanket less is marked, and so is a cost that goes up" {
 }
 
 test "changes add up, and the last is also shown by itself" {
-  tab = open_with(small_plan, screen: :kits)
+  tab = open_with(small_plan(), screen: :kits)
   tab.click("One Blanket more in Bedding")
   tab.click("One Blanket more in Bedding")
   expect effects(tab)[0] == "Cost, in JD 4,567.00 → 4,537.00 −30.00"
@@ -47,14 +47,14 @@ test "changes add up, and the last is also shown by itself" {
 }
 
 test "a saving that leaves needs uncovered says so" {
-  tab = open_with(small_plan, screen: :kits)
+  tab = open_with(small_plan(), screen: :kits)
   tab.click("Remove Child pack")
   expect effects(tab)[3..] == ["Households not covered 0 → 30 +30", "Items missing 0 → 90 +90"]
   expect last_change(tab) == ["JD −765.00", "0", "+90"]
 }
 
 test "a new price isn't counted as an effect of the kits" {
-  tab = open_with(small_plan, screen: :kits)
+  tab = open_with(small_plan(), screen: :kits)
   tab.click("One Blanket more in Bedding")
   tab.click(role(:tab, "Needs"))
   enter(tab, "Heater price", "50")
@@ -64,7 +64,7 @@ test "a new price isn't counted as an effect of the kits" {
 }
 
 test "every kind of change is listed, and put back, even after a reload" {
-  tab = open_with(small_plan, screen: :kits)
+  tab = open_with(small_plan(), screen: :kits)
   tab.click("Remove Bedding")
   tab.click("Add a kit")
   enter(tab, "Name of Home kit", "Base")
@@ -81,7 +81,7 @@ test "every kind of change is listed, and put back, even after a reload" {
 }
 
 test "kits that are kept are what the next change is compared with" {
-  tab = open_with(small_plan, screen: :kits)
+  tab = open_with(small_plan(), screen: :kits)
   tab.click("One Blanket more in Bedding")
   tab.click("Keep these kits")
   expect effects(tab).is_empty() and ticker(tab)[0] == "JD 4,237.00"
@@ -91,7 +91,7 @@ test "kits that are kept are what the next change is compared with" {
 }
 
 test "putting the kits back doesn't fill them with an item that has replaced another" {
-  tab = open_with(small_plan, screen: :kits)
+  tab = open_with(small_plan(), screen: :kits)
   tab.click("One Blanket more in Bedding")
   tab.click(role(:tab, "Needs"))
   tab.click("Remove Heater")

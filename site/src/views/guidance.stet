@@ -22,7 +22,7 @@ pub view Guidance() {
         "A few standard kits, and packs to top them up."
       </Step>
     </ol>
-  } else if workspace.current.title == example_plan.title {
+  } else if workspace.current.title == example_plan().title {
     <p class="muted example-note">
       "This is an example, and its figures are made up. Change anything, or "
       <button class="link" on.click={files.offer_empty_plan()}>"start your own plan"</button>

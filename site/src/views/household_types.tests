@@ -7,7 +7,7 @@ import ./browsing { open_with, rows }
 with test_tabs
 
 test "each type of household is listed with its kits" {
-  tab = open_with(small_plan)
+  tab = open_with(small_plan())
   expect rows(tab, "#type-table") == [
     "1 adult 4 1 × Home kit 62.00 1 Covered",
     "2 adults 7 1 × Home kit 62.00 – Covered",
@@ -17,7 +17,7 @@ test "each type of household is listed with its kits" {
 }
 
 test "sorting keeps each household with its own kits" {
-  tab = open_with(small_plan)
+  tab = open_with(small_plan())
   tab.click("How many")
   tab.click("How many")
   expect rows(tab, "#type-table")[0]
@@ -25,7 +25,7 @@ test "sorting keeps each household with its own kits" {
 }
 
 test "a household that lacks one item isn't covered, and unpacking shows why" {
-  tab = open_with(Plan { ..small_plan, kits: [home_kit, bedding] })
+  tab = open_with(Plan { ..small_plan(), kits: [home_kit, bedding] })
   expect tab.texts(css("#type-table .badge")) == ["Covered", "Covered", "Not covered"]
   tab.click("2 adults, 3 children")
   expect tab.texts(css("dialog .badge")) == ["Not covered"]
@@ -41,7 +41,7 @@ test "a household that lacks one item isn't covered, and unpacking shows why" {
 
 test "when the search is cut short, needs are still met, and it isn't called the cheapest" {
   set_time_limit(120s)
-  expect open_with(small_plan).count(css(".unsure")) == 0
+  expect open_with(small_plan()).count(css(".unsure")) == 0
 
   // The needs are odd and every kit is even, so no mix is exact and few can be ruled out.
   items = [Item { id: 1, name: "Candle", price: 1, per_person: 41 }]
@@ -51,7 +51,7 @@ test "when the search is cut short, needs are still met, and it isn't called the
     kit
   })
 
-  tab = open_with(Plan { ..small_plan, items, kits, sites: [north] })
+  tab = open_with(Plan { ..small_plan(), items, kits, sites: [north] })
   expect tab.texts(css("#type-table .badge")) == ["Covered", "Covered"]
   expect tab.has_text(css(".unsure"), "For 1 type of household")
   tab.click("2 adults, 3 children")

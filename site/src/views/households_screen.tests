@@ -5,7 +5,7 @@ import ./browsing { enter, open_with, ticker }
 with test_tabs
 
 fn open_households() -> BrowserTab {
-  tab = open_with(small_plan)
+  tab = open_with(small_plan())
   tab.click(role(:tab, "Households"))
   tab
 }

@@ -7,7 +7,7 @@ with test_tabs
 fn footers(tab: BrowserTab) -> List<Text> { tab.texts(css(".kit footer > *")) }
 
 test "each kit shows its contents, its price and how many to pack" {
-  tab = open_with(small_plan, screen: :kits)
+  tab = open_with(small_plan(), screen: :kits)
   expect ["Blanket", "Coat", "Heater"].map(item => tab.value("{item} in Home kit"))
     == ["2", "0", "1"]
   expect footers(tab)
@@ -15,21 +15,21 @@ test "each kit shows its contents, its price and how many to pack" {
 }
 
 test "with one more blanket in the bedding, a family needs only one lot" {
-  tab = open_with(small_plan, screen: :kits)
+  tab = open_with(small_plan(), screen: :kits)
   tab.click("One Blanket more in Bedding")
   expect footers(tab)[2..4] == ["JD 31.00", "30 to pack"]
   expect ticker(tab)[0] == "JD 4,237.00"
 }
 
 test "taking out the only heater leaves everyone uncovered" {
-  tab = open_with(small_plan, screen: :kits)
+  tab = open_with(small_plan(), screen: :kits)
   tab.click("One Heater less in Home kit")
   expect ticker(tab)[2] == "41 households not covered"
   expect tab.is_disabled("One Heater less in Home kit")
 }
 
 test "a button that's pressed after typing counts from what was typed" {
-  tab = open_with(small_plan, screen: :kits)
+  tab = open_with(small_plan(), screen: :kits)
   tab.type("Blanket in Bedding", "7")
   tab.click("One Blanket more in Bedding")
   tab.click("One Blanket more in Bedding")
@@ -37,13 +37,13 @@ test "a button that's pressed after typing counts from what was typed" {
 }
 
 test "a quantity that makes no sense changes nothing" {
-  tab = open_with(small_plan, screen: :kits)
+  tab = open_with(small_plan(), screen: :kits)
   enter(tab, "Blanket in Bedding", each("-1", "100", "1.5", ""))
   expect ticker(tab)[0] == "JD 4,567.00" and tab.is_disabled("Undo")
 }
 
 test "a new pack is used once it saves money, and can be removed" {
-  tab = open_with(small_plan, screen: :kits)
+  tab = open_with(small_plan(), screen: :kits)
   tab.click("Add a pack")
   expect tab.is_focused("Name of Pack 1") and footers(tab)[6..] == ["JD 0.00", "Nobody gets this"]
   enter(tab, "Name of Pack 1", "Bedding")
@@ -57,7 +57,7 @@ test "a new pack is used once it saves money, and can be removed" {
 }
 
 test "there can be sixteen kits and packs" {
-  tab = open_with(small_plan, screen: :kits)
+  tab = open_with(small_plan(), screen: :kits)
   for _ in 0..14 { tab.click("Add a kit") }
   expect tab.is_visible("A plan can have up to 16 kits and packs.") and tab.count(css(".kit")) == 16
 }

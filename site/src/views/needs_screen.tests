@@ -7,7 +7,7 @@ import ./browsing { enter, open_with, rows, ticker }
 with test_tabs
 
 test "the sample household shows how the three amounts add up" {
-  tab = open_with(small_plan, screen: :needs)
+  tab = open_with(small_plan(), screen: :needs)
   expect tab.texts(css(".sample-need")) == ["5", "3", "1"]
   enter(tab, "Blanket per person", "0.5")
   enter(tab, "Blanket per child", "2")
@@ -21,7 +21,7 @@ test "the sample household shows how the three amounts add up" {
 }
 
 test "a price or a need changes the order" {
-  tab = open_with(small_plan, screen: :needs)
+  tab = open_with(small_plan(), screen: :needs)
   enter(tab, "Heater price", "41.5")
   expect ticker(tab)[0] == "JD 4,628.50"
   enter(tab, "Coat per child", "")
@@ -29,13 +29,13 @@ test "a price or a need changes the order" {
 }
 
 test "an amount that makes no sense changes nothing" {
-  tab = open_with(small_plan, screen: :needs)
+  tab = open_with(small_plan(), screen: :needs)
   enter(tab, each("Coat per child", "Coat price"), each("-1", "1000", "0.001", "two"))
   expect ticker(tab)[0] == "JD 4,567.00" and tab.is_disabled("Undo")
 }
 
 test "a new need leaves everyone uncovered, since it's in no kit" {
-  tab = open_with(small_plan, screen: :needs)
+  tab = open_with(small_plan(), screen: :needs)
   tab.click("Add an item")
   expect tab.is_focused("Name of Item 1")
   enter(tab, "Name of Item 1", "Coat")
@@ -46,7 +46,7 @@ test "a new need leaves everyone uncovered, since it's in no kit" {
 }
 
 test "an item that's added after one is removed doesn't take its place in the kits" {
-  tab = open_with(small_plan, screen: :needs)
+  tab = open_with(small_plan(), screen: :needs)
   tab.click("Remove Heater")
   expect ticker(tab) == ["JD 2,886.00", "Within budget", "All covered"]
   tab.click("Add an item")
@@ -56,7 +56,7 @@ test "an item that's added after one is removed doesn't take its place in the ki
 
 test "there can be twenty items" {
   items = List.filled_by(19, id => Item { id, name: "Thing {id}" })
-  tab = open_with(Plan { ..small_plan, items }, screen: :needs)
+  tab = open_with(Plan { ..small_plan(), items }, screen: :needs)
   tab.click("Add an item")
   tab.click("Add an item")
   expect tab.is_visible("A plan can have up to 20 items.") and rows(tab, "#needs-table").size == 20

@@ -10,7 +10,7 @@ test "a first visit shows the example" {
 }
 
 test "the order shows its totals, its kits and its goods" {
-  tab = open_with(small_plan)
+  tab = open_with(small_plan())
   expect tab.is_visible(
     "168 people at 2 sites. Each type of household gets a low-cost mix of kits."
   )
@@ -28,7 +28,7 @@ test "the order shows its totals, its kits and its goods" {
 }
 
 test "the bar draws each part of the cost against the budget" {
-  tab = open_with(small_plan)
+  tab = open_with(small_plan())
   expect tab.texts(css(".legend li"))
     == ["Needed goods JD 4,040.00", "Surplus JD 340.00", "Packing JD 187.00"]
   expect tab.attribute(css(".part.needed"), "style") == "width: 80.8%;"
@@ -38,7 +38,7 @@ test "the bar draws each part of the cost against the budget" {
 }
 
 test "a need that no kit meets is shown, and its households aren't counted as covered" {
-  tab = open_with(Plan { ..small_plan, kits: [home_kit, bedding] })
+  tab = open_with(Plan { ..small_plan(), kits: [home_kit, bedding] })
   expect tab.texts(css(".figures dd"))[6..] == ["11 of 41", "90 items missing"]
   expect rows(tab, "#item-table")[1] == "Coat 90 0 – 90 0.00"
   expect tab.texts(css(".alert.danger > span")) == [
@@ -47,7 +47,7 @@ test "a need that no kit meets is shown, and its households aren't counted as co
 }
 
 test "a short budget shows its gap, and changes nobody's kits" {
-  tab = open_with(small_plan)
+  tab = open_with(small_plan())
   before = rows(tab, "table")
   enter(tab, "Budget", "2283.50")
   expect tab.is_visible("JD 2,283.50 short")
@@ -57,13 +57,13 @@ test "a short budget shows its gap, and changes nobody's kits" {
 }
 
 test "a budget that's typed with commas isn't misread" {
-  tab = open_with(small_plan)
+  tab = open_with(small_plan())
   enter(tab, "Budget", "4,000")
   expect tab.is_visible("JD 567.00 short")
 }
 
 test "the budget can be left blank, but can't be negative" {
-  tab = open_with(small_plan)
+  tab = open_with(small_plan())
   enter(tab, "Budget", "-5")
   expect tab.is_visible("JD 433.00 left over")
   enter(tab, "Budget", "")

@@ -7,7 +7,7 @@ import ./browsing { open_with, rows }
 with test_tabs
 
 test "a site's list has its own parcels, goods and households" {
-  tab = open_with(small_plan, screen: :packing)
+  tab = open_with(small_plan(), screen: :packing)
   expect tab.texts(css(".sheet h2")) == ["North", "South"] and tab.is_visible("Print 2 lists")
   tab.type("Site", "South")
   expect tab.texts(css(".size > *")) == ["127 parcels", "27 households, 114 people"]
@@ -22,8 +22,8 @@ test "a site's list has its own parcels, goods and households" {
 }
 
 test "a short budget is noted on each list, and takes nothing off it" {
-  funded = rows(open_with(small_plan, screen: :packing), ".sheet")
-  tab = open_with(Plan { ..small_plan, budget: 67 }, screen: :packing)
+  funded = rows(open_with(small_plan(), screen: :packing), ".sheet")
+  tab = open_with(Plan { ..small_plan(), budget: 67 }, screen: :packing)
   expect rows(tab, ".sheet") == funded and funded.size == 10
   expect tab.texts(css(".note")) == List.filled(
     2,
@@ -33,7 +33,7 @@ test "a short budget is noted on each list, and takes nothing off it" {
 
 test "a list says which households aren't covered, and what they lack" {
   tab = open_with(
-    Plan { ..small_plan, kits: [home_kit, bedding], sites: [north] },
+    Plan { ..small_plan(), kits: [home_kit, bedding], sites: [north] },
     screen: :packing,
   )
   expect tab.texts(css(".note")) == ["Not covered: 10 households. No kit supplies 30 × Coat."]
@@ -44,7 +44,7 @@ test "a list says which households aren't covered, and what they lack" {
 }
 
 test "households that get no parcels are on the list too, as not covered" {
-  tab = open_with(Plan { ..small_plan, kits: [child_pack], sites: [north] }, screen: :packing)
+  tab = open_with(Plan { ..small_plan(), kits: [child_pack], sites: [north] }, screen: :packing)
   expect tab.texts(css(".size > *")) == ["30 parcels", "14 households, 54 people"]
   expect tab.texts(css(".note"))
     == ["Not covered: 14 households. No kit supplies 54 × Blanket, 14 × Heater."]
@@ -59,19 +59,19 @@ test "all ninety makeups are on the list, and in the order" {
     households: Map.of(all_makeups, makeup => (makeup, Count(1))),
   }
 
-  tab = open_with(Plan { ..small_plan, sites: [site] }, screen: :packing)
+  tab = open_with(Plan { ..small_plan(), sites: [site] }, screen: :packing)
   expect rows(tab, ".handout").size == 90
   tab.click(role(:tab, "Order"))
   expect rows(tab, "#type-table").size == 90
 }
 
 test "a site with no households has no list" {
-  tab = open_with(Plan { ..small_plan, sites: [Site { id: 1, name: "Empty" }] }, screen: :packing)
+  tab = open_with(Plan { ..small_plan(), sites: [Site { id: 1, name: "Empty" }] }, screen: :packing)
   expect tab.count(css(".sheet")) == 0 and tab.is_disabled("Print 0 lists")
 }
 
 test "only the lists are printed" {
-  tab = open_with(small_plan, screen: :packing)
+  tab = open_with(small_plan(), screen: :packing)
   expect tab.is_visible("Undo") and tab.is_visible("Print 2 lists")
   tab.set_printing(true)
   expect not tab.is_visible("Undo") and not tab.is_visible("Print 2 lists")
@@ -80,7 +80,7 @@ test "only the lists are printed" {
 
 test "with many sites, one list is shown until all are asked for" {
   sites = List.filled_by(13, id => Site { ..north, id, name: "Site {id}" })
-  tab = open_with(Plan { ..small_plan, sites }, screen: :packing)
+  tab = open_with(Plan { ..small_plan(), sites }, screen: :packing)
   expect tab.texts(css(".sheet h2")) == ["Site 0"]
   tab.type("Site", "All sites")
   expect tab.count(css(".sheet")) == 13

@@ -13,7 +13,7 @@ fn look_for_savings(start: Plan) -> BrowserTab {
 }
 
 test "the best savings come first, and one saves what it said" {
-  tab = look_for_savings(small_plan)
+  tab = look_for_savings(small_plan())
   expect tab.texts(css(".savings li div > *")) == [
     "One Blanket more in Child pack", "Saves JD 360.00, surplus −30",
     "One Blanket more in Bedding", "Saves JD 330.00, surplus −30",
@@ -25,7 +25,7 @@ test "the best savings come first, and one saves what it said" {
 }
 
 test "savings that were found for other kits are never offered" {
-  tab = look_for_savings(small_plan)
+  tab = look_for_savings(small_plan())
   tab.click("One Blanket more in Bedding")
   expect tab.count(css(".savings li")) == 0 and tab.count(css(".savings progress")) == 1
   wait(15ms)
@@ -36,6 +36,8 @@ test "savings that were found for other kits are never offered" {
 }
 
 test "when there's nothing to save, the page says so" {
-  tab = look_for_savings(each(Plan { ..small_plan, sites: [] }, Plan { ..small_plan, kits: [] }))
+  tab = look_for_savings(
+    each(Plan { ..small_plan(), sites: [] }, Plan { ..small_plan(), kits: [] })
+  )
   expect tab.is_visible("No change of a single piece saves any money.")
 }
