@@ -1,5 +1,5 @@
 import test_tabs { css, open_tab, role }
-import ./rules/samples { small_plan }
+import ./rules/samples { flawed_first_layout, small_plan }
 import ./screens { Screen }
 import ./views/browsing { enter, open_with, rows, ticker }
 
@@ -65,6 +65,17 @@ test "a saved plan that's damaged is reported" {
   tab.store(:local, "winter-kits", "\{")
   tab.reload()
   expect tab.count(css(".screen > [role=alert]")) == 1
+}
+
+test "a plan that an earlier page let in with shared names and an unlisted item is mended" {
+  tab = open_with(small_plan(), screen: :kits)
+  tab.store(:local, "winter-kits", flawed_first_layout)
+  tab.reload()
+  expect ticker(tab) == ["JD 4,567.00", "Within budget", "All covered"]
+  expect tab.is_visible("Remove Home kit") and tab.is_visible("Remove Home kit 1")
+  tab.click(role(:tab, "Needs"))
+  tab.click("Add an item")
+  expect tab.texts(css(".badge")) == ["In no kit"]
 }
 
 test "when the browser can't save, the planner is told" {

@@ -95,6 +95,10 @@ test "a file that breaks the plan's rules isn't opened" {
     (`"id":5`, `"id":4`),
     (`"price":8`, `"price":-8`),
     (`"sites"`, `"places"`),
+    (`"Bedding"`, `"home kit"`),
+    (`"Coat"`, `"Heater"`),
+    (`"South"`, `"North "`),
+    (`[[2,1]]`, `[[2,1],[4,5]]`),
   )
   choose(tab, ".masthead", json.encode(small_plan()).replace(good, bad))
   expect tab.is_visible("That file isn't a plan that was saved from this page.")

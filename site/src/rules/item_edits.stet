@@ -16,11 +16,12 @@ pub fn add(edit draft: Plan) {
 
 // The item leaves the kits too, or it would pass its place there to the next item with its id.
 pub fn remove(edit draft: Plan, id: Int) {
-  draft.items.retain(item => item.id != id)
   for edit kit in draft.kits { kit.put(id, 0) }
   if edit draft.earlier_kits is some(earlier) {
     for edit kit in earlier { kit.put(id, 0) }
   }
+
+  draft.items.retain(item => item.id != id)
 }
 
 pub fn rename(edit draft: Plan, id: Int, typed: Str) {

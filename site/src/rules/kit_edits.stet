@@ -28,6 +28,7 @@ pub fn set_packing(edit draft: Plan, id: Int, packing: Price) {
 
 pub fn set_quantity(edit draft: Plan, id: Int, item_id: Int, quantity: Quantity) {
   at = place_of(draft, id)
+  if not draft.items.any(item => item.id == item_id) { fail Refusal.gone }
   draft.kits[at].put(item_id, quantity)
 }
 

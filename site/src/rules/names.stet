@@ -23,11 +23,35 @@ pub fn read_name(typed: Str, taken: [Name] = []) -> Name {
   Name.of(name) else fail Refusal.long_name
 }
 
-// The first of "Site 1", "Site 2" and so on that isn't taken.
+// The first of "Site 1", "Site 2" and so on that isn't taken. A long word is cut to make room.
 pub fn numbered_name(word: Str, taken: [Name]) -> Name {
+  claim every other in taken { name_key(other) != name_key(result) }
+
   var number = 1
-  while taken.any(other => is_same_name(other, "{word} {number}")) { number += 1 }
-  "{word} {number}"
+  loop {
+    name = Name("{word.first_bytes(96)} {number}")
+    if not taken.any(other => is_same_name(other, name)) { return name }
+
+    // This can't wrap, since few names are taken. A `+` would leave a guard, which an upgrade of a
+    // saved plan may not have.
+    number = number +% 1
+  }
+}
+
+// The first to have a name keeps it, and any others that share it are numbered.
+pub fn made_distinct(names: [Name]) -> List<Name> {
+  claim result.size == names.size and result.all_distinct(name => name_key(name))
+
+  var distinct = List<Name>()
+  for name in names {
+    if distinct.any(other => is_same_name(other, name)) {
+      distinct.push(numbered_name(name, copy distinct + names))
+    } else {
+      distinct.push(name)
+    }
+  }
+
+  distinct
 }
 
 pub fn unused_id(taken: [Int]) -> Int {
@@ -51,4 +75,11 @@ test is_same_name {
   "الزرقاء", "\u{200f}الزرقاء"  => true
   "Small kit", "Smallkit"       => false
   "Kit 1 2", "Kit 12"           => false
+}
+
+expect made_distinct(["Kit", "kit", "Kit 1", "KIT"]) == ["Kit", "kit 2", "Kit 1", "KIT 3"]
+
+test "a long name that's shared is cut between its letters" {
+  name = Name("x" + "م".repeat(59))
+  expect made_distinct([name, name]) == [name, "x{"م".repeat(47)} 1"]
 }

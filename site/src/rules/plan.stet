@@ -3,6 +3,8 @@ import json { Json }
 import ./goods { Item, Kit, Name }
 import ./makeup { Makeup }
 import ./money { Budget }
+import ./names { name_key }
+import ./plan_v1 { PlanV1 }
 
 // These keep the search quick, and every total well inside what an Int holds.
 pub const max_items = 20
@@ -23,15 +25,33 @@ pub fn Site.count(self, makeup: Makeup) -> Int {
 
 pub fn Site.total(self) -> Int { @households.values().sum(count => Int(count)) }
 
-pub type Items = List<Item> where it.size <= max_items and are_distinct(it.map(item => item.id))
-pub type Kits = List<Kit> where it.size <= max_kits and are_distinct(it.map(kit => kit.id))
+// Packers go by name, so no two items, kits or sites may share one.
+pub type Items = List<Item>
+  where it.size <= max_items
+    and are_distinct(it, item => item.id)
+    and are_distinct(it, item => name_key(item.name))
+
+pub type Kits = List<Kit>
+  where it.size <= max_kits
+    and are_distinct(it, kit => kit.id)
+    and are_distinct(it, kit => name_key(kit.name))
 
 pub type Sites = List<Site>
   where it.size <= max_sites
-    and are_distinct(it.map(site => site.id))
+    and are_distinct(it, site => site.id)
+    and are_distinct(it, site => name_key(site.name))
     and it.sum(site => site.total()) <= max_households
 
-fn are_distinct(ids: [Int]) -> Bool { Set.of(ids).size == ids.size }
+pub fn are_distinct<T, K: Key + Copy>(things: [T], key: pure fn(T) -> K) -> Bool {
+  claim result == things.all_distinct(key)
+
+  Set.of(things.map(key)).size == things.size
+}
+
+// Anything else in a kit would be unseen, until a new item was given its id.
+pub fn hold_only(kits: [Kit], items: [Item]) -> Bool {
+  kits.all(kit => kit.contents.all((id, _) => items.any(item => item.id == id)))
+}
 
 // `earlier_kits` are what changes to the kits are compared with. They have no part in the order.
 pub data Plan {
@@ -41,9 +61,17 @@ pub data Plan {
   sites: Sites,
   budget: Budget? = none,
   earlier_kits: Kits? = none,
-}
+} where hold_only(kits, items) and (earlier_kits is not some(earlier) or hold_only(earlier, items))
 
-pub Plan is Json
+pub Plan is Json {
+  is_saved = true
+  version = 2
+  fn upgrade(take old: PlanV1) -> Plan {
+    claim never panics
+
+    old.mended()
+  }
+}
 
 // How many households have this makeup, at all the sites together.
 pub fn Plan.count(self, makeup: Makeup) -> Int { @sites.sum(site => site.count(makeup)) }

@@ -52,3 +52,19 @@ pub const south = Site { id: 2, name: "South", households: counted([(couple, 7),
 pub fn small_plan() -> Plan {
   Plan { title: "Small plan", items, kits, sites: [north, south], budget: 5000 }
 }
+
+// The small plan, as the first version of the page saved it.
+pub const first_layout = `{"title":"Small plan","items":[`
+  + `{"id":1,"name":"Blanket","price":10.00,"per_person":1.00,"per_child":0.00,"per_home":0.00},`
+  + `{"id":2,"name":"Coat","price":8.00,"per_person":0.00,"per_child":1.00,"per_home":0.00},`
+  + `{"id":3,"name":"Heater","price":40.00,"per_person":0.00,"per_child":0.00,"per_home":1.00}],`
+  + `"kits":[{"id":4,"name":"Home kit","kind":"standard","packing":2.00,"contents":[[1,2],[3,1]]},`
+  + `{"id":5,"name":"Bedding","kind":"top_up","packing":1.00,"contents":[[1,2]]},`
+  + `{"id":6,"name":"Child pack","kind":"top_up","packing":0.50,"contents":[[2,1]]}],"sites":[`
+  + `{"id":1,"name":"North","households":[[{"adults":2,"children":3},10],[{"adults":1,"children":0},4]]},`
+  + `{"id":2,"name":"South","households":[[{"adults":2,"children":0},7],[{"adults":2,"children":3},20]]}`
+  + `],"budget":5000.00}`
+
+// Two kits share a name, and the child pack holds five of the id that the next item will get.
+pub const flawed_first_layout =
+  first_layout.replace("Bedding", "Home kit").replace("[[2,1]]", "[[2,1],[4,5]]")

@@ -62,7 +62,7 @@ fn scrambled_example(seed: u32) -> Plan {
   }
 
   for id in 0..3 {
-    var site = Site { id, name: "Site" }
+    var site = Site { id, name: "Site {id}" }
     for _ in 0..3 { site.households[all_makeups[rng.below(20)]] = rng.below(100) }
     sites.push(site)
   }
@@ -73,7 +73,7 @@ fn scrambled_example(seed: u32) -> Plan {
 test "the dearest order that the limits allow is still exact" {
   items = List.filled_by(20, id => Item {
     id,
-    name: "Item",
+    name: "Item {id}",
     price: 999.99,
     per_person: 50,
     per_child: 50,
@@ -82,7 +82,7 @@ test "the dearest order that the limits allow is still exact" {
 
   // Each kit is the only source of one item, and is stuffed with ten others.
   kits = List.filled_by(10, id => {
-    var kit = Kit { id, name: "Kit", packing: 999.99 }
+    var kit = Kit { id, name: "Kit {id}", packing: 999.99 }
     for item in 10..20 { kit.contents[item] = 99 }
     kit.contents[id] = 1
     kit

@@ -1,5 +1,7 @@
+import json
 import test_tabs { BrowserTab, css }
-import ../rules/samples { small_plan }
+import ../rules/plan { Plan }
+import ../rules/samples { bedding, blanket, heater, home_kit, small_plan }
 import ./browsing { enter, open_with, ticker }
 
 with test_tabs
@@ -54,6 +56,15 @@ test "a new pack is used once it saves money, and can be removed" {
   expect footers(tab)[6..] == ["JD 10.75", "30 to pack"] and ticker(tab)[0] == "JD 4,259.50"
   tab.click("Remove Spare")
   expect ticker(tab)[0] == "JD 4,567.00"
+}
+
+test "an item that another tab has just removed can't be put in a kit" {
+  tab = open_with(small_plan(), screen: :kits)
+  without_coats = Plan { ..small_plan(), items: [blanket, heater], kits: [home_kit, bedding] }
+  tab.store(:local, "winter-kits", json.encode(without_coats), is_heard: false)
+  tab.click("One Coat more in Bedding")
+  expect tab.is_visible("That has just been removed from the plan.")
+  expect tab.stored(:local, "winter-kits") == json.encode(without_coats)
 }
 
 test "there can be sixteen kits and packs" {

@@ -1,0 +1,99 @@
+// The plan as it was first saved. Open let names be shared then, and let a kit hold items that
+// weren't listed. Such a plan may still be in someone's browser, so it's mended and not thrown
+// away.
+import json { Json }
+import ./goods { Item, Kit, Name, Quantity }
+import ./money { Budget }
+import ./names { made_distinct }
+import ./plan {
+  Items, Kits, Plan, Site, Sites, are_distinct, hold_only, max_households, max_items, max_kits,
+  max_sites,
+}
+
+type ItemsV1 = List<Item> where it.size <= max_items and are_distinct(it, item => item.id)
+type KitsV1 = List<Kit> where it.size <= max_kits and are_distinct(it, kit => kit.id)
+
+type SitesV1 = List<Site>
+  where it.size <= max_sites
+    and are_distinct(it, site => site.id)
+    and it.sum(site => site.total()) <= max_households
+
+pub data PlanV1 {
+  title: Name,
+  items: ItemsV1,
+  kits: KitsV1,
+  sites: SitesV1,
+  budget: Budget? = none,
+  earlier_kits: KitsV1? = none,
+}
+
+pub PlanV1 is Json
+
+// Neither mend changes what anyone is given, or what it costs.
+pub fn PlanV1.mended(self) -> Plan {
+  items = mended_items(@items)
+  Plan {
+    title: @title,
+    items,
+    kits: mended_kits(@kits, items),
+    sites: mended_sites(@sites),
+    budget: @budget,
+    earlier_kits: if @earlier_kits is some(earlier) { mended_kits(earlier, items) } else { none },
+  }
+}
+
+fn mended_items(items: ItemsV1) -> Items {
+  claim never panics
+
+  own_names = made_distinct(items.map(item => item.name))
+  var mended = List<Item>()
+  for at, item in items {
+    invariant mended.size == at
+    invariant every done in 0..at {
+      mended[done].id == items[done].id and mended[done].name == own_names[done]
+    }
+
+    mended.push(Item { ..item, name: own_names[at] })
+  }
+
+  mended
+}
+
+fn mended_sites(sites: SitesV1) -> Sites {
+  claim never panics
+
+  own_names = made_distinct(sites.map(site => site.name))
+  var mended = List<Site>()
+  for at, site in sites {
+    invariant mended.size == at
+    invariant every done in 0..at {
+      mended[done].id == sites[done].id and mended[done].name == own_names[done]
+    }
+
+    invariant mended.sum(done => done.total()) == sites[..at].sum(done => done.total())
+
+    mended.push(Site { ..site, name: own_names[at] })
+  }
+
+  mended
+}
+
+fn mended_kits(kits: KitsV1, items: [Item]) -> Kits {
+  claim never panics
+  claim hold_only(result, items)
+
+  own_names = made_distinct(kits.map(kit => kit.name))
+  var mended = List<Kit>()
+  for at, kit in kits {
+    invariant mended.size == at and hold_only(mended, items)
+    invariant every done in 0..at {
+      mended[done].id == kits[done].id and mended[done].name == own_names[done]
+    }
+
+    var listed = Kit { ..kit, name: own_names[at] }
+    listed.contents.retain((id, _) => items.any(item => item.id == id))
+    mended.push(listed)
+  }
+
+  mended
+}
