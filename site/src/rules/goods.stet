@@ -61,6 +61,17 @@ pub fn Kit.put(edit self, item_id: Int, quantity: Quantity) {
   if quantity == 0 { _ = @contents.swap_remove(item_id) } else { @contents[item_id] = quantity }
 }
 
+// The same kit, without whatever isn't one of these items.
+pub fn Kit.with_only(self, items: [Item]) -> Kit {
+  claim identical(result, Kit { ..self, contents: result.contents })
+  claim every item in items { result.holds(item) == @holds(item) }
+  claim every id, _ in result.contents { items.any(item => item.id == id) }
+
+  var kit = self
+  kit.contents.retain((id, _) => items.any(item => item.id == id))
+  kit
+}
+
 // What one parcel of a kit costs, in piastres: its packing, and each piece at its item's price.
 pub spec fn parcel_cost(kit: Kit, items: [Item]) -> Int {
   kit.packing.units + items.sum(item => item.price.units * (kit.contents.get(item.id) else 0))

@@ -1,4 +1,6 @@
-// Changes to the kits.
+// Changes to the kits. None of them can break a plan's rules, so each is either made or refused.
+must only panic explicitly
+
 import ./goods { Kind, Kit, Quantity }
 import ./money { Price }
 import ./names { numbered_name, read_name, unused_id }
@@ -18,6 +20,14 @@ pub fn add(edit draft: Plan, kind: Kind) {
 pub fn remove(edit draft: Plan, id: Int) { draft.kits.retain(kit => kit.id != id) }
 
 pub fn rename(edit draft: Plan, id: Int, typed: Str) {
+  claim draft.kits.size == old draft.kits.size
+  claim every at, kit in old draft.kits {
+    identical(
+      draft.kits[at],
+      if kit.id == id { Kit { ..kit, name: draft.kits[at].name } } else { kit },
+    )
+  }
+
   taken = draft.kits.filter(kit => kit.id != id).map(kit => kit.name)
   draft.kits[place_of(draft, id)].name = read_name(typed, taken: taken)
 }
@@ -33,5 +43,7 @@ pub fn set_quantity(edit draft: Plan, id: Int, item_id: Int, quantity: Quantity)
 }
 
 fn place_of(draft: Plan, id: Int) -> Size {
+  claim if succeeds { result < draft.kits.size and draft.kits[result].id == id }
+
   draft.kits.find_where(kit => kit.id == id) else fail Refusal.gone
 }

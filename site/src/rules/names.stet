@@ -17,6 +17,10 @@ pub fn name_key(name: Str) -> Text {
 pub fn is_same_name(one: Str, other: Str) -> Bool { name_key(one) == name_key(other) }
 
 pub fn read_name(typed: Str, taken: [Name] = []) -> Name {
+  claim if succeeds {
+    every other in taken { name_key(other) != name_key(result) }
+  }
+
   name = unicode.trim(typed)
   if name_key(name).is_empty() { fail Refusal.blank_name }
   if taken.any(other => is_same_name(other, name)) { fail Refusal.name_taken(name) }

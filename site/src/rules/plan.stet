@@ -23,7 +23,11 @@ pub fn Site.count(self, makeup: Makeup) -> Int {
   @households.get(makeup) else 0
 }
 
-pub fn Site.total(self) -> Int { @households.values().sum(count => Int(count)) }
+pub fn Site.total(self) -> Int {
+  claim result >= 0
+
+  @households.values().sum(count => Int(count))
+}
 
 // Packers go by name, so no two items, kits or sites may share one.
 pub type Items = List<Item>

@@ -1,4 +1,7 @@
-// Changes to the sites and their household counts.
+// Changes to the sites and their household counts. None of them can break a plan's rules, so each
+// is either made or refused.
+must only panic explicitly
+
 import ./makeup { Makeup }
 import ./names { numbered_name, read_name, unused_id }
 import ./plan { Count, Plan, Site, max_households, max_sites }
@@ -14,11 +17,30 @@ pub fn add(edit draft: Plan) {
 pub fn remove(edit draft: Plan, id: Int) { draft.sites.retain(site => site.id != id) }
 
 pub fn rename(edit draft: Plan, id: Int, typed: Str) {
+  claim draft.sites.size == old draft.sites.size
+  claim every at, site in old draft.sites {
+    identical(
+      draft.sites[at],
+      if site.id == id { Site { ..site, name: draft.sites[at].name } } else { site },
+    )
+  }
+
   taken = draft.sites.filter(site => site.id != id).map(site => site.name)
-  draft.sites[place_of(draft, id)].name = read_name(typed, taken: taken)
+  (at, name) = (place_of(draft, id), read_name(typed, taken: taken))
+  prove every other, site in draft.sites { other == at or taken.has(site.name) }
+  draft.sites[at].name = name
 }
 
 pub fn set_count(edit draft: Plan, id: Int, makeup: Makeup, count: Count) {
+  // Entering one count changes no other.
+  claim draft.sites.size == old draft.sites.size
+  claim every at, site in old draft.sites {
+    every other: Makeup {
+      draft.sites[at].count(other)
+        == if succeeds and site.id == id and other == makeup { count } else { site.count(other) }
+    }
+  }
+
   at = place_of(draft, id)
   others = draft.sites.sum(site => site.total()) - draft.sites[at].count(makeup)
   if others + count > max_households { fail too_many_households }
@@ -27,5 +49,7 @@ pub fn set_count(edit draft: Plan, id: Int, makeup: Makeup, count: Count) {
 }
 
 fn place_of(draft: Plan, id: Int) -> Size {
+  claim if succeeds { result < draft.sites.size and draft.sites[result].id == id }
+
   draft.sites.find_where(site => site.id == id) else fail Refusal.gone
 }

@@ -38,22 +38,22 @@ pub view NeedsTable(items: [Item], kits: [Kit], sample: Makeup) {
           aria-label="{item.name} price"
           inputmode="decimal"
           value={item.price}
-          on.change={change(item.id, it => it.price = value)}
+          on.change={workspace.change(draft => item_edits.set_price(edit draft, item.id, value))}
         />
         "person" => <RateField
           label="{item.name} per person"
           rate={item.per_person}
-          on.set={change(item.id, it => it.per_person = value)}
+          on.set={set_rate(item.id, :person, value)}
         />
         "child" => <RateField
           label="{item.name} per child"
           rate={item.per_child}
-          on.set={change(item.id, it => it.per_child = value)}
+          on.set={set_rate(item.id, :child, value)}
         />
         "home" => <RateField
           label="{item.name} per home"
           rate={item.per_home}
-          on.set={change(item.id, it => it.per_home = value)}
+          on.set={set_rate(item.id, :home, value)}
         />
         "sample" => <b class="sample-need">"{item.need(sample)}"</b>
         else => <button
@@ -69,8 +69,8 @@ pub view NeedsTable(items: [Item], kits: [Kit], sample: Makeup) {
   </data_table.Table>
 }
 
-fn change(id: Int, make_change: pure fn(edit Item)) {
-  workspace.change(draft => item_edits.change(edit draft, id, make_change))
+fn set_rate(id: Int, per: item_edits.Per, rate: Rate) {
+  workspace.change(draft => item_edits.set_rate(edit draft, id, per, rate))
 }
 
 fn remove(item: Item) {
