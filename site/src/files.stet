@@ -5,6 +5,7 @@ import widgets/toasts
 import ./rules/household_csv
 import ./rules/order_csv
 import ./rules/plan { Plan, Sites }
+import ./rules/plan_file
 import ./workspace
 
 pub type Incoming = households(Sites) | whole(Plan)
@@ -28,10 +29,12 @@ pub action open_plan(file: File) {
   queue if running
 
   text = await read_text(file) else return
-  match json.try_decode<Plan>(text) {
-    some(opened) => offer(opened)
-    none => refuse("That file isn't a plan that was saved from this page.")
+  opened = plan_file.read(text) catch bad {
+    refuse(bad.problem)
+    return
   }
+
+  offer(opened)
 }
 
 pub fn offer(whole: Plan) { @incoming = :whole(whole) }

@@ -95,11 +95,19 @@ test "a file that breaks the plan's rules isn't opened" {
     (`"id":5`, `"id":4`),
     (`"price":8`, `"price":-8`),
     (`"sites"`, `"places"`),
-    (`"Bedding"`, `"home kit"`),
-    (`"Coat"`, `"Heater"`),
-    (`"South"`, `"North "`),
-    (`[[2,1]]`, `[[2,1],[4,5]]`),
+    (`"adults":1,"children":0`, `"adults":2,"children":3`),
   )
   choose(tab, ".masthead", json.encode(small_plan()).replace(good, bad))
   expect tab.is_visible("That file isn't a plan that was saved from this page.")
+}
+
+test "a file with a shared name, or an unlisted item in a kit, isn't opened, and the page says why" {
+  tab = open_with(small_plan())
+  (good, bad, why) = each(
+    (`"Bedding"`, `"Home kit"`, "kits. Two are called “Home kit”."),
+    (`[[2,1]]`, `[[2,1],[4,5]]`, "kits. “Child pack” holds an item that isn't listed."),
+  )
+  choose(tab, ".masthead", json.encode(small_plan()).replace(good, bad))
+  expect tab.is_visible("Nothing was opened, because of that plan's {why}")
+  expect tab.count(css("dialog")) == 0 and tab.is_disabled("Undo")
 }

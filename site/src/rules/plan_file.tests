@@ -1,0 +1,43 @@
+import ./example { example_plan }
+import ./samples { first_layout, home_kit, small_plan }
+
+test "a saved copy is read as it was, in either layout" {
+  expect read(json.encode(example_plan())) == example_plan()
+  expect read(first_layout) == small_plan()
+}
+
+const flaws: List<(Text, Text, Text)> = [
+  (`"Bedding"`, `"home  kit"`, "kits. Two are called “home  kit”."),
+  (`"Coat"`, `"Heater"`, "items. Two are called “Heater”."),
+  (`"South"`, `"North "`, "sites. Two are called “North ”."),
+  (`"South"`, `" "`, "sites. One has a blank name."),
+  (`[[2,1]]`, `[[2,1],[4,5]]`, "kits. “Child pack” holds an item that isn't listed."),
+  (
+    `"budget"`,
+    `"earlier_kits":[{"id":1,"name":"Old","contents":[[4,5]]}],"budget"`,
+    "earlier kits. “Old” holds an item that isn't listed.",
+  ),
+  (
+    `"budget"`,
+    `"earlier_kits":[{"id":1,"name":"Old"},{"id":2,"name":"Old"}],"budget"`,
+    "earlier kits. Two are called “Old”.",
+  ),
+]
+
+test "a flaw refuses the file, in either layout" {
+  (good, bad, why) = each(flaws)
+  problem = "Nothing was opened, because of that plan's {why}"
+  expect read(each(first_layout, json.encode(small_plan())).replace(good, bad)) fails BadFile {
+    problem,
+  }
+}
+
+test "the plan's own rules refuse those flaws too, apart from a blank name" {
+  (good, bad, _) = each(flaws.filter(flaw => flaw.1 != `" "`))
+  expect json.try_decode<Plan>(json.encode(small_plan()).replace(good, bad)) is none
+}
+
+test "a kit may have the name that an earlier one had" {
+  renewed = Plan { ..small_plan(), earlier_kits: [Kit { ..home_kit, id: 9 }] }
+  expect read(json.encode(renewed)) == renewed
+}
