@@ -49,11 +49,11 @@ These are only tested.
 - Editing, undo, saving and files.
 - All that the page draws. Its tests read back the figures, lists and bars of a small plan, and
   compare them with answers that were worked out separately.
-
-That the Print button works, and that each site starts a new sheet, was checked by hand.
+- That the Print button calls the browser's print, and that each site starts a new sheet.
+  site/test/printing.py presses it in the built page, and reads the PDF that Chromium makes.
 
     stet prove --thorough
-    stet test --thorough --scripts    # some tests need Chromium
+    stet test --thorough --scripts    # some tests need Chromium and Python 3
 
 ## Where the brief was silent
 

@@ -1,0 +1,177 @@
+#!/usr/bin/env python3
+"""Presses Print in the built page, and reads the sheets that Chromium makes.
+
+A page test can't see the print dialog open, and isn't split into sheets of paper.
+"""
+import base64
+import functools
+import http.server
+import json
+import os
+import re
+import shutil
+import signal
+import subprocess
+import sys
+import tempfile
+import threading
+import time
+
+
+class Chromium:
+    """One tab of a headless Chromium, driven through the pipes of its DevTools protocol."""
+
+    def __init__(self, program, profile):
+        flags = ["--headless", "--remote-debugging-pipe", f"--user-data-dir={profile}"]
+        if os.environ.get("STET_NO_BROWSER_SANDBOX") == "1":  # The page tests follow this too.
+            flags.append("--no-sandbox")
+
+        # Chromium reads commands from descriptor 3, and writes to 4.
+        self.process = subprocess.Popen(
+            ["sh", "-c", 'exec "$@" 3<&0 4>&1 </dev/null >/dev/null 2>&1', "sh", program, *flags],
+            stdin=subprocess.PIPE,
+            stdout=subprocess.PIPE,
+        )
+        self.unread, self.calls, self.session = b"", 0, {}
+
+    def open_tab(self):
+        target = self.call("Target.createTarget", url="about:blank")
+        self.session = self.call("Target.attachToTarget", **target, flatten=True)
+
+    def call(self, method, **params):
+        self.calls += 1
+        command = {"id": self.calls, "method": method, "params": params, **self.session}
+        self.process.stdin.write(json.dumps(command).encode() + b"\0")
+        self.process.stdin.flush()
+        while True:
+            while b"\0" not in self.unread:
+                more = self.process.stdout.read1()
+                assert more, "Chromium stopped"
+                self.unread += more
+            message, self.unread = self.unread.split(b"\0", 1)
+            reply = json.loads(message)
+            if reply.get("id") == self.calls:
+                assert "error" not in reply, reply
+                return reply["result"]
+
+    def run(self, script):
+        reply = self.call("Runtime.evaluate", expression=script, returnByValue=True)
+        assert "exceptionDetails" not in reply, reply
+        return reply["result"].get("value")
+
+    def wait_for(self, script):
+        deadline = time.monotonic() + 30
+        while not self.run(script):
+            assert time.monotonic() < deadline, f"this never became true: {script}"
+            time.sleep(0.05)
+
+    def close(self):
+        self.process.stdin.close()  # It exits when its pipe closes.
+        try:
+            self.process.wait(20)
+        except subprocess.TimeoutExpired:
+            self.process.kill()
+
+
+class QuietHandler(http.server.SimpleHTTPRequestHandler):
+    def log_message(self, *_):
+        pass
+
+
+def site(number, name, most_people):
+    households = [
+        [{"adults": people - children, "children": children}, 1]
+        for people in range(1, most_people + 1)
+        for children in range(people + 1)
+    ]
+    return {"id": number, "name": name, "households": households}
+
+
+# The short lists would fit on one sheet together. The long one has all ninety makeups.
+PLAN = {
+    "stet_version": 2,
+    "title": "Printing",
+    "items": [{"id": 1, "name": "Blanket", "price": 10, "per_person": 1}],
+    "kits": [{"id": 1, "name": "Bedding", "contents": [[1, 2]]}],
+    "sites": [site(1, "North", 1), site(2, "South", 1), site(3, "Long", 12), site(4, "West", 1)],
+}
+
+
+def press_print(tab, label):
+    button = f"[...document.querySelectorAll('button')].find(b => b.innerText.trim() == '{label}')"
+    tab.wait_for(f"Boolean({button})")
+
+    # The real dialog would stay open, with nobody to answer it.
+    tab.run("window.prints = 0; window.print = () => { window.prints += 1 }")
+    tab.run(f"{button}.click()")
+    tab.wait_for("window.prints > 0")
+    assert tab.run("window.prints") == 1
+
+
+def printed(tab):
+    """Returns the number of sheets, and each site's name with its sheet and its height there."""
+    reply = tab.call("Page.printToPDF", generateDocumentOutline=True, generateTaggedPDF=True)
+    pdf = base64.b64decode(reply["data"]).decode("latin-1")
+
+    # Chromium writes the sheets in order, and puts each heading in the PDF's outline.
+    sheets = re.findall(r"(\d+) 0 obj\s*<</Type /Page\b", pdf)
+    headings = re.findall(r"/Title \((.*?)\)\s*/Dest \[(\d+) 0 R /XYZ \S+ (\S+)", pdf)
+    return len(sheets), [
+        (title, sheets.index(sheet) + 1, float(height))
+        for title, sheet, height in headings
+        if title not in ("Load", "Hand out")
+    ]
+
+
+def check(tab, address):
+    tab.open_tab()
+    tab.call("Page.enable")
+    store = f"localStorage.setItem('winter-kits', {json.dumps(json.dumps(PLAN))})"
+    tab.call("Page.addScriptToEvaluateOnNewDocument", source=store)
+    tab.call("Page.navigate", url=f"{address}/?screen=packing")
+
+    press_print(tab, "Print 4 lists")
+    sheets, starts = printed(tab)
+    assert sheets > 4, f"the long list should run on, but there are {sheets} sheets"
+    assert [(name, sheet) for name, sheet, _ in starts] == [
+        ("North", 1), ("South", 2), ("Long", 3), ("West", sheets),
+    ], starts
+
+    # West is at the top of its sheet as North is, and not below the end of the long list. Heights
+    # are in points, and text is placed to the nearest pixel.
+    assert all(abs(height - starts[0][2]) < 2 for _, _, height in starts), starts
+
+    tab.run("""{
+        const choice = document.querySelector('select[aria-label=Site]')
+        choice.value = '2'
+        choice.dispatchEvent(new Event('change', { bubbles: true }))
+    }""")
+    press_print(tab, "Print 1 list")
+    sheets, starts = printed(tab)
+    assert (sheets, [name for name, _, _ in starts]) == (1, ["South"]), (sheets, starts)
+
+
+def main():
+    names = ["chromium", "chromium-browser", "google-chrome", "chrome-headless-shell"]
+    choices = [os.environ.get("CHROME"), os.environ.get("CHROME_PATH"), *map(shutil.which, names)]
+    program = next(filter(None, choices), None)
+    if not program:
+        with open(os.environ["SKIP_FILE"], "w") as skip:
+            skip.write("Chromium wasn't found.")
+        return
+
+    signal.signal(signal.SIGALRM, lambda *_: sys.exit("Chromium didn't answer in two minutes."))
+    signal.alarm(120)
+    handler = functools.partial(QuietHandler, directory=os.environ["SITE"])
+    server = http.server.ThreadingHTTPServer(("127.0.0.1", 0), handler)
+    threading.Thread(target=server.serve_forever, daemon=True).start()
+    with tempfile.TemporaryDirectory(ignore_cleanup_errors=True) as profile:
+        tab = Chromium(program, profile)
+        try:
+            check(tab, f"http://127.0.0.1:{server.server_port}")
+        finally:
+            tab.close()
+
+
+if __name__ == "__main__":
+    main()
