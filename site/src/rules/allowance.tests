@@ -1,3 +1,5 @@
+import random
+import ./goods { Amount, Quantity }
 import ./samples {
   bedding, blanket, child_pack, coat, family, heater, home_kit, items, kits, single,
 }
@@ -34,4 +36,62 @@ test "a proposal that fell short would be made up" {
   allowance.make_up_for(blanket, [child_pack, bedding])
   expect allowance.parcels == [Parcels { kit: bedding, count: 3 }]
   expect not allowance.is_cheapest
+}
+
+// No need here comes to more than this, so nor does the count of any kit in the cheapest mix.
+const max_count = 6
+
+fn random_goods(seed: Int) -> (List<Item>, List<Kit>) {
+  var rng = random.new(seed)
+  some_items = List.filled_by(1 + rng.below(3), at => Item {
+    id: 10 - at,
+    name: "Item",
+    price: Dinars.units(rng.below(4) * rng.below(400)),
+    per_person: Amount.units(25 * rng.below(3)),
+    per_child: Amount.units(25 * rng.below(3)),
+    per_home: Amount.units(100 * rng.below(3)),
+  })
+
+  some_kits = List.filled_by(1 + rng.below(3), id => Kit {
+    id,
+    name: "Kit",
+    packing: Dinars.units(rng.below(4) * rng.below(400)),
+    contents: Map.of(some_items, item => (item.id, Quantity(rng.below(4)))),
+  })
+
+  (some_items, some_kits)
+}
+
+// The cost and the number of parcels, or none if the family lacks something that a kit holds.
+fn score(some_items: [Item], some_kits: [Kit], counts: [Int]) -> (Dinars, Int)? {
+  var cost: Dinars = 0
+  for at, kit in some_kits { cost += kit.packing * counts[at] }
+  for item in some_items {
+    var given = 0
+    for at, kit in some_kits { given += counts[at] * (kit.contents.get(item.id) else 0) }
+    needed = item.per_home + item.per_person * 5 + item.per_child * 3
+    is_offered = some_kits.any(kit => kit.contents.get(item.id) != 0)
+    if is_offered and given * 100 < needed.units { return none }
+    cost += item.price * given
+  }
+
+  (cost, counts.sum())
+}
+
+// search.tests tries the search by itself. This starts from the items and kits, so it also sees a
+// price, a need or a packing cost that's passed to the search wrongly.
+test "a family's mix is the cheapest in dinars, and then has the fewest parcels" {
+  set_time_limit(120s)
+  for seed in 0..500 {
+    (some_items, some_kits) = random_goods(seed)
+    var mixes: List<List<Int>> = [[]]
+    for _ in some_kits {
+      mixes = mixes.flat_map(mix => List.filled_by(max_count + 1, count => mix + [count]))
+    }
+
+    allowance = allowance_for(some_items, some_kits, family)
+    expect allowance.is_cheapest
+    expect score(some_items, some_kits, some_kits.map(kit => allowance.count_of(kit)))
+      == mixes.filter_map(mix => score(some_items, some_kits, mix)).min()
+  }
 }

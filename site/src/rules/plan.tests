@@ -3,6 +3,7 @@ import ./item_edits
 import ./kit_edits
 import ./samples { small_plan }
 import ./site_edits
+import ./refusal
 
 // With so few ids and names, steps often collide, or name something that has gone.
 type Id = Int where 1 <= it <= 7
@@ -70,4 +71,15 @@ test "anything can be renamed to a free name, or to its own in other letters" {
   site_edits.rename(edit draft, 2, "south")
   expect (draft.items[1].name, draft.kits[1].name, draft.sites[1].name)
     == ("COAT", "Blanket", "south")
+}
+
+test "there can be two hundred sites" {
+  var draft = Plan {
+    ..small_plan(),
+    sites: List.filled_by(199, id => Site { id, name: "Camp {id}" }),
+  }
+
+  site_edits.add(edit draft)
+  expect site_edits.add(edit draft) fails refusal.Refusal.too_many("sites", 200)
+  expect draft.sites.size == 200
 }

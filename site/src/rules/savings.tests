@@ -1,5 +1,6 @@
 import ./example { example_plan }
-import ./samples { bedding, child_pack, home_kit, small_plan }
+import ./kit_edits
+import ./samples { bedding, child_pack, home_kit, items, kits, small_plan }
 
 fn described(kit: Kit) -> List<Text> {
   savings_in(small_plan(), kit).map(found => "{found.item.name} {found.quantity}: {found.saved}")
@@ -22,5 +23,30 @@ test "taking the best saving each time brings the example within its budget" {
     best = all.min_by(found => -found.saved) else panic("the savings ran out")
     current = with_quantity(current, best.kit, best.item, best.quantity)
     expect totals_of(order_for(current)).uncovered() == 0
+  }
+}
+
+type Few = Int where 0 <= it <= 3
+
+// With so few of each, an item is often in one kit alone, or in none.
+test "a saving saves what it says, and leaves no household with more missing" (
+  quantities: [Few; 9],
+) {
+  var current = small_plan()
+  for at, quantity in quantities {
+    kit_edits.set_quantity(edit current, kits[at / 3].id, items[at % 3].id, quantity)
+  }
+
+  before = order_for(current)
+  for saving in current.kits.flat_map(kit => savings_in(current, kit)) {
+    var tried = copy current
+    kit_edits.set_quantity(edit tried, saving.kit.id, saving.item.id, saving.quantity)
+    after = order_for(tried)
+    expect saving.saved > 0 and totals_of(after).cost == totals_of(before).cost - saving.saved
+    expect totals_of(after).spare == totals_of(before).spare + saving.more_spare
+    for at, group in after.groups {
+      was = before.groups[at].allowance
+      expect items.all(item => group.allowance.missing(item) <= was.missing(item))
+    }
   }
 }

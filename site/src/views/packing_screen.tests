@@ -1,4 +1,5 @@
 import test_tabs { css, role }
+import ../rules/goods { Item, Kit }
 import ../rules/makeup { all_makeups }
 import ../rules/plan { Count, Plan, Site }
 import ../rules/samples { bedding, child_pack, home_kit, north, small_plan }
@@ -63,6 +64,20 @@ test "all ninety makeups are on the list, and in the order" {
   expect rows(tab, ".handout").size == 90
   tab.click(role(:tab, "Order"))
   expect rows(tab, "#type-table").size == 90
+}
+
+test "with the most items and kits, each has its row on the list and in the order" {
+  items = List.filled_by(20, id => Item { id, name: "Item {id}", per_home: 1 })
+  kits = List.filled_by(16, id => {
+    var kit = Kit { id, name: "Kit {id}" }
+    kit.put(id, 1)
+    kit
+  })
+
+  tab = open_with(Plan { title: "Full", items, kits, sites: [north] }, screen: :packing)
+  expect rows(tab, ".load") == List.filled_by(16, id => "Kit {id} 14 1 × Item {id}")
+  tab.click(role(:tab, "Order"))
+  expect rows(tab, "#kit-table").size == 16 and rows(tab, "#item-table").size == 20
 }
 
 test "a site with no households has no list" {
