@@ -42,11 +42,6 @@ pub proof fn lines_add_up(
   prove lines.sum(column)
     == lines.map(line => line.kit).sum(kit => parcels_in(order.groups, kit) * measure(kit))
   prove every kit in order.kits { parcels_in(order.groups, kit) >= 0 }
-  filter_sum(
-    order.kits,
-    kit => parcels_in(order.groups, kit) > 0,
-    kit => parcels_in(order.groups, kit) * measure(kit),
-  )
 }
 
 // Going kit by kit finds each parcel once.

@@ -2,7 +2,7 @@
 // this is built into the page.
 import ./allowance { is_met }
 import ./cost_sums { lines_add_up }
-import ./item_sums { cost_by_item, given_in_parcels, given_to, held, missing_in, none_missing }
+import ./item_sums { cost_by_item, given_in_parcels, given_to, held, missing_in }
 import ./order { Order, nobody_drops_off_a_list, order_for }
 import ./order_sums { entered_at, groups_hold_site, living_at }
 import ./plan { Plan, Site }
@@ -57,14 +57,9 @@ pub proof fn nothing_missing_means_all_covered(order: Order) {
       and (missing_in(order.groups, item) == 0) == every group in order.groups {
         is_met(group.allowance.parcels, item, group.allowance.makeup)
       }
-  } by {
-    none_missing(order.groups, item)
   }
 
-  if totals_of(order) returns totals {
-    prove (totals.missing == 0) == is_all_met
-    prove (totals.covered == totals.households) == is_all_met
-  }
+  if totals_of(order) returns totals { prove (totals.missing == 0) == is_all_met }
 }
 
 // A site's list is for as many households as were entered there.

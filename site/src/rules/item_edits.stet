@@ -56,9 +56,7 @@ pub fn rename(edit draft: Plan, id: Int, typed: Str) {
   }
 
   taken = draft.items.filter(item => item.id != id).map(item => item.name)
-  (at, name) = (place_of(draft, id), read_name(typed, taken: taken))
-  prove every other, item in draft.items { other == at or taken.has(item.name) }
-  draft.items[at].name = name
+  draft.items[place_of(draft, id)].name = read_name(typed, taken: taken)
 }
 
 pub fn set_price(edit draft: Plan, id: Int, price: Price) {

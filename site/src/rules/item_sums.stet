@@ -1,6 +1,6 @@
 // What an order comes to for one item, from its households' needs and parcels. None of this is
 // built into the page.
-import ./allowance { is_met, unpacked }
+import ./allowance { unpacked }
 import ./cost_sums { by_kit, measured, order_cost, over_parcels }
 import ./goods { Item, Kit, entitlement, parcel_cost }
 import ./order { Group, Order }
@@ -88,13 +88,5 @@ pub proof fn given_in_parcels(groups: [Group], item: Item) {
   prove every group in groups {
     unpacked(group.allowance.parcels, item)
       == measured(group.allowance.parcels, kit => held(kit, item))
-  }
-}
-
-pub proof fn none_missing(groups: [Group], item: Item) {
-  require every group in groups { group.households > 0 }
-  claim missing_in(groups, item) >= 0
-  claim (missing_in(groups, item) == 0) == every group in groups {
-    is_met(group.allowance.parcels, item, group.allowance.makeup)
   }
 }

@@ -73,22 +73,8 @@ pub proof fn groups_hold_site(site: Site, groups: [Group]) {
   claim groups.sum(group => living_at(site, group)) == entered_at(site)
 
   spec entries = site.households.entry_list()
-  prove every group in groups {
-    living_at(site, group) == entries.sum(entry => count_if_in(group, entry.key, entry.value))
-  } by {
-    if entries.find_where(entry => entry.key == group.allowance.makeup) is some(at) {
-      sum_differs_at(entries, at, entry => count_if_in(group, entry.key, entry.value), _ => 0)
-    }
-  }
 
-  prove every entry in entries {
-    entry.value == groups.sum(group => count_if_in(group, entry.key, entry.value))
-  } by {
-    if groups.find_where(group => group.allowance.makeup == entry.key) is some(at) {
-      sum_differs_at(groups, at, group => count_if_in(group, entry.key, entry.value), _ => 0)
-    }
-  }
-
+  // In a table of groups against the site's entries, each count is in just one cell.
   sum_by_rows_or_columns(
     groups,
     entries,

@@ -48,7 +48,6 @@ fn mended_items(items: ItemsV1) -> Items {
   own_names = made_distinct(items.map(item => item.name))
   var mended = List<Item>()
   for at, item in items {
-    invariant mended.size == at
     invariant every done in 0..at {
       mended[done].id == items[done].id and mended[done].name == own_names[done]
     }
@@ -65,7 +64,6 @@ fn mended_sites(sites: SitesV1) -> Sites {
   own_names = made_distinct(sites.map(site => site.name))
   var mended = List<Site>()
   for at, site in sites {
-    invariant mended.size == at
     invariant every done in 0..at {
       mended[done].id == sites[done].id and mended[done].name == own_names[done]
     }

@@ -26,9 +26,7 @@ pub fn rename(edit draft: Plan, id: Int, typed: Str) {
   }
 
   taken = draft.sites.filter(site => site.id != id).map(site => site.name)
-  (at, name) = (place_of(draft, id), read_name(typed, taken: taken))
-  prove every other, site in draft.sites { other == at or taken.has(site.name) }
-  draft.sites[at].name = name
+  draft.sites[place_of(draft, id)].name = read_name(typed, taken: taken)
 }
 
 pub fn set_count(edit draft: Plan, id: Int, makeup: Makeup, count: Count) {
