@@ -24,33 +24,53 @@ Changes can be undone until the page is reloaded. **Save a copy** writes a file 
 
 ## The rules that it keeps
 
-These are proved of the code in site/src/rules, for every calculation that finishes.
+### Proved
+
+These are proved of the code in site/src/rules, for every calculation that finishes. The proofs stop
+at the figures. That the page shows the right one in the right place is only tested, and so is that
+the largest plans don't overflow.
 
 - **A household type counts as covered just when its parcels meet every listed need.** A need that
-  comes to a fraction is rounded up, and never down.
+  comes to a fraction is rounded up, and never down. Nothing is missing just when all are covered.
 - **Nobody goes short of an item that some kit holds.**
 - **Households with the same makeup get the same kits,** at every site.
-- **The budget changes nothing in the order.** When it's less than the cost, the gap is exactly the
-  difference.
 - **The cost is that of every household's parcels,** and a parcel costs its packing plus each piece
   at its item's price. "Kits to pack" has one line for each kit that anyone gets, and adds up to it.
+- **The budget changes nothing in the order.** When it's less than the cost, the gap is exactly the
+  difference.
 - **Every household is in the order once, and the sites' parcels add up to the order's.** A site's
   part has every household that was entered there, even one that gets no parcels.
 - **For each item, what's bought is what's needed, plus the surplus, less what's missing.** Every
-  item has its line, and its four figures are those of the households' needs and parcels.
+  item has its line, and each of the four figures is added up from the households' own needs and
+  parcels. So are the order's surplus, its value, and what's missing in all.
 - **The goods to buy fill the kits to pack exactly,** and with the packing they come to the cost.
+- **A new item is in no kit, and entering one count changes no other.**
 
-These are only tested.
+### Checked whenever a plan is made, changed or read
+
+- **No two sites, items or kits share a name.**
+- **A kit holds only items that are listed.**
+- A plan is within its limits, and no two sites, items or kits share an id.
+
+These are part of a plan's type, so a change that broke one would be stopped, and not saved. It's
+proved that adding, removing, renaming or editing a site, an item or a kit never breaks one, and
+that a plan which an earlier version saved can always be mended to keep them. A file, a CSV import
+and the putting back of kits rely on the check. Which names count as the same is only tested.
+
+### Only tested
 
 - **That the mix is the cheapest.** The search is compared with trying every combination, on
   thousands of small cases. It stops after 100,000 steps for one makeup, which can happen with many
   similar kits. The needs are then still met, and the page says that a cheaper mix may exist.
-- The effect of a change, and the suggested savings.
-- Editing, undo, saving and files.
+- The effect of a change, the suggested savings, and the cost bar's figure for needed goods.
+- That a valid edit is accepted and does what was asked. Undo, saving and files, and that mending
+  an earlier plan changes nothing else.
 - All that the page draws. Its tests read back the figures, lists and bars of a small plan, and
   compare them with answers that were worked out separately.
 - That the Print button calls the browser's print, and that each site starts a new sheet.
   site/test/printing.py presses it in the built page, and reads the PDF that Chromium makes.
+
+To run the proofs and the tests:
 
     stet prove --thorough
     stet test --thorough --scripts    # some tests need Chromium and Python 3
@@ -68,6 +88,12 @@ These are only tested.
   later changes are compared with.
 - An import replaces all the sites. One bad row, such as a household of thirteen, refuses the whole
   file, so that nobody is quietly dropped.
+- Names are the same if they differ only in case, in the width of their spaces, or in invisible
+  marks, since packers go by what's printed.
+- **Open** refuses a file with a shared or blank name, or with an unlisted item in a kit, and says
+  which. If the browser already has a plan from an earlier version, a shared name there gets a
+  number, as in "Small kit 1", and unlisted items leave its kits. An earlier version of the page
+  can't read what this one saves.
 - A plan can have 20 items, 16 kits, 200 sites and a million households. With the most items and
   kits and very large needs, an edit can take a few seconds. Drawing 200 lists at once can take
   twenty.
@@ -75,7 +101,8 @@ These are only tested.
 ## The code
 
 - site/src/rules has the types, the search and the claims, and no state or views. Start with
-  allowance.stet and order.stet.
+  allowance.stet, order.stet and totals.stet. cross_checks.stet proves that different figures agree,
+  and the files that end in _sums.stet define the sums that the claims are about.
 - site/src has the state: workspace.stet keeps the plan and its history.
 - site/src/views has the screens, with their styles and page tests beside them.
 
