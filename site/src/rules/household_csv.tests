@@ -24,6 +24,10 @@ test "rows whose sites would look the same on paper are for one site" {
   expect sites.map(site => (site.name, site.count(family))) == [("East Amman", 7), ("Irbid", 1)]
 }
 
+test "the counts are read when their heading ends in a direction mark" {
+  expect read("site,adults,children,households\u{200f}\nIrbid,2,3,500\n")[0].count(family) == 500
+}
+
 test "one bad row refuses the file, and gives its line" {
   row = each(
     "A,6,7,1",
