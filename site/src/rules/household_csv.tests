@@ -28,6 +28,35 @@ test "the counts are read when their heading ends in a direction mark" {
   expect read("site,adults,children,households\u{200f}\nIrbid,2,3,500\n")[0].count(family) == 500
 }
 
+table Unseen    | text: Str {
+  space         | " "
+  no_break      | "\u{a0}"
+  zero_width    | "\u{200b}"
+  left_to_right | "\u{200e}"
+  right_to_left | "\u{200f}"
+  arabic_mark   | "\u{61c}"
+  embedding     | "\u{202b}"
+  byte_order    | "\u{feff}"
+}
+
+// The order of the columns, and what's around each heading, are drawn.
+data Heading { place: u8, before: Unseen?, after: Unseen?, is_capitals: Bool }
+
+test "headings that look the same in a spreadsheet give the same households" (
+  headings: [Heading; 4],
+) {
+  order = [0, 1, 2, 3].sorted_by(at => headings[at].place)
+  names = order.map(at => {
+    Heading { before, after, is_capitals, .. } = headings[at]
+    name = ["site", "adults", "children", "households"][at]
+    "{before?.text else ""}{if is_capitals { name.upper_ascii() } else { name }}{after?.text else ""}"
+  })
+
+  cells = order.map(at => ["Irbid", "2", "3", "500"][at])
+  sites = read("{names.join(",")}\n{cells.join(",")}\n")
+  expect sites.map(site => (site.name, site.count(family), site.total())) == [("Irbid", 500, 500)]
+}
+
 test "one bad row refuses the file, and gives its line" {
   row = each(
     "A,6,7,1",
