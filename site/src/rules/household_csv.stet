@@ -35,7 +35,7 @@ pub fn read(text: Str) -> Sites fails BadRow {
 
 fn read_rows(text: Str) -> Sites {
   var rows = csv.named_reader(text, csv.guess_separator(text))
-  rows.rename_columns(name => name.trim().lower_ascii())
+  rows.rename_columns(heading => column_under(heading))
   for name in columns[..3] {
     if not rows.names.has(name) {
       fail BadRow { line: 1, problem: "There's no column called “{name}”." }
@@ -56,6 +56,12 @@ fn read_rows(text: Str) -> Sites {
   }
 
   tally.sites
+}
+
+// Headings are compared as names are. One that isn't read is left blank, so it clashes with none.
+fn column_under(heading: Str) -> Text {
+  key = name_key(heading)
+  if columns.has(key) { key } else { "" }
 }
 
 fn households_in(rows: csv.Reader) -> (Makeup, Count) {

@@ -57,6 +57,14 @@ test "headings that look the same in a spreadsheet give the same households" (
   expect sites.map(site => (site.name, site.count(family), site.total())) == [("Irbid", 500, 500)]
 }
 
+test "headings that look the same refuse the file only if their column is read" {
+  expect read("site,adults,children,Note,note\u{200f}\nIrbid,2,3,a,b\n")[0].count(family) == 1
+  expect read("site,adults,children,households,households\u{200f}\nIrbid,2,3,5,6\n") fails BadRow {
+    line: 1,
+    ..,
+  }
+}
+
 test "one bad row refuses the file, and gives its line" {
   row = each(
     "A,6,7,1",
