@@ -1,4 +1,5 @@
-// A plan that's small enough to work out by hand.
+// The plans that the tests share. Most use one that's small enough to work out by hand.
+import random
 import ./goods { Item, Kit, Quantity }
 import ./makeup { Makeup }
 import ./plan { Count, Plan, Site }
@@ -68,3 +69,17 @@ pub const first_layout = `{"title":"Small plan","items":[`
 // Two kits share a name, and the child pack holds five of the id that the next item will get.
 pub const flawed_first_layout =
   first_layout.replace("Bedding", "Home kit").replace("[[2,1]]", "[[2,1],[4,5]]")
+
+// Its needs are large and its packs overlap, so there are usually too many mixes to try them all.
+pub fn tangled_plan(seed: Int, packs: Int) -> Plan {
+  var rng = random.new(seed)
+  goods = List.filled_by(6, id => Item { id, name: "Item {id}", price: 1, per_person: 6 })
+  overlapping = List.filled_by(packs, id => Kit {
+    id,
+    name: "Pack {id}",
+    packing: 1,
+    contents: holding(goods.map(item => (item, Quantity(rng.below(4))))),
+  })
+
+  Plan { title: "Tangled plan", items: goods, kits: overlapping, sites: [north] }
+}

@@ -3,7 +3,7 @@ import ./example { example_plan }
 import ./makeup { Makeup, all_makeups }
 import ./order { order_for }
 import ./plan { Plan, Site }
-import ./samples { bedding, home_kit, small_plan }
+import ./samples { bedding, home_kit, small_plan, tangled_plan }
 
 test "the small plan's totals" {
   totals = totals_of(order_for(small_plan()))
@@ -41,6 +41,13 @@ test "the example is covered, and each of its searches finishes" {
   order = order_for(example_plan())
   expect order.groups.all(group => group.allowance.is_cheapest)
   expect totals_of(order).covered == example_plan().sites.sum(site => site.total())
+}
+
+test "a ninth pack, which cuts the search short, doesn't make this order dearer" {
+  (eight, nine) = (order_for(tangled_plan(1, 8)), order_for(tangled_plan(1, 9)))
+  expect eight.groups.all(group => group.allowance.is_cheapest) and totals_of(eight).cost == 2256
+  expect not nine.groups.all(group => group.allowance.is_cheapest)
+  expect totals_of(nine).cost <= 2256
 }
 
 test "the cost is the same by kit, by item, by household and by site" (seed: u32) {
