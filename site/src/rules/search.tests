@@ -84,3 +84,43 @@ test "it agrees on three thousand more" {
   set_time_limit(120s)
   for seed in 0..3000 { check_against_every_combination(small_problem(u32(seed))) }
 }
+
+// Most of these are cut short, and yet can be finished in a moment if there's no limit.
+fn tangled_problem(seed: Int) -> Problem {
+  var rng = random.new(seed)
+  Problem {
+    needs: List.filled_by(6, _ => 20 + rng.below(20)),
+    prices: List.filled_by(6, _ => 1 + rng.below(9)),
+    offers: List.filled_by(8, _ => Offer {
+      quantities: List.filled_by(6, _ => rng.below(4)),
+      packing: rng.below(9),
+    }),
+  }
+}
+
+test "a search that's cut short meets the needs, for little more than one that's finished" {
+  set_time_limit(120s)
+  var cut_short = 0, paid = 0, least = 0
+  for seed in 0..40 {
+    problem = tangled_problem(seed)
+    proposal = propose(problem)
+    if proposal.is_cheapest { continue }
+    finished = propose(problem, max_steps: Int.max_value())
+    (cost, _) = score(problem, proposal.counts) else panic("a need isn't met")
+    (cheapest, _) = score(problem, finished.counts) else panic("a need isn't met")
+    expect cost * 100 <= cheapest * 105
+    (cut_short, paid, least) = (cut_short + 1, paid + cost, least + cheapest)
+  }
+
+  expect cut_short >= 20 and paid * 100 <= least * 101
+}
+
+test "wherever a search is stopped, it meets the needs, and costs no more than its first guess" (
+  seed: u32,
+  max_steps: u8,
+) {
+  problem = tangled_problem(seed)
+  guess = score(problem, propose(problem, max_steps: 0).counts) else panic("a need isn't met")
+  expect score(problem, propose(problem, max_steps: max_steps).counts) is some(found)
+    and found <= guess
+}
