@@ -16,7 +16,8 @@ pub data Problem { needs: List<Int>, prices: List<Int>, offers: List<Offer> }
 pub data Proposal { counts: List<Size>, is_cheapest: Bool }
 
 // Needs that no offer can meet are left out. Of two answers that cost the same, the one with fewer
-// parcels wins.
+// parcels wins. If `max_steps` aren't enough, a fifth as many again go to improving the best so
+// far.
 pub fn propose(problem: Problem, max_steps: Int = usual_max_steps) -> Proposal {
   levels = levels_of(problem)
   unmet = List.filled_by(problem.needs.size, item => {
@@ -32,8 +33,10 @@ pub fn propose(problem: Problem, max_steps: Int = usual_max_steps) -> Proposal {
   }
 
   search.explore(levels, 0, 0)
+  is_cheapest = search.steps_left >= 0
+  if not is_cheapest { search.improve(levels, max_steps / 5) }
 
-  Proposal { counts: search.best.counts, is_cheapest: search.steps_left >= 0 }
+  Proposal { counts: search.best.counts, is_cheapest }
 }
 
 // The search settles one offer at each level. `most` has the largest quantity of each item at this
@@ -142,13 +145,32 @@ fn Search.explore(edit self, levels: [Level], cost: Int, parcels: Int) {
   for count in reverse 0..=level.most_useful(@unmet) {
     @steps_left -= 1
     if @steps_left < 0 { break }
-    @counts[level.offer] = count
-    level.give(count, edit @unmet)
+    @add(level, count)
     @explore(levels[1..], cost + count * level.price, parcels + count)
-    level.give(-count, edit @unmet)
+    @add(level, -count)
   }
+}
 
-  @counts[level.offer] = 0
+// A search that's cut short has mostly tried mixes with many of the dearest offer, so its best may
+// be poor. This takes back one parcel of each offer in that mix, and searches again for what's then
+// unmet, which is quick. Whenever that finds nothing better, it takes back one more.
+fn Search.improve(edit self, levels: [Level], steps: Int) {
+  @steps_left = steps
+  var taken_back = 1
+  while @steps_left >= 0 and @best.counts.any(count => count >= taken_back) {
+    before = copy @best
+    kept = before.counts.map(count => max(0, count - taken_back))
+    for level in levels { @add(level, kept[level.offer]) }
+    @explore(levels, levels.sum(level => kept[level.offer] * level.price), kept.sum())
+    for level in levels { @add(level, -kept[level.offer]) }
+    taken_back = if @best == before { taken_back + 1 } else { 1 }
+  }
+}
+
+// A count below zero takes parcels back.
+fn Search.add(edit self, level: Level, count: Int) {
+  @counts[level.offer] += count
+  level.give(count, edit @unmet)
 }
 
 fn Search.beats_best(self, cost: Int, parcels: Int) -> Bool {
