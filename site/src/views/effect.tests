@@ -1,5 +1,5 @@
 import test_tabs { BrowserTab, css, role }
-import ../rules/samples { small_plan }
+import ../rules/samples { small_plan, tangled_plan }
 import ./browsing { enter, open_with, ticker }
 
 with test_tabs
@@ -99,4 +99,15 @@ test "putting the kits back doesn't fill them with an item that has replaced ano
   tab.click(role(:tab, "Kits"))
   tab.click("Put them back")
   expect tab.value("Item 1 in Home kit") == "0"
+}
+
+fn warns_of_cheaper_mixes(tab: BrowserTab) -> Bool {
+  tab.has_text(css("main"), "too many mixes to try them all")
+}
+
+test "a saving that only comes from a search being cut short has a warning" {
+  tab = open_with(tangled_plan(0, 7), screen: :kits)
+  tab.click("Remove Pack 3")
+  expect effects(tab)[0] == "Cost, in JD 2,256.00 → 2,246.00 −10.00"
+  expect warns_of_cheaper_mixes(tab)
 }
