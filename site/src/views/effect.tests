@@ -111,3 +111,20 @@ test "a saving that only comes from a search being cut short has a warning" {
   expect effects(tab)[0] == "Cost, in JD 2,256.00 → 2,246.00 −10.00"
   expect warns_of_cheaper_mixes(tab)
 }
+
+// The screen has figures from three orders: with the kits that were kept, with those before the
+// last change, and with today's.
+test "there's a warning just when a figure on the screen is from a search that was cut short" {
+  is_cut_short = [each(false, true), each(false, true), each(false, true)]
+  tab = open_with(tangled_plan(1, 9), screen: :kits)
+  for step, should_be in is_cut_short {
+    // The search can finish without this pack, and soon rules it out if it's dear.
+    enter(tab, "Packing for Pack 8", "{if should_be { 1 } else { 900 }}.0{step + 1}")
+    if step == 0 {
+      tab.click("Keep these kits")
+      expect warns_of_cheaper_mixes(tab) == should_be
+    }
+  }
+
+  expect warns_of_cheaper_mixes(tab) == is_cut_short.has(true)
+}
