@@ -3,7 +3,7 @@
 import ./rules/order { order_for }
 import ./rules/plan { Plan }
 import ./rules/refusal { Refusal }
-import ./rules/totals { Totals }
+import ./rules/totals { Totals, totals_of }
 import ./workspace
 
 data Step { before: Totals, after: Plan }
@@ -14,6 +14,7 @@ pub live earlier_kits = workspace.current.kits_before()
 
 live earlier_plan = Plan { ..workspace.current, kits: @earlier_kits }
 pub live earlier_order = order_for(@earlier_plan)
+pub live earlier_figures = totals_of(@earlier_order)
 
 // The totals before the latest change to a kit, unless anything else has changed since.
 pub live before_last_step: Totals? = if @last_step is some(step)
@@ -22,6 +23,12 @@ pub live before_last_step: Totals? = if @last_step is some(step)
 } else {
   none
 }
+
+// Whether any of the orders that are compared may not be the cheapest for its kits. While the kits
+// are unchanged there's only one, and the earlier order needn't be worked out.
+pub live is_cut_short = workspace.figures.cut_short > 0
+  or (workspace.current.earlier_kits is not none
+    and (@earlier_figures.cut_short > 0 or (@before_last_step?.cut_short else 0) > 0))
 
 // As `workspace.change`, but the first change also remembers the kits as they were.
 pub fn change(make_change: pure fn(edit Plan) fails Refusal) -> ignorable Bool {

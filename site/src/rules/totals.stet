@@ -67,6 +67,7 @@ fn item_line(order: Order, item: Item) -> ItemLine {
   ItemLine { item, needed, given, spare, missing, cost: item.price * given }
 }
 
+// `cut_short` is how many types of household may have a cheaper mix than the one that was found.
 pub data Totals {
   households: Int,
   people: Int,
@@ -77,6 +78,7 @@ pub data Totals {
   cost: Dinars,
   spare_cost: Dinars,
   packing_cost: Dinars,
+  cut_short: Int,
 }
 
 pub fn totals_of(order: Order) -> Totals {
@@ -123,6 +125,7 @@ pub fn totals_of(order: Order) -> Totals {
     cost: kits.sum(line => line.cost),
     spare_cost: items.sum(line => line.item.price * line.spare),
     packing_cost: kits.sum(line => line.kit.packing * line.count),
+    cut_short: order.groups.count(group => not group.allowance.is_cheapest),
   }
 }
 

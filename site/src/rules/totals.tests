@@ -17,6 +17,7 @@ test "the small plan's totals" {
     cost: 4567,
     spare_cost: 340,
     packing_cost: 187,
+    cut_short: 0,
   }
 
   expect totals.needed_cost() == 4040

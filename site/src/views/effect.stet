@@ -2,7 +2,6 @@
 import ../kit_trial
 import ../rules/comparison { differences, reassigned }
 import ../rules/money { Dinars }
-import ../rules/totals { totals_of }
 import ../workspace
 import ./words { amount, households, signed, signed_amount }
 
@@ -30,11 +29,16 @@ pub view Effect() {
         for at, change in @changes key at { <li>{change}</li> }
       </ul>
     }
+    if kit_trial.is_cut_short {
+      <p class="warning">
+        "There were too many mixes to try them all, so a cheaper one may exist. That alone can make a change seem to save money, or to cost it."
+      </p>
+    }
   </section>
 }
 
 view BeforeAndAfter() {
-  live before = totals_of(kit_trial.earlier_order)
+  live before = kit_trial.earlier_figures
   live now = workspace.figures
   live moved = reassigned(kit_trial.earlier_order, workspace.whole_order)
 

@@ -54,7 +54,7 @@ view Tables() {
       </p>
     </hgroup>
     <HouseholdTypes of={workspace.whole_order}/>
-    unsure = workspace.whole_order.groups.count(group => not group.allowance.is_cheapest)
+    unsure = workspace.figures.cut_short
     if unsure > 0 {
       <p class="muted unsure">
         "For {counted(unsure, "type", "types")} of household, there were too many mixes to try them all, so a cheaper one may exist."

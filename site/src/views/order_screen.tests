@@ -1,6 +1,6 @@
 import test_tabs { css, open_tab }
 import ../rules/plan { Plan }
-import ../rules/samples { bedding, home_kit, small_plan }
+import ../rules/samples { bedding, home_kit, small_plan, tangled_plan }
 import ./browsing { enter, open_with, rows }
 
 with test_tabs
@@ -68,4 +68,11 @@ test "the budget can be left blank, but can't be negative" {
   expect tab.is_visible("JD 433.00 left over")
   enter(tab, "Budget", "")
   expect tab.is_visible("enter one to see any gap") and tab.count(css(".beyond-budget")) == 0
+}
+
+test "the order says how many types of household may have a cheaper mix" {
+  expect open_with(small_plan()).count(css(".unsure")) == 0
+  expect open_with(tangled_plan(1, 9)).texts(css(".unsure")) == [
+    "For 1 type of household, there were too many mixes to try them all, so a cheaper one may exist.",
+  ]
 }
