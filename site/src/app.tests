@@ -1,4 +1,6 @@
 import test_tabs { css, open_tab, role }
+import ./rules/goods { Item, Kit }
+import ./rules/plan { Plan, Site }
 import ./rules/samples { flawed_first_layout, small_plan }
 import ./screens { Screen }
 import ./views/browsing { enter, open_with, rows, ticker }
@@ -127,4 +129,36 @@ test "every screen fits a phone" {
     tab.click(role(:tab, screen.label))
     expect not tab.overflows_horizontally(css("html"))
   }
+}
+
+// Every name is as long as it may be, and a kit has been changed and leaves a need uncovered.
+fn with_longest_names(filler: Str) -> Plan {
+  name = "{filler.repeat(119).first_bytes(118)}-"
+  short = small_plan()
+  kits = short.kits.map(kit => Kit { ..kit, name: "{name}{kit.id}" })
+  Plan {
+    title: name,
+    items: short.items.map(item => Item { ..item, name: "{name}{item.id}" }),
+    kits: kits[..2],
+    sites: short.sites.map(site => Site { ..site, name: "{name}{site.id}" }),
+    earlier_kits: kits,
+  }
+}
+
+// On the other two screens, names are in fields, which scroll their own text.
+test "no name covers a figure, or pushes one out of sight, on a screen or on paper" {
+  set_time_limit(5m)
+  tab = open_with(
+    with_longest_names(each("W", "Warm kit ")),
+    screen: each(Screen.order, Screen.kits, Screen.packing),
+  )
+
+  for width in [360, 1280] {
+    tab.resize(width, 800)
+    expect not tab.overflows_horizontally(css("html, .panel, .sheet, .data-table, td, p"))
+  }
+
+  tab.resize(700, 800)
+  tab.set_printing(true)
+  expect not tab.overflows_horizontally(css(".panel, .data-table, td, p"))
 }
