@@ -41,6 +41,9 @@ h2 { font-family: var(--font-heading); font-size: 1.35rem; }
   background: var(--card);
 }
 
+/* A name may be a long code with no spaces, and mustn't run over the figures beside it. */
+td.wrap, .alert, .sheet { overflow-wrap: anywhere; }
+
 /* A field that reads as text until it's pointed at. */
 input.quiet:not(:focus) {
   border-color: transparent;
@@ -78,6 +81,7 @@ input:invalid { border-color: var(--destructive); }
 .order-tables { display: flex; flex-wrap: wrap; gap: 1.25rem; }
 .order-tables > * { flex: 1 1 27rem; }
 .order-tables > :last-child { flex-basis: 38rem; }
+.order-tables td.wrap { min-width: 7rem; }
 
 #type-table table { table-layout: auto; }
 #type-table td { padding-block: 0.3rem; }

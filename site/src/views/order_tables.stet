@@ -22,7 +22,7 @@ pub view KitTable(of: Order) {
   })
 
   live columns = [
-    column("name", "Kit", cell_class: "card-top"),
+    column("name", "Kit", cell_class: "card-top wrap"),
     column("count", "Parcels"),
     column("price", "JD each"),
     column("cost", "JD in all"),
@@ -72,7 +72,7 @@ pub view ItemTable(of: Order) {
   })
 
   live columns = [
-    column("name", "Item", cell_class: "card-top"),
+    column("name", "Item", cell_class: "card-top wrap"),
     column("needed", "Needed"),
     column("given", "To buy"),
     column("spare", "Surplus"),

@@ -10,7 +10,7 @@ header {
   border-bottom: 3px solid var(--foreground);
 }
 
-h2 { font-size: 1.8rem; overflow-wrap: anywhere; }
+h2 { font-size: 1.8rem; }
 h3 { margin-top: 0.4rem; break-after: avoid; }
 .size { display: grid; margin-left: auto; text-align: right; }
 .size b { font-size: 1.35rem; }
