@@ -93,3 +93,10 @@ test "a reload stays on the screen, and Back returns to the last one" {
   tab.back()
   expect tab.texts(css("h1")) == ["Winter supplies for 41 households"]
 }
+
+test "a count that's still being typed is kept when Back is pressed" {
+  tab = open_households()
+  tab.type("2 adults", "5")
+  tab.back()
+  expect tab.texts(css("h1")) == ["Winter supplies for 46 households"]
+}
