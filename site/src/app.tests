@@ -1,3 +1,4 @@
+import json
 import test_tabs { css, open_tab, role }
 import ./rules/goods { Item, Kit }
 import ./rules/plan { Plan, Site }
@@ -14,6 +15,51 @@ test "changes outlast a reload" {
   tab.reload()
   expect tab.value("Name of the order") == "January"
   expect tab.is_visible("JD 33.00 left over")
+}
+
+table Field | screen: Screen | label: Str {
+  title     | :order         | "Name of the order"
+  budget    | :order         | "Budget"
+  site_name | :households    | "Name of the site"
+  count     | :households    | "2 adults"
+  item_name | :needs         | "Name of Coat"
+  price     | :needs         | "Coat price"
+  rate      | :needs         | "Coat per child"
+  kit_name  | :kits          | "Name of Bedding"
+  quantity  | :kits          | "Coat in Bedding"
+  packing   | :kits          | "Packing for Bedding"
+}
+
+type Exit = enter | other_screen | back | forward | reload | close
+
+// What's saved after typing in a field, and then leaving it in this way.
+fn saved_after(field: Field, exit: Exit) -> Text? {
+  tab = open_with(small_plan(), screen: :packing)
+  tab.click(role(:tab, field.screen.label))
+  tab.click(role(:tab, "Packing lists"))
+  tab.back()
+  tab.type(field.label, "17")
+  match exit {
+    :enter => tab.press("enter")
+    :other_screen => tab.click(role(:tab, "Packing lists"))
+    :back => tab.back()
+    :forward => tab.forward()
+    :reload => tab.reload()
+    :close => {}
+  }
+
+  tab.close()
+  reopened = open_tab("/")
+  saved = reopened.stored(:local, "winter-kits")
+  reopened.close()
+  saved
+}
+
+test "whatever is typed is kept, however its field is left" {
+  field = each(Field.all)
+  entered = saved_after(field, :enter)
+  expect entered != json.encode(small_plan())
+  expect saved_after(field, each(Exit.all[1..])) == entered
 }
 
 test "changes are undone and redone, by the buttons or the keys" {
