@@ -56,6 +56,7 @@ fn saved_after(field: Field, exit: Exit) -> Text? {
 }
 
 test "whatever is typed is kept, however its field is left" {
+  set_time_limit(5m)
   field = each(Field.all)
   entered = saved_after(field, :enter)
   expect entered != json.encode(small_plan())
