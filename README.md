@@ -9,6 +9,24 @@ It's written in Stet, whose pages are experimental. It has only been tried in Ch
     stet run --watch    # serves it at http://127.0.0.1:8080
     stet release        # writes it to site/dist, which works from any folder of a site
 
+## Questions for the owner
+
+1. **Should an import ask which column has the counts?** Without a column called "households", each
+   row is one household. So under "Number of households", a row of 500 counts as 1, and the only
+   sign is the total in the question before the import.
+2. **Is a low cost enough when the search is cut short?** In a trial with 16 kits and large needs,
+   the order was 2% over the cheapest, and one type of household 10% over. **Look for savings** took
+   over five minutes there. Finding the cheapest would take longer, or need a different search.
+3. **Should prices go to the fils?** They have two decimals, so 0.125 is refused, and so is 7.500.
+4. **Should the order be held back while an item is in no kit?** It shows as missing, but isn't in
+   the cost, so the page can say "Within budget" beside "not covered".
+5. **Should a saved plan that can't be read be offered as a file?** The page says so and shows the
+   example. At the next edit the notice goes, and the old plan is kept where only a programmer can
+   get it, under the key `winter-kits.unread`.
+6. **Should every sheet of a long packing list name its site?** Only the first does.
+7. **Should Download CSV list a site that has no households?** It doesn't, so importing that file
+   removes the site.
+
 ## Using it
 
 It opens with an example, whose figures are made up. **New** starts a plan of your own.
@@ -20,7 +38,9 @@ It opens with an example, whose figures are made up. **New** starts a plan of yo
 - **Order.** Set the budget, see what to pack and buy, and unpack any household's parcels.
 - **Packing lists.** Print a list for each site.
 
-Changes can be undone until the page is reloaded. **Save a copy** writes a file that **Open** reads.
+What you type is saved when you press Enter or leave the field, the screen or the page. The last 200
+changes can be undone, until the page is reloaded or another tab changes the plan. **Save a copy**
+writes a file that **Open** reads.
 
 ## The rules that it keeps
 
@@ -28,7 +48,8 @@ Changes can be undone until the page is reloaded. **Save a copy** writes a file 
 
 These are proved of the code in site/src/rules, for every calculation that finishes. The proofs stop
 at the figures. That the page shows the right one in the right place is only tested, and so is that
-the largest plans don't overflow.
+the largest plans don't overflow. They start from the counts in the plan, and say nothing about
+whether a file was imported rightly, or whether a mix is cheap.
 
 - **A household type counts as covered just when its parcels meet every listed need.** A need that
   comes to a fraction is rounded up, and never down. Nothing is missing just when all are covered.
@@ -60,13 +81,16 @@ and the putting back of kits rely on the check. Which names count as the same is
 ### Only tested
 
 - **That the mix is the cheapest.** The search is compared with trying every combination, on
-  thousands of small cases. It stops after 100,000 steps for one makeup, which can happen with many
-  similar kits. The needs are then still met, and the page says that a cheaper mix may exist.
+  thousands of small cases. It's cut short after 100,000 steps for one makeup, which can happen with
+  large needs and overlapping kits, and then tries to improve the best mix so far. The needs are
+  still met, and the Order and Kits screens say that a cheaper mix may exist. In the tests such a
+  mix is within 5% of the cheapest, but there's no bound on that.
 - The effect of a change, the suggested savings, and the cost bar's figure for needed goods.
 - That a valid edit is accepted and does what was asked. Undo, saving and files, and that mending
   an earlier plan changes nothing else.
 - All that the page draws. Its tests read back the figures, lists and bars of a small plan, and
-  compare them with answers that were worked out separately.
+  compare them with answers that were worked out separately. They also check that the longest names
+  cover no figure.
 - That the Print button calls the browser's print, and that each site starts a new sheet.
   site/test/printing.py presses it in the built page, and reads the PDF that Chromium makes.
 
@@ -87,15 +111,16 @@ To run the proofs and the tests:
 - A change to a kit is in the order and the lists at once. **Keep these kits** only makes them what
   later changes are compared with.
 - An import replaces all the sites. One bad row, such as a household of thirteen, refuses the whole
-  file, so that nobody is quietly dropped.
+  file, so that nobody is quietly dropped. Its numbers have to be in the digits 0 to 9, with no
+  commas, and its headings are compared as names are.
 - Names are the same if they differ only in case, in the width of their spaces, or in invisible
   marks, since packers go by what's printed.
-- **Open** refuses a file with a shared or blank name, or with an unlisted item in a kit, and says
-  which. If the browser already has a plan from an earlier version, a shared name there gets a
-  number, as in "Small kit 1", and unlisted items leave its kits. An earlier version of the page
-  can't read what this one saves.
+- **Open** refuses a file where a site, an item or a kit has a shared or blank name, or a kit has an
+  unlisted item, and says which. If the browser already has a plan from the first version of the
+  page, a shared name there gets a number, as in "Small kit 1", and unlisted items leave its kits.
+  That version can't read what this one saves.
 - A plan can have 20 items, 16 kits, 200 sites and a million households. With the most items and
-  kits and very large needs, an edit can take a few seconds. Drawing 200 lists at once can take
+  kits and very large needs, an edit can take several seconds. Drawing 200 lists at once can take
   twenty.
 
 ## The code
