@@ -1,4 +1,4 @@
-import test_tabs { BrowserTab, css, wait }
+import test_tabs { BrowserTab, css, open_tab, wait }
 import ./rules/plan { Plan }
 import ./rules/samples { bedding, home_kit, small_plan }
 import ./views/browsing { enter, open_with, ticker }
@@ -34,6 +34,18 @@ test "an import that's called off changes nothing, and can be tried again" {
   choose(tab, "main", survey)
   tab.click("Replace")
   expect ticker(tab)[0] == "JD 321.00"
+}
+
+const numbered = "site,adults,children,Number of households\nZaatari,2,3,500\nAzraq,1,0,70\n"
+
+test "counts under another heading aren't imported as one household to a row" {
+  tab = open_tab("/?screen=households")
+  choose(tab, "main", numbered)
+  expect tab.is_disabled("Replace")
+  tab.click("Number of households")
+  expect tab.has_text(css("dialog"), "The file has 570 households at 2 sites.")
+  tab.click("Replace")
+  expect tab.texts(css(".sites [role=tab] > *")) == ["Zaatari", "500", "Azraq", "70"]
 }
 
 test "a household of thirteen stops the import, and isn't dropped" {
