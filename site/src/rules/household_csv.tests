@@ -65,6 +65,42 @@ test "headings that look the same refuse the file only if their column is read" 
   }
 }
 
+table Wording | text: Str {
+  usual       | "households"
+  capitals    | "Households"
+  singular    | "household"
+  longer      | "Number of households"
+  arabic      | "عدد الأسر"
+  blank       | ""
+  unseen      | "\u{200f} "
+}
+
+// The counts may be in any column and under any heading, with columns of case numbers beside them.
+data Survey { wording: Wording, place: u8, headed_cases: [Bool; 2], cases: u8, counts: [u8; 3] }
+
+fn Survey.counts_at(self) -> Size { Int(@place) % (4 + Int(@cases) % 3) }
+
+fn Survey.text(self) -> Text {
+  var rows: List<List<Text>> = [["site", "adults", "children"]]
+  for number in 0..3 { rows.push(["Site {number}", "2", "3"]) }
+  for line, edit row in rows {
+    for at, is_headed in @headed_cases[..Int(@cases) % 3] {
+      row.insert(at * 2, if line > 0 { "{line}" } else if is_headed { "Case {at}" } else { "" })
+    }
+
+    row.insert(@counts_at(), if line == 0 { "{@wording.text}" } else { "{@counts[line - 1]}" })
+  }
+
+  rows.map(row => row.join(",")).join("\n")
+}
+
+test "wherever a file has its counts, an import that asks nothing has every household" (
+  drawn: Survey,
+) {
+  sites = read(drawn.text()) catch _ { return }
+  expect sites.map(site => site.total()) == drawn.counts.map(count => Int(count))
+}
+
 test "one bad row refuses the file, and gives its line" {
   row = each(
     "A,6,7,1",
