@@ -11,20 +11,17 @@ It's written in Stet, whose pages are experimental. It has only been tried in Ch
 
 ## Questions for the owner
 
-1. **Should an import ask which column has the counts?** Without a column called "households", each
-   row is one household. So under "Number of households", a row of 500 counts as 1, and the only
-   sign is the total in the question before the import.
-2. **Is a low cost enough when the search is cut short?** In a trial with 16 kits and large needs,
+1. **Is a low cost enough when the search is cut short?** In a trial with 16 kits and large needs,
    the order was 2% over the cheapest, and one type of household 10% over. **Look for savings** took
    over five minutes there. Finding the cheapest would take longer, or need a different search.
-3. **Should prices go to the fils?** They have two decimals, so 0.125 is refused, and so is 7.500.
-4. **Should the order be held back while an item is in no kit?** It shows as missing, but isn't in
+2. **Should prices go to the fils?** They have two decimals, so 0.125 is refused, and so is 7.500.
+3. **Should the order be held back while an item is in no kit?** It shows as missing, but isn't in
    the cost, so the page can say "Within budget" beside "not covered".
-5. **Should a saved plan that can't be read be offered as a file?** The page says so and shows the
+4. **Should a saved plan that can't be read be offered as a file?** The page says so and shows the
    example. At the next edit the notice goes, and the old plan is kept where only a programmer can
    get it, under the key `winter-kits.unread`.
-6. **Should every sheet of a long packing list name its site?** Only the first does.
-7. **Should Download CSV list a site that has no households?** It doesn't, so importing that file
+5. **Should every sheet of a long packing list name its site?** Only the first does.
+6. **Should Download CSV list a site that has no households?** It doesn't, so importing that file
    removes the site.
 
 ## Using it
@@ -48,8 +45,8 @@ writes a file that **Open** reads.
 
 These are proved of the code in site/src/rules, for every calculation that finishes. The proofs stop
 at the figures. That the page shows the right one in the right place is only tested, and so is that
-the largest plans don't overflow. They start from the counts in the plan, and say nothing about
-whether a file was imported rightly, or whether a mix is cheap.
+the largest plans don't overflow. Apart from one rule about imports, they start from the counts in
+the plan. They don't say whether a mix is cheap.
 
 - **A household type counts as covered just when its parcels meet every listed need.** A need that
   comes to a fraction is rounded up, and never down. Nothing is missing just when all are covered.
@@ -65,6 +62,9 @@ whether a file was imported rightly, or whether a mix is cheap.
   item has its line, and each of the four figures is added up from the households' own needs and
   parcels. So are the order's surplus, its value, and what's missing in all.
 - **The goods to buy fill the kits to pack exactly,** and with the packing they come to the cost.
+- **An import takes a row as one household only if the planner said so,** or the file has no column
+  but site, adults and children. That's proved of the choice. Reading the headings, and the rows by
+  that choice, is only tested.
 - **A new item is in no kit, and entering one count changes no other.**
 
 ### Checked whenever a plan is made, changed or read
@@ -113,6 +113,10 @@ To run the proofs and the tests:
 - An import replaces all the sites. One bad row, such as a household of thirteen, refuses the whole
   file, so that nobody is quietly dropped. Its numbers have to be in the digits 0 to 9, with no
   commas, and its headings are compared as names are.
+- If a file has no "households" column but has others, headed or not, the page asks which has the
+  counts, or whether each row is one household. Nothing is chosen in advance, and each choice shows
+  its households and sites, or the line that refuses it. A row with more cells than the line of
+  headings refuses the file.
 - Names are the same if they differ only in case, in the width of their spaces, or in invisible
   marks, since packers go by what's printed.
 - **Open** refuses a file where a site, an item or a kit has a shared or blank name, or a kit has an

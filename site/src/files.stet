@@ -2,13 +2,23 @@
 import browser
 import json
 import widgets/toasts
-import ./rules/household_csv
+import ./rules/household_csv { BadRow, Column, Counts, Unclear }
 import ./rules/order_csv
 import ./rules/plan { Plan, Sites }
 import ./rules/plan_file
 import ./workspace
 
-pub type Incoming = households(Sites) | whole(Plan)
+pub type Incoming = households(Sites) | unclear(Question) | whole(Plan)
+
+// A file that doesn't say where its counts are, and what the planner has answered so far.
+pub data Question { text: Text, columns: List<Column>, answer: Answer? = none }
+pub data Answer { counts: Counts, outcome: Outcome }
+pub type Outcome = gives(Sites) | refused(BadRow)
+
+// This is none until there's an answer that the file can be read by.
+pub fn Question.sites(self) -> Sites? {
+  if (try @answer).outcome is :gives(sites) { sites } else { none }
+}
 
 // What will replace the planner's work, once they agree to it.
 pub var incoming: Incoming? = none
@@ -17,12 +27,33 @@ pub action import_households(file: File) {
   queue if running
 
   text = await read_text(file) else return
-  sites = household_csv.read(text) catch bad {
-    refuse("Nothing was imported. Line {bad.line}: {bad.problem}")
+  sites = household_csv.read(text) catch failure {
+    match failure {
+      BadRow(bad) => refuse(bad.message())
+      Unclear(unclear) => @incoming = :unclear(Question { text, columns: unclear.columns })
+    }
+
     return
   }
 
   @incoming = :households(sites)
+}
+
+pub fn answer(counts: Counts) {
+  if edit @incoming is some(:unclear(question)) {
+    question.answer = Answer { counts, outcome: outcome_of(question.text, counts) }
+  }
+}
+
+fn outcome_of(text: Str, counts: Counts) -> Outcome {
+  sites = household_csv.read(text, answer: counts) catch failure {
+    match failure {
+      BadRow(bad) => return :refused(bad)
+      Unclear(_) => panic("an answer settles where the counts are")
+    }
+  }
+
+  :gives(sites)
 }
 
 pub action open_plan(file: File) {
@@ -47,6 +78,9 @@ pub fn accept_incoming() {
   accepted = replace(edit @incoming, none) else return
   match accepted {
     :households(sites) => workspace.change(draft => draft.sites = copy sites)
+    :unclear(question) => if question.sites() is some(sites) {
+      workspace.change(draft => draft.sites = copy sites)
+    }
     :whole(whole) => workspace.change(draft => draft = copy whole)
   }
 }

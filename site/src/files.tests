@@ -1,4 +1,4 @@
-import test_tabs { BrowserTab, css, open_tab, wait }
+import test_tabs { BrowserTab, css, open_tab, role, wait }
 import ./rules/plan { Plan }
 import ./rules/samples { bedding, home_kit, small_plan }
 import ./views/browsing { enter, open_with, ticker }
@@ -11,11 +11,13 @@ fn choose(tab: BrowserTab, picker: Str, contents: [u8]) {
   wait(100ms)
 }
 
+const one_to_a_row = "None. Each row is one household"
 const survey = "name,site,adults,children\nHaddad,Irbid,2,3\nKhalil,Irbid,1,0\nSaleh,Karak,2,3\n"
 
 test "imported households replace the others, and no name is kept" {
   tab = open_with(small_plan(), screen: :households)
   choose(tab, "main", survey)
+  tab.click(one_to_a_row)
   expect tab.has_text(css("dialog"), "The file has 3 households at 2 sites.")
   tab.click("Replace")
   expect tab.texts(css(".sites [role=tab] > *")) == ["Irbid", "2", "Karak", "1"]
@@ -32,6 +34,7 @@ test "an import that's called off changes nothing, and can be tried again" {
   tab.click("Cancel")
   expect tab.is_disabled("Undo")
   choose(tab, "main", survey)
+  tab.click(one_to_a_row)
   tab.click("Replace")
   expect ticker(tab)[0] == "JD 321.00"
 }
@@ -46,6 +49,53 @@ test "counts under another heading aren't imported as one household to a row" {
   expect tab.has_text(css("dialog"), "The file has 570 households at 2 sites.")
   tab.click("Replace")
   expect tab.texts(css(".sites [role=tab] > *")) == ["Zaatari", "500", "Azraq", "70"]
+}
+
+test "nothing is chosen in advance, each choice shows what it gives, and Cancel changes nothing" {
+  tab = open_tab("/?screen=households")
+  for _ in 0..2 {
+    choose(tab, "main", numbered)
+    expect tab.texts(css("dialog label")) == ["Number of households", one_to_a_row]
+    expect not tab.is_checked("Number of households") and not tab.is_checked(one_to_a_row)
+    expect tab.is_disabled("Replace")
+    tab.click(one_to_a_row)
+    expect tab.has_text(css("dialog"), "The file has 2 households at 2 sites.")
+    tab.click("Number of households")
+    expect tab.has_text(css("dialog"), "The file has 570 households at 2 sites.")
+    tab.click("Cancel")
+  }
+
+  tab.click(role(:tab, "Order"))
+  expect tab.texts(css("h1")) == ["Winter supplies for 1,861 households"]
+  expect tab.is_disabled("Undo")
+}
+
+test "a bad count in the chosen column refuses the file, until another choice is made" {
+  tab = open_tab("/?screen=households")
+  choose(tab, "main", "site,adults,children,case\nZaatari,2,3,A-17\nZaatari,2,3,A-18\n")
+  tab.click(one_to_a_row)
+  tab.click("case")
+  expect tab.texts(css(".outcome"))
+    == ["Nothing was imported. Line 2: “case” has to be a whole number from 0 to 1,000,000."]
+  expect tab.is_disabled("Replace") and tab.is_disabled("Undo")
+  tab.click(one_to_a_row)
+  expect tab.has_text(css("dialog"), "The file has 2 households at 1 site.")
+  tab.click("Replace")
+  expect tab.texts(css(".sites [role=tab] > *")) == ["Zaatari", "2"]
+}
+
+test "there's no column to choose if the file has no others, or has one called households" {
+  tab = open_tab("/?screen=households")
+  choose(
+    tab,
+    "main",
+    each(
+      "site,adults,children\nZaatari,2,3\nZaatari,2,3\n",
+      "site,adults,children,case,households\nZaatari,2,3,17,2\n",
+    ),
+  )
+  expect tab.has_text(css("dialog"), "The file has 2 households at 1 site.")
+  expect tab.count(css("dialog input")) == 0 and tab.is_enabled("Replace")
 }
 
 test "a household of thirteen stops the import, and isn't dropped" {

@@ -8,6 +8,17 @@ import ./refusal { Refusal, too_many_households }
 
 pub data BadRow { line: Int, problem: Text }
 
+pub fn BadRow.message(self) -> Text { "Nothing was imported. Line {@line}: {@problem}" }
+
+// Where a file says how many households each row stands for. Columns are numbered from 0.
+pub type Counts = one_to_a_row | in_column(at: Size)
+
+// `label` is how the planner knows the column.
+pub data Column { key at: Size, label: Text }
+
+// The file has no "households" column, and any of these might have its counts.
+pub data Unclear { columns: List<Column> }
+
 const columns: List<Text> = ["site", "adults", "children", "households"]
 
 pub fn write(sites: [Site]) -> Text {
@@ -25,16 +36,17 @@ pub fn write(sites: [Site]) -> Text {
   sheet.take_text()
 }
 
-// Rows for the same site and makeup add up. Without a "households" column, each row is one
-// household. One bad row refuses the whole file, so that nobody is quietly left out.
-pub fn read(text: Str) -> Sites fails BadRow {
-  read_rows(text) catch csv.ParseError(error) {
+// Rows for the same site and makeup add up. One bad row refuses the whole file, so that nobody is
+// quietly left out. If it fails as `Unclear`, ask the planner, and read it again with their answer.
+pub fn read(text: Str, answer: Counts? = none) -> Sites fails BadRow | Unclear {
+  read_rows(text, answer) catch csv.ParseError(error) {
     fail BadRow { line: error.line, problem: "{error.kind.message()}" }
   }
 }
 
-fn read_rows(text: Str) -> Sites {
+fn read_rows(text: Str, answer: Counts?) -> Sites {
   var rows = csv.named_reader(text, csv.guess_separator(text))
+  headings = copy rows.names
   rows.rename_columns(heading => column_under(heading))
   for name in columns[..3] {
     if not rows.names.has(name) {
@@ -42,10 +54,20 @@ fn read_rows(text: Str) -> Sites {
     }
   }
 
+  labels = labels_for(headings, rows.names)
+  counts = counts_under(rows.names, answer)
   var tally = Tally {}
   while rows.next() {
     if rows.row.all(cell => cell.is_blank()) { continue }
-    (makeup, count) = households_in(rows)
+    makeup = makeup_in(rows)
+    count: Count = match counts {
+      some(:in_column(at)) => number_in(rows.row[at], labels[at], rows.line)
+      some(:one_to_a_row) => 1
+
+      // The rows are still checked, so that nobody is asked about a file that no answer would save.
+      none => 0
+    }
+
     tally.add(csv.unescape_formula(rows.get("site") else ""), makeup, count) catch refused {
       fail BadRow { line: rows.line, problem: refused.message() }
     }
@@ -55,32 +77,58 @@ fn read_rows(text: Str) -> Sites {
     fail BadRow { line: 2, problem: "There are no households under the headings." }
   }
 
+  if counts is none {
+    all = List.filled_by(labels.size, at => Column { at, label: labels[at] })
+    fail Unclear { columns: all.filter(column => rows.names[column.at].is_empty()) }
+  }
+
   tally.sites
 }
 
-// Headings are compared as names are. One that isn't read is left blank, so it clashes with none.
+// Headings are compared as names are. Any other is left blank, so that it clashes with none.
 fn column_under(heading: Str) -> Text {
   key = name_key(heading)
   if columns.has(key) { key } else { "" }
 }
 
-fn households_in(rows: csv.Reader) -> (Makeup, Count) {
-  (adults, children) = (number_in(rows, "adults"), number_in(rows, "children"))
-  makeup = Makeup.with_people(adults, children) else fail BadRow {
+// Returns none if only the planner can say, and they haven't yet.
+fn counts_under(names: [Text], answer: Counts?) -> Counts? {
+  // A row is never taken as one household while another column might hold its count, unless the
+  // planner said so.
+  claim if result is some(:one_to_a_row) and answer is not some(:one_to_a_row) {
+    every name in names { name == "site" or name == "adults" or name == "children" }
+  }
+
+  if names.find("households") is some(at) { return :in_column(at) }
+  if names.all(name => columns[..3].has(name)) { :one_to_a_row } else { answer }
+}
+
+// A column goes by its heading, and also by its place if that doesn't tell it from the others.
+fn labels_for(headings: [Text], names: [Text]) -> List<Text> {
+  keys = headings.map(heading => name_key(heading))
+  List.filled_by(headings.size, at => {
+    if not names[at].is_empty() { return copy names[at] }
+    if keys[at].is_empty() { return "Column {at + 1} (no heading)" }
+    heading = unicode.trim(headings[at])
+    if keys.count(key => key == keys[at]) > 1 { "Column {at + 1} ({heading})" } else { "{heading}" }
+  })
+}
+
+fn makeup_in(rows: csv.Reader) -> Makeup {
+  adults = number_in(rows.get("adults") else "", "adults", rows.line)
+  children = number_in(rows.get("children") else "", "children", rows.line)
+  Makeup.with_people(adults, children) else fail BadRow {
     line: rows.line,
     problem: "A household has from 1 to 12 people, and this has {adults + children}.",
   }
-
-  (makeup, if rows.names.has("households") { number_in(rows, "households") } else { 1 })
 }
 
-fn number_in(rows: csv.Reader, column: Str) -> Count {
-  cell = unicode.trim(rows.get(column) else "")
-  if cell.to_int() is some(number) and Count.of(number) is some(count) { return count }
-  fail BadRow {
-    line: rows.line,
-    problem: "“{column}” has to be a whole number from 0 to 1,000,000.",
+fn number_in(cell: Str, label: Str, line: Int) -> Count {
+  if unicode.trim(cell).to_int() is some(number) and Count.of(number) is some(count) {
+    return count
   }
+
+  fail BadRow { line, problem: "“{label}” has to be a whole number from 0 to 1,000,000." }
 }
 
 // `keys` has the key of each site's name.

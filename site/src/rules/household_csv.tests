@@ -14,8 +14,10 @@ test "an awkward name comes back as it was, and isn't written as a formula" {
 }
 
 test "a list with a row for each household is counted up, and its other columns are left out" {
-  sites =
-    read("\u{feff}Case; Children ;Adults;SITE\n17;3;2;Irbid\n;;;\n18;3;2; irbid\n19;0;2;Irbid\n")
+  sites = read(
+    "\u{feff}Case; Children ;Adults;SITE\n17;3;2;Irbid\n;;;\n18;3;2; irbid\n19;0;2;Irbid\n",
+    answer: :one_to_a_row,
+  )
   expect sites.map(site => (site.name, site.count(family), site.count(couple))) == [("Irbid", 2, 1)]
 }
 
@@ -58,7 +60,8 @@ test "headings that look the same in a spreadsheet give the same households" (
 }
 
 test "headings that look the same refuse the file only if their column is read" {
-  expect read("site,adults,children,Note,note\u{200f}\nIrbid,2,3,a,b\n")[0].count(family) == 1
+  notes = "site,adults,children,Note,note\u{200f}\nIrbid,2,3,a,b\n"
+  expect read(notes, answer: :one_to_a_row)[0].count(family) == 1
   expect read("site,adults,children,households,households\u{200f}\nIrbid,2,3,5,6\n") fails BadRow {
     line: 1,
     ..,
@@ -99,6 +102,37 @@ test "wherever a file has its counts, an import that asks nothing has every hous
 ) {
   sites = read(drawn.text()) catch _ { return }
   expect sites.map(site => site.total()) == drawn.counts.map(count => Int(count))
+}
+
+test "the planner is asked just when no heading says households, and is taken at their word" (
+  drawn: Survey,
+) {
+  counts = drawn.counts.map(count => Int(count))
+  expect read(drawn.text(), answer: :in_column(drawn.counts_at())).map(site => site.total())
+    == counts
+  if drawn.wording is :usual | :capitals {
+    expect read(drawn.text()).map(site => site.total()) == counts
+    return
+  }
+
+  expect read(drawn.text(), answer: :one_to_a_row).map(site => site.total()) == [1, 1, 1]
+  expect read(drawn.text()) fails Unclear { .. }
+}
+
+test "every other column is offered, by a label that tells it from the rest" {
+  expect read(",site, Families ,adults,Note,children,note,\n1,A,2,3,4,5,6,7\n") fails Unclear {
+    columns: [
+      Column { at: 0, label: "Column 1 (no heading)" },
+      Column { at: 2, label: "Families" },
+      Column { at: 4, label: "Column 5 (Note)" },
+      Column { at: 6, label: "Column 7 (note)" },
+      Column { at: 7, label: "Column 8 (no heading)" },
+    ],
+  }
+}
+
+test "a row that runs past the headings refuses the file, and isn't taken as one household" {
+  expect read("site,adults,children\nIrbid,2,3,500\n") fails BadRow { line: 2, .. }
 }
 
 test "one bad row refuses the file, and gives its line" {

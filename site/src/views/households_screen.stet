@@ -64,9 +64,8 @@ pub view HouseholdsScreen() {
   }
   <p class="muted">
     "A CSV file needs the columns " <b>"site"</b> ", " <b>"adults"</b> " and " <b>"children"</b>
-    ". Each row is one household, unless a "
-    <b>"households"</b>
-    " column says how many. Other columns aren't kept."
+    ". A " <b>"households"</b>
+    " column says how many each row stands for. Without it, each row is one household, or you're asked if another column might have the counts. Other columns aren't kept."
   </p>
 }
 
