@@ -1,7 +1,9 @@
 // The plans that the tests share. Most use one that's small enough to work out by hand.
 import random
+import ./example { example_plan }
 import ./goods { Item, Kit, Quantity }
 import ./makeup { Makeup }
+import ./money { Budget }
 import ./plan { Count, Plan, Site }
 
 pub const blanket = Item { id: 1, name: "Blanket", price: 10, per_person: 1 }
@@ -52,6 +54,12 @@ pub const south = Site { id: 2, name: "South", households: counted([(couple, 7),
 // a home kit alone. Families and singles have a blanket to spare. It comes to 4,567.
 pub fn small_plan() -> Plan {
   Plan { title: "Small plan", items, kits, sites: [north, south], budget: 5000 }
+}
+
+// The example costs 395,280. Its 8,397 people also need boots worth 75,573, which are in no kit.
+pub fn example_without_boots(budget: Budget?) -> Plan {
+  boots = Item { id: 8, name: "Winter boots", price: 9, per_person: 1 }
+  Plan { ..example_plan(), items: example_plan().items + [boots], budget }
 }
 
 // The small plan, as the first version of the page saved it.

@@ -1,7 +1,7 @@
 import test_tabs { css, open_tab }
 import ../rules/plan { Plan }
-import ../rules/samples { bedding, home_kit, small_plan, tangled_plan }
-import ./browsing { enter, open_with, rows }
+import ../rules/samples { bedding, example_without_boots, home_kit, small_plan, tangled_plan }
+import ./browsing { enter, open_with, rows, ticker }
 
 with test_tabs
 
@@ -54,6 +54,16 @@ test "a short budget shows its gap, and changes nobody's kits" {
   expect tab.texts(css(".alert b")) == ["The budget is JD 2,283.50 short."]
   expect tab.attribute(css(".beyond-budget"), "style") == "left: 50%;"
   expect rows(tab, "table") == before and before.size == 9
+}
+
+test "a budget that pays for the parcels, but not for what's missing, isn't called enough" {
+  tab = open_with(example_without_boots(400_000))
+  expect ticker(tab) == [
+    "JD 395,280.00",
+    "JD 70,853.00 short with the missing goods",
+    "1,861 households not covered",
+  ]
+  expect not ["Within budget", "enough", "left over"].any(words => tab.screen().contains(words))
 }
 
 test "a budget that's typed with commas isn't misread" {
