@@ -1,12 +1,13 @@
 // Different people act on different figures, and someone is let down if those disagree. None of
 // this is built into the page.
 import ./allowance { is_met }
-import ./cost_sums { lines_add_up }
+import ./cost_sums { lines_add_up, order_cost }
 import ./item_sums { cost_by_item, given_in_parcels, given_to, held, missing_in }
+import ./money { Budget }
 import ./order { Order, nobody_drops_off_a_list, order_for }
 import ./order_sums { entered_at, groups_hold_site, living_at }
 import ./plan { Plan, Site }
-import ./totals { ItemLine, item_lines, kit_lines, totals_of }
+import ./totals { ItemLine, funding, item_lines, kit_lines, totals_of }
 
 // The warehouse neither runs out of an item while it packs the kits, nor has any left over.
 pub proof fn goods_fill_the_kits(order: Order, goods: ItemLine) {
@@ -60,6 +61,16 @@ pub proof fn nothing_missing_means_all_covered(order: Order) {
   }
 
   if totals_of(order) returns totals { prove (totals.missing == 0) == is_all_met }
+}
+
+// A planner takes "enough" to a donor, so it has to pay for every parcel and every missing item.
+pub proof fn enough_pays_for_every_need(order: Order, budget: Budget) {
+  claim if totals_of(order) returns totals and funding(totals.cost, budget) returns verdict {
+    (verdict is :enough(_))
+      == (budget.units
+        >= order_cost(order)
+          + order.items.sum(item => item.price.units * missing_in(order.groups, item)))
+  }
 }
 
 // A site's list is for as many households as were entered there.
