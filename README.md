@@ -15,13 +15,11 @@ It's written in Stet, whose pages are experimental. It has only been tried in Ch
    the order was 2% over the cheapest, and one type of household 10% over. **Look for savings** took
    over five minutes there. Finding the cheapest would take longer, or need a different search.
 2. **Should prices go to the fils?** They have two decimals, so 0.125 is refused, and so is 7.500.
-3. **Should the order be held back while an item is in no kit?** It shows as missing, but isn't in
-   the cost, so the page can say "Within budget" beside "not covered".
-4. **Should a saved plan that can't be read be offered as a file?** The page says so and shows the
+3. **Should a saved plan that can't be read be offered as a file?** The page says so and shows the
    example. At the next edit the notice goes, and the old plan is kept where only a programmer can
    get it, under the key `winter-kits.unread`.
-5. **Should every sheet of a long packing list name its site?** Only the first does.
-6. **Should Download CSV list a site that has no households?** It doesn't, so importing that file
+4. **Should every sheet of a long packing list name its site?** Only the first does.
+5. **Should Download CSV list a site that has no households?** It doesn't, so importing that file
    removes the site.
 
 ## Using it
@@ -56,11 +54,13 @@ the plan. They don't say whether a mix is cheap.
   at its item's price. "Kits to pack" has one line for each kit that anyone gets, and adds up to it.
 - **The budget changes nothing in the order.** When it's less than the cost, the gap is exactly the
   difference.
+- **A budget is enough just when it pays for the order and for every missing item at its price.**
+  If it doesn't, the gap with the missing goods is exactly what it lacks.
 - **Every household is in the order once, and the sites' parcels add up to the order's.** A site's
   part has every household that was entered there, even one that gets no parcels.
 - **For each item, what's bought is what's needed, plus the surplus, less what's missing.** Every
   item has its line, and each of the four figures is added up from the households' own needs and
-  parcels. So are the order's surplus, its value, and what's missing in all.
+  parcels. So are the order's surplus, what's missing in all, and the value of each.
 - **The goods to buy fill the kits to pack exactly,** and with the packing they come to the cost.
 - **An import takes a row as one household only if the planner said so,** or the file has no column
   but site, adults and children. That's proved of the choice. Reading the headings, and the rows by
@@ -107,7 +107,11 @@ To run the proofs and the tests:
 - A household may get any mix of kits and packs, even packs alone. If two mixes cost the same, the
   one with fewer parcels wins.
 - Surplus is counted for each household, and never makes up for what another lacks.
-- An item that's in no kit shows as missing, and isn't in the cost. The other needs are still met.
+- An item that's in no kit shows as missing, and isn't in the cost. The other needs are still met,
+  and the order isn't held back. The Order screen and the downloaded order give what the missing
+  goods are worth at their listed prices, with no packing. If the budget can't pay for them too, both
+  say how far short it is with them, and so does the status line. If it can, the Order screen says
+  what's left both before and after they're bought.
 - A change to a kit is in the order and the lists at once. **Keep these kits** only makes them what
   later changes are compared with.
 - An import replaces all the sites. One bad row, such as a household of thirteen, refuses the whole

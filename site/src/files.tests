@@ -1,6 +1,7 @@
 import test_tabs { BrowserTab, css, open_tab, role, wait }
+import ./rules/example { example_plan }
 import ./rules/plan { Plan }
-import ./rules/samples { bedding, home_kit, small_plan }
+import ./rules/samples { bedding, example_without_boots, home_kit, small_plan }
 import ./views/browsing { enter, open_with, ticker }
 
 with test_tabs
@@ -133,7 +134,26 @@ test "the order's spreadsheet has the goods, the packing, what's missing and the
     "Total,,,,,,3802.00",
     "Budget,,,,,,3000.00",
     "Gap,,,,,,802.00",
+    "Missing goods at their listed prices,,,,,,720.00",
+    "Short with the missing goods,,,,,,1522.00",
   ]
+}
+
+fn rows_from_total(start: Plan) -> List<Text> {
+  tab = open_with(start)
+  tab.click("Download the order")
+  lines = tab.downloads().last()?.text().lines().map(line => line.replace(",,,,,,", " ")) else []
+  tab.close()
+  lines[lines.find_where(line => line.starts_with("Total")) else 0..]
+}
+
+test "the order's spreadsheet gives the missing goods and a gap with them only when there are any" {
+  (total, missing) = ("Total 395280.00", "Missing goods at their listed prices 75573.00")
+  expect rows_from_total(example_without_boots(400_000))
+    == [total, "Budget 400000.00", missing, "Short with the missing goods 70853.00"]
+  expect rows_from_total(example_without_boots(470_853)) == [total, "Budget 470853.00", missing]
+  expect rows_from_total(example_without_boots(none)) == [total, missing]
+  expect rows_from_total(example_plan()) == [total, "Budget 380000.00", "Gap 15280.00"]
 }
 
 test "a saved copy opens as it was" {

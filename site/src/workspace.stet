@@ -30,7 +30,7 @@ pub live can_redo = @history.can_redo()
 
 pub live whole_order = order_for(@current)
 pub live figures = totals_of(@whole_order)
-pub live funding = totals.funding(@figures.cost, @current.budget)
+pub live funding = totals.funding(@figures, @current.budget)
 
 // Makes a change as one step, or else tells the planner why it can't be made, and returns false.
 pub fn change(make_change: pure fn(edit Plan) fails Refusal) -> ignorable Bool {

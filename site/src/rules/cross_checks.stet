@@ -65,11 +65,21 @@ pub proof fn nothing_missing_means_all_covered(order: Order) {
 
 // A planner takes "enough" to a donor, so it has to pay for every parcel and every missing item.
 pub proof fn enough_pays_for_every_need(order: Order, budget: Budget) {
-  claim if totals_of(order) returns totals and funding(totals.cost, budget) returns verdict {
+  claim if totals_of(order) returns totals and funding(totals, budget) returns verdict {
     (verdict is :enough(_))
       == (budget.units
         >= order_cost(order)
           + order.items.sum(item => item.price.units * missing_in(order.groups, item)))
+  }
+}
+
+// Whatever is missing, the order's own gap is just what the budget lacks for its parcels.
+pub proof fn own_gap_is_for_the_parcels(order: Order, budget: Budget) {
+  claim if totals_of(order) returns totals and funding(totals, budget) returns verdict {
+    match verdict.own_gap() {
+      some(gap) => gap > 0 and budget.units + gap.units == order_cost(order)
+      none => budget.units >= order_cost(order)
+    }
   }
 }
 

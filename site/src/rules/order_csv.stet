@@ -4,7 +4,7 @@ import ./money { Budget, Dinars }
 import ./order { Order }
 import ./totals { funding, item_lines, kit_lines, totals_of }
 
-// The rows above "Total" add up to it. The budget and any gap follow.
+// The rows above "Total" add up to it. The budget, any gap, and the worth of what's missing follow.
 pub fn write(whole: Order, budget: Budget?) -> Text {
   var sheet = csv.Writer.for_people(',')
   sheet.write_row(["Item", "Needed", "Surplus", "Missing", "To buy", "JD each", "JD in all"])
@@ -18,10 +18,19 @@ pub fn write(whole: Order, budget: Budget?) -> Text {
     sheet.write_row(["Packing: {line.kit.name}", "", "", "", "{line.count}", "{each}", "{in_all}"])
   }
 
-  cost = totals_of(whole).cost
-  sheet.write_row(sum_row("Total", cost))
+  totals = totals_of(whole)
+  verdict = funding(totals, budget)
+  sheet.write_row(sum_row("Total", totals.cost))
   if budget is some(amount) { sheet.write_row(sum_row("Budget", amount)) }
-  if funding(cost, budget) is :short(gap) { sheet.write_row(sum_row("Gap", gap)) }
+  if verdict.own_gap() is some(gap) { sheet.write_row(sum_row("Gap", gap)) }
+  if totals.missing > 0 {
+    sheet.write_row(sum_row("Missing goods at their listed prices", totals.missing_cost))
+  }
+
+  if verdict is :short_with_missing(gap, _) {
+    sheet.write_row(sum_row("Short with the missing goods", gap))
+  }
+
   sheet.take_text()
 }
 

@@ -67,7 +67,9 @@ fn item_line(order: Order, item: Item) -> ItemLine {
   ItemLine { item, needed, given, spare, missing, cost: item.price * given }
 }
 
-// `cut_short` is how many types of household may have a cheaper mix than the one that was found.
+// `missing_cost` is what the missing goods are worth at their listed prices, and isn't part of
+// `cost`. `cut_short` is how many types of household may have a cheaper mix than the one that was
+// found.
 pub data Totals {
   households: Int,
   people: Int,
@@ -77,6 +79,7 @@ pub data Totals {
   missing: Int,
   cost: Dinars,
   spare_cost: Dinars,
+  missing_cost: Dinars,
   packing_cost: Dinars,
   cut_short: Int,
 }
@@ -99,6 +102,8 @@ pub fn totals_of(order: Order) -> Totals {
   claim result.missing == order.items.sum(item => missing_in(order.groups, item))
   claim result.spare_cost.units
     == order.items.sum(item => item.price.units * spare_in(order.groups, item))
+  claim result.missing_cost.units
+    == order.items.sum(item => item.price.units * missing_in(order.groups, item))
 
   claim result.households == order.groups.sum(group => group.households)
   claim result.people == order.groups.sum(group => {
@@ -124,6 +129,7 @@ pub fn totals_of(order: Order) -> Totals {
     missing: items.sum(line => line.missing),
     cost: kits.sum(line => line.cost),
     spare_cost: items.sum(line => line.item.price * line.spare),
+    missing_cost: items.sum(line => line.item.price * line.missing),
     packing_cost: kits.sum(line => line.kit.packing * line.count),
     cut_short: order.groups.count(group => not group.allowance.is_cheapest),
   }
@@ -134,15 +140,39 @@ pub fn Totals.uncovered(self) -> Int { @households - @covered }
 // The cost of the goods that meet a need.
 pub fn Totals.needed_cost(self) -> Dinars { @cost - @spare_cost - @packing_cost }
 
-pub type Funding = no_budget | enough(left: Dinars) | short(gap: Dinars)
+// While any need is missing, the budget has to pay for those goods too. `left` and `own_gap` set it
+// against the order's cost alone.
+pub type Funding =
+  | no_budget
+  | enough(left: Dinars)
+  | short(gap: Dinars)
+  | short_with_missing(gap: Dinars, own_gap: Dinars?)
 
-pub fn funding(cost: Dinars, budget: money.Budget?) -> Funding {
-  claim match result {
-    :no_budget => budget is none
-    :enough(left) => left >= 0 and budget is some(amount) and amount == cost + left
-    :short(gap) => gap > 0 and budget is some(amount) and amount + gap == cost
+pub fn funding(totals: Totals, budget: money.Budget?) -> Funding {
+  spec whole = totals.cost.units + totals.missing_cost.units
+  claim (result is :no_budget) == (budget is none)
+  claim if budget is some(amount) {
+    match result {
+      :no_budget => false
+      :enough(left) => amount.units >= whole and amount == totals.cost + left
+      :short(gap) => totals.missing == 0 and gap > 0 and amount.units + gap.units == whole
+      :short_with_missing(gap, _) =>
+        totals.missing != 0 and gap > 0 and amount.units + gap.units == whole
+    }
   }
 
   amount = budget else return :no_budget
-  if cost > amount { :short(cost - amount) } else { :enough(amount - cost) }
+  gap = totals.cost + totals.missing_cost - amount
+  if gap <= 0 { return :enough(amount - totals.cost) }
+  if totals.missing == 0 { return :short(gap) }
+  :short_with_missing(gap, if totals.cost > amount { totals.cost - amount } else { none })
+}
+
+// How far the budget is from paying for the order's parcels.
+pub fn Funding.own_gap(self) -> Dinars? {
+  match self {
+    :no_budget | :enough(_) => none
+    :short(gap) => gap
+    :short_with_missing(_, own_gap) => own_gap
+  }
 }

@@ -16,6 +16,7 @@ test "the small plan's totals" {
     missing: 0,
     cost: 4567,
     spare_cost: 340,
+    missing_cost: 0,
     packing_cost: 187,
     cut_short: 0,
   }
@@ -32,10 +33,21 @@ test "without child packs, the families aren't covered" {
 }
 
 test "a budget is short if it lacks a single piastre" {
-  expect funding(4567, 4567) == :enough(0)
-  expect funding(4567, 4566.99) == :short(0.01)
-  expect funding(4567, 0) == :short(4567)
-  expect funding(4567, none) == :no_budget
+  totals = totals_of(order_for(small_plan()))
+  expect funding(totals, 4567) == :enough(0)
+  expect funding(totals, 4566.99) == :short(0.01)
+  expect funding(totals, 0) == :short(4567)
+  expect funding(totals, none) == :no_budget
+}
+
+test "a budget has to pay for what's missing too, and the order keeps its own gap" {
+  totals = totals_of(order_for(Plan { ..small_plan(), kits: [home_kit, bedding] }))
+  expect (totals.cost, totals.missing_cost) == (3802, 720)
+  expect funding(totals, 4522) == :enough(720)
+  expect funding(totals, 4521.99) == :short_with_missing(0.01, none)
+  expect funding(totals, 3802) == :short_with_missing(720, none)
+  expect funding(totals, 3801.99) == :short_with_missing(720.01, 0.01)
+  expect funding(totals, none) == :no_budget
 }
 
 test "the example is covered, and each of its searches finishes" {

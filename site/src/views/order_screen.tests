@@ -1,6 +1,7 @@
-import test_tabs { css, open_tab }
+import test_tabs { BrowserTab, css, open_tab, role }
 import ../rules/plan { Plan }
 import ../rules/samples { bedding, example_without_boots, home_kit, small_plan, tangled_plan }
+import ../screens { Screen }
 import ./browsing { enter, open_with, rows, ticker }
 
 with test_tabs
@@ -39,7 +40,8 @@ test "the bar draws each part of the cost against the budget" {
 
 test "a need that no kit meets is shown, and its households aren't counted as covered" {
   tab = open_with(Plan { ..small_plan(), kits: [home_kit, bedding] })
-  expect tab.texts(css(".figures dd"))[6..] == ["11 of 41", "90 items missing"]
+  expect tab.texts(css(".figures dd"))[7..]
+    == ["11 of 41", "90 items missing", "worth JD 720.00 at their listed prices"]
   expect rows(tab, "#item-table")[1] == "Coat 90 0 – 90 0.00"
   expect tab.texts(css(".alert.danger > span")) == [
     "Coat isn't in any kit. That leaves 30 households short of 90 in all, which the cost doesn't include.",
@@ -58,12 +60,38 @@ test "a short budget shows its gap, and changes nobody's kits" {
 
 test "a budget that pays for the parcels, but not for what's missing, isn't called enough" {
   tab = open_with(example_without_boots(400_000))
-  expect ticker(tab) == [
-    "JD 395,280.00",
-    "JD 70,853.00 short with the missing goods",
-    "1,861 households not covered",
-  ]
-  expect not ["Within budget", "enough", "left over"].any(words => tab.screen().contains(words))
+  expect budget_lines(tab) == ["JD 70,853.00 short with the missing goods"]
+  expect tab.is_visible("The budget is JD 70,853.00 short with the missing goods.")
+  expect tab.is_visible("worth JD 75,573.00 at their listed prices")
+  for screen in Screen.all {
+    tab.click(role(:tab, screen.label))
+    expect ticker(tab) == [
+      "JD 395,280.00",
+      "JD 70,853.00 short with the missing goods",
+      "1,861 households not covered",
+    ]
+    expect not ["Within budget", "enough", "left over"].any(words => tab.screen().contains(words))
+  }
+}
+
+fn budget_lines(tab: BrowserTab) -> List<Text> { tab.texts(css(".budget ~ dd")) }
+
+test "the order's own gap is shown beside the gap with the missing goods" {
+  tab = open_with(example_without_boots(380_000))
+  gaps: List<Text> = ["JD 15,280.00 short", "JD 90,853.00 short with the missing goods"]
+  expect budget_lines(tab) == gaps and ticker(tab)[1..3] == gaps
+  tab.click(role(:tab, "Packing lists"))
+  expect tab.texts(css(".note:not(.danger)"))[0]
+    == "The whole order is JD 15,280.00 over its budget. This list hasn't been reduced."
+}
+
+test "a budget that pays for the missing goods too is enough, though nobody is covered" {
+  tab = open_with(example_without_boots(470_853))
+  expect ticker(tab) == ["JD 395,280.00", "Within budget", "1,861 households not covered"]
+  expect budget_lines(tab)
+    == ["JD 75,573.00 left over", "JD 0.00 once the missing goods are bought"]
+  expect tab.texts(css(".alert > span"))[0]
+    == "The budget is enough. It pays for every parcel in this order, and for the missing goods."
 }
 
 test "a budget that's typed with commas isn't misread" {

@@ -23,7 +23,7 @@ pub view PackingList(site: Site, part: Order) {
         </span>
       </p>
     </header>
-    if workspace.funding is :short(gap) {
+    if workspace.funding.own_gap() is some(gap) {
       <p class="note">
         "The whole order is {jd(gap)} over its budget. This list hasn't been reduced."
       </p>

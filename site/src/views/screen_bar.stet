@@ -23,6 +23,10 @@ pub view ScreenBar() {
         :no_budget => {}
         :enough(_) => <span class="status success">"Within budget"</span>
         :short(gap) => <span class="status danger">"{jd(gap)} short"</span>
+        :short_with_missing(gap, own_gap) => {
+          if own_gap is some(own) { <span class="status danger">"{jd(own)} short"</span> }
+          <span class="status danger">"{jd(gap)} short with the missing goods"</span>
+        }
       }
       if @uncovered > 0 {
         <span class="status danger">"{households(@uncovered)} not covered"</span>

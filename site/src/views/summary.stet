@@ -27,6 +27,7 @@ pub view Summary() {
         <dd>"{@figures.covered.with_commas()} of {@figures.households.with_commas()}"</dd>
         if @figures.missing > 0 {
           <dd class="danger">"{counted(@figures.missing, "item", "items")} missing"</dd>
+          <dd class="danger">"worth {jd(@figures.missing_cost)} at their listed prices"</dd>
         } else if workspace.current.items.is_empty() {
           <dd>"no needs are listed yet"</dd>
         } else {
@@ -55,8 +56,17 @@ view BudgetFigure() {
     </dd>
     match workspace.funding {
       :no_budget => <dd>"enter one to see any gap"</dd>
-      :enough(left) => <dd class="success">"{jd(left)} left over"</dd>
+      :enough(left) => {
+        <dd class="success">"{jd(left)} left over"</dd>
+        if workspace.figures.missing > 0 {
+          <dd>"{jd(left - workspace.figures.missing_cost)} once the missing goods are bought"</dd>
+        }
+      }
       :short(gap) => <dd class="danger">"{jd(gap)} short"</dd>
+      :short_with_missing(gap, own_gap) => {
+        if own_gap is some(own) { <dd class="danger">"{jd(own)} short"</dd> }
+        <dd class="danger">"{jd(gap)} short with the missing goods"</dd>
+      }
     }
   </div>
 }
@@ -95,7 +105,7 @@ fn percent(part: Dinars, whole: Int) -> F64 {
 
 // There's always a notice, so that the page doesn't jump as a budget is entered.
 view BudgetNotice() {
-  <p class="alert" class.warning={workspace.funding is :short(_)}>
+  <p class="alert" class.warning={workspace.funding is :short(_) | :short_with_missing(_, _)}>
     <Icon name={icons.wallet}/>
     <span>
       match workspace.funding {
@@ -103,10 +113,15 @@ view BudgetNotice() {
           <b>"There's no budget yet."</b> " It won't change what anyone is given."
         }
         :enough(_) => {
-          <b>"The budget is enough."</b> " It pays for every parcel in this order."
+          <b>"The budget is enough."</b> " It pays for every parcel in this order"
+          if workspace.figures.missing > 0 { ", and for the missing goods." } else { "." }
         }
         :short(gap) => {
           <b>"The budget is {jd(gap)} short."</b> " Nobody's allowance has been reduced to fit it."
+        }
+        :short_with_missing(gap, _) => {
+          <b>"The budget is {jd(gap)} short with the missing goods."</b>
+          " Nobody's allowance has been reduced to fit it."
         }
       }
     </span>
