@@ -9,19 +9,6 @@ It's written in Stet, whose pages are experimental. It has only been tried in Ch
     stet run --watch    # serves it at http://127.0.0.1:8080
     stet release        # writes it to site/dist, which works from any folder of a site
 
-## Questions for the owner
-
-1. **Is a low cost enough when the search is cut short?** In a trial with 16 kits and large needs,
-   the order was 2% over the cheapest, and one type of household 10% over. **Look for savings** took
-   over five minutes there. Finding the cheapest would take longer, or need a different search.
-2. **Should prices go to the fils?** They have two decimals, so 0.125 is refused, and so is 7.500.
-3. **Should a saved plan that can't be read be offered as a file?** The page says so and shows the
-   example. At the next edit the notice goes, and the old plan is kept where only a programmer can
-   get it, under the key `winter-kits.unread`.
-4. **Should every sheet of a long packing list name its site?** Only the first does.
-5. **Should Download CSV list a site that has no households?** It doesn't, so importing that file
-   removes the site.
-
 ## Using it
 
 It opens with an example, whose figures are made up. **New** starts a plan of your own.
@@ -103,7 +90,13 @@ To run the proofs and the tests:
 
 - A makeup is a number of adults and of children, from one to twelve people in all. It may have no
   adult. A child also counts as a person, so the three kinds of need add up.
-- A kit costs its contents plus its packing. Money is in dinars, to two decimal places.
+- A kit costs its contents plus its packing. Money is in dinars, to the fils, and is always shown
+  with three decimals. A price or a packing cost can be up to 999.999, and the budget up to
+  999,999,999. No amount is rounded, and earlier plans open with the same amounts and kits.
+- A number may be in any script's digits, with commas between its thousands, so 400,000 is always
+  four hundred thousand. Any other comma is a decimal mark only if the browser's language has it so.
+  A number that's refused leaves the plan as it was, and a notice gives the field's range and its
+  decimals.
 - A household may get any mix of kits and packs, even packs alone. If two mixes cost the same, the
   one with fewer parcels wins.
 - Surplus is counted for each household, and never makes up for what another lacks.
@@ -115,21 +108,32 @@ To run the proofs and the tests:
 - A change to a kit is in the order and the lists at once. **Keep these kits** only makes them what
   later changes are compared with.
 - An import replaces all the sites. One bad row, such as a household of thirteen, refuses the whole
-  file, so that nobody is quietly dropped. Its numbers have to be in the digits 0 to 9, with no
-  commas, and its headings are compared as names are.
+  file, so that nobody is quietly dropped. Its numbers are read as the household fields read them,
+  except that none may be blank, and its headings are compared as names are.
 - If a file has no "households" column but has others, headed or not, the page asks which has the
   counts, or whether each row is one household. Nothing is chosen in advance, and each choice shows
   its households and sites, or the line that refuses it. A row with more cells than the line of
   headings refuses the file.
+- **Download CSV** gives a site with no households one row with a count of 0, so an import keeps it.
+- Every printed sheet of a packing list names its site.
 - Names are the same if they differ only in case, in the width of their spaces, or in invisible
   marks, since packers go by what's printed.
 - **Open** refuses a file where a site, an item or a kit has a shared or blank name, or a kit has an
   unlisted item, and says which. If the browser already has a plan from the first version of the
   page, a shared name there gets a number, as in "Small kit 1", and unlisted items leave its kits.
   That version can't read what this one saves.
+
+## Limits
+
 - A plan can have 20 items, 16 kits, 200 sites and a million households. With the most items and
-  kits and very large needs, an edit can take several seconds. Drawing 200 lists at once can take
-  twenty.
+  kits and very large needs, an edit can take several seconds, and **Look for savings** over five
+  minutes. Drawing 200 lists at once can take twenty seconds.
+- When the search is cut short, the mix has a low cost but may not be the cheapest, and the page
+  warns of that. In a trial with 16 kits and large needs, the order was 2% over the cheapest, and
+  one type of household 10% over.
+- A saved plan that can't be read isn't offered as a file. The page says so and shows the example.
+  At the next edit the notice goes, and the old plan is kept where only a programmer can get it,
+  under the key `winter-kits.unread`.
 
 ## The code
 
