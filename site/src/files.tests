@@ -122,6 +122,20 @@ test "the counts can be downloaded" {
     == "\u{feff}site,adults,children,households\r\nNorth,1,0,4\r\nNorth,2,3,10\r\nSouth,2,0,7\r\nSouth,2,3,20\r\n".bytes
 }
 
+test "a site whose counts are cleared is downloaded, and is still there after an import" {
+  tab = open_tab("/?screen=households")
+  tab.click(css("bdi", text: "East Amman"))
+  for makeup, _ in example_plan().sites[3].households { enter(tab, makeup.label(), "") }
+  tab.click("Download CSV")
+  expect tab.downloads()[0].text().lines().filter(line => line.starts_with("East Amman"))
+    == ["East Amman,1,0,0"]
+  choose(tab, "main", tab.downloads()[0].body)
+  expect tab.has_text(css("dialog"), "The file has 1,584 households at 4 sites.")
+  tab.click("Replace")
+  expect tab.texts(css(".sites [role=tab] > *"))
+    == ["Zaatari camp", "818", "Azraq camp", "504", "Mafraq", "262", "East Amman", "0"]
+}
+
 test "the order's spreadsheet has the goods, the packing, what's missing and the gap" {
   tab = open_with(Plan { ..small_plan(), kits: [home_kit, bedding], budget: 3000 })
   tab.click("Download the order")

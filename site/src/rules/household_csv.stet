@@ -25,6 +25,8 @@ pub fn write(sites: [Site]) -> Text {
   var sheet = csv.Writer.for_people(',')
   sheet.write_row(columns)
   for site in sites {
+    // An import keeps only the sites that have a row.
+    if site.total() == 0 { sheet.write_row([site.name, "1", "0", "0"]) }
     for makeup in all_makeups {
       count = site.count(makeup)
       if count > 0 {

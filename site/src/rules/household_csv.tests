@@ -8,6 +8,17 @@ test "counts are written a makeup to a row, and read back" {
   expect read(write(example_plan().sites)) == example_plan().sites
 }
 
+test "every site comes back in its place, with or without households" (counts: [u8?; 3]) {
+  sites = List.filled_by(3, at => {
+    var site = Site { id: at + 1, name: "Site {at}" }
+    if counts[at] is some(count) { site.households[family] = Int(count) }
+    site
+  })
+
+  expect read(write(sites)).map(site => (site.name, site.count(family), site.total()))
+    == sites.map(site => (site.name, site.count(family), site.total()))
+}
+
 test "an awkward name comes back as it was, and isn't written as a formula" {
   site = Site { ..north, name: each("=1+1", "Block \"A\", east", "a;b;c;d;e", "مخيم الزعتري") }
   expect read(write([site])) == [site] and not write([site]).contains("\n=")
