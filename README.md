@@ -78,8 +78,9 @@ and the putting back of kits rely on the check. Which names count as the same is
 - All that the page draws. Its tests read back the figures, lists and bars of a small plan, and
   compare them with answers that were worked out separately. They also check that the longest names
   cover no figure.
-- That the Print button calls the browser's print, and that each site starts a new sheet.
-  site/test/printing.py presses it in the built page, and reads the PDF that Chromium makes.
+- That the Print button calls the browser's print, that each site starts a new sheet, and that every
+  sheet names its site. site/test/printing.py presses it in the built page, and reads the PDF that
+  Chromium makes.
 
 To run the proofs and the tests:
 

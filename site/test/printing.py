@@ -6,6 +6,7 @@ A page test can't see the print dialog open, and isn't split into sheets of pape
 import base64
 import functools
 import http.server
+import itertools
 import json
 import os
 import re
@@ -16,6 +17,10 @@ import sys
 import tempfile
 import threading
 import time
+import zlib
+
+# Sizes of paper, in inches.
+A4, A4_ACROSS, A5, LETTER = (8.27, 11.69), (11.69, 8.27), (5.83, 8.27), (8.5, 11)
 
 
 class Chromium:
@@ -35,6 +40,7 @@ class Chromium:
         self.unread, self.calls, self.session = b"", 0, {}
 
     def open_tab(self):
+        self.session = {}
         target = self.call("Target.createTarget", url="about:blank")
         self.session = self.call("Target.attachToTarget", **target, flatten=True)
 
@@ -78,9 +84,9 @@ class QuietHandler(http.server.SimpleHTTPRequestHandler):
         pass
 
 
-def site(number, name, most_people):
+def site(number, name, most_people, count=1):
     households = [
-        [{"adults": people - children, "children": children}, 1]
+        [{"adults": people - children, "children": children}, count]
         for people in range(1, most_people + 1)
         for children in range(people + 1)
     ]
@@ -123,13 +129,106 @@ def printed(tab):
     ]
 
 
-def check(tab, address):
+def sheet_texts(tab, paper):
+    """Returns the letters on each sheet, with no spaces, since a line may break anywhere."""
+    reply = tab.call("Page.printToPDF", paperWidth=paper[0], paperHeight=paper[1])
+    pdf = base64.b64decode(reply["data"]).decode("latin-1")
+    objects = dict(re.findall(r"(\d+) 0 obj\n(.*?)\nendobj", pdf, re.S))
+
+    def stream(owner, key):
+        body = objects[re.search(rf"/{key} (\d+) 0 R", owner)[1]]
+        return zlib.decompress(body.split("stream\n", 1)[1].encode("latin-1")).decode("latin-1")
+
+    # Text is drawn by the numbers of its glyphs, and each font has a table of their letters.
+    @functools.cache
+    def letters(font):
+        table = stream(objects[font], "ToUnicode").split("endcodespacerange")[1]
+        found = {}
+        for first, last, code in re.findall(r"^<(\w+)> (?:<(\w+)> )?<(\w+)>$", table, re.M):
+            text = bytes.fromhex(code).decode("utf-16-be")
+            for step, glyph in enumerate(range(int(first, 16), int(last or first, 16) + 1)):
+                found[glyph] = text[:-1] + chr(ord(text[-1]) + step)
+        return found
+
+    def text_on(sheet):
+        fonts, text = dict(re.findall(r"/(F\d+) (\d+) 0 R", sheet)), ""
+        for name, glyphs in re.findall(r"/(F\d+) \S+ Tf|<(\w+)> Tj", stream(sheet, "Contents")):
+            if name:
+                font = fonts[name]
+            digits = 2 if "/Type3" in objects[font] else 4
+            for glyph in re.findall("." * digits, glyphs):
+                text += letters(font).get(int(glyph, 16), "")
+        return "".join(text.split())
+
+    return [text_on(body) for body in objects.values() if re.match(r"<</Type /Page\b", body)]
+
+
+def sites_by_sheet(tab, names, paper):
+    """Returns the one site that each sheet names."""
+    found = []
+    for number, text in enumerate(sheet_texts(tab, paper), 1):
+        named = [name for name in names if name.replace(" ", "") in text]
+        assert len(named) == 1, f"sheet {number} on {paper} names {named}: {text[:200]}"
+        found += named
+    return found
+
+
+def open_lists(tab, address, plan):
     tab.open_tab()
     tab.call("Page.enable")
-    store = f"localStorage.setItem('winter-kits', {json.dumps(json.dumps(PLAN))})"
-    tab.call("Page.addScriptToEvaluateOnNewDocument", source=store)
+    if plan:
+        store = f"localStorage.setItem('winter-kits', {json.dumps(json.dumps(plan))})"
+        tab.call("Page.addScriptToEvaluateOnNewDocument", source=store)
     tab.call("Page.navigate", url=f"{address}/?screen=packing")
 
+
+def check_example(tab, address):
+    """Returns the example as the page saves it."""
+    open_lists(tab, address, None)
+    press_print(tab, "Print 4 lists")
+    names = ["Zaatari camp", "Azraq camp", "Mafraq", "East Amman"]
+    for paper in (A4, LETTER):
+        assert sites_by_sheet(tab, names, paper) == names
+
+    tab.run("""{
+        const title = document.querySelector('.plan-title')
+        title.value = 'Winter order'
+        title.dispatchEvent(new Event('change', { bubbles: true }))
+    }""")
+    tab.wait_for("Boolean(localStorage.getItem('winter-kits'))")
+    return json.loads(tab.run("localStorage.getItem('winter-kits')"))
+
+
+def check_every_sheet_is_named(tab, address, plan, papers):
+    """The first two sites' lists have to run on."""
+    names = [each["name"] for each in plan["sites"]]
+    open_lists(tab, address, plan)
+    press_print(tab, f"Print {len(names)} lists")
+    for paper in papers:
+        found = sites_by_sheet(tab, names, paper)
+        assert [name for name, _ in itertools.groupby(found)] == names, found
+        assert all(found.count(name) > 1 for name in names[:2]), found
+
+
+def check_names(tab, address):
+    example = check_example(tab, address)
+    camps = [site(1, "Zaatari camp", 12, count=3), site(2, "Azraq camp", 12, count=3)]
+    crowded = {**example, "sites": camps + example["sites"][2:]}
+
+    # With each length of paper, the lists break at other places.
+    papers = [A4, LETTER, A4_ACROSS, *[(A4[0], 7 + step / 5) for step in range(12)]]
+    check_every_sheet_is_named(tab, address, crowded, papers)
+
+    # Here the parcels to load run on too, and every name is as long as it may be.
+    items = [{"id": id, "name": f"{id:W<120}", "per_home": 1} for id in range(20)]
+    kits = [{"id": id, "name": f"{id:M<120}", "contents": [[id, 1]]} for id in range(16)]
+    sites = [site(id, f"{'W' * 119}{letter}", 1) for id, letter in enumerate("AB")]
+    longest = {**PLAN, "title": "W" * 120, "items": items, "kits": kits, "sites": sites}
+    check_every_sheet_is_named(tab, address, longest, [A4, A4_ACROSS, A5])
+
+
+def check_starts(tab, address):
+    open_lists(tab, address, PLAN)
     press_print(tab, "Print 4 lists")
     sheets, starts = printed(tab)
     assert sheets > 4, f"the long list should run on, but there are {sheets} sheets"
@@ -168,7 +267,9 @@ def main():
     with tempfile.TemporaryDirectory(ignore_cleanup_errors=True) as profile:
         tab = Chromium(program, profile)
         try:
-            check(tab, f"http://127.0.0.1:{server.server_port}")
+            address = f"http://127.0.0.1:{server.server_port}"
+            check_names(tab, address)
+            check_starts(tab, address)
         finally:
             tab.close()
 

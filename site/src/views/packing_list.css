@@ -40,6 +40,8 @@ footer span { flex: 1; padding-top: 0.2rem; border-top: 1px solid; font-size: 0.
 }
 
 @media screen {
+  .running-head { display: none; }
+
   .sheet {
     width: min(100%, 58rem);
     margin-inline: auto;
@@ -52,7 +54,13 @@ footer span { flex: 1; padding-top: 0.2rem; border-top: 1px solid; font-size: 0.
 @media print {
   /* Without their icons, most households' parcels fit on one line. */
   .sheet :global(.handout .kit-mark) { display: none; }
-  .sheet { display: block; }
+
+  /* A table's header is printed again on each sheet, if it's under a quarter of a sheet high. The
+     list's own heading can be taller than that, so this has just the site's name. */
+  .sheet { display: table; width: 100%; table-layout: fixed; }
+  .running-head { display: table-header-group; break-inside: avoid; }
+  .running-head p { margin: 0 0 0.2rem; font-weight: 650; text-align: right; }
+
   .sheet > :global(*) { margin-bottom: 0.5rem; }
   .sheet + .sheet { break-before: page; }
   .sheet :global(:is(td, th)) { padding-block: 0.12em; }

@@ -14,6 +14,7 @@ pub view PackingList(site: Site, part: Order) {
   live lines = item_lines(part)
 
   <article class="sheet stack" aria-label="Packing list for {site.name}">
+    <div class="running-head" aria-hidden="true"><p>{site.name}</p></div>
     <header>
       <hgroup><h2>{site.name}</h2><p>"Packing list · {workspace.current.title}"</p></hgroup>
       <p class="size">
