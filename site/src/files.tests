@@ -99,6 +99,18 @@ test "there's no column to choose if the file has no others, or has one called h
   expect tab.count(css("dialog input")) == 0 and tab.is_enabled("Replace")
 }
 
+test "a file's numbers may have Arabic digits and commas between thousands, and no other marks" {
+  tab = open_tab("/?screen=households")
+  start = "site,adults,children,households\nZaatari,٢,٣,"
+  choose(tab, "main", start + each(`"1,2"`, "1.200"))
+  expect tab.is_visible(
+    "Nothing was imported. Line 2: “households” has to be a whole number from 0 to 1,000,000."
+  )
+  choose(tab, "main", start + `"1,200"`)
+  tab.click("Replace")
+  expect tab.value("2 adults, 3 children") == "1200"
+}
+
 test "a household of thirteen stops the import, and isn't dropped" {
   tab = open_with(small_plan(), screen: :households)
   choose(tab, "main", survey + "Omar,Karak,4,9\n")

@@ -3,6 +3,7 @@ import csv
 import unicode
 import ./makeup { Makeup, all_makeups }
 import ./names { name_key, read_name }
+import ./numbers { read_count }
 import ./plan { Count, Site, Sites, max_households, max_sites }
 import ./refusal { Refusal, too_many_households }
 
@@ -126,11 +127,9 @@ fn makeup_in(rows: csv.Reader) -> Makeup {
 }
 
 fn number_in(cell: Str, label: Str, line: Int) -> Count {
-  if unicode.trim(cell).to_int() is some(number) and Count.of(number) is some(count) {
-    return count
+  read_count(cell) catch _ {
+    fail BadRow { line, problem: "“{label}” has to be {numbers.allowed_counts}." }
   }
-
-  fail BadRow { line, problem: "“{label}” has to be a whole number from 0 to 1,000,000." }
 }
 
 // `keys` has the key of each site's name.

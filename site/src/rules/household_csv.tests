@@ -32,6 +32,12 @@ test "a list with a row for each household is counted up, and its other columns 
   expect sites.map(site => (site.name, site.count(family), site.count(couple))) == [("Irbid", 2, 1)]
 }
 
+test "adults, children and counts are read as the household fields read them" {
+  expect read("{heading}Zaatari,٢,٣,\"1,200\"\n")[0].count(family) == 1200
+  chosen = read("site;adults;children;عدد\nZaatari;٢;٣;١,٢٠٠\n", answer: :in_column(3))
+  expect chosen[0].count(family) == 1200
+}
+
 test "rows whose sites would look the same on paper are for one site" {
   sites = read("{heading}East Amman,2,3,5\nIrbid,2,3,1\nEast  Amman\u{200f},2,3,2\n")
   expect sites.map(site => (site.name, site.count(family))) == [("East Amman", 7), ("Irbid", 1)]
@@ -154,6 +160,9 @@ test "one bad row refuses the file, and gives its line" {
     "A,2,,1",
     "A,2,1.5,1",
     "A,2,1,",
+    "A,2,1,\"1,2\"",
+    "A,2,1,1.200",
+    "A,2,1,1,200",
     " ,2,1,1",
     "A,2,1",
     "\"A,2,1,1",
