@@ -55,7 +55,6 @@ input.quiet:not(:focus) {
 input.quiet:hover:not(:focus) { border-color: var(--input); }
 input.name { margin-left: -0.4rem; padding-inline: 0.4rem; font: 700 1.3rem var(--font-heading); }
 input.figure { width: 5.5rem; text-align: right; }
-input:invalid { border-color: var(--destructive); }
 
 .legend {
   display: flex;

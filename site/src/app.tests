@@ -1,5 +1,5 @@
 import json
-import test_tabs { css, open_tab, role }
+import test_tabs { css, open_blank_tab, open_tab, role, wait }
 import ./rules/goods { Item, Kit }
 import ./rules/plan { Plan, Site }
 import ./rules/samples { flawed_first_layout, small_plan }
@@ -81,6 +81,36 @@ test "a change that's refused says why, and leaves nothing to undo" {
   enter(tab, "Name of the order", "  ")
   expect tab.is_visible("A name can't be blank.")
   expect tab.value("Name of the order") == "Small plan" and tab.is_disabled("Undo")
+}
+
+const allowed: List<(Field, Text, List<Text>)> = [
+  (:budget, "a budget from 0 to 999,999,999, with up to two decimals", ["1000000000", "7.1255"]),
+  (:count, "a whole number from 0 to 1,000,000", ["1000001", "2.5"]),
+  (:price, "a price from 0 to 999.99, with up to two decimals", ["1000", "7.1255", ""]),
+  (:rate, "a number from 0 to 50, with up to two decimals", ["51", "0.125"]),
+  (:quantity, "a whole number from 0 to 99", ["100", "2.5", ""]),
+  (:packing, "a price from 0 to 999.99, with up to two decimals", ["1000", "7.1255", ""]),
+]
+
+test "a number that's refused changes nothing, and the page says what its field allows" {
+  (field, range, wrong) = each(allowed)
+  tab = open_with(small_plan(), screen: field.screen)
+  before = tab.value(field.label)
+  for typed in wrong + ["-1", "1,2", "many"] {
+    enter(tab, field.label, typed)
+    expect tab.count(css(".toast")) == 1 and tab.is_visible("Enter {range}.")
+    expect tab.value(field.label) == before and tab.is_disabled("Undo")
+    wait(10s)
+  }
+}
+
+test "a decimal comma is read just where the browser's language has one" {
+  (language, expected) = each(("fr", "7.25"), ("de", "7.25"), ("en", "14.00"), ("ar-JO", "14.00"))
+  tab = open_blank_tab()
+  tab.set_language(language)
+  tab.visit("/?screen=needs")
+  enter(tab, "Mattress price", "7,25")
+  expect tab.value("Mattress price") == expected
 }
 
 test "the offer to bring something back lasts only until the next change" {

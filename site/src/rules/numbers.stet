@@ -1,13 +1,60 @@
 // Numbers as people write them, in a field or in a file.
+import decimal
 import unicode
+import ./goods { Amount, Quantity, Rate }
+import ./money { Budget, Dinars, Price }
 import ./plan { Count }
 import ./refusal { Refusal }
 
+// What the planner's language puts before the decimals. A point is read in any language.
+pub type DecimalMark = point | comma
+
 pub const allowed_counts = "a whole number from 0 to 1,000,000"
+
+pub fn is_blank(typed: Str) -> Bool { unicode.trim(typed).is_empty() }
 
 pub fn read_count(typed: Str) -> Count {
   if respelled(typed).to_int() is some(number) and Count.of(number) is some(count) { return count }
   fail Refusal.bad_number(allowed_counts)
+}
+
+pub fn read_quantity(typed: Str) -> Quantity {
+  if respelled(typed).to_int() is some(number) and Quantity.of(number) is some(quantity) {
+    return quantity
+  }
+
+  fail Refusal.bad_number("a whole number from 0 to 99")
+}
+
+pub fn read_rate(typed: Str, mark: DecimalMark) -> Rate {
+  if read_decimal<Amount>(typed, mark) is some(number) and Rate.of(number) is some(rate) {
+    return rate
+  }
+
+  fail Refusal.bad_number("a number from 0 to 50, with up to two decimals")
+}
+
+pub fn read_price(typed: Str, mark: DecimalMark) -> Price {
+  if read_decimal<Dinars>(typed, mark) is some(number) and Price.of(number) is some(price) {
+    return price
+  }
+
+  fail Refusal.bad_number("a price from 0 to 999.99, with up to two decimals")
+}
+
+pub fn read_budget(typed: Str, mark: DecimalMark) -> Budget {
+  if read_decimal<Dinars>(typed, mark) is some(number) and Budget.of(number) is some(budget) {
+    return budget
+  }
+
+  fail Refusal.bad_number("a budget from 0 to 999,999,999, with up to two decimals")
+}
+
+// A number with too many decimals is refused, and never rounded.
+fn read_decimal<D: Decimal>(typed: Str, mark: DecimalMark) -> D? {
+  number = respelled(typed)
+  with_point = if mark == :comma { number.replace(",", ".") } else { number }
+  D.units(try decimal.read_entered(with_point, D.places))
 }
 
 // The same number in the digits 0 to 9, without the commas between its thousands, or the direction

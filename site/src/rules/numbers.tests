@@ -50,3 +50,31 @@ test "a comma or a point that isn't between thousands refuses a count" {
   )
   expect read_count(typed) fails Refusal.bad_number("a whole number from 0 to 1,000,000")
 }
+
+test "any amount is read back exactly, as its field or the page shows it" (
+  price: Price,
+  budget: Budget,
+  rate: Rate,
+  script: Script,
+  mark: DecimalMark,
+) {
+  expect read_price(written_in(script, "{price}"), mark) == price
+  expect read_rate(written_in(script, "{rate}"), mark) == rate
+  expect read_budget(written_in(script, "{budget}"), mark) == budget
+  expect read_budget(written_in(script, "{budget}".with_commas()), mark) == budget
+}
+
+test "each field takes the ends of its range" {
+  expect (read_quantity("0"), read_quantity("99")) == (0, 99)
+  expect (read_rate("0", :point), read_rate("50", :point)) == (0, 50)
+  expect (read_price("0", :point), read_price("999.99", :point)) == (0, 999.99)
+  expect (read_budget("0", :point), read_budget("999,999,999", :point)) == (0, 999_999_999)
+}
+
+test "a comma between thousands is never a decimal mark, and no other comma is ever dropped" {
+  expect read_budget("400,000", each(DecimalMark.all)) == 400_000
+  expect read_price("7,250", each(DecimalMark.all)) fails Refusal.bad_number(_)
+  expect read_budget(each("400,00", "0,875"), :point) fails Refusal.bad_number(_)
+  expect read_budget("1.200,5", :comma) fails Refusal.bad_number(_)
+  expect read_price("7,25", :comma) == 7.25 and read_price("٧٫٢٥", :point) == 7.25
+}

@@ -2,6 +2,7 @@
 import fields
 import extra/data_table { column }
 import ../rules/makeup { Makeup, max_people }
+import ../rules/numbers { is_blank, read_count }
 import ../rules/plan { Count, Site }
 import ../rules/site_edits
 import ../workspace
@@ -46,16 +47,19 @@ pub view HouseholdGrid(site: Site) {
 
 // The commoner a makeup is, the darker its field.
 view CountField(site_id: Int, makeup: Makeup, count: Int, largest: Int) {
-  live shown: Count? = if count == 0 { none } else { Count.of(count) }
-
   <input
     aria-label={makeup.label()}
     title={makeup.label()}
     inputmode="numeric"
     style.--shade="{if count == 0 { 0 } else { 10 + 45 * count / max(largest, count) }}%"
-    value={@shown}
-    on.change={workspace.change(
-      draft => site_edits.set_count(edit draft, site_id, makeup, value else 0)
-    )}
+    value={if count == 0 { "" } else { "{count}" }}
+    on.change={set_count(site_id, makeup, value)}
   />
+}
+
+fn set_count(site_id: Int, makeup: Makeup, typed: Str) {
+  workspace.change(draft => {
+    count: Count = if is_blank(typed) { 0 } else { read_count(typed) }
+    site_edits.set_count(edit draft, site_id, makeup, count)
+  })
 }

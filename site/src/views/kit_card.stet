@@ -2,7 +2,9 @@
 import icons { Icon }
 import ../rules/goods { Item, Kit, Quantity, max_quantity }
 import ../rules/kit_edits
+import ../rules/numbers { read_price, read_quantity }
 import ../kit_trial
+import ../language
 import ../workspace
 import ./marks { KitMark }
 import ./words { jd }
@@ -12,6 +14,11 @@ pub view KitCard(kit: Kit, earlier: Kit?, items: [Item], ordered: Int) {
     (id, name) = (kit.id, copy kit.name)
     kit_trial.change(draft => kit_edits.remove(edit draft, id))
     workspace.offer_to_bring_back(name)
+  }
+
+  fn set_packing(typed: Str) {
+    (id, mark) = (kit.id, language.decimal_mark())
+    kit_trial.change(draft => kit_edits.set_packing(edit draft, id, read_price(typed, mark)))
   }
 
   <li class="panel kit">
@@ -45,8 +52,8 @@ pub view KitCard(kit: Kit, earlier: Kit?, items: [Item], ordered: Int) {
         class="figure"
         aria-label="Packing for {kit.name}"
         inputmode="decimal"
-        value={kit.packing}
-        on.change={kit_trial.change(draft => kit_edits.set_packing(edit draft, kit.id, value))}
+        value="{kit.packing}"
+        on.change={set_packing(value)}
       />
     </label>
     <footer>
@@ -83,8 +90,10 @@ view Content(kit: Kit, item: Item, earlier: Int) {
       class="quiet"
       aria-label="{item.name} in {kit.name}"
       inputmode="numeric"
-      value={@quantity}
-      on.change={set(value)}
+      value="{@quantity}"
+      on.change={kit_trial.change(draft => {
+        kit_edits.set_quantity(edit draft, kit.id, item.id, read_quantity(value))
+      })}
     />
     <button
       class="ghost icon small"

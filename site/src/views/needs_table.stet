@@ -2,9 +2,11 @@
 import fields
 import icons { Icon }
 import extra/data_table { column }
+import ../language
 import ../rules/goods { Item, Kit, Rate }
 import ../rules/item_edits
 import ../rules/makeup { Makeup }
+import ../rules/numbers { is_blank, read_price, read_rate }
 import ../workspace
 
 data Row { id: Int }
@@ -37,8 +39,8 @@ pub view NeedsTable(items: [Item], kits: [Kit], sample: Makeup) {
           class="figure"
           aria-label="{item.name} price"
           inputmode="decimal"
-          value={item.price}
-          on.change={workspace.change(draft => item_edits.set_price(edit draft, item.id, value))}
+          value="{item.price}"
+          on.change={set_price(item.id, value)}
         />
         "person" => <RateField
           label="{item.name} per person"
@@ -69,8 +71,21 @@ pub view NeedsTable(items: [Item], kits: [Kit], sample: Makeup) {
   </data_table.Table>
 }
 
-fn set_rate(id: Int, per: item_edits.Per, rate: Rate) {
-  workspace.change(draft => item_edits.set_rate(edit draft, id, per, rate))
+fn set_price(id: Int, typed: Str) {
+  mark = language.decimal_mark()
+  workspace.change(draft => item_edits.set_price(edit draft, id, read_price(typed, mark)))
+}
+
+fn set_rate(id: Int, per: item_edits.Per, typed: Str) {
+  mark = language.decimal_mark()
+  workspace.change(draft => {
+    item_edits.set_rate(
+      edit draft,
+      id,
+      per,
+      if is_blank(typed) { 0 } else { read_rate(typed, mark) },
+    )
+  })
 }
 
 fn remove(item: Item) {
@@ -93,14 +108,12 @@ view NameField(item: Item, is_packed: Bool) {
 }
 
 // A rate of zero is left blank, so that the others stand out.
-view RateField(label: Str, rate: Rate, on.set: Rate) {
-  live shown: Rate? = if rate == 0 { none } else { rate }
-
+view RateField(label: Str, rate: Rate, on.set: Text) {
   <input
     class="figure"
     aria-label={label}
     inputmode="decimal"
-    value={@shown}
-    on.change={on.set(value else 0)}
+    value={if rate == 0 { "" } else { "{rate}" }}
+    on.change={on.set(value)}
   />
 }

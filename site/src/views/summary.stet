@@ -1,6 +1,8 @@
 // The top of the order: its cost against the budget, its surplus, and what's left uncovered.
 import icons { Icon }
+import ../language
 import ../rules/money { Dinars }
+import ../rules/numbers { is_blank, read_budget }
 import ../rules/totals { item_lines }
 import ../screens
 import ../workspace
@@ -50,8 +52,8 @@ view BudgetFigure() {
         aria-label="Budget"
         inputmode="decimal"
         placeholder="Not set"
-        value={workspace.current.budget}
-        on.change={workspace.change(draft => draft.budget = value)}
+        value={if workspace.current.budget is some(budget) { "{budget}" } else { "" }}
+        on.change={set_budget(value)}
       />
     </dd>
     match workspace.funding {
@@ -69,6 +71,13 @@ view BudgetFigure() {
       }
     }
   </div>
+}
+
+fn set_budget(typed: Str) {
+  mark = language.decimal_mark()
+  workspace.change(draft => {
+    draft.budget = if is_blank(typed) { none } else { read_budget(typed, mark) }
+  })
 }
 
 // The bar's whole width is the cost or the budget, whichever is more.
