@@ -2,7 +2,7 @@
 // so neither a site nor the budget can change it.
 import ./goods { Item, Kit, parcel_cost }
 import ./makeup { Makeup }
-import ./money { Dinars }
+import ./money { Sum }
 import ./search
 
 pub data Parcels { kit: Kit, count: Size }
@@ -102,8 +102,8 @@ pub fn Allowance.count_of(self, kit: Kit) -> Int {
   @parcels.sum(parcels => if parcels.kit.id == kit.id { parcels.count } else { 0 })
 }
 
-pub fn Allowance.cost(self, items: [Item]) -> Dinars {
-  claim result.units == cost_of(@parcels, items)
+pub fn Allowance.cost(self, items: [Item]) -> Sum {
+  claim result.units() == cost_of(@parcels, items)
 
   @parcels.sum(parcels => parcels.kit.price(items) * parcels.count)
 }

@@ -1,5 +1,6 @@
 import random
 import ./goods { Amount, Quantity }
+import ./money { Dinars, as_sum }
 import ./samples {
   bedding, blanket, child_pack, coat, family, heater, home_kit, items, kits, single,
 }
@@ -7,7 +8,7 @@ import ./samples {
 test "a family gets a standard kit and enough top-ups" {
   allowance = allowance_for(items, kits, family)
   expect kits.map(kit => allowance.count_of(kit)) == [1, 2, 3]
-  expect allowance.cost(items) == 129.5
+  expect allowance.cost(items) == as_sum(129.5)
   expect items.map(item => allowance.given(item)) == [6, 3, 1]
   expect items.map(item => allowance.spare(item)) == [1, 0, 0]
   expect allowance.covers(items) and allowance.is_cheapest

@@ -31,12 +31,12 @@ pub proof fn goods_fill_the_kits(order: Order, goods: ItemLine) {
 // Whoever buys the goods and pays for the packing spends just what the page says it costs.
 pub proof fn goods_and_packing_make_the_cost(order: Order) {
   claim if totals_of(order) returns totals and item_lines(order) returns to_buy {
-    totals.cost.units == to_buy.sum(line => line.cost.units) + totals.packing_cost.units
+    totals.cost.units() == to_buy.sum(line => line.cost.units()) + totals.packing_cost.units()
   }
 
   cost_by_item(order)
   if item_lines(order) returns to_buy {
-    prove to_buy.sum(line => line.cost.units)
+    prove to_buy.sum(line => line.cost.units())
       == to_buy.map(line => line.item).sum(item => item.price.units * given_to(order.groups, item))
   }
 }
@@ -77,7 +77,7 @@ pub proof fn enough_pays_for_every_need(order: Order, budget: Budget) {
 pub proof fn own_gap_is_for_the_parcels(order: Order, budget: Budget) {
   claim if totals_of(order) returns totals and funding(totals, budget) returns verdict {
     match verdict.own_gap() {
-      some(gap) => gap > 0 and budget.units + gap.units == order_cost(order)
+      some(gap) => gap > 0 and budget.units + gap.units() == order_cost(order)
       none => budget.units >= order_cost(order)
     }
   }

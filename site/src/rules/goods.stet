@@ -1,7 +1,7 @@
 // The items that households need, and the kits that they're packed in.
 import json { Json }
 import ./makeup { Makeup }
-import ./money { Dinars, Price }
+import ./money { Price, Sum, as_sum }
 
 pub const max_quantity = 99
 
@@ -77,8 +77,8 @@ pub spec fn parcel_cost(kit: Kit, items: [Item]) -> Int {
   kit.packing.units + items.sum(item => item.price.units * (kit.contents.get(item.id) else 0))
 }
 
-pub fn Kit.price(self, items: [Item]) -> Dinars {
-  claim result.units == parcel_cost(self, items)
+pub fn Kit.price(self, items: [Item]) -> Sum {
+  claim result.units() == parcel_cost(self, items)
 
-  @packing + items.sum(item => item.price * @holds(item))
+  as_sum(@packing + items.sum(item => item.price * @holds(item)))
 }

@@ -15,5 +15,5 @@ test "a kit costs its contents and its packing" {
   items = [Item { id: 1, name: "Blanket", price: 7.5 }, Item { id: 2, name: "Heater", price: 40 }]
   var kit = Kit { id: 3, name: "Bedding", packing: 1.25 }
   kit.contents[1] = 3
-  expect kit.price(items) == 23.75
+  expect kit.price(items) == as_sum(23.75)
 }

@@ -1,12 +1,12 @@
 // Finds changes of a single piece that make the order cheaper, and leave nobody shorter.
 import ./goods { Item, Kit, Quantity }
-import ./money { Dinars }
+import ./money { Sum }
 import ./order { order_for }
 import ./plan { Plan }
 import ./totals { item_lines, totals_of }
 
 // Giving `kit` this `quantity` of `item` would save `saved`, and add `more_spare` surplus items.
-pub data Saving { kit: Kit, item: Item, quantity: Quantity, saved: Dinars, more_spare: Int }
+pub data Saving { kit: Kit, item: Item, quantity: Quantity, saved: Sum, more_spare: Int }
 
 // Tries one more and one less of each item in a kit, choosing everyone's kits afresh each time.
 pub fn savings_in(current: Plan, kit: Kit) -> List<Saving> {
@@ -40,7 +40,7 @@ fn with_quantity(current: Plan, kit: Kit, item: Item, quantity: Quantity) -> Pla
 }
 
 // `missing` has a number for each item.
-type Outcome { cost: Dinars, spare: Int, missing: List<Int> }
+type Outcome { cost: Sum, spare: Int, missing: List<Int> }
 
 fn outcome_of(current: Plan) -> Outcome {
   whole = order_for(current)

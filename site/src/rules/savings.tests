@@ -1,9 +1,10 @@
 import ./example { example_plan }
 import ./kit_edits
+import ./money { as_sum }
 import ./samples { bedding, child_pack, home_kit, items, kits, small_plan }
 
 fn described(kit: Kit) -> List<Text> {
-  savings_in(small_plan(), kit).map(found => "{found.item.name} {found.quantity}: {found.saved}")
+  savings_in(small_plan(), kit).map(found => "{found.item.name} {found.quantity}: {found.saved.text()}")
 }
 
 test "the bedding has three savings" {
@@ -18,7 +19,7 @@ test "taking out the only heater or the only coat isn't a saving" {
 test "taking the best saving each time brings the example within its budget" {
   set_time_limit(120s)
   var current = example_plan()
-  while totals_of(order_for(current)).cost > (current.budget else 0) {
+  while totals_of(order_for(current)).cost > as_sum(current.budget else 0) {
     all = current.kits.flat_map(kit => savings_in(current, kit))
     best = all.min_by(found => -found.saved) else panic("the savings ran out")
     current = with_quantity(current, best.kit, best.item, best.quantity)

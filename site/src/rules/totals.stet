@@ -3,19 +3,19 @@ import ./allowance { is_met }
 import ./cost_sums { kits_given, lines_add_up, order_cost, over_parcels }
 import ./goods { Item, Kit, parcel_cost }
 import ./item_sums { given_to, missing_in, needed_by, spare_in }
-import ./money { Dinars }
+import ./money { Sum, as_sum }
 import ./order { Order }
 import ./order_sums { parcels_in }
 
-pub data KitLine { kit: Kit, count: Int, price: Dinars, cost: Dinars }
+pub data KitLine { kit: Kit, count: Int, price: Sum, cost: Sum }
 
 // Kits that nobody gets are left out.
 pub fn kit_lines(order: Order) -> List<KitLine> {
   claim identical(result.map(line => line.kit), kits_given(order))
   claim every line in result {
     line.count == parcels_in(order.groups, line.kit)
-      and line.price.units == parcel_cost(line.kit, order.items)
-      and line.cost.units == line.count * line.price.units
+      and line.price.units() == parcel_cost(line.kit, order.items)
+      and line.cost.units() == line.count * line.price.units()
   }
 
   lines = order.kits.map(kit => {
@@ -28,7 +28,7 @@ pub fn kit_lines(order: Order) -> List<KitLine> {
 
 // What's spare and what's missing are counted household by household, since one family's spare
 // blanket doesn't warm another.
-pub data ItemLine { item: Item, needed: Int, given: Int, spare: Int, missing: Int, cost: Dinars }
+pub data ItemLine { item: Item, needed: Int, given: Int, spare: Int, missing: Int, cost: Sum }
 
 pub fn item_lines(order: Order) -> List<ItemLine> {
   // Every item has its line, and the figures there come from the households' needs and parcels.
@@ -44,7 +44,7 @@ spec fn is_true_to(line: ItemLine, order: Order) -> Bool {
     and line.given == given_to(order.groups, line.item)
     and line.spare == spare_in(order.groups, line.item)
     and line.missing == missing_in(order.groups, line.item)
-    and line.cost.units == line.item.price.units * line.given
+    and line.cost.units() == line.item.price.units * line.given
 }
 
 fn item_line(order: Order, item: Item) -> ItemLine {
@@ -64,7 +64,7 @@ fn item_line(order: Order, item: Item) -> ItemLine {
     missing += group.households * group.allowance.missing(item)
   }
 
-  ItemLine { item, needed, given, spare, missing, cost: item.price * given }
+  ItemLine { item, needed, given, spare, missing, cost: as_sum(item.price) * given }
 }
 
 // `missing_cost` is what the missing goods are worth at their listed prices, and isn't part of
@@ -77,10 +77,10 @@ pub data Totals {
   parcels: Int,
   spare: Int,
   missing: Int,
-  cost: Dinars,
-  spare_cost: Dinars,
-  missing_cost: Dinars,
-  packing_cost: Dinars,
+  cost: Sum,
+  spare_cost: Sum,
+  missing_cost: Sum,
+  packing_cost: Sum,
   cut_short: Int,
 }
 
@@ -92,17 +92,17 @@ pub fn totals_of(order: Order) -> Totals {
   })
 
   // The cost is that of every household's parcels, and the lines of kits to pack add up to it.
-  claim result.cost.units == order_cost(order)
+  claim result.cost.units() == order_cost(order)
   claim result.cost == kit_lines(order).sum(line => line.cost)
-  claim result.packing_cost.units == over_parcels(order.groups, kit => kit.packing.units)
+  claim result.packing_cost.units() == over_parcels(order.groups, kit => kit.packing.units)
   claim result.parcels == over_parcels(order.groups, _ => 1)
 
   // The surplus and what's missing are those of all the items.
   claim result.spare == order.items.sum(item => spare_in(order.groups, item))
   claim result.missing == order.items.sum(item => missing_in(order.groups, item))
-  claim result.spare_cost.units
+  claim result.spare_cost.units()
     == order.items.sum(item => item.price.units * spare_in(order.groups, item))
-  claim result.missing_cost.units
+  claim result.missing_cost.units()
     == order.items.sum(item => item.price.units * missing_in(order.groups, item))
 
   claim result.households == order.groups.sum(group => group.households)
@@ -111,7 +111,7 @@ pub fn totals_of(order: Order) -> Totals {
   })
 
   (kits, items) = (kit_lines(order), item_lines(order))
-  proof lines_add_up(order, kits, kit => parcel_cost(kit, order.items), line => line.cost.units)
+  proof lines_add_up(order, kits, kit => parcel_cost(kit, order.items), line => line.cost.units())
   proof lines_add_up(
     order,
     kits,
@@ -128,9 +128,9 @@ pub fn totals_of(order: Order) -> Totals {
     spare: items.sum(line => line.spare),
     missing: items.sum(line => line.missing),
     cost: kits.sum(line => line.cost),
-    spare_cost: items.sum(line => line.item.price * line.spare),
-    missing_cost: items.sum(line => line.item.price * line.missing),
-    packing_cost: kits.sum(line => line.kit.packing * line.count),
+    spare_cost: items.sum(line => as_sum(line.item.price) * line.spare),
+    missing_cost: items.sum(line => as_sum(line.item.price) * line.missing),
+    packing_cost: kits.sum(line => as_sum(line.kit.packing) * line.count),
     cut_short: order.groups.count(group => not group.allowance.is_cheapest),
   }
 }
@@ -138,30 +138,30 @@ pub fn totals_of(order: Order) -> Totals {
 pub fn Totals.uncovered(self) -> Int { @households - @covered }
 
 // The cost of the goods that meet a need.
-pub fn Totals.needed_cost(self) -> Dinars { @cost - @spare_cost - @packing_cost }
+pub fn Totals.needed_cost(self) -> Sum { @cost - @spare_cost - @packing_cost }
 
 // While any need is missing, the budget has to pay for those goods too. `left` and `own_gap` set it
 // against the order's cost alone.
 pub type Funding =
   | no_budget
-  | enough(left: Dinars)
-  | short(gap: Dinars)
-  | short_with_missing(gap: Dinars, own_gap: Dinars?)
+  | enough(left: Sum)
+  | short(gap: Sum)
+  | short_with_missing(gap: Sum, own_gap: Sum?)
 
 pub fn funding(totals: Totals, budget: money.Budget?) -> Funding {
-  spec whole = totals.cost.units + totals.missing_cost.units
+  spec whole = totals.cost.units() + totals.missing_cost.units()
   claim (result is :no_budget) == (budget is none)
   claim if budget is some(amount) {
     match result {
       :no_budget => false
-      :enough(left) => amount.units >= whole and amount == totals.cost + left
-      :short(gap) => totals.missing == 0 and gap > 0 and amount.units + gap.units == whole
+      :enough(left) => amount.units >= whole and amount.units == totals.cost.units() + left.units()
+      :short(gap) => totals.missing == 0 and gap > 0 and amount.units + gap.units() == whole
       :short_with_missing(gap, _) =>
-        totals.missing != 0 and gap > 0 and amount.units + gap.units == whole
+        totals.missing != 0 and gap > 0 and amount.units + gap.units() == whole
     }
   }
 
-  amount = budget else return :no_budget
+  amount = as_sum(budget else return :no_budget)
   gap = totals.cost + totals.missing_cost - amount
   if gap <= 0 { return :enough(amount - totals.cost) }
   if totals.missing == 0 { return :short(gap) }
@@ -169,7 +169,7 @@ pub fn funding(totals: Totals, budget: money.Budget?) -> Funding {
 }
 
 // How far the budget is from paying for the order's parcels.
-pub fn Funding.own_gap(self) -> Dinars? {
+pub fn Funding.own_gap(self) -> Sum? {
   match self {
     :no_budget | :enough(_) => none
     :short(gap) => gap

@@ -14,14 +14,14 @@ test "the small plan's totals" {
     parcels: 191,
     spare: 34,
     missing: 0,
-    cost: 4567,
-    spare_cost: 340,
-    missing_cost: 0,
-    packing_cost: 187,
+    cost: as_sum(4567),
+    spare_cost: as_sum(340),
+    missing_cost: as_sum(0),
+    packing_cost: as_sum(187),
     cut_short: 0,
   }
 
-  expect totals.needed_cost() == 4040
+  expect totals.needed_cost() == as_sum(4040)
 }
 
 test "without child packs, the families aren't covered" {
@@ -29,24 +29,24 @@ test "without child packs, the families aren't covered" {
   expect item_lines(order).map(line => (line.needed, line.given, line.spare, line.missing))
     == [(168, 202, 34, 0), (90, 0, 0, 90), (41, 41, 0, 0)]
   expect (totals_of(order).covered, totals_of(order).missing) == (11, 90)
-  expect (totals_of(order).spare_cost, totals_of(order).needed_cost()) == (340, 3320)
+  expect (totals_of(order).spare_cost, totals_of(order).needed_cost()) == (as_sum(340), as_sum(3320))
 }
 
 test "a budget is short if it lacks a single piastre" {
   totals = totals_of(order_for(small_plan()))
-  expect funding(totals, 4567) == :enough(0)
-  expect funding(totals, 4566.99) == :short(0.01)
-  expect funding(totals, 0) == :short(4567)
+  expect funding(totals, 4567) == :enough(as_sum(0))
+  expect funding(totals, 4566.99) == :short(as_sum(0.01))
+  expect funding(totals, 0) == :short(as_sum(4567))
   expect funding(totals, none) == :no_budget
 }
 
 test "a budget has to pay for what's missing too, and the order keeps its own gap" {
   totals = totals_of(order_for(Plan { ..small_plan(), kits: [home_kit, bedding] }))
-  expect (totals.cost, totals.missing_cost) == (3802, 720)
-  expect funding(totals, 4522) == :enough(720)
-  expect funding(totals, 4521.99) == :short_with_missing(0.01, none)
-  expect funding(totals, 3802) == :short_with_missing(720, none)
-  expect funding(totals, 3801.99) == :short_with_missing(720.01, 0.01)
+  expect (totals.cost, totals.missing_cost) == (as_sum(3802), as_sum(720))
+  expect funding(totals, 4522) == :enough(as_sum(720))
+  expect funding(totals, 4521.99) == :short_with_missing(as_sum(0.01), none)
+  expect funding(totals, 3802) == :short_with_missing(as_sum(720), none)
+  expect funding(totals, 3801.99) == :short_with_missing(as_sum(720.01), as_sum(0.01))
   expect funding(totals, none) == :no_budget
 }
 
@@ -58,9 +58,9 @@ test "the example is covered, and each of its searches finishes" {
 
 test "a ninth pack, which cuts the search short, doesn't make this order dearer" {
   (eight, nine) = (order_for(tangled_plan(1, 8)), order_for(tangled_plan(1, 9)))
-  expect eight.groups.all(group => group.allowance.is_cheapest) and totals_of(eight).cost == 2256
+  expect eight.groups.all(group => group.allowance.is_cheapest) and totals_of(eight).cost == as_sum(2256)
   expect not nine.groups.all(group => group.allowance.is_cheapest)
-  expect totals_of(nine).cost <= 2256
+  expect totals_of(nine).cost <= as_sum(2256)
 }
 
 test "the cost is the same by kit, by item, by household and by site" (seed: u32) {
@@ -111,5 +111,5 @@ test "the dearest order that the limits allow is still exact" {
   var site = Site { id: 1, name: "Site" }
   site.households[Makeup { adults: 0, children: 12 }] = 1_000_000
   totals = totals_of(order_for(Plan { title: "Dear", items, kits, sites: [site] }))
-  expect totals.cost.units == 1_000_000 * 10 * 1250 * 992 * 99_999
+  expect totals.cost.units() == 1_000_000 * 10 * 1250 * 992 * 99_999
 }

@@ -1,7 +1,7 @@
 // What the changes to the kits have done to the cost, the surplus and who's covered.
 import ../kit_trial
 import ../rules/comparison { differences, reassigned }
-import ../rules/money { Dinars }
+import ../rules/money { Sum }
 import ../workspace
 import ./words { amount, households, signed, signed_amount }
 
@@ -60,7 +60,7 @@ view BeforeAndAfter() {
   </p>
 }
 
-view MoneyShift(label: Str, before: Dinars, now: Dinars) {
+view MoneyShift(label: Str, before: Sum, now: Sum) {
   <div>
     <dt>{label}</dt>
     <dd>"{amount(before)} → {amount(now)}"</dd>

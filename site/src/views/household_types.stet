@@ -2,7 +2,7 @@
 import fields
 import extra/data_table { column }
 import ../rules/makeup { Makeup }
-import ../rules/money { Dinars }
+import ../rules/money { Sum }
 import ../rules/order { Group, Order }
 import ./allowance_dialog { AllowanceDialog }
 import ./marks { Coverage, ParcelList, People }
@@ -15,7 +15,7 @@ data Row {
   rank: Text,
   label: Text,
   households: Int,
-  cost: Dinars,
+  cost: Sum,
   spare: Int,
   status: Text,
 }
@@ -43,7 +43,7 @@ pub view HouseholdTypes(of: Order) {
     column("rank", "Household", cell_class: "card-top"),
     column("households", "How many"),
     column("kits", "Each one gets", cell_class: "wrap", has_data: false),
-    column("cost", "JD each"),
+    column("cost", "JD each", numeric: true),
     column("spare", "Surplus each"),
     column("status", "Needs"),
   ]

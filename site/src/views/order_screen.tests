@@ -28,6 +28,18 @@ test "the order shows its totals, its kits and its goods" {
   expect tab.texts(css(".alert b")) == ["The budget is enough."]
 }
 
+test "a column of money sorts by its amounts" {
+  tab = open_with(small_plan())
+  (table, heading, cheapest_first) = each(
+    ("#kit-table", "JD each", ["Child pack", "Bedding", "Home kit"]),
+    ("#kit-table", "JD in all", ["Child pack", "Bedding", "Home kit"]),
+    ("#item-table", "JD in all", ["Coat", "Heater", "Blanket"]),
+    ("#type-table", "JD each", ["1 adult", "2 adults", "2 adults, 3 children"]),
+  )
+  tab.click(css("{table} th button", text: heading))
+  expect tab.texts(css("{table} td:first-child")) == cheapest_first.map(name => "{name}")
+}
+
 test "the bar draws each part of the cost against the budget" {
   tab = open_with(small_plan())
   expect tab.texts(css(".legend li"))

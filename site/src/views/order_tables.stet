@@ -1,13 +1,13 @@
 // The kits to pack and the goods to buy, for the whole order or for one site.
 import fields
 import extra/data_table { column }
-import ../rules/money { Dinars }
+import ../rules/money { Sum }
 import ../rules/order { Order }
 import ../rules/totals { item_lines, kit_lines }
 import ./marks { KitName }
 import ./words { amount, count_or_dash }
 
-data KitRow { id: Int, name: Text, count: Int, price: Dinars, cost: Dinars }
+data KitRow { id: Int, name: Text, count: Int, price: Sum, cost: Sum }
 KitRow is fields.Fields
 
 pub view KitTable(of: Order) {
@@ -24,8 +24,8 @@ pub view KitTable(of: Order) {
   live columns = [
     column("name", "Kit", cell_class: "card-top wrap"),
     column("count", "Parcels"),
-    column("price", "JD each"),
-    column("cost", "JD in all"),
+    column("price", "JD each", numeric: true),
+    column("cost", "JD in all", numeric: true),
   ]
   live table = data_table.table(@rows, row => "{row.id}", @columns)
 
@@ -55,7 +55,7 @@ data ItemRow {
   given: Int,
   spare: Int,
   missing: Int,
-  cost: Dinars,
+  cost: Sum,
 }
 
 ItemRow is fields.Fields
@@ -77,7 +77,7 @@ pub view ItemTable(of: Order) {
     column("given", "To buy"),
     column("spare", "Surplus"),
     column("missing", "Missing"),
-    column("cost", "JD in all"),
+    column("cost", "JD in all", numeric: true),
   ]
   live table = data_table.table(@rows, row => "{row.id}", @columns)
 

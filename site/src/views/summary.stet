@@ -1,7 +1,7 @@
 // The top of the order: its cost against the budget, its surplus, and what's left uncovered.
 import icons { Icon }
 import ../language
-import ../rules/money { Dinars }
+import ../rules/money { Sum, as_sum }
 import ../rules/numbers { is_blank, read_budget }
 import ../rules/totals { item_lines }
 import ../screens
@@ -83,19 +83,19 @@ fn set_budget(typed: Str) {
 // The bar's whole width is the cost or the budget, whichever is more.
 view CostBar() {
   live figures = workspace.figures
-  live parts: List<(Literal, Text, Dinars)> = [
+  live parts: List<(Literal, Text, Sum)> = [
     ("needed", "Needed goods", @figures.needed_cost()),
     ("spare", "Surplus", @figures.spare_cost),
     ("packing", "Packing", @figures.packing_cost),
   ]
-  live scale = max(1, max(@figures.cost.units, workspace.current.budget?.units else 0))
+  live scale = max(1, max(@figures.cost, as_sum(workspace.current.budget else 0)))
 
   <div class="cost-bar" aria-hidden="true">
     for (part, _, cost) in @parts key part {
       <div class="part {part}" style.width="{percent(cost, @scale)}%"></div>
     }
     if workspace.current.budget is some(budget) {
-      at = percent(budget, @scale)
+      at = percent(as_sum(budget), @scale)
       <div class="beyond-budget" class.is-early={at < 50.0} style.left="{at}%">
         <span>"Budget"</span>
       </div>
@@ -108,8 +108,8 @@ view CostBar() {
   </ul>
 }
 
-fn percent(part: Dinars, whole: Int) -> F64 {
-  (F64(part.units) * 10000.0 / F64(whole)).round() / 100.0
+fn percent(part: Sum, whole: Sum) -> F64 {
+  (F64(part) * 10000.0 / F64(whole)).round() / 100.0
 }
 
 // There's always a notice, so that the page doesn't jump as a budget is entered.

@@ -1,13 +1,9 @@
 // How figures are written on the page.
-import ../rules/money { Dinars }
+import ../rules/money { Sum, as_sum }
 
-pub fn amount(dinars: Dinars) -> Text {
-  piastres = dinars.units.abs()
-  sign = if dinars < 0 { "−" } else { "" }
-  "{sign}{(piastres / 100).with_commas()}.{(piastres % 100).zero_pad(2)}"
-}
+pub fn amount(sum: Sum) -> Text { sum.text().with_commas().replace("-", "−") }
 
-pub fn jd(dinars: Dinars) -> Text { "JD {amount(dinars)}" }
+pub fn jd(sum: Sum) -> Text { "JD {amount(sum)}" }
 
 pub fn counted(count: Int, one: Str, many: Str) -> Text {
   "{count.with_commas()} {if count == 1 { one } else { many }}"
@@ -22,13 +18,13 @@ pub fn count_or_dash(count: Int) -> Text {
 
 pub fn signed(change: Int) -> Text { "{sign(change)}{change.abs().with_commas()}" }
 
-pub fn signed_amount(change: Dinars) -> Text { "{sign(change.units)}{amount(change.abs())}" }
+pub fn signed_amount(change: Sum) -> Text { "{if change > 0 { "+" } else { "" }}{amount(change)}" }
 
 fn sign(number: Int) -> Str {
   if number < 0 { "−" } else if number > 0 { "+" } else { "" }
 }
 
 expect [-1200, 0, 5].map(change => signed(change)) == ["−1,200", "0", "+5"]
-expect jd(1234567.05) == "JD 1,234,567.05"
-expect amount(-0.5) == "−0.50"
+expect jd(as_sum(1234567.05)) == "JD 1,234,567.05"
+expect amount(as_sum(-0.5)) == "−0.50"
 expect households(1) == "1 household" and households(1200) == "1,200 households"
