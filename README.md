@@ -52,6 +52,8 @@ the plan. They don't say whether a mix is cheap.
 - **An import takes a row as one household only if the planner said so,** or the file has no column
   but site, adults and children. That's proved of the choice. Reading the headings, and the rows by
   that choice, is only tested.
+- **A plan that was saved with two decimals keeps every amount,** and all its items, kits and sites,
+  as it's converted to fils. Reading its text, and that it then gets the same mixes, is only tested.
 - **A new item is in no kit, and entering one count changes no other.**
 
 ### Checked whenever a plan is made, changed or read
@@ -122,7 +124,7 @@ To run the proofs and the tests:
 - **Open** refuses a file where a site, an item or a kit has a shared or blank name, or a kit has an
   unlisted item, and says which. If the browser already has a plan from the first version of the
   page, a shared name there gets a number, as in "Small kit 1", and unlisted items leave its kits.
-  That version can't read what this one saves.
+  Earlier versions can't read what this one saves.
 
 ## Limits
 

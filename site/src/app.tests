@@ -14,7 +14,7 @@ test "changes outlast a reload" {
   enter(tab, "Budget", "4600")
   tab.reload()
   expect tab.value("Name of the order") == "January"
-  expect tab.is_visible("JD 33.00 left over")
+  expect tab.is_visible("JD 33.000 left over")
 }
 
 table Field | screen: Screen | label: Str {
@@ -68,12 +68,12 @@ test "changes are undone and redone, by the buttons or the keys" {
   enter(tab, "Budget", "4600")
   enter(tab, "Budget", "4700")
   tab.click("Undo")
-  expect tab.is_visible("JD 33.00 left over")
+  expect tab.is_visible("JD 33.000 left over")
   tab.press("control+z")
-  expect tab.is_visible("JD 433.00 left over") and tab.is_disabled("Undo")
+  expect tab.is_visible("JD 433.000 left over") and tab.is_disabled("Undo")
   tab.press("control+shift+z")
   tab.click("Redo")
-  expect tab.is_visible("JD 133.00 left over") and tab.is_disabled("Redo")
+  expect tab.is_visible("JD 133.000 left over") and tab.is_disabled("Redo")
 }
 
 test "a change that's refused says why, and leaves nothing to undo" {
@@ -84,12 +84,12 @@ test "a change that's refused says why, and leaves nothing to undo" {
 }
 
 const allowed: List<(Field, Text, List<Text>)> = [
-  (:budget, "a budget from 0 to 999,999,999, with up to two decimals", ["1000000000", "7.1255"]),
+  (:budget, "a budget from 0 to 999,999,999, with up to three decimals", ["1000000000", "7.1255"]),
   (:count, "a whole number from 0 to 1,000,000", ["1000001", "2.5"]),
-  (:price, "a price from 0 to 999.99, with up to two decimals", ["1000", "7.1255", ""]),
+  (:price, "a price from 0 to 999.999, with up to three decimals", ["1000", "7.1255", ""]),
   (:rate, "a number from 0 to 50, with up to two decimals", ["51", "0.125"]),
   (:quantity, "a whole number from 0 to 99", ["100", "2.5", ""]),
-  (:packing, "a price from 0 to 999.99, with up to two decimals", ["1000", "7.1255", ""]),
+  (:packing, "a price from 0 to 999.999, with up to three decimals", ["1000", "7.1255", ""]),
 ]
 
 test "a number that's refused changes nothing, and the page says what its field allows" {
@@ -105,7 +105,8 @@ test "a number that's refused changes nothing, and the page says what its field 
 }
 
 test "a decimal comma is read just where the browser's language has one" {
-  (language, expected) = each(("fr", "7.25"), ("de", "7.25"), ("en", "14.00"), ("ar-JO", "14.00"))
+  (language, expected) =
+    each(("fr", "7.250"), ("de", "7.250"), ("en", "14.000"), ("ar-JO", "14.000"))
   tab = open_blank_tab()
   tab.set_language(language)
   tab.visit("/?screen=needs")
@@ -135,7 +136,7 @@ test "two tabs share the plan, and one can't undo over the other's work" {
   first.press("enter")
   expect second.value("Name of the order") == "Half typed" and second.is_disabled("Undo")
   first.click("Undo")
-  expect first.is_visible("JD 33.00 left over") and first.is_disabled("Undo")
+  expect first.is_visible("JD 33.000 left over") and first.is_disabled("Undo")
 }
 
 test "a saved plan that's damaged is reported" {
@@ -150,7 +151,7 @@ test "a plan that an earlier page let in with shared names and an unlisted item 
   tab = open_with(small_plan(), screen: :kits)
   tab.store(:local, "winter-kits", flawed_first_layout)
   tab.reload()
-  expect ticker(tab) == ["JD 4,567.00", "Within budget", "All covered"]
+  expect ticker(tab) == ["JD 4,567.000", "Within budget", "All covered"]
   expect tab.is_visible("Remove Home kit") and tab.is_visible("Remove Home kit 1")
   tab.click(role(:tab, "Needs"))
   tab.click("Add an item")
@@ -161,7 +162,7 @@ test "when the browser can't save, the planner is told" {
   tab = open_with(small_plan())
   tab.set_storage_full(true)
   enter(tab, "Budget", "4600")
-  expect tab.is_visible("JD 33.00 left over") and tab.screen().contains("be saved")
+  expect tab.is_visible("JD 33.000 left over") and tab.screen().contains("be saved")
 }
 
 test "a planner makes an order from nothing, by following the steps" {
@@ -173,7 +174,7 @@ test "a planner makes an order from nothing, by following the steps" {
   tab.click("Count the households")
   tab.click("Add a site")
   enter(tab, "3 adults, 4 children", "10")
-  expect ticker(tab) == ["JD 0.00", "No needs listed"]
+  expect ticker(tab) == ["JD 0.000", "No needs listed"]
   tab.back()
 
   expect tab.is_visible("Count the households (done)") and tab.is_visible("no needs are listed yet")
@@ -182,15 +183,15 @@ test "a planner makes an order from nothing, by following the steps" {
   enter(tab, "Name of Item 1", "Blanket")
   enter(tab, "Blanket price", "6")
   enter(tab, "Blanket per person", "1")
-  expect ticker(tab) == ["JD 0.00", "10 households not covered"]
+  expect ticker(tab) == ["JD 0.000", "10 households not covered"]
   tab.back()
 
   tab.click("Add it to a kit")
   tab.click("Add a kit")
   enter(tab, "Blanket in Kit 1", "3")
   tab.click(role(:tab, "Order"))
-  expect rows(tab, "#type-table") == ["3 adults, 4 children 10 3 × Kit 1 54.00 1 Covered"]
-  expect ticker(tab) == ["JD 540.00", "All covered"] and tab.count(css(".steps")) == 0
+  expect rows(tab, "#type-table") == ["3 adults, 4 children 10 3 × Kit 1 54.000 1 Covered"]
+  expect ticker(tab) == ["JD 540.000", "All covered"] and tab.count(css(".steps")) == 0
 }
 
 test "nothing that's clicked or typed breaks the page" {

@@ -1,7 +1,7 @@
 import test_tabs { BrowserTab, css, open_tab, role, wait }
 import ./rules/example { example_plan }
 import ./rules/plan { Plan }
-import ./rules/samples { bedding, example_without_boots, home_kit, small_plan }
+import ./rules/samples { bedding, example_without_boots, home_kit, saved_example, small_plan }
 import ./views/browsing { enter, open_with, ticker }
 
 with test_tabs
@@ -22,11 +22,11 @@ test "imported households replace the others, and no name is kept" {
   expect tab.has_text(css("dialog"), "The file has 3 households at 2 sites.")
   tab.click("Replace")
   expect tab.texts(css(".sites [role=tab] > *")) == ["Irbid", "2", "Karak", "1"]
-  expect ticker(tab)[0] == "JD 321.00"
+  expect ticker(tab)[0] == "JD 321.000"
   stored = tab.stored(:local, "winter-kits") else ""
   expect stored.contains("Irbid") and not stored.contains("Haddad")
   tab.click("Undo")
-  expect ticker(tab)[0] == "JD 4,567.00"
+  expect ticker(tab)[0] == "JD 4,567.000"
 }
 
 test "an import that's called off changes nothing, and can be tried again" {
@@ -37,7 +37,7 @@ test "an import that's called off changes nothing, and can be tried again" {
   choose(tab, "main", survey)
   tab.click(one_to_a_row)
   tab.click("Replace")
-  expect ticker(tab)[0] == "JD 321.00"
+  expect ticker(tab)[0] == "JD 321.000"
 }
 
 const numbered = "site,adults,children,Number of households\nZaatari,2,3,500\nAzraq,1,0,70\n"
@@ -152,16 +152,16 @@ test "the order's spreadsheet has the goods, the packing, what's missing and the
   tab = open_with(Plan { ..small_plan(), kits: [home_kit, bedding], budget: 3000 })
   tab.click("Download the order")
   expect tab.downloads()[0].body.utf8_lossy().lines()[1..] == [
-    "Blanket,168,34,0,202,10.00,2020.00",
-    "Coat,90,0,90,0,8.00,0.00",
-    "Heater,41,0,0,41,40.00,1640.00",
-    "Packing: Home kit,,,,41,2.00,82.00",
-    "Packing: Bedding,,,,60,1.00,60.00",
-    "Total,,,,,,3802.00",
-    "Budget,,,,,,3000.00",
-    "Gap,,,,,,802.00",
-    "Missing goods at their listed prices,,,,,,720.00",
-    "Short with the missing goods,,,,,,1522.00",
+    "Blanket,168,34,0,202,10.000,2020.000",
+    "Coat,90,0,90,0,8.000,0.000",
+    "Heater,41,0,0,41,40.000,1640.000",
+    "Packing: Home kit,,,,41,2.000,82.000",
+    "Packing: Bedding,,,,60,1.000,60.000",
+    "Total,,,,,,3802.000",
+    "Budget,,,,,,3000.000",
+    "Gap,,,,,,802.000",
+    "Missing goods at their listed prices,,,,,,720.000",
+    "Short with the missing goods,,,,,,1522.000",
   ]
 }
 
@@ -174,12 +174,12 @@ fn rows_from_total(start: Plan) -> List<Text> {
 }
 
 test "the order's spreadsheet gives the missing goods and a gap with them only when there are any" {
-  (total, missing) = ("Total 395280.00", "Missing goods at their listed prices 75573.00")
+  (total, missing) = ("Total 395280.000", "Missing goods at their listed prices 75573.000")
   expect rows_from_total(example_without_boots(400_000))
-    == [total, "Budget 400000.00", missing, "Short with the missing goods 70853.00"]
-  expect rows_from_total(example_without_boots(470_853)) == [total, "Budget 470853.00", missing]
+    == [total, "Budget 400000.000", missing, "Short with the missing goods 70853.000"]
+  expect rows_from_total(example_without_boots(470_853)) == [total, "Budget 470853.000", missing]
   expect rows_from_total(example_without_boots(none)) == [total, missing]
-  expect rows_from_total(example_plan()) == [total, "Budget 380000.00", "Gap 15280.00"]
+  expect rows_from_total(example_plan()) == [total, "Budget 380000.000", "Gap 15280.000"]
 }
 
 test "a saved copy opens as it was" {
@@ -189,11 +189,46 @@ test "a saved copy opens as it was" {
   tab.click("New")
   tab.click("An empty plan")
   tab.click("Replace")
-  expect ticker(tab)[0] == "JD 0.00"
+  expect ticker(tab)[0] == "JD 0.000"
   choose(tab, ".masthead", tab.downloads()[0].body)
   expect tab.has_text(css("dialog"), "“Small plan”, with 41 households at 2 sites")
   tab.click("Replace")
-  expect ticker(tab) == ["JD 4,567.00", "JD 567.00 short", "All covered"]
+  expect ticker(tab) == ["JD 4,567.000", "JD 567.000 short", "All covered"]
+}
+
+test "prices go to the fils, and outlast a reload and a saved copy" {
+  tab = open_tab("/?screen=needs")
+  enter(tab, "Wool socks price", "0.875")
+  expect ticker(tab)[..2] == ["JD 387,765.000", "JD 7,765.000 short"]
+  tab.click(role(:tab, "Kits"))
+  enter(tab, "Packing for Fuel pack", "0.125")
+  expect ticker(tab)[0] == "JD 387,525.375"
+  tab.reload()
+  expect ticker(tab)[0] == "JD 387,525.375"
+  tab.click("Save a copy")
+  enter(tab, "Packing for Fuel pack", "1")
+  choose(tab, ".masthead", tab.downloads()[0].body)
+  tab.click("Replace")
+  expect ticker(tab)[0] == "JD 387,525.375"
+  tab.click(role(:tab, "Order"))
+  tab.click("Download the order")
+  lines = tab.downloads()[1].text().lines()
+  expect lines.has("Wool socks,16794,3246,0,20040,0.875,17535.000")
+  expect lines.has("Total,,,,,,387525.375")
+}
+
+test "a plan that was saved with two decimals costs the same, from a file or from the browser" {
+  tab = open_with(small_plan())
+  if each(true, false) {
+    choose(tab, ".masthead", saved_example)
+    tab.click("Replace")
+  } else {
+    tab.store(:local, "winter-kits", saved_example)
+    tab.reload()
+  }
+
+  expect tab.texts(css(".figures dd"))[..4]
+    == ["JD 395,280.000", "for 4,954 parcels", "JD", "JD 15,280.000 short"]
 }
 
 test "a file that breaks the plan's rules isn't opened" {

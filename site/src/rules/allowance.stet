@@ -15,7 +15,7 @@ pub spec fn unpacked(parcels: [Parcels], item: Item) -> Int {
   parcels.sum(some_parcels => some_parcels.count * (some_parcels.kit.contents.get(item.id) else 0))
 }
 
-// What these parcels cost, in piastres.
+// What these parcels cost, in fils.
 pub spec fn cost_of(parcels: [Parcels], items: [Item]) -> Int {
   parcels.sum(some_parcels => some_parcels.count * parcel_cost(some_parcels.kit, items))
 }

@@ -1,5 +1,5 @@
 // What an order costs, and why adding it up by kit gives the same as adding it up by household.
-// Money is in piastres. None of this is built into the page.
+// Money is in fils. None of this is built into the page.
 import ./allowance { Parcels, cost_of }
 import ./goods { Kit }
 import ./order { Group, Order }

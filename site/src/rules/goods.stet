@@ -72,7 +72,7 @@ pub fn Kit.with_only(self, items: [Item]) -> Kit {
   kit
 }
 
-// What one parcel of a kit costs, in piastres: its packing, and each piece at its item's price.
+// What one parcel of a kit costs, in fils: its packing, and each piece at its item's price.
 pub spec fn parcel_cost(kit: Kit, items: [Item]) -> Int {
   kit.packing.units + items.sum(item => item.price.units * (kit.contents.get(item.id) else 0))
 }

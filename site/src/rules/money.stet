@@ -1,13 +1,13 @@
 import decimal
 
-// Jordanian dinars, exact to the piastre, which is a hundredth of one.
-pub type Dinars = Decimal(2)
+// Jordanian dinars, exact to the fils, which is a thousandth of one.
+pub type Dinars = Decimal(3)
 
 // The limits on what can be typed are there to keep every total exact.
-pub type Price = Dinars where 0 <= it <= 999.99, "Enter a price from 0 to 999.99."
+pub type Price = Dinars where 0 <= it <= 999.999, "Enter a price from 0 to 999.999."
 pub type Budget = Dinars where 0 <= it <= 999_999_999, "Enter a budget from 0 to 999,999,999."
 
-// An amount that's worked out, counted in the same units as Dinars. The dearest order that the
+// An amount that's worked out, counted in fils. The dearest order that the
 // limits allow is too much for Dinars to hold.
 pub type Sum = distinct i128
 

@@ -39,7 +39,7 @@ pub fn read_price(typed: Str, mark: DecimalMark) -> Price {
     return price
   }
 
-  fail Refusal.bad_number("a price from 0 to 999.99, with up to two decimals")
+  fail Refusal.bad_number("a price from 0 to 999.999, with up to three decimals")
 }
 
 pub fn read_budget(typed: Str, mark: DecimalMark) -> Budget {
@@ -47,7 +47,7 @@ pub fn read_budget(typed: Str, mark: DecimalMark) -> Budget {
     return budget
   }
 
-  fail Refusal.bad_number("a budget from 0 to 999,999,999, with up to two decimals")
+  fail Refusal.bad_number("a budget from 0 to 999,999,999, with up to three decimals")
 }
 
 // A number with too many decimals is refused, and never rounded.

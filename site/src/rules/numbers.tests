@@ -67,7 +67,7 @@ test "any amount is read back exactly, as its field or the page shows it" (
 test "each field takes the ends of its range" {
   expect (read_quantity("0"), read_quantity("99")) == (0, 99)
   expect (read_rate("0", :point), read_rate("50", :point)) == (0, 50)
-  expect (read_price("0", :point), read_price("999.99", :point)) == (0, 999.99)
+  expect (read_price("0", :point), read_price("999.999", :point)) == (0, 999.999)
   expect (read_budget("0", :point), read_budget("999,999,999", :point)) == (0, 999_999_999)
 }
 
@@ -76,5 +76,6 @@ test "a comma between thousands is never a decimal mark, and no other comma is e
   expect read_price("7,250", each(DecimalMark.all)) fails Refusal.bad_number(_)
   expect read_budget(each("400,00", "0,875"), :point) fails Refusal.bad_number(_)
   expect read_budget("1.200,5", :comma) fails Refusal.bad_number(_)
+  expect read_price("0,875", :comma) == 0.875 and read_price("7.250", :comma) == 7.25
   expect read_price("7,25", :comma) == 7.25 and read_price("٧٫٢٥", :point) == 7.25
 }

@@ -15,7 +15,15 @@ pub fn write(whole: Order, budget: Budget?) -> Text {
 
   for line in kit_lines(whole) {
     (each, in_all) = (line.kit.packing, as_sum(line.kit.packing) * line.count)
-    sheet.write_row(["Packing: {line.kit.name}", "", "", "", "{line.count}", "{each}", in_all.text()])
+    sheet.write_row([
+      "Packing: {line.kit.name}",
+      "",
+      "",
+      "",
+      "{line.count}",
+      "{each}",
+      in_all.text(),
+    ])
   }
 
   totals = totals_of(whole)

@@ -4,7 +4,7 @@ import ./goods { Item, Kit, Name }
 import ./makeup { Makeup }
 import ./money { Budget }
 import ./names { name_key }
-import ./plan_v1 { PlanV1 }
+import ./plan_v2 { PlanV2 }
 
 // These keep the search quick, and every total well inside what an Int holds.
 pub const max_items = 20
@@ -69,11 +69,11 @@ pub data Plan {
 
 pub Plan is Json {
   is_saved = true
-  version = 2
-  fn upgrade(take old: PlanV1) -> Plan {
+  version = 3
+  fn upgrade(take old: PlanV2) -> Plan {
     claim never panics
 
-    old.mended()
+    old.in_fils()
   }
 }
 

@@ -1,3 +1,5 @@
+import ./goods { Item, Kit }
+import ./plan { Plan }
 import ./samples {
   bedding, blanket, child_pack, first_layout, flawed_first_layout, home_kit, north, small_plan,
 }
@@ -12,16 +14,17 @@ test "a shared name is numbered, an unlisted item is taken out, and nothing else
 }
 
 test "items, sites and the earlier kits are mended too" {
+  sound = json.decode<PlanV1>(first_layout)
   (other_blanket, other_north) = (Item { ..blanket, id: 9, price: 1 }, Site { ..north, id: 9 })
   flawed = PlanV1 {
     title: "Flawed",
-    items: [blanket, other_blanket],
-    kits: [bedding],
+    items: [sound.items[0], ItemV2 { ..sound.items[0], id: 9, price: 1 }],
+    kits: [sound.kits[1]],
     sites: [north, other_north],
-    earlier_kits: [bedding, Kit { ..home_kit, name: "bedding" }],
+    earlier_kits: [sound.kits[1], KitV2 { ..sound.kits[0], name: "bedding" }],
   }
 
-  expect flawed.mended() == Plan {
+  expect flawed.mended().in_fils() == Plan {
     title: "Flawed",
     items: [blanket, Item { ..other_blanket, name: "Blanket 1" }],
     kits: [bedding],

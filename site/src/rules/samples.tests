@@ -74,6 +74,9 @@ pub const first_layout = `{"title":"Small plan","items":[`
   + `{"id":2,"name":"South","households":[[{"adults":2,"children":0},7],[{"adults":2,"children":3},20]]}`
   + `],"budget":5000.00}`
 
+// What "Save a copy" wrote for the example while money had two decimals.
+pub const saved_example: Str = embed "example_v2.json"
+
 // Two kits share a name, and the child pack holds five of the id that the next item will get.
 pub const flawed_first_layout =
   first_layout.replace("Bedding", "Home kit").replace("[[2,1]]", "[[2,1],[4,5]]")
@@ -90,4 +93,28 @@ pub fn tangled_plan(seed: Int, packs: Int) -> Plan {
   })
 
   Plan { title: "Tangled plan", items: goods, kits: overlapping, sites: [north] }
+}
+
+// Counted in fils, its cost is more than an Int holds.
+pub fn dearest_plan() -> Plan {
+  dear_items = List.filled_by(20, id => Item {
+    id,
+    name: "Item {id}",
+    price: 999.999,
+    per_person: 50,
+    per_child: 50,
+    per_home: 50,
+  })
+
+  // Each kit is the only source of one item, and is stuffed with ten others.
+  stuffed = List.filled_by(10, id => {
+    var kit = Kit { id, name: "Kit {id}", packing: 999.999 }
+    for item in 10..20 { kit.contents[item] = 99 }
+    kit.contents[id] = 1
+    kit
+  })
+
+  var site = Site { id: 1, name: "Site" }
+  site.households[Makeup { adults: 0, children: 12 }] = 1_000_000
+  Plan { title: "Dear", items: dear_items, kits: stuffed, sites: [site] }
 }

@@ -4,16 +4,17 @@ import ./money { as_sum }
 import ./samples { bedding, child_pack, home_kit, items, kits, small_plan }
 
 fn described(kit: Kit) -> List<Text> {
-  savings_in(small_plan(), kit).map(found => "{found.item.name} {found.quantity}: {found.saved.text()}")
+  savings_in(small_plan(), kit)
+    .map(found => "{found.item.name} {found.quantity}: {found.saved.text()}")
 }
 
 test "the bedding has three savings" {
-  expect described(bedding) == ["Blanket 1: 270.00", "Blanket 3: 330.00", "Coat 1: 30.00"]
+  expect described(bedding) == ["Blanket 1: 270.000", "Blanket 3: 330.000", "Coat 1: 30.000"]
 }
 
 test "taking out the only heater or the only coat isn't a saving" {
-  expect described(home_kit) == ["Blanket 1: 263.00", "Blanket 3: 220.00"]
-  expect described(child_pack) == ["Blanket 1: 360.00"]
+  expect described(home_kit) == ["Blanket 1: 263.000", "Blanket 3: 220.000"]
+  expect described(child_pack) == ["Blanket 1: 360.000"]
 }
 
 test "taking the best saving each time brings the example within its budget" {

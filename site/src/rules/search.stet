@@ -8,7 +8,7 @@ pub const usual_max_steps = 100_000
 // A kit, with its quantity of each item. Its price is that of its contents, plus `packing`.
 pub data Offer { quantities: List<Int>, packing: Int }
 
-// `needs` and `prices` have a number for each item. Money is in piastres.
+// `needs` and `prices` have a number for each item. Money is in fils.
 pub data Problem { needs: List<Int>, prices: List<Int>, offers: List<Offer> }
 
 // `counts` says how many to give of each offer. `is_cheapest` is false if the search ran out of

@@ -1,9 +1,9 @@
 import random
 import ./example { example_plan }
-import ./makeup { Makeup, all_makeups }
+import ./makeup { all_makeups }
 import ./order { order_for }
 import ./plan { Plan, Site }
-import ./samples { bedding, home_kit, small_plan, tangled_plan }
+import ./samples { bedding, dearest_plan, home_kit, small_plan, tangled_plan }
 
 test "the small plan's totals" {
   totals = totals_of(order_for(small_plan()))
@@ -29,13 +29,14 @@ test "without child packs, the families aren't covered" {
   expect item_lines(order).map(line => (line.needed, line.given, line.spare, line.missing))
     == [(168, 202, 34, 0), (90, 0, 0, 90), (41, 41, 0, 0)]
   expect (totals_of(order).covered, totals_of(order).missing) == (11, 90)
-  expect (totals_of(order).spare_cost, totals_of(order).needed_cost()) == (as_sum(340), as_sum(3320))
+  expect (totals_of(order).spare_cost, totals_of(order).needed_cost())
+    == (as_sum(340), as_sum(3320))
 }
 
-test "a budget is short if it lacks a single piastre" {
+test "a budget is short if it lacks a single fils" {
   totals = totals_of(order_for(small_plan()))
   expect funding(totals, 4567) == :enough(as_sum(0))
-  expect funding(totals, 4566.99) == :short(as_sum(0.01))
+  expect funding(totals, 4566.999) == :short(as_sum(0.001))
   expect funding(totals, 0) == :short(as_sum(4567))
   expect funding(totals, none) == :no_budget
 }
@@ -44,9 +45,9 @@ test "a budget has to pay for what's missing too, and the order keeps its own ga
   totals = totals_of(order_for(Plan { ..small_plan(), kits: [home_kit, bedding] }))
   expect (totals.cost, totals.missing_cost) == (as_sum(3802), as_sum(720))
   expect funding(totals, 4522) == :enough(as_sum(720))
-  expect funding(totals, 4521.99) == :short_with_missing(as_sum(0.01), none)
+  expect funding(totals, 4521.999) == :short_with_missing(as_sum(0.001), none)
   expect funding(totals, 3802) == :short_with_missing(as_sum(720), none)
-  expect funding(totals, 3801.99) == :short_with_missing(as_sum(720.01), as_sum(0.01))
+  expect funding(totals, 3801.999) == :short_with_missing(as_sum(720.001), as_sum(0.001))
   expect funding(totals, none) == :no_budget
 }
 
@@ -58,7 +59,8 @@ test "the example is covered, and each of its searches finishes" {
 
 test "a ninth pack, which cuts the search short, doesn't make this order dearer" {
   (eight, nine) = (order_for(tangled_plan(1, 8)), order_for(tangled_plan(1, 9)))
-  expect eight.groups.all(group => group.allowance.is_cheapest) and totals_of(eight).cost == as_sum(2256)
+  expect eight.groups.all(group => group.allowance.is_cheapest)
+    and totals_of(eight).cost == as_sum(2256)
   expect not nine.groups.all(group => group.allowance.is_cheapest)
   expect totals_of(nine).cost <= as_sum(2256)
 }
@@ -91,25 +93,6 @@ fn scrambled_example(seed: u32) -> Plan {
 }
 
 test "the dearest order that the limits allow is still exact" {
-  items = List.filled_by(20, id => Item {
-    id,
-    name: "Item {id}",
-    price: 999.99,
-    per_person: 50,
-    per_child: 50,
-    per_home: 50,
-  })
-
-  // Each kit is the only source of one item, and is stuffed with ten others.
-  kits = List.filled_by(10, id => {
-    var kit = Kit { id, name: "Kit {id}", packing: 999.99 }
-    for item in 10..20 { kit.contents[item] = 99 }
-    kit.contents[id] = 1
-    kit
-  })
-
-  var site = Site { id: 1, name: "Site" }
-  site.households[Makeup { adults: 0, children: 12 }] = 1_000_000
-  totals = totals_of(order_for(Plan { title: "Dear", items, kits, sites: [site] }))
-  expect totals.cost.units() == 1_000_000 * 10 * 1250 * 992 * 99_999
+  totals = totals_of(order_for(dearest_plan()))
+  expect totals.cost.units() == i128(1_000_000) * 10 * 1250 * 992 * 999_999
 }

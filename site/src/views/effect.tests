@@ -14,12 +14,12 @@ test "one more blanket shows its effect on the cost and the surplus" {
   tab = open_with(small_plan(), screen: :kits)
   tab.click("One Blanket more in Bedding")
   expect effects(tab) == [
-    "Cost, in JD 4,567.00 → 4,237.00 −330.00",
+    "Cost, in JD 4,567.000 → 4,237.000 −330.000",
     "Surplus items 34 → 4 −30",
-    "Surplus, in JD 340.00 → 40.00 −300.00",
+    "Surplus, in JD 340.000 → 40.000 −300.000",
     "Households not covered 0 → 0 0",
   ]
-  expect tab.texts(css(".shift.success")) == ["−330.00", "−30", "−300.00"]
+  expect tab.texts(css(".shift.success")) == ["−330.000", "−30", "−300.000"]
   expect tab.count(css(".shift.danger")) == 0
   expect tab.is_visible("The mix of kits changes for 30 households.")
   expect changes(tab) == ["Blanket in Bedding: was 2, now 3"] and tab.count(css(".is-changed")) == 1
@@ -30,18 +30,18 @@ test "one blanket less is marked, and so is a cost that goes up" {
   tab.click("One Blanket less in Bedding")
   expect tab.texts(css(".is-changed bdi")) == ["Blanket"]
   enter(tab, "Packing for Home kit", "12")
-  expect tab.texts(css(".shift.danger")) == ["+140.00"]
+  expect tab.texts(css(".shift.danger")) == ["+140.000"]
   tab.click("Put them back")
   enter(tab, "Packing for Home kit", "3")
-  expect tab.texts(css(".shift.danger")) == ["+41.00"]
+  expect tab.texts(css(".shift.danger")) == ["+41.000"]
 }
 
 test "changes add up, and the last is also shown by itself" {
   tab = open_with(small_plan(), screen: :kits)
   tab.click("One Blanket more in Bedding")
   tab.click("One Blanket more in Bedding")
-  expect effects(tab)[0] == "Cost, in JD 4,567.00 → 4,537.00 −30.00"
-  expect last_change(tab) == ["JD +300.00", "+30"]
+  expect effects(tab)[0] == "Cost, in JD 4,567.000 → 4,537.000 −30.000"
+  expect last_change(tab) == ["JD +300.000", "+30"]
   tab.click("Undo")
   expect changes(tab) == ["Blanket in Bedding: was 2, now 3"] and last_change(tab).is_empty()
 }
@@ -50,7 +50,7 @@ test "a saving that leaves needs uncovered says so" {
   tab = open_with(small_plan(), screen: :kits)
   tab.click("Remove Child pack")
   expect effects(tab)[3..] == ["Households not covered 0 → 30 +30", "Items missing 0 → 90 +90"]
-  expect last_change(tab) == ["JD −765.00", "0", "+90"]
+  expect last_change(tab) == ["JD −765.000", "0", "+90"]
 }
 
 test "a new price isn't counted as an effect of the kits" {
@@ -59,7 +59,7 @@ test "a new price isn't counted as an effect of the kits" {
   tab.click(role(:tab, "Needs"))
   enter(tab, "Heater price", "50")
   tab.click(role(:tab, "Kits"))
-  expect effects(tab)[0] == "Cost, in JD 4,977.00 → 4,647.00 −330.00"
+  expect effects(tab)[0] == "Cost, in JD 4,977.000 → 4,647.000 −330.000"
     and last_change(tab).is_empty()
 }
 
@@ -72,21 +72,21 @@ test "every kind of change is listed, and put back, even after a reload" {
   tab.reload()
   expect changes(tab) == [
     "Renamed Home kit to Base",
-    "Packing for Base: was 2.00, now 3.00",
+    "Packing for Base: was 2.000, now 3.000",
     "Added Kit 1",
     "Removed Bedding",
   ]
   tab.click("Put them back")
-  expect changes(tab).is_empty() and ticker(tab)[0] == "JD 4,567.00"
+  expect changes(tab).is_empty() and ticker(tab)[0] == "JD 4,567.000"
 }
 
 test "kits that are kept are what the next change is compared with" {
   tab = open_with(small_plan(), screen: :kits)
   tab.click("One Blanket more in Bedding")
   tab.click("Keep these kits")
-  expect effects(tab).is_empty() and ticker(tab)[0] == "JD 4,237.00"
+  expect effects(tab).is_empty() and ticker(tab)[0] == "JD 4,237.000"
   tab.click("One Blanket more in Bedding")
-  expect effects(tab)[0] == "Cost, in JD 4,237.00 → 4,537.00 +300.00"
+  expect effects(tab)[0] == "Cost, in JD 4,237.000 → 4,537.000 +300.000"
   expect tab.is_visible("Nobody's mix of kits changes.")
 }
 
@@ -108,7 +108,7 @@ fn warns_of_cheaper_mixes(tab: BrowserTab) -> Bool {
 test "a saving that only comes from a search being cut short has a warning" {
   tab = open_with(tangled_plan(0, 7), screen: :kits)
   tab.click("Remove Pack 3")
-  expect effects(tab)[0] == "Cost, in JD 2,256.00 → 2,246.00 −10.00"
+  expect effects(tab)[0] == "Cost, in JD 2,256.000 → 2,246.000 −10.000"
   expect warns_of_cheaper_mixes(tab)
 }
 

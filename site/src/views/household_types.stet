@@ -10,15 +10,7 @@ import ./words { amount, count_or_dash }
 
 // `at` is the group's place in the order, which has the smallest households first. `rank` sorts
 // the same way, and is text so that its column is aligned as text.
-data Row {
-  at: Size,
-  rank: Text,
-  label: Text,
-  households: Int,
-  cost: Sum,
-  spare: Int,
-  status: Text,
-}
+data Row { at: Size, rank: Text, label: Text, households: Int, cost: Sum, spare: Int, status: Text }
 
 Row is fields.Fields
 

@@ -9,9 +9,9 @@ with test_tabs
 test "each type of household is listed with its kits" {
   tab = open_with(small_plan())
   expect rows(tab, "#type-table") == [
-    "1 adult 4 1 × Home kit 62.00 1 Covered",
-    "2 adults 7 1 × Home kit 62.00 – Covered",
-    "2 adults, 3 children 30 1 × Home kit + 2 × Bedding + 3 × Child pack 129.50 1 Covered",
+    "1 adult 4 1 × Home kit 62.000 1 Covered",
+    "2 adults 7 1 × Home kit 62.000 – Covered",
+    "2 adults, 3 children 30 1 × Home kit + 2 × Bedding + 3 × Child pack 129.500 1 Covered",
   ]
   expect (tab.count(css("#type-table .adult")), tab.count(css("#type-table .child"))) == (5, 3)
 }
@@ -21,7 +21,7 @@ test "sorting keeps each household with its own kits" {
   tab.click("How many")
   tab.click("How many")
   expect rows(tab, "#type-table")[0]
-    == "2 adults, 3 children 30 1 × Home kit + 2 × Bedding + 3 × Child pack 129.50 1 Covered"
+    == "2 adults, 3 children 30 1 × Home kit + 2 × Bedding + 3 × Child pack 129.500 1 Covered"
 }
 
 test "a household that lacks one item isn't covered, and unpacking shows why" {
@@ -33,7 +33,7 @@ test "a household that lacks one item isn't covered, and unpacking shows why" {
     == ["Blanket needs 5, gets 6", "Coat needs 3, gets 0", "Heater needs 1, gets 1"]
   expect ["met", "spare", "missing"].map(kind => tab.count(css(".dots .{kind}"))) == [6, 1, 3]
   expect tab.texts(css(".verdict")) == [
-    "JD 104.00 each, and JD 3,120.00 for 30 households. No mix of these kits meets the same needs for less.",
+    "JD 104.000 each, and JD 3,120.000 for 30 households. No mix of these kits meets the same needs for less.",
   ]
   tab.press("escape")
   expect tab.count(css("dialog")) == 0

@@ -34,13 +34,13 @@ test "a commoner makeup has a darker field" {
 
 test "a count changes the order, and a blank is zero" {
   tab = open_households()
-  expect ticker(tab) == ["JD 4,567.00", "Within budget", "All covered"]
+  expect ticker(tab) == ["JD 4,567.000", "Within budget", "All covered"]
 
   // Each of these gets a home kit, five lots of bedding and twelve child packs, for 269.
   enter(tab, "12 children", "2")
-  expect ticker(tab) == ["JD 5,105.00", "JD 105.00 short", "All covered"]
+  expect ticker(tab) == ["JD 5,105.000", "JD 105.000 short", "All covered"]
   enter(tab, "1 adult", "")
-  expect ticker(tab)[0] == "JD 4,857.00" and sites(tab)[1] == "12"
+  expect ticker(tab)[0] == "JD 4,857.000" and sites(tab)[1] == "12"
 }
 
 test "a count that's still being typed goes to its own site when another is chosen" {
@@ -74,16 +74,16 @@ test "a site is added, named, removed and brought back" {
   enter(tab, "Name of the site", "Irbid")
   enter(tab, "2 adults", "3")
   tab.click("Remove Irbid")
-  expect sites(tab).size == 4 and ticker(tab)[0] == "JD 4,567.00"
+  expect sites(tab).size == 4 and ticker(tab)[0] == "JD 4,567.000"
   tab.click("Undo")
-  expect sites(tab)[4..] == ["Irbid", "3"] and ticker(tab)[0] == "JD 4,753.00"
+  expect sites(tab)[4..] == ["Irbid", "3"] and ticker(tab)[0] == "JD 4,753.000"
 }
 
 test "with no sites, nobody is said to be covered" {
   tab = open_households()
   tab.click("Remove North")
   tab.click("Remove South")
-  expect tab.count(css(".empty")) == 1 and ticker(tab) == ["JD 0.00", "Within budget"]
+  expect tab.count(css(".empty")) == 1 and ticker(tab) == ["JD 0.000", "Within budget"]
 }
 
 test "a reload stays on the screen, and Back returns to the last one" {

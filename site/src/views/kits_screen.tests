@@ -13,14 +13,14 @@ test "each kit shows its contents, its price and how many to pack" {
   expect ["Blanket", "Coat", "Heater"].map(item => tab.value("{item} in Home kit"))
     == ["2", "0", "1"]
   expect footers(tab)
-    == ["JD 62.00", "41 to pack", "JD 21.00", "60 to pack", "JD 8.50", "90 to pack"]
+    == ["JD 62.000", "41 to pack", "JD 21.000", "60 to pack", "JD 8.500", "90 to pack"]
 }
 
 test "with one more blanket in the bedding, a family needs only one lot" {
   tab = open_with(small_plan(), screen: :kits)
   tab.click("One Blanket more in Bedding")
-  expect footers(tab)[2..4] == ["JD 31.00", "30 to pack"]
-  expect ticker(tab)[0] == "JD 4,237.00"
+  expect footers(tab)[2..4] == ["JD 31.000", "30 to pack"]
+  expect ticker(tab)[0] == "JD 4,237.000"
 }
 
 test "taking out the only heater leaves everyone uncovered" {
@@ -41,21 +41,21 @@ test "a button that's pressed after typing counts from what was typed" {
 test "a quantity that makes no sense changes nothing" {
   tab = open_with(small_plan(), screen: :kits)
   enter(tab, "Blanket in Bedding", each("-1", "100", "1.5", ""))
-  expect ticker(tab)[0] == "JD 4,567.00" and tab.is_disabled("Undo")
+  expect ticker(tab)[0] == "JD 4,567.000" and tab.is_disabled("Undo")
 }
 
 test "a new pack is used once it saves money, and can be removed" {
   tab = open_with(small_plan(), screen: :kits)
   tab.click("Add a pack")
-  expect tab.is_focused("Name of Pack 1") and footers(tab)[6..] == ["JD 0.00", "Nobody gets this"]
+  expect tab.is_focused("Name of Pack 1") and footers(tab)[6..] == ["JD 0.000", "Nobody gets this"]
   enter(tab, "Name of Pack 1", "Bedding")
   expect tab.is_visible("“Bedding” is already in use.")
   enter(tab, "Name of Pack 1", "Spare")
   enter(tab, "Packing for Spare", "0.75")
   tab.click("One Blanket more in Spare")
-  expect footers(tab)[6..] == ["JD 10.75", "30 to pack"] and ticker(tab)[0] == "JD 4,259.50"
+  expect footers(tab)[6..] == ["JD 10.750", "30 to pack"] and ticker(tab)[0] == "JD 4,259.500"
   tab.click("Remove Spare")
-  expect ticker(tab)[0] == "JD 4,567.00"
+  expect ticker(tab)[0] == "JD 4,567.000"
 }
 
 test "an item that another tab has just removed can't be put in a kit" {

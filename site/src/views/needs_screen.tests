@@ -23,15 +23,16 @@ test "the sample household shows how the three amounts add up" {
 test "a price or a need changes the order" {
   tab = open_with(small_plan(), screen: :needs)
   enter(tab, "Heater price", "41.5")
-  expect ticker(tab)[0] == "JD 4,628.50"
+  expect ticker(tab)[0] == "JD 4,628.500"
   enter(tab, "Coat per child", "")
-  expect ticker(tab)[0] == "JD 3,863.50"
+  expect ticker(tab)[0] == "JD 3,863.500"
 }
 
 test "an amount that makes no sense changes nothing" {
   tab = open_with(small_plan(), screen: :needs)
-  enter(tab, each("Coat per child", "Coat price"), each("-1", "1000", "0.001", "two"))
-  expect ticker(tab)[0] == "JD 4,567.00" and tab.is_disabled("Undo")
+  (field, too_fine) = each(("Coat per child", "0.001"), ("Coat price", "0.0001"))
+  enter(tab, field, each("-1", "1000", too_fine, "two"))
+  expect ticker(tab)[0] == "JD 4,567.000" and tab.is_disabled("Undo")
 }
 
 test "a new need leaves everyone uncovered, since it's in no kit" {
@@ -48,10 +49,10 @@ test "a new need leaves everyone uncovered, since it's in no kit" {
 test "an item that's added after one is removed doesn't take its place in the kits" {
   tab = open_with(small_plan(), screen: :needs)
   tab.click("Remove Heater")
-  expect ticker(tab) == ["JD 2,886.00", "Within budget", "All covered"]
+  expect ticker(tab) == ["JD 2,886.000", "Within budget", "All covered"]
   tab.click("Add an item")
   tab.click(role(:tab, "Order"))
-  expect rows(tab, "#item-table")[2] == "Item 1 41 0 – 41 0.00"
+  expect rows(tab, "#item-table")[2] == "Item 1 41 0 – 41 0.000"
 }
 
 test "there can be twenty items" {

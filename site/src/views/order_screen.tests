@@ -1,6 +1,8 @@
 import test_tabs { BrowserTab, css, open_tab, role }
 import ../rules/plan { Plan }
-import ../rules/samples { bedding, example_without_boots, home_kit, small_plan, tangled_plan }
+import ../rules/samples {
+  bedding, dearest_plan, example_without_boots, home_kit, small_plan, tangled_plan,
+}
 import ../screens { Screen }
 import ./browsing { enter, open_with, rows, ticker }
 
@@ -16,16 +18,27 @@ test "the order shows its totals, its kits and its goods" {
     "168 people at 2 sites. Each type of household gets a low-cost mix of kits."
   )
   expect tab.texts(css(".figures dd")) == [
-    "JD 4,567.00", "for 191 parcels",
-    "JD", "JD 433.00 left over",
-    "34 items", "worth JD 340.00",
+    "JD 4,567.000", "for 191 parcels",
+    "JD", "JD 433.000 left over",
+    "34 items", "worth JD 340.000",
     "41 of 41", "every listed need is met",
   ]
-  expect rows(tab, "#kit-table")
-    == ["Home kit 41 62.00 2,542.00", "Bedding 60 21.00 1,260.00", "Child pack 90 8.50 765.00"]
+  expect rows(tab, "#kit-table") == [
+    "Home kit 41 62.000 2,542.000",
+    "Bedding 60 21.000 1,260.000",
+    "Child pack 90 8.500 765.000",
+  ]
   expect rows(tab, "#item-table")
-    == ["Blanket 168 202 34 – 2,020.00", "Coat 90 90 – – 720.00", "Heater 41 41 – – 1,640.00"]
+    == ["Blanket 168 202 34 – 2,020.000", "Coat 90 90 – – 720.000", "Heater 41 41 – – 1,640.000"]
   expect tab.texts(css(".alert b")) == ["The budget is enough."]
+}
+
+test "the dearest order is shown to the fils" {
+  set_time_limit(120s)
+  tab = open_with(dearest_plan())
+  enter(tab, "Budget", "0.001")
+  expect ticker(tab)[..2]
+    == ["JD 12,399,987,600,000,000.000", "JD 12,399,987,599,999,999.999 short"]
 }
 
 test "a column of money sorts by its amounts" {
@@ -43,7 +56,7 @@ test "a column of money sorts by its amounts" {
 test "the bar draws each part of the cost against the budget" {
   tab = open_with(small_plan())
   expect tab.texts(css(".legend li"))
-    == ["Needed goods JD 4,040.00", "Surplus JD 340.00", "Packing JD 187.00"]
+    == ["Needed goods JD 4,040.000", "Surplus JD 340.000", "Packing JD 187.000"]
   expect tab.attribute(css(".part.needed"), "style") == "width: 80.8%;"
   expect tab.attribute(css(".part.spare"), "style") == "width: 6.8%;"
   expect tab.attribute(css(".part.packing"), "style") == "width: 3.74%;"
@@ -53,8 +66,8 @@ test "the bar draws each part of the cost against the budget" {
 test "a need that no kit meets is shown, and its households aren't counted as covered" {
   tab = open_with(Plan { ..small_plan(), kits: [home_kit, bedding] })
   expect tab.texts(css(".figures dd"))[7..]
-    == ["11 of 41", "90 items missing", "worth JD 720.00 at their listed prices"]
-  expect rows(tab, "#item-table")[1] == "Coat 90 0 – 90 0.00"
+    == ["11 of 41", "90 items missing", "worth JD 720.000 at their listed prices"]
+  expect rows(tab, "#item-table")[1] == "Coat 90 0 – 90 0.000"
   expect tab.texts(css(".alert.danger > span")) == [
     "Coat isn't in any kit. That leaves 30 households short of 90 in all, which the cost doesn't include.",
   ]
@@ -64,22 +77,22 @@ test "a short budget shows its gap, and changes nobody's kits" {
   tab = open_with(small_plan())
   before = rows(tab, "table")
   enter(tab, "Budget", "2283.50")
-  expect tab.is_visible("JD 2,283.50 short")
-  expect tab.texts(css(".alert b")) == ["The budget is JD 2,283.50 short."]
+  expect tab.is_visible("JD 2,283.500 short")
+  expect tab.texts(css(".alert b")) == ["The budget is JD 2,283.500 short."]
   expect tab.attribute(css(".beyond-budget"), "style") == "left: 50%;"
   expect rows(tab, "table") == before and before.size == 9
 }
 
 test "a budget that pays for the parcels, but not for what's missing, isn't called enough" {
   tab = open_with(example_without_boots(400_000))
-  expect budget_lines(tab) == ["JD 70,853.00 short with the missing goods"]
-  expect tab.is_visible("The budget is JD 70,853.00 short with the missing goods.")
-  expect tab.is_visible("worth JD 75,573.00 at their listed prices")
+  expect budget_lines(tab) == ["JD 70,853.000 short with the missing goods"]
+  expect tab.is_visible("The budget is JD 70,853.000 short with the missing goods.")
+  expect tab.is_visible("worth JD 75,573.000 at their listed prices")
   for screen in Screen.all {
     tab.click(role(:tab, screen.label))
     expect ticker(tab) == [
-      "JD 395,280.00",
-      "JD 70,853.00 short with the missing goods",
+      "JD 395,280.000",
+      "JD 70,853.000 short with the missing goods",
       "1,861 households not covered",
     ]
     expect not ["Within budget", "enough", "left over"].any(words => tab.screen().contains(words))
@@ -90,18 +103,18 @@ fn budget_lines(tab: BrowserTab) -> List<Text> { tab.texts(css(".budget ~ dd")) 
 
 test "the order's own gap is shown beside the gap with the missing goods" {
   tab = open_with(example_without_boots(380_000))
-  gaps: List<Text> = ["JD 15,280.00 short", "JD 90,853.00 short with the missing goods"]
+  gaps: List<Text> = ["JD 15,280.000 short", "JD 90,853.000 short with the missing goods"]
   expect budget_lines(tab) == gaps and ticker(tab)[1..3] == gaps
   tab.click(role(:tab, "Packing lists"))
   expect tab.texts(css(".note:not(.danger)"))[0]
-    == "The whole order is JD 15,280.00 over its budget. This list hasn't been reduced."
+    == "The whole order is JD 15,280.000 over its budget. This list hasn't been reduced."
 }
 
 test "a budget that pays for the missing goods too is enough, though nobody is covered" {
   tab = open_with(example_without_boots(470_853))
-  expect ticker(tab) == ["JD 395,280.00", "Within budget", "1,861 households not covered"]
+  expect ticker(tab) == ["JD 395,280.000", "Within budget", "1,861 households not covered"]
   expect budget_lines(tab)
-    == ["JD 75,573.00 left over", "JD 0.00 once the missing goods are bought"]
+    == ["JD 75,573.000 left over", "JD 0.000 once the missing goods are bought"]
   expect tab.texts(css(".alert > span"))[0]
     == "The budget is enough. It pays for every parcel in this order, and for the missing goods."
 }
@@ -109,13 +122,15 @@ test "a budget that pays for the missing goods too is enough, though nobody is c
 test "a budget that's typed with commas isn't misread" {
   tab = open_with(small_plan())
   enter(tab, "Budget", "4,000")
-  expect tab.is_visible("JD 567.00 short")
+  expect tab.is_visible("JD 567.000 short")
+  enter(tab, "Budget", "400,000")
+  expect tab.value("Budget") == "400000.000" and tab.is_visible("JD 395,433.000 left over")
 }
 
 test "the budget can be left blank, but can't be negative" {
   tab = open_with(small_plan())
   enter(tab, "Budget", "-5")
-  expect tab.is_visible("JD 433.00 left over")
+  expect tab.is_visible("JD 433.000 left over")
   enter(tab, "Budget", "")
   expect tab.is_visible("enter one to see any gap") and tab.count(css(".beyond-budget")) == 0
 }

@@ -48,15 +48,7 @@ pub view KitTable(of: Order) {
   </data_table.Table>
 }
 
-data ItemRow {
-  id: Int,
-  name: Text,
-  needed: Int,
-  given: Int,
-  spare: Int,
-  missing: Int,
-  cost: Sum,
-}
+data ItemRow { id: Int, name: Text, needed: Int, given: Int, spare: Int, missing: Int, cost: Sum }
 
 ItemRow is fields.Fields
 

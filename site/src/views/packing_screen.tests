@@ -28,7 +28,7 @@ test "a short budget is noted on each list, and takes nothing off it" {
   expect rows(tab, ".sheet") == funded and funded.size == 10
   expect tab.texts(css(".note")) == List.filled(
     2,
-    "The whole order is JD 4,500.00 over its budget. This list hasn't been reduced.",
+    "The whole order is JD 4,500.000 over its budget. This list hasn't been reduced.",
   )
 }
 

@@ -15,12 +15,12 @@ fn look_for_savings(start: Plan) -> BrowserTab {
 test "the best savings come first, and one saves what it said" {
   tab = look_for_savings(small_plan())
   expect tab.texts(css(".savings li div > *")) == [
-    "One Blanket more in Child pack", "Saves JD 360.00, surplus −30",
-    "One Blanket more in Bedding", "Saves JD 330.00, surplus −30",
-    "One Blanket less in Bedding", "Saves JD 270.00, surplus −30",
+    "One Blanket more in Child pack", "Saves JD 360.000, surplus −30",
+    "One Blanket more in Bedding", "Saves JD 330.000, surplus −30",
+    "One Blanket less in Bedding", "Saves JD 270.000, surplus −30",
   ]
   tab.click("Try: One Blanket more in Child pack")
-  expect ticker(tab) == ["JD 4,207.00", "Within budget", "All covered"]
+  expect ticker(tab) == ["JD 4,207.000", "Within budget", "All covered"]
   expect tab.texts(css(".changes li")) == ["Blanket in Child pack: was 0, now 1"]
 }
 
@@ -32,7 +32,7 @@ test "savings that were found for other kits are never offered" {
   tab.click("Undo")
   wait(1s)
   expect tab.texts(css(".savings .success"))
-    == ["Saves JD 360.00", "Saves JD 330.00", "Saves JD 270.00"]
+    == ["Saves JD 360.000", "Saves JD 330.000", "Saves JD 270.000"]
 }
 
 test "when there's nothing to save, the page says so" {

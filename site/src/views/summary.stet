@@ -108,9 +108,7 @@ view CostBar() {
   </ul>
 }
 
-fn percent(part: Sum, whole: Sum) -> F64 {
-  (F64(part) * 10000.0 / F64(whole)).round() / 100.0
-}
+fn percent(part: Sum, whole: Sum) -> F64 { (F64(part) * 10000.0 / F64(whole)).round() / 100.0 }
 
 // There's always a notice, so that the page doesn't jump as a budget is entered.
 view BudgetNotice() {

@@ -25,6 +25,6 @@ fn sign(number: Int) -> Str {
 }
 
 expect [-1200, 0, 5].map(change => signed(change)) == ["−1,200", "0", "+5"]
-expect jd(as_sum(1234567.05)) == "JD 1,234,567.05"
-expect amount(as_sum(-0.5)) == "−0.50"
+expect jd(as_sum(1234567.05)) == "JD 1,234,567.050"
+expect amount(as_sum(-0.5)) == "−0.500"
 expect households(1) == "1 household" and households(1200) == "1,200 households"
