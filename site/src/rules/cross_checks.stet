@@ -81,6 +81,17 @@ pub proof fn own_gap_is_for_the_parcels(order: Order, budget: Budget) {
       none => budget.units >= order_cost(order)
     }
   }
+
+  prove every item in order.items { missing_in(order.groups, item) >= 0 }
+
+  if totals_of(order) returns totals {
+    prove totals.missing_cost >= 0
+    prove if totals.missing == 0 {
+      every item in order.items { missing_in(order.groups, item) == 0 }
+    }
+
+    prove if totals.missing == 0 { totals.missing_cost == 0 }
+  }
 }
 
 // A site's list is for as many households as were entered there.
