@@ -2,7 +2,7 @@ import json
 import test_tabs { css, open_blank_tab, open_tab, role, wait }
 import ./rules/goods { Item, Kit }
 import ./rules/plan { Plan, Site }
-import ./rules/samples { flawed_first_layout, small_plan }
+import ./rules/samples { example_without_boots, flawed_first_layout, small_plan }
 import ./screens { Screen }
 import ./views/browsing { enter, open_with, rows, ticker }
 
@@ -207,6 +207,23 @@ test "every screen fits a phone" {
     tab.click(role(:tab, screen.label))
     expect not tab.overflows_horizontally(css("html"))
   }
+}
+
+test "the budget's field shows all its decimals on a phone" {
+  set_time_limit(120s)
+  tab = open_with(Plan { ..small_plan(), budget: 1_380_000.125 })
+  tab.resize(360, 740)
+  expect not tab.overflows_horizontally("Budget")
+}
+
+test "a kit's buttons stay where they are as the gap with the missing goods comes and goes" {
+  set_time_limit(120s)
+  tab = open_with(example_without_boots(380_000), screen: :kits)
+  tab.resize(each(1024, 1280), 900)
+  more = "One Winter boots more in Small kit"
+  before = tab.bounding_box(more)
+  tab.click(more)
+  expect ticker(tab).last() == "All covered" and tab.bounding_box(more) == before
 }
 
 // Every name is as long as it may be, and a kit has been changed and leaves a need uncovered.

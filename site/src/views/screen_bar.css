@@ -24,6 +24,11 @@
   padding: 0.4rem 0;
 }
 
+/* Long figures wrap beside the tabs, so that a kit's buttons don't move from under the pointer. */
+@media (width >= 64rem) {
+  .ticker { flex: 1; justify-content: end; padding: 0; line-height: 1.4; }
+}
+
 @media (width < 36rem) {
   .screen-bar :global([role="tablist"]) { flex: 1; justify-content: space-between; gap: 0; }
   .screen-bar :global([role="tab"]) { height: 2.6rem; padding-inline: 0.2rem; font-size: 0.93rem; }

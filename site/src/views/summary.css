@@ -71,3 +71,8 @@
 .alert { display: flex; flex-wrap: wrap; align-items: center; gap: 0.25rem 0.6rem; }
 .alert > span { flex: 1 1 14rem; }
 .alert button { display: inline-flex; align-items: center; gap: 0.25rem; font-weight: 600; }
+
+/* Half of a phone's width is too little for the budget's field. */
+@media (width < 26rem) {
+  .figures { grid-template-columns: minmax(0, 1fr); gap: 0.75rem; }
+}
