@@ -75,6 +75,7 @@ and the putting back of kits rely on the check. Which names count as the same is
   still met, and the Order and Kits screens say that a cheaper mix may exist. In the tests such a
   mix is within 5% of the cheapest, but there's no bound on that.
 - The effect of a change, the suggested savings, and the cost bar's figure for needed goods.
+- How a number is read from a field or a file, and what its refusal says.
 - That a valid edit is accepted and does what was asked. Undo, saving and files, and that mending
   an earlier plan changes nothing else.
 - All that the page draws. Its tests read back the figures, lists and bars of a small plan, and
@@ -105,9 +106,9 @@ To run the proofs and the tests:
 - Surplus is counted for each household, and never makes up for what another lacks.
 - An item that's in no kit shows as missing, and isn't in the cost. The other needs are still met,
   and the order isn't held back. The Order screen and the downloaded order give what the missing
-  goods are worth at their listed prices, with no packing. If the budget can't pay for them too, both
-  say how far short it is with them, and so does the status line. If it can, the Order screen says
-  what's left both before and after they're bought.
+  goods are worth at their listed prices, with no packing. If the budget can't pay for them too,
+  both say how far short it is with them, and so does the status line. If it can, the Order screen
+  says what's left both before and after they're bought.
 - A change to a kit is in the order and the lists at once. **Keep these kits** only makes them what
   later changes are compared with.
 - An import replaces all the sites. One bad row, such as a household of thirteen, refuses the whole
@@ -116,7 +117,7 @@ To run the proofs and the tests:
 - If a file has no "households" column but has others, headed or not, the page asks which has the
   counts, or whether each row is one household. Nothing is chosen in advance, and each choice shows
   its households and sites, or the line that refuses it. A row with more cells than the line of
-  headings refuses the file.
+  headings refuses the file, and so do two headings that are spelled exactly alike.
 - **Download CSV** gives a site with no households one row with a count of 0, so an import keeps it.
 - Every printed sheet of a packing list names its site.
 - Names are the same if they differ only in case, in the width of their spaces, or in invisible
@@ -142,7 +143,8 @@ To run the proofs and the tests:
 
 - site/src/rules has the types, the search and the claims, and no state or views. Start with
   allowance.stet, order.stet and totals.stet. cross_checks.stet proves that different figures agree,
-  and the files that end in _sums.stet define the sums that the claims are about.
+  and the files that end in _sums.stet define the sums that the claims are about. Whatever is worked
+  out from prices is a `Sum`, which counts fils, so write `as_sum(5)` for five dinars.
 - site/src has the state: workspace.stet keeps the plan and its history.
 - site/src/views has the screens, with their styles and page tests beside them.
 
@@ -151,3 +153,6 @@ undo. It leaves two parts that might have fitted. The data table's `grid` edits 
 fields, while the household counts are in a map and most of their square has no cell, so they're
 plain fields in a data table. `dialog.confirm` withdrew its question when it was asked from a file
 button, so replacing a plan asks with an `AlertDialog`.
+
+The number fields hold text, which rules/numbers.stet reads. Stet's own reading refuses 400,000 as
+unclear where three decimals are allowed, and its refusals don't always give the range.

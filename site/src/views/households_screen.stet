@@ -65,7 +65,7 @@ pub view HouseholdsScreen() {
   <p class="muted">
     "A CSV file needs the columns " <b>"site"</b> ", " <b>"adults"</b> " and " <b>"children"</b>
     ". A " <b>"households"</b>
-    " column says how many each row stands for. Without it, each row is one household, or you're asked if another column might have the counts. Other columns aren't kept."
+    " column says how many each row stands for. Without it, each row is one household, but you're asked first if the file has other columns. Other columns aren't kept."
   </p>
 }
 
