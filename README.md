@@ -14,15 +14,35 @@ It's written in Stet, whose pages are experimental. It has only been tried in Ch
 It opens with an example, whose figures are made up. **New** starts a plan of your own.
 
 - **Households.** Enter how many there are of each makeup at each site, or import a CSV file.
-- **Needs.** List the items, their prices, and how many are needed per person, child or home.
+- **Needs.** List the items, their prices, and how many are needed per person, child or home. Say
+  how many are in stock, and how many come in a bale.
 - **Kits.** Say what each kit holds. Add or take out one blanket, and see what that does to the
   whole order. **Look for savings** tries every such change for you.
-- **Order.** Set the budget, see what to pack and buy, and unpack any household's parcels.
-- **Packing lists.** Print a list for each site.
+- **Order.** Set the budget and the reserve, see what to pack, buy and pay, and unpack any
+  household's parcels.
+- **Packing lists.** Print a list for each site, and one for the reserve.
 
 What you type is saved when you press Enter or leave the field, the screen or the page. The last 200
 changes can be undone, until the page is reloaded or another tab changes the plan. **Save a copy**
 writes a file that **Open** reads.
+
+## Stock, bales and the reserve
+
+- An item has from 0 to 10,000,000 pieces **In stock**, and comes in a **Bale of** 1 to 1,000. Its
+  price is per piece. The plan has a **Reserve** of 0 to 50 percent. All are whole numbers. Blank
+  means no stock, single pieces and no reserve, which is how new items and earlier plans start.
+- A kit's reserve is that percent of the parcels of it that all the households get, rounded up. It
+  belongs to no site, covers nobody and isn't surplus. Its list comes last when all the lists are
+  shown, on a new sheet.
+- The households' parcels and the reserve's are filled from stock first. For the rest, the fewest
+  whole bales that are enough are bought. What's then **left in store** isn't surplus.
+- **Cost** is the households' parcels at listed prices. **To pay** is the price of the goods to buy,
+  plus the packing of every parcel, the reserve's included. The budget is set against To pay
+  everywhere, the downloaded order's rows add up to it, and **Look for savings** suggests only
+  changes that lower it.
+- An item in no kit is missing, however much is in stock, and none of it is bought. The budget's
+  verdict counts what buying it would take: what's missing, less its stock, in whole bales, with no
+  reserve.
 
 ## The rules that it keeps
 
@@ -106,9 +126,9 @@ To run the proofs and the tests:
 - Surplus is counted for each household, and never makes up for what another lacks.
 - An item that's in no kit shows as missing, and isn't in the cost. The other needs are still met,
   and the order isn't held back. The Order screen and the downloaded order give what the missing
-  goods are worth at their listed prices, with no packing. If the budget can't pay for them too,
-  both say how far short it is with them, and so does the status line. If it can, the Order screen
-  says what's left both before and after they're bought.
+  goods are worth at their listed prices, and what buying them would take, both with no packing. If
+  the budget can't buy them too, both say how far short it is with them, and so does the status
+  line. If it can, the Order screen says what's left both before and after they're bought.
 - A change to a kit is in the order and the lists at once. **Keep these kits** only makes them what
   later changes are compared with.
 - An import replaces all the sites. One bad row, such as a household of thirteen, refuses the whole
@@ -132,6 +152,8 @@ To run the proofs and the tests:
 - A plan can have 20 items, 16 kits, 200 sites and a million households. With the most items and
   kits and very large needs, an edit can take several seconds, and **Look for savings** over five
   minutes. Drawing 200 lists at once can take twenty seconds.
+- Each household's mix is chosen at listed prices, without regard to stock or bales. Another mix
+  might use more of the stock, and leave less to pay.
 - When the search is cut short, the mix has a low cost but may not be the cheapest, and the page
   warns of that. In a trial with 16 kits and large needs, the order was 2% over the cheapest, and
   one type of household 10% over.
