@@ -209,11 +209,13 @@ test "every screen fits a phone" {
   }
 }
 
-test "the budget's field shows all its decimals on a phone" {
+test "the budget's field shows all its decimals, on a phone or a wider screen" {
   set_time_limit(120s)
   tab = open_with(Plan { ..small_plan(), budget: 1_380_000.125 })
-  tab.resize(360, 740)
-  expect not tab.overflows_horizontally("Budget")
+  for width in [360, 430, 768, 1024, 1280] {
+    tab.resize(width, 740)
+    expect not tab.overflows_horizontally("Budget")
+  }
 }
 
 test "a kit's buttons stay where they are as the gap with the missing goods comes and goes" {

@@ -1,4 +1,4 @@
-import test_tabs { BrowserTab, css, open_tab, role }
+import test_tabs { BrowserTab, css, open_blank_tab, open_tab, role }
 import ../rules/plan { Plan }
 import ../rules/samples {
   bedding, dearest_plan, example_without_boots, home_kit, small_plan, tangled_plan,
@@ -124,7 +124,16 @@ test "a budget that's typed with commas isn't misread" {
   enter(tab, "Budget", "4,000")
   expect tab.is_visible("JD 567.000 short")
   enter(tab, "Budget", "400,000")
-  expect tab.value("Budget") == "400000.000" and tab.is_visible("JD 395,433.000 left over")
+  expect tab.value("Budget") == "400,000.000" and tab.is_visible("JD 395,433.000 left over")
+}
+
+test "the budget's field has its commas, and reads them back in any language" {
+  tab = open_blank_tab()
+  tab.set_language(each("en", "de"))
+  tab.visit("/")
+  expect tab.value("Budget") == "380,000.000"
+  enter(tab, "Budget", "390,000.000")
+  expect tab.value("Budget") == "390,000.000" and budget_lines(tab) == ["JD 5,280.000 short"]
 }
 
 test "the budget can be left blank, but can't be negative" {

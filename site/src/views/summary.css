@@ -27,7 +27,7 @@
 .budget { display: flex; align-items: center; gap: 0.3em; }
 
 .budget input {
-  flex: 0 1 7.5em;
+  flex: 0 1 9em;
   width: 0;
   min-width: 0;
   height: 2.4rem;

@@ -6,7 +6,7 @@ import ../rules/numbers { is_blank, read_budget }
 import ../rules/totals { item_lines }
 import ../screens
 import ../workspace
-import ./words { counted, households, jd }
+import ./words { amount, counted, households, jd }
 
 pub view Summary() {
   live figures = workspace.figures
@@ -52,7 +52,7 @@ view BudgetFigure() {
         aria-label="Budget"
         inputmode="decimal"
         placeholder="Not set"
-        value={if workspace.current.budget is some(budget) { "{budget}" } else { "" }}
+        value={if workspace.current.budget is some(budget) { amount(as_sum(budget)) } else { "" }}
         on.change={set_budget(value)}
       />
     </dd>
