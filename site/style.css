@@ -18,7 +18,7 @@
   --gutter: max(1rem, (100% - 76rem) / 2);
 }
 
-body { background: var(--paper); }
+body { min-height: 100dvh; background: var(--paper); }
 h1 { font-size: clamp(1.5rem, 3.4vw, 2.2rem); }
 h2 { font-family: var(--font-heading); font-size: 1.35rem; }
 
@@ -95,7 +95,7 @@ input.figure { width: 5.5rem; text-align: right; }
 
 @media print {
   :root { --font-size: 12px; color-scheme: light; }
-  body { background: none; }
+  body { min-height: 0; background: none; }
   .screen { display: block; padding: 0; }
   .screen-only { display: none !important; }
   .panel { margin-top: 1rem; }

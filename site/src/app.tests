@@ -209,6 +209,14 @@ test "every screen fits a phone" {
   }
 }
 
+test "a short screen's background reaches the bottom of the window" {
+  set_time_limit(120s)
+  tab = open_with(small_plan(), screen: :needs)
+  tab.resize(1280, 1200)
+  body = tab.bounding_box(css("body"))
+  expect body.y == 0.0 and body.height == 1200.0
+}
+
 test "the budget's field shows all its decimals, on a phone or a wider screen" {
   set_time_limit(120s)
   tab = open_with(Plan { ..small_plan(), budget: 1_380_000.125 })
