@@ -25,6 +25,8 @@ table Field | screen: Screen | label: Str {
   item_name | :needs         | "Name of Coat"
   price     | :needs         | "Coat price"
   rate      | :needs         | "Coat per child"
+  stock     | :needs         | "Coat in stock"
+  bale      | :needs         | "Coat bale of"
   kit_name  | :kits          | "Name of Bedding"
   quantity  | :kits          | "Coat in Bedding"
   packing   | :kits          | "Packing for Bedding"
@@ -88,6 +90,8 @@ const allowed: List<(Field, Text, List<Text>)> = [
   (:count, "a whole number from 0 to 1,000,000", ["1000001", "2.5"]),
   (:price, "a price from 0 to 999.999, with up to three decimals", ["1000", "7.1255", ""]),
   (:rate, "a number from 0 to 50, with up to two decimals", ["51", "0.125"]),
+  (:stock, "a whole number from 0 to 10,000,000", ["10,000,001", "2.5"]),
+  (:bale, "a whole number from 1 to 1,000", ["0", "1,001", "2.5"]),
   (:quantity, "a whole number from 0 to 99", ["100", "2.5", ""]),
   (:packing, "a price from 0 to 999.999, with up to three decimals", ["1000", "7.1255", ""]),
 ]

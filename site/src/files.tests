@@ -237,6 +237,8 @@ test "a file that breaks the plan's rules isn't opened" {
     (`"adults":2`, `"adults":10`),
     (`"id":5`, `"id":4`),
     (`"price":8`, `"price":-8`),
+    (`"stock":0`, `"stock":-1`),
+    (`"bale":1`, `"bale":0`),
     (`"sites"`, `"places"`),
     (`"adults":1,"children":0`, `"adults":2,"children":3`),
   )

@@ -12,6 +12,11 @@ pub type Quantity = Int where 0 <= it <= max_quantity, "Enter a whole number fro
 pub type Amount = Decimal(2)
 pub type Rate = Amount where 0 <= it <= 50, "Enter a number from 0 to 50."
 
+// Both of these count pieces. A bale is the fewest that a supplier will sell.
+pub type Stock = Int where 0 <= it <= 10_000_000, "Enter a whole number from 0 to 10,000,000."
+pub type Bale = Int where 1 <= it <= 1000, "Enter a whole number from 1 to 1,000."
+
+// `price` is for one piece, even if it's sold by the bale.
 pub data Item {
   key id: Int,
   name: Name,
@@ -19,6 +24,8 @@ pub data Item {
   per_person: Rate = 0,
   per_child: Rate = 0,
   per_home: Rate = 0,
+  stock: Stock = 0,
+  bale: Bale = 1,
 }
 
 pub Item is Json

@@ -3,7 +3,7 @@
 must only panic explicitly
 
 import ./allowance { is_in_no_kit }
-import ./goods { Item, Rate }
+import ./goods { Bale, Item, Rate, Stock }
 import ./money { Price }
 import ./names { numbered_name, read_name, unused_id }
 import ./plan { Items, Kits, Plan, hold_only, max_items }
@@ -61,6 +61,14 @@ pub fn rename(edit draft: Plan, id: Int, typed: Str) {
 
 pub fn set_price(edit draft: Plan, id: Int, price: Price) {
   draft.items[place_of(draft, id)].price = price
+}
+
+pub fn set_stock(edit draft: Plan, id: Int, stock: Stock) {
+  draft.items[place_of(draft, id)].stock = stock
+}
+
+pub fn set_bale(edit draft: Plan, id: Int, bale: Bale) {
+  draft.items[place_of(draft, id)].bale = bale
 }
 
 pub type Per = person | child | home

@@ -1,7 +1,7 @@
 // Numbers as people write them, in a field or in a file.
 import decimal
 import unicode
-import ./goods { Amount, Quantity, Rate }
+import ./goods { Amount, Bale, Quantity, Rate, Stock }
 import ./money { Budget, Dinars, Price }
 import ./plan { Count }
 import ./refusal { Refusal }
@@ -24,6 +24,16 @@ pub fn read_quantity(typed: Str) -> Quantity {
   }
 
   fail Refusal.bad_number("a whole number from 0 to 99")
+}
+
+pub fn read_stock(typed: Str) -> Stock {
+  if respelled(typed).to_int() is some(number) and Stock.of(number) is some(stock) { return stock }
+  fail Refusal.bad_number("a whole number from 0 to 10,000,000")
+}
+
+pub fn read_bale(typed: Str) -> Bale {
+  if respelled(typed).to_int() is some(number) and Bale.of(number) is some(bale) { return bale }
+  fail Refusal.bad_number("a whole number from 1 to 1,000")
 }
 
 pub fn read_rate(typed: Str, mark: DecimalMark) -> Rate {

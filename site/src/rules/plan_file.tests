@@ -1,9 +1,14 @@
 import ./example { example_plan }
-import ./samples { first_layout, home_kit, small_plan }
+import ./samples { example_before_stock, first_layout, home_kit, small_plan }
 
 test "a saved copy is read as it was, in either layout" {
   expect read(json.encode(example_plan())) == example_plan()
   expect read(first_layout) == small_plan()
+}
+
+test "a copy from before there was stock opens with none, and with single pieces" {
+  opened = read(example_before_stock)
+  expect opened == example_plan() and opened.items.all(item => (item.stock, item.bale) == (0, 1))
 }
 
 const flaws: List<(Text, Text, Text)> = [

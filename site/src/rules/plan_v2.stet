@@ -124,6 +124,7 @@ spec fn are_same_items(now: [Item], was: [ItemV2]) -> Bool {
       and (now[at].id, now[at].name) == (item.id, item.name)
       and (now[at].per_person, now[at].per_child, now[at].per_home)
         == (item.per_person, item.per_child, item.per_home)
+      and (now[at].stock, now[at].bale) == (0, 1)
   }
 }
 

@@ -18,7 +18,8 @@ pub view NeedsScreen() {
       <h1>"Needs"</h1>
       <p>
         "The three amounts add up, and a child counts as a person too. "
-        "Enter 0.5 for one between two. A household's total is always rounded up."
+        "Enter 0.5 for one between two. A household's total is always rounded up. "
+        "Prices, stock and bales are all by the piece."
       </p>
     </hgroup>
     <button class="primary" on.click={add_item()}><Icon name={icons.plus}/>"Add an item"</button>

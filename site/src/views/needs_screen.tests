@@ -1,3 +1,4 @@
+import json
 import test_tabs { css, role }
 import ../rules/goods { Item }
 import ../rules/plan { Plan }
@@ -35,6 +36,24 @@ test "an amount that makes no sense changes nothing" {
   expect ticker(tab)[0] == "JD 4,567.000" and tab.is_disabled("Undo")
 }
 
+test "stock is read in any digits, cleared by a blank, and brought back by Undo" {
+  tab = open_with(small_plan(), screen: :needs)
+  enter(tab, "Blanket in stock", each("3,000", "٣٠٠٠"))
+  expect tab.value("Blanket in stock") == "3,000" and tab.value("Coat in stock") == ""
+  enter(tab, "Blanket in stock", "")
+  expect tab.stored(:local, "winter-kits") == json.encode(small_plan())
+  tab.click("Undo")
+  expect tab.value("Blanket in stock") == "3,000"
+}
+
+test "a blank bale is single pieces" {
+  tab = open_with(small_plan(), screen: :needs)
+  enter(tab, "Coat bale of", "12")
+  expect tab.value("Coat bale of") == "12" and tab.value("Blanket bale of") == ""
+  enter(tab, "Coat bale of", "")
+  expect tab.stored(:local, "winter-kits") == json.encode(small_plan())
+}
+
 test "a new need leaves everyone uncovered, since it's in no kit" {
   tab = open_with(small_plan(), screen: :needs)
   tab.click("Add an item")
@@ -43,6 +62,7 @@ test "a new need leaves everyone uncovered, since it's in no kit" {
   expect tab.is_visible("“Coat” is already in use.")
   enter(tab, "Name of Item 1", "Lamp")
   expect tab.value("Lamp per home") == "1.00" and tab.texts(css(".badge")) == ["In no kit"]
+  expect tab.value("Lamp in stock") == "" and tab.value("Lamp bale of") == ""
   expect ticker(tab)[2] == "41 households not covered"
 }
 

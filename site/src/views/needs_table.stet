@@ -1,4 +1,4 @@
-// Each item's price, and how much of it a household needs.
+// Each item's price, how much of it a household needs, and its stock and bales.
 import fields
 import icons { Icon }
 import extra/data_table { column }
@@ -6,7 +6,7 @@ import ../language
 import ../rules/goods { Item, Kit, Rate }
 import ../rules/item_edits
 import ../rules/makeup { Makeup }
-import ../rules/numbers { is_blank, read_price, read_rate }
+import ../rules/numbers { is_blank, read_bale, read_price, read_rate, read_stock }
 import ../workspace
 
 data Row { id: Int }
@@ -21,6 +21,8 @@ pub view NeedsTable(items: [Item], kits: [Kit], sample: Makeup) {
     column("child", "Per child", numeric: true, has_data: false),
     column("home", "Per home", numeric: true, has_data: false),
     column("sample", "The sample needs", numeric: true, has_data: false),
+    column("stock", "In stock", numeric: true, has_data: false),
+    column("bale", "Bale of", numeric: true, has_data: false),
     data_table.actions_column("Remove"),
   ]
   live table = data_table.table(@rows, row => "{row.id}", @columns)
@@ -58,6 +60,20 @@ pub view NeedsTable(items: [Item], kits: [Kit], sample: Makeup) {
           on.set={set_rate(item.id, :home, value)}
         />
         "sample" => <b class="sample-need">"{item.need(sample)}"</b>
+        "stock" => <input
+          class="figure stock"
+          aria-label="{item.name} in stock"
+          inputmode="numeric"
+          value={if item.stock == 0 { "" } else { item.stock.with_commas() }}
+          on.change={set_stock(item.id, value)}
+        />
+        "bale" => <input
+          class="figure"
+          aria-label="{item.name} bale of"
+          inputmode="numeric"
+          value={if item.bale == 1 { "" } else { item.bale.with_commas() }}
+          on.change={set_bale(item.id, value)}
+        />
         else => <button
           class="ghost icon"
           aria-label="Remove {item.name}"
@@ -85,6 +101,18 @@ fn set_rate(id: Int, per: item_edits.Per, typed: Str) {
       per,
       if is_blank(typed) { 0 } else { read_rate(typed, mark) },
     )
+  })
+}
+
+fn set_stock(id: Int, typed: Str) {
+  workspace.change(draft => {
+    item_edits.set_stock(edit draft, id, if is_blank(typed) { 0 } else { read_stock(typed) })
+  })
+}
+
+fn set_bale(id: Int, typed: Str) {
+  workspace.change(draft => {
+    item_edits.set_bale(edit draft, id, if is_blank(typed) { 1 } else { read_bale(typed) })
   })
 }
 
