@@ -239,6 +239,7 @@ test "a file that breaks the plan's rules isn't opened" {
     (`"price":8`, `"price":-8`),
     (`"stock":0`, `"stock":-1`),
     (`"bale":1`, `"bale":0`),
+    (`"reserve":0`, `"reserve":51`),
     (`"sites"`, `"places"`),
     (`"adults":1,"children":0`, `"adults":2,"children":3`),
   )

@@ -57,6 +57,9 @@ pub fn hold_only(kits: [Kit], items: [Item]) -> Bool {
   kits.all(kit => kit.contents.all((id, _) => items.any(item => item.id == id)))
 }
 
+// The percent more of each kit that's packed, and kept back for late arrivals.
+pub type Reserve = Int where 0 <= it <= 50, "Enter a whole number from 0 to 50."
+
 // `earlier_kits` are what changes to the kits are compared with. They have no part in the order.
 pub data Plan {
   title: Name,
@@ -64,6 +67,7 @@ pub data Plan {
   kits: Kits,
   sites: Sites,
   budget: Budget? = none,
+  reserve: Reserve = 0,
   earlier_kits: Kits? = none,
 } where hold_only(kits, items) and (earlier_kits is not some(earlier) or hold_only(earlier, items))
 

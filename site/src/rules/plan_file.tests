@@ -6,9 +6,10 @@ test "a saved copy is read as it was, in either layout" {
   expect read(first_layout) == small_plan()
 }
 
-test "a copy from before there was stock opens with none, and with single pieces" {
+test "a copy from before there was stock opens with none, single pieces and no reserve" {
   opened = read(example_before_stock)
-  expect opened == example_plan() and opened.items.all(item => (item.stock, item.bale) == (0, 1))
+  expect opened == example_plan() and opened.reserve == 0
+  expect opened.items.all(item => (item.stock, item.bale) == (0, 1))
 }
 
 const flaws: List<(Text, Text, Text)> = [

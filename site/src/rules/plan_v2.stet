@@ -67,7 +67,7 @@ pub PlanV2 is Json {
 
 pub fn PlanV2.in_fils(self) -> Plan {
   // Every amount is the same number of dinars, and nothing else changes.
-  claim result.title == @title and identical(result.sites, @sites)
+  claim result.title == @title and identical(result.sites, @sites) and result.reserve == 0
   claim match @budget {
     some(was) => result.budget is some(now) and now.units == was.units * 10
     none => result.budget is none

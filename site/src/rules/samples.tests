@@ -1,7 +1,7 @@
 // The plans that the tests share. Most use one that's small enough to work out by hand.
 import random
 import ./example { example_plan }
-import ./goods { Item, Kit, Quantity }
+import ./goods { Bale, Item, Kit, Quantity, Stock }
 import ./makeup { Makeup }
 import ./money { Budget }
 import ./plan { Count, Plan, Site }
@@ -60,6 +60,18 @@ pub fn small_plan() -> Plan {
 pub fn example_without_boots(budget: Budget?) -> Plan {
   boots = Item { id: 8, name: "Winter boots", price: 9, per_person: 1 }
   Plan { ..example_plan(), items: example_plan().items + [boots], budget }
+}
+
+pub fn with_supply(start: Plan, name: Str, stock: Stock = 0, bale: Bale = 1) -> Plan {
+  supplied = start.items.map(item => if item.name == name { Item { ..item, stock, bale } } else { item })
+  Plan { ..start, items: supplied }
+}
+
+// The example with a reserve, some stock and some bales, which leave 373,843.750 to pay.
+pub fn stocked_example() -> Plan {
+  blankets = with_supply(example_plan(), "Thermal blanket", stock: 3000, bale: 20)
+  socks = with_supply(blankets, "Wool socks", bale: 120)
+  Plan { ..with_supply(socks, "Gas heater", stock: 400), reserve: 5 }
 }
 
 // The small plan, as the first version of the page saved it.
