@@ -20,6 +20,7 @@ test "changes outlast a reload" {
 table Field | screen: Screen | label: Str {
   title     | :order         | "Name of the order"
   budget    | :order         | "Budget"
+  reserve   | :order         | "Reserve, in percent"
   site_name | :households    | "Name of the site"
   count     | :households    | "2 adults"
   item_name | :needs         | "Name of Coat"
@@ -62,7 +63,7 @@ test "whatever is typed is kept, however its field is left" {
   field = each(Field.all)
   entered = saved_after(field, :enter)
   expect entered != json.encode(small_plan())
-  expect saved_after(field, each(Exit.all[1..])) == entered
+  for exit in Exit.all[1..] { expect saved_after(field, exit) == entered }
 }
 
 test "changes are undone and redone, by the buttons or the keys" {
@@ -87,6 +88,7 @@ test "a change that's refused says why, and leaves nothing to undo" {
 
 const allowed: List<(Field, Text, List<Text>)> = [
   (:budget, "a budget from 0 to 999,999,999, with up to three decimals", ["1000000000", "7.1255"]),
+  (:reserve, "a whole number from 0 to 50", ["51", "2.5"]),
   (:count, "a whole number from 0 to 1,000,000", ["1000001", "2.5"]),
   (:price, "a price from 0 to 999.999, with up to three decimals", ["1000", "7.1255", ""]),
   (:rate, "a number from 0 to 50, with up to two decimals", ["51", "0.125"]),

@@ -6,8 +6,9 @@ import widgets/toasts
 import ./rules/example { example_plan }
 import ./rules/order { order_for }
 import ./rules/plan { Plan }
+import ./rules/purchase { bill_for }
 import ./rules/refusal { Refusal }
-import ./rules/totals { totals_of }
+import ./rules/totals
 
 var history = undo.History<Plan>.new(max_steps: 200)
 
@@ -29,7 +30,8 @@ pub live can_undo = @history.can_undo()
 pub live can_redo = @history.can_redo()
 
 pub live whole_order = order_for(@current)
-pub live figures = totals_of(@whole_order)
+pub live bill = bill_for(@whole_order, @current.reserve)
+pub live figures = @bill.totals
 pub live funding = totals.funding(@figures, @current.budget)
 
 // Makes a change as one step, or else tells the planner why it can't be made, and returns false.

@@ -3,7 +3,7 @@ import decimal
 import unicode
 import ./goods { Amount, Bale, Quantity, Rate, Stock }
 import ./money { Budget, Dinars, Price }
-import ./plan { Count }
+import ./plan { Count, Reserve }
 import ./refusal { Refusal }
 
 // What the planner's language puts before the decimals. A point is read in any language.
@@ -34,6 +34,14 @@ pub fn read_stock(typed: Str) -> Stock {
 pub fn read_bale(typed: Str) -> Bale {
   if respelled(typed).to_int() is some(number) and Bale.of(number) is some(bale) { return bale }
   fail Refusal.bad_number("a whole number from 1 to 1,000")
+}
+
+pub fn read_reserve(typed: Str) -> Reserve {
+  if respelled(typed).to_int() is some(number) and Reserve.of(number) is some(reserve) {
+    return reserve
+  }
+
+  fail Refusal.bad_number("a whole number from 0 to 50")
 }
 
 pub fn read_rate(typed: Str, mark: DecimalMark) -> Rate {

@@ -63,7 +63,8 @@ pub fn example_without_boots(budget: Budget?) -> Plan {
 }
 
 pub fn with_supply(start: Plan, name: Str, stock: Stock = 0, bale: Bale = 1) -> Plan {
-  supplied = start.items.map(item => if item.name == name { Item { ..item, stock, bale } } else { item })
+  supplied =
+    start.items.map(item => if item.name == name { Item { ..item, stock, bale } } else { item })
   Plan { ..start, items: supplied }
 }
 

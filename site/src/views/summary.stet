@@ -1,4 +1,4 @@
-// The top of the order: its cost against the budget, its surplus, and what's left uncovered.
+// The top of the order: what's to pay against the budget, its surplus, and what's left uncovered.
 import icons { Icon }
 import ../language
 import ../rules/money { Sum, as_sum }
@@ -6,7 +6,8 @@ import ../rules/numbers { is_blank, read_budget }
 import ../rules/totals { item_lines }
 import ../screens
 import ../workspace
-import ./words { amount, counted, households, jd }
+import ./steps_to_pay { StepsToPay }
+import ./words { amount, counted, households, jd, parcels }
 
 pub view Summary() {
   live figures = workspace.figures
@@ -14,9 +15,9 @@ pub view Summary() {
   <section class="panel stack" aria-label="Summary">
     <dl class="figures">
       <div>
-        <dt>"Cost"</dt>
-        <dd>{jd(@figures.cost)}</dd>
-        <dd>"for {counted(@figures.parcels, "parcel", "parcels")}"</dd>
+        <dt>"To pay"</dt>
+        <dd>{jd(workspace.bill.to_pay)}</dd>
+        <dd>"for {parcels(@figures.parcels + workspace.bill.reserve_parcels)}"</dd>
       </div>
       <BudgetFigure/>
       <div>
@@ -38,6 +39,7 @@ pub view Summary() {
       </div>
     </dl>
     <CostBar/>
+    <StepsToPay/>
     <BudgetNotice/>
     <UncoveredNeeds/>
   </section>

@@ -11,6 +11,8 @@ pub fn counted(count: Int, one: Str, many: Str) -> Text {
 
 pub fn households(count: Int) -> Text { counted(count, "household", "households") }
 
+pub fn parcels(count: Int) -> Text { counted(count, "parcel", "parcels") }
+
 // A column that's mostly zeros is easier to read with dashes.
 pub fn count_or_dash(count: Int) -> Text {
   if count == 0 { "–" } else { count.with_commas() }

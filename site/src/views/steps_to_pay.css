@@ -1,0 +1,15 @@
+.to-pay-steps {
+  display: grid;
+  grid-template-columns: repeat(auto-fit, minmax(min(10.5rem, 100%), 1fr));
+  gap: 0.5rem 1.5rem;
+  margin: 0;
+  padding-top: 0.75rem;
+  border-top: 1px solid var(--border);
+}
+
+dt { display: flex; align-items: center; gap: 0.4rem; min-height: 2rem; font-weight: 500; }
+dd { margin: 0; }
+dt, dd:last-child { color: var(--muted-foreground); }
+dt + dd { font-size: 1.1rem; font-weight: 600; }
+dd:last-child { font-size: 0.9rem; }
+input { width: 3.2rem; height: 1.9rem; color: var(--foreground); text-align: right; }
