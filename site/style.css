@@ -77,10 +77,19 @@ input.figure { width: 5.5rem; text-align: right; }
   border-radius: 2px;
 }
 
-.order-tables { display: flex; flex-wrap: wrap; gap: 1.25rem; }
-.order-tables > * { flex: 1 1 27rem; }
-.order-tables > :last-child { flex-basis: 38rem; }
-.order-tables td.wrap { min-width: 7rem; }
+:is(#kit-table, #item-table) td.wrap { min-width: 7rem; }
+#needs-table th:first-child { width: 24%; }
+
+/* Their headings wrap, so that every column fits on a tablet or a sheet of paper. */
+.many-columns :is(th, th *) { height: auto; white-space: normal; }
+.many-columns th button { text-align: inherit; }
+.many-columns th { padding-bottom: 0.4rem; vertical-align: bottom; }
+
+@media (40rem < width < 64rem) {
+  .many-columns :is(td, th) { padding-inline: 0.25rem; }
+  .many-columns td { font-size: 0.93em; }
+  .many-columns input.figure { width: 4.5rem; padding-inline: 0.4rem; }
+}
 
 #type-table table { table-layout: auto; }
 #type-table td { padding-block: 0.3rem; }

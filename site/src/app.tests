@@ -2,7 +2,9 @@ import json
 import test_tabs { css, open_blank_tab, open_tab, role, wait }
 import ./rules/goods { Item, Kit }
 import ./rules/plan { Plan, Site }
-import ./rules/samples { example_without_boots, flawed_first_layout, small_plan }
+import ./rules/samples {
+  example_without_boots, flawed_first_layout, small_plan, stocked_example, with_supply,
+}
 import ./screens { Screen }
 import ./views/browsing { enter, open_with, rows, ticker }
 
@@ -213,6 +215,21 @@ test "every screen fits a phone" {
     tab.click(role(:tab, screen.label))
     expect not tab.overflows_horizontally(css("html"))
   }
+}
+
+test "every column fits on a tablet, and the order's fit on paper" {
+  set_time_limit(120s)
+  full = with_supply(stocked_example(), "Mattress", stock: 10_000_000, bale: 1000)
+  tab = open_with(full, screen: each(Screen.order, Screen.needs))
+  for width in [820, 1024] {
+    tab.resize(width, 1000)
+    expect not tab.overflows_horizontally(css(".many-columns, input.figure"))
+  }
+
+  tab.click(role(:tab, "Order"))
+  tab.resize(700, 1000)
+  tab.set_printing(true)
+  expect not tab.overflows_horizontally(css(".many-columns"))
 }
 
 test "a short screen's background reaches the bottom of the window" {

@@ -2,6 +2,7 @@ import icons { Icon }
 import ../kit_trial
 import ../rules/goods { Kind }
 import ../rules/kit_edits
+import ../rules/purchase { pack_lines }
 import ../workspace
 import ./effect { Effect }
 import ./kit_card { KitCard }
@@ -24,6 +25,7 @@ pub view KitsScreen() {
 
 view Shelf(kind: Kind, title: Str, add_label: Str) {
   live kits = workspace.current.kits.filter(kit => kit.kind == kind)
+  live to_pack = pack_lines(workspace.whole_order, workspace.current.reserve)
 
   <section class="stack">
     <header class="row">
@@ -39,7 +41,7 @@ view Shelf(kind: Kind, title: Str, add_label: Str) {
             kit={kit}
             earlier={kit_trial.earlier_kits.first_where(earlier => earlier.id == kit.id)}
             items={workspace.current.items}
-            ordered={workspace.whole_order.count_of(kit)}
+            ordered={@to_pack.first_where(line => line.kit.id == kit.id)?.in_all() else 0}
           />
         }
       </ul>

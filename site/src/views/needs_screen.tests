@@ -72,7 +72,7 @@ test "an item that's added after one is removed doesn't take its place in the ki
   expect ticker(tab) == ["JD 2,886.000", "Within budget", "All covered"]
   tab.click("Add an item")
   tab.click(role(:tab, "Order"))
-  expect rows(tab, "#item-table")[2] == "Item 1 41 0 – 41 0.000"
+  expect rows(tab, "#item-table")[2] == "Item 1 41 – 41 – – – 0 0.000 –"
 }
 
 test "there can be twenty items" {

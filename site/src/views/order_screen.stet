@@ -38,14 +38,14 @@ view Heading() {
 }
 
 view Tables() {
-  <div class="order-tables">
-    <section class="panel stack">
-      <h2>"Kits to pack"</h2><KitTable of={workspace.whole_order}/>
-    </section>
-    <section class="panel stack">
-      <h2>"Goods to buy"</h2><ItemTable of={workspace.whole_order}/>
-    </section>
-  </div>
+  <section class="panel stack">
+    <h2>"Kits to pack"</h2>
+    <KitTable of={workspace.whole_order} reserve={workspace.current.reserve}/>
+  </section>
+  <section class="panel stack">
+    <h2>"Goods to buy"</h2>
+    <ItemTable of={workspace.whole_order} reserve={workspace.current.reserve}/>
+  </section>
   <section class="panel stack">
     <hgroup>
       <h2>"Who gets what"</h2>

@@ -1,7 +1,7 @@
 import test_tabs { BrowserTab, css, open_blank_tab, open_tab, role }
 import ../rules/plan { Plan }
 import ../rules/samples {
-  bedding, dearest_plan, example_without_boots, home_kit, small_plan, tangled_plan,
+  bedding, dearest_plan, example_without_boots, home_kit, small_plan, stocked_example, tangled_plan,
 }
 import ../screens { Screen }
 import ./browsing { enter, open_with, rows, ticker }
@@ -24,13 +24,46 @@ test "the order shows its totals, its kits and its goods" {
     "41 of 41", "every listed need is met",
   ]
   expect rows(tab, "#kit-table") == [
-    "Home kit 41 62.000 2,542.000",
-    "Bedding 60 21.000 1,260.000",
-    "Child pack 90 8.500 765.000",
+    "Home kit 41 – 41 62.000 2,542.000",
+    "Bedding 60 – 60 21.000 1,260.000",
+    "Child pack 90 – 90 8.500 765.000",
   ]
-  expect rows(tab, "#item-table")
-    == ["Blanket 168 202 34 – 2,020.000", "Coat 90 90 – – 720.000", "Heater 41 41 – – 1,640.000"]
+  expect rows(tab, "#item-table") == [
+    "Blanket 168 34 – – – 202 × 1 202 2,020.000 –",
+    "Coat 90 – – – – 90 × 1 90 720.000 –",
+    "Heater 41 – – – – 41 × 1 41 1,640.000 –",
+  ]
   expect tab.texts(css(".alert b")) == ["The budget is enough."]
+}
+
+test "the tables give the reserve, the stock, the bales and what's left in store" {
+  tab = open_with(stocked_example())
+  expect tab.texts(css("#kit-table th")) == [
+    "Kit", "For households", "For the reserve", "Parcels in all", "JD each", "JD for households",
+  ]
+  expect rows(tab, "#kit-table") == [
+    "Small kit 563 29 592 127.500 71,782.500",
+    "Family kit 986 50 1,036 184.500 181,917.000",
+    "Large kit 312 16 328 275.500 85,956.000",
+    "Bed pack 846 43 889 33.000 27,918.000",
+    "Child pack 1,608 81 1,689 14.250 22,914.000",
+    "Fuel pack 639 32 671 7.500 4,792.500",
+  ]
+  expect tab.texts(css("#item-table th")) == [
+    "Item", "Needed", "Surplus", "Missing", "For the reserve",
+    "From stock", "Bales", "Pieces to buy", "JD in all", "Left in store",
+  ]
+  expect rows(tab, "#item-table") == [
+    "Thermal blanket 10,258 2,410 – 646 3,000 516 × 20 10,320 77,400.000 6",
+    "Mattress 4,629 – – 236 – 4,865 × 1 4,865 68,110.000 –",
+    "Child's coat 4,828 – – 245 – 5,073 × 1 5,073 55,803.000 –",
+    "Wool socks 16,794 3,246 – 1,020 – 176 × 120 21,120 26,400.000 60",
+    "Gas heater 1,861 – – 95 400 1,556 × 1 1,556 74,688.000 –",
+    "Gas refill 6,534 – – 333 – 6,867 × 1 6,867 48,069.000 –",
+    "Plastic sheet 1,861 – – 95 – 1,956 × 1 1,956 12,714.000 –",
+  ]
+  tab.click(role(:tab, "Kits"))
+  expect tab.texts(css(".kit footer .muted"))[..2] == ["592 to pack", "1,036 to pack"]
 }
 
 test "the dearest order is shown to the fils" {
@@ -45,7 +78,7 @@ test "a column of money sorts by its amounts" {
   tab = open_with(small_plan())
   (table, heading, cheapest_first) = each(
     ("#kit-table", "JD each", ["Child pack", "Bedding", "Home kit"]),
-    ("#kit-table", "JD in all", ["Child pack", "Bedding", "Home kit"]),
+    ("#kit-table", "JD for households", ["Child pack", "Bedding", "Home kit"]),
     ("#item-table", "JD in all", ["Coat", "Heater", "Blanket"]),
     ("#type-table", "JD each", ["1 adult", "2 adults", "2 adults, 3 children"]),
   )
@@ -67,7 +100,7 @@ test "a need that no kit meets is shown, and its households aren't counted as co
   tab = open_with(Plan { ..small_plan(), kits: [home_kit, bedding] })
   expect tab.texts(css(".figures dd"))[7..]
     == ["11 of 41", "90 items missing", "worth JD 720.000 at their listed prices"]
-  expect rows(tab, "#item-table")[1] == "Coat 90 0 – 90 0.000"
+  expect rows(tab, "#item-table")[1] == "Coat 90 – 90 – – – 0 0.000 –"
   expect tab.texts(css(".alert.danger > span")) == [
     "Coat isn't in any kit. That leaves 30 households short of 90 in all, which the cost doesn't include.",
   ]

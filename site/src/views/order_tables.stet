@@ -1,21 +1,33 @@
-// The kits to pack and the goods to buy, for the whole order or for one site.
+// The kits to pack and the goods to buy, for the whole order and its reserve.
 import fields
 import extra/data_table { column }
 import ../rules/money { Sum }
 import ../rules/order { Order }
-import ../rules/totals { item_lines, kit_lines }
+import ../rules/plan { Reserve }
+import ../rules/purchase { buy_lines, pack_lines }
 import ./marks { KitName }
 import ./words { amount, count_or_dash }
 
-data KitRow { id: Int, name: Text, count: Int, price: Sum, cost: Sum }
+data KitRow {
+  id: Int,
+  name: Text,
+  for_households: Int,
+  for_reserve: Int,
+  in_all: Int,
+  price: Sum,
+  cost: Sum,
+}
+
 KitRow is fields.Fields
 
-pub view KitTable(of: Order) {
-  live rows = kit_lines(of).map(line => {
+pub view KitTable(of: Order, reserve: Reserve) {
+  live rows = pack_lines(of, reserve).map(line => {
     KitRow {
       id: line.kit.id,
       name: line.kit.name,
-      count: line.count,
+      for_households: line.for_households,
+      for_reserve: line.for_reserve,
+      in_all: line.in_all(),
       price: line.price,
       cost: line.cost,
     }
@@ -23,9 +35,11 @@ pub view KitTable(of: Order) {
 
   live columns = [
     column("name", "Kit", cell_class: "card-top wrap"),
-    column("count", "Parcels"),
+    column("for_households", "For households"),
+    column("for_reserve", "For the reserve"),
+    column("in_all", "Parcels in all"),
     column("price", "JD each", numeric: true),
-    column("cost", "JD in all", numeric: true),
+    column("cost", "JD for households", numeric: true),
   ]
   live table = data_table.table(@rows, row => "{row.id}", @columns)
 
@@ -33,6 +47,7 @@ pub view KitTable(of: Order) {
     table={@table}
     label="Kits to pack"
     empty="No kit holds anything that's needed yet."
+    class="many-columns"
     id="kit-table"
   >
     view cell(row, field) {
@@ -40,7 +55,9 @@ pub view KitTable(of: Order) {
         "name" => if of.kits.first_where(kit => kit.id == row.id) is some(kit) {
           <KitName kit={kit}/>
         }
-        "count" => "{row.count.with_commas()}"
+        "for_households" => "{row.for_households.with_commas()}"
+        "for_reserve" => "{count_or_dash(row.for_reserve)}"
+        "in_all" => <b>{row.in_all.with_commas()}</b>
         "price" => "{amount(row.price)}"
         else => "{amount(row.cost)}"
       }
@@ -48,28 +65,50 @@ pub view KitTable(of: Order) {
   </data_table.Table>
 }
 
-data ItemRow { id: Int, name: Text, needed: Int, given: Int, spare: Int, missing: Int, cost: Sum }
+data ItemRow {
+  id: Int,
+  name: Text,
+  needed: Int,
+  spare: Int,
+  missing: Int,
+  for_reserve: Int,
+  from_stock: Int,
+  bales: Int,
+  bale: Int,
+  to_buy: Int,
+  price: Sum,
+  left_in_store: Int,
+}
 
 ItemRow is fields.Fields
 
-pub view ItemTable(of: Order) {
-  live rows = item_lines(of).map(line => ItemRow {
+pub view ItemTable(of: Order, reserve: Reserve) {
+  live rows = buy_lines(of, reserve).map(line => ItemRow {
     id: line.item.id,
     name: line.item.name,
     needed: line.needed,
-    given: line.given,
     spare: line.spare,
     missing: line.missing,
-    cost: line.cost,
+    for_reserve: line.for_reserve,
+    from_stock: line.from_stock,
+    bales: line.bought.bales,
+    bale: line.item.bale,
+    to_buy: line.bought.pieces,
+    price: line.bought.price,
+    left_in_store: line.left_in_store,
   })
 
   live columns = [
     column("name", "Item", cell_class: "card-top wrap"),
     column("needed", "Needed"),
-    column("given", "To buy"),
     column("spare", "Surplus"),
     column("missing", "Missing"),
-    column("cost", "JD in all", numeric: true),
+    column("for_reserve", "For the reserve"),
+    column("from_stock", "From stock"),
+    column("bales", "Bales"),
+    column("to_buy", "Pieces to buy"),
+    column("price", "JD in all", numeric: true),
+    column("left_in_store", "Left in store"),
   ]
   live table = data_table.table(@rows, row => "{row.id}", @columns)
 
@@ -77,16 +116,24 @@ pub view ItemTable(of: Order) {
     table={@table}
     label="Goods to buy"
     empty="No needs are listed yet."
+    class="many-columns"
     id="item-table"
   >
     view cell(row, field) {
       match field {
         "name" => "{row.name}"
         "needed" => "{row.needed.with_commas()}"
-        "given" => <b>{row.given.with_commas()}</b>
         "spare" => <span class.warning={row.spare > 0}>{count_or_dash(row.spare)}</span>
         "missing" => <span class.danger={row.missing > 0}>{count_or_dash(row.missing)}</span>
-        else => "{amount(row.cost)}"
+        "for_reserve" => "{count_or_dash(row.for_reserve)}"
+        "from_stock" => "{count_or_dash(row.from_stock)}"
+        "bales" => <span>
+          {count_or_dash(row.bales)}
+          if row.bales > 0 { <span class="muted">" × {row.bale.with_commas()}"</span> }
+        </span>
+        "to_buy" => <b>{row.to_buy.with_commas()}</b>
+        "price" => "{amount(row.price)}"
+        else => "{count_or_dash(row.left_in_store)}"
       }
     }
   </data_table.Table>
