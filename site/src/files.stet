@@ -92,7 +92,8 @@ pub fn download_plan() {
 }
 
 pub fn download_order() {
-  download_sheet(order_csv.write(workspace.whole_order, workspace.current.budget), "order.csv")
+  (reserve, budget) = (workspace.current.reserve, workspace.current.budget)
+  download_sheet(order_csv.write(workspace.whole_order, reserve, budget), "order.csv")
 }
 
 pub fn download_households() {

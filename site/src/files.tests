@@ -1,7 +1,11 @@
 import test_tabs { BrowserTab, css, open_tab, role, wait }
 import ./rules/example { example_plan }
+import ./rules/money { Dinars }
 import ./rules/plan { Plan }
-import ./rules/samples { bedding, example_without_boots, home_kit, saved_example, small_plan }
+import ./rules/samples {
+  bedding, example_before_stock, example_without_boots, home_kit, saved_example, small_plan,
+  stocked_example, with_supply,
+}
 import ./views/browsing { enter, open_with, ticker }
 
 with test_tabs
@@ -152,34 +156,105 @@ test "the order's spreadsheet has the goods, the packing, what's missing and the
   tab = open_with(Plan { ..small_plan(), kits: [home_kit, bedding], budget: 3000 })
   tab.click("Download the order")
   expect tab.downloads()[0].body.utf8_lossy().lines()[1..] == [
-    "Blanket,168,34,0,202,10.000,2020.000",
-    "Coat,90,0,90,0,8.000,0.000",
-    "Heater,41,0,0,41,40.000,1640.000",
-    "Packing: Home kit,,,,41,2.000,82.000",
-    "Packing: Bedding,,,,60,1.000,60.000",
-    "Total,,,,,,3802.000",
-    "Budget,,,,,,3000.000",
-    "Gap,,,,,,802.000",
-    "Missing goods at their listed prices,,,,,,720.000",
-    "Short with the missing goods,,,,,,1522.000",
+    "Blanket,168,34,0,202,0,202,0,1,202,202,0,10.000,2020.000",
+    "Coat,90,0,90,0,0,0,0,1,0,0,0,8.000,0.000",
+    "Heater,41,0,0,41,0,41,0,1,41,41,0,40.000,1640.000",
+    "Packing: Home kit,,,,41,0,41,,,,41,,2.000,82.000",
+    "Packing: Bedding,,,,60,0,60,,,,60,,1.000,60.000",
+    "Total to pay,,,,,,,,,,,,,3802.000",
+    "Budget,,,,,,,,,,,,,3000.000",
+    "Gap,,,,,,,,,,,,,802.000",
+    "Missing goods at their listed prices,,,,,,,,,,,,,720.000",
+    "Buying the missing goods would take,,,,,,,,,,,,,720.000",
+    "Short with the missing goods,,,,,,,,,,,,,1522.000",
   ]
+}
+
+// The downloads of earlier tabs come first.
+fn last_download(tab: BrowserTab) -> Text {
+  tab.downloads().last()?.text() else panic("nothing was downloaded")
+}
+
+fn downloaded_order(tab: BrowserTab) -> List<Text> {
+  tab.click(role(:tab, "Order"))
+  tab.click("Download the order")
+  last_download(tab).lines().map(line => "{line}")
+}
+
+fn last_column(lines: [Text]) -> Dinars {
+  lines.sum(line => Dinars.read(line.cut_last(',').1 else "") else panic("that isn't an amount"))
+}
+
+test "the order's spreadsheet has the reserve, the stock and the bales, and adds up" {
+  lines = downloaded_order(open_with(stocked_example()))
+  expect lines[0].ends_with(
+    "Item,Needed,Surplus,Missing,For households,For the reserve,To pack,"
+      + "From stock,Bale of,Bales,To buy,Left in store,JD each,JD in all"
+  )
+  expect [lines[1], lines[4], lines[5], lines[8]] == [
+    "Thermal blanket,10258,2410,0,12668,646,13314,3000,20,516,10320,6,7.500,77400.000",
+    "Wool socks,16794,3246,0,20040,1020,21060,0,120,176,21120,60,1.250,26400.000",
+    "Gas heater,1861,0,0,1861,95,1956,400,1,1556,1556,0,48.000,74688.000",
+    "Packing: Small kit,,,,563,29,592,,,,592,,3.000,1776.000",
+  ]
+  expect (last_column(lines[1..14]), last_column(lines[8..14])) == (373_843.75, 10_659.75)
+  expect lines[14..] == ["Total to pay,,,,,,,,,,,,,373843.750", "Budget,,,,,,,,,,,,,380000.000"]
+}
+
+test "stock, bales and the reserve outlast a reload, a saved copy and an import" {
+  expected = downloaded_order(open_with(stocked_example()))
+  tab = open_with(example_plan())
+  enter(tab, "Reserve, in percent", "5")
+  tab.click(role(:tab, "Needs"))
+  enter(tab, "Thermal blanket in stock", "3,000")
+  enter(tab, "Thermal blanket bale of", "20")
+  enter(tab, "Wool socks bale of", "120")
+  enter(tab, "Gas heater in stock", "400")
+  tab.reload()
+  expect downloaded_order(tab) == expected
+
+  tab.click("Save a copy")
+  tab.click("New")
+  tab.click("An empty plan")
+  tab.click("Replace")
+  choose(tab, ".masthead", last_download(tab))
+  tab.click("Replace")
+  expect downloaded_order(tab) == expected
+
+  tab.click(role(:tab, "Households"))
+  tab.click("Download CSV")
+  choose(tab, "main", last_download(tab))
+  tab.click("Replace")
+  expect downloaded_order(tab) == expected
+  expect ticker(tab) == ["JD 373,843.750", "Within budget", "All covered"]
 }
 
 fn rows_from_total(start: Plan) -> List<Text> {
   tab = open_with(start)
-  tab.click("Download the order")
-  lines = tab.downloads().last()?.text().lines().map(line => line.replace(",,,,,,", " ")) else []
+  lines = downloaded_order(tab).map(line => line.replace(",".repeat(13), " "))
   tab.close()
   lines[lines.find_where(line => line.starts_with("Total")) else 0..]
 }
 
 test "the order's spreadsheet gives the missing goods and a gap with them only when there are any" {
-  (total, missing) = ("Total 395280.000", "Missing goods at their listed prices 75573.000")
+  total = "Total to pay 395280.000"
+  missing = "Missing goods at their listed prices 75573.000"
+  buying = "Buying the missing goods would take 75573.000"
   expect rows_from_total(example_without_boots(400_000))
-    == [total, "Budget 400000.000", missing, "Short with the missing goods 70853.000"]
-  expect rows_from_total(example_without_boots(470_853)) == [total, "Budget 470853.000", missing]
-  expect rows_from_total(example_without_boots(none)) == [total, missing]
+    == [total, "Budget 400000.000", missing, buying, "Short with the missing goods 70853.000"]
+  expect rows_from_total(example_without_boots(470_853))
+    == [total, "Budget 470853.000", missing, buying]
+  expect rows_from_total(example_without_boots(none)) == [total, missing, buying]
   expect rows_from_total(example_plan()) == [total, "Budget 380000.000", "Gap 15280.000"]
+  expect rows_from_total(Plan { ..example_plan(), reserve: 5 })
+    == ["Total to pay 415423.750", "Budget 380000.000", "Gap 35423.750"]
+
+  boots = with_supply(example_without_boots(400_000), "Winter boots", stock: 7000, bale: 12)
+  expect rows_from_total(boots)[2..] == [
+    missing,
+    "Buying the missing goods would take 12636.000",
+    "Short with the missing goods 7916.000",
+  ]
 }
 
 test "a saved copy opens as it was" {
@@ -213,17 +288,18 @@ test "prices go to the fils, and outlast a reload and a saved copy" {
   tab.click(role(:tab, "Order"))
   tab.click("Download the order")
   lines = tab.downloads()[1].text().lines()
-  expect lines.has("Wool socks,16794,3246,0,20040,0.875,17535.000")
-  expect lines.has("Total,,,,,,387525.375")
+  expect lines.has("Wool socks,16794,3246,0,20040,0,20040,0,1,20040,20040,0,0.875,17535.000")
+  expect lines.has("Total to pay,,,,,,,,,,,,,387525.375")
 }
 
-test "a plan that was saved with two decimals costs the same, from a file or from the browser" {
+test "a plan that an earlier page saved costs the same, from a file or from the browser" {
+  saved = each(saved_example, example_before_stock)
   tab = open_with(small_plan())
   if each(true, false) {
-    choose(tab, ".masthead", saved_example)
+    choose(tab, ".masthead", saved)
     tab.click("Replace")
   } else {
-    tab.store(:local, "winter-kits", saved_example)
+    tab.store(:local, "winter-kits", saved)
     tab.reload()
   }
 

@@ -4,11 +4,11 @@ import storage
 import extra/undo
 import widgets/toasts
 import ./rules/example { example_plan }
+import ./rules/funding as verdicts
 import ./rules/order { order_for }
 import ./rules/plan { Plan }
 import ./rules/purchase { bill_for }
 import ./rules/refusal { Refusal }
-import ./rules/totals
 
 var history = undo.History<Plan>.new(max_steps: 200)
 
@@ -32,7 +32,7 @@ pub live can_redo = @history.can_redo()
 pub live whole_order = order_for(@current)
 pub live bill = bill_for(@whole_order, @current.reserve)
 pub live figures = @bill.totals
-pub live funding = totals.funding(@figures, @current.budget)
+pub live funding = verdicts.funding(@bill, @current.budget)
 
 // Makes a change as one step, or else tells the planner why it can't be made, and returns false.
 pub fn change(make_change: pure fn(edit Plan) fails Refusal) -> ignorable Bool {

@@ -1,13 +1,16 @@
 // Different people act on different figures, and someone is let down if those disagree. None of
 // this is built into the page.
 import ./allowance { is_met }
-import ./cost_sums { lines_add_up, order_cost }
+import ./cost_sums { lines_add_up }
+import ./funding { funding }
 import ./item_sums { cost_by_item, given_in_parcels, given_to, held, missing_in }
 import ./money { Budget }
 import ./order { Order, nobody_drops_off_a_list, order_for }
 import ./order_sums { entered_at, groups_hold_site, living_at }
-import ./plan { Plan, Site }
-import ./totals { ItemLine, funding, item_lines, kit_lines, totals_of }
+import ./plan { Plan, Reserve, Site }
+import ./purchase { bill_for }
+import ./purchase_sums { amount_due, due_for_missing }
+import ./totals { ItemLine, item_lines, kit_lines, totals_of }
 
 // The warehouse neither runs out of an item while it packs the kits, nor has any left over.
 pub proof fn goods_fill_the_kits(order: Order, goods: ItemLine) {
@@ -64,33 +67,30 @@ pub proof fn nothing_missing_means_all_covered(order: Order) {
 }
 
 // A planner takes "enough" to a donor, so it has to pay for every parcel and every missing item.
-pub proof fn enough_pays_for_every_need(order: Order, budget: Budget) {
-  claim if totals_of(order) returns totals and funding(totals, budget) returns verdict {
-    (verdict is :enough(_))
-      == (budget.units
-        >= order_cost(order)
-          + order.items.sum(item => item.price.units * missing_in(order.groups, item)))
+pub proof fn enough_pays_for_every_need(order: Order, reserve: Reserve, budget: Budget) {
+  claim if bill_for(order, reserve) returns bill and funding(bill, budget) returns verdict {
+    (verdict is :enough(_)) == (budget.units >= amount_due(order, reserve) + due_for_missing(order))
   }
 }
 
 // Whatever is missing, the order's own gap is just what the budget lacks for its parcels.
-pub proof fn own_gap_is_for_the_parcels(order: Order, budget: Budget) {
-  claim if totals_of(order) returns totals and funding(totals, budget) returns verdict {
+pub proof fn own_gap_is_for_the_parcels(order: Order, reserve: Reserve, budget: Budget) {
+  claim if bill_for(order, reserve) returns bill and funding(bill, budget) returns verdict {
     match verdict.own_gap() {
-      some(gap) => gap > 0 and budget.units + gap.units() == order_cost(order)
-      none => budget.units >= order_cost(order)
+      some(gap) => gap > 0 and budget.units + gap.units() == amount_due(order, reserve)
+      none => budget.units >= amount_due(order, reserve)
     }
   }
 
   prove every item in order.items { missing_in(order.groups, item) >= 0 }
 
-  if totals_of(order) returns totals {
-    prove totals.missing_cost >= 0
-    prove if totals.missing == 0 {
+  if bill_for(order, reserve) returns bill {
+    prove bill.for_missing >= 0
+    prove if bill.totals.missing == 0 {
       every item in order.items { missing_in(order.groups, item) == 0 }
     }
 
-    prove if totals.missing == 0 { totals.missing_cost == 0 }
+    prove if bill.totals.missing == 0 { bill.for_missing == 0 }
   }
 }
 

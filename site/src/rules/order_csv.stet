@@ -1,38 +1,33 @@
 // The order as a spreadsheet, for whoever buys the goods.
 import csv
+import ./funding { funding }
 import ./money { Budget, Sum, as_sum }
 import ./order { Order }
-import ./totals { funding, item_lines, kit_lines, totals_of }
+import ./plan { Reserve }
+import ./purchase { BuyLine, PackLine, bill_for, buy_lines, pack_lines }
 
-// The rows above "Total" add up to it. The budget, any gap, and the worth of what's missing follow.
-pub fn write(whole: Order, budget: Budget?) -> Text {
+const headings: List<Text> = [
+  "Item", "Needed", "Surplus", "Missing",
+  "For households", "For the reserve", "To pack",
+  "From stock", "Bale of", "Bales", "To buy", "Left in store",
+  "JD each", "JD in all",
+]
+
+// The rows above the total add up to it. The budget, any gap, and what's missing follow.
+pub fn write(whole: Order, reserve: Reserve, budget: Budget?) -> Text {
   var sheet = csv.Writer.for_people(',')
-  sheet.write_row(["Item", "Needed", "Surplus", "Missing", "To buy", "JD each", "JD in all"])
-  for line in item_lines(whole) {
-    counts = [line.needed, line.spare, line.missing, line.given].map(count => "{count}")
-    sheet.write_row([line.item.name] + counts + ["{line.item.price}", line.cost.text()])
-  }
+  sheet.write_row(headings)
+  for line in buy_lines(whole, reserve) { sheet.write_row(goods_row(line)) }
+  for line in pack_lines(whole, reserve) { sheet.write_row(packing_row(line)) }
 
-  for line in kit_lines(whole) {
-    (each, in_all) = (line.kit.packing, as_sum(line.kit.packing) * line.count)
-    sheet.write_row([
-      "Packing: {line.kit.name}",
-      "",
-      "",
-      "",
-      "{line.count}",
-      "{each}",
-      in_all.text(),
-    ])
-  }
-
-  totals = totals_of(whole)
-  verdict = funding(totals, budget)
-  sheet.write_row(sum_row("Total", totals.cost))
+  bill = bill_for(whole, reserve)
+  verdict = funding(bill, budget)
+  sheet.write_row(sum_row("Total to pay", bill.to_pay))
   if budget is some(amount) { sheet.write_row(sum_row("Budget", as_sum(amount))) }
   if verdict.own_gap() is some(gap) { sheet.write_row(sum_row("Gap", gap)) }
-  if totals.missing > 0 {
-    sheet.write_row(sum_row("Missing goods at their listed prices", totals.missing_cost))
+  if bill.totals.missing > 0 {
+    sheet.write_row(sum_row("Missing goods at their listed prices", bill.totals.missing_cost))
+    sheet.write_row(sum_row("Buying the missing goods would take", bill.for_missing))
   }
 
   if verdict is :short_with_missing(gap, _) {
@@ -42,4 +37,28 @@ pub fn write(whole: Order, budget: Budget?) -> Text {
   sheet.take_text()
 }
 
-fn sum_row(label: Str, amount: Sum) -> List<Text> { [label, "", "", "", "", "", amount.text()] }
+fn goods_row(line: BuyLine) -> List<Text> {
+  [line.item.name]
+    + cells([line.needed, line.spare, line.missing])
+    + cells([line.for_households, line.for_reserve, line.packed()])
+    + cells([line.from_stock, line.item.bale, line.bought.bales, line.bought.pieces])
+    + ["{line.left_in_store}", "{line.item.price}", line.bought.price.text()]
+}
+
+// A kit's numbers are parcels, and the packing of them all is bought.
+fn packing_row(line: PackLine) -> List<Text> {
+  each = line.kit.packing
+  ["Packing: {line.kit.name}", "", "", ""]
+    + cells([line.for_households, line.for_reserve, line.in_all()])
+    + ["", "", "", "{line.in_all()}"]
+    + ["", "{each}", (as_sum(each) * line.in_all()).text()]
+}
+
+fn cells(counts: [Int]) -> List<Text> { counts.map(count => "{count}") }
+
+fn sum_row(label: Str, amount: Sum) -> List<Text> {
+  var row = List<Text>.filled(headings.size, "")
+  row[0] = label
+  row[headings.size - 1] = amount.text()
+  row
+}

@@ -4,10 +4,9 @@ import ./kit_edits
 import ./order { order_for }
 import ./plan { Plan }
 import ./samples {
-  dearest_plan, example_without_boots, items, kits, small_plan, stocked_example, with_supply,
+  bill_of, dearest_plan, example_without_boots, items, kits, small_plan, stocked_example,
+  with_supply,
 }
-
-fn bill_of(plan: Plan) -> Bill { bill_for(order_for(plan), plan.reserve) }
 
 fn line_of(plan: Plan, name: Str) -> BuyLine {
   buy_lines(order_for(plan), plan.reserve).first_where(line => line.item.name == name)

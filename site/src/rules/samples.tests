@@ -4,7 +4,9 @@ import ./example { example_plan }
 import ./goods { Bale, Item, Kit, Quantity, Stock }
 import ./makeup { Makeup }
 import ./money { Budget }
+import ./order { order_for }
 import ./plan { Count, Plan, Site }
+import ./purchase { Bill, bill_for }
 
 pub const blanket = Item { id: 1, name: "Blanket", price: 10, per_person: 1 }
 pub const coat = Item { id: 2, name: "Coat", price: 8, per_child: 1 }
@@ -61,6 +63,8 @@ pub fn example_without_boots(budget: Budget?) -> Plan {
   boots = Item { id: 8, name: "Winter boots", price: 9, per_person: 1 }
   Plan { ..example_plan(), items: example_plan().items + [boots], budget }
 }
+
+pub fn bill_of(whole: Plan) -> Bill { bill_for(order_for(whole), whole.reserve) }
 
 pub fn with_supply(start: Plan, name: Str, stock: Stock = 0, bale: Bale = 1) -> Plan {
   supplied =

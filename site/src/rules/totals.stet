@@ -139,40 +139,3 @@ pub fn Totals.uncovered(self) -> Int { @households - @covered }
 
 // The cost of the goods that meet a need.
 pub fn Totals.needed_cost(self) -> Sum { @cost - @spare_cost - @packing_cost }
-
-// While any need is missing, the budget has to pay for those goods too. `left` and `own_gap` set it
-// against the order's cost alone.
-pub type Funding =
-  | no_budget
-  | enough(left: Sum)
-  | short(gap: Sum)
-  | short_with_missing(gap: Sum, own_gap: Sum?)
-
-pub fn funding(totals: Totals, budget: money.Budget?) -> Funding {
-  spec whole = totals.cost.units() + totals.missing_cost.units()
-  claim (result is :no_budget) == (budget is none)
-  claim if budget is some(amount) {
-    match result {
-      :no_budget => false
-      :enough(left) => amount.units >= whole and amount.units == totals.cost.units() + left.units()
-      :short(gap) => totals.missing == 0 and gap > 0 and amount.units + gap.units() == whole
-      :short_with_missing(gap, _) =>
-        totals.missing != 0 and gap > 0 and amount.units + gap.units() == whole
-    }
-  }
-
-  amount = as_sum(budget else return :no_budget)
-  gap = totals.cost + totals.missing_cost - amount
-  if gap <= 0 { return :enough(amount - totals.cost) }
-  if totals.missing == 0 { return :short(gap) }
-  :short_with_missing(gap, if totals.cost > amount { totals.cost - amount } else { none })
-}
-
-// How far the budget is from paying for the order's parcels.
-pub fn Funding.own_gap(self) -> Sum? {
-  match self {
-    :no_budget | :enough(_) => none
-    :short(gap) => gap
-    :short_with_missing(_, own_gap) => own_gap
-  }
-}

@@ -33,24 +33,6 @@ test "without child packs, the families aren't covered" {
     == (as_sum(340), as_sum(3320))
 }
 
-test "a budget is short if it lacks a single fils" {
-  totals = totals_of(order_for(small_plan()))
-  expect funding(totals, 4567) == :enough(as_sum(0))
-  expect funding(totals, 4566.999) == :short(as_sum(0.001))
-  expect funding(totals, 0) == :short(as_sum(4567))
-  expect funding(totals, none) == :no_budget
-}
-
-test "a budget has to pay for what's missing too, and the order keeps its own gap" {
-  totals = totals_of(order_for(Plan { ..small_plan(), kits: [home_kit, bedding] }))
-  expect (totals.cost, totals.missing_cost) == (as_sum(3802), as_sum(720))
-  expect funding(totals, 4522) == :enough(as_sum(720))
-  expect funding(totals, 4521.999) == :short_with_missing(as_sum(0.001), none)
-  expect funding(totals, 3802) == :short_with_missing(as_sum(720), none)
-  expect funding(totals, 3801.999) == :short_with_missing(as_sum(720.001), as_sum(0.001))
-  expect funding(totals, none) == :no_budget
-}
-
 test "the example is covered, and each of its searches finishes" {
   order = order_for(example_plan())
   expect order.groups.all(group => group.allowance.is_cheapest)

@@ -18,5 +18,5 @@ pub fn enter(tab: BrowserTab, field: Str, text: Str) {
   tab.press("enter")
 }
 
-// The cost, the state of the budget and who's covered, as every screen shows them.
-pub fn ticker(tab: BrowserTab) -> List<Text> { tab.texts(css(".ticker > *")) }
+// What's to pay, the state of the budget and who's covered, as every screen shows them.
+pub fn ticker(tab: BrowserTab) -> List<Text> { tab.texts(css(".ticker b, .ticker .status")) }

@@ -152,6 +152,26 @@ test "a budget that pays for the missing goods too is enough, though nobody is c
     == "The budget is enough. It pays for every parcel in this order, and for the missing goods."
 }
 
+test "stock brings the example within its budget, on every screen and list" {
+  tab = open_tab("/?screen=needs")
+  enter(tab, "Thermal blanket in stock", "3000")
+  expect tab.texts(css(".ticker > *")) == ["To pay JD 372,780.000", "Within budget", "All covered"]
+  tab.click(role(:tab, "Order"))
+  expect budget_lines(tab) == ["JD 7,220.000 left over"] and tab.is_visible("The budget is enough.")
+  tab.click(role(:tab, "Packing lists"))
+  expect tab.count(css(".sheet")) == 4 and tab.count(css(".note")) == 0
+}
+
+test "a reserve widens the gap, on every screen and list" {
+  tab = open_tab("/")
+  enter(tab, "Reserve, in percent", "5")
+  expect ticker(tab) == ["JD 415,423.750", "JD 35,423.750 short", "All covered"]
+  expect budget_lines(tab) == ["JD 35,423.750 short"]
+  tab.click(role(:tab, "Packing lists"))
+  expect tab.texts(css(".note"))[0]
+    == "The whole order is JD 35,423.750 over its budget. This list hasn't been reduced."
+}
+
 test "a budget that's typed with commas isn't misread" {
   tab = open_with(small_plan())
   enter(tab, "Budget", "4,000")

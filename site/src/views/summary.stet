@@ -63,7 +63,7 @@ view BudgetFigure() {
       :enough(left) => {
         <dd class="success">"{jd(left)} left over"</dd>
         if workspace.figures.missing > 0 {
-          <dd>"{jd(left - workspace.figures.missing_cost)} once the missing goods are bought"</dd>
+          <dd>"{jd(left - workspace.bill.for_missing)} once the missing goods are bought"</dd>
         }
       }
       :short(gap) => <dd class="danger">"{jd(gap)} short"</dd>

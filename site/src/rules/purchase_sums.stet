@@ -1,0 +1,39 @@
+// What an order and its reserve take, from the households' parcels. Money is in fils. None of this
+// is built into the page.
+import ./goods { Item, Kit }
+import ./item_sums { given_to, held, missing_in }
+import ./order { Order }
+import ./order_sums { parcels_in }
+
+// That percent of all the households' parcels of a kit, rounded up.
+pub spec fn kept_back(order: Order, reserve: Int, kit: Kit) -> Int {
+  (parcels_in(order.groups, kit) * reserve + 99) / 100
+}
+
+pub spec fn pieces_kept_back(order: Order, reserve: Int, item: Item) -> Int {
+  order.kits.sum(kit => kept_back(order, reserve, kit) * held(kit, item))
+}
+
+pub spec fn pieces_packed(order: Order, reserve: Int, item: Item) -> Int {
+  given_to(order.groups, item) + pieces_kept_back(order, reserve, item)
+}
+
+// The price of the whole bales that bring an item's stock up to this many pieces.
+pub spec fn price_to_have(item: Item, wanted: Int) -> Int {
+  item.price.units * ((max(0, wanted - item.stock) + item.bale - 1) / item.bale * item.bale)
+}
+
+pub spec fn all_packing(order: Order, reserve: Int) -> Int {
+  order.kits.sum(kit => {
+    kit.packing.units * (parcels_in(order.groups, kit) + kept_back(order, reserve, kit))
+  })
+}
+
+pub spec fn amount_due(order: Order, reserve: Int) -> Int {
+  order.items.sum(item => price_to_have(item, pieces_packed(order, reserve, item)))
+    + all_packing(order, reserve)
+}
+
+pub spec fn due_for_missing(order: Order) -> Int {
+  order.items.sum(item => price_to_have(item, missing_in(order.groups, item)))
+}
