@@ -11,6 +11,8 @@
   --warm: light-dark(#c2612f, #e8935f);
   --needed: light-dark(#24708c, #4ba0bf);
   --spare: #e3a62f;
+  --reserve: light-dark(#5f9e6e, #6fb580);
+  --rounding: light-dark(#7d5fa8, #a88bd4);
   --packing: light-dark(#aba291, #7d776c);
   --missing: light-dark(#c5372b, #f0766a);
 

@@ -101,3 +101,18 @@ pub fn bill_for(order: Order, reserve: Reserve) -> Bill {
     for_missing: items.sum(line => line.for_missing.price),
   }
 }
+
+// What's paid for goods, before the rounding up to bales. Stock goes to the households' needs
+// first, then to their surplus, and then to the reserve.
+pub data Spending { needed: Sum, spare: Sum, reserve: Sum }
+
+pub fn spending_on(lines: [BuyLine]) -> Spending {
+  needed = beyond_stock(lines, line => line.for_households - line.spare)
+  households = beyond_stock(lines, line => line.for_households)
+  in_all = beyond_stock(lines, line => line.packed())
+  Spending { needed, spare: households - needed, reserve: in_all - households }
+}
+
+fn beyond_stock(lines: [BuyLine], pieces: pure fn(BuyLine) -> Int) -> Sum {
+  lines.sum(line => as_sum(line.item.price) * max(0, pieces(line) - line.item.stock))
+}

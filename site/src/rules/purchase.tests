@@ -70,6 +70,24 @@ test "missing goods aren't bought, and buying them would take whole bales and no
   expect (bill_of(plan).to_pay, bill_of(plan).for_missing) == (as_sum(395_280), as_sum(12_636))
 }
 
+fn spending(plan: Plan) -> List<Text> {
+  spent = spending_on(buy_lines(order_for(plan), plan.reserve))
+  [spent.needed.text(), spent.spare.text(), spent.reserve.text()]
+}
+
+test "without stock, the needed goods and the surplus are paid for in full" {
+  expect spending(small_plan()) == ["4040.000", "340.000", "0.000"]
+  expect spending(Plan { ..small_plan(), kits: kits[..2] }) == ["3320.000", "340.000", "0.000"]
+}
+
+// 168 blankets are needed, 34 are surplus, and the reserve has 22, with 9 coats and 5 heaters.
+test "stock goes to the needs, then to the surplus, and then to the reserve" {
+  plan = Plan { ..small_plan(), reserve: 10 }
+  expect spending(with_supply(plan, "Blanket", stock: 100)) == ["3040.000", "340.000", "492.000"]
+  expect spending(with_supply(plan, "Blanket", stock: 200)) == ["2360.000", "20.000", "492.000"]
+  expect spending(with_supply(plan, "Blanket", stock: 220)) == ["2360.000", "0.000", "312.000"]
+}
+
 test "the dearest order with the largest reserve, stock and bales is still exact" {
   var plan = Plan { ..dearest_plan(), reserve: 50 }
   for item in dearest_plan().items {
@@ -141,4 +159,8 @@ test "the goods to buy are what a storekeeper would send for" (
 
   expect (bill.to_pay, bill.for_missing) == (paid, for_missing)
   expect bill.totals.cost + bill.reserve_cost - bill.stock_used + bill.rounding == paid
+
+  spent = spending_on(buy_lines(order, reserve))
+  parts = [spent.needed, spent.spare, spent.reserve, bill.rounding, bill.packing]
+  expect parts.all(part => part >= 0) and parts.sum(part => part) == paid
 }

@@ -136,6 +136,3 @@ pub fn totals_of(order: Order) -> Totals {
 }
 
 pub fn Totals.uncovered(self) -> Int { @households - @covered }
-
-// The cost of the goods that meet a need.
-pub fn Totals.needed_cost(self) -> Sum { @cost - @spare_cost - @packing_cost }

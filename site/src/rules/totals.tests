@@ -20,8 +20,6 @@ test "the small plan's totals" {
     packing_cost: as_sum(187),
     cut_short: 0,
   }
-
-  expect totals.needed_cost() == as_sum(4040)
 }
 
 test "without child packs, the families aren't covered" {
@@ -29,8 +27,7 @@ test "without child packs, the families aren't covered" {
   expect item_lines(order).map(line => (line.needed, line.given, line.spare, line.missing))
     == [(168, 202, 34, 0), (90, 0, 0, 90), (41, 41, 0, 0)]
   expect (totals_of(order).covered, totals_of(order).missing) == (11, 90)
-  expect (totals_of(order).spare_cost, totals_of(order).needed_cost())
-    == (as_sum(340), as_sum(3320))
+  expect totals_of(order).spare_cost == as_sum(340)
 }
 
 test "the example is covered, and each of its searches finishes" {

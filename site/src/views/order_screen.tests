@@ -96,6 +96,22 @@ test "the bar draws each part of the cost against the budget" {
   expect tab.attribute(css(".beyond-budget"), "style") == "left: 100%;"
 }
 
+test "the bar draws what's to pay, and leaves out the stock" {
+  tab = open_with(stocked_example())
+  expect tab.texts(css(".legend li")) == [
+    "Needed goods to buy JD 321,304.000",
+    "Surplus to buy JD 22,132.500",
+    "Reserve goods to buy JD 19,627.500",
+    "Rounding up to bales JD 120.000",
+    "Packing JD 10,659.750",
+  ]
+  expect tab.attribute(css(".part.needed"), "style") == "width: 84.55%;"
+  expect tab.attribute(css(".part.reserve"), "style") == "width: 5.17%;"
+  expect tab.attribute(css(".beyond-budget"), "style") == "left: 100%;"
+  enter(tab, "Budget", "186,921.875")
+  expect tab.attribute(css(".beyond-budget"), "style") == "left: 50%;"
+}
+
 test "a need that no kit meets is shown, and its households aren't counted as covered" {
   tab = open_with(Plan { ..small_plan(), kits: [home_kit, bedding] })
   expect tab.texts(css(".figures dd"))[7..]

@@ -47,6 +47,8 @@
 .part { transition: width 0.25s; }
 .needed { background: var(--needed); }
 .spare { background: var(--spare); }
+.reserve { background: var(--reserve); }
+.rounding { background: var(--rounding); }
 .packing { background: var(--packing); }
 
 .beyond-budget {

@@ -3,6 +3,7 @@ import icons { Icon }
 import ../language
 import ../rules/money { Sum, as_sum }
 import ../rules/numbers { is_blank, read_budget }
+import ../rules/purchase { buy_lines, spending_on }
 import ../rules/totals { item_lines }
 import ../screens
 import ../workspace
@@ -82,15 +83,22 @@ fn set_budget(typed: Str) {
   })
 }
 
-// The bar's whole width is the cost or the budget, whichever is more.
+// The parts add up to what's to pay. The bar's whole width is that or the budget, whichever is more.
 view CostBar() {
-  live figures = workspace.figures
-  live parts: List<(Literal, Text, Sum)> = [
-    ("needed", "Needed goods", @figures.needed_cost()),
-    ("spare", "Surplus", @figures.spare_cost),
-    ("packing", "Packing", @figures.packing_cost),
+  live bill = workspace.bill
+  live spent = spending_on(buy_lines(workspace.whole_order, workspace.current.reserve))
+
+  // Goods from stock aren't in the bar, so its surplus may be less than the order's.
+  live to_buy = if @bill.stock_used > 0 { " to buy" } else { "" }
+  live all_parts: List<(Literal, Text, Sum)> = [
+    ("needed", "Needed goods{@to_buy}", @spent.needed),
+    ("spare", "Surplus{@to_buy}", @spent.spare),
+    ("reserve", "Reserve goods{@to_buy}", @spent.reserve),
+    ("rounding", "Rounding up to bales", @bill.rounding),
+    ("packing", "Packing", @bill.packing),
   ]
-  live scale = max(1, max(@figures.cost, as_sum(workspace.current.budget else 0)))
+  live parts = @all_parts.filter(((part, _, cost)) => cost > 0 or part is not "reserve" | "rounding")
+  live scale = max(1, max(@bill.to_pay, as_sum(workspace.current.budget else 0)))
 
   <div class="cost-bar" aria-hidden="true">
     for (part, _, cost) in @parts key part {
