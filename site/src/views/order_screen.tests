@@ -1,7 +1,9 @@
 import test_tabs { BrowserTab, css, open_blank_tab, open_tab, role }
+import ../rules/goods { Stock }
 import ../rules/plan { Plan }
 import ../rules/samples {
   bedding, dearest_plan, example_without_boots, home_kit, small_plan, stocked_example, tangled_plan,
+  with_supply,
 }
 import ../screens { Screen }
 import ./browsing { enter, open_with, rows, ticker }
@@ -118,7 +120,7 @@ test "a need that no kit meets is shown, and its households aren't counted as co
     == ["11 of 41", "90 items missing", "worth JD 720.000 at their listed prices"]
   expect rows(tab, "#item-table")[1] == "Coat 90 – 90 – – – 0 0.000 –"
   expect tab.texts(css(".alert.danger > span")) == [
-    "Coat isn't in any kit. That leaves 30 households short of 90 in all, which the cost doesn't include.",
+    "Coat isn't in any kit. That leaves 30 households short of 90 in all, which the cost doesn't include. Buying them would take 90 pieces, for JD 720.000.",
   ]
 }
 
@@ -166,6 +168,37 @@ test "a budget that pays for the missing goods too is enough, though nobody is c
     == ["JD 75,573.000 left over", "JD 0.000 once the missing goods are bought"]
   expect tab.texts(css(".alert > span"))[0]
     == "The budget is enough. It pays for every parcel in this order, and for the missing goods."
+      + " Buying the missing goods would add JD 75,573.000 to what's to pay."
+}
+
+fn with_boots_in_stock(stock: Stock) -> BrowserTab {
+  open_with(with_supply(example_without_boots(400_000), "Winter boots", stock: stock, bale: 12))
+}
+
+test "the verdict counts only the bales that the missing goods would take, after their stock" {
+  tab = with_boots_in_stock(7000)
+  expect ticker(tab) == [
+    "JD 395,280.000",
+    "JD 7,916.000 short with the missing goods",
+    "1,861 households not covered",
+  ]
+  expect tab.texts(css(".figures dd"))[7..]
+    == ["8,397 items missing", "worth JD 75,573.000 at their listed prices"]
+  expect tab.has_text(css(".alert.warning"), "would add JD 12,636.000 to what's to pay.")
+  expect tab.has_text(
+    css(".alert.danger"),
+    "Buying them would take 117 bales of 12, for JD 12,636.000, after the 7,000 in stock.",
+  )
+  expect rows(tab, "#item-table")[7] == "Winter boots 8,397 – 8,397 – – – 0 0.000 7,000"
+  enter(tab, "Budget", "410,000")
+  expect budget_lines(tab)
+    == ["JD 14,720.000 left over", "JD 2,084.000 once the missing goods are bought"]
+}
+
+test "stock that's in no kit covers nobody, though the budget needn't buy it" {
+  tab = with_boots_in_stock(9000)
+  expect ticker(tab) == ["JD 395,280.000", "Within budget", "1,861 households not covered"]
+  expect tab.has_text(css(".alert.danger"), "enough in stock, so none would have to be bought.")
 }
 
 test "stock brings the example within its budget, on every screen and list" {

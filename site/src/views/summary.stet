@@ -3,8 +3,7 @@ import icons { Icon }
 import ../language
 import ../rules/money { Sum, as_sum }
 import ../rules/numbers { is_blank, read_budget }
-import ../rules/purchase { buy_lines, spending_on }
-import ../rules/totals { item_lines }
+import ../rules/purchase { BuyLine, buy_lines, spending_on }
 import ../screens
 import ../workspace
 import ./steps_to_pay { StepsToPay }
@@ -141,23 +140,42 @@ view BudgetNotice() {
           " Nobody's allowance has been reduced to fit it."
         }
       }
+      if workspace.figures.missing > 0 {
+        " Buying the missing goods would add {jd(workspace.bill.for_missing)} to what's to pay."
+      }
     </span>
     <ToKits label="Try other kits"/>
   </p>
 }
 
 view UncoveredNeeds() {
-  for line in item_lines(workspace.whole_order) if line.missing > 0 key line.item.id {
+  live lines = buy_lines(workspace.whole_order, workspace.current.reserve)
+
+  for line in @lines if line.missing > 0 key line.item.id {
     without = workspace.whole_order.short_of(line.item)
     <p class="alert danger">
       <Icon name={icons.triangle_alert}/>
       <span>
         <b>"{line.item.name} isn't in any kit."</b>
-        " That leaves {households(without)} short of {line.missing.with_commas()} in all, which the cost doesn't include."
+        " That leaves {households(without)} short of {line.missing.with_commas()} in all, which the cost doesn't include. "
+        {what_buying_takes(line)}
       </span>
       <ToKits label="Add it to a kit"/>
     </p>
   }
+}
+
+fn what_buying_takes(line: BuyLine) -> Text {
+  (item, purchase) = (line.item, line.for_missing)
+  if purchase.bales == 0 { return "There are enough in stock, so none would have to be bought." }
+  quantity = if item.bale == 1 {
+    counted(purchase.pieces, "piece", "pieces")
+  } else {
+    "{counted(purchase.bales, "bale", "bales")} of {item.bale.with_commas()}"
+  }
+
+  stock = if item.stock > 0 { ", after the {item.stock.with_commas()} in stock" } else { "" }
+  "Buying them would take {quantity}, for {jd(purchase.price)}{stock}."
 }
 
 view ToKits(label: Str) {
