@@ -269,6 +269,7 @@ fn with_longest_names(filler: Str) -> Plan {
     items: short.items.map(item => Item { ..item, name: "{name}{item.id}" }),
     kits: kits[..2],
     sites: short.sites.map(site => Site { ..site, name: "{name}{site.id}" }),
+    reserve: 5,
     earlier_kits: kits,
   }
 }

@@ -22,6 +22,8 @@ import zlib
 # Sizes of paper, in inches.
 A4, A4_ACROSS, A5, LETTER = (8.27, 11.69), (11.69, 8.27), (5.83, 8.27), (8.5, 11)
 
+RESERVE = "Reserve, not for any site"
+
 
 class Chromium:
     """One tab of a headless Chromium, driven through the pipes of its DevTools protocol."""
@@ -210,8 +212,21 @@ def check_every_sheet_is_named(tab, address, plan, papers):
         assert all(found.count(name) > 1 for name in names[:2]), found
 
 
+def check_reserve(tab, address, plan):
+    """Returns the list that each sheet names, once the plan has a reserve."""
+    names = [each["name"] for each in plan["sites"]] + [RESERVE]
+    open_lists(tab, address, {**plan, "reserve": 5})
+    press_print(tab, f"Print {len(names)} lists")
+    found = sites_by_sheet(tab, names, A4)
+    assert [name for name, _ in itertools.groupby(found)] == names, found
+    return found
+
+
 def check_names(tab, address):
     example = check_example(tab, address)
+    found = check_reserve(tab, address, example)
+    assert found[4:] == [RESERVE], found
+
     camps = [site(1, "Zaatari camp", 12, count=3), site(2, "Azraq camp", 12, count=3)]
     crowded = {**example, "sites": camps + example["sites"][2:]}
 
@@ -225,6 +240,8 @@ def check_names(tab, address):
     sites = [site(id, f"{'W' * 119}{letter}", 1) for id, letter in enumerate("AB")]
     longest = {**PLAN, "title": "W" * 120, "items": items, "kits": kits, "sites": sites}
     check_every_sheet_is_named(tab, address, longest, [A4, A4_ACROSS, A5])
+    found = check_reserve(tab, address, {**longest, "stet_version": 3})
+    assert found.count(RESERVE) > 1, found
 
 
 def check_starts(tab, address):

@@ -10,6 +10,8 @@ header {
   border-bottom: 3px solid var(--foreground);
 }
 
+.for-no-site header { padding: 0.6rem 0.9rem; border: 3px dashed var(--foreground); }
+
 h2 { font-size: 1.8rem; }
 h3 { margin-top: 0.4rem; break-after: avoid; }
 .size { display: grid; margin-left: auto; text-align: right; }

@@ -1,13 +1,15 @@
-// One site's sheet, for the warehouse and for the people who hand the parcels out.
+// One site's sheet, for the warehouse and for the people who hand the parcels out, and the
+// reserve's.
 import fields
 import extra/data_table { column }
-import ../rules/goods { Item }
+import ../rules/goods { Item, Kit }
 import ../rules/order { Order }
-import ../rules/plan { Site }
+import ../rules/plan { Reserve, Site }
+import ../rules/purchase { buy_lines, pack_lines }
 import ../rules/totals { item_lines, kit_lines, totals_of }
 import ../workspace
 import ./marks { KitName, ParcelList }
-import ./words { counted, households, jd }
+import ./words { counted, households, jd, parcels }
 
 pub view PackingList(site: Site, part: Order) {
   live figures = totals_of(part)
@@ -18,17 +20,13 @@ pub view PackingList(site: Site, part: Order) {
     <header>
       <hgroup><h2>{site.name}</h2><p>"Packing list · {workspace.current.title}"</p></hgroup>
       <p class="size">
-        <b>{counted(@figures.parcels, "parcel", "parcels")}</b>
+        <b>{parcels(@figures.parcels)}</b>
         <span>
           "{households(@figures.households)}, {counted(@figures.people, "person", "people")}"
         </span>
       </p>
     </header>
-    if workspace.funding.own_gap() is some(gap) {
-      <p class="note">
-        "The whole order is {jd(gap)} over its budget. This list hasn't been reduced."
-      </p>
-    }
+    <BudgetNote/>
     if @figures.missing > 0 {
       <p class="note danger">
         <b>"Not covered: {households(@figures.uncovered())}."</b>
@@ -36,7 +34,7 @@ pub view PackingList(site: Site, part: Order) {
       </p>
     }
     <h3>"Load"</h3>
-    <LoadTable part={part}/>
+    <LoadTable lines={kit_lines(part).map(line => (line.kit, line.count))} items={part.items}/>
     <p class="in-all">
       "In all: " <Quantities of={@lines.map(line => (line.given, line.item))}/> "."
     </p>
@@ -44,6 +42,38 @@ pub view PackingList(site: Site, part: Order) {
     <HandoutTable part={part}/>
     <footer><span>"Packed by"</span><span>"Received by"</span><span>"Date"</span></footer>
   </article>
+}
+
+// A site can have any name, even "Reserve", so this list is also laid out differently.
+pub view ReserveList(whole: Order, reserve: Reserve) {
+  live kits = pack_lines(whole, reserve).map(line => (line.kit, line.for_reserve))
+  live goods = buy_lines(whole, reserve).map(line => (line.for_reserve, line.item))
+
+  <article class="sheet stack for-no-site" aria-label="Reserve list">
+    <div class="running-head" aria-hidden="true"><p>"Reserve, not for any site"</p></div>
+    <header>
+      <hgroup>
+        <h2>"Reserve, not for any site"</h2><p>"Keep in store · {workspace.current.title}"</p>
+      </hgroup>
+      <p class="size">
+        <b>{parcels(@kits.sum(((_, count)) => count))}</b>
+        <span>"{reserve}% of each kit, for late arrivals"</span>
+      </p>
+    </header>
+    <BudgetNote/>
+    <h3>"Keep back"</h3>
+    <LoadTable lines={@kits} items={whole.items} label="Parcels to keep back" done="Packed"/>
+    <p class="in-all">"In all: " <Quantities of={@goods}/> "."</p>
+    <footer><span>"Packed by"</span><span>"Stored by"</span><span>"Date"</span></footer>
+  </article>
+}
+
+view BudgetNote() {
+  if workspace.funding.own_gap() is some(gap) {
+    <p class="note">
+      "The whole order is {jd(gap)} over its budget. This list hasn't been reduced."
+    </p>
+  }
 }
 
 // A line never breaks between a number and its item.
@@ -64,29 +94,29 @@ view Quantities(of: [(Int, Item)]) {
 data Row { at: Size }
 Row is fields.Fields
 
-view LoadTable(part: Order) {
-  live lines = kit_lines(part)
+// `lines` has each kit with its number of parcels, and `done` heads the boxes to tick.
+view LoadTable(
+  lines: [(Kit, Int)],
+  items: [Item],
+  label: Str = "Parcels to load",
+  done: Str = "Loaded",
+) {
   live columns = [
     column("kit", "Kit", cell_class: "wrap", has_data: false),
     column("count", "Parcels", numeric: true, has_data: false),
     column("contents", "Each holds", cell_class: "wrap", has_data: false),
-    column("tick", "Loaded", has_data: false),
+    column("tick", done, has_data: false),
   ]
   live table =
-    data_table.table(List.filled_by(@lines.size, at => Row { at }), row => "{row.at}", @columns)
+    data_table.table(List.filled_by(lines.size, at => Row { at }), row => "{row.at}", @columns)
 
-  <data_table.Table
-    table={@table}
-    label="Parcels to load"
-    empty="There's nothing to load."
-    class="load"
-  >
+  <data_table.Table table={@table} label={label} empty="There's nothing to load." class="load">
     view cell(row, field) {
-      line = @lines.get(row.at) else return
+      (kit, count) = lines.get(row.at) else return
       match field {
-        "kit" => <KitName kit={line.kit}/>
-        "count" => <b>{line.count.with_commas()}</b>
-        "contents" => <Quantities of={part.items.map(item => (Int(line.kit.holds(item)), item))}/>
+        "kit" => <KitName kit={kit}/>
+        "count" => <b>{count.with_commas()}</b>
+        "contents" => <Quantities of={items.map(item => (Int(kit.holds(item)), item))}/>
         else => <span class="tick"></span>
       }
     }

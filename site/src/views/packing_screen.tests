@@ -1,8 +1,9 @@
 import test_tabs { css, role }
+import ../rules/example { example_plan }
 import ../rules/goods { Item, Kit }
 import ../rules/makeup { all_makeups }
 import ../rules/plan { Count, Plan, Site }
-import ../rules/samples { bedding, child_pack, home_kit, north, small_plan }
+import ../rules/samples { bedding, child_pack, home_kit, north, small_plan, stocked_example }
 import ./browsing { open_with, rows }
 
 with test_tabs
@@ -20,6 +21,35 @@ test "a site's list has its own parcels, goods and households" {
     "2 adults, 3 children 20 1 × Home kit + 2 × Bedding + 3 × Child pack",
   ]
   expect tab.count(css(".note")) == 0 and tab.is_visible("Print 1 list")
+}
+
+test "the reserve's list comes last, with its parcels and what they hold" {
+  tab = open_with(Plan { ..small_plan(), reserve: 10 }, screen: :packing)
+  expect tab.texts(css(".sheet h2")) == ["North", "South", "Reserve, not for any site"]
+  expect tab.texts(css(".for-no-site .size > *"))
+    == ["20 parcels", "10% of each kit, for late arrivals"]
+  expect rows(tab, ".for-no-site")
+    == ["Home kit 5 2 × Blanket, 1 × Heater", "Bedding 6 2 × Blanket", "Child pack 9 1 × Coat"]
+  expect tab.is_visible("In all: 22 × Blanket, 9 × Coat, 5 × Heater.")
+  expect tab.texts(css(".note")) == List.filled(
+    3,
+    "The whole order is JD 79.500 over its budget. This list hasn't been reduced.",
+  )
+  expect tab.is_visible("Print 3 lists")
+  tab.type("Site", "South")
+  expect tab.texts(css(".sheet h2")) == ["South"] and tab.is_visible("Print 1 list")
+}
+
+test "stock, bales and the reserve change nothing on a site's list" {
+  before = open_with(Plan { ..example_plan(), budget: none }, screen: :packing).texts(css(".sheet"))
+  tab = open_with(stocked_example(), screen: :packing)
+  expect before.size == 4 and tab.texts(css(".sheet:not(.for-no-site)")) == before
+  expect tab.texts(css(".for-no-site .size b")) == ["251 parcels"]
+}
+
+test "a reserve of no parcels has no list" {
+  tab = open_with(Plan { ..small_plan(), kits: [], reserve: 50 }, screen: :packing)
+  expect tab.texts(css(".sheet h2")) == ["North", "South"] and tab.is_visible("Print 2 lists")
 }
 
 test "a short budget is noted on each list, and takes nothing off it" {

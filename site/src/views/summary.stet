@@ -82,7 +82,8 @@ fn set_budget(typed: Str) {
   })
 }
 
-// The parts add up to what's to pay. The bar's whole width is that or the budget, whichever is more.
+// The parts add up to what's to pay. The bar's whole width is that or the budget, whichever is
+// more.
 view CostBar() {
   live bill = workspace.bill
   live spent = spending_on(buy_lines(workspace.whole_order, workspace.current.reserve))
@@ -96,7 +97,8 @@ view CostBar() {
     ("rounding", "Rounding up to bales", @bill.rounding),
     ("packing", "Packing", @bill.packing),
   ]
-  live parts = @all_parts.filter(((part, _, cost)) => cost > 0 or part is not "reserve" | "rounding")
+  live parts =
+    @all_parts.filter(((part, _, cost)) => cost > 0 or part is not "reserve" | "rounding")
   live scale = max(1, max(@bill.to_pay, as_sum(workspace.current.budget else 0)))
 
   <div class="cost-bar" aria-hidden="true">
@@ -167,7 +169,10 @@ view UncoveredNeeds() {
 
 fn what_buying_takes(line: BuyLine) -> Text {
   (item, purchase) = (line.item, line.for_missing)
-  if purchase.bales == 0 { return "There are enough in stock, so none would have to be bought." }
+  if purchase.bales == 0 {
+    return "There are enough in stock, so none would have to be bought."
+  }
+
   quantity = if item.bale == 1 {
     counted(purchase.pieces, "piece", "pieces")
   } else {
