@@ -1,12 +1,13 @@
 // Changes to the kits, and the order as it would be without them. Both orders use today's
-// households, needs and prices, so the difference between them comes from the kits alone.
+// households, needs, prices, stock and reserve, so the difference between them comes from the kits
+// alone.
 import ./rules/order { order_for }
 import ./rules/plan { Plan }
+import ./rules/purchase { Bill, bill_for }
 import ./rules/refusal { Refusal }
-import ./rules/totals { Totals, totals_of }
 import ./workspace
 
-data Step { before: Totals, after: Plan }
+data Step { before: Bill, after: Plan }
 
 var last_step: Step? = none
 
@@ -14,10 +15,10 @@ pub live earlier_kits = workspace.current.kits_before()
 
 live earlier_plan = Plan { ..workspace.current, kits: @earlier_kits }
 pub live earlier_order = order_for(@earlier_plan)
-pub live earlier_figures = totals_of(@earlier_order)
+pub live earlier_bill = bill_for(@earlier_order, @earlier_plan.reserve)
 
-// The totals before the latest change to a kit, unless anything else has changed since.
-pub live before_last_step: Totals? = if @last_step is some(step)
+// The bill before the latest change to a kit, unless anything else has changed since.
+pub live before_last_step: Bill? = if @last_step is some(step)
     and step.after == workspace.current {
   step.before
 } else {
@@ -28,11 +29,11 @@ pub live before_last_step: Totals? = if @last_step is some(step)
 // are unchanged there's only one, and the earlier order needn't be worked out.
 pub live is_cut_short = workspace.figures.cut_short > 0
   or (workspace.current.earlier_kits is not none
-    and (@earlier_figures.cut_short > 0 or (@before_last_step?.cut_short else 0) > 0))
+    and (@earlier_bill.totals.cut_short > 0 or (@before_last_step?.totals.cut_short else 0) > 0))
 
 // As `workspace.change`, but the first change also remembers the kits as they were.
 pub fn change(make_change: pure fn(edit Plan) fails Refusal) -> ignorable Bool {
-  before = copy workspace.figures
+  before = copy workspace.bill
   is_made = workspace.change(draft => {
     earlier = draft.kits_before()
     make_change(edit draft)

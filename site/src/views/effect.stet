@@ -1,4 +1,4 @@
-// What the changes to the kits have done to the cost, the surplus and who's covered.
+// What the changes to the kits have done to what's to pay, the cost, the surplus and who's covered.
 import ../kit_trial
 import ../rules/comparison { differences, reassigned }
 import ../rules/money { Sum }
@@ -38,11 +38,16 @@ pub view Effect() {
 }
 
 view BeforeAndAfter() {
-  live before = kit_trial.earlier_figures
+  live before = kit_trial.earlier_bill.totals
   live now = workspace.figures
   live moved = reassigned(kit_trial.earlier_order, workspace.whole_order)
 
   <dl class="effects">
+    <MoneyShift
+      label="To pay, in JD"
+      before={kit_trial.earlier_bill.to_pay}
+      now={workspace.bill.to_pay}
+    />
     <MoneyShift label="Cost, in JD" before={@before.cost} now={@now.cost}/>
     <CountShift label="Surplus items" before={@before.spare} now={@now.spare}/>
     <MoneyShift label="Surplus, in JD" before={@before.spare_cost} now={@now.spare_cost}/>
@@ -84,9 +89,11 @@ view CountShift(label: Str, before: Int, now: Int) {
 view LastChange() {
   live now = workspace.figures
 
-  if kit_trial.before_last_step is some(before) {
+  if kit_trial.before_last_step is some(bill) {
+    before = bill.totals
     <p class="last-change">
-      "Last change: cost " <b>"JD {signed_amount(@now.cost - before.cost)}"</b>
+      "Last change: to pay " <b>"JD {signed_amount(workspace.bill.to_pay - bill.to_pay)}"</b>
+      ", cost " <b>"JD {signed_amount(@now.cost - before.cost)}"</b>
       ", surplus items " <b>{signed(@now.spare - before.spare)}</b>
       if @now.missing != before.missing {
         ", items missing " <b>{signed(@now.missing - before.missing)}</b>

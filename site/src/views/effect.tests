@@ -1,5 +1,6 @@
 import test_tabs { BrowserTab, css, role }
-import ../rules/samples { small_plan, tangled_plan }
+import ../rules/example { example_plan }
+import ../rules/samples { small_plan, tangled_plan, with_supply }
 import ./browsing { enter, open_with, ticker }
 
 with test_tabs
@@ -14,12 +15,13 @@ test "one more blanket shows its effect on the cost and the surplus" {
   tab = open_with(small_plan(), screen: :kits)
   tab.click("One Blanket more in Bedding")
   expect effects(tab) == [
+    "To pay, in JD 4,567.000 → 4,237.000 −330.000",
     "Cost, in JD 4,567.000 → 4,237.000 −330.000",
     "Surplus items 34 → 4 −30",
     "Surplus, in JD 340.000 → 40.000 −300.000",
     "Households not covered 0 → 0 0",
   ]
-  expect tab.texts(css(".shift.success")) == ["−330.000", "−30", "−300.000"]
+  expect tab.texts(css(".shift.success")) == ["−330.000", "−330.000", "−30", "−300.000"]
   expect tab.count(css(".shift.danger")) == 0
   expect tab.is_visible("The mix of kits changes for 30 households.")
   expect changes(tab) == ["Blanket in Bedding: was 2, now 3"] and tab.count(css(".is-changed")) == 1
@@ -30,27 +32,47 @@ test "one blanket less is marked, and so is a cost that goes up" {
   tab.click("One Blanket less in Bedding")
   expect tab.texts(css(".is-changed bdi")) == ["Blanket"]
   enter(tab, "Packing for Home kit", "12")
-  expect tab.texts(css(".shift.danger")) == ["+140.000"]
+  expect tab.texts(css(".shift.danger")) == ["+140.000", "+140.000"]
   tab.click("Put them back")
   enter(tab, "Packing for Home kit", "3")
-  expect tab.texts(css(".shift.danger")) == ["+41.000"]
+  expect tab.texts(css(".shift.danger")) == ["+41.000", "+41.000"]
 }
 
 test "changes add up, and the last is also shown by itself" {
   tab = open_with(small_plan(), screen: :kits)
   tab.click("One Blanket more in Bedding")
   tab.click("One Blanket more in Bedding")
-  expect effects(tab)[0] == "Cost, in JD 4,567.000 → 4,537.000 −30.000"
-  expect last_change(tab) == ["JD +300.000", "+30"]
+  expect effects(tab)[1] == "Cost, in JD 4,567.000 → 4,537.000 −30.000"
+  expect last_change(tab) == ["JD +300.000", "JD +300.000", "+30"]
   tab.click("Undo")
   expect changes(tab) == ["Blanket in Bedding: was 2, now 3"] and last_change(tab).is_empty()
+}
+
+test "a change that lowers the cost but leaves more to pay shows both" {
+  tab = open_with(with_supply(example_plan(), "Thermal blanket", stock: 20_000), screen: :kits)
+  tab.click("One Thermal blanket less in Bed pack")
+  expect effects(tab)[..2] == [
+    "To pay, in JD 300,270.000 → 304,418.500 +4,148.500",
+    "Cost, in JD 395,280.000 → 387,023.500 −8,256.500",
+  ]
+  expect tab.has_text(css(".last-change"), "to pay JD +4,148.500, cost JD −8,256.500")
+}
+
+test "a new reserve isn't counted as an effect of the kits" {
+  tab = open_with(small_plan(), screen: :kits)
+  tab.click("One Blanket more in Bedding")
+  tab.click(role(:tab, "Order"))
+  enter(tab, "Reserve, in percent", "10")
+  tab.click(role(:tab, "Kits"))
+  expect effects(tab)[0] == "To pay, in JD 5,079.500 → 4,716.500 −363.000"
+    and last_change(tab).is_empty()
 }
 
 test "a saving that leaves needs uncovered says so" {
   tab = open_with(small_plan(), screen: :kits)
   tab.click("Remove Child pack")
-  expect effects(tab)[3..] == ["Households not covered 0 → 30 +30", "Items missing 0 → 90 +90"]
-  expect last_change(tab) == ["JD −765.000", "0", "+90"]
+  expect effects(tab)[4..] == ["Households not covered 0 → 30 +30", "Items missing 0 → 90 +90"]
+  expect last_change(tab) == ["JD −765.000", "JD −765.000", "0", "+90"]
 }
 
 test "a new price isn't counted as an effect of the kits" {
@@ -59,7 +81,7 @@ test "a new price isn't counted as an effect of the kits" {
   tab.click(role(:tab, "Needs"))
   enter(tab, "Heater price", "50")
   tab.click(role(:tab, "Kits"))
-  expect effects(tab)[0] == "Cost, in JD 4,977.000 → 4,647.000 −330.000"
+  expect effects(tab)[1] == "Cost, in JD 4,977.000 → 4,647.000 −330.000"
     and last_change(tab).is_empty()
 }
 
@@ -86,7 +108,7 @@ test "kits that are kept are what the next change is compared with" {
   tab.click("Keep these kits")
   expect effects(tab).is_empty() and ticker(tab)[0] == "JD 4,237.000"
   tab.click("One Blanket more in Bedding")
-  expect effects(tab)[0] == "Cost, in JD 4,237.000 → 4,537.000 +300.000"
+  expect effects(tab)[1] == "Cost, in JD 4,237.000 → 4,537.000 +300.000"
   expect tab.is_visible("Nobody's mix of kits changes.")
 }
 
@@ -108,7 +130,7 @@ fn warns_of_cheaper_mixes(tab: BrowserTab) -> Bool {
 test "a saving that only comes from a search being cut short has a warning" {
   tab = open_with(tangled_plan(0, 7), screen: :kits)
   tab.click("Remove Pack 3")
-  expect effects(tab)[0] == "Cost, in JD 2,256.000 → 2,246.000 −10.000"
+  expect effects(tab)[1] == "Cost, in JD 2,256.000 → 2,246.000 −10.000"
   expect warns_of_cheaper_mixes(tab)
 }
 
