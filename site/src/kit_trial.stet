@@ -18,8 +18,7 @@ pub live earlier_order = order_for(@earlier_plan)
 pub live earlier_bill = bill_for(@earlier_order, @earlier_plan.reserve)
 
 // The bill before the latest change to a kit, unless anything else has changed since.
-pub live before_last_step: Bill? = if @last_step is some(step)
-    and step.after == workspace.current {
+pub live before_last_step: Bill? = if @last_step is some(step) and step.after == workspace.current {
   step.before
 } else {
   none

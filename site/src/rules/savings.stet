@@ -1,11 +1,13 @@
-// Finds changes of a single piece that make the order cheaper, and leave nobody shorter.
+// Finds changes of a single piece that leave less to pay, and leave nobody shorter.
 import ./goods { Item, Kit, Quantity }
 import ./money { Sum }
 import ./order { order_for }
 import ./plan { Plan }
-import ./totals { item_lines, totals_of }
+import ./purchase { bill_for }
+import ./totals { item_lines }
 
-// Giving `kit` this `quantity` of `item` would save `saved`, and add `more_spare` surplus items.
+// Giving `kit` this `quantity` of `item` would take `saved` off what's to pay, and add `more_spare`
+// surplus items.
 pub data Saving { kit: Kit, item: Item, quantity: Quantity, saved: Sum, more_spare: Int }
 
 // Tries one more and one less of each item in a kit, choosing everyone's kits afresh each time.
@@ -21,7 +23,7 @@ pub fn savings_in(current: Plan, kit: Kit) -> List<Saving> {
         kit,
         item,
         quantity,
-        saved: before.cost - after.cost,
+        saved: before.to_pay - after.to_pay,
         more_spare: after.spare - before.spare,
       })
     }
@@ -40,14 +42,14 @@ fn with_quantity(current: Plan, kit: Kit, item: Item, quantity: Quantity) -> Pla
 }
 
 // `missing` has a number for each item.
-type Outcome { cost: Sum, spare: Int, missing: List<Int> }
+type Outcome { to_pay: Sum, spare: Int, missing: List<Int> }
 
 fn outcome_of(current: Plan) -> Outcome {
   whole = order_for(current)
-  figures = totals_of(whole)
+  bill = bill_for(whole, current.reserve)
   Outcome {
-    cost: figures.cost,
-    spare: figures.spare,
+    to_pay: bill.to_pay,
+    spare: bill.totals.spare,
     missing: item_lines(whole).map(line => line.missing),
   }
 }
@@ -57,5 +59,5 @@ fn Outcome.improves_on(self, before: Outcome) -> Bool {
     if missing > before.missing[at] { return false }
   }
 
-  @cost < before.cost
+  @to_pay < before.to_pay
 }

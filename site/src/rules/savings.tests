@@ -1,7 +1,10 @@
 import ./example { example_plan }
+import ./goods { Bale }
 import ./kit_edits
 import ./money { as_sum }
-import ./samples { bedding, child_pack, home_kit, items, kits, small_plan }
+import ./plan { Reserve }
+import ./samples { bedding, bill_of, child_pack, home_kit, items, kits, small_plan, with_supply }
+import ./totals { totals_of }
 
 fn described(kit: Kit) -> List<Text> {
   savings_in(small_plan(), kit)
@@ -28,13 +31,25 @@ test "taking the best saving each time brings the example within its budget" {
   }
 }
 
+test "a change that lowers the cost, but not what's to pay, isn't a saving" {
+  stocked = with_supply(example_plan(), "Thermal blanket", stock: 20_000)
+  suggests_fewer = [example_plan(), stocked].map(current => {
+    savings_in(current, current.kits[3]).any(found => found.item.id == 1 and found.quantity == 1)
+  })
+
+  expect suggests_fewer == [true, false]
+}
+
+type SomeStock = Int where 0 <= it <= 300
 type Few = Int where 0 <= it <= 3
 
 // With so few of each, an item is often in one kit alone, or in none.
 test "a saving saves what it says, and leaves no household with more missing" (
   quantities: [Few; 9],
+  supply: (SomeStock, Bale, Reserve)?,
 ) {
-  var current = small_plan()
+  (stock, bale, reserve) = supply else (0, 1, 0)
+  var current = Plan { ..with_supply(small_plan(), "Blanket", stock: stock, bale: bale), reserve }
   for at, quantity in quantities {
     kit_edits.set_quantity(edit current, kits[at / 3].id, items[at % 3].id, quantity)
   }
@@ -44,7 +59,7 @@ test "a saving saves what it says, and leaves no household with more missing" (
     var tried = copy current
     kit_edits.set_quantity(edit tried, saving.kit.id, saving.item.id, saving.quantity)
     after = order_for(tried)
-    expect saving.saved > 0 and totals_of(after).cost == totals_of(before).cost - saving.saved
+    expect saving.saved > 0 and bill_of(tried).to_pay == bill_of(current).to_pay - saving.saved
     expect totals_of(after).spare == totals_of(before).spare + saving.more_spare
     for at, group in after.groups {
       was = before.groups[at].allowance

@@ -41,7 +41,7 @@ pub view SavingsPanel() {
   <section class="panel savings" aria-label="Savings" tabindex="-1">
     if not @is_wanted {
       <p class="muted">
-        "Try one more and one less of everything in every kit, and see what would cost less without leaving anyone short."
+        "Try one more and one less of everything in every kit, and see what would leave less to pay, with nobody short."
       </p>
       <button class="primary" on.click={@is_wanted = true}>
         <Icon name={icons.sparkles}/>"Look for savings"

@@ -1,6 +1,7 @@
 import test_tabs { BrowserTab, css, wait }
+import ../rules/example { example_plan }
 import ../rules/plan { Plan }
-import ../rules/samples { small_plan }
+import ../rules/samples { small_plan, with_supply }
 import ./browsing { open_with, ticker }
 
 with test_tabs
@@ -22,6 +23,16 @@ test "the best savings come first, and one saves what it said" {
   tab.click("Try: One Blanket more in Child pack")
   expect ticker(tab) == ["JD 4,207.000", "Within budget", "All covered"]
   expect tab.texts(css(".changes li")) == ["Blanket in Child pack: was 0, now 1"]
+}
+
+test "with plenty of blankets in stock, the best saving is the one that leaves least to pay" {
+  set_time_limit(120s)
+  tab = look_for_savings(with_supply(example_plan(), "Thermal blanket", stock: 20_000))
+  expect ticker(tab)[0] == "JD 300,270.000"
+  expect tab.texts(css(".savings .success"))[0] == "Saves JD 1,806.750"
+  expect tab.texts(css(".savings li b"))[0] == "One Child's coat more in Fuel pack"
+  tab.click("Try: One Child's coat more in Fuel pack")
+  expect ticker(tab)[0] == "JD 298,463.250"
 }
 
 test "savings that were found for other kits are never offered" {
