@@ -1,9 +1,16 @@
 // What it takes to pack a whole order and its reserve, from the stock and from whole bales. This
 // only reads the order, so it can't change what any household gets.
-import ./goods { Item, Kit }
+import ./cost_sums { kits_given }
+import ./goods { Item, Kit, parcel_cost }
+import ./item_sums { given_to, held, missing_in, needed_by, spare_in }
 import ./money { Sum, as_sum }
 import ./order { Order }
+import ./order_sums { parcels_in }
 import ./plan { Reserve }
+import ./purchase_sums {
+  all_packing, amount_due, column_adds_up, due_for_missing, kept_back, pieces_kept_back,
+  pieces_packed, price_to_have,
+}
 import ./totals { ItemLine, Totals, item_lines, kit_lines, totals_of }
 
 // `price` is for one parcel, and `cost` for the households' parcels alone.
@@ -13,6 +20,14 @@ pub fn PackLine.in_all(self) -> Int { @for_households + @for_reserve }
 
 // A kit that nobody gets has no reserve, so it's left out.
 pub fn pack_lines(order: Order, reserve: Reserve) -> List<PackLine> {
+  claim identical(result.map(line => line.kit), kits_given(order))
+  claim every line in result {
+    line.for_households == parcels_in(order.groups, line.kit)
+      and line.for_reserve == kept_back(order, reserve, line.kit)
+      and line.price.units() == parcel_cost(line.kit, order.items)
+      and line.cost.units() == line.for_households * line.price.units()
+  }
+
   kit_lines(order).map(line => PackLine {
     kit: line.kit,
     for_households: line.count,
@@ -24,8 +39,20 @@ pub fn pack_lines(order: Order, reserve: Reserve) -> List<PackLine> {
 
 pub data Purchase { bales: Int, pieces: Int, price: Sum }
 
+// They're whole bales that are enough with the stock, and with one bale less they wouldn't be.
+pub spec fn is_fewest_bales(purchase: Purchase, item: Item, wanted: Int) -> Bool {
+  purchase.bales >= 0
+    and purchase.pieces == purchase.bales * item.bale
+    and purchase.price.units() == item.price.units * purchase.pieces
+    and item.stock + purchase.pieces >= wanted
+    and (purchase.bales == 0 or item.stock + purchase.pieces - item.bale < wanted)
+}
+
 // What has to be bought, beyond the stock, to have this many pieces of an item.
 fn purchase_of(item: Item, wanted: Int) -> Purchase {
+  claim is_fewest_bales(result, item, wanted)
+  claim result.price.units() == price_to_have(item, wanted)
+
   bales = max(0, wanted - item.stock).ceil_div(item.bale)
   pieces = bales * item.bale
   Purchase { bales, pieces, price: as_sum(item.price) * pieces }
@@ -49,10 +76,40 @@ pub data BuyLine {
 pub fn BuyLine.packed(self) -> Int { @for_households + @for_reserve }
 
 pub fn buy_lines(order: Order, reserve: Reserve) -> List<BuyLine> {
+  // Every item has its line, and the figures there come from the households' needs and parcels.
+  claim identical(result.map(line => line.item), order.items)
+  claim every line in result { is_true_to(line, order, reserve) and is_supplied(line) }
+
   kits = pack_lines(order, reserve)
   item_lines(order).map(line => {
-    buy_line(line, kits.sum(kit => kit.for_reserve * kit.kit.holds(line.item)))
+    proof column_adds_up(
+      order,
+      kits,
+      packed => packed.for_reserve * held(packed.kit, line.item),
+      kit => kept_back(order, reserve, kit) * held(kit, line.item),
+    )
+    buy_line(line, kits.sum(packed => packed.for_reserve * packed.kit.holds(line.item)))
   })
+}
+
+spec fn is_true_to(line: BuyLine, order: Order, reserve: Int) -> Bool {
+  line.needed == needed_by(order.groups, line.item)
+    and line.spare == spare_in(order.groups, line.item)
+    and line.missing == missing_in(order.groups, line.item)
+    and line.for_households == given_to(order.groups, line.item)
+    and line.for_reserve == pieces_kept_back(order, reserve, line.item)
+}
+
+// No piece is lost or made up, every parcel is filled, and the stock is used first.
+spec fn is_supplied(line: BuyLine) -> Bool {
+  (item, packed) = (line.item, line.for_households + line.for_reserve)
+  item.stock + line.bought.pieces == packed + line.left_in_store
+    and line.left_in_store >= 0
+    and line.from_stock == min(item.stock, packed)
+    and is_fewest_bales(line.bought, item, packed)
+    and is_fewest_bales(line.for_missing, item, line.missing)
+    and line.bought.price.units() == price_to_have(item, packed)
+    and line.for_missing.price.units() == price_to_have(item, line.missing)
 }
 
 fn buy_line(line: ItemLine, for_reserve: Int) -> BuyLine {
@@ -86,7 +143,31 @@ pub data Bill {
 }
 
 pub fn bill_for(order: Order, reserve: Reserve) -> Bill {
+  claim result.totals == totals_of(order)
+  claim result.to_pay.units() == amount_due(order, reserve)
+  claim result.for_missing.units() == due_for_missing(order)
+  claim result.packing.units() == all_packing(order, reserve)
+  claim result.reserve_parcels == order.kits.sum(kit => kept_back(order, reserve, kit))
+  claim result.reserve_cost.units()
+    == order.kits.sum(kit => parcel_cost(kit, order.items) * kept_back(order, reserve, kit))
+  claim result.stock_used.units() == order.items.sum(item => {
+    item.price.units * min(item.stock, pieces_packed(order, reserve, item))
+  })
+
   (kits, items) = (pack_lines(order, reserve), buy_lines(order, reserve))
+  proof column_adds_up(order, kits, line => line.for_reserve, kit => kept_back(order, reserve, kit))
+  proof column_adds_up(
+    order,
+    kits,
+    line => line.price.units() * line.for_reserve,
+    kit => parcel_cost(kit, order.items) * kept_back(order, reserve, kit),
+  )
+  proof column_adds_up(
+    order,
+    kits,
+    line => line.kit.packing.units * (line.for_households + line.for_reserve),
+    kit => kit.packing.units * (parcels_in(order.groups, kit) + kept_back(order, reserve, kit)),
+  )
   packing = kits.sum(line => as_sum(line.kit.packing) * line.in_all())
   Bill {
     totals: totals_of(order),

@@ -1,9 +1,11 @@
 // What an order and its reserve take, from the households' parcels. Money is in fils. None of this
 // is built into the page.
+import ./cost_sums { kits_given }
 import ./goods { Item, Kit }
 import ./item_sums { given_to, held, missing_in }
 import ./order { Order }
 import ./order_sums { parcels_in }
+import ./purchase { PackLine }
 
 // That percent of all the households' parcels of a kit, rounded up.
 pub spec fn kept_back(order: Order, reserve: Int, kit: Kit) -> Int {
@@ -36,4 +38,20 @@ pub spec fn amount_due(order: Order, reserve: Int) -> Int {
 
 pub spec fn due_for_missing(order: Order) -> Int {
   order.items.sum(item => price_to_have(item, missing_in(order.groups, item)))
+}
+
+// Leaving out the kits that nobody gets takes nothing off a column of "Kits to pack".
+pub proof fn column_adds_up(
+  order: Order,
+  lines: [PackLine],
+  column: fn(PackLine) -> Int,
+  measure: fn(Kit) -> Int,
+) {
+  require identical(lines.map(line => line.kit), kits_given(order))
+  require every line in lines { column(line) == measure(line.kit) }
+  require every kit in order.kits { parcels_in(order.groups, kit) != 0 or measure(kit) == 0 }
+  claim lines.sum(column) == order.kits.sum(measure)
+
+  prove lines.sum(column) == lines.map(line => line.kit).sum(measure)
+  prove every kit in order.kits { parcels_in(order.groups, kit) >= 0 }
 }
