@@ -1,5 +1,5 @@
 // The order for a whole plan, and each site's part of it.
-import ./allowance { Allowance, allowance_for, is_met }
+import ./allowance { Allowance, allowance_for, is_in_no_kit, is_met }
 import ./goods { Item, Kit }
 import ./makeup { Makeup, all_makeups, is_listed }
 import ./money
@@ -33,6 +33,13 @@ pub fn order_for(plan: Plan) -> Order {
   // What it gets depends on the needs, the kits and its makeup, and on nothing else.
   claim every group in result.groups {
     identical(group.allowance, allowance_for(plan.items, plan.kits, group.allowance.makeup))
+  }
+
+  // So nobody goes short of an item that some kit holds.
+  claim every group in result.groups {
+    every item in plan.items {
+      is_met(group.allowance.parcels, item, group.allowance.makeup) or is_in_no_kit(item, plan.kits)
+    }
   }
 
   // The sites' packing lists add up to the order.

@@ -9,7 +9,7 @@ import ./order_sums { parcels_in }
 import ./plan { Reserve }
 import ./purchase_sums {
   all_packing, amount_due, column_adds_up, due_for_missing, kept_back, pieces_kept_back,
-  pieces_packed, price_to_have,
+  price_to_have, rounded_up_by, saved_by_stock,
 }
 import ./totals { ItemLine, Totals, item_lines, kit_lines, totals_of }
 
@@ -150,9 +150,8 @@ pub fn bill_for(order: Order, reserve: Reserve) -> Bill {
   claim result.reserve_parcels == order.kits.sum(kit => kept_back(order, reserve, kit))
   claim result.reserve_cost.units()
     == order.kits.sum(kit => parcel_cost(kit, order.items) * kept_back(order, reserve, kit))
-  claim result.stock_used.units() == order.items.sum(item => {
-    item.price.units * min(item.stock, pieces_packed(order, reserve, item))
-  })
+  claim result.stock_used.units() == order.items.sum(item => saved_by_stock(order, reserve, item))
+  claim result.rounding.units() == order.items.sum(item => rounded_up_by(order, reserve, item))
 
   (kits, items) = (pack_lines(order, reserve), buy_lines(order, reserve))
   proof column_adds_up(order, kits, line => line.for_reserve, kit => kept_back(order, reserve, kit))
@@ -168,6 +167,12 @@ pub fn bill_for(order: Order, reserve: Reserve) -> Bill {
     line => line.kit.packing.units * (line.for_households + line.for_reserve),
     kit => kit.packing.units * (parcels_in(order.groups, kit) + kept_back(order, reserve, kit)),
   )
+  prove every line in items {
+    line.item.price.units
+        * (line.from_stock + line.bought.pieces - (line.for_households + line.for_reserve))
+      == rounded_up_by(order, reserve, line.item)
+  }
+
   packing = kits.sum(line => as_sum(line.kit.packing) * line.in_all())
   Bill {
     totals: totals_of(order),

@@ -25,6 +25,16 @@ pub spec fn price_to_have(item: Item, wanted: Int) -> Int {
   item.price.units * ((max(0, wanted - item.stock) + item.bale - 1) / item.bale * item.bale)
 }
 
+pub spec fn saved_by_stock(order: Order, reserve: Int, item: Item) -> Int {
+  item.price.units * min(item.stock, pieces_packed(order, reserve, item))
+}
+
+// How much more an item's bales cost than single pieces would.
+pub spec fn rounded_up_by(order: Order, reserve: Int, item: Item) -> Int {
+  packed = pieces_packed(order, reserve, item)
+  price_to_have(item, packed) - item.price.units * max(0, packed - item.stock)
+}
+
 pub spec fn all_packing(order: Order, reserve: Int) -> Int {
   order.kits.sum(kit => {
     kit.packing.units * (parcels_in(order.groups, kit) + kept_back(order, reserve, kit))
