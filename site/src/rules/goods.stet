@@ -30,6 +30,14 @@ pub data Item {
 
 pub Item is Json
 
+// The items with no stock and in single pieces, which is all that a mix is chosen by.
+pub fn without_supply(items: [Item]) -> List<Item> {
+  claim result.size == items.size
+  claim every at, item in items { identical(result[at], Item { ..item, stock: 0, bale: 1 }) }
+
+  items.map(item => Item { ..item, stock: 0, bale: 1 })
+}
+
 // What a household is entitled to, in hundredths of an item. A child is also a person.
 pub spec fn entitlement(item: Item, makeup: Makeup) -> Int {
   item.per_home.units

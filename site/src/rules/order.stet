@@ -1,9 +1,9 @@
 // The order for a whole plan, and each site's part of it.
 import ./allowance { Allowance, allowance_for, is_in_no_kit, is_met }
-import ./goods { Item, Kit }
+import ./goods { Item, Kit, without_supply }
 import ./makeup { Makeup, all_makeups, is_listed }
 import ./money
-import ./order_sums { add_up, households_in, parcels_at, parcels_in, sites_add_up }
+import ./order_sums { add_up, households_in, makeups_at, parcels_at, parcels_in, sites_add_up }
 import ./plan { Plan, Site }
 
 // All the households that have one makeup, and what each of them gets.
@@ -29,10 +29,14 @@ pub fn order_for(plan: Plan) -> Order {
   // Every household is in the order, once.
   claim every makeup: Makeup { households_in(result.groups, makeup) == plan.count(makeup) }
   claim every group in result.groups { group.households == plan.count(group.allowance.makeup) }
+  claim result.groups.map(group => group.allowance.makeup) == makeups_at(plan.sites, all_makeups)
 
   // What it gets depends on the needs, the kits and its makeup, and on nothing else.
   claim every group in result.groups {
-    identical(group.allowance, allowance_for(plan.items, plan.kits, group.allowance.makeup))
+    identical(
+      group.allowance,
+      allowance_for(without_supply(plan.items), plan.kits, group.allowance.makeup),
+    )
   }
 
   // So nobody goes short of an item that some kit holds.
@@ -45,6 +49,7 @@ pub fn order_for(plan: Plan) -> Order {
   // The sites' packing lists add up to the order.
   claim every kit: Kit { sites_add_up(plan.sites, result.groups, kit) }
 
+  listed = without_supply(plan.items)
   var groups = List<Group>()
   for at, makeup in all_makeups {
     invariant every other: Makeup {
@@ -52,10 +57,13 @@ pub fn order_for(plan: Plan) -> Order {
         == if all_makeups[..at].has(other) { plan.count(other) } else { 0 }
     }
 
+    invariant groups.map(group => group.allowance.makeup)
+      == makeups_at(plan.sites, all_makeups[..at])
+
     prove not all_makeups[..at].has(makeup)
     households = plan.count(makeup)
     if households == 0 { continue }
-    groups.push(Group { households, allowance: allowance_for(plan.items, plan.kits, makeup) })
+    groups.push(Group { households, allowance: allowance_for(listed, plan.kits, makeup) })
   }
 
   prove every makeup: Makeup { all_makeups.has(makeup) } by { is_listed(makeup) }

@@ -8,6 +8,11 @@ pub spec fn households_in(groups: [Group], makeup: Makeup) -> Int {
   groups.sum(group => if group.allowance.makeup == makeup { group.households } else { 0 })
 }
 
+// Those of these makeups that live at any of the sites.
+pub spec fn makeups_at(sites: [Site], makeups: [Makeup]) -> [Makeup] {
+  makeups.filter(makeup => sites.sum(site => site.count(makeup)) != 0)
+}
+
 // How many of a kit each household in a group gets.
 pub spec fn each_gets(group: Group, kit: Kit) -> Int {
   group.allowance.parcels.sum(parcels => if parcels.kit.id == kit.id { parcels.count } else { 0 })

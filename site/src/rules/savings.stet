@@ -4,6 +4,7 @@ import ./money { Sum }
 import ./order { order_for }
 import ./plan { Plan }
 import ./purchase { bill_for }
+import ./purchase_sums { amount_due }
 import ./totals { item_lines }
 
 // Giving `kit` this `quantity` of `item` would take `saved` off what's to pay, and add `more_spare`
@@ -12,24 +13,43 @@ pub data Saving { kit: Kit, item: Item, quantity: Quantity, saved: Sum, more_spa
 
 // Tries one more and one less of each item in a kit, choosing everyone's kits afresh each time.
 pub fn savings_in(current: Plan, kit: Kit) -> List<Saving> {
+  // A suggestion lowers what's to pay, by just what it says.
+  claim every saving in result { is_as_stated(saving, current) }
+
   before = outcome_of(current)
   var found = List<Saving>()
   for item in current.items {
+    invariant every earlier in found { is_as_stated(earlier, current) }
+
     for step in [-1, 1] {
+      invariant every earlier in found { is_as_stated(earlier, current) }
+
       quantity = Quantity.of(kit.holds(item) + step) else continue
       after = outcome_of(with_quantity(current, kit, item, quantity))
       if not after.improves_on(before) { continue }
-      found.push(Saving {
+      saving = Saving {
         kit,
         item,
         quantity,
         saved: before.to_pay - after.to_pay,
         more_spare: after.spare - before.spare,
-      })
+      }
+
+      prove is_as_stated(saving, current)
+      found.push(saving)
     }
   }
 
   found
+}
+
+spec fn is_as_stated(saving: Saving, current: Plan) -> Bool {
+  saving.saved > 0
+    and if with_quantity(current, saving.kit, saving.item, saving.quantity) returns changed
+        and outcome_of(changed) returns after
+        and outcome_of(current) returns before {
+          saving.saved.units() == before.to_pay.units() - after.to_pay.units()
+        }
 }
 
 fn with_quantity(current: Plan, kit: Kit, item: Item, quantity: Quantity) -> Plan {
@@ -45,6 +65,8 @@ fn with_quantity(current: Plan, kit: Kit, item: Item, quantity: Quantity) -> Pla
 type Outcome { to_pay: Sum, spare: Int, missing: List<Int> }
 
 fn outcome_of(current: Plan) -> Outcome {
+  claim result.to_pay.units() == amount_due(order_for(current), current.reserve)
+
   whole = order_for(current)
   bill = bill_for(whole, current.reserve)
   Outcome {
@@ -55,6 +77,8 @@ fn outcome_of(current: Plan) -> Outcome {
 }
 
 fn Outcome.improves_on(self, before: Outcome) -> Bool {
+  claim if result { @to_pay < before.to_pay }
+
   for at, missing in @missing {
     if missing > before.missing[at] { return false }
   }
