@@ -6,16 +6,16 @@ import ./funding { funding }
 import ./item_sums { cost_by_item, given_in_parcels, given_to, held, missing_in }
 import ./money { Budget }
 import ./order { Order, nobody_drops_off_a_list, order_for }
-import ./order_sums { entered_at, groups_hold_site, living_at }
+import ./order_sums { entered_at, groups_hold_site, households_in, living_at }
 import ./plan { Plan, Reserve, Site }
 import ./purchase { bill_for }
 import ./purchase_sums { amount_due, due_for_missing }
 import ./totals { ItemLine, item_lines, kit_lines, totals_of }
 
-// The warehouse neither runs out of an item while it packs the kits, nor has any left over.
+// The pieces for the households are just those that their parcels hold.
 pub proof fn goods_fill_the_kits(order: Order, goods: ItemLine) {
-  claim if item_lines(order) returns to_buy and kit_lines(order) returns to_pack {
-    if to_buy.has(goods) {
+  claim if item_lines(order) returns given and kit_lines(order) returns to_pack {
+    if given.has(goods) {
       goods.given == to_pack.sum(line => line.count * held(line.kit, goods.item))
     }
   }
@@ -31,16 +31,16 @@ pub proof fn goods_fill_the_kits(order: Order, goods: ItemLine) {
   }
 }
 
-// Whoever buys the goods and pays for the packing spends just what the page says it costs.
+// The households' goods at their listed prices, and their packing, come to the cost.
 pub proof fn goods_and_packing_make_the_cost(order: Order) {
-  claim if totals_of(order) returns totals and item_lines(order) returns to_buy {
-    totals.cost.units() == to_buy.sum(line => line.cost.units()) + totals.packing_cost.units()
+  claim if totals_of(order) returns totals and item_lines(order) returns given {
+    totals.cost.units() == given.sum(line => line.cost.units()) + totals.packing_cost.units()
   }
 
   cost_by_item(order)
-  if item_lines(order) returns to_buy {
-    prove to_buy.sum(line => line.cost.units())
-      == to_buy.map(line => line.item).sum(item => item.price.units * given_to(order.groups, item))
+  if item_lines(order) returns given {
+    prove given.sum(line => line.cost.units())
+      == given.map(line => line.item).sum(item => item.price.units * given_to(order.groups, item))
   }
 }
 
@@ -122,6 +122,13 @@ pub proof fn order_counts_everyone(plan: Plan) {
     prove every site in plan.sites {
       entered_at(site) == whole.groups.sum(group => living_at(site, group))
     } by {
+      prove every makeup, count in site.households {
+        count == 0 or whole.groups.any(group => group.allowance.makeup == makeup)
+      } by {
+        prove plan.count(makeup) >= site.count(makeup)
+        prove households_in(whole.groups, makeup) == plan.count(makeup)
+      }
+
       groups_hold_site(site, whole.groups)
     }
 

@@ -9,7 +9,7 @@ import ./order_sums { parcels_in }
 import ./plan { Reserve }
 import ./purchase_sums {
   all_packing, amount_due, column_adds_up, due_for_missing, kept_back, pieces_kept_back,
-  price_to_have, rounded_up_by, saved_by_stock,
+  pieces_packed, price_to_have, rounded_up_by, saved_by_stock,
 }
 import ./totals { ItemLine, Totals, item_lines, kit_lines, totals_of }
 
@@ -173,7 +173,13 @@ pub fn bill_for(order: Order, reserve: Reserve) -> Bill {
       == rounded_up_by(order, reserve, line.item)
   }
 
+  goods = items.sum(line => line.bought.price)
+  prove goods.units()
+    == order.items.sum(item => price_to_have(item, pieces_packed(order, reserve, item)))
+
   packing = kits.sum(line => as_sum(line.kit.packing) * line.in_all())
+  prove packing.units() == all_packing(order, reserve)
+
   Bill {
     totals: totals_of(order),
     reserve_parcels: kits.sum(line => line.for_reserve),
@@ -183,7 +189,7 @@ pub fn bill_for(order: Order, reserve: Reserve) -> Bill {
       as_sum(line.item.price) * (line.from_stock + line.bought.pieces - line.packed())
     }),
     packing,
-    to_pay: items.sum(line => line.bought.price) + packing,
+    to_pay: goods + packing,
     for_missing: items.sum(line => line.for_missing.price),
   }
 }

@@ -8,8 +8,8 @@ import ./order_sums { parcels_in }
 import ./plan { Plan, Reserve }
 import ./purchase { BuyLine, bill_for, buy_lines, pack_lines }
 import ./purchase_sums {
-  all_packing, amount_due, column_adds_up, kept_back, pieces_kept_back, pieces_packed,
-  price_to_have, rounded_up_by, saved_by_stock,
+  amount_due, column_adds_up, kept_back, pieces_kept_back, pieces_packed, price_to_have,
+  rounded_up_by, saved_by_stock,
 }
 
 // The warehouse can fill every parcel in "Kits to pack", and then has just what's left in store. It
@@ -65,16 +65,6 @@ proof fn steps_add_up(order: Order, reserve: Reserve) {
   cost_by_item(order)
   by_kit(order, kit => kit.packing.units)
   reserve_by_item(order, reserve)
-  prove all_packing(order, reserve)
-    == order.kits.sum(kit => parcels_in(order.groups, kit) * kit.packing.units)
-      + order.kits.sum(kit => kit.packing.units * kept_back(order, reserve, kit))
-  prove every item in order.items {
-    price_to_have(item, pieces_packed(order, reserve, item))
-      == item.price.units * given_to(order.groups, item)
-        + item.price.units * pieces_kept_back(order, reserve, item)
-        - saved_by_stock(order, reserve, item)
-        + rounded_up_by(order, reserve, item)
-  }
 
   prove order.items.sum(item => price_to_have(item, pieces_packed(order, reserve, item)))
     == order.items.sum(item => item.price.units * given_to(order.groups, item))
@@ -152,12 +142,6 @@ proof fn someone_lacks(order: Order, item: Item) {
   claim any group in order.groups {
     not is_met(group.allowance.parcels, item, group.allowance.makeup)
   }
-
-  prove if every group in order.groups {
-    is_met(group.allowance.parcels, item, group.allowance.makeup)
-  } {
-    missing_in(order.groups, item) == 0
-  }
 }
 
 proof fn none_is_packed(order: Order, reserve: Reserve, item: Item) {
@@ -167,5 +151,4 @@ proof fn none_is_packed(order: Order, reserve: Reserve, item: Item) {
   given_in_parcels(order.groups, item)
   by_kit(order, kit => held(kit, item))
   prove every kit in order.kits { parcels_in(order.groups, kit) * held(kit, item) == 0 }
-  prove every kit in order.kits { kept_back(order, reserve, kit) * held(kit, item) == 0 }
 }

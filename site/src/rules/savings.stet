@@ -22,21 +22,16 @@ pub fn savings_in(current: Plan, kit: Kit) -> List<Saving> {
     invariant every earlier in found { is_as_stated(earlier, current) }
 
     for step in [-1, 1] {
-      invariant every earlier in found { is_as_stated(earlier, current) }
-
       quantity = Quantity.of(kit.holds(item) + step) else continue
       after = outcome_of(with_quantity(current, kit, item, quantity))
       if not after.improves_on(before) { continue }
-      saving = Saving {
+      found.push(Saving {
         kit,
         item,
         quantity,
         saved: before.to_pay - after.to_pay,
         more_spare: after.spare - before.spare,
-      }
-
-      prove is_as_stated(saving, current)
-      found.push(saving)
+      })
     }
   }
 

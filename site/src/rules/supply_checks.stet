@@ -28,15 +28,6 @@ pub proof fn supply_changes_no_kits(plan: Plan, other: Plan) {
   }
 
   prove identical(without_supply(plan.items), without_supply(other.items))
-
-  if order_for(plan) returns one and order_for(other) returns two {
-    prove one.groups.size == two.groups.size
-    prove every at, group in one.groups {
-      two.groups[at].allowance.makeup == group.allowance.makeup
-    }
-
-    prove every at, group in one.groups { identical(two.groups[at], group) }
-  }
 }
 
 pub proof fn supply_changes_no_site(plan: Plan, other: Plan, site: Site, kit: Kit) {
