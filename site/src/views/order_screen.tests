@@ -168,7 +168,7 @@ test "a budget that pays for the missing goods too is enough, though nobody is c
     == ["JD 75,573.000 left over", "JD 0.000 once the missing goods are bought"]
   expect tab.texts(css(".alert > span"))[0]
     == "The budget is enough. It pays for every parcel in this order, and for the missing goods."
-      + " Buying the missing goods would add JD 75,573.000 to what's to pay."
+      + " Buying the missing goods would take JD 75,573.000."
 }
 
 fn with_boots_in_stock(stock: Stock) -> BrowserTab {
@@ -184,7 +184,7 @@ test "the verdict counts only the bales that the missing goods would take, after
   ]
   expect tab.texts(css(".figures dd"))[7..]
     == ["8,397 items missing", "worth JD 75,573.000 at their listed prices"]
-  expect tab.has_text(css(".alert.warning"), "would add JD 12,636.000 to what's to pay.")
+  expect tab.has_text(css(".alert.warning"), "would take JD 12,636.000.")
   expect tab.has_text(
     css(".alert.danger"),
     "Buying them would take 117 bales of 12, for JD 12,636.000, after the 7,000 in stock.",

@@ -18,7 +18,7 @@ pub view ScreenBar() {
       view label(screen) { "{screen.label}" }
     </tabs.Tabs>
     <p class="ticker" role="status">
-      <span><span class="muted">"To pay "</span><b>{jd(workspace.bill.to_pay)}</b></span>
+      <span><span class="muted wide-only">"To pay "</span><b>{jd(workspace.bill.to_pay)}</b></span>
       match workspace.funding {
         :no_budget => {}
         :enough(_) => <span class="status success">"Within budget"</span>

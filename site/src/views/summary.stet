@@ -143,7 +143,7 @@ view BudgetNotice() {
         }
       }
       if workspace.figures.missing > 0 {
-        " Buying the missing goods would add {jd(workspace.bill.for_missing)} to what's to pay."
+        " Buying the missing goods would take {jd(workspace.bill.for_missing)}."
       }
     </span>
     <ToKits label="Try other kits"/>
