@@ -58,17 +58,28 @@ the plan. They don't say whether a mix is cheap.
 - **Nobody goes short of an item that some kit holds.**
 - **Households with the same makeup get the same kits,** at every site.
 - **The cost is that of every household's parcels,** and a parcel costs its packing plus each piece
-  at its item's price. "Kits to pack" has one line for each kit that anyone gets, and adds up to it.
-- **The budget changes nothing in the order.** When it's less than the cost, the gap is exactly the
+  at its item's price. "Kits to pack" has one line for each kit that anyone gets, and its column of
+  dinars for households adds up to the cost.
+- **Each kit's reserve is the plan's percent of the households' parcels of it,** rounded up.
+- **For each item, stock plus what's bought is exactly what's packed plus what's left in store.**
+  Every parcel in "Kits to pack" is filled, from stock first, and with one bale less it couldn't be.
+- **To pay is the price of those bales plus the packing of every parcel,** the reserve's included.
+  The reserve, the stock used and the rounding up to bales lead to it exactly from the cost.
+- **Stock, bales and the reserve change no household's kits,** nor how many are covered, the surplus
+  or any site's parcels.
+- **The budget changes nothing in the order.** When it's less than To pay, the gap is exactly the
   difference.
-- **A budget is enough just when it pays for the order and for every missing item at its price.**
-  If it doesn't, the gap with the missing goods is exactly what it lacks.
+- **A budget is enough just when it meets To pay and would buy the missing goods too,** in whole
+  bales after their stock. If it doesn't, the gap with the missing goods is exactly what it lacks.
+  None of a missing item is bought, and all its stock stays in store.
+- **A suggested saving lowers To pay, by just what it says.** That it leaves nobody short, and that
+  the best ones are found, is only tested.
 - **Every household is in the order once, and the sites' parcels add up to the order's.** A site's
   part has every household that was entered there, even one that gets no parcels.
-- **For each item, what's bought is what's needed, plus the surplus, less what's missing.** Every
-  item has its line, and each of the four figures is added up from the households' own needs and
-  parcels. So are the order's surplus, what's missing in all, and the value of each.
-- **The goods to buy fill the kits to pack exactly,** and with the packing they come to the cost.
+- **For each item, what the households get is what's needed, plus the surplus, less what's
+  missing.** Every item has its line, and each of the four figures is added up from the households'
+  own needs and parcels. So are the order's surplus, what's missing in all, and the value of each.
+- **Those goods fill the households' parcels exactly,** and with the packing come to the cost.
 - **An import takes a row as one household only if the planner said so,** or the file has no column
   but site, adults and children. That's proved of the choice. Reading the headings, and the rows by
   that choice, is only tested.
@@ -94,16 +105,17 @@ and the putting back of kits rely on the check. Which names count as the same is
   large needs and overlapping kits, and then tries to improve the best mix so far. The needs are
   still met, and the Order and Kits screens say that a cheaper mix may exist. In the tests such a
   mix is within 5% of the cheapest, but there's no bound on that.
-- The effect of a change, the suggested savings, and the cost bar's figure for needed goods.
+- The effect of a change, how the bar divides To pay, and the rows of the downloaded order.
+- That a plan which was saved before there were stock, bales and a reserve opens with none.
 - How a number is read from a field or a file, and what its refusal says.
 - That a valid edit is accepted and does what was asked. Undo, saving and files, and that mending
   an earlier plan changes nothing else.
 - All that the page draws. Its tests read back the figures, lists and bars of a small plan, and
   compare them with answers that were worked out separately. They also check that the longest names
   cover no figure.
-- That the Print button calls the browser's print, that each site starts a new sheet, and that every
-  sheet names its site. site/test/printing.py presses it in the built page, and reads the PDF that
-  Chromium makes.
+- That the Print button calls the browser's print, that each list starts a new sheet, and that every
+  sheet names its site or the reserve. site/test/printing.py presses it in the built page, and reads
+  the PDF that Chromium makes.
 
 To run the proofs and the tests:
 
@@ -124,6 +136,11 @@ To run the proofs and the tests:
 - A household may get any mix of kits and packs, even packs alone. If two mixes cost the same, the
   one with fewer parcels wins.
 - Surplus is counted for each household, and never makes up for what another lacks.
+- The bar adds up to To pay, so goods from stock aren't in it. There, stock is set against the
+  households' needs first, then their surplus, and then the reserve.
+- "Kits to pack" prices the households' parcels alone, and the reserve's price is in the steps to To
+  pay. The number to pack on a kit's card includes the reserve. One site's list, printed by itself,
+  has no reserve after it.
 - An item that's in no kit shows as missing, and isn't in the cost. The other needs are still met,
   and the order isn't held back. The Order screen and the downloaded order give what the missing
   goods are worth at their listed prices, and what buying them would take, both with no packing. If
@@ -145,7 +162,8 @@ To run the proofs and the tests:
 - **Open** refuses a file where a site, an item or a kit has a shared or blank name, or a kit has an
   unlisted item, and says which. If the browser already has a plan from the first version of the
   page, a shared name there gets a number, as in "Small kit 1", and unlisted items leave its kits.
-  Earlier versions can't read what this one saves.
+  The version before this one reads what this one saves, but drops the stock, bales and reserve if
+  it saves, so reload any tab that's still open. Those before it can't read it.
 
 ## Limits
 
@@ -164,9 +182,10 @@ To run the proofs and the tests:
 ## The code
 
 - site/src/rules has the types, the search and the claims, and no state or views. Start with
-  allowance.stet, order.stet and totals.stet. cross_checks.stet proves that different figures agree,
-  and the files that end in _sums.stet define the sums that the claims are about. Whatever is worked
-  out from prices is a `Sum`, which counts fils, so write `as_sum(5)` for five dinars.
+  allowance.stet, order.stet, totals.stet and purchase.stet. The files that end in _checks.stet
+  prove that different figures agree, and those that end in _sums.stet define the sums that the
+  claims are about. Whatever is worked out from prices is a `Sum`, which counts fils, so write
+  `as_sum(5)` for five dinars.
 - site/src has the state: workspace.stet keeps the plan and its history.
 - site/src/views has the screens, with their styles and page tests beside them.
 
