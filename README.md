@@ -44,6 +44,22 @@ writes a file that **Open** reads.
   verdict counts what buying it would take: what's missing, less its stock, in whole bales, with no
   reserve.
 
+## The limit on parcels
+
+- **Most parcels per household** is a whole number from 1 to 20. Blank means no limit, which is how
+  the example, new plans and earlier plans start. A kit and a top-up pack are each one parcel.
+- A type of household whose usual mix is within the limit keeps it. Any other gets its cheapest mix
+  of that many parcels or fewer, and the rest of the order follows from those mixes.
+- **Needs come before the limit.** If no mix within it meets a type's needs, that type gets the
+  fewest parcels that do, in the cheapest such mix, and the page marks it as over the limit.
+- The effect of a kit change and **Look for savings** use the limit both before and after the
+  change. A change that takes any household over the limit, or further over, isn't suggested.
+- Putting kits back and importing households leave the limit as it is.
+
+**A question for the owner:** is going over the limit right when nothing fits? The request for the
+limit didn't say. In the example, no one parcel is enough for a family of twelve, and holding to a
+limit of 1 would reduce its allowance, which the brief rules out.
+
 ## The rules that it keeps
 
 ### Proved
