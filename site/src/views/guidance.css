@@ -20,4 +20,8 @@
 .steps button:hover { border-color: var(--primary-text); }
 .steps :global(svg) { grid-row: span 2; width: 1.8rem; height: 1.8rem; color: var(--primary-text); }
 .steps .is-done :global(svg) { color: var(--success); }
-.example-note { margin-top: -0.9rem; }
+
+/* This takes up some of the gap between a screen's parts, and on paper there's none. */
+@media screen {
+  .example-note { margin-top: -0.9rem; }
+}

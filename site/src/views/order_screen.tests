@@ -252,3 +252,11 @@ test "the order says how many types of household may have a cheaper mix" {
     "For 1 type of household, there were too many mixes to try them all, so a cheaper one may exist.",
   ]
 }
+
+test "the example's note is below the line above it, on a screen or on paper" {
+  set_time_limit(120s)
+  tab = open_tab("/")
+  tab.set_printing(each(false, true))
+  above = tab.bounding_box(css(".screen-head p"))
+  expect tab.bounding_box(css(".example-note")).y >= above.y + above.height
+}
