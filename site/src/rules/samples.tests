@@ -97,6 +97,9 @@ pub const saved_example: Str = embed "example_v2.json"
 // And what it wrote before there were stock, bales and a reserve.
 pub const example_before_stock: Str = embed "example_v3.json"
 
+// And before there was a limit on parcels.
+pub const example_before_limit: Str = embed "example_before_limit.json"
+
 // Two kits share a name, and the child pack holds five of the id that the next item will get.
 pub const flawed_first_layout =
   first_layout.replace("Bedding", "Home kit").replace("[[2,1]]", "[[2,1],[4,5]]")
