@@ -20,15 +20,48 @@ pub data Proposal { counts: List<Size>, is_cheapest: Bool }
 // far.
 pub fn propose(problem: Problem, max_steps: Int = usual_max_steps) -> Proposal {
   levels = levels_of(problem)
-  unmet = List.filled_by(problem.needs.size, item => {
+  search_from(first_guess(levels, needs_to_meet(problem)), problem, levels, none, max_steps)
+}
+
+// As `propose`, among the mixes of `limit` parcels or fewer. If none of those meets the needs, the
+// answer is the cheapest with the fewest parcels that do. `usual` is any mix that meets them, and
+// the answer is that or a better one.
+pub fn propose_within(
+  problem: Problem,
+  limit: Int,
+  usual: [Size],
+  max_steps: Int = usual_max_steps,
+) -> Proposal {
+  levels = levels_of(problem)
+  cost = levels.sum(level => usual[level.offer] * level.price)
+  search_from(
+    Choice { counts: usual, cost, parcels: usual.sum() },
+    problem,
+    levels,
+    limit,
+    max_steps,
+  )
+}
+
+fn needs_to_meet(problem: Problem) -> List<Int> {
+  List.filled_by(problem.needs.size, item => {
     if problem.offers.any(offer => offer.quantities[item] > 0) { problem.needs[item] } else { 0 }
   })
+}
 
+fn search_from(
+  take guess: Choice,
+  problem: Problem,
+  levels: [Level],
+  limit: Int?,
+  max_steps: Int,
+) -> Proposal {
   var search = Search {
     prices: problem.prices,
-    best: first_guess(levels, unmet),
+    limit,
+    best: guess,
     counts: List.filled(levels.size, 0),
-    unmet,
+    unmet: needs_to_meet(problem),
     steps_left: max_steps,
   }
 
@@ -127,6 +160,7 @@ fn best_buy(levels: [Level], unmet: [Int]) -> read Level? {
 
 type Search {
   prices: List<Int>,
+  limit: Int?,
   best: Choice,
   counts: List<Size>,
   unmet: List<Int>,
@@ -142,7 +176,7 @@ fn Search.explore(edit self, levels: [Level], cost: Int, parcels: Int) {
 
   level = levels.first() else return
   if not @may_beat_best(level, cost, parcels) { return }
-  for count in reverse 0..=level.most_useful(@unmet) {
+  for count in reverse 0..=min(level.most_useful(@unmet), @most_parcels() - parcels) {
     @steps_left -= 1
     if @steps_left < 0 { break }
     @add(level, count)
@@ -173,7 +207,15 @@ fn Search.add(edit self, level: Level, count: Int) {
   level.give(count, edit @unmet)
 }
 
+// A mix with more parcels than this can't be the best, however cheap it is.
+fn Search.most_parcels(self) -> Int { max(@limit else return Int.max_value(), @best.parcels) }
+
+// Coming nearer to the limit matters more than the cost.
 fn Search.beats_best(self, cost: Int, parcels: Int) -> Bool {
+  if @limit is some(limit) and max(parcels, limit) != @most_parcels() {
+    return parcels < @best.parcels
+  }
+
   cost < @best.cost or (cost == @best.cost and parcels < @best.parcels)
 }
 

@@ -124,3 +124,86 @@ test "wherever a search is stopped, it meets the needs, and costs no more than i
   expect score(problem, propose(problem, max_steps: max_steps).counts) is some(found)
     and found <= guess
 }
+
+fn within(problem: Problem, limit: Int, max_steps: Int = usual_max_steps) -> Proposal {
+  propose_within(problem, limit, propose(problem).counts, max_steps: max_steps)
+}
+
+test "a tighter limit takes larger parcels, with more to spare" {
+  expect [4, 3, 2, 1].map(limit => within(one_item(7, [9, 4, 1], 0), limit).counts)
+    == [[0, 1, 3], [0, 2, 0], [0, 2, 0], [1, 0, 0]]
+}
+
+test "within a limit, a tie still goes to the fewest parcels" {
+  expect within(one_item(7, [4, 8, 1], 0), 3).counts == [0, 1, 0]
+}
+
+test "if nothing within the limit meets the need, the fewest parcels that do are given" {
+  expect within(one_item(7, [5, 4, 1], 0), 1) == Proposal { counts: [0, 2, 0], is_cheapest: true }
+}
+
+// Packing is nearly free, so the usual mix often has many small parcels.
+fn piecemeal_problem(seed: Int) -> Problem {
+  var rng = random.new(seed)
+  items = 1 + rng.below(3)
+  Problem {
+    needs: List.filled_by(items, _ => 2 + rng.below(max_need - 1)),
+    prices: List.filled_by(items, _ => rng.below(6)),
+    offers: List.filled_by(4, at => Offer {
+      quantities: List.filled_by(items, _ => rng.below(if at < 2 { 2 } else { 6 })),
+      packing: rng.below(2),
+    }),
+  }
+}
+
+test "with any limit, the search agrees with trying every combination" {
+  set_time_limit(120s)
+  var dearer = 0, too_tight = 0
+  for seed in 0..1000 {
+    problem = piecemeal_problem(seed)
+    scores = every_combination(4).filter_map(counts => score(problem, counts))
+    for limit in 1..=6 {
+      cheapest = scores.filter(((_, parcels)) => parcels <= limit).min()
+      fewest = scores.min_by(((cost, parcels)) => (parcels, cost))
+      proposal = within(problem, limit)
+      expect proposal.is_cheapest
+      expect score(problem, proposal.counts) == if cheapest is none { fewest } else { cheapest }
+      if cheapest is none { too_tight += 1 } else if cheapest != scores.min() { dearer += 1 }
+    }
+  }
+
+  expect dearer >= 300 and too_tight >= 300
+}
+
+test "wherever a search with a limit is stopped, it meets the needs, and adds no parcels" (
+  seed: u32,
+  max_steps: u8,
+) {
+  problem = tangled_problem(seed)
+  usual = propose(problem, max_steps: 0).counts
+  proposal = propose_within(problem, each(1, usual.sum() - 1), usual, max_steps: max_steps)
+  expect score(problem, proposal.counts) is some((_, parcels)) and parcels <= usual.sum()
+}
+
+test "a search with a limit that runs out of steps says so" {
+  expect not within(one_item(7, [9, 4, 1], 0), 2, max_steps: 1).is_cheapest
+}
+
+test "a search that's cut short still comes within a limit that can be met, for little more" {
+  set_time_limit(120s)
+  var cut_short = 0
+  for seed in 0..120 {
+    problem = tangled_problem(seed)
+    usual = propose(problem).counts
+    limit = usual.sum() - 1
+    proposal = propose_within(problem, limit, usual)
+    if proposal.is_cheapest { continue }
+    finished = propose_within(problem, limit, usual, max_steps: Int.max_value())
+    (cost, parcels) = score(problem, proposal.counts) else panic("a need isn't met")
+    (cheapest, fewest) = score(problem, finished.counts) else panic("a need isn't met")
+    expect parcels <= max(limit, fewest) and cost * 100 <= cheapest * 105
+    cut_short += 1
+  }
+
+  expect cut_short >= 10
+}
