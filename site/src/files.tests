@@ -316,6 +316,8 @@ test "a file that breaks the plan's rules isn't opened" {
     (`"stock":0`, `"stock":-1`),
     (`"bale":1`, `"bale":0`),
     (`"reserve":0`, `"reserve":51`),
+    (`"reserve":0`, `"reserve":0,"parcel_limit":0`),
+    (`"reserve":0`, `"reserve":0,"parcel_limit":21`),
     (`"sites"`, `"places"`),
     (`"adults":1,"children":0`, `"adults":2,"children":3`),
   )

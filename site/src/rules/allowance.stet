@@ -1,14 +1,21 @@
-// What one type of household receives. That follows from the needs, the kits and its makeup alone,
-// so neither a site nor the budget can change it.
+// What one type of household receives. That follows from the needs, the kits, the limit on parcels
+// and its makeup alone, so neither a site nor the budget can change it.
 import ./goods { Item, Kit, parcel_cost }
 import ./makeup { Makeup }
 import ./money { Sum }
+import ./plan { ParcelLimit }
 import ./search
 
 pub data Parcels { kit: Kit, count: Size }
 
-// `is_cheapest` is false if the search stopped before it had ruled out everything cheaper.
-pub data Allowance { makeup: Makeup, parcels: List<Parcels>, is_cheapest: Bool }
+// `is_cheapest` is false if the search stopped before it had ruled out everything better.
+// `over_limit` is how many more parcels there are than the plan's limit allows.
+pub data Allowance {
+  makeup: Makeup,
+  parcels: List<Parcels>,
+  is_cheapest: Bool,
+  over_limit: Int = 0,
+}
 
 // How many of an item a household finds when it opens these parcels.
 pub spec fn unpacked(parcels: [Parcels], item: Item) -> Int {
@@ -28,6 +35,7 @@ pub spec fn is_in_no_kit(item: Item, kits: [Kit]) -> Bool {
   every kit in kits { (kit.contents.get(item.id) else 0) == 0 }
 }
 
+// The usual mix, which has as many parcels as it's cheapest to give.
 pub fn allowance_for(items: [Item], kits: [Kit], makeup: Makeup) -> Allowance {
   claim result.makeup == makeup
   claim every parcels in result.parcels { kits.has(parcels.kit) and parcels.count > 0 }
@@ -37,7 +45,41 @@ pub fn allowance_for(items: [Item], kits: [Kit], makeup: Makeup) -> Allowance {
     is_met(result.parcels, item, makeup) or is_in_no_kit(item, kits)
   }
 
-  proposal = search.propose(problem_for(items, kits, makeup))
+  from_proposal(search.propose(problem_for(items, kits, makeup)), items, kits, makeup)
+}
+
+// Needs come before the limit. If nothing within it meets them, this has the fewest parcels that
+// do.
+pub fn allowance_within(
+  items: [Item],
+  kits: [Kit],
+  makeup: Makeup,
+  limit: ParcelLimit?,
+) -> Allowance {
+  claim result.makeup == makeup
+  claim every parcels in result.parcels { kits.has(parcels.kit) and parcels.count > 0 }
+
+  // No limit, however tight, leaves a household short.
+  claim every item in items {
+    is_met(result.parcels, item, makeup) or is_in_no_kit(item, kits)
+  }
+
+  usual = allowance_for(items, kits, makeup)
+  most = limit else return usual
+  if usual.parcel_count() <= most { return usual }
+
+  counts = kits.map(kit => Size(usual.count_of(kit)))
+  proposal = search.propose_within(problem_for(items, kits, makeup), most, counts)
+  fewer = from_proposal(proposal, items, kits, makeup)
+  Allowance { ..fewer, over_limit: max(0, fewer.parcel_count() - most) }
+}
+
+fn from_proposal(
+  proposal: search.Proposal,
+  items: [Item],
+  kits: [Kit],
+  makeup: Makeup,
+) -> Allowance {
   var allowance = Allowance { makeup, parcels: [], is_cheapest: proposal.is_cheapest }
   for at, kit in kits {
     count = proposal.counts[at]
@@ -97,6 +139,8 @@ pub fn Allowance.covers(self, items: [Item]) -> Bool {
 
   items.all(item => @missing(item) == 0)
 }
+
+fn Allowance.parcel_count(self) -> Int { @parcels.sum(parcels => Int(parcels.count)) }
 
 pub fn Allowance.count_of(self, kit: Kit) -> Int {
   @parcels.sum(parcels => if parcels.kit.id == kit.id { parcels.count } else { 0 })

@@ -2,7 +2,7 @@ import random
 import ./goods { Amount, Quantity }
 import ./money { Dinars, as_sum }
 import ./samples {
-  bedding, blanket, child_pack, coat, family, heater, home_kit, items, kits, single,
+  bedding, blanket, child_pack, coat, family, heater, home_kit, items, kits, single, tangled_plan,
 }
 
 test "a family gets a standard kit and enough top-ups" {
@@ -79,20 +79,61 @@ fn score(some_items: [Item], some_kits: [Kit], counts: [Int]) -> (Dinars, Int)? 
   (cost, counts.sum())
 }
 
+fn every_mix(some_kits: [Kit]) -> List<List<Int>> {
+  var mixes: List<List<Int>> = [[]]
+  for _ in some_kits {
+    mixes = mixes.flat_map(mix => List.filled_by(max_count + 1, count => mix + [count]))
+  }
+
+  mixes
+}
+
 // search.tests tries the search by itself. This starts from the items and kits, so it also sees a
 // price, a need or a packing cost that's passed to the search wrongly.
 test "a family's mix is the cheapest in dinars, and then has the fewest parcels" {
   set_time_limit(120s)
   for seed in 0..500 {
     (some_items, some_kits) = random_goods(seed)
-    var mixes: List<List<Int>> = [[]]
-    for _ in some_kits {
-      mixes = mixes.flat_map(mix => List.filled_by(max_count + 1, count => mix + [count]))
-    }
-
+    mixes = every_mix(some_kits)
     allowance = allowance_for(some_items, some_kits, family)
     expect allowance.is_cheapest
     expect score(some_items, some_kits, some_kits.map(kit => allowance.count_of(kit)))
       == mixes.filter_map(mix => score(some_items, some_kits, mix)).min()
   }
+}
+
+test "with a limit, a family's mix is the cheapest within it, or else has the fewest parcels" {
+  set_time_limit(120s)
+  for seed in 0..500 {
+    (some_items, some_kits) = random_goods(seed)
+    scores = every_mix(some_kits).filter_map(mix => score(some_items, some_kits, mix))
+    fewest = scores.map(((_, parcels)) => parcels).min() else panic("no mix meets the needs")
+    for limit in 1..=max_count {
+      allowance = allowance_within(some_items, some_kits, family, limit)
+      expect allowance.is_cheapest and allowance.over_limit == max(0, fewest - limit)
+      expect score(some_items, some_kits, some_kits.map(kit => allowance.count_of(kit)))
+        == scores.filter(((_, parcels)) => parcels <= max(limit, fewest)).min()
+    }
+  }
+}
+
+test "a limit that's too tight takes nothing away" {
+  allowance = allowance_within(items, kits, family, 2)
+  expect kits.map(kit => allowance.count_of(kit)) == [1, 2, 3]
+  expect allowance.covers(items) and allowance.over_limit == 4
+}
+
+test "an item that's in no kit doesn't stop a family from coming within the limit" {
+  var large = Kit { ..home_kit, id: 7 }
+  large.put(blanket.id, 8)
+  allowance = allowance_within(items, [home_kit, bedding, large], family, 2)
+  expect allowance.parcels == [Parcels { kit: large, count: 1 }] and allowance.over_limit == 0
+  expect items.map(item => allowance.missing(item)) == [0, 3, 0]
+}
+
+test "a usual mix that's within the limit is kept, even if its search was cut short" {
+  tangled = tangled_plan(each(0, 1, 3), 9)
+  usual = allowance_for(tangled.items, tangled.kits, family)
+  expect not usual.is_cheapest
+  expect allowance_within(tangled.items, tangled.kits, family, usual.parcel_count()) == usual
 }

@@ -1,5 +1,5 @@
 // The order for a whole plan, and each site's part of it.
-import ./allowance { Allowance, allowance_for, is_in_no_kit, is_met }
+import ./allowance { Allowance, allowance_within, is_in_no_kit, is_met }
 import ./goods { Item, Kit, without_supply }
 import ./makeup { Makeup, all_makeups, is_listed }
 import ./money
@@ -31,11 +31,16 @@ pub fn order_for(plan: Plan) -> Order {
   claim every group in result.groups { group.households == plan.count(group.allowance.makeup) }
   claim result.groups.map(group => group.allowance.makeup) == makeups_at(plan.sites, all_makeups)
 
-  // What it gets depends on the needs, the kits and its makeup, and on nothing else.
+  // What it gets depends on the needs, the kits, the limit and its makeup, and on nothing else.
   claim every group in result.groups {
     identical(
       group.allowance,
-      allowance_for(without_supply(plan.items), plan.kits, group.allowance.makeup),
+      allowance_within(
+        without_supply(plan.items),
+        plan.kits,
+        group.allowance.makeup,
+        plan.parcel_limit,
+      ),
     )
   }
 
@@ -63,7 +68,8 @@ pub fn order_for(plan: Plan) -> Order {
     prove not all_makeups[..at].has(makeup)
     households = plan.count(makeup)
     if households == 0 { continue }
-    groups.push(Group { households, allowance: allowance_for(listed, plan.kits, makeup) })
+    allowance = allowance_within(listed, plan.kits, makeup, plan.parcel_limit)
+    groups.push(Group { households, allowance })
   }
 
   prove every makeup: Makeup { all_makeups.has(makeup) } by { is_listed(makeup) }

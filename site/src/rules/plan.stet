@@ -60,6 +60,9 @@ pub fn hold_only(kits: [Kit], items: [Item]) -> Bool {
 // The percent more of each kit that's packed, and kept back for late arrivals.
 pub type Reserve = Int where 0 <= it <= 50, "Enter a whole number from 0 to 50."
 
+// The most parcels that one household should have to carry.
+pub type ParcelLimit = Int where 1 <= it <= 20, "Enter a whole number from 1 to 20."
+
 // `earlier_kits` are what changes to the kits are compared with. They have no part in the order.
 pub data Plan {
   title: Name,
@@ -68,6 +71,7 @@ pub data Plan {
   sites: Sites,
   budget: Budget? = none,
   reserve: Reserve = 0,
+  parcel_limit: ParcelLimit? = none,
   earlier_kits: Kits? = none,
 } where hold_only(kits, items) and (earlier_kits is not some(earlier) or hold_only(earlier, items))
 

@@ -1,5 +1,7 @@
 import ./example { example_plan }
-import ./samples { example_before_stock, first_layout, home_kit, small_plan }
+import ./samples {
+  example_before_limit, example_before_stock, first_layout, home_kit, limited_example, small_plan,
+}
 
 test "a saved copy is read as it was, in either layout" {
   expect read(json.encode(example_plan())) == example_plan()
@@ -10,6 +12,11 @@ test "a copy from before there was stock opens with none, single pieces and no r
   opened = read(example_before_stock)
   expect opened == example_plan() and opened.reserve == 0
   expect opened.items.all(item => (item.stock, item.bale) == (0, 1))
+}
+
+test "a copy keeps its limit on parcels, and one from before there was a limit has none" {
+  expect read(json.encode(limited_example(4))) == limited_example(4)
+  expect read(example_before_limit) == limited_example(none)
 }
 
 const flaws: List<(Text, Text, Text)> = [

@@ -5,7 +5,7 @@ import ./goods { Bale, Item, Kit, Quantity, Stock }
 import ./makeup { Makeup }
 import ./money { Budget }
 import ./order { order_for }
-import ./plan { Count, Plan, Site }
+import ./plan { Count, ParcelLimit, Plan, Site }
 import ./purchase { Bill, bill_for }
 
 pub const blanket = Item { id: 1, name: "Blanket", price: 10, per_person: 1 }
@@ -62,6 +62,11 @@ pub fn small_plan() -> Plan {
 pub fn example_without_boots(budget: Budget?) -> Plan {
   boots = Item { id: 8, name: "Winter boots", price: 9, per_person: 1 }
   Plan { ..example_plan(), items: example_plan().items + [boots], budget }
+}
+
+// With a limit of 1, there's no mix within it for the larger households.
+pub fn limited_example(parcel_limit: ParcelLimit?) -> Plan {
+  Plan { ..example_plan(), parcel_limit }
 }
 
 pub fn bill_of(whole: Plan) -> Bill { bill_for(order_for(whole), whole.reserve) }

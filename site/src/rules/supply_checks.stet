@@ -19,6 +19,7 @@ spec fn are_alike(plan: Plan, other: Plan) -> Bool {
   are_same_but_for_supply(plan.items, other.items)
     and identical(plan.kits, other.kits)
     and identical(plan.sites, other.sites)
+    and plan.parcel_limit == other.parcel_limit
 }
 
 pub proof fn supply_changes_no_kits(plan: Plan, other: Plan) {

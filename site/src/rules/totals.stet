@@ -69,7 +69,7 @@ fn item_line(order: Order, item: Item) -> ItemLine {
 
 // `missing_cost` is what the missing goods are worth at their listed prices, and isn't part of
 // `cost`. `cut_short` is how many types of household may have a cheaper mix than the one that was
-// found.
+// found, and `over_limit` how many households get more parcels than the limit.
 pub data Totals {
   households: Int,
   people: Int,
@@ -82,6 +82,7 @@ pub data Totals {
   missing_cost: Sum,
   packing_cost: Sum,
   cut_short: Int,
+  over_limit: Int,
 }
 
 pub fn totals_of(order: Order) -> Totals {
@@ -132,6 +133,9 @@ pub fn totals_of(order: Order) -> Totals {
     missing_cost: items.sum(line => as_sum(line.item.price) * line.missing),
     packing_cost: kits.sum(line => as_sum(line.kit.packing) * line.count),
     cut_short: order.groups.count(group => not group.allowance.is_cheapest),
+    over_limit: order.groups.sum(group => {
+      if group.allowance.over_limit > 0 { group.households } else { 0 }
+    }),
   }
 }
 

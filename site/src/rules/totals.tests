@@ -19,6 +19,7 @@ test "the small plan's totals" {
     missing_cost: as_sum(0),
     packing_cost: as_sum(187),
     cut_short: 0,
+    over_limit: 0,
   }
 }
 
