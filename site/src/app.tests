@@ -23,6 +23,7 @@ table Field | screen: Screen | label: Str {
   title     | :order         | "Name of the order"
   budget    | :order         | "Budget"
   reserve   | :order         | "Reserve, in percent"
+  limit     | :order         | "Most parcels per household"
   site_name | :households    | "Name of the site"
   count     | :households    | "2 adults"
   item_name | :needs         | "Name of Coat"
@@ -91,6 +92,7 @@ test "a change that's refused says why, and leaves nothing to undo" {
 const allowed: List<(Field, Text, List<Text>)> = [
   (:budget, "a budget from 0 to 999,999,999, with up to three decimals", ["1000000000", "7.1255"]),
   (:reserve, "a whole number from 0 to 50", ["51", "2.5"]),
+  (:limit, "a whole number from 1 to 20", ["0", "21", "2.5"]),
   (:count, "a whole number from 0 to 1,000,000", ["1000001", "2.5"]),
   (:price, "a price from 0 to 999.999, with up to three decimals", ["1000", "7.1255", ""]),
   (:rate, "a number from 0 to 50, with up to two decimals", ["51", "0.125"]),

@@ -201,15 +201,8 @@ test "the order's spreadsheet has the reserve, the stock and the bales, and adds
   expect lines[14..] == ["Total to pay,,,,,,,,,,,,,373843.750", "Budget,,,,,,,,,,,,,380000.000"]
 }
 
-test "stock, bales and the reserve outlast a reload, a saved copy and an import" {
-  expected = downloaded_order(open_with(stocked_example()))
-  tab = open_with(example_plan())
-  enter(tab, "Reserve, in percent", "5")
-  tab.click(role(:tab, "Needs"))
-  enter(tab, "Thermal blanket in stock", "3,000")
-  enter(tab, "Thermal blanket bale of", "20")
-  enter(tab, "Wool socks bale of", "120")
-  enter(tab, "Gas heater in stock", "400")
+// The order is the same after a reload, after a saved copy is opened, and after an import.
+fn check_order_lasts(tab: BrowserTab, expected: [Text]) {
   tab.reload()
   expect downloaded_order(tab) == expected
 
@@ -226,7 +219,50 @@ test "stock, bales and the reserve outlast a reload, a saved copy and an import"
   choose(tab, "main", last_download(tab))
   tab.click("Replace")
   expect downloaded_order(tab) == expected
+}
+
+test "stock, bales and the reserve outlast a reload, a saved copy and an import" {
+  expected = downloaded_order(open_with(stocked_example()))
+  tab = open_with(example_plan())
+  enter(tab, "Reserve, in percent", "5")
+  tab.click(role(:tab, "Needs"))
+  enter(tab, "Thermal blanket in stock", "3,000")
+  enter(tab, "Thermal blanket bale of", "20")
+  enter(tab, "Wool socks bale of", "120")
+  enter(tab, "Gas heater in stock", "400")
+  check_order_lasts(tab, expected)
   expect ticker(tab) == ["JD 373,843.750", "Within budget", "All covered"]
+}
+
+test "the reserve and the goods follow the limit, which outlasts a reload, a copy and an import" {
+  stocked = with_supply(example_plan(), "Thermal blanket", stock: 3000, bale: 20)
+  tab = open_with(Plan { ..stocked, reserve: 5 })
+  enter(tab, "Most parcels per household", "3")
+  expect tab.texts(css(".to-pay-steps > div"))[0]
+    == "Cost JD 418,704.750 2,764 parcels at listed prices"
+  expect tab.is_visible("140 parcels for late arrivals")
+
+  lines = downloaded_order(tab)
+  expect lines[1].ends_with(",3000,20,557,11140,6,7.500,83550.000")
+  expect lines[12].starts_with("Packing: Child pack")
+    and not lines.any(line => line.contains("Fuel pack"))
+  expect last_column(lines[1..13]) == 417_479.5
+  expect lines[13] == "Total to pay,,,,,,,,,,,,,417479.500"
+  check_order_lasts(tab, lines)
+  expect tab.value("Most parcels per household") == "3" and ticker(tab)[0] == "JD 417,479.500"
+}
+
+test "imported households can be held to one parcel each" {
+  tab = open_tab("/?screen=households")
+  choose(tab, "main", "site,adults,children,households\nIrbid,1,1,10\nIrbid,2,3,5\n")
+  tab.click("Replace")
+  tab.click(role(:tab, "Order"))
+  expect tab.texts(css(".figures dd"))[..2] == ["JD 2,613.750", "for 40 parcels"]
+  enter(tab, "Most parcels per household", "1")
+  expect tab.texts(css("#kit-table td:first-child, #kit-table td:nth-child(2)"))
+    == ["Family kit", "10", "Large kit", "5"]
+  expect ticker(tab) == ["JD 3,222.500", "Within budget", "All covered"]
+  expect tab.texts(css(".figures dd"))[4] == "145 items"
 }
 
 fn rows_from_total(start: Plan) -> List<Text> {
@@ -305,6 +341,7 @@ test "a plan that an earlier page saved costs the same, from a file or from the 
 
   expect tab.texts(css(".figures dd"))[..4]
     == ["JD 395,280.000", "for 4,954 parcels", "JD", "JD 15,280.000 short"]
+  expect tab.value("Most parcels per household") == ""
 }
 
 test "a file that breaks the plan's rules isn't opened" {

@@ -3,7 +3,7 @@ import decimal
 import unicode
 import ./goods { Amount, Bale, Quantity, Rate, Stock }
 import ./money { Budget, Dinars, Price }
-import ./plan { Count, Reserve }
+import ./plan { Count, ParcelLimit, Reserve }
 import ./refusal { Refusal }
 
 // What the planner's language puts before the decimals. A point is read in any language.
@@ -42,6 +42,14 @@ pub fn read_reserve(typed: Str) -> Reserve {
   }
 
   fail Refusal.bad_number("a whole number from 0 to 50")
+}
+
+pub fn read_parcel_limit(typed: Str) -> ParcelLimit {
+  if respelled(typed).to_int() is some(number) and ParcelLimit.of(number) is some(limit) {
+    return limit
+  }
+
+  fail Refusal.bad_number("a whole number from 1 to 20")
 }
 
 pub fn read_rate(typed: Str, mark: DecimalMark) -> Rate {

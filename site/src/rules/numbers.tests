@@ -69,6 +69,7 @@ test "each field takes the ends of its range" {
   expect (read_stock("0"), read_stock("10,000,000")) == (0, 10_000_000)
   expect (read_bale("1"), read_bale("1,000")) == (1, 1000)
   expect (read_reserve("0"), read_reserve("50")) == (0, 50)
+  expect (read_parcel_limit("1"), read_parcel_limit("20")) == (1, 20)
   expect (read_rate("0", :point), read_rate("50", :point)) == (0, 50)
   expect (read_price("0", :point), read_price("999.999", :point)) == (0, 999.999)
   expect (read_budget("0", :point), read_budget("999,999,999", :point)) == (0, 999_999_999)

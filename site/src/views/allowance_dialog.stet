@@ -4,13 +4,14 @@ import widgets/dialog
 import ../rules/allowance { Allowance }
 import ../rules/goods { Item }
 import ../rules/order { Group }
+import ../rules/plan { ParcelLimit }
 import ./marks { Coverage, ParcelList, People }
-import ./words { households, jd }
+import ./words { households, jd, parcels }
 
 // With more pieces than this, the dots are too many to take in.
 const max_dots = 60
 
-pub view AllowanceDialog(group: Group, items: [Item], on.close) {
+pub view AllowanceDialog(group: Group, items: [Item], limit: ParcelLimit?, on.close) {
   live given = group.allowance
 
   <dialog.Dialog class="unpacked stack" aria-label={@given.makeup.label()} on.close={on.close()}>
@@ -35,13 +36,18 @@ pub view AllowanceDialog(group: Group, items: [Item], on.close) {
     <p class="verdict">
       cost = @given.cost(items)
       "{jd(cost)} each, and {jd(cost * group.households)} for {households(group.households)}. "
-      if @given.is_cheapest {
-        "No mix of these kits meets the same needs for less."
-      } else {
-        "There were too many mixes to try them all, so a cheaper one may exist."
-      }
+      {verdict(@given, limit)}
     </p>
   </dialog.Dialog>
+}
+
+fn verdict(given: Allowance, limit: ParcelLimit?) -> Text {
+  if not given.is_cheapest {
+    return "There were too many mixes to try them all, so a cheaper one may exist."
+  }
+
+  most = limit else return "No mix of these kits meets the same needs for less."
+  "No mix within the limit of {parcels(most)} meets the same needs for less."
 }
 
 view Need(item: Item, of: Allowance) {

@@ -4,6 +4,7 @@ import extra/data_table { column }
 import ../rules/makeup { Makeup }
 import ../rules/money { Sum }
 import ../rules/order { Group, Order }
+import ../rules/plan { ParcelLimit }
 import ./allowance_dialog { AllowanceDialog }
 import ./marks { Coverage, ParcelList, People }
 import ./words { amount, count_or_dash }
@@ -27,7 +28,7 @@ fn row_for(whole: Order, at: Size) -> Row {
   }
 }
 
-pub view HouseholdTypes(of: Order) {
+pub view HouseholdTypes(of: Order, limit: ParcelLimit?) {
   var opened: Makeup? = none
 
   live rows = List.filled_by(of.groups.size, at => row_for(of, at))
@@ -61,6 +62,6 @@ pub view HouseholdTypes(of: Order) {
     }
   </data_table.Table>
   if of.groups.first_where(group => group.allowance.makeup == @opened) is some(group) {
-    <AllowanceDialog group={group} items={of.items} on.close={@opened = none}/>
+    <AllowanceDialog group={group} items={of.items} limit={limit} on.close={@opened = none}/>
   }
 }

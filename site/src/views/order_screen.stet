@@ -4,6 +4,7 @@ import ../workspace
 import ./guidance { Guidance }
 import ./household_types { HouseholdTypes }
 import ./order_tables { ItemTable, KitTable }
+import ./parcel_limit { ParcelLimitField }
 import ./summary { Summary }
 import ./words { counted, households }
 
@@ -47,13 +48,16 @@ view Tables() {
     <ItemTable of={workspace.whole_order} reserve={workspace.current.reserve}/>
   </section>
   <section class="panel stack">
-    <hgroup>
-      <h2>"Who gets what"</h2>
-      <p>
-        "Households with the same makeup get the same kits at every site. Choose one to unpack its parcels."
-      </p>
-    </hgroup>
-    <HouseholdTypes of={workspace.whole_order}/>
+    <header class="screen-head">
+      <hgroup>
+        <h2>"Who gets what"</h2>
+        <p>
+          "Households with the same makeup get the same kits at every site. Choose one to unpack its parcels."
+        </p>
+      </hgroup>
+      <ParcelLimitField/>
+    </header>
+    <HouseholdTypes of={workspace.whole_order} limit={workspace.current.parcel_limit}/>
     unsure = workspace.figures.cut_short
     if unsure > 0 {
       <p class="muted unsure">
