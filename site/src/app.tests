@@ -261,7 +261,8 @@ test "a kit's buttons stay where they are as the gap with the missing goods come
   expect ticker(tab).last() == "All covered" and tab.bounding_box(more) == before
 }
 
-// Every name is as long as it may be, and a kit has been changed and leaves a need uncovered.
+// Every name is as long as it may be, and a kit has been changed and leaves a need uncovered. The
+// families are over the limit on parcels.
 fn with_longest_names(filler: Str) -> Plan {
   name = "{filler.repeat(119).first_bytes(118)}-"
   short = small_plan()
@@ -272,6 +273,7 @@ fn with_longest_names(filler: Str) -> Plan {
     kits: kits[..2],
     sites: short.sites.map(site => Site { ..site, name: "{name}{site.id}" }),
     reserve: 5,
+    parcel_limit: 2,
     earlier_kits: kits,
   }
 }

@@ -22,7 +22,7 @@ pub view AllowanceDialog(group: Group, items: [Item], limit: ParcelLimit?, on.cl
         <Icon name={icons.x}/>
       </button>
     </header>
-    <p><ParcelList parcels={@given.parcels}/></p>
+    <p><ParcelList of={@given}/></p>
     <ul class="needs">
       for item in items if item.need(@given.makeup) + @given.given(item) > 0 {
         <Need item={item} of={@given}/>
@@ -43,10 +43,15 @@ pub view AllowanceDialog(group: Group, items: [Item], limit: ParcelLimit?, on.cl
 
 fn verdict(given: Allowance, limit: ParcelLimit?) -> Text {
   if not given.is_cheapest {
-    return "There were too many mixes to try them all, so a cheaper one may exist."
+    or_fewer = if given.over_limit > 0 { ", or one with fewer parcels" } else { "" }
+    return "There were too many mixes to try them all, so a cheaper one may exist{or_fewer}."
   }
 
   most = limit else return "No mix of these kits meets the same needs for less."
+  if given.over_limit > 0 {
+    return "No mix meets the same needs with fewer parcels, or with as few for less."
+  }
+
   "No mix within the limit of {parcels(most)} meets the same needs for less."
 }
 

@@ -54,7 +54,7 @@ pub view HouseholdTypes(of: Order, limit: ParcelLimit?) {
           <People makeup={group.allowance.makeup}/>{row.label}
         </button>
         "households" => "{row.households.with_commas()}"
-        "kits" => <ParcelList parcels={group.allowance.parcels}/>
+        "kits" => <ParcelList of={group.allowance}/>
         "cost" => "{amount(row.cost)}"
         "spare" => <span class.warning={row.spare > 0}>{count_or_dash(row.spare)}</span>
         else => <Coverage is_covered={group.allowance.covers(of.items)}/>

@@ -1,6 +1,6 @@
 // Small drawings that several screens share.
 import icons { Icon }
-import ../rules/allowance { Parcels }
+import ../rules/allowance { Allowance }
 import ../rules/goods { Kit }
 import ../rules/makeup { Makeup }
 
@@ -15,15 +15,16 @@ pub view KitName(kit: Kit) {
   <span class="kit-name"><KitMark kit={kit}/>{kit.name}</span>
 }
 
-pub view ParcelList(parcels: [Parcels]) {
+pub view ParcelList(of: Allowance) {
   <span class="parcels">
-    for at, each_kit in parcels key at {
+    for at, each_kit in of.parcels key at {
       if at > 0 { <span class="plus">" + "</span> }
       <span class="kit-name">
         <KitMark kit={each_kit.kit}/>"{each_kit.count} × {each_kit.kit.name}"
       </span>
     }
-    if parcels.is_empty() { <span class="muted">"Nothing"</span> }
+    if of.parcels.is_empty() { <span class="muted">"Nothing"</span> }
+    if of.over_limit > 0 { <b class="warning">" ({of.over_limit.with_commas()} over the limit)"</b> }
   </span>
 }
 

@@ -4,7 +4,7 @@ import ../workspace
 import ./guidance { Guidance }
 import ./household_types { HouseholdTypes }
 import ./order_tables { ItemTable, KitTable }
-import ./parcel_limit { ParcelLimitField }
+import ./parcel_limit { OverLimitNotice, ParcelLimitField }
 import ./summary { Summary }
 import ./words { counted, households }
 
@@ -57,6 +57,7 @@ view Tables() {
       </hgroup>
       <ParcelLimitField/>
     </header>
+    <OverLimitNotice/>
     <HouseholdTypes of={workspace.whole_order} limit={workspace.current.parcel_limit}/>
     unsure = workspace.figures.cut_short
     if unsure > 0 {

@@ -143,7 +143,7 @@ view HandoutTable(part: Order) {
         "makeup" => "{group.allowance.makeup.label()}"
         "count" => "{group.households.with_commas()}"
         else => {
-          <ParcelList parcels={group.allowance.parcels}/>
+          <ParcelList of={group.allowance}/>
           if not group.allowance.covers(part.items) { <b class="danger">" (not covered)"</b> }
         }
       }

@@ -35,6 +35,9 @@ pub view ScreenBar() {
       } else if workspace.figures.households > 0 {
         <span class="status success">"All covered"</span>
       }
+      if workspace.figures.over_limit > 0 {
+        <span class="status warning">"{households(workspace.figures.over_limit)} over the parcel limit"</span>
+      }
     </p>
   </nav>
 }
