@@ -1,6 +1,6 @@
 // Changes to the kits, and the order as it would be without them. Both orders use today's
-// households, needs, prices, stock and reserve, so the difference between them comes from the kits
-// alone.
+// households, needs, prices, stock, reserve and limit on parcels, so the difference between them
+// comes from the kits alone.
 import ./rules/order { order_for }
 import ./rules/plan { Plan }
 import ./rules/purchase { Bill, bill_for }

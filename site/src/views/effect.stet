@@ -55,6 +55,13 @@ view BeforeAndAfter() {
     if @before.missing + @now.missing > 0 {
       <CountShift label="Items missing" before={@before.missing} now={@now.missing}/>
     }
+    if @before.over_limit + @now.over_limit > 0 {
+      <CountShift
+        label="Households over the parcel limit"
+        before={@before.over_limit}
+        now={@now.over_limit}
+      />
+    }
   </dl>
   <p class="moved">
     if @moved == 0 {

@@ -1,6 +1,6 @@
 import test_tabs { BrowserTab, css, role }
 import ../rules/example { example_plan }
-import ../rules/samples { small_plan, tangled_plan, with_supply }
+import ../rules/samples { limited_example, small_plan, tangled_plan, with_supply }
 import ./browsing { enter, open_with, ticker }
 
 with test_tabs
@@ -149,4 +149,32 @@ test "there's a warning just when a figure on the screen is from a search that w
   }
 
   expect warns_of_cheaper_mixes(tab) == is_cut_short.has(true)
+}
+
+test "the effect uses the limit before and after, and putting the kits back leaves it" {
+  tab = open_with(limited_example(4), screen: :kits)
+  tab.click("One Thermal blanket less in Bed pack")
+  expect effects(tab)[0] == "To pay, in JD 405,478.500 → 400,428.000 −5,050.500"
+  tab.click("Put them back")
+  tab.click(role(:tab, "Order"))
+  expect tab.value("Most parcels per household") == "4" and ticker(tab)[0] == "JD 405,478.500"
+}
+
+test "a limit that's set after a kit was changed is on both sides of the effect too" {
+  tab = open_with(example_plan(), screen: :kits)
+  tab.click("One Thermal blanket less in Bed pack")
+  tab.click(role(:tab, "Order"))
+  enter(tab, "Most parcels per household", "4")
+  tab.click(role(:tab, "Kits"))
+  expect effects(tab)[0] == "To pay, in JD 405,478.500 → 400,428.000 −5,050.500"
+  tab.click("Put them back")
+  expect ticker(tab)[0] == "JD 405,478.500"
+}
+
+// Two Large kits then have coats for six children, and 31 households have more.
+test "a change that takes households over the limit says so" {
+  tab = open_with(limited_example(2), screen: :kits)
+  tab.click("One Child's coat less in Large kit")
+  expect effects(tab)[4..]
+    == ["Households not covered 0 → 0 0", "Households over the parcel limit 0 → 31 +31"]
 }
