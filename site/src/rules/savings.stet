@@ -1,4 +1,5 @@
-// Finds changes of a single piece that leave less to pay, and leave nobody shorter.
+// Finds changes of a single piece that leave less to pay, and leave nobody shorter, or further over
+// the limit on parcels.
 import ./goods { Item, Kit, Quantity }
 import ./money { Sum }
 import ./order { order_for }
@@ -56,8 +57,8 @@ fn with_quantity(current: Plan, kit: Kit, item: Item, quantity: Quantity) -> Pla
   changed
 }
 
-// `missing` has a number for each item.
-type Outcome { to_pay: Sum, spare: Int, missing: List<Int> }
+// `missing` has a number for each item, and `over_limit` for each type of household.
+type Outcome { to_pay: Sum, spare: Int, missing: List<Int>, over_limit: List<Int> }
 
 fn outcome_of(current: Plan) -> Outcome {
   claim result.to_pay.units() == amount_due(order_for(current), current.reserve)
@@ -68,6 +69,7 @@ fn outcome_of(current: Plan) -> Outcome {
     to_pay: bill.to_pay,
     spare: bill.totals.spare,
     missing: item_lines(whole).map(line => line.missing),
+    over_limit: whole.groups.map(group => group.allowance.over_limit),
   }
 }
 
@@ -76,6 +78,10 @@ fn Outcome.improves_on(self, before: Outcome) -> Bool {
 
   for at, missing in @missing {
     if missing > before.missing[at] { return false }
+  }
+
+  for at, parcels in @over_limit {
+    if parcels > before.over_limit[at] { return false }
   }
 
   @to_pay < before.to_pay

@@ -2,8 +2,10 @@ import ./example { example_plan }
 import ./goods { Bale }
 import ./kit_edits
 import ./money { as_sum }
-import ./plan { Reserve }
-import ./samples { bedding, bill_of, child_pack, home_kit, items, kits, small_plan, with_supply }
+import ./plan { ParcelLimit, Reserve }
+import ./samples {
+  bedding, bill_of, child_pack, home_kit, items, kits, limited_example, small_plan, with_supply,
+}
 import ./totals { totals_of }
 
 fn described(kit: Kit) -> List<Text> {
@@ -40,16 +42,32 @@ test "a change that lowers the cost, but not what's to pay, isn't a saving" {
   expect suggests_fewer == [true, false]
 }
 
+// With one blanket less, a Large kit is no longer enough for eight people.
+test "a change that pays less by taking households over the limit isn't a saving" {
+  current = limited_example(1)
+  (large, blanket) = (current.kits[2], current.items[0])
+  (before, after) = (bill_of(current), bill_of(with_quantity(current, large, blanket, 8)))
+  expect after.to_pay < before.to_pay and after.totals.over_limit == before.totals.over_limit + 25
+  expect not savings_in(current, large).any(found => found.item == blanket and found.quantity == 8)
+}
+
+test "households that are already over the limit don't stop a saving that leaves them no worse" {
+  found = savings_in(Plan { ..small_plan(), parcel_limit: 2 }, bedding)
+  expect found.map(saving => "{saving.item.name} {saving.quantity}") == ["Blanket 3", "Coat 1"]
+}
+
 type SomeStock = Int where 0 <= it <= 300
 type Few = Int where 0 <= it <= 3
 
 // With so few of each, an item is often in one kit alone, or in none.
-test "a saving saves what it says, and leaves no household with more missing" (
+test "a saving saves what it says, and leaves no household shorter or further over the limit" (
   quantities: [Few; 9],
   supply: (SomeStock, Bale, Reserve)?,
+  limit: Few,
 ) {
   (stock, bale, reserve) = supply else (0, 1, 0)
   var current = Plan { ..with_supply(small_plan(), "Blanket", stock: stock, bale: bale), reserve }
+  current.parcel_limit = ParcelLimit.of(limit)
   for at, quantity in quantities {
     kit_edits.set_quantity(edit current, kits[at / 3].id, items[at % 3].id, quantity)
   }
@@ -64,6 +82,7 @@ test "a saving saves what it says, and leaves no household with more missing" (
     for at, group in after.groups {
       was = before.groups[at].allowance
       expect items.all(item => group.allowance.missing(item) <= was.missing(item))
+      expect group.allowance.over_limit <= was.over_limit
     }
   }
 }

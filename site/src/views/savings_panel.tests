@@ -1,7 +1,7 @@
 import test_tabs { BrowserTab, css, wait }
 import ../rules/example { example_plan }
 import ../rules/plan { Plan }
-import ../rules/samples { small_plan, with_supply }
+import ../rules/samples { limited_example, small_plan, with_supply }
 import ./browsing { open_with, ticker }
 
 with test_tabs
@@ -33,6 +33,15 @@ test "with plenty of blankets in stock, the best saving is the one that leaves l
   expect tab.texts(css(".savings li b"))[0] == "One Child's coat more in Fuel pack"
   tab.click("Try: One Child's coat more in Fuel pack")
   expect ticker(tab)[0] == "JD 298,463.250"
+}
+
+test "with a limit on parcels, the savings are those within it" {
+  set_time_limit(120s)
+  tab = look_for_savings(limited_example(4))
+  expect tab.texts(css(".savings li b"))[0] == "One Child's coat more in Bed pack"
+  expect tab.texts(css(".savings .success"))[0] == "Saves JD 8,178.000"
+  tab.click("Try: One Child's coat more in Bed pack")
+  expect ticker(tab)[0] == "JD 397,300.500"
 }
 
 test "savings that were found for other kits are never offered" {
