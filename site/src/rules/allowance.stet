@@ -27,6 +27,12 @@ pub spec fn cost_of(parcels: [Parcels], items: [Item]) -> Int {
   parcels.sum(some_parcels => some_parcels.count * parcel_cost(some_parcels.kit, items))
 }
 
+// How many of these parcels are beyond the limit. A kit and a top-up pack each count as one.
+pub spec fn beyond(parcels: [Parcels], limit: ParcelLimit?) -> Int {
+  most = limit else return 0
+  max(0, parcels.sum(some_parcels => Int(some_parcels.count)) - most)
+}
+
 pub spec fn is_met(parcels: [Parcels], item: Item, makeup: Makeup) -> Bool {
   unpacked(parcels, item) * 100 >= goods.entitlement(item, makeup)
 }
@@ -38,6 +44,7 @@ pub spec fn is_in_no_kit(item: Item, kits: [Kit]) -> Bool {
 // The usual mix, which has as many parcels as it's cheapest to give.
 pub fn allowance_for(items: [Item], kits: [Kit], makeup: Makeup) -> Allowance {
   claim result.makeup == makeup
+  claim result.over_limit == 0
   claim every parcels in result.parcels { kits.has(parcels.kit) and parcels.count > 0 }
 
   // A household never goes short of anything that some kit holds.
@@ -62,6 +69,14 @@ pub fn allowance_within(
   // No limit, however tight, leaves a household short.
   claim every item in items {
     is_met(result.parcels, item, makeup) or is_in_no_kit(item, kits)
+  }
+
+  claim result.over_limit == beyond(result.parcels, limit)
+
+  // With no limit, or one that the usual mix is within, it's the usual mix.
+  claim allowance_for(items, kits, makeup) returns _
+  claim if allowance_for(items, kits, makeup) returns unlimited {
+    if beyond(unlimited.parcels, limit) == 0 { identical(result, unlimited) }
   }
 
   usual = allowance_for(items, kits, makeup)

@@ -1,5 +1,5 @@
 // The order for a whole plan, and each site's part of it.
-import ./allowance { Allowance, allowance_within, is_in_no_kit, is_met }
+import ./allowance { Allowance, allowance_within, beyond, is_in_no_kit, is_met }
 import ./goods { Item, Kit, without_supply }
 import ./makeup { Makeup, all_makeups, is_listed }
 import ./money
@@ -44,11 +44,25 @@ pub fn order_for(plan: Plan) -> Order {
     )
   }
 
+  claim every group in result.groups {
+    allowance_within(
+      without_supply(plan.items),
+      plan.kits,
+      group.allowance.makeup,
+      plan.parcel_limit,
+    ) returns _
+  }
+
   // So nobody goes short of an item that some kit holds.
   claim every group in result.groups {
     every item in plan.items {
       is_met(group.allowance.parcels, item, group.allowance.makeup) or is_in_no_kit(item, plan.kits)
     }
+  }
+
+  // A household is marked as over the limit by just as many parcels as it is.
+  claim every group in result.groups {
+    group.allowance.over_limit == beyond(group.allowance.parcels, plan.parcel_limit)
   }
 
   // The sites' packing lists add up to the order.

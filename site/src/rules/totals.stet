@@ -111,6 +111,10 @@ pub fn totals_of(order: Order) -> Totals {
     group.households * (group.allowance.makeup.adults + group.allowance.makeup.children)
   })
 
+  claim result.over_limit == order.groups.sum(group => {
+    if group.allowance.over_limit > 0 { group.households } else { 0 }
+  })
+
   (kits, items) = (kit_lines(order), item_lines(order))
   proof lines_add_up(order, kits, kit => parcel_cost(kit, order.items), line => line.cost.units())
   proof lines_add_up(

@@ -24,7 +24,9 @@ pub view ParcelList(of: Allowance) {
       </span>
     }
     if of.parcels.is_empty() { <span class="muted">"Nothing"</span> }
-    if of.over_limit > 0 { <b class="warning">" ({of.over_limit.with_commas()} over the limit)"</b> }
+    if of.over_limit > 0 {
+      <b class="warning">" ({of.over_limit.with_commas()} over the limit)"</b>
+    }
   </span>
 }
 

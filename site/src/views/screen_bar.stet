@@ -36,7 +36,9 @@ pub view ScreenBar() {
         <span class="status success">"All covered"</span>
       }
       if workspace.figures.over_limit > 0 {
-        <span class="status warning">"{households(workspace.figures.over_limit)} over the parcel limit"</span>
+        <span class="status warning">
+          "{households(workspace.figures.over_limit)} over the parcel limit"
+        </span>
       }
     </p>
   </nav>
