@@ -18,8 +18,8 @@ It opens with an example, whose figures are made up. **New** starts a plan of yo
   how many are in stock, and how many come in a bale.
 - **Kits.** Say what each kit holds. Add or take out one blanket, and see what that does to the
   whole order. **Look for savings** tries every such change for you.
-- **Order.** Set the budget and the reserve, see what to pack, buy and pay, and unpack any
-  household's parcels.
+- **Order.** Set the budget, the reserve and the most parcels per household, see what to pack, buy
+  and pay, and unpack any household's parcels.
 - **Packing lists.** Print a list for each site, and one for the reserve.
 
 What you type is saved when you press Enter or leave the field, the screen or the page. The last 200
@@ -51,7 +51,8 @@ writes a file that **Open** reads.
 - A type of household whose usual mix is within the limit keeps it. Any other gets its cheapest mix
   of that many parcels or fewer, and the rest of the order follows from those mixes.
 - **Needs come before the limit.** If no mix within it meets a type's needs, that type gets the
-  fewest parcels that do, in the cheapest such mix, and the page marks it as over the limit.
+  fewest parcels that do, in the cheapest such mix. It's marked as over the limit in "Who gets what"
+  and on the packing lists, and counted in the status line and in the effect of a kit change.
 - The effect of a kit change and **Look for savings** use the limit both before and after the
   change. A change that takes any household over the limit, or further over, isn't suggested.
 - Putting kits back and importing households leave the limit as it is.
@@ -71,7 +72,12 @@ the plan. They don't say whether a mix is cheap.
 
 - **A household type counts as covered just when its parcels meet every listed need.** A need that
   comes to a fraction is rounded up, and never down. Nothing is missing just when all are covered.
-- **Nobody goes short of an item that some kit holds.**
+- **Nobody goes short of an item that some kit holds,** however tight the limit on parcels.
+- **With no limit, every type of household gets its usual mix, and a limit changes nothing for a
+  type whose usual mix is within it.** That the usual mixes are those that earlier versions of the
+  page gave is only tested.
+- **A household is marked and counted as over the limit just when it gets more parcels than that,**
+  and the mark says how many more. That it's only over when it has to be is only tested.
 - **Households with the same makeup get the same kits,** at every site.
 - **The cost is that of every household's parcels,** and a parcel costs its packing plus each piece
   at its item's price. "Kits to pack" has one line for each kit that anyone gets, and its column of
@@ -88,8 +94,8 @@ the plan. They don't say whether a mix is cheap.
 - **A budget is enough just when it meets To pay and would buy the missing goods too,** in whole
   bales after their stock. If it doesn't, the gap with the missing goods is exactly what it lacks.
   None of a missing item is bought, and all its stock stays in store.
-- **A suggested saving lowers To pay, by just what it says.** That it leaves nobody short, and that
-  the best ones are found, is only tested.
+- **A suggested saving lowers To pay, by just what it says.** That it leaves nobody short or further
+  over the limit, and that the best ones are found, is only tested.
 - **Every household is in the order once, and the sites' parcels add up to the order's.** A site's
   part has every household that was entered there, even one that gets no parcels.
 - **For each item, what the households get is what's needed, plus the surplus, less what's
@@ -121,8 +127,12 @@ and the putting back of kits rely on the check. Which names count as the same is
   large needs and overlapping kits, and then tries to improve the best mix so far. The needs are
   still met, and the Order and Kits screens say that a cheaper mix may exist. In the tests such a
   mix is within 5% of the cheapest, but there's no bound on that.
+- **That a mix is within the limit whenever one can be,** and is then the cheapest within it, or
+  else has the fewest parcels. This is also compared with trying every combination. A type whose
+  usual mix is over the limit gets a second search, which can be cut short as the first can. If that
+  leaves it over the limit, the Order screen says that a mix within it may exist.
 - The effect of a change, how the bar divides To pay, and the rows of the downloaded order.
-- That a plan which was saved before there were stock, bales and a reserve opens with none.
+- That a plan which was saved before there were stock, bales, a reserve or a limit opens with none.
 - How a number is read from a field or a file, and what its refusal says.
 - That a valid edit is accepted and does what was asked. Undo, saving and files, and that mending
   an earlier plan changes nothing else.
@@ -178,19 +188,22 @@ To run the proofs and the tests:
 - **Open** refuses a file where a site, an item or a kit has a shared or blank name, or a kit has an
   unlisted item, and says which. If the browser already has a plan from the first version of the
   page, a shared name there gets a number, as in "Small kit 1", and unlisted items leave its kits.
-  The version before this one reads what this one saves, but drops the stock, bales and reserve if
-  it saves, so reload any tab that's still open. Those before it can't read it.
+  The two versions before this one read what it saves, but drop the limit on parcels if they save,
+  and the older drops the stock, bales and reserve too. So reload any tab that's still open. Those
+  before them can't read it.
 
 ## Limits
 
 - A plan can have 20 items, 16 kits, 200 sites and a million households. With the most items and
   kits and very large needs, an edit can take several seconds, and **Look for savings** over five
-  minutes. Drawing 200 lists at once can take twenty seconds.
+  minutes. Drawing 200 lists at once can take twenty seconds. With such needs, a limit on parcels
+  makes an edit take about half as long again.
 - Each household's mix is chosen at listed prices, without regard to stock or bales. Another mix
   might use more of the stock, and leave less to pay.
 - When the search is cut short, the mix has a low cost but may not be the cheapest, and the page
   warns of that. In a trial with 16 kits and large needs, the order was 2% over the cheapest, and
-  one type of household 10% over.
+  one type of household 10% over. With 20 items, 16 kits and a limit that very few mixes meet, it
+  often misses those, and leaves the household over the limit, with that warning.
 - A saved plan that can't be read isn't offered as a file. The page says so and shows the example.
   At the next edit the notice goes, and the old plan is kept where only a programmer can get it,
   under the key `winter-kits.unread`.
