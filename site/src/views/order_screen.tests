@@ -257,6 +257,6 @@ test "the example's note is below the line above it, on a screen or on paper" {
   set_time_limit(120s)
   tab = open_tab("/")
   tab.set_printing(each(false, true))
-  above = tab.bounding_box(css(".screen-head p"))
+  above = tab.bounding_box(css("h1 + p"))
   expect tab.bounding_box(css(".example-note")).y >= above.y + above.height
 }
