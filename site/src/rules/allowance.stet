@@ -71,6 +71,7 @@ pub fn allowance_within(
     is_met(result.parcels, item, makeup) or is_in_no_kit(item, kits)
   }
 
+  // A mix that's over the limit says by how much.
   claim result.over_limit == beyond(result.parcels, limit)
 
   // With no limit, or one that the usual mix is within, it's the usual mix.

@@ -63,7 +63,10 @@ pub proof fn nothing_missing_means_all_covered(order: Order) {
       }
   }
 
-  if totals_of(order) returns totals { prove (totals.missing == 0) == is_all_met }
+  if totals_of(order) returns totals {
+    prove (totals.missing == 0) == is_all_met
+    prove (totals.covered == totals.households) == is_all_met
+  }
 }
 
 // A planner takes "enough" to a donor, so it has to pay for every parcel and every missing item.

@@ -44,6 +44,7 @@ pub fn order_for(plan: Plan) -> Order {
     )
   }
 
+  // A proof that compares two orders has to know that those calls finished.
   claim every group in result.groups {
     allowance_within(
       without_supply(plan.items),
