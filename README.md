@@ -65,46 +65,54 @@ limit of 1 would reduce its allowance, which the brief rules out.
 
 ### Proved
 
-These are proved of the code in site/src/rules, for every calculation that finishes. The proofs stop
-at the figures. That the page shows the right one in the right place is only tested, and so is that
-the largest plans don't overflow. Apart from one rule about imports, they start from the counts in
-the plan. They don't say whether a mix is cheap.
+These are proved of the calculations in site/src/rules. A household's *mix* is the kits and packs
+that it gets. The rules share three gaps, which are only tested:
+
+- That a mix is cheap.
+- That the page reads what you type or import correctly, passes it to those calculations, and shows
+  each answer in the right place.
+- That the calculations finish, without overflow, even for the largest plans.
+
+The rules are:
 
 - **A household type counts as covered just when its parcels meet every listed need.** A need that
   comes to a fraction is rounded up, and never down. Nothing is missing just when all are covered.
 - **Nobody goes short of an item that some kit holds,** however tight the limit on parcels.
-- **With no limit, every type of household gets its usual mix, and a limit changes nothing for a
-  type whose usual mix is within it.** That the usual mixes are those that earlier versions of the
-  page gave is only tested.
+- **A limit changes nothing for a type of household whose usual mix is within it.** The usual mix is
+  the one that it gets with no limit. That earlier versions of the page gave the same mixes is only
+  tested.
 - **A household is marked and counted as over the limit just when it gets more parcels than that,**
-  and the mark says how many more. That it's only over when it has to be is only tested.
+  and the mark says how many more. It isn't proved that anyone is brought within the limit. That's
+  only tested, and a search that's cut short can leave a household over it needlessly.
 - **Households with the same makeup get the same kits,** at every site.
 - **The cost is that of every household's parcels,** and a parcel costs its packing plus each piece
-  at its item's price. "Kits to pack" has one line for each kit that anyone gets, and its column of
-  dinars for households adds up to the cost.
+  at its item's price. "Kits to pack" has one line for each kit that anyone gets, and its column
+  "JD for households" adds up to the cost.
 - **Each kit's reserve is the plan's percent of the households' parcels of it,** rounded up.
 - **For each item, stock plus what's bought is exactly what's packed plus what's left in store.**
   Every parcel in "Kits to pack" is filled, from stock first, and with one bale less it couldn't be.
 - **To pay is the price of those bales plus the packing of every parcel,** the reserve's included.
-  The reserve, the stock used and the rounding up to bales lead to it exactly from the cost.
+  It equals the cost, plus the reserve, less the stock used, plus the rounding up to bales.
 - **Stock, bales and the reserve change no household's kits,** nor how many are covered, the surplus
   or any site's parcels.
 - **The budget changes nothing in the order.** When it's less than To pay, the gap is exactly the
   difference.
-- **A budget is enough just when it meets To pay and would buy the missing goods too,** in whole
-  bales after their stock. If it doesn't, the gap with the missing goods is exactly what it lacks.
-  None of a missing item is bought, and all its stock stays in store.
-- **A suggested saving lowers To pay, by just what it says.** That it leaves nobody short or further
-  over the limit, and that the best ones are found, is only tested.
+- **A budget is called enough just when it meets To pay and would buy the missing goods too,** in
+  whole bales after their stock. Otherwise, the gap is exactly what it lacks. This allows for no
+  reserve, surplus or packing of those goods, so putting them in kits can still leave a gap.
+- **None of a missing item is bought,** and all its stock stays in store.
+- **A suggested saving is above zero, and is the exact fall in To pay for the change that was
+  priced.** It's only tested that this is the change which the suggestion names and **Try** makes,
+  that it leaves nobody short or further over the limit, and that the best changes are found.
 - **Every household is in the order once, and the sites' parcels add up to the order's.** A site's
   part has every household that was entered there, even one that gets no parcels.
 - **For each item, what the households get is what's needed, plus the surplus, less what's
-  missing.** Every item has its line, and each of the four figures is added up from the households'
-  own needs and parcels. So are the order's surplus, what's missing in all, and the value of each.
-- **Those goods fill the households' parcels exactly,** and with the packing come to the cost.
+  missing.** Every item has its line. The surplus, what's missing and their values are added up
+  household by household, for each item and for the whole order.
+- **The goods listed for households are exactly what their parcels hold.** Their price, plus the
+  packing, is the cost.
 - **An import takes a row as one household only if the planner said so,** or the file has no column
-  but site, adults and children. That's proved of the choice. Reading the headings, and the rows by
-  that choice, is only tested.
+  but site, adults and children. Recognizing the headings and counting the rows is only tested.
 - **A plan that was saved with two decimals keeps every amount,** and all its items, kits and sites,
   as it's converted to fils. Reading its text, and that it then gets the same mixes, is only tested.
 - **A new item is in no kit, and entering one count changes no other.**
@@ -203,7 +211,9 @@ To run the proofs and the tests:
 - When the search is cut short, the mix has a low cost but may not be the cheapest, and the page
   warns of that. In a trial with 16 kits and large needs, the order was 2% over the cheapest, and
   one type of household 10% over. With 20 items, 16 kits and a limit that very few mixes meet, it
-  often misses those, and leaves the household over the limit, with that warning.
+  often misses those, and leaves the household over the limit, with that warning. In a trial with a
+  limit of 20, that happened with as few as 7 items and 12 kits, and in the worst case a mix cost
+  49% more than one that was within the limit.
 - A saved plan that can't be read isn't offered as a file. The page says so and shows the example.
   At the next edit the notice goes, and the old plan is kept where only a programmer can get it,
   under the key `winter-kits.unread`.
