@@ -53,3 +53,52 @@ These look deliberate, or README.md names them, but they could hurt a user.
    JD 342,172 to pay, where other mixes would leave JD 341,922.
 9. **"Who gets what" is cramped on paper.** On A4 it can all be read, but each kit takes several
    lines, so the example's order runs to five sheets.
+
+## 2027-01-09, a second look at the same code (5b7484f)
+
+**No bug was found.** This looked where the review above didn't, in the built page, in Chromium.
+
+### What was tried
+
+- 40 plans with no limit, 3 or 4 standard kits, a small pack for each of 7 to 12 items, and all 90
+  makeups, against a separate exact calculation. All 3,600 mixes cost the least that they could.
+- 420 random edits on four screens. Undo and Redo retraced every one, and after each run of 70 a
+  fresh tab showed the same figures as the edited one.
+- A tab that was frozen, or left and returned to by Back, while another changed the plan. Closing or
+  reloading a tab in the middle of typing, restarting and killing the browser, and blocked storage.
+- Changing kits and replacing the plan during Look for savings, and starting it while offline.
+- Imports with a row for each household, at 200 sites. With 130,000 rows they took about 2 s in all,
+  and with a million 11 s. Names like formulas, or with line breaks, came back after Download CSV.
+  Saved copies with a makeup or a kit's item twice, or from a later version, were refused.
+- Arabic names, Ctrl+Z on an Arabic keyboard, taps on a phone's screen, and fast typing across the
+  household counts on a slowed processor. A kit's buttons held still as the limit's warning came
+  up, at nine widths.
+- Printing in dark mode with a notice showing, and the order of a plan with all 90 makeups.
+
+### For the owner to decide
+
+These go on from the nine above. None breaks a stated rule, but each could hurt a user.
+
+10. **In a new plan, Put them back removes every kit.** Start an empty plan, add households and an
+    item, and fill a kit and a pack. Come back later, add one piece to the kit, and press Put them
+    back. Both are gone, with no question and no offer to bring them back, since changes are
+    compared with no kits at all until Keep these kits is pressed. The panel does list "Added Kit
+    1", and Undo recovers them, but not after a reload.
+11. **With numbered Arabic names, a list's count and kit can be taken for each other.** Rename the
+    example's Large kit to `طرد 3` ("Parcel 3"). A household that gets one of them is shown as
+    `1 × 3` and then the Arabic word. From the right that reads "Parcel 3 × 1", which is correct.
+    From the left, like the rest of the sheet, it looks like three parcels. The Order screen and
+    the packing lists both do this.
+12. **A crash can lose changes that the page had saved.** The budget was changed 20 times in 40 s,
+    and the browser was killed 5 s later. It reopened with the third value, and no notice. Chromium
+    can take a minute to write such storage to disk, which README.md doesn't mention. Closing the
+    browser in the usual way lost nothing.
+13. **Only the plan's name decides whether it's called an example.** Rename the example and change
+    nothing else, and the Order screen stops saying that its figures are made up. A plan with real
+    households that's still named "Example winter order" goes on saying so.
+14. **The same place, spelled two ways, is imported as two sites.** `Ma'an` and `Ma’an` get a list
+    each, though they look almost the same on paper. So do `أزرق` and `ازرق`, and `Zone 2` and
+    `Zone ٢`. No household is lost, and the question before the import gives the number of sites.
+15. **Some usual ways of writing numbers and files are refused.** Each gets a notice and changes
+    nothing: a budget with Arabic's own thousands mark (`٣٨٠٬٠٠٠`), a CSV file with counts such as
+    `5.0`, and one with old Mac line endings, whose notice is "a CR isn't followed by an LF".
