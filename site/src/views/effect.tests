@@ -112,6 +112,48 @@ test "kits that are kept are what the next change is compared with" {
   expect tab.is_visible("Nobody's mix of kits changes.")
 }
 
+const no_earlier_kits = "There are no earlier kits to put back. Keep these kits gives you some."
+
+test "in a new plan, kits can't be put back until some are kept, and one that goes is offered" {
+  tab = open_with(example_plan(), screen: :households)
+  tab.click("New")
+  tab.click("An empty plan")
+  tab.click("Replace")
+  tab.click("Add a site")
+  enter(tab, "2 adults", "10")
+  tab.click(role(:tab, "Needs"))
+  tab.click("Add an item")
+  enter(tab, "Name of Item 1", "Blanket")
+  enter(tab, "Blanket price", "10")
+  enter(tab, "Blanket per person", "1")
+  enter(tab, "Blanket per home", "")
+  tab.click(role(:tab, "Kits"))
+  for (button, name, blankets) in [("Add a kit", "Kit 1", "2"), ("Add a pack", "Pack 1", "1")] {
+    tab.click(button)
+    enter(tab, "Blanket in {name}", blankets)
+    enter(tab, "Packing for {name}", "1")
+  }
+
+  for _ in 0..2 {
+    expect ticker(tab)[0] == "JD 210.000"
+    expect tab.is_disabled("Put them back") and tab.is_visible(no_earlier_kits)
+    tab.reload()
+  }
+
+  tab.click("Keep these kits")
+  tab.click("One Blanket more in Kit 1")
+  expect ticker(tab)[0] == "JD 220.000" and not tab.is_visible(no_earlier_kits)
+  tab.click("Put them back")
+  expect ticker(tab)[0] == "JD 210.000" and tab.count(css(".kit")) == 2
+  expect tab.count(css(".toast")) == 0
+
+  tab.click("Add a pack")
+  tab.click("Put them back")
+  expect tab.count(css(".kit")) == 2 and tab.is_visible("Removed Pack 2.")
+  tab.click("Bring it back")
+  expect tab.is_visible("Remove Pack 2") and changes(tab) == ["Added Pack 2"]
+}
+
 test "putting the kits back doesn't fill them with an item that has replaced another" {
   tab = open_with(small_plan(), screen: :kits)
   tab.click("One Blanket more in Bedding")
