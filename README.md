@@ -26,6 +26,16 @@ What you type is saved when you press Enter or leave the field, the screen or th
 changes can be undone, until the page is reloaded or another tab changes the plan. **Save a copy**
 writes a file that **Open** reads.
 
+## Getting back what was removed
+
+- When a site, an item or a kit is removed, a notice names it and offers **Bring it back**, which
+  returns it whole, to its old place.
+- Undo and Redo aside, no button removes a kit without asking or offering it back. So when **Put
+  them back** removes any, **Bring it back** returns the kits to how they were before that press. If
+  that in turn removes a kit, it's offered back too.
+- **Put them back** can't be pressed while there are no earlier kits, as in a new plan. **Keep these
+  kits** gives it some.
+
 ## Stock, bales and the reserve
 
 - An item has from 0 to 10,000,000 pieces **In stock**, and comes in a **Bale of** 1 to 1,000. Its

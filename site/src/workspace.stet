@@ -3,6 +3,7 @@
 import storage
 import extra/undo
 import widgets/toasts
+import ./rules/comparison { removed }
 import ./rules/example { example_plan }
 import ./rules/funding as verdicts
 import ./rules/order { order_for }
@@ -12,16 +13,18 @@ import ./rules/refusal { Refusal }
 
 var history = undo.History<Plan>.new(max_steps: 200)
 
-// The name of what the latest change removed. Any other change has to clear this, or the offer to
-// bring it back would undo that change instead.
-var just_removed: Text? = none
+// What `Bring it back` would give: the plan without the latest removal, which is that many `steps`
+// back in the history.
+data Offer { unremoved: Plan, steps: Int }
+
+var offer: Offer? = none
 
 live saved = storage.slot("winter-kits", example_plan(), on.outside_change: forget_history())
 
 // Undoing past another tab's change would erase it.
 fn forget_history() {
   @history.clear()
-  @just_removed = none
+  withdraw_offer()
 }
 
 pub live current = @saved.value
@@ -35,40 +38,69 @@ pub live figures = @bill.totals
 pub live funding = verdicts.funding(@bill, @current.budget)
 
 // Makes a change as one step, or else tells the planner why it can't be made, and returns false.
+// Whatever it removes is offered back.
 pub fn change(make_change: pure fn(edit Plan) fails Refusal) -> ignorable Bool {
+  before = save(make_change) else return false
+  offer_back(Offer { unremoved: before, steps: 1 })
+  true
+}
+
+// This offers nothing back, so it's only for what the planner has been asked about.
+pub fn replace_as_agreed(make_change: pure fn(edit Plan) fails Refusal) {
+  if save(make_change) is not none { withdraw_offer() }
+}
+
+// Returns the plan as it was, or none if the change is refused.
+fn save(make_change: pure fn(edit Plan) fails Refusal) -> Plan? {
   before = @saved.change(draft => {
     unchanged = copy draft
     make_change(edit draft)
     unchanged
   }) catch refused {
     toasts.show(refused.message(), kind: :error)
-    return false
+    return none
   }
 
-  @just_removed = none
   if before != @current { @history.record(before) }
-  true
+  before
 }
 
-// Call this just after a change that removed something.
-pub fn offer_to_bring_back(name: Str) { @just_removed = name }
+// Withdraws any earlier offer, and makes this one if something has gone.
+action offer_back(first: Offer) {
+  restart if running
 
-task bring_back {
-  restart on @just_removed
+  @offer = first
+  while @offer is some(made) and removed(made.unremoved, @current) is some(names) {
+    if not await toasts.show_with_button("Removed {names}.", "Bring it back") { break }
+    bring_back()
+  }
 
-  name = @just_removed else return
-  is_wanted = await toasts.show_with_button("Removed {name}.", "Bring it back")
-  @just_removed = none
-  if is_wanted { undo_change() }
+  @offer = none
+}
+
+// The removal leaves the history. Undoing `Put them back` can itself remove a kit, so the plan as
+// it was becomes the next offer.
+fn bring_back() {
+  taken = replace(edit @offer, Offer { unremoved: @current, steps: 0 }) else return
+  var earlier = copy @current
+  for _ in 0..taken.steps { @history.undo(edit earlier) }
+  if earlier != taken.unremoved { @history.record(earlier) }
+  @saved.set(taken.unremoved)
+}
+
+fn withdraw_offer() {
+  offer_back.stop()
+  @offer = none
 }
 
 pub fn undo_change() {
-  @just_removed = none
+  withdraw_offer()
   var restored = copy @current
   if @history.undo(edit restored) { @saved.set(restored) }
 }
 
 pub fn redo_change() {
+  withdraw_offer()
   var restored = copy @current
   if @history.redo(edit restored) { @saved.set(restored) }
 }

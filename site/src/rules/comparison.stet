@@ -1,7 +1,20 @@
-// How one set of kits differs from another, and what that does to the order.
+// How one plan or set of kits differs from another, and what that does to the order.
 import ./goods { Item, Kit }
 import ./makeup { Makeup }
 import ./order { Order }
+import ./plan { Plan }
+
+// Names every site, item and kit that `after` has lost, or is none if it has them all.
+pub fn removed(before: Plan, after: Plan) -> Text? {
+  sites = before.sites.filter(site => not after.sites.any(other => other.id == site.id))
+  items = before.items.filter(item => not after.items.any(other => other.id == item.id))
+  kits = before.kits.filter(kit => not after.kits.any(other => other.id == kit.id))
+  var names = sites.map(site => "{site.name}")
+    + items.map(item => "{item.name} from the needs and the kits")
+    + kits.map(kit => "{kit.name}")
+  last = try names.pop()
+  if names.is_empty() { last } else { "{names.join(", ")} and {last}" }
+}
 
 // A sentence for each change. These have no arrows, which would be reversed after an Arabic name.
 pub fn differences(before: [Kit], after: [Kit], items: [Item]) -> List<Text> {

@@ -8,16 +8,22 @@ import ./words { amount, households, signed, signed_amount }
 pub view Effect() {
   live changes =
     differences(kit_trial.earlier_kits, workspace.current.kits, workspace.current.items)
+  live has_none_earlier = kit_trial.earlier_kits.is_empty()
 
   <section class="panel stack" tabindex="-1">
     <h2>"Effect of your changes"</h2>
     // These come first, so that they don't move from under the pointer as a typed change is made.
     <div class="row">
       <button disabled={@changes.is_empty()} on.click={kit_trial.keep()}>"Keep these kits"</button>
-      <button disabled={@changes.is_empty()} on.click={kit_trial.put_back()}>
+      <button disabled={@changes.is_empty() or @has_none_earlier} on.click={kit_trial.put_back()}>
         "Put them back"
       </button>
     </div>
+    if @has_none_earlier {
+      <p class="muted">
+        "There are no earlier kits to put back. " <b>"Keep these kits"</b> " gives you some."
+      </p>
+    }
     if @changes.is_empty() {
       <p class="muted">
         "Press + or − on any kit, and you'll see here what that does to the whole order."

@@ -154,6 +154,20 @@ test "in a new plan, kits can't be put back until some are kept, and one that go
   expect tab.is_visible("Remove Pack 2") and changes(tab) == ["Added Pack 2"]
 }
 
+test "putting the kits back names all that go, and bringing them back names any that goes again" {
+  tab = open_with(small_plan(), screen: :kits)
+  for button in ["Remove Bedding", "Add a kit", "Add a kit", "Add a pack"] { tab.click(button) }
+  before = tab.stored(:local, "winter-kits")
+  tab.click("Put them back")
+  expect tab.is_visible("Removed Kit 1, Kit 2 and Pack 1.")
+  tab.click("Bring it back")
+  expect tab.stored(:local, "winter-kits") == before and tab.is_visible("Removed Bedding.")
+  tab.click("Bring it back")
+  expect changes(tab).is_empty() and ticker(tab)[0] == "JD 4,567.000"
+  tab.click("Undo")
+  expect tab.stored(:local, "winter-kits") == before and not tab.is_visible("Bring it back")
+}
+
 test "putting the kits back doesn't fill them with an item that has replaced another" {
   tab = open_with(small_plan(), screen: :kits)
   tab.click("One Blanket more in Bedding")

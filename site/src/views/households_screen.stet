@@ -72,12 +72,6 @@ pub view HouseholdsScreen() {
 view SiteEditor(site: Site) {
   live people = site.households.keys().sum(makeup => makeup.people() * site.count(makeup))
 
-  fn remove() {
-    (id, name) = (site.id, copy site.name)
-    workspace.change(draft => site_edits.remove(edit draft, id))
-    workspace.offer_to_bring_back(name)
-  }
-
   <header class="row">
     <input
       id="site-name"
@@ -94,7 +88,7 @@ view SiteEditor(site: Site) {
       class="ghost icon"
       aria-label="Remove {site.name}"
       title="Remove this site"
-      on.click={remove()}
+      on.click={workspace.change(draft => site_edits.remove(edit draft, site.id))}
     >
       <Icon name={icons.trash_2}/>
     </button>

@@ -10,12 +10,6 @@ import ./marks { KitMark }
 import ./words { jd }
 
 pub view KitCard(kit: Kit, earlier: Kit?, items: [Item], ordered: Int) {
-  fn remove() {
-    (id, name) = (kit.id, copy kit.name)
-    kit_trial.change(draft => kit_edits.remove(edit draft, id))
-    workspace.offer_to_bring_back(name)
-  }
-
   fn set_packing(typed: Str) {
     (id, mark) = (kit.id, language.decimal_mark())
     kit_trial.change(draft => kit_edits.set_packing(edit draft, id, read_price(typed, mark)))
@@ -36,7 +30,7 @@ pub view KitCard(kit: Kit, earlier: Kit?, items: [Item], ordered: Int) {
         class="ghost icon small"
         aria-label="Remove {kit.name}"
         title="Remove"
-        on.click={remove()}
+        on.click={kit_trial.change(draft => kit_edits.remove(edit draft, kit.id))}
       >
         <Icon name={icons.trash_2}/>
       </button>

@@ -79,7 +79,7 @@ pub view NeedsTable(items: [Item], kits: [Kit], sample: Makeup) {
           class="ghost icon"
           aria-label="Remove {item.name}"
           title="Remove this item"
-          on.click={remove(item)}
+          on.click={workspace.change(draft => item_edits.remove(edit draft, item.id))}
         >
           <Icon name={icons.trash_2}/>
         </button>
@@ -115,11 +115,6 @@ fn set_bale(id: Int, typed: Str) {
   workspace.change(draft => {
     item_edits.set_bale(edit draft, id, if is_blank(typed) { 1 } else { read_bale(typed) })
   })
-}
-
-fn remove(item: Item) {
-  workspace.change(draft => item_edits.remove(edit draft, item.id))
-  workspace.offer_to_bring_back("{item.name} from the needs and the kits")
 }
 
 view NameField(item: Item, is_packed: Bool) {
