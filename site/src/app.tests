@@ -1,5 +1,5 @@
 import json
-import test_tabs { css, open_blank_tab, open_tab, role, wait }
+import test_tabs { BrowserTab, css, open_blank_tab, open_tab, role, wait }
 import ./rules/goods { Item, Kit }
 import ./rules/plan { Plan, Site }
 import ./rules/samples {
@@ -136,6 +136,89 @@ test "the offer to bring something back lasts only until the next change" {
   expect not tab.is_visible("Bring it back")
   tab.click("One Coat less in Home kit")
   expect not tab.is_visible("Bring it back")
+}
+
+table Removal | screen: Screen | button: Str {
+  site        | :households    | "Remove South"
+  item        | :needs         | "Remove Blanket"
+  kit         | :kits          | "Remove Home kit"
+}
+
+// Nothing that's removed is last in its list, so it would show if one came back in another place.
+fn plan_to_remove_from() -> Plan {
+  Plan { ..small_plan(), sites: small_plan().sites + [Site { id: 3, name: "West" }] }
+}
+
+type Press = click | slow_click | tap | keys
+
+fn press_bring_it_back(tab: BrowserTab, press: Press) {
+  match press {
+    :click => tab.click("Bring it back")
+    :slow_click => {
+      tab.hover("Bring it back")
+      tab.pointer_down()
+      wait(1s)
+      tab.pointer_up()
+    }
+    :tap => tab.tap("Bring it back")
+    :keys => {
+      tab.press("f8")
+      wait(1s)
+      tab.press("enter")
+    }
+  }
+}
+
+// What's saved, and the refusals that show, once the page has been used in this way.
+fn outcome_of(press: Press, use: fn(BrowserTab)) -> (Text?, List<Text>) {
+  tab = open_blank_tab()
+  if press == :tap { tab.add_touch_screen() }
+  tab.store(:local, "winter-kits", json.encode(plan_to_remove_from()))
+  tab.visit("/")
+  use(tab)
+  outcome = (tab.stored(:local, "winter-kits"), tab.texts(css(".toast[data-kind=error]")))
+  tab.close()
+  outcome
+}
+
+fn type_in(tab: BrowserTab, field: Field, text: Str) {
+  tab.click(role(:tab, field.screen.label))
+  tab.type(field.label, text)
+}
+
+fn expect_nothing_lost(removal: Removal, field: Field, text: Str, press: Press) {
+  never_removed = outcome_of(press, tab => {
+    type_in(tab, field, text)
+    tab.press("enter")
+  })
+
+  brought_back = outcome_of(press, tab => {
+    tab.click(role(:tab, removal.screen.label))
+    if removal == :site { tab.click(css(".sites [role=tab]", showing: "South")) }
+    tab.click(removal.button)
+    type_in(tab, field, text)
+    press_bring_it_back(tab, press)
+  })
+
+  expect brought_back == never_removed
+}
+
+test "bringing something back in the middle of typing is as if it had never been removed" {
+  set_time_limit(5m)
+  expect_nothing_lost(each(Removal.all), each(Field.all), "17", :click)
+}
+
+test "something comes back however the button is pressed, even if what's typed has to be refused" {
+  set_time_limit(5m)
+  (removal, field, text) = each(
+    (Removal.site, Field.count, "17"),
+    (Removal.item, Field.price, "abc"),
+    (Removal.kit, Field.kit_name, "home KIT"),
+    (Removal.site, Field.site_name, "South"),
+    (Removal.site, Field.count, "999,980"),
+  )
+
+  expect_nothing_lost(removal, field, text, each(Press.all))
 }
 
 test "two tabs share the plan, and one can't undo over the other's work" {
