@@ -29,7 +29,10 @@ writes a file that **Open** reads.
 ## Getting back what was removed
 
 - When a site, an item or a kit is removed, a notice names it and offers **Bring it back**, which
-  returns it whole, to its old place.
+  returns it whole, to its old place. The offer lasts about ten seconds, or until a button or
+  another tab changes the plan.
+- What's been typed since the removal is kept, even if it's still being typed. If it's bad, or can't
+  be kept with what comes back, such as the same name, a notice refuses it.
 - Undo and Redo aside, no button removes a kit without asking or offering it back. So when **Put
   them back** removes any, **Bring it back** returns the kits to how they were before that press. If
   that in turn removes a kit, it's offered back too.

@@ -124,7 +124,7 @@ test "a decimal comma is read just where the browser's language has one" {
   expect tab.value("Mattress price") == expected
 }
 
-test "the offer to bring something back lasts only until the next change" {
+test "the offer to bring something back lasts only until a button makes another change" {
   tab = open_with(small_plan(), screen: :kits)
   tab.click("Remove Bedding")
   tab.click("Remove Child pack")
@@ -149,15 +149,19 @@ fn plan_to_remove_from() -> Plan {
   Plan { ..small_plan(), sites: small_plan().sites + [Site { id: 3, name: "West" }] }
 }
 
-type Press = click | slow_click | tap | keys
+type Press = click | slow_click | tap | keys | leaving_focus_alone
 
 fn press_bring_it_back(tab: BrowserTab, press: Press) {
   match press {
     :click => tab.click("Bring it back")
     :slow_click => {
+      wait(1s)
       tab.hover("Bring it back")
+      notice = css(".toast", showing: "Bring it back")
+      place = tab.bounding_box(notice)
       tab.pointer_down()
       wait(1s)
+      expect tab.bounding_box(notice) == place
       tab.pointer_up()
     }
     :tap => tab.tap("Bring it back")
@@ -166,7 +170,10 @@ fn press_bring_it_back(tab: BrowserTab, press: Press) {
       wait(1s)
       tab.press("enter")
     }
+    :leaving_focus_alone => tab.fire_event("Bring it back", "click")
   }
+
+  wait(100ms)
 }
 
 // What's saved, and the refusals that show, once the page has been used in this way.

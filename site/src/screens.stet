@@ -36,6 +36,6 @@ task leave_field_on_closing {
   }
 }
 
-fn leave_field() {
+pub fn leave_field() {
   if document.active_element?.as<HTMLInputElement>() is some(field) { field.blur() }
 }

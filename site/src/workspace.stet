@@ -10,12 +10,23 @@ import ./rules/order { order_for }
 import ./rules/plan { Plan }
 import ./rules/purchase { bill_for }
 import ./rules/refusal { Refusal }
+import ./screens
 
 var history = undo.History<Plan>.new(max_steps: 200)
 
-// What `Bring it back` would give: the plan without the latest removal, which is that many `steps`
-// back in the history.
-data Offer { unremoved: Plan, steps: Int }
+// What `Bring it back` would give. `unremoved` is the plan without the latest removal, which is
+// `steps` back in the history. It has all that's been typed since, except what's in `refusals`.
+data Offer { unremoved: Plan, steps: Int, refusals: List<Refusal> = [] }
+
+fn Offer.follow(edit self, make_change: pure fn(edit Plan) fails Refusal) {
+  var changed = copy @unremoved
+  make_change(edit changed) catch refused {
+    @refusals.push(refused)
+    return
+  }
+
+  @unremoved = changed
+}
 
 var offer: Offer? = none
 
@@ -38,10 +49,21 @@ pub live figures = @bill.totals
 pub live funding = verdicts.funding(@bill, @current.budget)
 
 // Makes a change as one step, or else tells the planner why it can't be made, and returns false.
-// Whatever it removes is offered back.
+// Whatever it removes is offered back, and any earlier offer ends.
 pub fn change(make_change: pure fn(edit Plan) fails Refusal) -> ignorable Bool {
   before = save(make_change) else return false
   offer_back(Offer { unremoved: before, steps: 1 })
+  true
+}
+
+// As `change`, for what was typed in a field. The way to `Bring it back` is out of the field, so
+// this can't end the offer. The text is entered in the plan that's on offer too.
+pub fn enter(make_change: pure fn(edit Plan) fails Refusal) -> ignorable Bool {
+  before = save(make_change) else return false
+  var made = @offer else return true
+  if before != @current { made.steps += 1 }
+  made.follow(make_change)
+  @offer = made
   true
 }
 
@@ -57,13 +79,15 @@ fn save(make_change: pure fn(edit Plan) fails Refusal) -> Plan? {
     make_change(edit draft)
     unchanged
   }) catch refused {
-    toasts.show(refused.message(), kind: :error)
+    refuse(refused)
     return none
   }
 
   if before != @current { @history.record(before) }
   before
 }
+
+fn refuse(refused: Refusal) { toasts.show(refused.message(), kind: :error) }
 
 // Withdraws any earlier offer, and makes this one if something has gone.
 action offer_back(first: Offer) {
@@ -72,6 +96,10 @@ action offer_back(first: Offer) {
   @offer = first
   while @offer is some(made) and removed(made.unremoved, @current) is some(names) {
     if not await toasts.show_with_button("Removed {names}.", "Bring it back") { break }
+
+    // Some browsers leave the focus in a field, which may go or change as the plan does.
+    screens.leave_field()
+    await next_draw()
     bring_back()
   }
 
@@ -86,6 +114,7 @@ fn bring_back() {
   for _ in 0..taken.steps { @history.undo(edit earlier) }
   if earlier != taken.unremoved { @history.record(earlier) }
   @saved.set(taken.unremoved)
+  for refused in taken.refusals { refuse(refused) }
 }
 
 fn withdraw_offer() {

@@ -1,4 +1,5 @@
-import test_tabs { css }
+import test_tabs { css, open_tab }
+import ./rules/samples { small_plan }
 import ./views/browsing { open_with, ticker }
 
 with test_tabs
@@ -53,4 +54,48 @@ test "an item comes back though what's being typed can't be kept, and a notice r
   tab.click("Bring it back")
   expect tab.is_visible("Remove Mattress") and ticker(tab)[0] == "JD 395,280.000"
   expect tab.value(field) == kept and tab.is_visible(notice)
+}
+
+test "all that was typed since the removal is kept, and Undo then takes back only that" {
+  tab = open_with(small_plan(), screen: :needs)
+  before = tab.stored(:local, "winter-kits")
+  tab.click("Remove Blanket")
+  browsing.enter(tab, "Coat price", "9")
+  browsing.enter(tab, "Name of Coat", "Blanket")
+  tab.type("Heater price", "50")
+  tab.click("Bring it back")
+  expect ticker(tab)[0] == "JD 5,067.000" and tab.is_visible("“Blanket” is already in use.")
+  tab.click("Undo")
+  expect tab.stored(:local, "winter-kits") == before and tab.is_disabled("Undo")
+}
+
+test "with nothing typed, bringing something back undoes its removal" {
+  tab = open_with(small_plan(), screen: :needs)
+  tab.click("Remove Blanket")
+  tab.click("Bring it back")
+  expect ticker(tab)[0] == "JD 4,567.000" and tab.is_disabled("Undo") and tab.is_enabled("Redo")
+}
+
+test "what's typed after kits were put back is kept, unless it's for a kit that goes again" {
+  (field, packing, refusals) = each(
+    ("Packing for Home kit", "3.000", List<Text>()),
+    ("Packing for Bedding", "2.000", ["That has just been removed from the plan."]),
+  )
+
+  tab = open_with(small_plan(), screen: :kits)
+  for button in ["Remove Bedding", "Add a kit", "Put them back"] { tab.click(button) }
+  tab.type(field, "3")
+  tab.click("Bring it back")
+  expect tab.is_visible("Remove Kit 1") and not tab.is_visible("Remove Bedding")
+  expect tab.value("Packing for Home kit") == packing
+  expect tab.count(css(".toast[data-kind=error]")) == refusals.size
+  expect refusals.all(refusal => tab.is_visible(refusal))
+}
+
+test "the offer ends when another tab changes the plan, so it can't erase that tab's work" {
+  first = open_with(small_plan(), screen: :needs)
+  first.click("Remove Blanket")
+  expect first.is_visible("Bring it back")
+  browsing.enter(open_tab("/"), "Budget", "4600")
+  expect not first.is_visible("Bring it back")
 }

@@ -58,7 +58,7 @@ view CountField(site_id: Int, makeup: Makeup, count: Int, largest: Int) {
 }
 
 fn set_count(site_id: Int, makeup: Makeup, typed: Str) {
-  workspace.change(draft => {
+  workspace.enter(draft => {
     count: Count = if is_blank(typed) { 0 } else { read_count(typed) }
     site_edits.set_count(edit draft, site_id, makeup, count)
   })

@@ -79,7 +79,7 @@ view SiteEditor(site: Site) {
       aria-label="Name of the site"
       dir="auto"
       value="{site.name}"
-      on.change={workspace.change(draft => site_edits.rename(edit draft, site.id, value))}
+      on.change={workspace.enter(draft => site_edits.rename(edit draft, site.id, value))}
     />
     <span class="muted end">
       "{households(site.total())}, {counted(@people, "person", "people")}"

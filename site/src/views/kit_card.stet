@@ -12,7 +12,7 @@ import ./words { jd }
 pub view KitCard(kit: Kit, earlier: Kit?, items: [Item], ordered: Int) {
   fn set_packing(typed: Str) {
     (id, mark) = (kit.id, language.decimal_mark())
-    kit_trial.change(draft => kit_edits.set_packing(edit draft, id, read_price(typed, mark)))
+    kit_trial.enter(draft => kit_edits.set_packing(edit draft, id, read_price(typed, mark)))
   }
 
   <li class="panel kit">
@@ -24,7 +24,7 @@ pub view KitCard(kit: Kit, earlier: Kit?, items: [Item], ordered: Int) {
         aria-label="Name of {kit.name}"
         dir="auto"
         value="{kit.name}"
-        on.change={kit_trial.change(draft => kit_edits.rename(edit draft, kit.id, value))}
+        on.change={kit_trial.enter(draft => kit_edits.rename(edit draft, kit.id, value))}
       />
       <button
         class="ghost icon small"
@@ -85,7 +85,7 @@ view Content(kit: Kit, item: Item, earlier: Int) {
       aria-label="{item.name} in {kit.name}"
       inputmode="numeric"
       value="{@quantity}"
-      on.change={kit_trial.change(draft => {
+      on.change={kit_trial.enter(draft => {
         kit_edits.set_quantity(edit draft, kit.id, item.id, read_quantity(value))
       })}
     />

@@ -14,7 +14,7 @@ pub view Masthead() {
       aria-label="Name of the order"
       dir="auto"
       value="{workspace.current.title}"
-      on.change={workspace.change(draft => draft.title = read_name(value))}
+      on.change={workspace.enter(draft => draft.title = read_name(value))}
     />
     <div class="tools">
       <button

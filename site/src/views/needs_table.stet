@@ -90,12 +90,12 @@ pub view NeedsTable(items: [Item], kits: [Kit], sample: Makeup) {
 
 fn set_price(id: Int, typed: Str) {
   mark = language.decimal_mark()
-  workspace.change(draft => item_edits.set_price(edit draft, id, read_price(typed, mark)))
+  workspace.enter(draft => item_edits.set_price(edit draft, id, read_price(typed, mark)))
 }
 
 fn set_rate(id: Int, per: item_edits.Per, typed: Str) {
   mark = language.decimal_mark()
-  workspace.change(draft => {
+  workspace.enter(draft => {
     item_edits.set_rate(
       edit draft,
       id,
@@ -106,13 +106,13 @@ fn set_rate(id: Int, per: item_edits.Per, typed: Str) {
 }
 
 fn set_stock(id: Int, typed: Str) {
-  workspace.change(draft => {
+  workspace.enter(draft => {
     item_edits.set_stock(edit draft, id, if is_blank(typed) { 0 } else { read_stock(typed) })
   })
 }
 
 fn set_bale(id: Int, typed: Str) {
-  workspace.change(draft => {
+  workspace.enter(draft => {
     item_edits.set_bale(edit draft, id, if is_blank(typed) { 1 } else { read_bale(typed) })
   })
 }
@@ -125,7 +125,7 @@ view NameField(item: Item, is_packed: Bool) {
       aria-label="Name of {item.name}"
       dir="auto"
       value="{item.name}"
-      on.change={workspace.change(draft => item_edits.rename(edit draft, item.id, value))}
+      on.change={workspace.enter(draft => item_edits.rename(edit draft, item.id, value))}
     />
     if not is_packed { <span class="badge warning">"In no kit"</span> }
   </span>

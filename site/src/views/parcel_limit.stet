@@ -11,7 +11,7 @@ pub view ParcelLimitField() {
       inputmode="numeric"
       placeholder="No limit"
       value={if workspace.current.parcel_limit is some(limit) { "{limit}" } else { "" }}
-      on.change={workspace.change(draft => {
+      on.change={workspace.enter(draft => {
         draft.parcel_limit = if is_blank(value) { none } else { read_parcel_limit(value) }
       })}
     />

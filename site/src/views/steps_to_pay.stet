@@ -40,7 +40,7 @@ view ReserveField() {
     aria-label="Reserve, in percent"
     inputmode="numeric"
     value={if workspace.current.reserve == 0 { "" } else { "{workspace.current.reserve}" }}
-    on.change={workspace.change(draft => {
+    on.change={workspace.enter(draft => {
       draft.reserve = if is_blank(value) { 0 } else { read_reserve(value) }
     })}
   />

@@ -77,7 +77,7 @@ view BudgetFigure() {
 
 fn set_budget(typed: Str) {
   mark = language.decimal_mark()
-  workspace.change(draft => {
+  workspace.enter(draft => {
     draft.budget = if is_blank(typed) { none } else { read_budget(typed, mark) }
   })
 }
