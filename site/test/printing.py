@@ -175,18 +175,19 @@ def sites_by_sheet(tab, names, paper):
     return found
 
 
-def open_lists(tab, address, plan):
+def open_screen(tab, address, plan, screen="packing"):
     tab.open_tab()
     tab.call("Page.enable")
     if plan:
         store = f"localStorage.setItem('winter-kits', {json.dumps(json.dumps(plan))})"
         tab.call("Page.addScriptToEvaluateOnNewDocument", source=store)
-    tab.call("Page.navigate", url=f"{address}/?screen=packing")
+    tab.call("Page.navigate", url=f"{address}/?screen={screen}")
+    tab.wait_for("Boolean(document.querySelector('main table'))")
 
 
 def check_example(tab, address):
     """Returns the example as the page saves it."""
-    open_lists(tab, address, None)
+    open_screen(tab, address, None)
     press_print(tab, "Print 4 lists")
     names = ["Zaatari camp", "Azraq camp", "Mafraq", "East Amman"]
     for paper in (A4, LETTER):
@@ -204,7 +205,7 @@ def check_example(tab, address):
 def check_every_sheet_is_named(tab, address, plan, papers):
     """The first two sites' lists have to run on."""
     names = [each["name"] for each in plan["sites"]]
-    open_lists(tab, address, plan)
+    open_screen(tab, address, plan)
     press_print(tab, f"Print {len(names)} lists")
     for paper in papers:
         found = sites_by_sheet(tab, names, paper)
@@ -215,7 +216,7 @@ def check_every_sheet_is_named(tab, address, plan, papers):
 def check_reserve(tab, address, plan):
     """Returns the list that each sheet names, once the plan has a reserve."""
     names = [each["name"] for each in plan["sites"]] + [RESERVE]
-    open_lists(tab, address, {**plan, "reserve": 5})
+    open_screen(tab, address, {**plan, "reserve": 5})
     press_print(tab, f"Print {len(names)} lists")
     found = sites_by_sheet(tab, names, A4)
     assert [name for name, _ in itertools.groupby(found)] == names, found
@@ -245,7 +246,7 @@ def check_names(tab, address):
 
 
 def check_starts(tab, address):
-    open_lists(tab, address, PLAN)
+    open_screen(tab, address, PLAN)
     press_print(tab, "Print 4 lists")
     sheets, starts = printed(tab)
     assert sheets > 4, f"the long list should run on, but there are {sheets} sheets"
@@ -265,6 +266,38 @@ def check_starts(tab, address):
     press_print(tab, "Print 1 list")
     sheets, starts = printed(tab)
     assert (sheets, [name for name, _, _ in starts]) == (1, ["South"]), (sheets, starts)
+
+
+# For each frame: its name, whether it's drawn in ink on all four sides and in one piece, and whether
+# the name's first character is to the left of its last.
+FRAMES = """[...document.querySelectorAll('.framed')].filter(each => each.offsetWidth).map(each => {
+    const style = getComputedStyle(each)
+    const text = document.createTreeWalker(each, NodeFilter.SHOW_TEXT).nextNode()
+    const left = at => {
+        const range = new Range()
+        range.setStart(text, at)
+        range.setEnd(text, at + 1)
+        return range.getBoundingClientRect().left
+    }
+    const is_inked = ['Top', 'Right', 'Bottom', 'Left'].every(side =>
+        parseFloat(style[`border${side}Width`]) >= 1 && style[`border${side}Color`] == style.color)
+    return [text.data, is_inked && each.getClientRects().length == 1, left(0) < left(text.length - 1)]
+})"""
+
+
+def check_frames(tab, address):
+    runs_rightward = {"طرد 3": False, "2 بطانية": False, "2 person kit": True}
+    items = [{"id": 1, "name": "2 بطانية", "per_person": 1}]
+    kits = [
+        {"id": 1, "name": "طرد 3", "contents": [[1, 1]]},
+        {"id": 2, "name": "2 person kit", "contents": [[1, 2]]},
+    ]
+    plan = {**PLAN, "items": items, "kits": kits, "sites": [site(1, "North", 3)]}
+    for screen, media in itertools.product(["order", "packing"], ["screen", "print"]):
+        open_screen(tab, address, plan, screen)
+        tab.call("Emulation.setEmulatedMedia", media=media)
+        frames = {tuple(frame) for frame in tab.run(FRAMES)}
+        assert frames == {(name, True, way) for name, way in runs_rightward.items()}, frames
 
 
 def main():
@@ -287,6 +320,7 @@ def main():
             address = f"http://127.0.0.1:{server.server_port}"
             check_names(tab, address)
             check_starts(tab, address)
+            check_frames(tab, address)
         finally:
             tab.close()
 

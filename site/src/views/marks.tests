@@ -1,5 +1,9 @@
-import test_tabs { css, role }
+import test_tabs { BrowserTab, css, role, wait }
 import ../rules/example { example_plan }
+import ../rules/goods { Item }
+import ../rules/plan { Plan, Site }
+import ../rules/samples { small_plan }
+import ../screens { Screen }
 import ./browsing { enter, open_with }
 
 with test_tabs
@@ -29,5 +33,61 @@ test "a name with a digit is framed apart from its count, on the order and the l
     tab.set_printing(is_printing)
     expect tab.is_visible(css(".quantity:has(.framed)", text: "9 × بطانية 2,"))
     expect Set.of(tab.texts(css(".handout .framed"))) == Set.of(["2 person kit", "طرد 3", "حزمة 5"])
+  }
+}
+
+// Every name begins with `stem`. There's a reserve, an item in no kit, and every kind of change to
+// the kits.
+fn with_names_from(stem: Str) -> Plan {
+  letters = "abcdefgh"
+  start = small_plan()
+  listed = start.items + [Item { id: 7, name: "Lamp", per_home: 1 }]
+  kits = start.kits.map(kit => Kit { ..kit, name: "{stem} {letters[kit.id..kit.id + 1]}" })
+  Plan {
+    ..start,
+    items: listed.map(item => Item { ..item, name: "{stem} {letters[item.id..item.id + 1]}" }),
+    kits,
+    sites: start.sites.map(site => Site { ..site, name: "{stem} {letters[site.id..site.id + 1]}" }),
+    reserve: 5,
+    earlier_kits: [Kit { id: kits[0].id, name: "{stem} y" }, Kit { id: 9, name: "{stem} z" }],
+  }
+}
+
+// A menu's options can't be framed, and have no counts.
+fn expect_framed(tab: BrowserTab, stem: Str, has_digit: Bool) {
+  shown = tab.texts(css("main"))[0].split_text(stem).list().size - 1
+  framed = tab.texts(css("main .framed"))
+  in_menus = tab.count(css("main option", showing: stem))
+  expect framed.size == if has_digit { shown - in_menus } else { 0 }
+  expect framed.all(name => name.starts_with(stem) and name.size == stem.size + 2)
+}
+
+test "wherever a name is written, it's framed whole just if it has a digit, in any script" {
+  set_time_limit(120s)
+  (stem, has_digit) = each(
+    ("Box 2", true),
+    ("2 person box", true),
+    ("طرد ٣", true),
+    ("किट ३", true),
+    ("ሳጥን ፫", true),
+    ("箱３", true),
+    ("½ box", true),
+    ("Box", false),
+    ("طرد", false),
+  )
+
+  tab = open_with(with_names_from(stem))
+  tab.click("2 adults, 3 children")
+  expect_framed(tab, stem, has_digit)
+  tab.press("escape")
+  for screen in Screen.all {
+    tab.click(role(:tab, screen.label))
+    if screen == :kits {
+      tab.click("Look for savings")
+      wait(1s)
+      expect tab.count(css(".savings li")) == 3
+    }
+
+    expect_framed(tab, stem, has_digit)
   }
 }
