@@ -206,6 +206,9 @@ To run the proofs and the tests:
 - Every printed sheet of a packing list names its site.
 - Names are the same if they differ only in case, in the width of their spaces, or in invisible
   marks, since packers go by what's printed.
+- A site's, an item's or a kit's name that has a digit, in any script, is written in a frame and in
+  its own direction, on screen and on paper, so that it can't be read as part of a count. Signs such
+  as ½ count as digits. Notices, menus and files have the plain name, and so do fields.
 - **Open** refuses a file where a site, an item or a kit has a shared or blank name, or a kit has an
   unlisted item, and says which. If the browser already has a plan from the first version of the
   page, a shared name there gets a number, as in "Small kit 1", and unlisted items leave its kits.

@@ -353,15 +353,15 @@ test "a kit's buttons stay where they are as the gap with the missing goods come
 
 // Every name is as long as it may be, and a kit has been changed and leaves a need uncovered. The
 // families are over the limit on parcels.
-fn with_longest_names(filler: Str) -> Plan {
+fn with_longest_names(filler: Str, endings: [Text]) -> Plan {
   name = "{filler.repeat(119).first_bytes(118)}-"
   short = small_plan()
-  kits = short.kits.map(kit => Kit { ..kit, name: "{name}{kit.id}" })
+  kits = short.kits.map(kit => Kit { ..kit, name: "{name}{endings[kit.id]}" })
   Plan {
     title: name,
-    items: short.items.map(item => Item { ..item, name: "{name}{item.id}" }),
+    items: short.items.map(item => Item { ..item, name: "{name}{endings[item.id]}" }),
     kits: kits[..2],
-    sites: short.sites.map(site => Site { ..site, name: "{name}{site.id}" }),
+    sites: short.sites.map(site => Site { ..site, name: "{name}{endings[site.id]}" }),
     reserve: 5,
     parcel_limit: 2,
     earlier_kits: kits,
@@ -371,8 +371,9 @@ fn with_longest_names(filler: Str) -> Plan {
 // On the other two screens, names are in fields, which scroll their own text.
 test "no name covers a figure, or pushes one out of sight, on a screen or on paper" {
   set_time_limit(5m)
+  endings = each("0 1 2 3 4 5 6", "a b c d e f g").words().list().map(word => "{word}")
   tab = open_with(
-    with_longest_names(each("W", "Warm kit ")),
+    with_longest_names(each("W", "Warm kit "), endings),
     screen: each(Screen.order, Screen.kits, Screen.packing),
   )
 

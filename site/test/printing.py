@@ -12,6 +12,7 @@ import os
 import re
 import shutil
 import signal
+import string
 import subprocess
 import sys
 import tempfile
@@ -235,14 +236,16 @@ def check_names(tab, address):
     papers = [A4, LETTER, A4_ACROSS, *[(A4[0], 7 + step / 5) for step in range(12)]]
     check_every_sheet_is_named(tab, address, crowded, papers)
 
-    # Here the parcels to load run on too, and every name is as long as it may be.
-    items = [{"id": id, "name": f"{id:W<120}", "per_home": 1} for id in range(20)]
-    kits = [{"id": id, "name": f"{id:M<120}", "contents": [[id, 1]]} for id in range(16)]
-    sites = [site(id, f"{'W' * 119}{letter}", 1) for id, letter in enumerate("AB")]
-    longest = {**PLAN, "title": "W" * 120, "items": items, "kits": kits, "sites": sites}
-    check_every_sheet_is_named(tab, address, longest, [A4, A4_ACROSS, A5])
-    found = check_reserve(tab, address, {**longest, "stet_version": 3})
-    assert found.count(RESERVE) > 1, found
+    # Here the parcels to load run on too, and every name is as long as it may be. Those that begin
+    # with a number are framed.
+    for starts in (range(20), string.ascii_lowercase):
+        items = [{"id": id, "name": f"{starts[id]:W<120}", "per_home": 1} for id in range(20)]
+        kits = [{"id": id, "name": f"{starts[id]:M<120}", "contents": [[id, 1]]} for id in range(16)]
+        sites = [site(id, f"{'W' * 119}{letter}", 1) for id, letter in enumerate("AB")]
+        longest = {**PLAN, "title": "W" * 120, "items": items, "kits": kits, "sites": sites}
+        check_every_sheet_is_named(tab, address, longest, [A4, A4_ACROSS, A5])
+        found = check_reserve(tab, address, {**longest, "stet_version": 3})
+        assert found.count(RESERVE) > 1, found
 
 
 def check_starts(tab, address):
@@ -287,7 +290,7 @@ FRAMES = """[...document.querySelectorAll('.framed')].filter(each => each.offset
 
 def check_frames(tab, address):
     runs_rightward = {"طرد 3": False, "2 بطانية": False, "2 person kit": True}
-    items = [{"id": 1, "name": "2 بطانية", "per_person": 1}]
+    items = [{"id": 1, "name": "2 بطانية", "price": 10, "per_person": 1}]
     kits = [
         {"id": 1, "name": "طرد 3", "contents": [[1, 1]]},
         {"id": 2, "name": "2 person kit", "contents": [[1, 2]]},

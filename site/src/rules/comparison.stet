@@ -1,6 +1,7 @@
 // How one plan or set of kits differs from another, and what that does to the order.
-import ./goods { Item, Kit }
+import ./goods { Item, Kit, Name, Quantity }
 import ./makeup { Makeup }
+import ./money { Price }
 import ./order { Order }
 import ./plan { Plan }
 
@@ -16,35 +17,39 @@ pub fn removed(before: Plan, after: Plan) -> Text? {
   if names.is_empty() { last } else { "{names.join(", ")} and {last}" }
 }
 
-// A sentence for each change. These have no arrows, which would be reversed after an Arabic name.
-pub fn differences(before: [Kit], after: [Kit], items: [Item]) -> List<Text> {
-  var found = List<Text>()
+pub type Difference =
+  | added(kit: Name)
+  | removed(kit: Name)
+  | renamed(was: Name, now: Name)
+  | quantity(item: Name, kit: Name, was: Quantity, now: Quantity)
+  | packing(kit: Name, was: Price, now: Price)
+
+pub fn differences(before: [Kit], after: [Kit], items: [Item]) -> List<Difference> {
+  var found = List<Difference>()
   for kit in after {
     match before.first_where(earlier => earlier.id == kit.id) {
       some(earlier) => found.append(changes_within(earlier, kit, items))
-      none => found.push("Added {kit.name}")
+      none => found.push(:added(kit.name))
     }
   }
 
   for earlier in before {
-    if not after.any(kit => kit.id == earlier.id) { found.push("Removed {earlier.name}") }
+    if not after.any(kit => kit.id == earlier.id) { found.push(:removed(earlier.name)) }
   }
 
   found
 }
 
-fn changes_within(before: Kit, after: Kit, items: [Item]) -> List<Text> {
-  var found = List<Text>()
-  if before.name != after.name { found.push("Renamed {before.name} to {after.name}") }
+fn changes_within(before: Kit, after: Kit, items: [Item]) -> List<Difference> {
+  var found = List<Difference>()
+  if before.name != after.name { found.push(:renamed(before.name, after.name)) }
   for item in items {
     (was, now) = (before.holds(item), after.holds(item))
-    if was != now {
-      found.push("{item.name} in {after.name}: was {was}, now {now}")
-    }
+    if was != now { found.push(:quantity(item.name, after.name, was, now)) }
   }
 
   if before.packing != after.packing {
-    found.push("Packing for {after.name}: was {before.packing}, now {after.packing}")
+    found.push(:packing(after.name, before.packing, after.packing))
   }
 
   found

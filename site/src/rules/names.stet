@@ -16,6 +16,15 @@ pub fn name_key(name: Str) -> Text {
 
 pub fn is_same_name(one: Str, other: Str) -> Bool { name_key(one) == name_key(other) }
 
+// Signs such as ½ and ③ count too, since they're as easily read as a number.
+pub fn has_digit(name: Str) -> Bool {
+  for char in name.chars {
+    if unicode.category(char) is :decimal_number | :letter_number | :other_number { return true }
+  }
+
+  false
+}
+
 pub fn read_name(typed: Str, taken: [Name] = []) -> Name {
   claim if succeeds {
     every other in taken { name_key(other) != name_key(result) }

@@ -5,7 +5,7 @@ import ../rules/allowance { Allowance }
 import ../rules/goods { Item }
 import ../rules/order { Group }
 import ../rules/plan { ParcelLimit }
-import ./marks { Coverage, ParcelList, People }
+import ./marks { Coverage, NameText, ParcelList, People }
 import ./words { households, jd, parcels }
 
 // With more pieces than this, the dots are too many to take in.
@@ -61,7 +61,7 @@ view Need(item: Item, of: Allowance) {
   live missing = of.missing(item)
 
   <li>
-    <b>{item.name}</b>
+    <b><NameText of={item.name}/></b>
     <span class="dots" aria-hidden="true">
       if @needed + @spare <= max_dots {
         for _ in 0..@needed - @missing { <span class="dot met"></span> }

@@ -1,8 +1,9 @@
 // What the changes to the kits have done to what's to pay, the cost, the surplus and who's covered.
 import ../kit_trial
-import ../rules/comparison { differences, reassigned }
+import ../rules/comparison { Difference, differences, reassigned }
 import ../rules/money { Sum }
 import ../workspace
+import ./marks { NameText }
 import ./words { amount, households, signed, signed_amount }
 
 pub view Effect() {
@@ -32,7 +33,7 @@ pub view Effect() {
       <BeforeAndAfter/>
       <LastChange/>
       <ul class="changes">
-        for at, change in @changes key at { <li>{change}</li> }
+        for at, change in @changes key at { <li><Change of={change}/></li> }
       </ul>
     }
     if kit_trial.is_cut_short {
@@ -41,6 +42,23 @@ pub view Effect() {
       </p>
     }
   </section>
+}
+
+// These have no arrows, which would be reversed after an Arabic name.
+view Change(of: Difference) {
+  match of {
+    :added(kit) => { "Added " <NameText of={kit}/> }
+    :removed(kit) => { "Removed " <NameText of={kit}/> }
+    :renamed(was, now) => {
+      "Renamed " <NameText of={was}/> " to " <NameText of={now}/>
+    }
+    :quantity(item, kit, was, now) => {
+      <NameText of={item}/> " in " <NameText of={kit}/> ": was {was}, now {now}"
+    }
+    :packing(kit, was, now) => {
+      "Packing for " <NameText of={kit}/> ": was {was}, now {now}"
+    }
+  }
 }
 
 view BeforeAndAfter() {

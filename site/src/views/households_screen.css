@@ -30,7 +30,7 @@
   background: var(--card);
 }
 
-bdi { overflow: hidden; text-overflow: ellipsis; }
+bdi, bdi :global(.framed) { display: block; overflow: hidden; text-overflow: ellipsis; }
 .name { flex: 1 1 12rem; width: auto; max-width: 24rem; }
 
 @media (width < 56rem) {

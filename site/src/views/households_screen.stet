@@ -2,10 +2,12 @@ import icons { Icon }
 import uploads
 import widgets/tabs
 import ../files
+import ../rules/names { has_digit }
 import ../rules/plan { Site }
 import ../rules/site_edits
 import ../workspace
 import ./household_grid { HouseholdGrid }
+import ./marks { NameText }
 import ./words { counted, households }
 
 pub view HouseholdsScreen() {
@@ -49,7 +51,7 @@ pub view HouseholdsScreen() {
       >
         view label(id) {
           listed = @sites.first_where(other => other.id == id) else return
-          <bdi>{listed.name}</bdi>
+          <bdi><NameText of={listed.name}/></bdi>
           <small>{listed.total().with_commas()}</small>
         }
       </tabs.Tabs>
@@ -75,7 +77,8 @@ view SiteEditor(site: Site) {
   <header class="row">
     <input
       id="site-name"
-      class="quiet name"
+      class="name"
+      class.quiet={not has_digit(site.name)}
       aria-label="Name of the site"
       dir="auto"
       value="{site.name}"

@@ -6,7 +6,7 @@ import ../rules/numbers { read_price, read_quantity }
 import ../kit_trial
 import ../language
 import ../workspace
-import ./marks { KitMark }
+import ./marks { KitMark, NameText }
 import ./words { jd }
 
 pub view KitCard(kit: Kit, earlier: Kit?, items: [Item], ordered: Int) {
@@ -71,7 +71,7 @@ view Content(kit: Kit, item: Item, earlier: Int) {
   }
 
   <li class.is-absent={@quantity == 0} class.is-changed={@quantity != earlier}>
-    <bdi>{item.name}</bdi>
+    <bdi><NameText of={item.name}/></bdi>
     <button
       class="ghost icon small"
       aria-label="One {item.name} less in {kit.name}"

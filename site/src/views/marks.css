@@ -1,3 +1,13 @@
+/* A border is printed even when backgrounds aren't. */
+.framed {
+  display: inline-block;
+  max-width: 100%;
+  padding-inline: 0.3em;
+  border: 1px solid;
+  border-radius: 0.25em;
+  line-height: 1.3;
+}
+
 .kit-color-1 { --kit: #17808a; }
 .kit-color-2 { --kit: #b8452f; }
 .kit-color-3 { --kit: #4c55b0; }
@@ -26,6 +36,10 @@
 
 .kit-mark :global(svg) { width: 1.05em; height: 1.05em; }
 .kit-name { display: inline-flex; align-items: center; gap: 0.45em; vertical-align: middle; }
+
+/* A long name wraps inside its frame, which stays beside its count. */
+.kit-name > :has(.framed) { display: flex; align-items: baseline; white-space: pre; }
+.kit-name .framed { white-space: normal; }
 
 .parcels {
   display: inline-flex;

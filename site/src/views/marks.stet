@@ -3,6 +3,13 @@ import icons { Icon }
 import ../rules/allowance { Allowance }
 import ../rules/goods { Kit }
 import ../rules/makeup { Makeup }
+import ../rules/names { has_digit }
+
+// The name of a site, an item or a kit. A digit in it could be read as a count, so then the whole
+// name is framed, and runs in its own direction.
+pub view NameText(of: Str) {
+  if has_digit(of) { <span class="framed" dir="auto">{of}</span> } else { "{of}" }
+}
 
 // A kit has the same color everywhere. It's solid for a standard kit, and pale for a top-up.
 pub view KitMark(kit: Kit) {
@@ -12,7 +19,7 @@ pub view KitMark(kit: Kit) {
 }
 
 pub view KitName(kit: Kit) {
-  <span class="kit-name"><KitMark kit={kit}/>{kit.name}</span>
+  <span class="kit-name"><KitMark kit={kit}/><NameText of={kit.name}/></span>
 }
 
 pub view ParcelList(of: Allowance) {
@@ -20,7 +27,8 @@ pub view ParcelList(of: Allowance) {
     for at, each_kit in of.parcels key at {
       if at > 0 { <span class="plus">" + "</span> }
       <span class="kit-name">
-        <KitMark kit={each_kit.kit}/>"{each_kit.count} × {each_kit.kit.name}"
+        <KitMark kit={each_kit.kit}/>
+        <span>"{each_kit.count} × " <NameText of={each_kit.kit.name}/></span>
       </span>
     }
     if of.parcels.is_empty() { <span class="muted">"Nothing"</span> }

@@ -53,12 +53,12 @@ fn with_names_from(stem: Str) -> Plan {
   }
 }
 
-// A menu's options can't be framed, and have no counts.
+// This leaves out the menu of sites above the lists, whose options have no counts.
 fn expect_framed(tab: BrowserTab, stem: Str, has_digit: Bool) {
-  shown = tab.texts(css("main"))[0].split_text(stem).list().size - 1
-  framed = tab.texts(css("main .framed"))
-  in_menus = tab.count(css("main option", showing: stem))
-  expect framed.size == if has_digit { shown - in_menus } else { 0 }
+  parts = tab.texts(css(".screen > :not(.screen-only)"))
+  shown = parts.sum(text => text.split_text(stem).list().size - 1)
+  framed = tab.texts(css(".screen .framed"))
+  expect framed.size == if has_digit { shown } else { 0 }
   expect framed.all(name => name.starts_with(stem) and name.size == stem.size + 2)
 }
 

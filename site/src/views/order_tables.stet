@@ -5,7 +5,7 @@ import ../rules/money { Sum }
 import ../rules/order { Order }
 import ../rules/plan { Reserve }
 import ../rules/purchase { buy_lines, pack_lines }
-import ./marks { KitName }
+import ./marks { KitName, NameText }
 import ./words { amount, count_or_dash }
 
 data KitRow {
@@ -121,7 +121,7 @@ pub view ItemTable(of: Order, reserve: Reserve) {
   >
     view cell(row, field) {
       match field {
-        "name" => "{row.name}"
+        "name" => <NameText of={row.name}/>
         "needed" => "{row.needed.with_commas()}"
         "spare" => <span class.warning={row.spare > 0}>{count_or_dash(row.spare)}</span>
         "missing" => <span class.danger={row.missing > 0}>{count_or_dash(row.missing)}</span>

@@ -8,7 +8,7 @@ import ../rules/plan { Reserve, Site }
 import ../rules/purchase { buy_lines, pack_lines }
 import ../rules/totals { item_lines, kit_lines, totals_of }
 import ../workspace
-import ./marks { KitName, ParcelList }
+import ./marks { KitName, NameText, ParcelList }
 import ./words { counted, households, jd, parcels }
 
 pub view PackingList(site: Site, part: Order) {
@@ -16,9 +16,11 @@ pub view PackingList(site: Site, part: Order) {
   live lines = item_lines(part)
 
   <article class="sheet stack" aria-label="Packing list for {site.name}">
-    <div class="running-head" aria-hidden="true"><p>{site.name}</p></div>
+    <div class="running-head" aria-hidden="true"><p><NameText of={site.name}/></p></div>
     <header>
-      <hgroup><h2>{site.name}</h2><p>"Packing list · {workspace.current.title}"</p></hgroup>
+      <hgroup>
+        <h2><NameText of={site.name}/></h2><p>"Packing list · {workspace.current.title}"</p>
+      </hgroup>
       <p class="size">
         <b>{parcels(@figures.parcels)}</b>
         <span>
@@ -83,7 +85,7 @@ view Quantities(of: [(Int, Item)]) {
   for at, (quantity, item) in @present key at {
     if at > 0 { " " }
     <span class="quantity">
-      "{quantity.with_commas()} × " <bdi>{item.name}</bdi>
+      "{quantity.with_commas()} × " <bdi><NameText of={item.name}/></bdi>
       if at + 1 < @present.size { "," }
     </span>
   }

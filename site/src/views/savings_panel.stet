@@ -5,7 +5,7 @@ import ../kit_trial
 import ../rules/kit_edits
 import ../rules/savings { Saving, savings_in }
 import ../workspace
-import ./marks { KitMark }
+import ./marks { KitMark, NameText }
 import ./words { jd, signed }
 
 const max_shown = 3
@@ -73,7 +73,10 @@ view Suggestion(saving: Saving) {
   <li>
     <KitMark kit={saving.kit}/>
     <div>
-      <b>{@words}</b>
+      <b>
+        "One " <NameText of={saving.item.name}/> " {@direction} in "
+        <NameText of={saving.kit.name}/>
+      </b>
       <small>
         <span class="success">"Saves {jd(saving.saved)}"</span>
         ", surplus {signed(saving.more_spare)}"

@@ -6,6 +6,7 @@ import ../rules/numbers { is_blank, read_budget }
 import ../rules/purchase { BuyLine, buy_lines, spending_on }
 import ../screens
 import ../workspace
+import ./marks { NameText }
 import ./steps_to_pay { StepsToPay }
 import ./words { amount, counted, households, jd, parcels }
 
@@ -158,7 +159,7 @@ view UncoveredNeeds() {
     <p class="alert danger">
       <Icon name={icons.triangle_alert}/>
       <span>
-        <b>"{line.item.name} isn't in any kit."</b>
+        <b><NameText of={line.item.name}/> " isn't in any kit."</b>
         " That leaves {households(without)} short of {line.missing.with_commas()} in all, which the cost doesn't include. "
         {what_buying_takes(line)}
       </span>
