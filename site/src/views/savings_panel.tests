@@ -1,7 +1,9 @@
 import test_tabs { BrowserTab, css, wait }
 import ../rules/example { example_plan }
-import ../rules/plan { Plan }
-import ../rules/samples { limited_example, small_plan, with_supply }
+import ../rules/goods { Kit, Quantity }
+import ../rules/makeup { Makeup }
+import ../rules/plan { ParcelLimit, Plan, Site }
+import ../rules/samples { blanket, couple, limited_example, small_plan, with_supply }
 import ./browsing { open_with, ticker }
 
 with test_tabs
@@ -55,9 +57,51 @@ test "savings that were found for other kits are never offered" {
     == ["Saves JD 360.000", "Saves JD 330.000", "Saves JD 270.000"]
 }
 
+const none_saves = "No change of a single piece lowers what's to pay without leaving someone short."
+const ruled_out = "The limit on parcels ruled out a saving. You can change it on the Order screen."
+
+fn remarks(tab: BrowserTab) -> List<Text> { tab.texts(css(".savings p")) }
+
 test "when there's nothing to save, the page says so" {
   tab = look_for_savings(
     each(Plan { ..small_plan(), sites: [] }, Plan { ..small_plan(), kits: [] })
   )
-  expect tab.is_visible("No change of a single piece saves any money.")
+  expect remarks(tab) == [none_saves]
+}
+
+// There are 100 households of two, and perhaps one of three.
+fn blanket_plan(blankets: Quantity, has_trio: Bool, parcel_limit: ParcelLimit) -> Plan {
+  var kit = Kit { id: 1, name: "Bedding", packing: 1 }
+  kit.put(blanket.id, blankets)
+  var site = Site { id: 1, name: "Camp" }
+  site.households[couple] = 100
+  if has_trio { site.households[Makeup { adults: 3, children: 0 }] = 1 }
+  Plan { title: "Blankets", items: [blanket], kits: [kit], sites: [site], parcel_limit }
+}
+
+test "when only the limit rules out a saving, the page says so" {
+  tight = look_for_savings(blanket_plan(3, true, 1))
+  expect ticker(tight)[0] == "JD 3,131.000" and tight.count(css(".savings li")) == 0
+  expect remarks(tight) == ["There's nothing to suggest.", ruled_out]
+
+  raised = look_for_savings(blanket_plan(3, true, 2))
+  expect raised.texts(css(".savings li b, .savings .success"))
+    == ["One Blanket less in Bedding", "Saves JD 989.000"]
+  expect remarks(raised).is_empty()
+
+  exact = look_for_savings(blanket_plan(2, false, 1))
+  expect ticker(exact)[0] == "JD 2,100.000" and remarks(exact) == [none_saves]
+}
+
+test "it says so beside other suggestions too, but only at a limit that rules one out" {
+  set_time_limit(120s)
+  tab = look_for_savings(limited_example(1))
+  expect tab.texts(css(".savings li b, .savings .success"))[..2]
+    == ["One Child's coat more in Child pack", "Saves JD 8,926.000"]
+  expect remarks(tab) == [ruled_out]
+  for limit in [2, 4, 0] {
+    other = look_for_savings(limited_example(ParcelLimit.of(limit)))
+    expect other.count(css(".savings li")) == 3 and remarks(other).is_empty()
+    other.close()
+  }
 }
