@@ -2,8 +2,9 @@ import test_tabs { BrowserTab, css, wait }
 import ../rules/example { example_plan }
 import ../rules/goods { Kit, Quantity }
 import ../rules/makeup { Makeup }
+import ../rules/order { order_for }
 import ../rules/plan { ParcelLimit, Plan, Site }
-import ../rules/samples { blanket, couple, limited_example, small_plan, with_supply }
+import ../rules/samples { bill_of, blanket, couple, limited_example, small_plan, with_supply }
 import ./browsing { open_with, ticker }
 
 with test_tabs
@@ -104,4 +105,51 @@ test "it says so beside other suggestions too, but only at a limit that rules on
     expect other.count(css(".savings li")) == 3 and remarks(other).is_empty()
     other.close()
   }
+}
+
+type Few = Int where 0 <= it <= 3
+
+// For each change of one piece that lowers what's to pay and leaves no household shorter, this has
+// whether it gives any household more parcels than it had and than the limit allows.
+fn passes_the_limit(start: Plan) -> List<Bool> {
+  before = order_for(start).groups.map(group => group.allowance)
+  var found = List<Bool>()
+  for at, kit in start.kits {
+    for (item, step) in start.items.flat_map(item => [(item, -1), (item, 1)]) {
+      var changed = copy start
+      changed.kits[at].put(item.id, Quantity.of(kit.holds(item) + step) else continue)
+      if bill_of(changed).to_pay >= bill_of(start).to_pay { continue }
+      var is_shorter = false, is_past = false
+      for place, group in order_for(changed).groups {
+        (was, now) = (before[place], group.allowance)
+        (had, has) = (was.parcels.sum(line => line.count), now.parcels.sum(line => line.count))
+        if start.items.any(need => now.missing(need) > was.missing(need)) { is_shorter = true }
+        if start.parcel_limit is some(limit) and has > had and has > limit { is_past = true }
+      }
+
+      if not is_shorter { found.push(is_past) }
+    }
+  }
+
+  found
+}
+
+test "whatever the kits and the limit, what the panel says is true of every change of one piece" (
+  quantities: [Few; 6],
+  limit: Few,
+) {
+  set_time_limit(5m)
+  var start = Plan {
+    ..small_plan(),
+    kits: small_plan().kits[..2],
+    parcel_limit: ParcelLimit.of(limit),
+  }
+
+  for at, quantity in quantities { start.kits[at / 3].put(start.items[at % 3].id, quantity) }
+
+  savings = passes_the_limit(start)
+  tab = look_for_savings(start)
+  expect remarks(tab).has(ruled_out) == savings.has(true)
+  expect remarks(tab).has(none_saves) == savings.is_empty()
+  expect tab.count(css(".savings li")) == min(3, savings.count(is_past => not is_past))
 }
