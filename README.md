@@ -67,12 +67,10 @@ writes a file that **Open** reads.
   fewest parcels that do, in the cheapest such mix. It's marked as over the limit in "Who gets what"
   and on the packing lists, and counted in the status line and in the effect of a kit change.
 - The effect of a kit change and **Look for savings** use the limit both before and after the
-  change. A change that takes any household over the limit, or further over, isn't suggested.
+  change. A change that takes any household over the limit, or further over, isn't suggested. If
+  such a change would lower To pay and leave nobody shorter, the panel says that the limit ruled out
+  a saving, whether or not it has other suggestions.
 - Putting kits back and importing households leave the limit as it is.
-
-**A question for the owner:** is going over the limit right when nothing fits? The request for the
-limit didn't say. In the example, no one parcel is enough for a family of twelve, and holding to a
-limit of 1 would reduce its allowance, which the brief rules out.
 
 ## The rules that it keeps
 

@@ -12,21 +12,29 @@ import ./totals { item_lines }
 // surplus items.
 pub data Saving { kit: Kit, item: Item, quantity: Quantity, saved: Sum, more_spare: Int }
 
+// `has_limit_ruled_out` is true if some other change would be a saving, but for the limit.
+pub data Findings { savings: List<Saving> = [], has_limit_ruled_out: Bool = false }
+
 // Tries one more and one less of each item in a kit, choosing everyone's kits afresh each time.
-pub fn savings_in(current: Plan, kit: Kit) -> List<Saving> {
+pub fn savings_in(current: Plan, kit: Kit) -> Findings {
   // A suggestion lowers what's to pay, by just what it says.
-  claim every saving in result { is_as_stated(saving, current) }
+  claim every saving in result.savings { is_as_stated(saving, current) }
 
   before = outcome_of(current)
-  var found = List<Saving>()
+  var found = Findings {}
   for item in current.items {
-    invariant every earlier in found { is_as_stated(earlier, current) }
+    invariant every earlier in found.savings { is_as_stated(earlier, current) }
 
     for step in [-1, 1] {
       quantity = Quantity.of(kit.holds(item) + step) else continue
       after = outcome_of(with_quantity(current, kit, item, quantity))
-      if not after.improves_on(before) { continue }
-      found.push(Saving {
+      if not after.saves_on(before) { continue }
+      if after.is_further_over(before) {
+        found.has_limit_ruled_out = true
+        continue
+      }
+
+      found.savings.push(Saving {
         kit,
         item,
         quantity,
@@ -73,16 +81,20 @@ fn outcome_of(current: Plan) -> Outcome {
   }
 }
 
-fn Outcome.improves_on(self, before: Outcome) -> Bool {
+fn Outcome.saves_on(self, before: Outcome) -> Bool {
   claim if result { @to_pay < before.to_pay }
 
   for at, missing in @missing {
     if missing > before.missing[at] { return false }
   }
 
+  @to_pay < before.to_pay
+}
+
+fn Outcome.is_further_over(self, before: Outcome) -> Bool {
   for at, parcels in @over_limit {
-    if parcels > before.over_limit[at] { return false }
+    if parcels > before.over_limit[at] { return true }
   }
 
-  @to_pay < before.to_pay
+  false
 }

@@ -9,7 +9,7 @@ import ./samples {
 import ./totals { totals_of }
 
 fn described(kit: Kit) -> List<Text> {
-  savings_in(small_plan(), kit)
+  savings_in(small_plan(), kit).savings
     .map(found => "{found.item.name} {found.quantity}: {found.saved.text()}")
 }
 
@@ -26,7 +26,7 @@ test "taking the best saving each time brings the example within its budget" {
   set_time_limit(120s)
   var current = example_plan()
   while totals_of(order_for(current)).cost > as_sum(current.budget else 0) {
-    all = current.kits.flat_map(kit => savings_in(current, kit))
+    all = current.kits.flat_map(kit => savings_in(current, kit).savings)
     best = all.min_by(found => -found.saved) else panic("the savings ran out")
     current = with_quantity(current, best.kit, best.item, best.quantity)
     expect totals_of(order_for(current)).uncovered() == 0
@@ -36,7 +36,8 @@ test "taking the best saving each time brings the example within its budget" {
 test "a change that lowers the cost, but not what's to pay, isn't a saving" {
   stocked = with_supply(example_plan(), "Thermal blanket", stock: 20_000)
   suggests_fewer = [example_plan(), stocked].map(current => {
-    savings_in(current, current.kits[3]).any(found => found.item.id == 1 and found.quantity == 1)
+    savings_in(current, current.kits[3]).savings
+      .any(found => found.item.id == 1 and found.quantity == 1)
   })
 
   expect suggests_fewer == [true, false]
@@ -48,11 +49,13 @@ test "a change that pays less by taking households over the limit isn't a saving
   (large, blanket) = (current.kits[2], current.items[0])
   (before, after) = (bill_of(current), bill_of(with_quantity(current, large, blanket, 8)))
   expect after.to_pay < before.to_pay and after.totals.over_limit == before.totals.over_limit + 25
-  expect not savings_in(current, large).any(found => found.item == blanket and found.quantity == 8)
+  findings = savings_in(current, large)
+  expect not findings.savings.any(found => found.item == blanket and found.quantity == 8)
+  expect findings.has_limit_ruled_out
 }
 
 test "households that are already over the limit don't stop a saving that leaves them no worse" {
-  found = savings_in(Plan { ..small_plan(), parcel_limit: 2 }, bedding)
+  found = savings_in(Plan { ..small_plan(), parcel_limit: 2 }, bedding).savings
   expect found.map(saving => "{saving.item.name} {saving.quantity}") == ["Blanket 3", "Coat 1"]
 }
 
@@ -73,7 +76,7 @@ test "a saving saves what it says, and leaves no household shorter or further ov
   }
 
   before = order_for(current)
-  for saving in current.kits.flat_map(kit => savings_in(current, kit)) {
+  for saving in current.kits.flat_map(kit => savings_in(current, kit).savings) {
     var tried = copy current
     kit_edits.set_quantity(edit tried, saving.kit.id, saving.item.id, saving.quantity)
     after = order_for(tried)

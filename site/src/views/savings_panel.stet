@@ -3,14 +3,14 @@ import icons { Icon }
 import worker
 import ../kit_trial
 import ../rules/kit_edits
-import ../rules/savings { Saving, savings_in }
+import ../rules/savings { Findings, Saving, savings_in }
 import ../workspace
 import ./marks { KitMark, NameText }
 import ./words { jd, signed }
 
 const max_shown = 3
 
-type Progress = searching(kits_done: Int) | found(List<Saving>) | failed
+type Progress = searching(kits_done: Int) | found(Findings) | failed
 
 pub view SavingsPanel() {
   var is_wanted = false
@@ -22,7 +22,7 @@ pub view SavingsPanel() {
     restart on workspace.current
 
     searched = copy workspace.current
-    var all = List<Saving>()
+    var all = Findings {}
     for at, kit in searched.kits {
       @progress = :searching(at)
       in_kit = await worker.run(() => savings_in(searched, kit)) else {
@@ -30,15 +30,21 @@ pub view SavingsPanel() {
         return
       }
 
-      all.append(in_kit)
+      all.savings.append(in_kit.savings)
+      if in_kit.has_limit_ruled_out { all.has_limit_ruled_out = true }
     }
 
-    all.sort_by(saving => -saving.saved)
-    all.truncate(max_shown)
+    all.savings.sort_by(saving => -saving.saved)
+    all.savings.truncate(max_shown)
     @progress = :found(all)
   }
 
-  <section class="panel savings" aria-label="Savings" tabindex="-1">
+  <section
+    class="panel savings"
+    class.has-limit={workspace.current.parcel_limit is not none}
+    aria-label="Savings"
+    tabindex="-1"
+  >
     if not @is_wanted {
       <p class="muted">
         "Try one more and one less of everything in every kit, and see what would leave less to pay, with nobody short."
@@ -52,18 +58,33 @@ pub view SavingsPanel() {
           "Trying each change…"
           <progress max={workspace.current.kits.size} value={kits_done}></progress>
         </label>
-        :found(best) if best.is_empty() => <p class="muted">
-          "No change of a single piece saves any money."
-        </p>
-        :found(best) => <ul>
-          for at, saving in best key at { <Suggestion saving={saving}/> }
-        </ul>
+        :found(best) => <Found best={best}/>
         :failed => <p class="danger">
           "The search couldn't be started. Reload the page to try again."
         </p>
       }
     }
   </section>
+}
+
+view Found(best: Findings) {
+  // This comes first, since the suggestions may have to be scrolled through.
+  if best.has_limit_ruled_out {
+    <p class="warning ruled-out">
+      "The limit on parcels ruled out a saving. You can change it on the Order screen."
+    </p>
+  }
+  if not best.savings.is_empty() {
+    <ul>
+      for at, saving in best.savings key at { <Suggestion saving={saving}/> }
+    </ul>
+  } else if best.has_limit_ruled_out {
+    <p class="muted">"There's nothing else to suggest."</p>
+  } else {
+    <p class="muted">
+      "No change of a single piece lowers what's to pay without leaving someone short."
+    </p>
+  }
 }
 
 view Suggestion(saving: Saving) {

@@ -83,7 +83,7 @@ fn blanket_plan(blankets: Quantity, has_trio: Bool, parcel_limit: ParcelLimit) -
 test "when only the limit rules out a saving, the page says so" {
   tight = look_for_savings(blanket_plan(3, true, 1))
   expect ticker(tight)[0] == "JD 3,131.000" and tight.count(css(".savings li")) == 0
-  expect remarks(tight) == ["There's nothing to suggest.", ruled_out]
+  expect remarks(tight) == [ruled_out, "There's nothing else to suggest."]
 
   raised = look_for_savings(blanket_plan(3, true, 2))
   expect raised.texts(css(".savings li b, .savings .success"))
@@ -105,6 +105,18 @@ test "it says so beside other suggestions too, but only at a limit that rules on
     expect other.count(css(".savings li")) == 3 and remarks(other).is_empty()
     other.close()
   }
+}
+
+test "what's said of the limit is in sight without scrolling, and the kits below hold still" {
+  set_time_limit(120s)
+  tab = open_with(limited_example(1), screen: :kits)
+  tab.resize(each(360, 768, 1024, 1280), 900)
+  before = tab.bounding_box(css(".savings"))
+  tab.click("Look for savings")
+  wait(1s)
+  (panel, remark) = (tab.bounding_box(css(".savings")), tab.bounding_box(css(".ruled-out")))
+  expect panel.height == before.height
+  expect panel.y <= remark.y and remark.y + remark.height <= panel.y + panel.height
 }
 
 type Few = Int where 0 <= it <= 3
