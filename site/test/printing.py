@@ -224,8 +224,16 @@ def check_reserve(tab, address, plan):
     return found
 
 
-def check_names(tab, address):
-    example = check_example(tab, address)
+def check_order(tab, address, example):
+    for limit, over in [(None, 0), (1, 6)]:
+        open_screen(tab, address, {**example, "parcel_limit": limit}, "order")
+        sheets = sheet_texts(tab, A4)
+        assert len(sheets) <= 4, f"the order runs to {len(sheets)} sheets"
+        text = "".join(sheets)
+        assert (text.count("Covered"), text.count("overthelimit)")) == (19, over), text
+
+
+def check_names(tab, address, example):
     found = check_reserve(tab, address, example)
     assert found[4:] == [RESERVE], found
 
@@ -321,7 +329,9 @@ def main():
         tab = Chromium(program, profile)
         try:
             address = f"http://127.0.0.1:{server.server_port}"
-            check_names(tab, address)
+            example = check_example(tab, address)
+            check_order(tab, address, example)
+            check_names(tab, address, example)
             check_starts(tab, address)
             check_frames(tab, address)
         finally:

@@ -1,7 +1,7 @@
-import test_tabs { css }
+import test_tabs { BrowserTab, css }
 import ../rules/goods { Item, Kit }
-import ../rules/plan { Plan }
-import ../rules/samples { bedding, home_kit, north, small_plan }
+import ../rules/plan { ParcelLimit, Plan }
+import ../rules/samples { bedding, home_kit, limited_example, north, small_plan }
 import ./browsing { open_with, rows }
 
 with test_tabs
@@ -56,4 +56,27 @@ test "when the search is cut short, needs are still met, and it isn't called the
   expect tab.has_text(css(".unsure"), "For 1 type of household")
   tab.click("2 adults, 3 children")
   expect tab.has_text(css(".verdict"), "a cheaper one may exist")
+}
+
+// Upright A4 is this many pixels wide between its margins.
+const a4_width = 703
+
+fn expect_to_fit_on_a4(tab: BrowserTab) {
+  tab.resize(a4_width, 1000)
+  tab.set_printing(true)
+  expect not tab.overflows_horizontally(css("html, .panel, .data-table, td"))
+
+  // Two lines of the print's 12px text would be higher than this.
+  for part in tab.bounding_boxes(css(".parcels > *, td .badge")) { expect part.height < 24.0 }
+}
+
+test "on A4, the table is within the margins, and each kit and mark is on one line" {
+  set_time_limit(120s)
+  (limit, over) = each((ParcelLimit.of(0), 0), (ParcelLimit.of(1), 6))
+  tab = open_with(limited_example(limit))
+  on_screen = rows(tab, "#type-table")
+  expect_to_fit_on_a4(tab)
+  expect rows(tab, "#type-table") == on_screen
+  expect tab.texts(css("#type-table .badge")) == List.filled(19, "Covered")
+  expect tab.texts(css("#type-table .parcels .warning")).size == over
 }
