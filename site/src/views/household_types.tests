@@ -1,7 +1,11 @@
 import test_tabs { BrowserTab, css }
 import ../rules/goods { Item, Kit }
-import ../rules/plan { ParcelLimit, Plan }
-import ../rules/samples { bedding, home_kit, limited_example, north, small_plan }
+import ../rules/makeup { all_makeups }
+import ../rules/plan { Count, ParcelLimit, Plan, Site }
+import ../rules/samples {
+  bedding, example_without_boots, home_kit, limited_example, north, small_plan,
+}
+import ../screens { Screen }
 import ./browsing { open_with, rows }
 
 with test_tabs
@@ -79,4 +83,14 @@ test "on A4, the table is within the margins, and each kit and mark is on one li
   expect rows(tab, "#type-table") == on_screen
   expect tab.texts(css("#type-table .badge")) == List.filled(19, "Covered")
   expect tab.texts(css("#type-table .parcels .warning")).size == over
+}
+
+test "every table fits on A4 with the widest households, figures and marks, and longer names" {
+  set_time_limit(120s)
+  start = example_without_boots(none)
+  ending = each("", " for winter", " 2027")
+  kits = start.kits.map(kit => Kit { ..kit, name: "{kit.name}{ending}", packing: 999.999 })
+  households = Map.of(all_makeups, makeup => (makeup, Count(11_111)))
+  widest = Plan { ..start, kits, sites: [Site { id: 1, name: "All", households }], parcel_limit: 1 }
+  expect_to_fit_on_a4(open_with(widest, screen: each(Screen.order, Screen.packing)))
 }
