@@ -111,4 +111,11 @@ input.figure { width: 5.5rem; text-align: right; }
   .screen-only { display: none !important; }
   .panel { margin-top: 1rem; }
   .part, .swatch, .beyond-budget { print-color-adjust: exact; }
+
+  /* The other columns are as narrow as they can be, and the kits have the rest of the sheet. */
+  #type-table :is(td, th) { padding-inline: 0.55rem; }
+  #type-table :is(th, th *) { height: auto; white-space: normal; }
+  #type-table th { padding-bottom: 0.4rem; vertical-align: bottom; }
+  #type-table td.wrap { width: 100%; }
+  #type-table .parcels { font-size: inherit; }
 }

@@ -8,3 +8,7 @@
   white-space: nowrap;
   text-decoration: none;
 }
+
+@media print {
+  .household { flex-direction: column; align-items: start; gap: 0.1rem; }
+}

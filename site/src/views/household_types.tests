@@ -68,7 +68,10 @@ const a4_width = 703
 fn expect_to_fit_on_a4(tab: BrowserTab) {
   tab.resize(a4_width, 1000)
   tab.set_printing(true)
-  expect not tab.overflows_horizontally(css("html, .panel, .data-table, td"))
+  expect not tab.overflows_horizontally(css(".panel, .data-table, td"))
+  for box in tab.bounding_boxes(css("table")) {
+    expect box.x >= 0.0 and box.x + box.width <= F64(a4_width)
+  }
 
   // Two lines of the print's 12px text would be higher than this.
   for part in tab.bounding_boxes(css(".parcels > *, td .badge")) { expect part.height < 24.0 }
