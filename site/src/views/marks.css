@@ -38,8 +38,8 @@
 .kit-name { display: inline-flex; align-items: center; gap: 0.45em; vertical-align: middle; }
 
 /* A long name wraps inside its frame, which stays beside its count. */
-.kit-name > :has(.framed) { display: flex; align-items: baseline; white-space: pre; }
-.kit-name .framed { white-space: normal; }
+.counted { display: flex; align-items: baseline; white-space: pre; }
+.counted .framed { white-space: normal; }
 
 .parcels {
   display: inline-flex;

@@ -28,7 +28,11 @@ pub view ParcelList(of: Allowance) {
       if at > 0 { <span class="plus">" + "</span> }
       <span class="kit-name">
         <KitMark kit={each_kit.kit}/>
-        <span>"{each_kit.count} × " <NameText of={each_kit.kit.name}/></span>
+        if has_digit(each_kit.kit.name) {
+          <span class="counted">"{each_kit.count} × " <NameText of={each_kit.kit.name}/></span>
+        } else {
+          "{each_kit.count} × {each_kit.kit.name}"
+        }
       </span>
     }
     if of.parcels.is_empty() { <span class="muted">"Nothing"</span> }
