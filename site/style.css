@@ -46,6 +46,9 @@ h2 { font-family: var(--font-heading); font-size: 1.35rem; }
 /* A name may be a long code with no spaces, and mustn't run over the figures beside it. */
 td.wrap, .alert, .sheet { overflow-wrap: anywhere; }
 
+/* A notice may name sixteen kits, and its button has to stay on the screen. */
+.toast > span { max-height: 40dvh; overflow-y: auto; overflow-wrap: anywhere; }
+
 /* A field that reads as text until it's pointed at. */
 input.quiet:not(:focus) {
   border-color: transparent;

@@ -1,4 +1,5 @@
-import test_tabs { css, open_tab }
+import test_tabs { css, open_tab, wait }
+import ./rules/goods { Kit }
 import ./rules/samples { small_plan }
 import ./views/browsing { open_with, ticker }
 
@@ -98,4 +99,18 @@ test "the offer ends when another tab changes the plan, so it can't erase that t
   expect first.is_visible("Bring it back")
   browsing.enter(open_tab("/"), "Budget", "4600")
   expect not first.is_visible("Bring it back")
+}
+
+test "however many long names a notice has, its button is on a phone's screen" {
+  set_time_limit(120s)
+  kits = List.filled_by(16, id => Kit { id, name: "{"Warm kit ".repeat(13)}{id}" })
+  start = Plan { ..small_plan(), kits, earlier_kits: [Kit { id: 16, name: "Old kit" }] }
+  tab = open_with(start, screen: :kits)
+  tab.resize(360, 640)
+  tab.click("Put them back")
+  wait(1s)
+  button = tab.bounding_box("Bring it back")
+  expect button.y >= 0.0 and button.y + button.height <= 640.0
+  tab.click("Bring it back")
+  expect tab.count(css(".kit")) == 16
 }
