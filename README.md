@@ -150,6 +150,14 @@ and the putting back of kits rely on the check. Which names count as the same is
   else has the fewest parcels. This is also compared with trying every combination. A type whose
   usual mix is over the limit gets a second search, which can be cut short as the first can. If that
   leaves it over the limit, the Order screen says that a mix within it may exist.
+- That **Look for savings** says the limit ruled out a saving just when it did, and that no change
+  saves just when none does. This is compared with making every change, for drawn kits and limits.
+- That **Bring it back** loses nothing. It's tried for a site, an item and a kit while each field is
+  being typed in, and by mouse, touch and keys. That no button takes a kit without offering it back
+  is tried on drawn runs of presses on the Kits screen.
+- That a name is framed just when it has a digit, on every screen and on paper.
+- That the tables of the order and the lists fit upright A4, with no ordinary kit's count and name
+  on two lines, and that the example's order takes at most four sheets.
 - The effect of a change, how the bar divides To pay, and the rows of the downloaded order.
 - That a plan which was saved before there were stock, bales, a reserve or a limit opens with none.
 - How a number is read from a field or a file, and what its refusal says.
@@ -206,7 +214,7 @@ To run the proofs and the tests:
   marks, since packers go by what's printed.
 - A site's, an item's or a kit's name that has a digit, in any script, is written in a frame and in
   its own direction, on screen and on paper, so that it can't be read as part of a count. Signs such
-  as ½ count as digits. Notices, menus and files have the plain name, and so do fields.
+  as ½ count as digits. Fields, notices, menus and files have the plain name.
 - **Open** refuses a file where a site, an item or a kit has a shared or blank name, or a kit has an
   unlisted item, and says which. If the browser already has a plan from the first version of the
   page, a shared name there gets a number, as in "Small kit 1", and unlisted items leave its kits.
@@ -218,8 +226,8 @@ To run the proofs and the tests:
 
 - A plan can have 20 items, 16 kits, 200 sites and a million households. With the most items and
   kits and very large needs, an edit can take several seconds, and **Look for savings** over five
-  minutes. Drawing 200 lists at once can take twenty seconds. With such needs, a limit on parcels
-  makes an edit take about half as long again.
+  minutes. Drawing 200 lists at once can take twenty seconds, and a third longer if every name has a
+  digit. With such needs, a limit on parcels makes an edit take about half as long again.
 - Each household's mix is chosen at listed prices, without regard to stock or bales. Another mix
   might use more of the stock, and leave less to pay.
 - When the search is cut short, the mix has a low cost but may not be the cheapest, and the page
@@ -239,8 +247,10 @@ To run the proofs and the tests:
   prove that different figures agree, and those that end in _sums.stet define the sums that the
   claims are about. Whatever is worked out from prices is a `Sum`, which counts fils, so write
   `as_sum(5)` for five dinars.
-- site/src has the state: workspace.stet keeps the plan and its history.
-- site/src/views has the screens, with their styles and page tests beside them.
+- site/src has the state: workspace.stet keeps the plan and its history, and offers back whatever a
+  change removes. A button calls its `change`, and a field its `enter`.
+- site/src/views has the screens, with their styles and page tests beside them. Write a site's, an
+  item's or a kit's name with `NameText`.
 
 It uses Stet's look, data tables, tabs, menus, dialogs, toasts, shortcuts, file buttons, icons and
 undo. It leaves two parts that might have fitted. The data table's `grid` edits a record's own
