@@ -248,7 +248,9 @@ def check_names(tab, address, example):
     # with a number are framed.
     for starts in (range(20), string.ascii_lowercase):
         items = [{"id": id, "name": f"{starts[id]:W<120}", "per_home": 1} for id in range(20)]
-        kits = [{"id": id, "name": f"{starts[id]:M<120}", "contents": [[id, 1]]} for id in range(16)]
+        kits = [
+            {"id": id, "name": f"{starts[id]:M<120}", "contents": [[id, 1]]} for id in range(16)
+        ]
         sites = [site(id, f"{'W' * 119}{letter}", 1) for id, letter in enumerate("AB")]
         longest = {**PLAN, "title": "W" * 120, "items": items, "kits": kits, "sites": sites}
         check_every_sheet_is_named(tab, address, longest, [A4, A4_ACROSS, A5])
@@ -279,8 +281,8 @@ def check_starts(tab, address):
     assert (sheets, [name for name, _, _ in starts]) == (1, ["South"]), (sheets, starts)
 
 
-# For each frame: its name, whether it's drawn in ink on all four sides and in one piece, and whether
-# the name's first character is to the left of its last.
+# For each frame: its name, whether it's drawn in ink on all four sides and in one piece, and
+# whether the name's first character is to the left of its last.
 FRAMES = """[...document.querySelectorAll('.framed')].filter(each => each.offsetWidth).map(each => {
     const style = getComputedStyle(each)
     const text = document.createTreeWalker(each, NodeFilter.SHOW_TEXT).nextNode()
@@ -292,7 +294,8 @@ FRAMES = """[...document.querySelectorAll('.framed')].filter(each => each.offset
     }
     const is_inked = ['Top', 'Right', 'Bottom', 'Left'].every(side =>
         parseFloat(style[`border${side}Width`]) >= 1 && style[`border${side}Color`] == style.color)
-    return [text.data, is_inked && each.getClientRects().length == 1, left(0) < left(text.length - 1)]
+    const is_whole = each.getClientRects().length == 1
+    return [text.data, is_inked && is_whole, left(0) < left(text.length - 1)]
 })"""
 
 
