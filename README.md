@@ -239,6 +239,15 @@ To run the proofs and the tests:
 - A saved plan that can't be read isn't offered as a file. The page says so and shows the example.
   At the next edit the notice goes, and the old plan is kept where only a programmer can get it,
   under the key `winter-kits.unread`.
+- A browser that crashes can lose about the last minute of changes, so **Save a copy** is the
+  safeguard.
+- The downloaded order doesn't mention the limit on parcels, even when households are over it.
+- Only a plan's name decides whether it's called an example. The example stops saying that its
+  figures are made up once it's renamed, and a real plan named "Example winter order" says so.
+- A place that's spelled in two ways, such as `Ma'an` and `Ma’an` or `Zone 2` and `Zone ٢`, is
+  imported as two sites. No household is lost, and the page gives the number of sites first.
+- Some usual ways of writing are refused with a notice: Arabic's own thousands mark, as in
+  `٣٨٠٬٠٠٠`, a count such as `5.0`, and a CSV file with old Mac line endings.
 
 ## The code
 
