@@ -82,6 +82,14 @@ test "changes are undone and redone, by the buttons or the keys" {
   expect tab.is_visible("JD 133.000 left over") and tab.is_disabled("Redo")
 }
 
+test "just the last 200 changes can be undone" {
+  set_time_limit(5m)
+  tab = open_tab("/")
+  for budget in 1..=201 { enter(tab, "Budget", "{budget}") }
+  for _ in 0..200 { tab.click("Undo") }
+  expect tab.is_disabled("Undo") and tab.value("Budget") == "1.000"
+}
+
 test "a change that's refused says why, and leaves nothing to undo" {
   tab = open_with(small_plan())
   enter(tab, "Name of the order", "  ")
@@ -245,6 +253,17 @@ test "a saved plan that's damaged is reported" {
   tab.store(:local, "winter-kits", "\{")
   tab.reload()
   expect tab.count(css(".screen > [role=alert]")) == 1
+}
+
+test "the example stands in for a plan that's cut short, which is set aside at the next edit" {
+  cut_short = `{"title":"Cut`
+  notice = "The plan that was saved in this browser couldn't be read, so this is the example."
+  tab = open_blank_tab()
+  tab.store(:local, "winter-kits", cut_short)
+  tab.visit("/")
+  expect ticker(tab)[0] == "JD 395,280.000" and tab.is_visible(notice)
+  enter(tab, "Budget", "400000")
+  expect not tab.is_visible(notice) and tab.stored(:local, "winter-kits.unread") == cut_short
 }
 
 test "a plan that an earlier page let in with shared names and an unlisted item is mended" {

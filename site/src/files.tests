@@ -1,4 +1,4 @@
-import test_tabs { BrowserTab, css, open_tab, role, wait }
+import test_tabs { BrowserTab, css, open_tab, role }
 import ./rules/example { example_plan }
 import ./rules/money { Dinars }
 import ./rules/plan { Plan }
@@ -6,15 +6,9 @@ import ./rules/samples {
   bedding, example_before_limit, example_before_stock, example_without_boots, home_kit,
   saved_example, small_plan, stocked_example, with_supply,
 }
-import ./views/browsing { enter, open_with, ticker }
+import ./views/browsing { choose, enter, open_with, ticker }
 
 with test_tabs
-
-fn choose(tab: BrowserTab, picker: Str, contents: [u8]) {
-  tab.add_file("chosen", "text/plain", contents)
-  tab.type(css("{picker} input[type=file]"), "chosen")
-  wait(100ms)
-}
 
 const one_to_a_row = "None. Each row is one household"
 const survey = "name,site,adults,children\nHaddad,Irbid,2,3\nKhalil,Irbid,1,0\nSaleh,Karak,2,3\n"
@@ -305,6 +299,26 @@ test "a saved copy opens as it was" {
   expect tab.has_text(css("dialog"), "“Small plan”, with 41 households at 2 sites")
   tab.click("Replace")
   expect ticker(tab) == ["JD 4,567.000", "JD 567.000 short", "All covered"]
+}
+
+test "a saved copy is named after the order, and the order's spreadsheet isn't" {
+  tab = open_tab("/")
+  enter(tab, "Name of the order", "January")
+  tab.click("Save a copy")
+  tab.click("Download the order")
+  expect tab.downloads().map(file => file.name) == ["January.json", "order.csv"]
+}
+
+test "the example replaces a plan once the planner agrees, and Undo gives that plan back" {
+  tab = open_tab("/")
+  enter(tab, "Reserve, in percent", "5")
+  tab.click("New")
+  tab.click("The example")
+  expect tab.has_text(css("dialog"), "“Example winter order”, with 1,861 households at 4 sites")
+  tab.click("Replace")
+  expect ticker(tab)[0] == "JD 395,280.000"
+  tab.click("Undo")
+  expect ticker(tab)[0] == "JD 415,423.750"
 }
 
 test "prices go to the fils, and outlast a reload and a saved copy" {

@@ -1,7 +1,7 @@
 import test_tabs { css, open_tab, wait }
 import ./rules/goods { Kit }
 import ./rules/samples { small_plan }
-import ./views/browsing { open_with, ticker }
+import ./views/browsing { choose, open_with, ticker }
 
 with test_tabs
 
@@ -113,4 +113,31 @@ test "however many long names a notice has, its button is on a phone's screen" {
   expect button.y >= 0.0 and button.y + button.height <= 640.0
   tab.click("Bring it back")
   expect tab.count(css(".kit")) == 16
+}
+
+test "the offer goes after a while, and Undo and Redo still work without bringing it up again" {
+  tab = open_with(example_plan(), screen: :needs)
+  tab.click("Remove Mattress")
+  expect tab.is_visible("Removed Mattress from the needs and the kits.")
+  expect ticker(tab)[0] == "JD 319,101.000"
+  tab.hover(css("h1"))
+  wait(15s)
+  expect tab.count(css(".toast")) == 0
+  tab.click("Undo")
+  expect ticker(tab)[0] == "JD 395,280.000"
+  tab.click("Redo")
+  expect ticker(tab)[0] == "JD 319,101.000" and tab.count(css(".toast")) == 0
+}
+
+test "an import ends the offer, and it and the removal are each a step to undo" {
+  tab = open_with(example_plan(), screen: :households)
+  tab.click("Remove Zaatari camp")
+  expect ticker(tab)[0] == "JD 213,253.000" and tab.is_visible("Bring it back")
+  choose(tab, "main", "site,adults,children,households\nIrbid,2,3,10\n")
+  tab.click("Replace")
+  expect ticker(tab)[0] == "JD 2,392.500" and not tab.is_visible("Bring it back")
+  tab.click("Undo")
+  expect ticker(tab)[0] == "JD 213,253.000"
+  tab.click("Undo")
+  expect ticker(tab)[0] == "JD 395,280.000"
 }

@@ -195,6 +195,25 @@ test "the verdict counts only the bales that the missing goods would take, after
     == ["JD 14,720.000 left over", "JD 2,084.000 once the missing goods are bought"]
 }
 
+test "one piece that's missing beyond the stock takes a piece, or a whole bale" {
+  tab = open_tab("/?screen=needs")
+  tab.click("Add an item")
+  enter(tab, "Name of Item 1", "Lamp")
+  enter(tab, "Lamp price", "10")
+  enter(tab, "Lamp in stock", "1,860")
+  tab.click(role(:tab, "Order"))
+  expect tab.has_text(
+    css(".alert.danger"),
+    "Buying them would take 1 piece, for JD 10.000, after the 1,860 in stock.",
+  )
+  tab.click(role(:tab, "Needs"))
+  enter(tab, "Lamp bale of", "12")
+  tab.click(role(:tab, "Order"))
+  expect tab.has_text(css(".alert.danger"), "would take 1 bale of 12, for JD 120.000")
+  gaps: List<Text> = ["JD 15,280.000 short", "JD 15,400.000 short with the missing goods"]
+  expect budget_lines(tab) == gaps and ticker(tab)[1..3] == gaps
+}
+
 test "stock that's in no kit covers nobody, though the budget needn't buy it" {
   tab = with_boots_in_stock(9000)
   expect ticker(tab) == ["JD 395,280.000", "Within budget", "1,861 households not covered"]
