@@ -16,7 +16,7 @@ import ./totals { ItemLine, item_lines, kit_lines, totals_of }
 pub proof fn goods_fill_the_kits(order: Order, goods: ItemLine) {
   claim if item_lines(order) returns given and kit_lines(order) returns to_pack {
     if given.has(goods) {
-      goods.given == to_pack.sum(line => line.count * held(line.kit, goods.item))
+      goods.given == to_pack.sum(line => line.given * held(line.kit, goods.item))
     }
   }
 
@@ -26,7 +26,7 @@ pub proof fn goods_fill_the_kits(order: Order, goods: ItemLine) {
       order,
       to_pack,
       kit => held(kit, goods.item),
-      line => line.count * held(line.kit, goods.item),
+      line => line.given * held(line.kit, goods.item),
     )
   }
 }
@@ -34,7 +34,8 @@ pub proof fn goods_fill_the_kits(order: Order, goods: ItemLine) {
 // The households' goods at their listed prices, and their packing, come to the cost.
 pub proof fn goods_and_packing_make_the_cost(order: Order) {
   claim if totals_of(order) returns totals and item_lines(order) returns given {
-    totals.cost.units() == given.sum(line => line.cost.units()) + totals.packing_cost.units()
+    totals.cost.units()
+      == given.sum(line => line.cost.units()) + totals.packing_for_households.units()
   }
 
   cost_by_item(order)

@@ -1,4 +1,5 @@
 // The items that households need, and the kits that they're packed in.
+import fields { Fields }
 import json { Json }
 import ./makeup { Makeup }
 import ./money { Price, Sum, as_sum }
@@ -29,6 +30,9 @@ pub data Item {
 }
 
 pub Item is Json
+
+// The order's tables sort their lines by fields, and a line holds its item or its kit.
+pub Item is Fields
 
 // The items with no stock and in single pieces, which is all that a mix is chosen by.
 pub fn without_supply(items: [Item]) -> List<Item> {
@@ -68,6 +72,7 @@ pub data Kit {
 }
 
 pub Kit is Json
+pub Kit is Fields { skip contents }
 
 pub fn Kit.holds(self, item: Item) -> Quantity { @contents.get(item.id) else 0 }
 

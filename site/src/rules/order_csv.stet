@@ -38,20 +38,20 @@ pub fn write(whole: Order, reserve: Reserve, budget: Budget?) -> Text {
 }
 
 fn goods_row(line: BuyLine) -> List<Text> {
-  [line.item.name]
-    + cells([line.needed, line.spare, line.missing])
-    + cells([line.for_households, line.for_reserve, line.packed()])
-    + cells([line.from_stock, line.item.bale, line.bought.bales, line.bought.pieces])
-    + ["{line.left_in_store}", "{line.item.price}", line.bought.price.text()]
+  [line.item().name]
+    + cells([line.households.needed, line.households.spare, line.households.missing])
+    + cells([line.households.given, line.for_reserve, line.in_all()])
+    + cells([line.from_stock, line.item().bale, line.bought.bales, line.bought.pieces])
+    + ["{line.left_in_store}", "{line.item().price}", line.bought.price_in_all.text()]
 }
 
 // A kit's numbers are parcels, and the packing of them all is bought.
 fn packing_row(line: PackLine) -> List<Text> {
-  each = line.kit.packing
-  ["Packing: {line.kit.name}", "", "", ""]
-    + cells([line.for_households, line.for_reserve, line.in_all()])
-    + ["", "", "", "{line.in_all()}"]
-    + ["", "{each}", (as_sum(each) * line.in_all()).text()]
+  each = line.kit().packing
+  ["Packing: {line.kit().name}", "", "", ""]
+    + cells([line.households.given, line.for_reserve, line.in_all])
+    + ["", "", "", "{line.in_all}"]
+    + ["", "{each}", (as_sum(each) * line.in_all).text()]
 }
 
 fn cells(counts: [Int]) -> List<Text> { counts.map(count => "{count}") }

@@ -9,7 +9,7 @@ import ./samples {
 }
 
 fn line_of(plan: Plan, name: Str) -> BuyLine {
-  buy_lines(order_for(plan), plan.reserve).first_where(line => line.item.name == name)
+  buy_lines(order_for(plan), plan.reserve).first_where(line => line.item().name == name)
     else panic("there's no such item")
 }
 
@@ -29,14 +29,14 @@ test "stock is used first, and what isn't used stays in store" {
 }
 
 test "the fewest bales that are enough are bought" {
-  (stock, bales, left, price, to_pay) = each(
+  (stock, bales, left, price_in_all, to_pay) = each(
     (3000, 484, 12, as_sum(72_600), as_sum(372_870)),
     (3007, 484, 19, as_sum(72_600), as_sum(372_870)),
     (3008, 483, 0, as_sum(72_450), as_sum(372_720)),
   )
   plan = with_supply(example_plan(), "Thermal blanket", stock: stock, bale: 20)
   blankets = line_of(plan, "Thermal blanket")
-  expect blankets.bought == Purchase { bales, pieces: bales * 20, price }
+  expect blankets.bought == Purchase { bales, pieces: bales * 20, price_in_all }
   expect blankets.left_in_store == left and bill_of(plan).to_pay == to_pay
 }
 
@@ -55,7 +55,7 @@ test "the steps lead from the cost to what's to pay" {
     reserve_cost: as_sum(20_143.75),
     stock_used: as_sum(41_700),
     rounding: as_sum(120),
-    packing: as_sum(10_659.75),
+    packing_with_reserve: as_sum(10_659.75),
     to_pay: as_sum(373_843.75),
     for_missing: as_sum(0),
   }
@@ -64,9 +64,9 @@ test "the steps lead from the cost to what's to pay" {
 test "missing goods aren't bought, and buying them would take whole bales and no reserve" {
   plan = with_supply(example_without_boots(none), "Winter boots", stock: 7000, bale: 12)
   boots = line_of(Plan { ..plan, reserve: each(0, 50) }, "Winter boots")
-  expect (boots.missing, boots.from_stock, boots.bought.pieces, boots.left_in_store)
+  expect (boots.households.missing, boots.from_stock, boots.bought.pieces, boots.left_in_store)
     == (8397, 0, 0, 7000)
-  expect boots.for_missing == Purchase { bales: 117, pieces: 1404, price: as_sum(12_636) }
+  expect boots.for_missing == Purchase { bales: 117, pieces: 1404, price_in_all: as_sum(12_636) }
   expect (bill_of(plan).to_pay, bill_of(plan).for_missing) == (as_sum(395_280), as_sum(12_636))
 }
 
@@ -148,12 +148,12 @@ test "the goods to buy are what a storekeeper would send for" (
 
   for at, line in buy_lines(order, reserve) {
     edit shelf = shelves[at]
-    expect (line.packed(), line.bought.bales, line.left_in_store)
+    expect (line.in_all(), line.bought.bales, line.left_in_store)
       == (shelf.taken, shelf.bales_bought, shelf.pieces)
-    bale_price = as_sum(line.item.price) * shelf.bale
+    bale_price = as_sum(line.item().price) * shelf.bale
     paid += bale_price * shelf.bales_bought
     shelf.bales_bought = 0
-    shelf.take_out(line.missing)
+    shelf.take_out(line.households.missing)
     for_missing += bale_price * shelf.bales_bought
   }
 
@@ -161,6 +161,6 @@ test "the goods to buy are what a storekeeper would send for" (
   expect bill.totals.cost + bill.reserve_cost - bill.stock_used + bill.rounding == paid
 
   spent = spending_on(buy_lines(order, reserve))
-  parts = [spent.needed, spent.spare, spent.reserve, bill.rounding, bill.packing]
+  parts = [spent.needed, spent.spare, spent.reserve, bill.rounding, bill.packing_with_reserve]
   expect parts.all(part => part >= 0) and parts.sum(part => part) == paid
 }

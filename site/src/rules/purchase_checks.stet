@@ -17,27 +17,27 @@ import ./purchase_sums {
 pub proof fn every_parcel_is_filled(order: Order, reserve: Reserve, goods: BuyLine) {
   claim if buy_lines(order, reserve) returns to_buy and pack_lines(order, reserve) returns to_pack {
     if to_buy.has(goods) {
-      goods.item.stock + goods.bought.bales * goods.item.bale
+      goods.item().stock + goods.bought.bales * goods.item().bale
           == to_pack.sum(
-            line => (line.for_households + line.for_reserve) * held(line.kit, goods.item)
+            line => (line.households.given + line.for_reserve) * held(line.kit(), goods.item())
           ) + goods.left_in_store
         and goods.left_in_store >= 0
-        and (goods.bought.bales == 0 or goods.left_in_store < goods.item.bale)
+        and (goods.bought.bales == 0 or goods.left_in_store < goods.item().bale)
     }
   }
 
-  spec item = goods.item
+  spec item = goods.item()
   given_in_parcels(order.groups, item)
   by_kit(order, kit => held(kit, item))
   if pack_lines(order, reserve) returns to_pack {
     column_adds_up(
       order,
       to_pack,
-      line => (line.for_households + line.for_reserve) * held(line.kit, item),
+      line => (line.households.given + line.for_reserve) * held(line.kit(), item),
       kit => parcels_in(order.groups, kit) * held(kit, item)
         + kept_back(order, reserve, kit) * held(kit, item),
     )
-    prove to_pack.sum(line => (line.for_households + line.for_reserve) * held(line.kit, item))
+    prove to_pack.sum(line => (line.households.given + line.for_reserve) * held(line.kit(), item))
       == pieces_packed(order, reserve, item)
   }
 }
@@ -123,16 +123,16 @@ spec fn spent_on(parcels: Int, kit: Kit, item: Item) -> Int {
 // it is really there, and hasn't gone into a parcel.
 pub proof fn missing_goods_keep_their_stock(plan: Plan, goods: BuyLine) {
   claim if order_for(plan) returns whole and buy_lines(whole, plan.reserve) returns to_buy {
-    if to_buy.has(goods) and goods.missing > 0 {
-      goods.bought.pieces == 0 and goods.left_in_store == goods.item.stock
+    if to_buy.has(goods) and goods.households.missing > 0 {
+      goods.bought.pieces == 0 and goods.left_in_store == goods.item().stock
     }
   }
 
   if order_for(plan) returns whole and buy_lines(whole, plan.reserve) returns to_buy {
-    if to_buy.has(goods) and goods.missing > 0 {
-      prove plan.items.has(goods.item)
-      someone_lacks(whole, goods.item)
-      none_is_packed(whole, plan.reserve, goods.item)
+    if to_buy.has(goods) and goods.households.missing > 0 {
+      prove plan.items.has(goods.item())
+      someone_lacks(whole, goods.item())
+      none_is_packed(whole, plan.reserve, goods.item())
     }
   }
 }

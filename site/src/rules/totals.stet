@@ -1,4 +1,5 @@
 // The figures that the page shows for an order, or for one site's part of it.
+import fields { Fields }
 import ./allowance { is_met }
 import ./cost_sums { kits_given, lines_add_up, order_cost, over_parcels }
 import ./goods { Item, Kit, parcel_cost }
@@ -7,28 +8,31 @@ import ./money { Sum, as_sum }
 import ./order { Order }
 import ./order_sums { parcels_in }
 
-pub data KitLine { kit: Kit, count: Int, price: Sum, cost: Sum }
+// `given` is how many parcels of the kit the households get, and `cost` is for them all.
+pub data KitLine { kit: Kit, given: Int, price_each: Sum, cost: Sum }
+pub KitLine is Fields
 
 // Kits that nobody gets are left out.
 pub fn kit_lines(order: Order) -> List<KitLine> {
   claim identical(result.map(line => line.kit), kits_given(order))
   claim every line in result {
-    line.count == parcels_in(order.groups, line.kit)
-      and line.price.units() == parcel_cost(line.kit, order.items)
-      and line.cost.units() == line.count * line.price.units()
+    line.given == parcels_in(order.groups, line.kit)
+      and line.price_each.units() == parcel_cost(line.kit, order.items)
+      and line.cost.units() == line.given * line.price_each.units()
   }
 
   lines = order.kits.map(kit => {
-    (count, price) = (order.count_of(kit), kit.price(order.items))
-    KitLine { kit, count, price, cost: price * count }
+    (given, price_each) = (order.count_of(kit), kit.price(order.items))
+    KitLine { kit, given, price_each, cost: price_each * given }
   })
 
-  lines.filter(line => line.count > 0)
+  lines.filter(line => line.given > 0)
 }
 
 // What's spare and what's missing are counted household by household, since one family's spare
 // blanket doesn't warm another.
 pub data ItemLine { item: Item, needed: Int, given: Int, spare: Int, missing: Int, cost: Sum }
+pub ItemLine is Fields
 
 pub fn item_lines(order: Order) -> List<ItemLine> {
   // Every item has its line, and the figures there come from the households' needs and parcels.
@@ -80,7 +84,7 @@ pub data Totals {
   cost: Sum,
   spare_cost: Sum,
   missing_cost: Sum,
-  packing_cost: Sum,
+  packing_for_households: Sum,
   cut_short: Int,
   over_limit: Int,
 }
@@ -95,7 +99,8 @@ pub fn totals_of(order: Order) -> Totals {
   // The cost is that of every household's parcels, and the lines of kits to pack add up to it.
   claim result.cost.units() == order_cost(order)
   claim result.cost == kit_lines(order).sum(line => line.cost)
-  claim result.packing_cost.units() == over_parcels(order.groups, kit => kit.packing.units)
+  claim result.packing_for_households.units()
+    == over_parcels(order.groups, kit => kit.packing.units)
   claim result.parcels == over_parcels(order.groups, _ => 1)
 
   // The surplus and what's missing are those of all the items.
@@ -121,21 +126,21 @@ pub fn totals_of(order: Order) -> Totals {
     order,
     kits,
     kit => kit.packing.units,
-    line => line.kit.packing.units * line.count,
+    line => line.kit.packing.units * line.given,
   )
-  proof lines_add_up(order, kits, _ => 1, line => line.count)
+  proof lines_add_up(order, kits, _ => 1, line => line.given)
   covered = order.groups.filter(group => group.allowance.covers(order.items))
   Totals {
     households: order.groups.sum(group => group.households),
     people: order.groups.sum(group => group.households * group.allowance.makeup.people()),
     covered: covered.sum(group => group.households),
-    parcels: kits.sum(line => line.count),
+    parcels: kits.sum(line => line.given),
     spare: items.sum(line => line.spare),
     missing: items.sum(line => line.missing),
     cost: kits.sum(line => line.cost),
     spare_cost: items.sum(line => as_sum(line.item.price) * line.spare),
     missing_cost: items.sum(line => as_sum(line.item.price) * line.missing),
-    packing_cost: kits.sum(line => as_sum(line.kit.packing) * line.count),
+    packing_for_households: kits.sum(line => as_sum(line.kit.packing) * line.given),
     cut_short: order.groups.count(group => not group.allowance.is_cheapest),
     over_limit: order.groups.sum(group => {
       if group.allowance.over_limit > 0 { group.households } else { 0 }

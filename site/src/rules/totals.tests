@@ -17,7 +17,7 @@ test "the small plan's totals" {
     cost: as_sum(4567),
     spare_cost: as_sum(340),
     missing_cost: as_sum(0),
-    packing_cost: as_sum(187),
+    packing_for_households: as_sum(187),
     cut_short: 0,
     over_limit: 0,
   }
@@ -49,7 +49,7 @@ test "the cost is the same by kit, by item, by household and by site" (seed: u32
   plan = scrambled_example(seed)
   order = order_for(plan)
   totals = totals_of(order)
-  expect totals.cost == item_lines(order).sum(line => line.cost) + totals.packing_cost
+  expect totals.cost == item_lines(order).sum(line => line.cost) + totals.packing_for_households
   expect totals.cost
     == order.groups.sum(group => group.allowance.cost(plan.items) * group.households)
   expect totals.cost == plan.sites.sum(site => totals_of(order.at(site)).cost)

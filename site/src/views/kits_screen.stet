@@ -41,7 +41,7 @@ view Shelf(kind: Kind, title: Str, add_label: Str) {
             kit={kit}
             earlier={kit_trial.earlier_kits.first_where(earlier => earlier.id == kit.id)}
             items={workspace.current.items}
-            ordered={@to_pack.first_where(line => line.kit.id == kit.id)?.in_all() else 0}
+            ordered={@to_pack.first_where(line => line.kit().id == kit.id)?.in_all else 0}
           />
         }
       </ul>

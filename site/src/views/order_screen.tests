@@ -76,18 +76,6 @@ test "the dearest order is shown to the fils" {
     == ["JD 12,399,987,600,000,000.000", "JD 12,399,987,599,999,999.999 short"]
 }
 
-test "a column of money sorts by its amounts" {
-  tab = open_with(small_plan())
-  (table, heading, cheapest_first) = each(
-    ("#kit-table", "JD each", ["Child pack", "Bedding", "Home kit"]),
-    ("#kit-table", "JD for households", ["Child pack", "Bedding", "Home kit"]),
-    ("#item-table", "JD in all", ["Coat", "Heater", "Blanket"]),
-    ("#type-table", "JD each", ["1 adult", "2 adults", "2 adults, 3 children"]),
-  )
-  tab.click(css("{table} th button", text: heading))
-  expect tab.texts(css("{table} td:first-child")) == cheapest_first.map(name => "{name}")
-}
-
 test "the bar draws each part of the cost against the budget" {
   tab = open_with(small_plan())
   expect tab.texts(css(".legend li"))

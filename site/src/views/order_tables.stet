@@ -1,47 +1,24 @@
-// The kits to pack and the goods to buy, for the whole order and its reserve.
-import fields
+// The kits to pack and the goods to buy, for the whole order and its reserve. Each column names the
+// field of a line that it sorts by.
 import extra/data_table { column }
-import ../rules/money { Sum }
 import ../rules/order { Order }
 import ../rules/plan { Reserve }
 import ../rules/purchase { buy_lines, pack_lines }
+import ../rules/totals { ItemLine }
 import ./marks { KitName, NameText }
 import ./words { amount, count_or_dash }
 
-data KitRow {
-  id: Int,
-  name: Text,
-  for_households: Int,
-  for_reserve: Int,
-  in_all: Int,
-  price: Sum,
-  cost: Sum,
-}
-
-KitRow is fields.Fields
-
 pub view KitTable(of: Order, reserve: Reserve) {
-  live rows = pack_lines(of, reserve).map(line => {
-    KitRow {
-      id: line.kit.id,
-      name: line.kit.name,
-      for_households: line.for_households,
-      for_reserve: line.for_reserve,
-      in_all: line.in_all(),
-      price: line.price,
-      cost: line.cost,
-    }
-  })
-
+  live lines = pack_lines(of, reserve)
   live columns = [
-    column("name", "Kit", cell_class: "card-top wrap"),
-    column("for_households", "For households"),
+    column("households.kit.name", "Kit", cell_class: "card-top wrap"),
+    column("households.given", "For households"),
     column("for_reserve", "For the reserve"),
     column("in_all", "Parcels in all"),
-    column("price", "JD each", numeric: true),
-    column("cost", "JD for households", numeric: true),
+    column("households.price_each", "JD each", numeric: true),
+    column("households.cost", "JD for households", numeric: true),
   ]
-  live table = data_table.table(@rows, row => "{row.id}", @columns)
+  live table = data_table.table(@lines, line => "{line.kit().id}", @columns)
 
   <data_table.Table
     table={@table}
@@ -50,67 +27,34 @@ pub view KitTable(of: Order, reserve: Reserve) {
     class="many-columns"
     id="kit-table"
   >
-    view cell(row, field) {
+    view cell(line, field) {
       match field {
-        "name" => if of.kits.first_where(kit => kit.id == row.id) is some(kit) {
-          <KitName kit={kit}/>
-        }
-        "for_households" => "{row.for_households.with_commas()}"
-        "for_reserve" => "{count_or_dash(row.for_reserve)}"
-        "in_all" => <b>{row.in_all.with_commas()}</b>
-        "price" => "{amount(row.price)}"
-        else => "{amount(row.cost)}"
+        "households.kit.name" => <KitName kit={line.kit()}/>
+        "households.given" => "{line.households.given.with_commas()}"
+        "for_reserve" => "{count_or_dash(line.for_reserve)}"
+        "in_all" => <b>{line.in_all.with_commas()}</b>
+        "households.price_each" => "{amount(line.households.price_each)}"
+        else => "{amount(line.households.cost)}"
       }
     }
   </data_table.Table>
 }
 
-data ItemRow {
-  id: Int,
-  name: Text,
-  needed: Int,
-  spare: Int,
-  missing: Int,
-  for_reserve: Int,
-  from_stock: Int,
-  bales: Int,
-  bale: Int,
-  to_buy: Int,
-  price: Sum,
-  left_in_store: Int,
-}
-
-ItemRow is fields.Fields
-
 pub view ItemTable(of: Order, reserve: Reserve) {
-  live rows = buy_lines(of, reserve).map(line => ItemRow {
-    id: line.item.id,
-    name: line.item.name,
-    needed: line.needed,
-    spare: line.spare,
-    missing: line.missing,
-    for_reserve: line.for_reserve,
-    from_stock: line.from_stock,
-    bales: line.bought.bales,
-    bale: line.item.bale,
-    to_buy: line.bought.pieces,
-    price: line.bought.price,
-    left_in_store: line.left_in_store,
-  })
-
+  live lines = buy_lines(of, reserve)
   live columns = [
-    column("name", "Item", cell_class: "card-top wrap"),
-    column("needed", "Needed"),
-    column("spare", "Surplus"),
-    column("missing", "Missing"),
+    column("households.item.name", "Item", cell_class: "card-top wrap"),
+    column("households.needed", "Needed"),
+    column("households.spare", "Surplus"),
+    column("households.missing", "Missing"),
     column("for_reserve", "For the reserve"),
     column("from_stock", "From stock"),
-    column("bales", "Bales"),
-    column("to_buy", "Pieces to buy"),
-    column("price", "JD in all", numeric: true),
+    column("bought.bales", "Bales"),
+    column("bought.pieces", "Pieces to buy"),
+    column("bought.price_in_all", "JD in all", numeric: true),
     column("left_in_store", "Left in store"),
   ]
-  live table = data_table.table(@rows, row => "{row.id}", @columns)
+  live table = data_table.table(@lines, line => "{line.item().id}", @columns)
 
   <data_table.Table
     table={@table}
@@ -119,21 +63,22 @@ pub view ItemTable(of: Order, reserve: Reserve) {
     class="many-columns"
     id="item-table"
   >
-    view cell(row, field) {
+    view cell(line, field) {
+      ItemLine { item, needed, spare, missing, .. } = line.households
       match field {
-        "name" => <NameText of={row.name}/>
-        "needed" => "{row.needed.with_commas()}"
-        "spare" => <span class.warning={row.spare > 0}>{count_or_dash(row.spare)}</span>
-        "missing" => <span class.danger={row.missing > 0}>{count_or_dash(row.missing)}</span>
-        "for_reserve" => "{count_or_dash(row.for_reserve)}"
-        "from_stock" => "{count_or_dash(row.from_stock)}"
-        "bales" => <span>
-          {count_or_dash(row.bales)}
-          if row.bales > 0 { <span class="muted">" × {row.bale.with_commas()}"</span> }
+        "households.item.name" => <NameText of={item.name}/>
+        "households.needed" => "{needed.with_commas()}"
+        "households.spare" => <span class.warning={spare > 0}>{count_or_dash(spare)}</span>
+        "households.missing" => <span class.danger={missing > 0}>{count_or_dash(missing)}</span>
+        "for_reserve" => "{count_or_dash(line.for_reserve)}"
+        "from_stock" => "{count_or_dash(line.from_stock)}"
+        "bought.bales" => <span>
+          {count_or_dash(line.bought.bales)}
+          if line.bought.bales > 0 { <span class="muted">" × {item.bale.with_commas()}"</span> }
         </span>
-        "to_buy" => <b>{row.to_buy.with_commas()}</b>
-        "price" => "{amount(row.price)}"
-        else => "{count_or_dash(row.left_in_store)}"
+        "bought.pieces" => <b>{line.bought.pieces.with_commas()}</b>
+        "bought.price_in_all" => "{amount(line.bought.price_in_all)}"
+        else => "{count_or_dash(line.left_in_store)}"
       }
     }
   </data_table.Table>

@@ -1,4 +1,6 @@
 import test_tabs { BrowserTab, css, open_tab }
+import ../rules/samples { small_plan }
+import ./browsing { open_with }
 
 with test_tabs
 
@@ -17,4 +19,15 @@ test "the example's tables sort by a name, by a count and by the size of a house
     == ["Wool socks", "Thermal blanket"]
   expect sorted_by(tab, "#type-table", "Household", clicks: 2)[..2]
     == ["4 adults, 8 children", "4 adults, 6 children"]
+}
+
+test "a column of money sorts by its amounts" {
+  tab = open_with(small_plan())
+  (table, heading, cheapest_first) = each(
+    ("#kit-table", "JD each", ["Child pack", "Bedding", "Home kit"]),
+    ("#kit-table", "JD for households", ["Child pack", "Bedding", "Home kit"]),
+    ("#item-table", "JD in all", ["Coat", "Heater", "Blanket"]),
+    ("#type-table", "JD each", ["1 adult", "2 adults", "2 adults, 3 children"]),
+  )
+  expect sorted_by(tab, table, heading) == cheapest_first.map(name => "{name}")
 }

@@ -36,7 +36,7 @@ pub view PackingList(site: Site, part: Order) {
       </p>
     }
     <h3>"Load"</h3>
-    <LoadTable lines={kit_lines(part).map(line => (line.kit, line.count))} items={part.items}/>
+    <LoadTable lines={kit_lines(part).map(line => (line.kit, line.given))} items={part.items}/>
     <p class="in-all">
       "In all: " <Quantities of={@lines.map(line => (line.given, line.item))}/> "."
     </p>
@@ -48,8 +48,8 @@ pub view PackingList(site: Site, part: Order) {
 
 // A site can have any name, even "Reserve", so this list is also laid out differently.
 pub view ReserveList(whole: Order, reserve: Reserve) {
-  live kits = pack_lines(whole, reserve).map(line => (line.kit, line.for_reserve))
-  live goods = buy_lines(whole, reserve).map(line => (line.for_reserve, line.item))
+  live kits = pack_lines(whole, reserve).map(line => (copy line.kit(), line.for_reserve))
+  live goods = buy_lines(whole, reserve).map(line => (line.for_reserve, copy line.item()))
 
   <article class="sheet stack for-no-site" aria-label="Reserve list">
     <div class="running-head" aria-hidden="true"><p>"Reserve, not for any site"</p></div>

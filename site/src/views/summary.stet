@@ -96,7 +96,7 @@ view CostBar() {
     ("spare", "Surplus{@to_buy}", @spent.spare),
     ("reserve", "Reserve goods{@to_buy}", @spent.reserve),
     ("rounding", "Rounding up to bales", @bill.rounding),
-    ("packing", "Packing", @bill.packing),
+    ("packing", "Packing", @bill.packing_with_reserve),
   ]
   live parts =
     @all_parts.filter(((part, _, cost)) => cost > 0 or part is not "reserve" | "rounding")
@@ -154,13 +154,13 @@ view BudgetNotice() {
 view UncoveredNeeds() {
   live lines = buy_lines(workspace.whole_order, workspace.current.reserve)
 
-  for line in @lines if line.missing > 0 key line.item.id {
-    without = workspace.whole_order.short_of(line.item)
+  for line in @lines if line.households.missing > 0 key line.item().id {
+    without = workspace.whole_order.short_of(line.item())
     <p class="alert danger">
       <Icon name={icons.triangle_alert}/>
       <span>
-        <b><NameText of={line.item.name}/> " isn't in any kit."</b>
-        " That leaves {households(without)} short of {line.missing.with_commas()} in all, which the cost doesn't include. "
+        <b><NameText of={line.item().name}/> " isn't in any kit."</b>
+        " That leaves {households(without)} short of {line.households.missing.with_commas()} in all, which the cost doesn't include. "
         {what_buying_takes(line)}
       </span>
       <ToKits label="Add it to a kit"/>
@@ -169,7 +169,7 @@ view UncoveredNeeds() {
 }
 
 fn what_buying_takes(line: BuyLine) -> Text {
-  (item, purchase) = (line.item, line.for_missing)
+  (item, purchase) = (line.item(), line.for_missing)
   if purchase.bales == 0 {
     return "There are enough in stock, so none would have to be bought."
   }
@@ -181,7 +181,7 @@ fn what_buying_takes(line: BuyLine) -> Text {
   }
 
   stock = if item.stock > 0 { ", after the {item.stock.with_commas()} in stock" } else { "" }
-  "Buying them would take {quantity}, for {jd(purchase.price)}{stock}."
+  "Buying them would take {quantity}, for {jd(purchase.price_in_all)}{stock}."
 }
 
 view ToKits(label: Str) {
