@@ -92,8 +92,7 @@ pub fn download_plan() {
 }
 
 pub fn download_order() {
-  (reserve, budget) = (workspace.current.reserve, workspace.current.budget)
-  download_sheet(order_csv.write(workspace.whole_order, reserve, budget), "order.csv")
+  download_sheet(order_csv.write(workspace.bill, workspace.current.budget), "order.csv")
 }
 
 pub fn download_households() {

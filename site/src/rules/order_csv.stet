@@ -2,9 +2,7 @@
 import csv
 import ./funding { funding }
 import ./money { Budget, Sum, as_sum }
-import ./order { Order }
-import ./plan { Reserve }
-import ./purchase { BuyLine, PackLine, bill_for, buy_lines, pack_lines }
+import ./purchase { Bill, BuyLine, PackLine }
 
 const headings: List<Text> = [
   "Item", "Needed", "Surplus", "Missing",
@@ -14,13 +12,12 @@ const headings: List<Text> = [
 ]
 
 // The rows above the total add up to it. The budget, any gap, and what's missing follow.
-pub fn write(whole: Order, reserve: Reserve, budget: Budget?) -> Text {
+pub fn write(bill: Bill, budget: Budget?) -> Text {
   var sheet = csv.Writer.for_people(',')
   sheet.write_row(headings)
-  for line in buy_lines(whole, reserve) { sheet.write_row(goods_row(line)) }
-  for line in pack_lines(whole, reserve) { sheet.write_row(packing_row(line)) }
+  for line in bill.to_buy { sheet.write_row(goods_row(line)) }
+  for line in bill.to_pack { sheet.write_row(packing_row(line)) }
 
-  bill = bill_for(whole, reserve)
   verdict = funding(bill, budget)
   sheet.write_row(sum_row("Total to pay", bill.to_pay))
   if budget is some(amount) { sheet.write_row(sum_row("Budget", as_sum(amount))) }

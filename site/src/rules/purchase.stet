@@ -127,10 +127,12 @@ fn buy_line(households: ItemLine, for_reserve: Int) -> BuyLine {
   }
 }
 
-// The steps from `totals.cost` to `to_pay` are to add `reserve_cost`, take off `stock_used` and add
-// `rounding`. `for_missing` isn't part of `to_pay`.
+// The whole order's lines, and what they come to. The steps from `totals.cost` to `to_pay` are to
+// add `reserve_cost`, take off `stock_used` and add `rounding`. `for_missing` isn't in `to_pay`.
 pub data Bill {
   totals: Totals,
+  to_pack: List<PackLine>,
+  to_buy: List<BuyLine>,
   reserve_parcels: Int,
   reserve_cost: Sum,
   stock_used: Sum,
@@ -142,6 +144,8 @@ pub data Bill {
 
 pub fn bill_for(order: Order, reserve: Reserve) -> Bill {
   claim result.totals == totals_of(order)
+  claim identical(result.to_pack, pack_lines(order, reserve))
+  claim identical(result.to_buy, buy_lines(order, reserve))
   claim result.to_pay.units() == amount_due(order, reserve)
   claim result.for_missing.units() == due_for_missing(order)
   claim result.packing_with_reserve.units() == all_packing(order, reserve)
@@ -180,6 +184,8 @@ pub fn bill_for(order: Order, reserve: Reserve) -> Bill {
 
   Bill {
     totals: totals_of(order),
+    to_pack: kits,
+    to_buy: items,
     reserve_parcels: kits.sum(line => line.for_reserve),
     reserve_cost: kits.sum(line => line.households.price_each * line.for_reserve),
     stock_used: items.sum(line => as_sum(line.item().price) * line.from_stock),

@@ -9,7 +9,7 @@ import ./samples {
 }
 
 fn line_of(plan: Plan, name: Str) -> BuyLine {
-  buy_lines(order_for(plan), plan.reserve).first_where(line => line.item().name == name)
+  bill_of(plan).to_buy.first_where(line => line.item().name == name)
     else panic("there's no such item")
 }
 
@@ -42,15 +42,18 @@ test "the fewest bales that are enough are bought" {
 
 test "each kit's reserve is rounded up, and its goods are bought" {
   plan = Plan { ..example_plan(), reserve: 5 }
-  expect pack_lines(order_for(plan), 5).map(line => line.for_reserve) == [29, 50, 16, 43, 81, 32]
+  expect bill_of(plan).to_pack.map(line => line.for_reserve) == [29, 50, 16, 43, 81, 32]
   blankets = line_of(plan, "Thermal blanket")
   expect (blankets.for_reserve, blankets.bought.pieces) == (646, 13_314)
   expect (bill_of(plan).reserve_parcels, bill_of(plan).to_pay) == (251, as_sum(415_423.75))
 }
 
 test "the steps lead from the cost to what's to pay" {
+  order = order_for(stocked_example())
   expect bill_of(stocked_example()) == Bill {
     totals: totals_of(order_for(example_plan())),
+    to_pack: pack_lines(order, 5),
+    to_buy: buy_lines(order, 5),
     reserve_parcels: 251,
     reserve_cost: as_sum(20_143.75),
     stock_used: as_sum(41_700),
@@ -71,7 +74,7 @@ test "missing goods aren't bought, and buying them would take whole bales and no
 }
 
 fn spending(plan: Plan) -> List<Text> {
-  spent = spending_on(buy_lines(order_for(plan), plan.reserve))
+  spent = spending_on(bill_of(plan).to_buy)
   [spent.needed.text(), spent.spare.text(), spent.reserve.text()]
 }
 
@@ -146,7 +149,7 @@ test "the goods to buy are what a storekeeper would send for" (
     }
   }
 
-  for at, line in buy_lines(order, reserve) {
+  for at, line in bill.to_buy {
     edit shelf = shelves[at]
     expect (line.in_all(), line.bought.bales, line.left_in_store)
       == (shelf.taken, shelf.bales_bought, shelf.pieces)
@@ -160,7 +163,7 @@ test "the goods to buy are what a storekeeper would send for" (
   expect (bill.to_pay, bill.for_missing) == (paid, for_missing)
   expect bill.totals.cost + bill.reserve_cost - bill.stock_used + bill.rounding == paid
 
-  spent = spending_on(buy_lines(order, reserve))
+  spent = spending_on(bill.to_buy)
   parts = [spent.needed, spent.spare, spent.reserve, bill.rounding, bill.packing_with_reserve]
   expect parts.all(part => part >= 0) and parts.sum(part => part) == paid
 }

@@ -57,11 +57,11 @@ pub proof fn column_adds_up(
   column: fn(PackLine) -> Int,
   measure: fn(Kit) -> Int,
 ) {
-  require identical(lines.map(line => line.kit()), kits_given(order))
-  require every line in lines { column(line) == measure(line.kit()) }
+  require identical(lines.map(line => line.households.kit), kits_given(order))
+  require every line in lines { column(line) == measure(line.households.kit) }
   require every kit in order.kits { parcels_in(order.groups, kit) != 0 or measure(kit) == 0 }
   claim lines.sum(column) == order.kits.sum(measure)
 
-  prove lines.sum(column) == lines.map(line => line.kit()).sum(measure)
+  prove lines.sum(column) == lines.map(line => line.households.kit).sum(measure)
   prove every kit in order.kits { parcels_in(order.groups, kit) >= 0 }
 }

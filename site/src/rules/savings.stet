@@ -6,7 +6,6 @@ import ./order { order_for }
 import ./plan { Plan }
 import ./purchase { bill_for }
 import ./purchase_sums { amount_due }
-import ./totals { item_lines }
 
 // Giving `kit` this `quantity` of `item` would take `saved` off what's to pay, and add `more_spare`
 // surplus items.
@@ -76,7 +75,7 @@ fn outcome_of(current: Plan) -> Outcome {
   Outcome {
     to_pay: bill.to_pay,
     spare: bill.totals.spare,
-    missing: item_lines(whole).map(line => line.missing),
+    missing: bill.to_buy.map(line => line.households.missing),
     over_limit: whole.groups.map(group => group.allowance.over_limit),
   }
 }

@@ -2,7 +2,6 @@ import icons { Icon }
 import ../kit_trial
 import ../rules/goods { Kind }
 import ../rules/kit_edits
-import ../rules/purchase { pack_lines }
 import ../workspace
 import ./effect { Effect }
 import ./kit_card { KitCard }
@@ -25,7 +24,7 @@ pub view KitsScreen() {
 
 view Shelf(kind: Kind, title: Str, add_label: Str) {
   live kits = workspace.current.kits.filter(kit => kit.kind == kind)
-  live to_pack = pack_lines(workspace.whole_order, workspace.current.reserve)
+  live to_pack = workspace.bill.to_pack
 
   <section class="stack">
     <header class="row">

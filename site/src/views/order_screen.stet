@@ -41,11 +41,11 @@ view Heading() {
 view Tables() {
   <section class="panel stack">
     <h2>"Kits to pack"</h2>
-    <KitTable of={workspace.whole_order} reserve={workspace.current.reserve}/>
+    <KitTable lines={workspace.bill.to_pack}/>
   </section>
   <section class="panel stack">
     <h2>"Goods to buy"</h2>
-    <ItemTable of={workspace.whole_order} reserve={workspace.current.reserve}/>
+    <ItemTable lines={workspace.bill.to_buy}/>
   </section>
   <section class="panel stack">
     <header class="screen-head">

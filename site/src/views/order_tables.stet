@@ -1,15 +1,12 @@
 // The kits to pack and the goods to buy, for the whole order and its reserve. Each column names the
 // field of a line that it sorts by.
 import extra/data_table { column }
-import ../rules/order { Order }
-import ../rules/plan { Reserve }
-import ../rules/purchase { buy_lines, pack_lines }
+import ../rules/purchase { BuyLine, PackLine }
 import ../rules/totals { ItemLine }
 import ./marks { KitName, NameText }
 import ./words { amount, count_or_dash }
 
-pub view KitTable(of: Order, reserve: Reserve) {
-  live lines = pack_lines(of, reserve)
+pub view KitTable(lines: List<PackLine>) {
   live columns = [
     column("households.kit.name", "Kit", cell_class: "card-top wrap"),
     column("households.given", "For households"),
@@ -18,7 +15,7 @@ pub view KitTable(of: Order, reserve: Reserve) {
     column("households.price_each", "JD each", numeric: true),
     column("households.cost", "JD for households", numeric: true),
   ]
-  live table = data_table.table(@lines, line => "{line.kit().id}", @columns)
+  live table = data_table.table(lines, line => "{line.kit().id}", @columns)
 
   <data_table.Table
     table={@table}
@@ -40,8 +37,7 @@ pub view KitTable(of: Order, reserve: Reserve) {
   </data_table.Table>
 }
 
-pub view ItemTable(of: Order, reserve: Reserve) {
-  live lines = buy_lines(of, reserve)
+pub view ItemTable(lines: List<BuyLine>) {
   live columns = [
     column("households.item.name", "Item", cell_class: "card-top wrap"),
     column("households.needed", "Needed"),
@@ -54,7 +50,7 @@ pub view ItemTable(of: Order, reserve: Reserve) {
     column("bought.price_in_all", "JD in all", numeric: true),
     column("left_in_store", "Left in store"),
   ]
-  live table = data_table.table(@lines, line => "{line.item().id}", @columns)
+  live table = data_table.table(lines, line => "{line.item().id}", @columns)
 
   <data_table.Table
     table={@table}

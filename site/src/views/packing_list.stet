@@ -5,7 +5,7 @@ import extra/data_table { column }
 import ../rules/goods { Item, Kit }
 import ../rules/order { Order }
 import ../rules/plan { Reserve, Site }
-import ../rules/purchase { buy_lines, pack_lines }
+import ../rules/purchase { Bill }
 import ../rules/totals { item_lines, kit_lines, totals_of }
 import ../workspace
 import ./marks { KitName, NameText, ParcelList }
@@ -47,9 +47,9 @@ pub view PackingList(site: Site, part: Order) {
 }
 
 // A site can have any name, even "Reserve", so this list is also laid out differently.
-pub view ReserveList(whole: Order, reserve: Reserve) {
-  live kits = pack_lines(whole, reserve).map(line => (copy line.kit(), line.for_reserve))
-  live goods = buy_lines(whole, reserve).map(line => (line.for_reserve, copy line.item()))
+pub view ReserveList(bill: Bill, items: [Item], reserve: Reserve) {
+  live kits = bill.to_pack.map(line => (copy line.kit(), line.for_reserve))
+  live goods = bill.to_buy.map(line => (line.for_reserve, copy line.item()))
 
   <article class="sheet stack for-no-site" aria-label="Reserve list">
     <div class="running-head" aria-hidden="true"><p>"Reserve, not for any site"</p></div>
@@ -58,13 +58,13 @@ pub view ReserveList(whole: Order, reserve: Reserve) {
         <h2>"Reserve, not for any site"</h2><p>"Keep in store · {workspace.current.title}"</p>
       </hgroup>
       <p class="size">
-        <b>{parcels(@kits.sum(((_, count)) => count))}</b>
+        <b>{parcels(bill.reserve_parcels)}</b>
         <span>"{reserve}% of each kit, for late arrivals"</span>
       </p>
     </header>
     <BudgetNote/>
     <h3>"Keep back"</h3>
-    <LoadTable lines={@kits} items={whole.items} label="Parcels to keep back" done="Packed"/>
+    <LoadTable lines={@kits} items={items} label="Parcels to keep back" done="Packed"/>
     <p class="in-all">"In all: " <Quantities of={@goods}/> "."</p>
     <footer><span>"Packed by"</span><span>"Stored by"</span><span>"Date"</span></footer>
   </article>

@@ -34,7 +34,11 @@ pub view PackingScreen() {
     <PackingList site={site} part={workspace.whole_order.at(site)}/>
   }
   if @shows_reserve {
-    <ReserveList whole={workspace.whole_order} reserve={workspace.current.reserve}/>
+    <ReserveList
+      bill={workspace.bill}
+      items={workspace.current.items}
+      reserve={workspace.current.reserve}
+    />
   }
   if @shown.is_empty() {
     <p class="panel empty">"A site gets its list once it has some households."</p>

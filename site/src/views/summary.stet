@@ -3,7 +3,7 @@ import icons { Icon }
 import ../language
 import ../rules/money { Sum, as_sum }
 import ../rules/numbers { is_blank, read_budget }
-import ../rules/purchase { BuyLine, buy_lines, spending_on }
+import ../rules/purchase { BuyLine, spending_on }
 import ../screens
 import ../workspace
 import ./marks { NameText }
@@ -87,7 +87,7 @@ fn set_budget(typed: Str) {
 // more.
 view CostBar() {
   live bill = workspace.bill
-  live spent = spending_on(buy_lines(workspace.whole_order, workspace.current.reserve))
+  live spent = spending_on(@bill.to_buy)
 
   // Goods from stock aren't in the bar, so its surplus may be less than the order's.
   live to_buy = if @bill.stock_used > 0 { " to buy" } else { "" }
@@ -152,9 +152,7 @@ view BudgetNotice() {
 }
 
 view UncoveredNeeds() {
-  live lines = buy_lines(workspace.whole_order, workspace.current.reserve)
-
-  for line in @lines if line.households.missing > 0 key line.item().id {
+  for line in workspace.bill.to_buy if line.households.missing > 0 key line.item().id {
     without = workspace.whole_order.short_of(line.item())
     <p class="alert danger">
       <Icon name={icons.triangle_alert}/>
