@@ -5,17 +5,21 @@ import ./makeup { Makeup }
 import ./money { Price, Sum, as_sum }
 
 pub const max_quantity = 99
+pub const max_rate = 50
+pub const max_stock = 10_000_000
+pub const min_bale = 1
+pub const max_bale = 1000
 
 pub type Name = Text where 1 <= it.size <= 120, "Enter a short name."
-pub type Quantity = Int where 0 <= it <= max_quantity, "Enter a whole number from 0 to 99."
+pub type Quantity = Int where 0 <= it <= max_quantity
 
 // A rate can be a fraction, such as 0.5 for one between two people.
 pub type Amount = Decimal(2)
-pub type Rate = Amount where 0 <= it <= 50, "Enter a number from 0 to 50."
+pub type Rate = Amount where 0 <= it <= max_rate
 
 // Both of these count pieces. A bale is the fewest that a supplier will sell.
-pub type Stock = Int where 0 <= it <= 10_000_000, "Enter a whole number from 0 to 10,000,000."
-pub type Bale = Int where 1 <= it <= 1000, "Enter a whole number from 1 to 1,000."
+pub type Stock = Int where 0 <= it <= max_stock
+pub type Bale = Int where min_bale <= it <= max_bale
 
 // `price` is for one piece, even if it's sold by the bale.
 pub data Item {

@@ -3,7 +3,7 @@ import csv
 import unicode
 import ./makeup { Makeup, all_makeups }
 import ./names { name_key, read_name }
-import ./numbers { read_count }
+import ./numbers { read_count_in_file }
 import ./plan { Count, Site, Sites, max_households, max_sites }
 import ./refusal { Refusal, too_many_households }
 
@@ -127,7 +127,7 @@ fn makeup_in(rows: csv.Reader) -> Makeup {
 }
 
 fn number_in(cell: Str, label: Str, line: Int) -> Count {
-  read_count(cell) catch _ {
+  read_count_in_file(cell) catch _ {
     fail BadRow { line, problem: "“{label}” has to be {numbers.allowed_counts}." }
   }
 }

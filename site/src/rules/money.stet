@@ -4,8 +4,11 @@ import decimal
 pub type Dinars = Decimal(3)
 
 // The limits on what can be typed are there to keep every total exact.
-pub type Price = Dinars where 0 <= it <= 999.999, "Enter a price from 0 to 999.999."
-pub type Budget = Dinars where 0 <= it <= 999_999_999, "Enter a budget from 0 to 999,999,999."
+pub const max_price: Dinars = 999.999
+pub const max_budget: Dinars = 999_999_999
+
+pub type Price = Dinars where 0 <= it <= max_price
+pub type Budget = Dinars where 0 <= it <= max_budget
 
 // An amount that's worked out, counted in fils. The dearest order that the
 // limits allow is too much for Dinars to hold.

@@ -1,86 +1,128 @@
-// Numbers as people write them, in a field or in a file.
+// The number fields: what each takes, what a blank in it means, and the words that refuse the rest.
+// A field's limits are its type's, and it's proved that no reader lets another number through.
+must only panic explicitly
+
 import decimal
 import unicode
-import ./goods { Amount, Bale, Quantity, Rate, Stock }
-import ./money { Budget, Dinars, Price }
-import ./plan { Count, ParcelLimit, Reserve }
+import ./goods {
+  Amount, Bale, Quantity, Rate, Stock, max_bale, max_quantity, max_rate, max_stock, min_bale,
+}
+import ./money { Budget, Price, max_budget, max_price }
+import ./plan {
+  Count, ParcelLimit, Reserve, max_households, max_parcel_limit, max_reserve, min_parcel_limit,
+}
 import ./refusal { Refusal }
 
 // What the planner's language puts before the decimals. A point is read in any language.
 pub type DecimalMark = point | comma
 
-pub const allowed_counts = "a whole number from 0 to 1,000,000"
+// What was typed in a field that takes decimals.
+pub data Typed { text: Text, mark: DecimalMark }
 
-pub fn is_blank(typed: Str) -> Bool { unicode.trim(typed).is_empty() }
+// These three can't be left blank.
+pub fn read_quantity(typed: Str) -> Quantity { read_whole(typed, 0, max_quantity) }
 
+pub fn read_price(typed: Typed) -> Price { read_decimal(typed, "a price", max_price) }
+
+pub fn read_count_in_file(cell: Str) -> Count { read_whole(cell, 0, max_households) }
+
+pub const allowed_counts = whole_numbers(0, max_households)
+
+// Each of the rest reads a blank as one value, and shows that value as a blank.
 pub fn read_count(typed: Str) -> Count {
-  if respelled(typed).to_int() is some(number) and Count.of(number) is some(count) { return count }
-  fail Refusal.bad_number(allowed_counts)
+  if is_blank(typed) { 0 } else { read_count_in_file(typed) }
 }
 
-pub fn read_quantity(typed: Str) -> Quantity {
-  if respelled(typed).to_int() is some(number) and Quantity.of(number) is some(quantity) {
-    return quantity
-  }
-
-  fail Refusal.bad_number("a whole number from 0 to 99")
+pub fn show_count(count: Count) -> Text {
+  if count == 0 { "" } else { "{count}" }
 }
 
 pub fn read_stock(typed: Str) -> Stock {
-  if respelled(typed).to_int() is some(number) and Stock.of(number) is some(stock) { return stock }
-  fail Refusal.bad_number("a whole number from 0 to 10,000,000")
+  if is_blank(typed) { 0 } else { read_whole(typed, 0, max_stock) }
+}
+
+pub fn show_stock(stock: Stock) -> Text {
+  if stock == 0 { "" } else { stock.with_commas() }
 }
 
 pub fn read_bale(typed: Str) -> Bale {
-  if respelled(typed).to_int() is some(number) and Bale.of(number) is some(bale) { return bale }
-  fail Refusal.bad_number("a whole number from 1 to 1,000")
+  if is_blank(typed) { 1 } else { read_whole(typed, min_bale, max_bale) }
+}
+
+pub fn show_bale(bale: Bale) -> Text {
+  if bale == 1 { "" } else { bale.with_commas() }
 }
 
 pub fn read_reserve(typed: Str) -> Reserve {
-  if respelled(typed).to_int() is some(number) and Reserve.of(number) is some(reserve) {
-    return reserve
-  }
-
-  fail Refusal.bad_number("a whole number from 0 to 50")
+  if is_blank(typed) { 0 } else { read_whole(typed, 0, max_reserve) }
 }
 
-pub fn read_parcel_limit(typed: Str) -> ParcelLimit {
-  if respelled(typed).to_int() is some(number) and ParcelLimit.of(number) is some(limit) {
-    return limit
-  }
-
-  fail Refusal.bad_number("a whole number from 1 to 20")
+pub fn show_reserve(reserve: Reserve) -> Text {
+  if reserve == 0 { "" } else { "{reserve}" }
 }
 
-pub fn read_rate(typed: Str, mark: DecimalMark) -> Rate {
-  if read_decimal<Amount>(typed, mark) is some(number) and Rate.of(number) is some(rate) {
-    return rate
-  }
-
-  fail Refusal.bad_number("a number from 0 to 50, with up to two decimals")
+pub fn read_parcel_limit(typed: Str) -> ParcelLimit? {
+  if is_blank(typed) { none } else { read_whole(typed, min_parcel_limit, max_parcel_limit) }
 }
 
-pub fn read_price(typed: Str, mark: DecimalMark) -> Price {
-  if read_decimal<Dinars>(typed, mark) is some(number) and Price.of(number) is some(price) {
-    return price
-  }
-
-  fail Refusal.bad_number("a price from 0 to 999.999, with up to three decimals")
+pub fn show_parcel_limit(limit: ParcelLimit?) -> Text {
+  if limit is some(most) { "{most}" } else { "" }
 }
 
-pub fn read_budget(typed: Str, mark: DecimalMark) -> Budget {
-  if read_decimal<Dinars>(typed, mark) is some(number) and Budget.of(number) is some(budget) {
-    return budget
-  }
+pub fn read_rate(typed: Typed) -> Rate {
+  if is_blank(typed.text) { 0 } else { read_decimal<Amount>(typed, "a number", max_rate) }
+}
 
-  fail Refusal.bad_number("a budget from 0 to 999,999,999, with up to three decimals")
+pub fn show_rate(rate: Rate) -> Text {
+  if rate == 0 { "" } else { "{rate}" }
+}
+
+pub fn read_budget(typed: Typed) -> Budget? {
+  if is_blank(typed.text) { none } else { read_decimal(typed, "a budget", max_budget) }
+}
+
+pub fn show_budget(budget: Budget?) -> Text {
+  if budget is some(amount) { "{amount}".with_commas() } else { "" }
+}
+
+fn is_blank(typed: Str) -> Bool { unicode.trim(typed).is_empty() }
+
+fn read_whole(typed: Str, least: Int, most: Int) -> Int {
+  claim if succeeds { least <= result <= most }
+
+  if respelled(typed).to_int() is some(number) and least <= number <= most { return number }
+  fail Refusal.bad_number(whole_numbers(least, most))
+}
+
+fn whole_numbers(least: Int, most: Int) -> Text {
+  "a whole number from {least.with_commas()} to {most.with_commas()}"
 }
 
 // A number with too many decimals is refused, and never rounded.
-fn read_decimal<D: Decimal>(typed: Str, mark: DecimalMark) -> D? {
-  number = respelled(typed)
-  with_point = if mark == :comma { number.replace(",", ".") } else { number }
-  D.units(try decimal.read_entered(with_point, D.places))
+fn read_decimal<D: Decimal>(typed: Typed, noun: Str, most: D) -> D {
+  claim if succeeds { 0 <= result.units <= most.units }
+
+  number = respelled(typed.text)
+  with_point = if typed.mark == :comma { number.replace(",", ".") } else { number }
+  if decimal.read_entered(with_point, D.places) is some(units) and 0 <= units <= most.units {
+    return D.units(units)
+  }
+
+  fail Refusal.bad_number(decimal_numbers(noun, most))
+}
+
+fn decimal_numbers<D: Decimal>(noun: Str, most: D) -> Text {
+  exact = most.text().with_commas()
+  shortest = exact.strip_suffix(".{"0".repeat(D.places)}") else exact
+  "{noun} from 0 to {shortest}, with up to {in_words(D.places)} decimals"
+}
+
+fn in_words(places: Int) -> Text {
+  match places {
+    2 => "two"
+    3 => "three"
+    else => "{places}"
+  }
 }
 
 // The same number in the digits 0 to 9, without the commas between its thousands, or the direction

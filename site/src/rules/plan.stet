@@ -12,7 +12,7 @@ pub const max_kits = 16
 pub const max_sites = 200
 pub const max_households = 1_000_000
 
-pub type Count = Int where 0 <= it <= max_households, "Enter a whole number from 0 to 1,000,000."
+pub type Count = Int where 0 <= it <= max_households
 
 pub data Site { key id: Int, name: Name, households: Map<Makeup, Count> = Map() }
 pub Site is Json
@@ -57,11 +57,15 @@ pub fn hold_only(kits: [Kit], items: [Item]) -> Bool {
   kits.all(kit => kit.contents.all((id, _) => items.any(item => item.id == id)))
 }
 
+pub const max_reserve = 50
+pub const min_parcel_limit = 1
+pub const max_parcel_limit = 20
+
 // The percent more of each kit that's packed, and kept back for late arrivals.
-pub type Reserve = Int where 0 <= it <= 50, "Enter a whole number from 0 to 50."
+pub type Reserve = Int where 0 <= it <= max_reserve
 
 // The most parcels that one household should have to carry.
-pub type ParcelLimit = Int where 1 <= it <= 20, "Enter a whole number from 1 to 20."
+pub type ParcelLimit = Int where min_parcel_limit <= it <= max_parcel_limit
 
 // `earlier_kits` are what changes to the kits are compared with. They have no part in the order.
 pub data Plan {

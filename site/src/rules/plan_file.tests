@@ -54,3 +54,26 @@ test "a kit may have the name that an earlier one had" {
   renewed = Plan { ..small_plan(), earlier_kits: [Kit { ..home_kit, id: 9 }] }
   expect read(json.encode(renewed)) == renewed
 }
+
+// Each has what a member holds in the small plan, the ends of its range, and what's just outside.
+const ranges: List<(Text, Text, List<Text>, List<Text>)> = [
+  (`"price":`, "8.000", ["0", "999.999"], ["-0.001", "1000"]),
+  (`"packing":`, "2.000", ["0", "999.999"], ["-0.001", "1000"]),
+  (`"budget":`, "5000.000", ["0", "999999999"], ["-0.001", "999999999.001"]),
+  (`"per_child":`, "1.00", ["0", "50"], ["-0.01", "50.01"]),
+  (`"stock":`, "0", ["0", "10000000"], ["-1", "10000001"]),
+  (`"bale":`, "1", ["1", "1000"], ["0", "1001"]),
+  (`"reserve":`, "0", ["0", "50"], ["-1", "51"]),
+  (`"parcel_limit":`, "4", ["1", "20"], ["0", "21"]),
+  (`[[2,`, "1", ["0", "99"], ["-1", "100"]),
+  (`"children":3},`, "10", ["0", "999969"], ["-1", "999970"]),
+]
+
+test "a saved plan opens with any number at an end of its range, and with none beyond it" {
+  (member, was, ends, outside) = each(ranges)
+  saved = json.encode(Plan { ..small_plan(), parcel_limit: 4 })
+  for number in ends + outside {
+    opened = json.try_decode<Plan>(saved.replace(member + was, member + number))
+    expect (opened is not none) == ends.has(number)
+  }
+}

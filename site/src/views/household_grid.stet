@@ -2,7 +2,7 @@
 import fields
 import extra/data_table { column }
 import ../rules/makeup { Makeup, max_people }
-import ../rules/numbers { is_blank, read_count }
+import ../rules/numbers { read_count, show_count }
 import ../rules/plan { Count, Site }
 import ../rules/site_edits
 import ../workspace
@@ -46,20 +46,15 @@ pub view HouseholdGrid(site: Site) {
 }
 
 // The commoner a makeup is, the darker its field.
-view CountField(site_id: Int, makeup: Makeup, count: Int, largest: Int) {
+view CountField(site_id: Int, makeup: Makeup, count: Count, largest: Int) {
   <input
     aria-label={makeup.label()}
     title={makeup.label()}
     inputmode="numeric"
     style.--shade="{if count == 0 { 0 } else { 10 + 45 * count / max(largest, count) }}%"
-    value={if count == 0 { "" } else { "{count}" }}
-    on.change={set_count(site_id, makeup, value)}
+    value={show_count(count)}
+    on.change={workspace.enter(draft => {
+      site_edits.set_count(edit draft, site_id, makeup, read_count(value))
+    })}
   />
-}
-
-fn set_count(site_id: Int, makeup: Makeup, typed: Str) {
-  workspace.enter(draft => {
-    count: Count = if is_blank(typed) { 0 } else { read_count(typed) }
-    site_edits.set_count(edit draft, site_id, makeup, count)
-  })
 }

@@ -4,17 +4,12 @@ import ../rules/goods { Item, Kit, Quantity, max_quantity }
 import ../rules/kit_edits
 import ../rules/numbers { read_price, read_quantity }
 import ../kit_trial
-import ../language
 import ../workspace
+import ./decimal_field { DecimalField }
 import ./marks { KitMark, NameText }
 import ./words { jd }
 
 pub view KitCard(kit: Kit, earlier: Kit?, items: [Item], ordered: Int) {
-  fn set_packing(typed: Str) {
-    (id, mark) = (kit.id, language.decimal_mark())
-    kit_trial.enter(draft => kit_edits.set_packing(edit draft, id, read_price(typed, mark)))
-  }
-
   <li class="panel kit">
     <header>
       <KitMark kit={kit}/>
@@ -42,12 +37,13 @@ pub view KitCard(kit: Kit, earlier: Kit?, items: [Item], ordered: Int) {
     </ul>
     <label class="packing-cost">
       "Packing, in JD"
-      <input
+      <DecimalField
         class="figure"
         aria-label="Packing for {kit.name}"
-        inputmode="decimal"
-        value="{kit.packing}"
-        on.change={set_packing(value)}
+        text="{kit.packing}"
+        on.enter={kit_trial.enter(draft => {
+          kit_edits.set_packing(edit draft, kit.id, read_price(value))
+        })}
       />
     </label>
     <footer>

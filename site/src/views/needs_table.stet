@@ -2,12 +2,14 @@
 import fields
 import icons { Icon }
 import extra/data_table { column }
-import ../language
 import ../rules/goods { Item, Kit, Rate }
-import ../rules/item_edits
+import ../rules/item_edits { Per }
 import ../rules/makeup { Makeup }
-import ../rules/numbers { is_blank, read_bale, read_price, read_rate, read_stock }
+import ../rules/numbers {
+  read_bale, read_price, read_rate, read_stock, show_bale, show_rate, show_stock,
+}
 import ../workspace
+import ./decimal_field { DecimalField }
 
 data Row { id: Int }
 Row is fields.Fields
@@ -38,42 +40,35 @@ pub view NeedsTable(items: [Item], kits: [Kit], sample: Makeup) {
       item = items.first_where(other => other.id == row.id) else return
       match field {
         "name" => <NameField item={item} is_packed={kits.any(kit => kit.holds(item) > 0)}/>
-        "price" => <input
+        "price" => <DecimalField
           class="figure"
           aria-label="{item.name} price"
-          inputmode="decimal"
-          value="{item.price}"
-          on.change={set_price(item.id, value)}
+          text="{item.price}"
+          on.enter={workspace.enter(draft => {
+            item_edits.set_price(edit draft, item.id, read_price(value))
+          })}
         />
-        "person" => <RateField
-          label="{item.name} per person"
-          rate={item.per_person}
-          on.set={set_rate(item.id, :person, value)}
-        />
-        "child" => <RateField
-          label="{item.name} per child"
-          rate={item.per_child}
-          on.set={set_rate(item.id, :child, value)}
-        />
-        "home" => <RateField
-          label="{item.name} per home"
-          rate={item.per_home}
-          on.set={set_rate(item.id, :home, value)}
-        />
+        "person" => <RateField item={item} per={:person} rate={item.per_person}/>
+        "child" => <RateField item={item} per={:child} rate={item.per_child}/>
+        "home" => <RateField item={item} per={:home} rate={item.per_home}/>
         "sample" => <b class="sample-need">"{item.need(sample)}"</b>
         "stock" => <input
           class="figure stock"
           aria-label="{item.name} in stock"
           inputmode="numeric"
-          value={if item.stock == 0 { "" } else { item.stock.with_commas() }}
-          on.change={set_stock(item.id, value)}
+          value={show_stock(item.stock)}
+          on.change={workspace.enter(draft => {
+            item_edits.set_stock(edit draft, item.id, read_stock(value))
+          })}
         />
         "bale" => <input
           class="figure"
           aria-label="{item.name} bale of"
           inputmode="numeric"
-          value={if item.bale == 1 { "" } else { item.bale.with_commas() }}
-          on.change={set_bale(item.id, value)}
+          value={show_bale(item.bale)}
+          on.change={workspace.enter(draft => {
+            item_edits.set_bale(edit draft, item.id, read_bale(value))
+          })}
         />
         else => <button
           class="ghost icon"
@@ -86,35 +81,6 @@ pub view NeedsTable(items: [Item], kits: [Kit], sample: Makeup) {
       }
     }
   </data_table.Table>
-}
-
-fn set_price(id: Int, typed: Str) {
-  mark = language.decimal_mark()
-  workspace.enter(draft => item_edits.set_price(edit draft, id, read_price(typed, mark)))
-}
-
-fn set_rate(id: Int, per: item_edits.Per, typed: Str) {
-  mark = language.decimal_mark()
-  workspace.enter(draft => {
-    item_edits.set_rate(
-      edit draft,
-      id,
-      per,
-      if is_blank(typed) { 0 } else { read_rate(typed, mark) },
-    )
-  })
-}
-
-fn set_stock(id: Int, typed: Str) {
-  workspace.enter(draft => {
-    item_edits.set_stock(edit draft, id, if is_blank(typed) { 0 } else { read_stock(typed) })
-  })
-}
-
-fn set_bale(id: Int, typed: Str) {
-  workspace.enter(draft => {
-    item_edits.set_bale(edit draft, id, if is_blank(typed) { 1 } else { read_bale(typed) })
-  })
 }
 
 view NameField(item: Item, is_packed: Bool) {
@@ -131,13 +97,13 @@ view NameField(item: Item, is_packed: Bool) {
   </span>
 }
 
-// A rate of zero is left blank, so that the others stand out.
-view RateField(label: Str, rate: Rate, on.set: Text) {
-  <input
+view RateField(item: Item, per: Per, rate: Rate) {
+  <DecimalField
     class="figure"
-    aria-label={label}
-    inputmode="decimal"
-    value={if rate == 0 { "" } else { "{rate}" }}
-    on.change={on.set(value)}
+    aria-label="{item.name} per {per.name}"
+    text={show_rate(rate)}
+    on.enter={workspace.enter(draft => {
+      item_edits.set_rate(edit draft, item.id, per, read_rate(value))
+    })}
   />
 }

@@ -1,6 +1,6 @@
 // The limit on the parcels that a household has to carry.
 import icons { Icon }
-import ../rules/numbers { is_blank, read_parcel_limit }
+import ../rules/numbers { read_parcel_limit, show_parcel_limit }
 import ../workspace
 import ./words { households, parcels }
 
@@ -10,10 +10,8 @@ pub view ParcelLimitField() {
     <input
       inputmode="numeric"
       placeholder="No limit"
-      value={if workspace.current.parcel_limit is some(limit) { "{limit}" } else { "" }}
-      on.change={workspace.enter(draft => {
-        draft.parcel_limit = if is_blank(value) { none } else { read_parcel_limit(value) }
-      })}
+      value={show_parcel_limit(workspace.current.parcel_limit)}
+      on.change={workspace.enter(draft => draft.parcel_limit = read_parcel_limit(value))}
     />
   </label>
 }

@@ -1,5 +1,5 @@
 // How the cost of the households' parcels becomes what's to pay.
-import ../rules/numbers { is_blank, read_reserve }
+import ../rules/numbers { read_reserve, show_reserve }
 import ../workspace
 import ./words { jd, parcels }
 
@@ -39,9 +39,7 @@ view ReserveField() {
   <input
     aria-label="Reserve, in percent"
     inputmode="numeric"
-    value={if workspace.current.reserve == 0 { "" } else { "{workspace.current.reserve}" }}
-    on.change={workspace.enter(draft => {
-      draft.reserve = if is_blank(value) { 0 } else { read_reserve(value) }
-    })}
+    value={show_reserve(workspace.current.reserve)}
+    on.change={workspace.enter(draft => draft.reserve = read_reserve(value))}
   />
 }

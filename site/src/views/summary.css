@@ -26,7 +26,7 @@
 
 .budget { display: flex; align-items: center; gap: 0.3em; }
 
-.budget input {
+.budget :global(input) {
   flex: 0 1 9em;
   width: 0;
   min-width: 0;

@@ -1,14 +1,14 @@
 // The top of the order: what's to pay against the budget, its surplus, and what's left uncovered.
 import icons { Icon }
-import ../language
 import ../rules/money { Sum, as_sum }
-import ../rules/numbers { is_blank, read_budget }
+import ../rules/numbers { read_budget, show_budget }
 import ../rules/purchase { BuyLine, spending_on }
 import ../screens
 import ../workspace
+import ./decimal_field { DecimalField }
 import ./marks { NameText }
 import ./steps_to_pay { StepsToPay }
-import ./words { amount, counted, households, jd, parcels }
+import ./words { counted, households, jd, parcels }
 
 pub view Summary() {
   live figures = workspace.figures
@@ -51,12 +51,11 @@ view BudgetFigure() {
     <dt>"Budget"</dt>
     <dd class="budget">
       "JD"
-      <input
+      <DecimalField
         aria-label="Budget"
-        inputmode="decimal"
         placeholder="Not set"
-        value={if workspace.current.budget is some(budget) { amount(as_sum(budget)) } else { "" }}
-        on.change={set_budget(value)}
+        text={show_budget(workspace.current.budget)}
+        on.enter={workspace.enter(draft => draft.budget = read_budget(value))}
       />
     </dd>
     match workspace.funding {
@@ -74,13 +73,6 @@ view BudgetFigure() {
       }
     }
   </div>
-}
-
-fn set_budget(typed: Str) {
-  mark = language.decimal_mark()
-  workspace.enter(draft => {
-    draft.budget = if is_blank(typed) { none } else { read_budget(typed, mark) }
-  })
 }
 
 // The parts add up to what's to pay. The bar's whole width is that or the budget, whichever is
