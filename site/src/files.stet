@@ -77,11 +77,11 @@ pub fn offer_empty_plan() {
 pub fn accept_incoming() {
   accepted = replace(edit @incoming, none) else return
   match accepted {
-    :households(sites) => workspace.replace_as_agreed(draft => draft.sites = copy sites)
+    :households(sites) => workspace.change(:by_consent, draft => draft.sites = copy sites)
     :unclear(question) => if question.sites() is some(sites) {
-      workspace.replace_as_agreed(draft => draft.sites = copy sites)
+      workspace.change(:by_consent, draft => draft.sites = copy sites)
     }
-    :whole(whole) => workspace.replace_as_agreed(draft => draft = copy whole)
+    :whole(whole) => workspace.change(:by_consent, draft => draft = copy whole)
   }
 }
 

@@ -5,7 +5,7 @@ import ./rules/order { order_for }
 import ./rules/plan { Plan }
 import ./rules/purchase { Bill, bill_for }
 import ./rules/refusal { Refusal }
-import ./workspace
+import ./workspace { Cause }
 
 data Step { before: Bill, after: Plan }
 
@@ -30,27 +30,23 @@ pub live is_cut_short = workspace.figures.cut_short > 0
   or (workspace.current.earlier_kits is not none
     and (@earlier_bill.totals.cut_short > 0 or (@before_last_step?.totals.cut_short else 0) > 0))
 
-// As `workspace.change` and `workspace.enter`, but the first change also remembers the kits as they
-// were.
-pub fn change(make_change: pure fn(edit Plan) fails Refusal) -> ignorable Bool {
+// As `workspace.change`, but the first change also remembers the kits as they were.
+pub fn change(cause: Cause, make_change: pure fn(edit Plan) fails Refusal) -> ignorable Bool {
   before = copy workspace.bill
-  is_made = workspace.change(draft => change_kits(edit draft, make_change))
+  is_made = workspace.change(cause, draft => {
+    earlier = draft.kits_before()
+    make_change(edit draft)
+    draft.earlier_kits = if earlier == draft.kits { none } else { earlier }
+  })
+
   if is_made { @last_step = Step { before, after: workspace.current } }
   is_made
 }
 
-pub fn enter(make_change: pure fn(edit Plan) fails Refusal) {
-  before = copy workspace.bill
-  is_made = workspace.enter(draft => change_kits(edit draft, make_change))
-  if is_made { @last_step = Step { before, after: workspace.current } }
+pub fn keep() {
+  workspace.change(:by_button, draft => draft.earlier_kits = none)
 }
 
-fn change_kits(edit draft: Plan, make_change: pure fn(edit Plan) fails Refusal) {
-  earlier = draft.kits_before()
-  make_change(edit draft)
-  draft.earlier_kits = if earlier == draft.kits { none } else { earlier }
+pub fn put_back() {
+  change(:by_button, draft => draft.kits = draft.kits_before())
 }
-
-pub fn keep() { workspace.change(draft => draft.earlier_kits = none) }
-
-pub fn put_back() { change(draft => draft.kits = draft.kits_before()) }

@@ -5,16 +5,16 @@ import ./money { Price }
 import ./order { Order }
 import ./plan { Plan }
 
-// Names every site, item and kit that `after` has lost, or is none if it has them all.
-pub fn removed(before: Plan, after: Plan) -> Text? {
+pub type Removed = site(Name) | item(Name) | kit(Name)
+
+// Every site, item and kit that `after` has lost.
+pub fn removed(before: Plan, after: Plan) -> List<Removed> {
   sites = before.sites.filter(site => not after.sites.any(other => other.id == site.id))
   items = before.items.filter(item => not after.items.any(other => other.id == item.id))
   kits = before.kits.filter(kit => not after.kits.any(other => other.id == kit.id))
-  var names = sites.map(site => "{site.name}")
-    + items.map(item => "{item.name} from the needs and the kits")
-    + kits.map(kit => "{kit.name}")
-  last = try names.pop()
-  if names.is_empty() { last } else { "{names.join(", ")} and {last}" }
+  sites.map(site => Removed.site(site.name))
+    + items.map(item => Removed.item(item.name))
+    + kits.map(kit => Removed.kit(kit.name))
 }
 
 pub type Difference =

@@ -53,7 +53,7 @@ view CountField(site_id: Int, makeup: Makeup, count: Count, largest: Int) {
     inputmode="numeric"
     style.--shade="{if count == 0 { 0 } else { 10 + 45 * count / max(largest, count) }}%"
     value={show_count(count)}
-    on.change={workspace.enter(draft => {
+    on.change={workspace.change(:by_typing, draft => {
       site_edits.set_count(edit draft, site_id, makeup, read_count(value))
     })}
   />

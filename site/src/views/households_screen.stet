@@ -17,7 +17,7 @@ pub view HouseholdsScreen() {
   live chosen: Site? = @sites.first_where(site => site.id == @chosen_id) else @sites.first()
 
   fn add_site() {
-    if not workspace.change(draft => site_edits.add(edit draft)) { return }
+    if not workspace.change(:by_button, draft => site_edits.add(edit draft)) { return }
     @chosen_id = workspace.current.sites.last()?.id
     Window.focus("site-name")
   }
@@ -82,7 +82,9 @@ view SiteEditor(site: Site) {
       aria-label="Name of the site"
       dir="auto"
       value="{site.name}"
-      on.change={workspace.enter(draft => site_edits.rename(edit draft, site.id, value))}
+      on.change={workspace.change(:by_typing, draft => {
+        site_edits.rename(edit draft, site.id, value)
+      })}
     />
     <span class="muted end">
       "{households(site.total())}, {counted(@people, "person", "people")}"
@@ -91,7 +93,7 @@ view SiteEditor(site: Site) {
       class="ghost icon"
       aria-label="Remove {site.name}"
       title="Remove this site"
-      on.click={workspace.change(draft => site_edits.remove(edit draft, site.id))}
+      on.click={workspace.change(:by_button, draft => site_edits.remove(edit draft, site.id))}
     >
       <Icon name={icons.trash_2}/>
     </button>

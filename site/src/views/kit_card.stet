@@ -19,13 +19,15 @@ pub view KitCard(kit: Kit, earlier: Kit?, items: [Item], ordered: Int) {
         aria-label="Name of {kit.name}"
         dir="auto"
         value="{kit.name}"
-        on.change={kit_trial.enter(draft => kit_edits.rename(edit draft, kit.id, value))}
+        on.change={kit_trial.change(:by_typing, draft => {
+          kit_edits.rename(edit draft, kit.id, value)
+        })}
       />
       <button
         class="ghost icon small"
         aria-label="Remove {kit.name}"
         title="Remove"
-        on.click={kit_trial.change(draft => kit_edits.remove(edit draft, kit.id))}
+        on.click={kit_trial.change(:by_button, draft => kit_edits.remove(edit draft, kit.id))}
       >
         <Icon name={icons.trash_2}/>
       </button>
@@ -41,7 +43,7 @@ pub view KitCard(kit: Kit, earlier: Kit?, items: [Item], ordered: Int) {
         class="figure"
         aria-label="Packing for {kit.name}"
         text="{kit.packing}"
-        on.enter={kit_trial.enter(draft => {
+        on.enter={kit_trial.change(:by_typing, draft => {
           kit_edits.set_packing(edit draft, kit.id, read_price(value))
         })}
       />
@@ -63,7 +65,9 @@ view Content(kit: Kit, item: Item, earlier: Int) {
   fn set(wanted: Int) {
     valid = Quantity.of(wanted) else return
     (kit_id, item_id) = (kit.id, item.id)
-    kit_trial.change(draft => kit_edits.set_quantity(edit draft, kit_id, item_id, valid))
+    kit_trial.change(:by_button, draft => {
+      kit_edits.set_quantity(edit draft, kit_id, item_id, valid)
+    })
   }
 
   <li class.is-absent={@quantity == 0} class.is-changed={@quantity != earlier}>
@@ -81,7 +85,7 @@ view Content(kit: Kit, item: Item, earlier: Int) {
       aria-label="{item.name} in {kit.name}"
       inputmode="numeric"
       value="{@quantity}"
-      on.change={kit_trial.enter(draft => {
+      on.change={kit_trial.change(:by_typing, draft => {
         kit_edits.set_quantity(edit draft, kit.id, item.id, read_quantity(value))
       })}
     />

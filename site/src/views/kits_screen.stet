@@ -49,6 +49,6 @@ view Shelf(kind: Kind, title: Str, add_label: Str) {
 }
 
 fn add_kit(kind: Kind) {
-  if not kit_trial.change(draft => kit_edits.add(edit draft, kind)) { return }
+  if not kit_trial.change(:by_button, draft => kit_edits.add(edit draft, kind)) { return }
   if workspace.current.kits.last() is some(added) { Window.focus("kit-{added.id}") }
 }

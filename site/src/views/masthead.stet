@@ -2,6 +2,7 @@ import icons { Icon }
 import uploads
 import widgets/menus
 import ../files
+import ../history
 import ../rules/example { example_plan }
 import ../rules/names { read_name }
 import ../workspace
@@ -14,14 +15,14 @@ pub view Masthead() {
       aria-label="Name of the order"
       dir="auto"
       value="{workspace.current.title}"
-      on.change={workspace.enter(draft => draft.title = read_name(value))}
+      on.change={workspace.change(:by_typing, draft => draft.title = read_name(value))}
     />
     <div class="tools">
       <button
         class="ghost icon"
         aria-label="Undo"
         title="Undo"
-        disabled={not workspace.can_undo}
+        disabled={not history.can_undo}
         on.click={workspace.undo_change()}
       >
         <Icon name={icons.undo_2}/>
@@ -30,7 +31,7 @@ pub view Masthead() {
         class="ghost icon"
         aria-label="Redo"
         title="Redo"
-        disabled={not workspace.can_redo}
+        disabled={not history.can_redo}
         on.click={workspace.redo_change()}
       >
         <Icon name={icons.redo_2}/>

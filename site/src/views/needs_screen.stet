@@ -9,7 +9,7 @@ pub view NeedsScreen() {
   var sample = Makeup { adults: 2, children: 3 }
 
   fn add_item() {
-    if not workspace.change(draft => item_edits.add(edit draft)) { return }
+    if not workspace.change(:by_button, draft => item_edits.add(edit draft)) { return }
     if workspace.current.items.last() is some(added) { Window.focus("item-{added.id}") }
   }
 

@@ -44,7 +44,7 @@ pub view NeedsTable(items: [Item], kits: [Kit], sample: Makeup) {
           class="figure"
           aria-label="{item.name} price"
           text="{item.price}"
-          on.enter={workspace.enter(draft => {
+          on.enter={workspace.change(:by_typing, draft => {
             item_edits.set_price(edit draft, item.id, read_price(value))
           })}
         />
@@ -57,7 +57,7 @@ pub view NeedsTable(items: [Item], kits: [Kit], sample: Makeup) {
           aria-label="{item.name} in stock"
           inputmode="numeric"
           value={show_stock(item.stock)}
-          on.change={workspace.enter(draft => {
+          on.change={workspace.change(:by_typing, draft => {
             item_edits.set_stock(edit draft, item.id, read_stock(value))
           })}
         />
@@ -66,7 +66,7 @@ pub view NeedsTable(items: [Item], kits: [Kit], sample: Makeup) {
           aria-label="{item.name} bale of"
           inputmode="numeric"
           value={show_bale(item.bale)}
-          on.change={workspace.enter(draft => {
+          on.change={workspace.change(:by_typing, draft => {
             item_edits.set_bale(edit draft, item.id, read_bale(value))
           })}
         />
@@ -74,7 +74,7 @@ pub view NeedsTable(items: [Item], kits: [Kit], sample: Makeup) {
           class="ghost icon"
           aria-label="Remove {item.name}"
           title="Remove this item"
-          on.click={workspace.change(draft => item_edits.remove(edit draft, item.id))}
+          on.click={workspace.change(:by_button, draft => item_edits.remove(edit draft, item.id))}
         >
           <Icon name={icons.trash_2}/>
         </button>
@@ -91,7 +91,9 @@ view NameField(item: Item, is_packed: Bool) {
       aria-label="Name of {item.name}"
       dir="auto"
       value="{item.name}"
-      on.change={workspace.enter(draft => item_edits.rename(edit draft, item.id, value))}
+      on.change={workspace.change(:by_typing, draft => {
+        item_edits.rename(edit draft, item.id, value)
+      })}
     />
     if not is_packed { <span class="badge warning">"In no kit"</span> }
   </span>
@@ -102,7 +104,7 @@ view RateField(item: Item, per: Per, rate: Rate) {
     class="figure"
     aria-label="{item.name} per {per.name}"
     text={show_rate(rate)}
-    on.enter={workspace.enter(draft => {
+    on.enter={workspace.change(:by_typing, draft => {
       item_edits.set_rate(edit draft, item.id, per, read_rate(value))
     })}
   />

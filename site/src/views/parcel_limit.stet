@@ -11,7 +11,9 @@ pub view ParcelLimitField() {
       inputmode="numeric"
       placeholder="No limit"
       value={show_parcel_limit(workspace.current.parcel_limit)}
-      on.change={workspace.enter(draft => draft.parcel_limit = read_parcel_limit(value))}
+      on.change={workspace.change(:by_typing, draft => {
+        draft.parcel_limit = read_parcel_limit(value)
+      })}
     />
   </label>
 }

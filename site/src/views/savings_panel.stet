@@ -108,7 +108,7 @@ view Suggestion(saving: Saving) {
 }
 
 fn apply(saving: Saving) {
-  kit_trial.change(draft => {
+  kit_trial.change(:by_button, draft => {
     kit_edits.set_quantity(edit draft, saving.kit.id, saving.item.id, saving.quantity)
   })
 }

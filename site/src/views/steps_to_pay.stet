@@ -40,6 +40,6 @@ view ReserveField() {
     aria-label="Reserve, in percent"
     inputmode="numeric"
     value={show_reserve(workspace.current.reserve)}
-    on.change={workspace.enter(draft => draft.reserve = read_reserve(value))}
+    on.change={workspace.change(:by_typing, draft => draft.reserve = read_reserve(value))}
   />
 }

@@ -55,7 +55,7 @@ view BudgetFigure() {
         aria-label="Budget"
         placeholder="Not set"
         text={show_budget(workspace.current.budget)}
-        on.enter={workspace.enter(draft => draft.budget = read_budget(value))}
+        on.enter={workspace.change(:by_typing, draft => draft.budget = read_budget(value))}
       />
     </dd>
     match workspace.funding {
