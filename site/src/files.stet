@@ -65,13 +65,13 @@ pub action open_plan(file: File) {
     return
   }
 
-  offer(opened)
+  ask_to_open(opened)
 }
 
-pub fn offer(whole: Plan) { @incoming = :whole(whole) }
+pub fn ask_to_open(whole: Plan) { @incoming = :whole(whole) }
 
-pub fn offer_empty_plan() {
-  offer(Plan { title: "New winter order", items: [], kits: [], sites: [] })
+pub fn ask_to_start_empty() {
+  ask_to_open(Plan { title: "New winter order", items: [], kits: [], sites: [] })
 }
 
 pub fn accept_incoming() {

@@ -117,7 +117,7 @@ fn problem_for(items: [Item], kits: [Kit], makeup: Makeup) -> search.Problem {
   search.Problem {
     needs: items.map(item => Int(item.need(makeup))),
     prices: items.map(item => item.price.units),
-    offers: kits.map(kit => search.Offer {
+    kits: kits.map(kit => search.Kit {
       quantities: items.map(item => Int(kit.holds(item))),
       packing: kit.packing.units,
     }),

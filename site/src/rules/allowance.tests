@@ -71,8 +71,8 @@ fn score(some_items: [Item], some_kits: [Kit], counts: [Int]) -> (Dinars, Int)? 
     var given = 0
     for at, kit in some_kits { given += counts[at] * (kit.contents.get(item.id) else 0) }
     needed = item.per_home + item.per_person * 5 + item.per_child * 3
-    is_offered = some_kits.any(kit => kit.contents.get(item.id) != 0)
-    if is_offered and given * 100 < needed.units { return none }
+    is_in_a_kit = some_kits.any(kit => kit.contents.get(item.id) != 0)
+    if is_in_a_kit and given * 100 < needed.units { return none }
     cost += item.price * given
   }
 

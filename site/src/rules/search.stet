@@ -5,17 +5,18 @@
 // This keeps the page responsive when there are many kits that are much alike.
 pub const usual_max_steps = 100_000
 
-// A kit, with its quantity of each item. Its price is that of its contents, plus `packing`.
-pub data Offer { quantities: List<Int>, packing: Int }
+// All that the search knows of a kit is its quantity of each item. Its price is that of its
+// contents, plus `packing`.
+pub data Kit { quantities: List<Int>, packing: Int }
 
 // `needs` and `prices` have a number for each item. Money is in fils.
-pub data Problem { needs: List<Int>, prices: List<Int>, offers: List<Offer> }
+pub data Problem { needs: List<Int>, prices: List<Int>, kits: List<Kit> }
 
-// `counts` says how many to give of each offer. `is_cheapest` is false if the search ran out of
+// `counts` says how many to give of each kit. `is_cheapest` is false if the search ran out of
 // steps before it had ruled out everything cheaper.
 pub data Proposal { counts: List<Size>, is_cheapest: Bool }
 
-// Needs that no offer can meet are left out. Of two answers that cost the same, the one with fewer
+// Needs that no kit can meet are left out. Of two answers that cost the same, the one with fewer
 // parcels wins. If `max_steps` aren't enough, a fifth as many again go to improving the best so
 // far.
 pub fn propose(problem: Problem, max_steps: Int = usual_max_steps) -> Proposal {
@@ -33,7 +34,7 @@ pub fn propose_within(
   max_steps: Int = usual_max_steps,
 ) -> Proposal {
   levels = levels_of(problem)
-  cost = levels.sum(level => usual[level.offer] * level.price)
+  cost = levels.sum(level => usual[level.kit] * level.price)
   search_from(
     Choice { counts: usual, cost, parcels: usual.sum() },
     problem,
@@ -45,7 +46,7 @@ pub fn propose_within(
 
 fn needs_to_meet(problem: Problem) -> List<Int> {
   List.filled_by(problem.needs.size, item => {
-    if problem.offers.any(offer => offer.quantities[item] > 0) { problem.needs[item] } else { 0 }
+    if problem.kits.any(kit => kit.quantities[item] > 0) { problem.needs[item] } else { 0 }
   })
 }
 
@@ -72,21 +73,21 @@ fn search_from(
   Proposal { counts: search.best.counts, is_cheapest }
 }
 
-// The search settles one offer at each level. `most` has the largest quantity of each item at this
+// The search settles one kit at each level. `most` has the largest quantity of each item at this
 // level or below it, and `least_packing` the lowest packing cost there.
-type Level { offer: Int, quantities: List<Int>, price: Int, most: List<Int>, least_packing: Int }
+type Level { kit: Int, quantities: List<Int>, price: Int, most: List<Int>, least_packing: Int }
 
-// The dearest offers come first, since a wrong choice there is ruled out soonest.
+// The dearest kits come first, since a wrong choice there is ruled out soonest.
 fn levels_of(problem: Problem) -> List<Level> {
-  prices = problem.offers.map(offer => offer.packing + value(offer.quantities, problem.prices))
-  cheapest_first = List.filled_by(prices.size, offer => offer).sorted_by(offer => prices[offer])
+  prices = problem.kits.map(kit => kit.packing + value(kit.quantities, problem.prices))
+  cheapest_first = List.filled_by(prices.size, kit => kit).sorted_by(kit => prices[kit])
   var levels = List<Level>()
   var most = List.filled(problem.needs.size, 0), least_packing = Int.max_value()
-  for offer in cheapest_first {
-    quantities = problem.offers[offer].quantities
+  for kit in cheapest_first {
+    quantities = problem.kits[kit].quantities
     for item, quantity in quantities { most[item] = max(most[item], quantity) }
-    least_packing = min(least_packing, problem.offers[offer].packing)
-    levels.push(Level { offer, quantities, price: prices[offer], most, least_packing })
+    least_packing = min(least_packing, problem.kits[kit].packing)
+    levels.push(Level { kit, quantities, price: prices[kit], most, least_packing })
   }
 
   levels.reversed()
@@ -139,7 +140,7 @@ fn first_guess(levels: [Level], needs: [Int]) -> Choice {
     // A large need is met in a few strides, and not a parcel at a time.
     count = max(1, level.equally_useful(unmet))
     level.give(count, edit unmet)
-    guess.counts[level.offer] += count
+    guess.counts[level.kit] += count
     guess.cost += count * level.price
     guess.parcels += count
   }
@@ -167,7 +168,7 @@ type Search {
   steps_left: Int,
 }
 
-// Tries each count of the first level's offer, given the cost and the parcels chosen so far.
+// Tries each count of the first level's kit, given the cost and the parcels chosen so far.
 fn Search.explore(edit self, levels: [Level], cost: Int, parcels: Int) {
   if @unmet.all(short => short <= 0) {
     if @beats_best(cost, parcels) { @best = Choice { counts: @counts, cost, parcels } }
@@ -185,8 +186,8 @@ fn Search.explore(edit self, levels: [Level], cost: Int, parcels: Int) {
   }
 }
 
-// A search that's cut short has mostly tried mixes with many of the dearest offer, so its best may
-// be poor. This takes back one parcel of each offer in that mix, and searches again for what's then
+// A search that's cut short has mostly tried mixes with many of the dearest kit, so its best may
+// be poor. This takes back one parcel of each kit in that mix, and searches again for what's then
 // unmet, which is quick. Whenever that finds nothing better, it takes back one more.
 fn Search.improve(edit self, levels: [Level], steps: Int) {
   @steps_left = steps
@@ -194,16 +195,16 @@ fn Search.improve(edit self, levels: [Level], steps: Int) {
   while @steps_left >= 0 and @best.counts.any(count => count >= taken_back) {
     before = copy @best
     kept = before.counts.map(count => max(0, count - taken_back))
-    for level in levels { @add(level, kept[level.offer]) }
-    @explore(levels, levels.sum(level => kept[level.offer] * level.price), kept.sum())
-    for level in levels { @add(level, -kept[level.offer]) }
+    for level in levels { @add(level, kept[level.kit]) }
+    @explore(levels, levels.sum(level => kept[level.kit] * level.price), kept.sum())
+    for level in levels { @add(level, -kept[level.kit]) }
     taken_back = if @best == before { taken_back + 1 } else { 1 }
   }
 }
 
 // A count below zero takes parcels back.
 fn Search.add(edit self, level: Level, count: Int) {
-  @counts[level.offer] += count
+  @counts[level.kit] += count
   level.give(count, edit @unmet)
 }
 

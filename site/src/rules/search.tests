@@ -4,7 +4,7 @@ fn one_item(need: Int, sizes: [Int], packing: Int) -> Problem {
   Problem {
     needs: [need],
     prices: [10],
-    offers: sizes.map(size => Offer { quantities: [size], packing }),
+    kits: sizes.map(size => Kit { quantities: [size], packing }),
   }
 }
 
@@ -27,7 +27,7 @@ test "a search that runs out of steps says so, and still meets the need" {
     == Proposal { counts: [1, 0, 2], is_cheapest: false }
 }
 
-test "no offers, or no needs, give no parcels" {
+test "no kits, or no needs, give no parcels" {
   expect propose(one_item(6, [], 2)) == Proposal { counts: [], is_cheapest: true }
   expect propose(one_item(0, [1], 0)) == Proposal { counts: [0], is_cheapest: true }
 }
@@ -41,7 +41,7 @@ fn small_problem(seed: u32) -> Problem {
   Problem {
     needs: List.filled_by(items, _ => rng.below(max_need + 1)),
     prices: List.filled_by(items, _ => rng.below(6)),
-    offers: List.filled_by(1 + rng.below(4), _ => Offer {
+    kits: List.filled_by(1 + rng.below(4), _ => Kit {
       quantities: List.filled_by(items, _ => max(0, rng.below(6) - 2)),
       packing: rng.below(5) * rng.below(5),
     }),
@@ -53,23 +53,23 @@ fn score(problem: Problem, counts: [Size]) -> (Int, Int)? {
   var cost = 0
   for item, need in problem.needs {
     var given = 0
-    for at, offer in problem.offers { given += counts[at] * offer.quantities[item] }
-    if given < need and problem.offers.any(offer => offer.quantities[item] > 0) { return none }
+    for at, kit in problem.kits { given += counts[at] * kit.quantities[item] }
+    if given < need and problem.kits.any(kit => kit.quantities[item] > 0) { return none }
     cost += given * problem.prices[item]
   }
 
-  for at, offer in problem.offers { cost += counts[at] * offer.packing }
+  for at, kit in problem.kits { cost += counts[at] * kit.packing }
   (cost, counts.sum(count => Int(count)))
 }
 
-fn every_combination(offers: Int) -> List<List<Size>> {
-  if offers == 0 { return [[]] }
-  every_combination(offers - 1)
+fn every_combination(kits: Int) -> List<List<Size>> {
+  if kits == 0 { return [[]] }
+  every_combination(kits - 1)
     .flat_map(rest => { List.filled_by(max_need + 1, count => rest + [count]) })
 }
 
 fn check_against_every_combination(problem: Problem) {
-  scores = every_combination(problem.offers.size).filter_map(counts => score(problem, counts))
+  scores = every_combination(problem.kits.size).filter_map(counts => score(problem, counts))
   proposal = propose(problem)
   expect proposal.is_cheapest
   expect score(problem, proposal.counts) == scores.min()
@@ -91,7 +91,7 @@ fn tangled_problem(seed: Int) -> Problem {
   Problem {
     needs: List.filled_by(6, _ => 20 + rng.below(20)),
     prices: List.filled_by(6, _ => 1 + rng.below(9)),
-    offers: List.filled_by(8, _ => Offer {
+    kits: List.filled_by(8, _ => Kit {
       quantities: List.filled_by(6, _ => rng.below(4)),
       packing: rng.below(9),
     }),
@@ -149,7 +149,7 @@ fn piecemeal_problem(seed: Int) -> Problem {
   Problem {
     needs: List.filled_by(items, _ => 2 + rng.below(max_need - 1)),
     prices: List.filled_by(items, _ => rng.below(6)),
-    offers: List.filled_by(4, at => Offer {
+    kits: List.filled_by(4, at => Kit {
       quantities: List.filled_by(items, _ => rng.below(if at < 2 { 2 } else { 6 })),
       packing: rng.below(2),
     }),

@@ -25,7 +25,7 @@ pub view Guidance() {
   } else if workspace.current.title == example_plan().title {
     <p class="muted example-note">
       "This is an example, and its figures are made up. Change anything, or "
-      <button class="link" on.click={files.offer_empty_plan()}>"start your own plan"</button>
+      <button class="link" on.click={files.ask_to_start_empty()}>"start your own plan"</button>
       ". It's kept in this browser, and sent nowhere."
     </p>
   }

@@ -46,8 +46,8 @@ view FileTools() {
     view label() {
       <Icon name={icons.file_plus}/><span class="wide-only">"New"</span>
     }
-    <menus.MenuItem on.click={files.offer_empty_plan()}>"An empty plan"</menus.MenuItem>
-    <menus.MenuItem on.click={files.offer(example_plan())}>"The example"</menus.MenuItem>
+    <menus.MenuItem on.click={files.ask_to_start_empty()}>"An empty plan"</menus.MenuItem>
+    <menus.MenuItem on.click={files.ask_to_open(example_plan())}>"The example"</menus.MenuItem>
   </menus.Menu>
   <uploads.FileButton
     class="ghost"
