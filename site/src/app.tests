@@ -6,7 +6,7 @@ import ./rules/samples {
   example_without_boots, flawed_first_layout, small_plan, stocked_example, with_supply,
 }
 import ./screens { Screen }
-import ./views/browsing { enter, open_with, rows, ticker }
+import ./views/browsing { Field, enter, open_with, rows, ticker }
 
 with test_tabs
 
@@ -17,23 +17,6 @@ test "changes outlast a reload" {
   tab.reload()
   expect tab.value("Name of the order") == "January"
   expect tab.is_visible("JD 33.000 left over")
-}
-
-table Field | screen: Screen | label: Str {
-  title     | :order         | "Name of the order"
-  budget    | :order         | "Budget"
-  reserve   | :order         | "Reserve, in percent"
-  limit     | :order         | "Most parcels per household"
-  site_name | :households    | "Name of the site"
-  count     | :households    | "2 adults"
-  item_name | :needs         | "Name of Coat"
-  price     | :needs         | "Coat price"
-  rate      | :needs         | "Coat per child"
-  stock     | :needs         | "Coat in stock"
-  bale      | :needs         | "Coat bale of"
-  kit_name  | :kits          | "Name of Bedding"
-  quantity  | :kits          | "Coat in Bedding"
-  packing   | :kits          | "Packing for Bedding"
 }
 
 type Exit = enter | other_screen | back | forward | reload | close
@@ -130,110 +113,6 @@ test "a decimal comma is read just where the browser's language has one" {
   tab.visit("/?screen=needs")
   enter(tab, "Mattress price", "7,25")
   expect tab.value("Mattress price") == expected
-}
-
-test "the offer to bring something back lasts only until a button makes another change" {
-  tab = open_with(small_plan(), screen: :kits)
-  tab.click("Remove Bedding")
-  tab.click("Remove Child pack")
-  expect tab.count(css(".toast")) == 1 and tab.is_visible("Removed Child pack.")
-  tab.click("Bring it back")
-  expect tab.is_visible("Remove Child pack") and not tab.is_visible("Remove Bedding")
-  tab.click("Remove Child pack")
-  tab.click("One Coat more in Home kit")
-  expect not tab.is_visible("Bring it back")
-  tab.click("One Coat less in Home kit")
-  expect not tab.is_visible("Bring it back")
-}
-
-table Removal | screen: Screen | button: Str {
-  site        | :households    | "Remove South"
-  item        | :needs         | "Remove Blanket"
-  kit         | :kits          | "Remove Home kit"
-}
-
-// Nothing that's removed is last in its list, so it would show if one came back in another place.
-fn plan_to_remove_from() -> Plan {
-  Plan { ..small_plan(), sites: small_plan().sites + [Site { id: 3, name: "West" }] }
-}
-
-type Press = click | slow_click | tap | keys | leaving_focus_alone
-
-fn press_bring_it_back(tab: BrowserTab, press: Press) {
-  match press {
-    :click => tab.click("Bring it back")
-    :slow_click => {
-      wait(1s)
-      tab.hover("Bring it back")
-      notice = css(".toast", showing: "Bring it back")
-      place = tab.bounding_box(notice)
-      tab.pointer_down()
-      wait(1s)
-      expect tab.bounding_box(notice) == place
-      tab.pointer_up()
-    }
-    :tap => tab.tap("Bring it back")
-    :keys => {
-      tab.press("f8")
-      wait(1s)
-      tab.press("enter")
-    }
-    :leaving_focus_alone => tab.fire_event("Bring it back", "click")
-  }
-
-  wait(100ms)
-}
-
-// What's saved, and the refusals that show, once the page has been used in this way.
-fn outcome_of(press: Press, use: fn(BrowserTab)) -> (Text?, List<Text>) {
-  tab = open_blank_tab()
-  if press == :tap { tab.add_touch_screen() }
-  tab.store(:local, "winter-kits", json.encode(plan_to_remove_from()))
-  tab.visit("/")
-  use(tab)
-  outcome = (tab.stored(:local, "winter-kits"), tab.texts(css(".toast[data-kind=error]")))
-  tab.close()
-  outcome
-}
-
-fn type_in(tab: BrowserTab, field: Field, text: Str) {
-  tab.click(role(:tab, field.screen.label))
-  tab.type(field.label, text)
-}
-
-fn expect_nothing_lost(removal: Removal, field: Field, text: Str, press: Press) {
-  never_removed = outcome_of(press, tab => {
-    type_in(tab, field, text)
-    tab.press("enter")
-  })
-
-  brought_back = outcome_of(press, tab => {
-    tab.click(role(:tab, removal.screen.label))
-    if removal == :site { tab.click(css(".sites [role=tab]", showing: "South")) }
-    tab.click(removal.button)
-    type_in(tab, field, text)
-    press_bring_it_back(tab, press)
-  })
-
-  expect brought_back == never_removed
-}
-
-test "bringing something back in the middle of typing is as if it had never been removed" {
-  set_time_limit(5m)
-  expect_nothing_lost(each(Removal.all), each(Field.all), "17", :click)
-}
-
-test "something comes back however the button is pressed, even if what's typed has to be refused" {
-  set_time_limit(5m)
-  (removal, field, text) = each(
-    (Removal.site, Field.count, "17"),
-    (Removal.item, Field.price, "abc"),
-    (Removal.kit, Field.kit_name, "home KIT"),
-    (Removal.site, Field.site_name, "South"),
-    (Removal.site, Field.count, "999,980"),
-  )
-
-  expect_nothing_lost(removal, field, text, each(Press.all))
 }
 
 test "two tabs share the plan, and one can't undo over the other's work" {

@@ -27,3 +27,24 @@ pub fn choose(tab: BrowserTab, picker: Str, contents: [u8]) {
 
 // What's to pay, the state of the budget and who's covered, as every screen shows them.
 pub fn ticker(tab: BrowserTab) -> List<Text> { tab.texts(css(".ticker b, .ticker .status")) }
+
+// One field of each kind, in the small plan.
+pub table Field | screen: Screen | label: Str {
+  title         | :order         | "Name of the order"
+  budget        | :order         | "Budget"
+  reserve       | :order         | "Reserve, in percent"
+  limit         | :order         | "Most parcels per household"
+  site_name     | :households    | "Name of the site"
+  count         | :households    | "2 adults"
+  item_name     | :needs         | "Name of Coat"
+  price         | :needs         | "Coat price"
+  rate          | :needs         | "Coat per child"
+  stock         | :needs         | "Coat in stock"
+  bale          | :needs         | "Coat bale of"
+  kit_name      | :kits          | "Name of Bedding"
+  quantity      | :kits          | "Coat in Bedding"
+  packing       | :kits          | "Packing for Bedding"
+}
+
+// What the Kits screen lists as changed since the kits were kept.
+pub fn kit_changes(tab: BrowserTab) -> List<Text> { tab.texts(css(".changes li")) }

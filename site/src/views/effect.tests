@@ -1,13 +1,11 @@
 import test_tabs { BrowserTab, css, role }
 import ../rules/example { example_plan }
 import ../rules/samples { limited_example, small_plan, tangled_plan, with_supply }
-import ./browsing { enter, open_with, ticker }
+import ./browsing { enter, kit_changes, open_with, ticker }
 
 with test_tabs
 
 fn effects(tab: BrowserTab) -> List<Text> { tab.texts(css(".effects > div")) }
-
-fn changes(tab: BrowserTab) -> List<Text> { tab.texts(css(".changes li")) }
 
 fn last_change(tab: BrowserTab) -> List<Text> { tab.texts(css(".last-change b")) }
 
@@ -24,7 +22,8 @@ test "one more blanket shows its effect on the cost and the surplus" {
   expect tab.texts(css(".shift.success")) == ["−330.000", "−330.000", "−30", "−300.000"]
   expect tab.count(css(".shift.danger")) == 0
   expect tab.is_visible("The mix of kits changes for 30 households.")
-  expect changes(tab) == ["Blanket in Bedding: was 2, now 3"] and tab.count(css(".is-changed")) == 1
+  expect kit_changes(tab) == ["Blanket in Bedding: was 2, now 3"]
+    and tab.count(css(".is-changed")) == 1
 }
 
 test "one blanket less is marked, and so is a cost that goes up" {
@@ -45,7 +44,7 @@ test "changes add up, and the last is also shown by itself" {
   expect effects(tab)[1] == "Cost, in JD 4,567.000 → 4,537.000 −30.000"
   expect last_change(tab) == ["JD +300.000", "JD +300.000", "+30"]
   tab.click("Undo")
-  expect changes(tab) == ["Blanket in Bedding: was 2, now 3"] and last_change(tab).is_empty()
+  expect kit_changes(tab) == ["Blanket in Bedding: was 2, now 3"] and last_change(tab).is_empty()
 }
 
 test "a change that lowers the cost but leaves more to pay shows both" {
@@ -92,14 +91,14 @@ test "every kind of change is listed, and put back, even after a reload" {
   enter(tab, "Name of Home kit", "Base")
   enter(tab, "Packing for Base", "3")
   tab.reload()
-  expect changes(tab) == [
+  expect kit_changes(tab) == [
     "Renamed Home kit to Base",
     "Packing for Base: was 2.000, now 3.000",
     "Added Kit 1",
     "Removed Bedding",
   ]
   tab.click("Put them back")
-  expect changes(tab).is_empty() and ticker(tab)[0] == "JD 4,567.000"
+  expect kit_changes(tab).is_empty() and ticker(tab)[0] == "JD 4,567.000"
 }
 
 test "kits that are kept are what the next change is compared with" {
@@ -110,62 +109,6 @@ test "kits that are kept are what the next change is compared with" {
   tab.click("One Blanket more in Bedding")
   expect effects(tab)[1] == "Cost, in JD 4,237.000 → 4,537.000 +300.000"
   expect tab.is_visible("Nobody's mix of kits changes.")
-}
-
-const no_earlier_kits = "There are no earlier kits to put back. Keep these kits gives you some."
-
-test "in a new plan, kits can't be put back until some are kept, and one that goes is offered" {
-  tab = open_with(example_plan(), screen: :households)
-  tab.click("New")
-  tab.click("An empty plan")
-  tab.click("Replace")
-  tab.click("Add a site")
-  enter(tab, "2 adults", "10")
-  tab.click(role(:tab, "Needs"))
-  tab.click("Add an item")
-  enter(tab, "Name of Item 1", "Blanket")
-  enter(tab, "Blanket price", "10")
-  enter(tab, "Blanket per person", "1")
-  enter(tab, "Blanket per home", "")
-  tab.click(role(:tab, "Kits"))
-  for (button, name, blankets) in [("Add a kit", "Kit 1", "2"), ("Add a pack", "Pack 1", "1")] {
-    tab.click(button)
-    enter(tab, "Blanket in {name}", blankets)
-    enter(tab, "Packing for {name}", "1")
-  }
-
-  for _ in 0..2 {
-    expect ticker(tab)[0] == "JD 210.000"
-    expect tab.is_disabled("Put them back") and tab.is_visible(no_earlier_kits)
-    tab.reload()
-  }
-
-  tab.click("Keep these kits")
-  tab.click("One Blanket more in Kit 1")
-  expect ticker(tab)[0] == "JD 220.000" and not tab.is_visible(no_earlier_kits)
-  tab.click("Put them back")
-  expect ticker(tab)[0] == "JD 210.000" and tab.count(css(".kit")) == 2
-  expect tab.count(css(".toast")) == 0
-
-  tab.click("Add a pack")
-  tab.click("Put them back")
-  expect tab.count(css(".kit")) == 2 and tab.is_visible("Removed Pack 2.")
-  tab.click("Bring it back")
-  expect tab.is_visible("Remove Pack 2") and changes(tab) == ["Added Pack 2"]
-}
-
-test "putting the kits back names all that go, and bringing them back names any that goes again" {
-  tab = open_with(small_plan(), screen: :kits)
-  for button in ["Remove Bedding", "Add a kit", "Add a kit", "Add a pack"] { tab.click(button) }
-  before = tab.stored(:local, "winter-kits")
-  tab.click("Put them back")
-  expect tab.is_visible("Removed Kit 1, Kit 2 and Pack 1.")
-  tab.click("Bring it back")
-  expect tab.stored(:local, "winter-kits") == before and tab.is_visible("Removed Bedding.")
-  tab.click("Bring it back")
-  expect changes(tab).is_empty() and ticker(tab)[0] == "JD 4,567.000"
-  tab.click("Undo")
-  expect tab.stored(:local, "winter-kits") == before and not tab.is_visible("Bring it back")
 }
 
 test "putting the kits back doesn't fill them with an item that has replaced another" {

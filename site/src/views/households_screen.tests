@@ -65,7 +65,7 @@ test "the sites together can have a million households, and no more" {
   expect sites(tab)[1] == "999,973"
 }
 
-test "a site is added, named, removed and brought back" {
+test "a site is added, named, removed and returned by Undo" {
   tab = open_households()
   tab.click("Add a site")
   expect tab.is_focused("Name of the site") and tab.value("Name of the site") == "Site 1"

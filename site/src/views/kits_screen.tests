@@ -72,43 +72,3 @@ test "there can be sixteen kits and packs" {
   for _ in 0..14 { tab.click("Add a kit") }
   expect tab.is_visible("A plan can have up to 16 kits and packs.") and tab.count(css(".kit")) == 16
 }
-
-type Few = Int where 0 <= it <= 6
-
-fn saved_plan(tab: BrowserTab) -> Plan {
-  json.decode<Plan>(tab.stored(:local, "winter-kits") else panic("the plan was saved"))
-}
-
-// Undo and Redo are in the masthead, with the buttons that ask first. The kits have dozens of
-// buttons, so two of the first kit's stand for them all.
-fn buttons_to_press(tab: BrowserTab) -> List<Text> {
-  var buttons = tab.texts(css(".toast button, main button:not(.savings *)"))
-  if saved_plan(tab).kits.first() is some(kit) {
-    buttons += ["Remove {kit.name}", "One Coat more in {kit.name}"]
-  }
-
-  buttons.filter(label => label is not "" | "×" and tab.is_enabled(label))
-}
-
-test "whichever button takes a kit away, a notice names it, and can bring back all that there was" (
-  starts_with_kits: Bool,
-  presses: [Few; 10],
-) {
-  set_time_limit(5m)
-  start = if starts_with_kits { small_plan() } else { Plan { ..small_plan(), kits: [] } }
-  tab = open_with(start, screen: :kits)
-  var offered: Plan? = none
-  for press in presses {
-    buttons = buttons_to_press(tab)
-    (button, before) = (buttons[press % buttons.size], saved_plan(tab))
-    tab.click(button)
-    after = saved_plan(tab)
-    if button == "Bring it back" { expect after == offered }
-    if button == "Put them back" { expect not after.kits.is_empty() }
-    for kit in before.kits {
-      if after.kits.any(other => other.id == kit.id) { continue }
-      expect tab.has_text(css(".toast", showing: "Bring it back"), kit.name)
-      offered = before
-    }
-  }
-}
