@@ -146,3 +146,25 @@ pub fn dearest_plan() -> Plan {
   site.households[Makeup { adults: 0, children: 12 }] = 1_000_000
   Plan { title: "Dear", items: dear_items, kits: stuffed, sites: [site] }
 }
+
+// The stock and the bales are as wide as they may be.
+pub fn widest_supply() -> Plan {
+  with_supply(stocked_example(), "Mattress", stock: 10_000_000, bale: 1000)
+}
+
+// Every name is as long as it may be, and a kit has been changed and leaves a need uncovered. The
+// families are over the limit on parcels.
+pub fn longest_names(filler: Str, has_digit: Bool) -> Plan {
+  name = "{filler.repeat(119).first_bytes(118)}-"
+  endings = (if has_digit { "0 1 2 3 4 5 6" } else { "a b c d e f g" }).words().list()
+  renamed = kits.map(kit => Kit { ..kit, name: "{name}{endings[kit.id]}" })
+  Plan {
+    title: name,
+    items: items.map(item => Item { ..item, name: "{name}{endings[item.id]}" }),
+    kits: renamed[..2],
+    sites: small_plan().sites.map(site => Site { ..site, name: "{name}{endings[site.id]}" }),
+    reserve: 5,
+    parcel_limit: 2,
+    earlier_kits: renamed,
+  }
+}

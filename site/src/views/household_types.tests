@@ -1,11 +1,7 @@
-import test_tabs { BrowserTab, css }
+import test_tabs { css }
 import ../rules/goods { Item, Kit }
-import ../rules/makeup { all_makeups }
-import ../rules/plan { Count, ParcelLimit, Plan, Site }
-import ../rules/samples {
-  bedding, example_without_boots, home_kit, limited_example, north, small_plan,
-}
-import ../screens { Screen }
+import ../rules/plan { Plan }
+import ../rules/samples { bedding, home_kit, north, small_plan }
 import ./browsing { open_with, rows }
 
 with test_tabs
@@ -60,40 +56,4 @@ test "when the search is cut short, needs are still met, and it isn't called the
   expect tab.has_text(css(".unsure"), "For 1 type of household")
   tab.click("2 adults, 3 children")
   expect tab.has_text(css(".verdict"), "a cheaper one may exist")
-}
-
-// Upright A4 is this many pixels wide between its margins.
-const a4_width = 703
-
-fn expect_to_fit_on_a4(tab: BrowserTab) {
-  tab.resize(a4_width, 1000)
-  tab.set_printing(true)
-  expect not tab.overflows_horizontally(css(".panel, .data-table, td"))
-  for box in tab.bounding_boxes(css("table")) {
-    expect box.x >= 0.0 and box.x + box.width <= F64(a4_width)
-  }
-
-  // Two lines of the print's 12px text would be higher than this.
-  for part in tab.bounding_boxes(css(".parcels > *, td .badge")) { expect part.height < 24.0 }
-}
-
-test "on A4, the table is within the margins, and each kit and mark is on one line" {
-  set_time_limit(120s)
-  (limit, over) = each((ParcelLimit.of(0), 0), (ParcelLimit.of(1), 6))
-  tab = open_with(limited_example(limit))
-  on_screen = rows(tab, "#type-table")
-  expect_to_fit_on_a4(tab)
-  expect rows(tab, "#type-table") == on_screen
-  expect tab.texts(css("#type-table .badge")) == List.filled(19, "Covered")
-  expect tab.texts(css("#type-table .parcels .warning")).size == over
-}
-
-test "every table fits on A4 with the widest households, figures and marks, and longer names" {
-  set_time_limit(120s)
-  start = example_without_boots(none)
-  ending = each("", " for winter", " 2027")
-  kits = start.kits.map(kit => Kit { ..kit, name: "{kit.name}{ending}", packing: 999.999 })
-  households = Map.of(all_makeups, makeup => (makeup, Count(11_111)))
-  widest = Plan { ..start, kits, sites: [Site { id: 1, name: "All", households }], parcel_limit: 1 }
-  expect_to_fit_on_a4(open_with(widest, screen: each(Screen.order, Screen.packing)))
 }

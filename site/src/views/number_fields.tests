@@ -1,6 +1,7 @@
 // What the number fields take and refuse. rules/numbers.tests has the ways to write a number.
-import test_tabs { open_blank_tab, open_tab, role }
-import ./browsing { enter, ticker }
+import test_tabs { css, open_blank_tab, open_tab, role, wait }
+import ../rules/samples { small_plan }
+import ./browsing { Field, enter, open_with, ticker }
 
 with test_tabs
 
@@ -31,4 +32,39 @@ test "spaces are a blank, which clears the budget and the reserve, and refuses a
   tab.click(role(:tab, "Needs"))
   enter(tab, "Mattress price", " ")
   expect tab.is_visible("Enter a price from 0 to 999.999, with up to three decimals.")
+}
+
+const allowed: List<(Field, Text, List<Text>)> = [
+  (:budget, "a budget from 0 to 999,999,999, with up to three decimals", ["1000000000", "7.1255"]),
+  (:reserve, "a whole number from 0 to 50", ["51", "2.5"]),
+  (:limit, "a whole number from 1 to 20", ["0", "21", "2.5"]),
+  (:count, "a whole number from 0 to 1,000,000", ["1000001", "2.5"]),
+  (:price, "a price from 0 to 999.999, with up to three decimals", ["1000", "7.1255", ""]),
+  (:rate, "a number from 0 to 50, with up to two decimals", ["51", "0.125"]),
+  (:stock, "a whole number from 0 to 10,000,000", ["10,000,001", "2.5"]),
+  (:bale, "a whole number from 1 to 1,000", ["0", "1,001", "2.5"]),
+  (:quantity, "a whole number from 0 to 99", ["100", "2.5", ""]),
+  (:packing, "a price from 0 to 999.999, with up to three decimals", ["1000", "7.1255", ""]),
+]
+
+test "a number that's refused changes nothing, and the page says what its field allows" {
+  (field, range, wrong) = each(allowed)
+  tab = open_with(small_plan(), screen: field.screen)
+  before = tab.value(field.label)
+  for typed in wrong + ["-1", "1,2", "many"] {
+    enter(tab, field.label, typed)
+    expect tab.count(css(".toast")) == 1 and tab.is_visible("Enter {range}.")
+    expect tab.value(field.label) == before and tab.is_disabled("Undo")
+    wait(10s)
+  }
+}
+
+test "a decimal comma is read just where the browser's language has one" {
+  (language, expected) =
+    each(("fr", "7.250"), ("de", "7.250"), ("en", "14.000"), ("ar-JO", "14.000"))
+  tab = open_blank_tab()
+  tab.set_language(language)
+  tab.visit("/?screen=needs")
+  enter(tab, "Mattress price", "7,25")
+  expect tab.value("Mattress price") == expected
 }

@@ -115,21 +115,6 @@ test "a site with no households has no list" {
   expect tab.count(css(".sheet")) == 0 and tab.is_disabled("Print 0 lists")
 }
 
-test "only the lists are printed" {
-  tab = open_with(small_plan(), screen: :packing)
-  expect tab.is_visible("Undo") and tab.is_visible("Print 2 lists")
-  tab.set_printing(true)
-  expect not tab.is_visible("Undo") and not tab.is_visible("Print 2 lists")
-  expect tab.is_visible(css("h2", text: "North")) and tab.is_visible(css("h2", text: "South"))
-}
-
-test "a kit's name isn't printed over its number of parcels" {
-  coded = Kit { ..home_kit, name: "KIT_WINTER_SMALL_27" }
-  tab = open_with(Plan { ..small_plan(), kits: [coded] }, screen: :packing)
-  tab.set_printing(true)
-  expect not tab.overflows_horizontally(css(".load td"))
-}
-
 test "with many sites, one list is shown until all are asked for" {
   sites = List.filled_by(13, id => Site { ..north, id, name: "Site {id}" })
   tab = open_with(Plan { ..small_plan(), sites }, screen: :packing)
