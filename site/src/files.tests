@@ -3,8 +3,8 @@ import ./rules/example { example_plan }
 import ./rules/money { Dinars }
 import ./rules/plan { Plan }
 import ./rules/samples {
-  bedding, example_before_limit, example_before_stock, example_without_boots, home_kit,
-  saved_example, small_plan, stocked_example, with_supply,
+  bedding, example_before_fils, example_before_limit, example_before_stock, example_without_boots,
+  home_kit, small_plan, stocked_example, with_supply,
 }
 import ./views/browsing { choose, enter, open_with, ticker }
 
@@ -343,7 +343,7 @@ test "prices go to the fils, and outlast a reload and a saved copy" {
 }
 
 test "a plan that an earlier page saved costs the same, from a file or from the browser" {
-  saved = each(saved_example, example_before_stock, example_before_limit)
+  saved = each(example_before_fils, example_before_stock, example_before_limit)
   tab = open_with(small_plan())
   if each(true, false) {
     choose(tab, ".masthead", saved)

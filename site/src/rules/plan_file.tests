@@ -1,11 +1,12 @@
 import ./example { example_plan }
 import ./samples {
-  example_before_limit, example_before_stock, first_layout, home_kit, limited_example, small_plan,
+  example_before_limit, example_before_stock, first_layout, home_kit, limited_example,
+  second_layout, small_plan,
 }
 
-test "a saved copy is read as it was, in either layout" {
+test "a saved copy is read as it was, in each of the three layouts" {
   expect read(json.encode(example_plan())) == example_plan()
-  expect read(first_layout) == small_plan()
+  expect read(each(first_layout, second_layout)) == small_plan()
 }
 
 test "a copy from before there was stock opens with none, single pieces and no reserve" {
@@ -37,12 +38,11 @@ const flaws: List<(Text, Text, Text)> = [
   ),
 ]
 
-test "a flaw refuses the file, in either layout" {
+test "a flaw refuses the file, in each of the three layouts" {
   (good, bad, why) = each(flaws)
   problem = "Nothing was opened, because of that plan's {why}"
-  expect read(each(first_layout, json.encode(small_plan())).replace(good, bad)) fails BadFile {
-    problem,
-  }
+  saved = each(first_layout, second_layout, json.encode(small_plan()))
+  expect read(saved.replace(good, bad)) fails BadFile { problem }
 }
 
 test "the plan's own rules refuse those flaws too, apart from a blank name" {

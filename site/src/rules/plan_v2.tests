@@ -1,9 +1,9 @@
 import ./example { example_plan }
 import ./plan_file
-import ./samples { first_layout, saved_example }
+import ./samples { example_before_fils, first_layout, second_layout }
 
 test "the example that the page saved with two decimals is read as it was" {
-  expect plan_file.read(saved_example) == example_plan()
+  expect plan_file.read(example_before_fils) == example_plan()
 }
 
 test "every amount in an earlier plan is the same once it's opened" (
@@ -11,7 +11,7 @@ test "every amount in an earlier plan is the same once it's opened" (
   packing: PriceV2,
   budget: BudgetV2,
 ) {
-  earlier = each(first_layout, `{"stet_version":2,` + first_layout[1..])
+  earlier = each(first_layout, second_layout)
     .replace(`"price":10.00`, "\"price\":{price}")
     .replace(`"packing":2.00`, "\"packing\":{packing}")
     .replace(

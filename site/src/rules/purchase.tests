@@ -1,11 +1,10 @@
 import ./example { example_plan }
 import ./goods { Bale }
-import ./kit_edits
 import ./order { order_for }
 import ./plan { Plan }
 import ./samples {
-  bill_of, dearest_plan, example_without_boots, items, kits, small_plan, stocked_example,
-  with_supply,
+  Few, bill_of, dearest_plan, example_without_boots, items, kits, small_plan, small_plan_with,
+  stocked_example, with_supply,
 }
 
 fn line_of(plan: Plan, name: Str) -> BuyLine {
@@ -116,7 +115,6 @@ fn Shelf.take_out(edit self, count: Int) {
   }
 }
 
-type Few = Int where 0 <= it <= 3
 type SomeStock = Int where 0 <= it <= 400
 
 test "the goods to buy are what a storekeeper would send for" (
@@ -124,11 +122,7 @@ test "the goods to buy are what a storekeeper would send for" (
   supplies: [(SomeStock, Bale); 3],
   reserve: Reserve,
 ) {
-  var bare = small_plan()
-  for at, quantity in quantities {
-    kit_edits.set_quantity(edit bare, kits[at / 3].id, items[at % 3].id, quantity)
-  }
-
+  bare = small_plan_with(quantities)
   var plan = Plan { ..bare, reserve }
   for at, (stock, bale) in supplies {
     plan = with_supply(plan, items[at].name, stock: stock, bale: bale)

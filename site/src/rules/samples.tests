@@ -58,6 +58,16 @@ pub fn small_plan() -> Plan {
   Plan { title: "Small plan", items, kits, sites: [north, south], budget: 5000 }
 }
 
+// With so few of each, an item is often in one kit alone, or in none.
+pub type Few = Int where 0 <= it <= 3
+
+// The small plan with other contents in its kits. It has one kit for every three quantities.
+pub fn small_plan_with(quantities: [Few]) -> Plan {
+  var filled = Plan { ..small_plan(), kits: kits[..quantities.size / 3] }
+  for at, quantity in quantities { filled.kits[at / 3].put(items[at % 3].id, quantity) }
+  filled
+}
+
 // The example costs 395,280. Its 8,397 people also need boots worth 75,573, which are in no kit.
 pub fn example_without_boots(budget: Budget?) -> Plan {
   boots = Item { id: 8, name: "Winter boots", price: 9, per_person: 1 }
@@ -96,13 +106,13 @@ pub const first_layout = `{"title":"Small plan","items":[`
   + `{"id":2,"name":"South","households":[[{"adults":2,"children":0},7],[{"adults":2,"children":3},20]]}`
   + `],"budget":5000.00}`
 
-// What "Save a copy" wrote for the example while money had two decimals.
-pub const saved_example: Str = embed "example_v2.json"
+// The second layout has the same members, and says its version.
+pub const second_layout = `{"stet_version":2,` + first_layout[1..]
 
-// And what it wrote before there were stock, bales and a reserve.
-pub const example_before_stock: Str = embed "example_v3.json"
-
-// And before there was a limit on parcels.
+// What "Save a copy" wrote for the example before money went to the fils, before there were stock,
+// bales and a reserve, and before there was a limit on parcels.
+pub const example_before_fils: Str = embed "example_before_fils.json"
+pub const example_before_stock: Str = embed "example_before_stock.json"
 pub const example_before_limit: Str = embed "example_before_limit.json"
 
 // Two kits share a name, and the child pack holds five of the id that the next item will get.

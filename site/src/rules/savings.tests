@@ -4,7 +4,8 @@ import ./kit_edits
 import ./money { as_sum }
 import ./plan { ParcelLimit, Reserve }
 import ./samples {
-  bedding, bill_of, child_pack, home_kit, items, kits, limited_example, small_plan, with_supply,
+  Few, bedding, bill_of, child_pack, home_kit, items, kits, limited_example, small_plan,
+  small_plan_with, with_supply,
 }
 import ./totals { totals_of }
 
@@ -60,21 +61,15 @@ test "households that are already over the limit don't stop a saving that leaves
 }
 
 type SomeStock = Int where 0 <= it <= 300
-type Few = Int where 0 <= it <= 3
 
-// With so few of each, an item is often in one kit alone, or in none.
 test "a saving saves what it says, and leaves no household shorter or further over the limit" (
   quantities: [Few; 9],
   supply: (SomeStock, Bale, Reserve)?,
   limit: Few,
 ) {
   (stock, bale, reserve) = supply else (0, 1, 0)
-  var current = Plan { ..with_supply(small_plan(), "Blanket", stock: stock, bale: bale), reserve }
-  current.parcel_limit = ParcelLimit.of(limit)
-  for at, quantity in quantities {
-    kit_edits.set_quantity(edit current, kits[at / 3].id, items[at % 3].id, quantity)
-  }
-
+  stocked = with_supply(small_plan_with(quantities), "Blanket", stock: stock, bale: bale)
+  current = Plan { ..stocked, reserve, parcel_limit: ParcelLimit.of(limit) }
   before = order_for(current)
   for saving in current.kits.flat_map(kit => savings_in(current, kit).savings) {
     var tried = copy current

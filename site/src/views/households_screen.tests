@@ -50,12 +50,6 @@ test "a count that's still being typed goes to its own site when another is chos
   expect sites(tab) == ["North", "19", "South", "27"]
 }
 
-test "a count that makes no sense changes nothing" {
-  tab = open_households()
-  enter(tab, "1 adult", each("-1", "2.5", "many", "1000001"))
-  expect sites(tab)[1] == "14" and tab.is_disabled("Undo")
-}
-
 test "the sites together can have a million households, and no more" {
   tab = open_households()
   enter(tab, "1 adult", "999964")

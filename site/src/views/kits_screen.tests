@@ -38,12 +38,6 @@ test "a button that's pressed after typing counts from what was typed" {
   expect tab.value("Blanket in Bedding") == "9"
 }
 
-test "a quantity that makes no sense changes nothing" {
-  tab = open_with(small_plan(), screen: :kits)
-  enter(tab, "Blanket in Bedding", each("-1", "100", "1.5", ""))
-  expect ticker(tab)[0] == "JD 4,567.000" and tab.is_disabled("Undo")
-}
-
 test "a new pack is used once it saves money, and can be removed" {
   tab = open_with(small_plan(), screen: :kits)
   tab.click("Add a pack")

@@ -29,13 +29,6 @@ test "a price or a need changes the order" {
   expect ticker(tab)[0] == "JD 3,863.500"
 }
 
-test "an amount that makes no sense changes nothing" {
-  tab = open_with(small_plan(), screen: :needs)
-  (field, too_fine) = each(("Coat per child", "0.001"), ("Coat price", "0.0001"))
-  enter(tab, field, each("-1", "1000", too_fine, "two"))
-  expect ticker(tab)[0] == "JD 4,567.000" and tab.is_disabled("Undo")
-}
-
 test "stock is read in any digits, cleared by a blank, and brought back by Undo" {
   tab = open_with(small_plan(), screen: :needs)
   enter(tab, "Blanket in stock", each("3,000", "٣٠٠٠"))

@@ -1,6 +1,8 @@
 // What the number fields take and refuse. rules/numbers.tests has the ways to write a number.
+import json
 import test_tabs { css, open_blank_tab, open_tab, role, wait }
-import ../rules/samples { small_plan }
+import ../rules/plan { Plan }
+import ../rules/samples { coat, couple, small_plan, with_supply }
 import ./browsing { Field, enter, open_with, ticker }
 
 with test_tabs
@@ -39,22 +41,37 @@ const allowed: List<(Field, Text, List<Text>)> = [
   (:reserve, "a whole number from 0 to 50", ["51", "2.5"]),
   (:limit, "a whole number from 1 to 20", ["0", "21", "2.5"]),
   (:count, "a whole number from 0 to 1,000,000", ["1000001", "2.5"]),
-  (:price, "a price from 0 to 999.999, with up to three decimals", ["1000", "7.1255", ""]),
-  (:rate, "a number from 0 to 50, with up to two decimals", ["51", "0.125"]),
+  (
+    :price,
+    "a price from 0 to 999.999, with up to three decimals",
+    ["1000", "7.1255", "0.0001", ""],
+  ),
+  (:rate, "a number from 0 to 50, with up to two decimals", ["51", "1000", "0.125", "0.001"]),
   (:stock, "a whole number from 0 to 10,000,000", ["10,000,001", "2.5"]),
   (:bale, "a whole number from 1 to 1,000", ["0", "1,001", "2.5"]),
-  (:quantity, "a whole number from 0 to 99", ["100", "2.5", ""]),
+  (:quantity, "a whole number from 0 to 99", ["100", "2.5", "1.5", ""]),
   (:packing, "a price from 0 to 999.999, with up to three decimals", ["1000", "7.1255", ""]),
 ]
 
+// Each of those fields holds a number here, so it would show if a refusal cleared one.
+fn filled_plan() -> Plan {
+  var filled = with_supply(small_plan(), "Coat", stock: 5, bale: 2)
+  filled.kits[1].put(coat.id, 1)
+  filled.sites[0].households[couple] = 3
+  Plan { ..filled, reserve: 5, parcel_limit: 4 }
+}
+
 test "a number that's refused changes nothing, and the page says what its field allows" {
+  set_time_limit(120s)
   (field, range, wrong) = each(allowed)
-  tab = open_with(small_plan(), screen: field.screen)
-  before = tab.value(field.label)
-  for typed in wrong + ["-1", "1,2", "many"] {
+  start = each(small_plan(), filled_plan())
+  tab = open_with(start, screen: field.screen)
+  before = (tab.value(field.label), ticker(tab))
+  for typed in wrong + ["-1", "1,2", "many", "two"] {
     enter(tab, field.label, typed)
     expect tab.count(css(".toast")) == 1 and tab.is_visible("Enter {range}.")
-    expect tab.value(field.label) == before and tab.is_disabled("Undo")
+    expect (tab.value(field.label), ticker(tab)) == before and tab.is_disabled("Undo")
+    expect tab.stored(:local, "winter-kits") == json.encode(start)
     wait(10s)
   }
 }

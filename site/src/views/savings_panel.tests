@@ -4,7 +4,9 @@ import ../rules/goods { Kit, Quantity }
 import ../rules/makeup { Makeup }
 import ../rules/order { order_for }
 import ../rules/plan { ParcelLimit, Plan, Site }
-import ../rules/samples { bill_of, blanket, couple, limited_example, small_plan, with_supply }
+import ../rules/samples {
+  Few, bill_of, blanket, couple, limited_example, small_plan, small_plan_with, with_supply,
+}
 import ./browsing { open_with, ticker }
 
 with test_tabs
@@ -119,8 +121,6 @@ test "what's said of the limit is in sight without scrolling, and the kits below
   expect panel.y <= remark.y and remark.y + remark.height <= panel.y + panel.height
 }
 
-type Few = Int where 0 <= it <= 3
-
 // For each change of one piece that lowers what's to pay and leaves no household shorter, this has
 // whether it gives any household more parcels than it had and than the limit allows.
 fn passes_the_limit(start: Plan) -> List<Bool> {
@@ -151,14 +151,7 @@ test "whatever the kits and the limit, what the panel says is true of every chan
   limit: Few,
 ) {
   set_time_limit(5m)
-  var start = Plan {
-    ..small_plan(),
-    kits: small_plan().kits[..2],
-    parcel_limit: ParcelLimit.of(limit),
-  }
-
-  for at, quantity in quantities { start.kits[at / 3].put(start.items[at % 3].id, quantity) }
-
+  start = Plan { ..small_plan_with(quantities), parcel_limit: ParcelLimit.of(limit) }
   savings = passes_the_limit(start)
   tab = look_for_savings(start)
   expect remarks(tab).has(ruled_out) == savings.has(true)
