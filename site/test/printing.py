@@ -98,7 +98,7 @@ def site(number, name, most_people, count=1):
 
 # The short lists would fit on one sheet together. The long one has all ninety makeups.
 PLAN = {
-    "stet_version": 2,
+    "stet_version": 3,
     "title": "Printing",
     "items": [{"id": 1, "name": "Blanket", "price": 10, "per_person": 1}],
     "kits": [{"id": 1, "name": "Bedding", "contents": [[1, 2]]}],
@@ -186,14 +186,9 @@ def open_screen(tab, address, plan, screen="packing"):
     tab.wait_for("Boolean(document.querySelector('main table'))")
 
 
-def check_example(tab, address):
-    """Returns the example as the page saves it."""
+def fetch_example(tab, address):
+    """Returns the example as the page saves it, which it does at the first edit."""
     open_screen(tab, address, None)
-    press_print(tab, "Print 4 lists")
-    names = ["Zaatari camp", "Azraq camp", "Mafraq", "East Amman"]
-    for paper in (A4, LETTER):
-        assert sites_by_sheet(tab, names, paper) == names
-
     tab.run("""{
         const title = document.querySelector('.plan-title')
         title.value = 'Winter order'
@@ -203,7 +198,7 @@ def check_example(tab, address):
     return json.loads(tab.run("localStorage.getItem('winter-kits')"))
 
 
-def check_every_sheet_is_named(tab, address, plan, papers):
+def expect_every_sheet_named(tab, address, plan, papers):
     """The first two sites' lists have to run on."""
     names = [each["name"] for each in plan["sites"]]
     open_screen(tab, address, plan)
@@ -214,7 +209,7 @@ def check_every_sheet_is_named(tab, address, plan, papers):
         assert all(found.count(name) > 1 for name in names[:2]), found
 
 
-def check_reserve(tab, address, plan):
+def sheets_with_reserve(tab, address, plan):
     """Returns the list that each sheet names, once the plan has a reserve."""
     names = [each["name"] for each in plan["sites"]] + [RESERVE]
     open_screen(tab, address, {**plan, "reserve": 5})
@@ -224,7 +219,18 @@ def check_reserve(tab, address, plan):
     return found
 
 
-def check_order(tab, address, example):
+def check_example_takes_a_sheet_for_each_list(tab, address, example):
+    names = ["Zaatari camp", "Azraq camp", "Mafraq", "East Amman"]
+    open_screen(tab, address, example)
+    press_print(tab, "Print 4 lists")
+    for paper in (A4, LETTER):
+        assert sites_by_sheet(tab, names, paper) == names
+
+    found = sheets_with_reserve(tab, address, example)
+    assert found == names + [RESERVE], found
+
+
+def check_order_takes_four_sheets_at_most(tab, address, example):
     for limit, over in [(None, 0), (1, 6)]:
         open_screen(tab, address, {**example, "parcel_limit": limit}, "order")
         sheets = sheet_texts(tab, A4)
@@ -233,19 +239,17 @@ def check_order(tab, address, example):
         assert (text.count("Covered"), text.count("overthelimit)")) == (19, over), text
 
 
-def check_names(tab, address, example):
-    found = check_reserve(tab, address, example)
-    assert found[4:] == [RESERVE], found
-
+def check_long_lists_name_every_sheet(tab, address, example):
     camps = [site(1, "Zaatari camp", 12, count=3), site(2, "Azraq camp", 12, count=3)]
     crowded = {**example, "sites": camps + example["sites"][2:]}
 
     # With each length of paper, the lists break at other places.
     papers = [A4, LETTER, A4_ACROSS, *[(A4[0], 7 + step / 5) for step in range(12)]]
-    check_every_sheet_is_named(tab, address, crowded, papers)
+    expect_every_sheet_named(tab, address, crowded, papers)
 
-    # Here the parcels to load run on too, and every name is as long as it may be. Those that begin
-    # with a number are framed.
+
+def check_longest_names_are_on_every_sheet(tab, address):
+    """Here the parcels to load run on too. The names that begin with a number are framed."""
     for starts in (range(20), string.ascii_lowercase):
         items = [{"id": id, "name": f"{starts[id]:W<120}", "per_home": 1} for id in range(20)]
         kits = [
@@ -253,12 +257,12 @@ def check_names(tab, address, example):
         ]
         sites = [site(id, f"{'W' * 119}{letter}", 1) for id, letter in enumerate("AB")]
         longest = {**PLAN, "title": "W" * 120, "items": items, "kits": kits, "sites": sites}
-        check_every_sheet_is_named(tab, address, longest, [A4, A4_ACROSS, A5])
-        found = check_reserve(tab, address, {**longest, "stet_version": 3})
+        expect_every_sheet_named(tab, address, longest, [A4, A4_ACROSS, A5])
+        found = sheets_with_reserve(tab, address, longest)
         assert found.count(RESERVE) > 1, found
 
 
-def check_starts(tab, address):
+def check_each_list_starts_a_sheet(tab, address):
     open_screen(tab, address, PLAN)
     press_print(tab, "Print 4 lists")
     sheets, starts = printed(tab)
@@ -299,7 +303,7 @@ FRAMES = """[...document.querySelectorAll('.framed')].filter(each => each.offset
 })"""
 
 
-def check_frames(tab, address):
+def check_frames_are_inked_and_run_their_own_way(tab, address):
     runs_rightward = {"طرد 3": False, "2 بطانية": False, "2 person kit": True}
     items = [{"id": 1, "name": "2 بطانية", "price": 10, "per_person": 1}]
     kits = [
@@ -332,11 +336,13 @@ def main():
         tab = Chromium(program, profile)
         try:
             address = f"http://127.0.0.1:{server.server_port}"
-            example = check_example(tab, address)
-            check_order(tab, address, example)
-            check_names(tab, address, example)
-            check_starts(tab, address)
-            check_frames(tab, address)
+            example = fetch_example(tab, address)
+            check_example_takes_a_sheet_for_each_list(tab, address, example)
+            check_order_takes_four_sheets_at_most(tab, address, example)
+            check_long_lists_name_every_sheet(tab, address, example)
+            check_longest_names_are_on_every_sheet(tab, address)
+            check_each_list_starts_a_sheet(tab, address)
+            check_frames_are_inked_and_run_their_own_way(tab, address)
         finally:
             tab.close()
 
