@@ -2,6 +2,7 @@
 import widgets/tabs
 import ../screens { Screen }
 import ../workspace
+import ./budget { gaps }
 import ./words { households, jd }
 
 pub view ScreenBar() {
@@ -19,15 +20,8 @@ pub view ScreenBar() {
     </tabs.Tabs>
     <p class="ticker" role="status">
       <span><span class="muted wide-only">"To pay "</span><b>{jd(workspace.bill.to_pay)}</b></span>
-      match workspace.funding {
-        :no_budget => {}
-        :enough(_) => <span class="status success">"Within budget"</span>
-        :short(gap) => <span class="status danger">"{jd(gap)} short"</span>
-        :short_with_missing(gap, own_gap) => {
-          if own_gap is some(own) { <span class="status danger">"{jd(own)} short"</span> }
-          <span class="status danger">"{jd(gap)} short with the missing goods"</span>
-        }
-      }
+      if workspace.funding is :enough(_) { <span class="status success">"Within budget"</span> }
+      for at, gap in gaps(workspace.funding) key at { <span class="status danger">{gap}</span> }
       if @uncovered > 0 {
         <span class="status danger">"{households(@uncovered)} not covered"</span>
       } else if workspace.current.items.is_empty() {
