@@ -6,7 +6,7 @@ import ../rules/goods { Item }
 import ../rules/order { Group }
 import ../rules/plan { ParcelLimit }
 import ./marks { Coverage, NameText, ParcelList, People }
-import ./words { households, jd, parcels }
+import ./words { cut_short_warning, households, jd, parcels }
 
 // With more pieces than this, the dots are too many to take in.
 const max_dots = 60
@@ -43,8 +43,7 @@ pub view AllowanceDialog(group: Group, items: [Item], limit: ParcelLimit?, on.cl
 
 fn verdict(given: Allowance, limit: ParcelLimit?) -> Text {
   if not given.is_cheapest {
-    or_fewer = if given.over_limit > 0 { ", or one with fewer parcels" } else { "" }
-    return "There were too many mixes to try them all, so a cheaper one may exist{or_fewer}."
+    return cut_short_warning(if given.over_limit > 0 { :cheaper_or_fewer } else { :cheaper })
   }
 
   most = limit else return "No mix of these kits meets the same needs for less."

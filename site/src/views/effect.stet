@@ -4,7 +4,7 @@ import ../rules/comparison { Difference, differences, reassigned }
 import ../rules/money { Sum }
 import ../workspace
 import ./marks { NameText }
-import ./words { amount, households, signed, signed_amount }
+import ./words { amount, cut_short_warning, households, signed, signed_amount }
 
 pub view Effect() {
   live changes =
@@ -38,7 +38,7 @@ pub view Effect() {
     }
     if kit_trial.is_cut_short {
       <p class="warning">
-        "There were too many mixes to try them all, so a cheaper one may exist. That alone can make a change seem to save money, or to cost it."
+        "{cut_short_warning(:cheaper)} That alone can make a change seem to save money, or to cost it."
       </p>
     }
   </section>

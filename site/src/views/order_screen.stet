@@ -6,7 +6,7 @@ import ./household_types { HouseholdTypes }
 import ./order_tables { ItemTable, KitTable }
 import ./parcel_limit { OverLimitNotice, ParcelLimitField }
 import ./summary { Summary }
-import ./words { counted, households }
+import ./words { counted, cut_short_warning, households }
 
 pub view OrderScreen() {
   if workspace.figures.households == 0 {
@@ -61,9 +61,7 @@ view Tables() {
     <HouseholdTypes of={workspace.whole_order} limit={workspace.current.parcel_limit}/>
     unsure = workspace.figures.cut_short
     if unsure > 0 {
-      <p class="muted unsure">
-        "For {counted(unsure, "type", "types")} of household, there were too many mixes to try them all, so a cheaper one may exist."
-      </p>
+      <p class="muted unsure">{cut_short_warning(:cheaper, types: unsure)}</p>
     }
   </section>
 }

@@ -2,7 +2,7 @@
 import icons { Icon }
 import ../rules/numbers { read_parcel_limit, show_parcel_limit }
 import ../workspace
-import ./words { households, parcels }
+import ./words { cut_short_warning, households, parcels }
 
 pub view ParcelLimitField() {
   <label>
@@ -34,7 +34,7 @@ pub view OverLimitNotice() {
         if @is_sure {
           " No mix within the limit meets their needs, so they get the fewest parcels that do."
         } else {
-          " They get the fewest parcels that were found to meet their needs. There were too many mixes to try them all, so one within the limit may exist."
+          " They get the fewest parcels that were found to meet their needs. {cut_short_warning(:within_limit)}"
         }
         " Nobody's allowance has been reduced to fit it."
       </span>

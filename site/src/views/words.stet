@@ -1,4 +1,4 @@
-// How figures are written on the page.
+// How figures are written on the page, and the words that several views share.
 import ../rules/money { Sum, as_sum }
 
 pub fn amount(sum: Sum) -> Text { sum.text().with_commas().replace("-", "−") }
@@ -26,7 +26,28 @@ fn sign(number: Int) -> Str {
   if number < 0 { "−" } else if number > 0 { "+" } else { "" }
 }
 
+// What a search that was cut short hasn't ruled out.
+pub table Doubt    | words: Str {
+  cheaper          | "a cheaper one may exist"
+  cheaper_or_fewer | "a cheaper one may exist, or one with fewer parcels"
+  within_limit     | "one within the limit may exist"
+}
+
+// `types` is how many types of household the warning is for, if it should say.
+pub fn cut_short_warning(doubt: Doubt, types: Int? = none) -> Text {
+  start = if types is some(count) {
+    "For {counted(count, "type", "types")} of household, there"
+  } else {
+    "There"
+  }
+
+  "{start} were too many mixes to try them all, so {doubt.words}."
+}
+
 expect [-1200, 0, 5].map(change => signed(change)) == ["−1,200", "0", "+5"]
 expect jd(as_sum(1234567.05)) == "JD 1,234,567.050"
 expect amount(as_sum(-0.5)) == "−0.500"
 expect households(1) == "1 household" and households(1200) == "1,200 households"
+
+expect cut_short_warning(:cheaper)
+  == "There were too many mixes to try them all, so a cheaper one may exist."
