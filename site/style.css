@@ -82,28 +82,16 @@ input.figure { width: 5.5rem; text-align: right; }
   border-radius: 2px;
 }
 
-:is(#kit-table, #item-table) td.wrap { min-width: 7rem; }
-#needs-table th:first-child { width: 24%; }
-
-/* Their headings wrap, so that every column fits on a tablet or a sheet of paper. */
-.many-columns :is(th, th *) { height: auto; white-space: normal; }
+/* These headings wrap, so that every column fits on a tablet or a sheet of paper. */
+.wrapped-headings :is(th, th *) { height: auto; white-space: normal; }
+.wrapped-headings th { padding-bottom: 0.4rem; vertical-align: bottom; }
 .many-columns th button { text-align: inherit; }
-.many-columns th { padding-bottom: 0.4rem; vertical-align: bottom; }
 
 @media (40rem < width < 64rem) {
   .many-columns :is(td, th) { padding-inline: 0.25rem; }
   .many-columns td { font-size: 0.93em; }
   .many-columns input.figure { width: 4.5rem; padding-inline: 0.4rem; }
 }
-
-#type-table table { table-layout: auto; }
-#type-table td { padding-block: 0.3rem; }
-#type-table .parcels { font-size: 0.9rem; }
-
-#household-grid table { table-layout: fixed; min-width: 52rem; }
-#household-grid :is(td, th) { height: auto; padding: 2px; border: 0; box-shadow: none; }
-#household-grid :is(td, th):first-child { width: 6.5rem; }
-#household-grid th:not(:first-child) { text-align: center; }
 
 @page { margin: 12mm; }
 
@@ -114,11 +102,4 @@ input.figure { width: 5.5rem; text-align: right; }
   .screen-only { display: none !important; }
   .panel { margin-top: 1rem; }
   .part, .swatch, .beyond-budget { print-color-adjust: exact; }
-
-  /* The other columns are as narrow as they can be, and the kits have the rest of the sheet. */
-  #type-table :is(td, th) { padding-inline: 0.55rem; }
-  #type-table :is(th, th *) { height: auto; white-space: normal; }
-  #type-table th { padding-bottom: 0.4rem; vertical-align: bottom; }
-  #type-table td.wrap { width: 100%; }
-  #type-table .parcels { font-size: inherit; }
 }

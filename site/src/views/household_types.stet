@@ -43,7 +43,7 @@ pub view HouseholdTypes(of: Order, limit: ParcelLimit?) {
   var query = data_table.Query { page_size: 100 }
   live table = data_table.table(@rows, row => row.label, @columns, @query, on.query: @query = value)
 
-  <data_table.Table table={@table} label="Household types" id="type-table">
+  <data_table.Table table={@table} label="Household types" class="wrapped-headings" id="type-table">
     view cell(row, field) {
       group = of.groups.get(row.at) else return
       match field {

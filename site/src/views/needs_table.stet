@@ -33,7 +33,7 @@ pub view NeedsTable(items: [Item], kits: [Kit], sample: Makeup) {
     table={@table}
     label="Needs"
     empty="Nothing is listed yet. Add an item, such as a blanket."
-    class="many-columns"
+    class="many-columns wrapped-headings"
     id="needs-table"
   >
     view cell(row, field) {

@@ -21,7 +21,7 @@ pub view KitTable(lines: List<PackLine>) {
     table={@table}
     label="Kits to pack"
     empty="No kit holds anything that's needed yet."
-    class="many-columns"
+    class="many-columns wrapped-headings"
     id="kit-table"
   >
     view cell(line, field) {
@@ -56,7 +56,7 @@ pub view ItemTable(lines: List<BuyLine>) {
     table={@table}
     label="Goods to buy"
     empty="No needs are listed yet."
-    class="many-columns"
+    class="many-columns wrapped-headings"
     id="item-table"
   >
     view cell(line, field) {
