@@ -6,7 +6,8 @@ import ./money { Budget }
 import ./names { name_key }
 import ./plan_v2 { PlanV2 }
 
-// These keep the search quick, and every total well inside what an Int holds.
+// These keep the search quick, and every count of pieces or parcels well inside what an Int holds.
+// Money can outgrow that, so its totals are `Sum`s.
 pub const max_items = 20
 pub const max_kits = 16
 pub const max_sites = 200

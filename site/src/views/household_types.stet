@@ -1,13 +1,16 @@
 // What each type of household gets.
 import fields
 import extra/data_table { column }
-import ../rules/makeup { Makeup }
+import ../rules/makeup { Makeup, all_makeups }
 import ../rules/money { Sum }
 import ../rules/order { Group, Order }
 import ../rules/plan { ParcelLimit }
 import ./allowance_dialog { AllowanceDialog }
 import ./marks { Coverage, ParcelList, People }
 import ./words { amount, count_or_dash }
+
+// A table of households has no buttons for its pages, so any row past the first page would be lost.
+pub const every_makeup_on_one_page = data_table.Query { page_size: all_makeups.size }
 
 // `at` is the group's place in the order, which has the smallest households first. `rank` sorts
 // the same way, and is text so that its column is aligned as text.
@@ -40,7 +43,7 @@ pub view HouseholdTypes(of: Order, limit: ParcelLimit?) {
     column("spare", "Surplus each"),
     column("status", "Needs"),
   ]
-  var query = data_table.Query { page_size: 100 }
+  var query = every_makeup_on_one_page
   live table = data_table.table(@rows, row => row.label, @columns, @query, on.query: @query = value)
 
   <data_table.Table table={@table} label="Household types" class="wrapped-headings" id="type-table">

@@ -51,6 +51,8 @@ pub view HouseholdsScreen() {
       >
         view label(id) {
           listed = @sites.first_where(other => other.id == id) else return
+
+          // A long name is cut short at its own end, which for Arabic is on the left.
           <bdi><NameText of={listed.name}/></bdi>
           <small>{listed.total().with_commas()}</small>
         }

@@ -71,6 +71,7 @@ view Content(kit: Kit, item: Item, earlier: Int) {
   }
 
   <li class.is-absent={@quantity == 0} class.is-changed={@quantity != earlier}>
+    // The name fills the row, and an Arabic one that wraps has to run in its own direction.
     <bdi><NameText of={item.name}/></bdi>
     <button
       class="ghost icon small"

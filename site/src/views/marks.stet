@@ -6,7 +6,8 @@ import ../rules/makeup { Makeup }
 import ../rules/names { has_digit }
 
 // The name of a site, an item or a kit. A digit in it could be read as a count, so then the whole
-// name is framed, and runs in its own direction.
+// name is framed, and runs in its own direction. Any other name is bare text, which is quickest to
+// draw, and follows the page's direction. A caller that needs it in its own puts this in a `<bdi>`.
 pub view NameText(of: Str) {
   if has_digit(of) { <span class="framed" dir="auto">{of}</span> } else { "{of}" }
 }
@@ -28,6 +29,9 @@ pub view ParcelList(of: Allowance) {
       if at > 0 { <span class="plus">" + "</span> }
       <span class="kit-name">
         <KitMark kit={each_kit.kit}/>
+
+        // Only a framed name needs an element to hold it beside its count. Giving every parcel one,
+        // to save asking twice, made 200 packing lists a fifth slower to draw.
         if has_digit(each_kit.kit.name) {
           <span class="counted">"{each_kit.count} × " <NameText of={each_kit.kit.name}/></span>
         } else {

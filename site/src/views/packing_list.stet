@@ -8,6 +8,7 @@ import ../rules/plan { Reserve, Site }
 import ../rules/purchase { Bill }
 import ../rules/totals { item_lines, kit_lines, totals_of }
 import ../workspace
+import ./household_types { every_makeup_on_one_page }
 import ./marks { KitName, NameText, ParcelList }
 import ./words { counted, households, jd, parcels }
 
@@ -78,7 +79,8 @@ view BudgetNote() {
   }
 }
 
-// A line never breaks between a number and its item.
+// A line never breaks between a number and its item. The `<bdi>` keeps an Arabic name that has
+// Latin letters or punctuation in the order that it was typed in, between the count and the comma.
 view Quantities(of: [(Int, Item)]) {
   live present = of.filter(((quantity, _)) => quantity > 0)
 
@@ -135,7 +137,7 @@ view HandoutTable(part: Order) {
     List.filled_by(part.groups.size, at => Row { at }),
     row => "{row.at}",
     @columns,
-    one_page,
+    every_makeup_on_one_page,
   )
 
   <data_table.Table table={@table} label="Parcels to hand out" class="handout">
@@ -152,6 +154,3 @@ view HandoutTable(part: Order) {
     }
   </data_table.Table>
 }
-
-// This is more rows than there are makeups.
-const one_page = data_table.Query { page_size: 100 }
