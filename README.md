@@ -1,246 +1,247 @@
 # Winter Kits for Households
 
-A page for planning a winter relief order. It turns counts of households into standard kits and
-top-up packs, and shows the cost, the surplus and any needs left uncovered. It has no server: the
-plan is kept in the browser, and sent nowhere.
+This page helps an aid planner order winter supplies. You enter how many households there are, what
+they need, and what each standard kit and top-up pack holds. The page finds a low-cost mix of those
+for each type of household. It shows what's to pay, the surplus and any needs left uncovered, and
+prints a packing list for each site. It has no server, so your plan stays in your browser.
 
-It's written in Stet, whose pages are experimental. It has only been tried in Chromium.
+## Making an order
+
+The page is written in Stet, whose pages are experimental, and has only been tried in Chromium.
 
     stet run --watch    # serves it at http://127.0.0.1:8080
     stet release        # writes it to site/dist, which works from any folder of a site
 
-## Using it
+It opens with an example, whose figures are made up. To make an order of your own, follow these
+steps, and press Enter after each thing that you type.
 
-It opens with an example, whose figures are made up. **New** starts a plan of your own.
+1. Choose **New**, then **An empty plan**, and press **Replace**.
+2. On **Households**, press **Add a site**, and name it Irbid. In the row for 2 adults, enter 4
+   under 0 children, and 10 under 3 children.
+3. On **Needs**, press **Add an item**, and name it Blanket. Give it a price of 6 and 1 per person,
+   and clear the 1 per home. Add a Heater with a price of 40, and leave it at 1 per home.
+4. On **Kits**, press **Add a kit**, and name it Home kit. Give it 2 blankets, 1 heater and a
+   packing cost of 2. Press **Add a pack**, name it Bedding, and give it 2 blankets and a packing
+   cost of 1.
+5. On **Order**, enter a budget of 1,000. There's JD 1,016.000 to pay, so the budget is JD 16.000
+   short. All 14 households are covered, and 10 blankets are surplus.
+6. Open **Packing lists**. Irbid's list loads 14 of the Home kit and 20 of the Bedding, which hold
+   68 blankets and 14 heaters. **Print 1 list** prints it, with this table for handing them out.
 
-- **Households.** Enter how many there are of each makeup at each site, or import a CSV file.
-- **Needs.** List the items, their prices, and how many are needed per person, child or home. Say
-  how many are in stock, and how many come in a bale.
-- **Kits.** Say what each kit holds. Add or take out one blanket, and see what that does to the
-  whole order. **Look for savings** tries every such change for you.
-- **Order.** Set the budget, the reserve and the most parcels per household, see what to pack, buy
-  and pay, and unpack any household's parcels.
-- **Packing lists.** Print a list for each site, and one for the reserve.
+| Household            | How many | Each one gets              |
+|----------------------|----------|----------------------------|
+| 2 adults             | 4        | 1 × Home kit               |
+| 2 adults, 3 children | 10       | 1 × Home kit + 2 × Bedding |
 
-What you type is saved when you press Enter or leave the field, the screen or the page. The last 200
-changes can be undone, until the page is reloaded or another tab changes the plan. **Save a copy**
-writes a file that **Open** reads.
+From there, add a blanket to a kit and see what that does to the whole order, or let **Look for
+savings** try every such change. You can also import households from a CSV file, and enter stock and
+bales on **Needs**. On **Order**, you can set a reserve or a limit on parcels, and unpack any
+household's parcels. **Save a copy** writes a file that **Open** reads.
 
-## Getting back what was removed
+## What's proved, and what's only tested
 
-- When a site, an item or a kit is removed, a notice names it and offers **Bring it back**, which
-  returns it whole, to its old place. The offer lasts about ten seconds, or until a button or
-  another tab changes the plan.
-- What's been typed since the removal is kept, even if it's still being typed. If it's bad, or can't
-  be kept with what comes back, such as the same name, a notice refuses it.
-- Undo and Redo aside, no button removes a kit without asking or offering it back. So when **Put
-  them back** removes any, **Bring it back** returns the kits to how they were before that press. If
-  that in turn removes a kit, it's offered back too.
-- **Put them back** can't be pressed while there are no earlier kits, as in a new plan. **Keep these
-  kits** gives it some.
-
-## Stock, bales and the reserve
-
-- An item has from 0 to 10,000,000 pieces **In stock**, and comes in a **Bale of** 1 to 1,000. Its
-  price is per piece. The plan has a **Reserve** of 0 to 50 percent. All are whole numbers. Blank
-  means no stock, single pieces and no reserve, which is how new items and earlier plans start.
-- A kit's reserve is that percent of the parcels of it that all the households get, rounded up. It
-  belongs to no site, covers nobody and isn't surplus. Its list comes last when all the lists are
-  shown, on a new sheet.
-- The households' parcels and the reserve's are filled from stock first. For the rest, the fewest
-  whole bales that are enough are bought. What's then **left in store** isn't surplus.
-- **Cost** is the households' parcels at listed prices. **To pay** is the price of the goods to buy,
-  plus the packing of every parcel, the reserve's included. The budget is set against To pay
-  everywhere, the downloaded order's rows add up to it, and **Look for savings** suggests only
-  changes that lower it.
-- An item in no kit is missing, however much is in stock, and none of it is bought. The budget's
-  verdict counts what buying it would take: what's missing, less its stock, in whole bales, with no
-  reserve.
-
-## The limit on parcels
-
-- **Most parcels per household** is a whole number from 1 to 20. Blank means no limit, which is how
-  the example, new plans and earlier plans start. A kit and a top-up pack are each one parcel.
-- A type of household whose usual mix is within the limit keeps it. Any other gets its cheapest mix
-  of that many parcels or fewer, and the rest of the order follows from those mixes.
-- **Needs come before the limit.** If no mix within it meets a type's needs, that type gets the
-  fewest parcels that do, in the cheapest such mix. It's marked as over the limit in "Who gets what"
-  and on the packing lists, and counted in the status line and in the effect of a kit change.
-- The effect of a kit change and **Look for savings** use the limit both before and after the
-  change. A change that takes any household over the limit, or further over, isn't suggested. If
-  such a change would lower To pay and leave nobody shorter, the panel says that the limit ruled out
-  a saving, whether or not it has other suggestions.
-- Putting kits back and importing households leave the limit as it is.
-
-## The rules that it keeps
+A household's *makeup* is its number of adults and of children. A *parcel* is one kit or one pack,
+and a household's *mix* is the parcels that it gets. Its *usual mix* is the one that it gets with no
+limit on parcels. The *reserve* is extra parcels for late arrivals.
 
 ### Proved
 
-These are proved of the calculations in site/src/rules. A household's *mix* is the kits and packs
-that it gets. The rules share three gaps, which are only tested:
+These are proved of the calculations in site/src/rules, whenever those finish.
 
-- That a mix is cheap.
-- That the page reads what you type or import correctly, passes it to those calculations, and shows
-  each answer in the right place.
-- That the calculations finish, without overflow, even for the largest plans.
-
-The rules are:
-
-- **A household type counts as covered just when its parcels meet every listed need.** A need that
-  comes to a fraction is rounded up, and never down. Nothing is missing just when all are covered.
+- **A type of household counts as covered just when its parcels meet every listed need.** A fraction
+  of a need is rounded up. Nothing is missing just when everyone is covered.
 - **Nobody goes short of an item that some kit holds,** however tight the limit on parcels.
-- **A limit changes nothing for a type of household whose usual mix is within it.** The usual mix is
-  the one that it gets with no limit. That earlier versions of the page gave the same mixes is only
-  tested.
-- **A household is marked and counted as over the limit just when it gets more parcels than that,**
-  and the mark says how many more. It isn't proved that anyone is brought within the limit. That's
-  only tested, and a search that's cut short can leave a household over it needlessly.
-- **Households with the same makeup get the same kits,** at every site.
-- **The cost is that of every household's parcels,** and a parcel costs its packing plus each piece
-  at its item's price. "Kits to pack" has one line for each kit that anyone gets, and its column
-  "JD for households" adds up to the cost.
+- **Households with the same makeup get the same kits** at every site.
+- **Every household is in the order once, and the sites' parcels add up to the order's.** A site's
+  part has every household that was entered there, even one that gets no parcels.
+- **A limit on parcels changes nothing for a household whose usual mix is within it.** A household
+  is marked and counted as over the limit just when it gets more, and the mark says how many more.
+- **For each item, the households get what's needed, plus the surplus, less what's missing.** Every
+  item has its line. The surplus, what's missing and their values are added up household by
+  household, so one's surplus never makes up for what another lacks.
+- **The cost is that of every household's parcels,** and a parcel costs its packing plus its
+  contents at listed prices. "Kits to pack" has a line for each kit that anyone gets, and its "JD
+  for households" adds up to the cost. So do the households' goods, which are just what their
+  parcels hold, and their packing.
 - **Each kit's reserve is the plan's percent of the households' parcels of it,** rounded up.
-- **For each item, stock plus what's bought is exactly what's packed plus what's left in store.**
-  Every parcel in "Kits to pack" is filled, from stock first, and with one bale less it couldn't be.
+- **Every parcel is filled, from stock first, and then from the fewest whole bales.** Stock plus
+  what's bought is exactly what's packed plus what's left in store. None of a missing item is
+  bought, and all its stock stays in store.
 - **To pay is the price of those bales plus the packing of every parcel,** the reserve's included.
   It equals the cost, plus the reserve, less the stock used, plus the rounding up to bales.
 - **Stock, bales and the reserve change no household's kits,** nor how many are covered, the surplus
   or any site's parcels.
-- **The budget changes nothing in the order.** When it's less than To pay, the gap is exactly the
-  difference.
-- **A budget is called enough just when it meets To pay and would buy the missing goods too,** in
-  whole bales after their stock. Otherwise, the gap is exactly what it lacks. This allows for no
-  reserve, surplus or packing of those goods, so putting them in kits can still leave a gap.
-- **None of a missing item is bought,** and all its stock stays in store.
-- **A suggested saving is above zero, and is the exact fall in To pay for the change that was
-  priced.** It's only tested that this is the change which the suggestion names and **Try** makes,
-  that it leaves nobody short or further over the limit, and that the best changes are found.
-- **Every household is in the order once, and the sites' parcels add up to the order's.** A site's
-  part has every household that was entered there, even one that gets no parcels.
-- **For each item, what the households get is what's needed, plus the surplus, less what's
-  missing.** Every item has its line. The surplus, what's missing and their values are added up
-  household by household, for each item and for the whole order.
-- **The goods listed for households are exactly what their parcels hold.** Their price, plus the
-  packing, is the cost.
+- **The budget changes nothing in the order.** It's called enough just when it meets To pay and
+  would buy the missing goods too. Any gap, with or without them, is exactly what it lacks.
+- **A suggested saving is above zero, and is the exact fall in To pay** for the change that was
+  priced.
 - **An import takes a row as one household only if the planner said so,** or the file has no column
-  but site, adults and children. Recognizing the headings and counting the rows is only tested.
-- **A plan that was saved with two decimals keeps every amount,** and all its items, kits and sites,
-  as it's converted to fils. Reading its text, and that it then gets the same mixes, is only tested.
-- **A new item is in no kit, and entering one count changes no other.**
+  but site, adults and children.
+- **A plan with two decimals keeps every amount, item, kit and site** as it's converted to fils.
+- **A new item is in no kit, and entering one count of households changes no other.**
 
 ### Checked whenever a plan is made, changed or read
 
-- **No two sites, items or kits share a name.**
-- **A kit holds only items that are listed.**
-- A plan is within its limits, and no two sites, items or kits share an id.
-
-These are part of a plan's type, so a change that broke one would be stopped, and not saved. It's
-proved that adding, removing, renaming or editing a site, an item or a kit never breaks one, and
-that a plan which an earlier version saved can always be mended to keep them. A file, a CSV import
-and the putting back of kits rely on the check. Which names count as the same is only tested.
+A plan stays within its limits, its kits hold only listed items, and no two sites, items or kits
+share a name or an id. A change that broke one of these would be stopped, and not saved. It's proved
+that adding, removing, renaming or editing a site, an item or a kit never breaks one, and that a
+plan from the first version can always be mended to keep them. Opening a file, importing households
+and putting kits back rely on the check.
 
 ### Only tested
 
-- **That the mix is the cheapest.** The search is compared with trying every combination, on
-  thousands of small cases. It's cut short after 100,000 steps for one makeup, which can happen with
-  large needs and overlapping kits, and then tries to improve the best mix so far. The needs are
-  still met, and the Order and Kits screens say that a cheaper mix may exist. In the tests such a
-  mix is within 5% of the cheapest, but there's no bound on that.
-- **That a mix is within the limit whenever one can be,** and is then the cheapest within it, or
-  else has the fewest parcels. This is also compared with trying every combination. A type whose
-  usual mix is over the limit gets a second search, which can be cut short as the first can. If that
-  leaves it over the limit, the Order screen says that a mix within it may exist.
-- That **Look for savings** says the limit ruled out a saving just when it did, and that no change
-  saves just when none does. This is compared with making every change, for drawn kits and limits.
-- That **Bring it back** loses nothing. It's tried for a site, an item and a kit while each field is
-  being typed in, and by mouse, touch and keys. That no button takes a kit without offering it back
-  is tried on drawn runs of presses on the Kits screen.
-- That a name is framed just when it has a digit, on every screen and on paper.
-- That the tables of the order and the lists fit upright A4, with no ordinary kit's count and name
-  on two lines, and that the example's order takes at most four sheets.
-- The effect of a change, how the bar divides To pay, and the rows of the downloaded order.
-- That a plan which was saved before there were stock, bales, a reserve or a limit opens with none.
-- How a number is read from a field or a file, and what its refusal says.
-- That a valid edit is accepted and does what was asked. Undo, saving and files, and that mending
-  an earlier plan changes nothing else.
-- All that the page draws. Its tests read back the figures, lists and bars of a small plan, and
-  compare them with answers that were worked out separately. They also check that the longest names
-  cover no figure.
-- That the Print button calls the browser's print, that each list starts a new sheet, and that every
-  sheet names its site or the reserve. site/test/printing.py presses it in the built page, and reads
-  the PDF that Chromium makes.
+- Tests check that a mix is the cheapest, and is within the limit whenever one can be, or else has
+  the fewest parcels. They compare the search with every combination, on thousands of small cases.
+- They check that the calculations finish without overflow, even for the largest plans.
+- They check that **Look for savings** finds the best changes, that **Try** makes the one that was
+  priced, that nobody is left short or further over the limit, and that what the panel says is true.
+- They check that **Bring it back** loses nothing, whichever field is being typed in and however
+  it's pressed, and that no button takes a kit without offering it back.
+- They check how numbers, names, headings and rows are read, and that an edit does what was asked.
+- They check Undo, saving and files, that an older plan is read correctly and gets the same mixes,
+  and that mending one changes nothing else.
+- They check all that the page shows, including the effect of a change, the bar, the framed names
+  and the downloaded order, against answers that were worked out separately. They also follow the
+  example above, and check that the longest names cover no figure.
+- They press Print and read Chromium's PDF. The tables fit upright A4, with an ordinary kit's count
+  and name on one line, and the example's order takes at most four sheets.
 
-To run the proofs and the tests:
+These commands run the proofs and the tests.
 
     stet prove --thorough
     stet test --thorough --scripts    # some tests need Chromium and Python 3
 
-## Where the brief was silent
+## The rules
 
-- A makeup is a number of adults and of children, from one to twelve people in all. It may have no
-  adult. A child also counts as a person, so the three kinds of need add up.
-- A kit costs its contents plus its packing. Money is in dinars, to the fils, and is always shown
-  with three decimals. A price or a packing cost can be up to 999.999, and the budget up to
-  999,999,999. No amount is rounded, and earlier plans open with the same amounts and kits.
+The page keeps these rules as well as those above.
+
+### Needs and mixes
+
+- A makeup has from one to twelve people, and may have no adult. A child also counts as a person, so
+  the needs per person, per child and per home add up.
+- A household may get any mix of kits and packs, even packs alone. Its usual mix is the cheapest
+  that meets its needs, and if two cost the same, the one with fewer parcels wins.
+- **Most parcels per household** sets a limit. A household whose usual mix is over it gets its
+  cheapest mix within it, and the rest of the order follows from that.
+- **Needs come before the limit.** If no mix within it meets them, the household gets the cheapest
+  mix with the fewest parcels that do. It's marked as over the limit in "Who gets what" and on the
+  packing lists, and counted in the status line and in the effect of a kit change.
+- **A search is cut short** after 100,000 steps for one makeup, and then tries to improve its best
+  mix. That can happen with large needs and overlapping kits. The needs are still met, and the Order
+  and Kits screens say that a cheaper mix may exist. A household that's over the limit gets a second
+  search. If that's cut short with it still over, the Order screen says that a mix within the limit
+  may exist.
+
+  There's no bound on how dear such a mix is. In the tests it's within 5% of the cheapest, and in a
+  trial with 16 kits, the order was 2% over and one type of household 10%. A limit that very few
+  mixes meet is often missed with 20 items and 16 kits. A limit of 20 has been missed with just 7
+  items and 12 kits, and at worst the mix cost 49% more than one within it.
+
+### Money and the budget
+
+- Money is in dinars, to the fils. It's always shown with three decimals, and is never rounded.
+- An item's price is for one piece, even if it comes in bales. What's left in store isn't surplus.
+- The reserve belongs to no site, covers nobody and isn't surplus. The number to pack on a kit's
+  card includes it. "Kits to pack" doesn't price it, and the steps to To pay do.
+- The budget is set against To pay everywhere, and the downloaded order's rows add up to To pay.
+- The bar adds up to To pay too, so goods from stock aren't in it. There, stock is set against the
+  households' needs first, then their surplus, and then the reserve.
+- **An item that's in no kit is missing,** however much is in stock. It isn't in the cost, the other
+  needs are still met, and the order isn't held back. The Order screen and the downloaded order give
+  what the missing goods are worth at listed prices, and what buying them would take, in whole bales
+  after their stock. If the budget can't buy them too, those two and the status line say how far
+  short it is with them. If it can, the Order screen says what's left before and after they're
+  bought. None of this allows for their reserve, surplus or packing, so putting them in kits can
+  still leave a gap.
+
+### Changing the kits
+
+- A change to a kit is in the order and the lists at once. **Keep these kits** only makes them what
+  later changes are compared with. **Put them back** returns to those, and can't be pressed until
+  there are some, as in a new plan.
+- The effect of a change and **Look for savings** use the plan's limit both before and after it.
+- A change is suggested only if it lowers To pay, leaves nobody shorter, and takes nobody over the
+  limit or further over. If the limit alone rules one out, the panel says so, whether or not it has
+  other suggestions.
+
+### Undoing and bringing back
+
+- The last 200 changes can be undone, until the page is reloaded or another tab changes the plan.
+- When a site, an item or a kit is removed, a notice names it and offers **Bring it back**, which
+  returns it whole, to its old place. The offer lasts about ten seconds, or until a button or
+  another tab changes the plan.
+- What's been typed since the removal is kept, even if it's still being typed. If it's bad, or
+  clashes with what comes back, a notice refuses it.
+- Apart from Undo and Redo, no button removes a kit without asking or offering it back. So if **Put
+  them back** removes any, **Bring it back** returns the kits to how they were before that press. If
+  that removes a kit in turn, it's offered back too.
+
+### Numbers and names
+
+A number that's refused leaves the plan as it was, and a notice gives its field's range and
+decimals. An item starts with its stock and bale blank, and a plan with its reserve and limit blank.
+
+| Field                          | Range            | Decimals | A blank is    |
+|--------------------------------|------------------|----------|---------------|
+| Households                     | 0 to 1,000,000   | none     | 0             |
+| Price or packing               | 0 to 999.999     | three    | refused       |
+| Need per person, child or home | 0 to 50          | two      | 0             |
+| Pieces in stock                | 0 to 10,000,000  | none     | no stock      |
+| Pieces in a bale               | 1 to 1,000       | none     | single pieces |
+| Pieces of an item in a kit     | 0 to 99          | none     | refused       |
+| Budget                         | 0 to 999,999,999 | three    | no budget     |
+| Reserve, in percent            | 0 to 50          | none     | no reserve    |
+| Most parcels per household     | 1 to 20          | none     | no limit      |
+
 - A number may be in any script's digits, with commas between its thousands, so 400,000 is always
   four hundred thousand. Any other comma is a decimal mark only if the browser's language has it so.
-  A number that's refused leaves the plan as it was, and a notice gives the field's range and its
-  decimals.
-- A household may get any mix of kits and packs, even packs alone. If two mixes cost the same, the
-  one with fewer parcels wins.
-- Surplus is counted for each household, and never makes up for what another lacks.
-- The bar adds up to To pay, so goods from stock aren't in it. There, stock is set against the
-  households' needs first, then their surplus, and then the reserve.
-- "Kits to pack" prices the households' parcels alone, and the reserve's price is in the steps to To
-  pay. The number to pack on a kit's card includes the reserve. One site's list, printed by itself,
-  has no reserve after it.
-- An item that's in no kit shows as missing, and isn't in the cost. The other needs are still met,
-  and the order isn't held back. The Order screen and the downloaded order give what the missing
-  goods are worth at their listed prices, and what buying them would take, both with no packing. If
-  the budget can't buy them too, both say how far short it is with them, and so does the status
-  line. If it can, the Order screen says what's left both before and after they're bought.
-- A change to a kit is in the order and the lists at once. **Keep these kits** only makes them what
-  later changes are compared with.
-- An import replaces all the sites. One bad row, such as a household of thirteen, refuses the whole
-  file, so that nobody is quietly dropped. Its numbers are read as the household fields read them,
-  except that none may be blank, and its headings are compared as names are.
+- Two names are the same if they differ only in case, in the width of their spaces, or in invisible
+  marks, since packers go by what's printed.
+- A site's, an item's or a kit's name that has a digit in any script, or a sign such as ½, is framed
+  and runs in its own direction, on screen and on paper. It then can't be read as part of a count.
+  Fields, notices, menus and files have the plain name.
+
+### Importing and printing
+
+- An import replaces all the sites and nothing else. Its headings are compared as names are, and its
+  numbers are read as the household fields read them, except that none may be blank.
+- One bad row refuses the whole file, so that nobody is quietly dropped. A household of thirteen is
+  bad, and so is a row with more cells than there are headings. Two headings that are spelled
+  exactly alike refuse the file too.
 - If a file has no "households" column but has others, headed or not, the page asks which has the
   counts, or whether each row is one household. Nothing is chosen in advance, and each choice shows
-  its households and sites, or the line that refuses it. A row with more cells than the line of
-  headings refuses the file, and so do two headings that are spelled exactly alike.
+  its households and sites, or the line that refuses it.
 - **Download CSV** gives a site with no households one row with a count of 0, so an import keeps it.
-- Every printed sheet of a packing list names its site.
-- Names are the same if they differ only in case, in the width of their spaces, or in invisible
-  marks, since packers go by what's printed.
-- A site's, an item's or a kit's name that has a digit, in any script, is written in a frame and in
-  its own direction, on screen and on paper, so that it can't be read as part of a count. Signs such
-  as ½ count as digits. Fields, notices, menus and files have the plain name.
-- **Open** refuses a file where a site, an item or a kit has a shared or blank name, or a kit has an
-  unlisted item, and says which. If the browser already has a plan from the first version of the
-  page, a shared name there gets a number, as in "Small kit 1", and unlisted items leave its kits.
-  The two versions before this one read what it saves, but drop the limit on parcels if they save,
-  and the older drops the stock, bales and reserve too. So reload any tab that's still open. Those
-  before them can't read it.
+- Each packing list starts a new sheet, and every sheet names its site or the reserve. The reserve's
+  list comes last when all the lists are shown, and isn't printed with one site's list alone.
+
+### Saved plans
+
+- What you type is saved when you press Enter, or leave the field, the screen or the page.
+- Every plan that any version of the page saved still opens from the browser, with the same amounts
+  and kits. That includes those with money to two decimals. One that has no stock, bales, reserve or
+  limit opens with those blank.
+- The first version let in shared names, and kits with unlisted items. In the browser, such a plan
+  is mended: a shared name gets a number, as in "Small kit 1", and unlisted items leave its kits.
+- **Open** reads a copy from any version, but refuses one where a site, an item or a kit has a
+  shared or blank name, or a kit has an unlisted item, and says which.
+- Reload any tab that's still running an older page. One that has no field for the limit, or for
+  stock, bales and the reserve, drops those when it saves. One that shows money to two decimals
+  can't read today's plans.
 
 ## Limits
 
-- A plan can have 20 items, 16 kits, 200 sites and a million households. With the most items and
-  kits and very large needs, an edit can take several seconds, and **Look for savings** over five
-  minutes. Drawing 200 lists at once can take twenty seconds, and a third longer if every name has a
-  digit. With such needs, a limit on parcels makes an edit take about half as long again.
-- Each household's mix is chosen at listed prices, without regard to stock or bales. Another mix
-  might use more of the stock, and leave less to pay.
-- When the search is cut short, the mix has a low cost but may not be the cheapest, and the page
-  warns of that. In a trial with 16 kits and large needs, the order was 2% over the cheapest, and
-  one type of household 10% over. With 20 items, 16 kits and a limit that very few mixes meet, it
-  often misses those, and leaves the household over the limit, with that warning. In a trial with a
-  limit of 20, that happened with as few as 7 items and 12 kits, and in the worst case a mix cost
-  49% more than one that was within the limit.
-- A saved plan that can't be read isn't offered as a file. The page says so and shows the example.
-  At the next edit the notice goes, and the old plan is kept where only a programmer can get it,
-  under the key `winter-kits.unread`.
 - A browser that crashes can lose about the last minute of changes, so **Save a copy** is the
   safeguard.
+- If the browser's saved plan can't be read, the page says so and shows the example. At the next
+  edit the notice goes. The old plan isn't offered as a file, and is kept where only a programmer
+  can get it, under the key `winter-kits.unread`.
+- A plan can have 20 items, 16 kits, 200 sites and a million households. With the most items and
+  kits and very large needs, an edit can take several seconds, or half as long again with a limit on
+  parcels, and **Look for savings** can take over five minutes. Drawing 200 lists at once can take
+  twenty seconds, and a third longer if every name has a digit.
+- Each mix is chosen at listed prices, without regard to stock or bales. Another mix might use more
+  of the stock, and leave less to pay.
 - The downloaded order doesn't mention the limit on parcels, even when households are over it.
 - Only a plan's name decides whether it's called an example. The example stops saying that its
   figures are made up once it's renamed, and a real plan named "Example winter order" says so.
@@ -252,20 +253,23 @@ To run the proofs and the tests:
 ## The code
 
 - site/src/rules has the types, the search and the claims, and no state or views. Start with
-  allowance.stet, order.stet, totals.stet and purchase.stet. The files that end in _checks.stet
-  prove that different figures agree, and those that end in _sums.stet define the sums that the
-  claims are about. Whatever is worked out from prices is a `Sum`, which counts fils, so write
-  `as_sum(5)` for five dinars.
-- site/src has the state: workspace.stet keeps the plan and its history, and offers back whatever a
-  change removes. A button calls its `change`, and a field its `enter`.
-- site/src/views has the screens, with their styles and page tests beside them. Write a site's, an
-  item's or a kit's name with `NameText`.
+  allowance.stet, order.stet, totals.stet and purchase.stet, whose `Bill` has the order's lines. The
+  files that end in _checks.stet prove that different figures agree, and those that end in
+  _sums.stet define the sums that the claims are about. numbers.stet has each number field's rule.
+  Money that's worked out is a `Sum`, which counts fils, so write `as_sum(5)` for five dinars.
+- site/src has the state. Every edit goes through `change` in workspace.stet, which saves it.
+  history.stet has Undo, and bring_back.stet has the offer to bring something back.
+- site/src/views has the screens, with their styles. Write a site's, an item's or a kit's name with
+  `NameText`.
+- Tests are beside what they test. Those that cross the screens are number_fields.tests,
+  layout.tests and paper.tests in site/src/views, and site/test/printing.py.
 
-It uses Stet's look, data tables, tabs, menus, dialogs, toasts, shortcuts, file buttons, icons and
-undo. It leaves two parts that might have fitted. The data table's `grid` edits a record's own
-fields, while the household counts are in a map and most of their square has no cell, so they're
-plain fields in a data table. `dialog.confirm` withdrew its question when it was asked from a file
-button, so replacing a plan asks with an `AlertDialog`.
+The page uses Stet's look, data tables, tabs, menus, dialogs, toasts, shortcuts, file buttons, icons
+and undo. It leaves three things that might have fitted.
 
-The number fields hold text, which rules/numbers.stet reads. Stet's own reading refuses 400,000 as
-unclear where three decimals are allowed, and its refusals don't always give the range.
+- The data table's `grid` edits a record's own fields. The household counts are in a map, and most
+  of their square has no cell, so they're plain fields in a data table.
+- `dialog.confirm` withdrew its question when it was asked from a file button, so replacing a plan
+  asks with an `AlertDialog`.
+- Stet's own number fields refuse 400,000 as unclear where three decimals are allowed, and their
+  refusals don't always give the range. So the fields hold text, which numbers.stet reads.
