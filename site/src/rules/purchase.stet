@@ -14,7 +14,8 @@ import ./purchase_sums {
 }
 import ./totals { ItemLine, KitLine, Totals, item_lines, kit_lines, totals_of }
 
-// A line of "Kits to pack", which adds the reserve's parcels to the households'.
+// A line of "Kits to pack", which adds the reserve's parcels to the households'. `in_all` is a
+// field so that the table can sort by it.
 pub data PackLine { households: KitLine, for_reserve: Int, in_all: Int }
 pub PackLine is Fields
 
